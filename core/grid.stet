@@ -1,0 +1,77 @@
+// Snaps the caller's boxes outward to a grid of cubic cells, so that all coding is in integers.
+//
+// A cell's size is a power of two, and its edges are multiples of that. So every edge is exactly an
+// F64, and no rounding error can move one to the wrong side of a part.
+import ./geometry { Axis, Bounds, per_axis }
+import ./span { Cell, Span, grid_bits }
+
+const last_cell = (1 << grid_bits) - 1
+
+pub data GridBox { spans: [Span; 3] }
+
+pub fn GridBox.contains(self, other: GridBox) -> Bool {
+  [0, 1, 2].all(axis => @spans[axis].contains(other.spans[axis]))
+}
+
+pub inline fn GridBox.union(self, other: GridBox) -> GridBox {
+  GridBox {
+    spans: per_axis(axis => Span {
+      low: min(@spans[axis].low, other.spans[axis].low),
+      high: max(@spans[axis].high, other.spans[axis].high),
+    }),
+  }
+}
+
+// `origin` is where cell 0 starts, as a whole number of cells from the caller's zero.
+pub type Grid { cell_size: F64, origin: [F64; 3] }
+
+// Returns a grid that covers a finite model.
+pub fn Grid.new(model: Bounds) -> Grid {
+  var least_size = F64.smallest_normal()
+  for axis in 0..3 {
+    // The ends are halved first, since their difference could overflow.
+    half_length = model.high[axis] / 2.0 - model.low[axis] / 2.0
+    least_size = max(least_size, half_length / F64(last_cell >> 1))
+
+    // An edge is only exact if it's under 2^53 cells from zero.
+    least_size = max(least_size, model.low[axis].abs() / F64(1 << 52))
+  }
+
+  (_, exponent) = least_size.frexp()
+  cell_size = F64(1).ldexp(exponent)
+  Grid { cell_size, origin: per_axis(axis => cells_from_zero(model.low[axis], cell_size)) }
+}
+
+// Returns the cells that a box touches, leaving out what's beyond the grid. The box has to be
+// ordered, and to overlap the model.
+pub fn Grid.snap(self, bounds: Bounds) -> GridBox {
+  GridBox {
+    spans: per_axis(axis => Span {
+      low: @nearest_cell(axis, bounds.low[axis]),
+      high: @nearest_cell(axis, bounds.high[axis]),
+    }),
+  }
+}
+
+// Returns the coordinate at which a cell starts.
+pub inline fn Grid.edge(self, axis: Axis, cell: i32) -> F64 {
+  (F64(cell) + @origin[axis]) * @cell_size
+}
+
+pub fn Grid.bounds_of(self, box: GridBox) -> Bounds {
+  Bounds {
+    low: per_axis(axis => @edge(axis, box.spans[axis].low)),
+    high: per_axis(axis => @edge(axis, box.spans[axis].high + 1)),
+  }
+}
+
+fn Grid.nearest_cell(self, axis: Axis, x: F64) -> Cell {
+  i32((cells_from_zero(x, @cell_size) - @origin[axis]).to_int_clamped(0, last_cell))
+}
+
+fn cells_from_zero(x: F64, cell_size: F64) -> F64 {
+  cells = (x / cell_size).floor()
+
+  // The quotient is exact unless it underflows, which turns a tiny negative one into zero.
+  if cells * cell_size > x { cells - 1.0 } else { cells }
+}

@@ -1,0 +1,20 @@
+import random
+import ./samples { Terrain, cube }
+
+test "a box's cells contain it" (seed: u32) {
+  var rng = random.new(seed)
+  parts = samples.boxes(edit rng, each(Terrain.all), 1 + Int(seed % 5))
+  var model = parts[0]
+  for part in parts { model = model.union(part) }
+  grid = Grid(model)
+  expect parts.all(part => grid.bounds_of(grid.snap(part)).contains(part))
+}
+
+test "a model of 100 km has cells of an eighth of a millimeter" {
+  expect Grid(cube(5_400_000.0, 5_500_000.0)).cell_size == 1.0 / 8192.0
+}
+
+test "a tiny negative coordinate stays below zero in a huge model" {
+  grid = Grid(cube(-1e300, 1e300))
+  expect grid.bounds_of(grid.snap(cube(-5e-324, 0.0))).low[0] < 0.0
+}

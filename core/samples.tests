@@ -1,0 +1,40 @@
+// Inputs that several modules' tests share.
+import random { Rng }
+import ./geometry { Bounds, Point, per_axis }
+
+// The kinds of coordinates that a model may have.
+pub type Terrain = lattice | local | surveyed | microscopic | extreme
+
+const extremes = [0.0, 5e-324, 1e-310, 1e-200, 0.1, 1.0, 3.0, 1e200, 9e307, F64.max_value()]
+
+pub fn coordinate(edit rng: Rng, terrain: Terrain) -> F64 {
+  match terrain {
+    :lattice => F64(rng.below(9) - 4)  // These make ties, flat boxes and exact touches.
+    :local => rng.float() * 200.0 - 100.0
+    :surveyed => 5_400_000.0 + rng.float() * 3000.0
+    :microscopic => 1.0 + F64(rng.below(40)) * F64.epsilon()
+    :extreme => extremes[rng.below(extremes.size)] * if rng.chance(0.5) { 1.0 } else { -1.0 }
+  }
+}
+
+pub fn point(edit rng: Rng, terrain: Terrain) -> Point {
+  per_axis(_ => coordinate(edit rng, terrain))
+}
+
+// Half of the boxes are small beside their terrain.
+pub fn box(edit rng: Rng, terrain: Terrain) -> Bounds {
+  a = point(edit rng, terrain)
+  far = point(edit rng, terrain)
+  near = per_axis(axis => a[axis] + (far[axis] / 16.0 - a[axis] / 16.0))
+  b = if rng.chance(0.5) { far } else { near }
+  Bounds {
+    low: per_axis(axis => min(a[axis], b[axis])),
+    high: per_axis(axis => max(a[axis], b[axis])),
+  }
+}
+
+pub fn boxes(edit rng: Rng, terrain: Terrain, count: Size) -> List<Bounds> {
+  List.filled_by(count, _ => box(edit rng, terrain))
+}
+
+pub fn cube(low: F64, high: F64) -> Bounds { Bounds { low: [low; 3], high: [high; 3] } }
