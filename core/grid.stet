@@ -22,6 +22,12 @@ pub inline fn GridBox.union(self, other: GridBox) -> GridBox {
   }
 }
 
+// Returns half of the surface area. The chance that a random line meets a box is in proportion.
+pub inline fn GridBox.area(self) -> F64 {
+  [x, y, z] = per_axis(axis => F64(@spans[axis].high - @spans[axis].low + 1))
+  x * y + y * z + z * x
+}
+
 // `origin` is where cell 0 starts, as a whole number of cells from the caller's zero.
 pub type Grid { cell_size: F64, origin: [F64; 3] }
 
