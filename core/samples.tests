@@ -1,6 +1,9 @@
 // Inputs that several modules' tests share.
 import random { Rng }
 import ./geometry { Bounds, Point, per_axis }
+import ./grid { GridBox }
+import ./hierarchy { Part }
+import ./span { Span, grid_bits }
 
 // The kinds of coordinates that a model may have.
 pub type Terrain = lattice | local | surveyed | microscopic | extreme
@@ -38,3 +41,16 @@ pub fn boxes(edit rng: Rng, terrain: Terrain, count: Size) -> List<Bounds> {
 }
 
 pub fn cube(low: F64, high: F64) -> Bounds { Bounds { low: [low; 3], high: [high; 3] } }
+
+// Returns random parts on the grid, whose lengths have every order of magnitude.
+pub fn parts(edit rng: Rng, count: Size) -> List<Part> {
+  cells = 1 << rng.below(grid_bits + 1)
+  List.filled_by(count, number => {
+    spans = per_axis(_ => {
+      low = rng.below(cells)
+      Span { low: i32(low), high: i32(low + (rng.below(cells - low) >> rng.below(12))) }
+    })
+
+    Part { box: GridBox { spans }, number }
+  })
+}
