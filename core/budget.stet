@@ -14,7 +14,9 @@ data Upgrade { node: Size, saving: F32 }
 //
 // Their order doesn't depend on `spare`, and settles every tie between nodes. That's why a larger
 // budget never takes a bit from any node.
-pub fn allocate(curves: [WasteCurve], spare: Size) -> List<Bits> {
+pub fn allocate(curves: [WasteCurve], spare: Int) -> List<Bits> {
+  require spare >= 0
+
   claim result.size == curves.size
   claim result.sum() <= curves.size * min_bits + spare
 

@@ -28,6 +28,14 @@ pub fn Bounds.union(self, other: Bounds) -> Bounds {
   }
 }
 
+// Returns what two overlapping boxes have in common.
+pub fn Bounds.clipped_to(self, other: Bounds) -> Bounds {
+  Bounds {
+    low: per_axis(axis => max(@low[axis], other.low[axis])),
+    high: per_axis(axis => min(@high[axis], other.high[axis])),
+  }
+}
+
 pub type Axis = Int where 0 <= it < 3
 
 pub inline fn per_axis<T>(value: fn(Axis) -> T) -> [T; 3] { [value(0), value(1), value(2)] }
