@@ -12,6 +12,7 @@ import ./core/geometry
 import ./core/grid { Grid }
 import ./core/hierarchy { Hierarchy, Part }
 import ./core/packed { Packed, bytes_per_bit, node_count, packed_size }
+import ./core/region
 import ./core/span { min_bits }
 import ./core/waste
 
@@ -90,4 +91,25 @@ pub fn Tree.decoded_boxes(self) -> List<Bounds> {
   var boxes = List.filled(@part_count(), @model)
   @each_part((number, box) => { boxes[number] = box })
   boxes
+}
+
+pub data BadRegion {}
+
+BadRegion is Shown {
+  fn text(self) -> Text {
+    "the region has a coordinate that's NaN, or a low above its high"
+  }
+}
+
+// Returns the candidates that may touch a region, each once and in no particular order. The region
+// may be infinite on any side.
+pub fn Tree.in_region(self, bounds: Bounds) -> List<Int> fails BadRegion {
+  if not bounds.is_ordered() { fail BadRegion {} }
+
+  var found = List<Int>()
+  if @packed.root is some(root) and bounds.overlaps(@model) {
+    region.search(@packed, root, @grid.snap(bounds), edit found)
+  }
+
+  found
 }

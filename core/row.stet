@@ -55,3 +55,28 @@ pub inline fn Row.area(self) -> F32 {
 
   areas.sum()
 }
+
+// A set of lanes, with a bit for each.
+pub data Lanes { mask: u32 }
+
+pub inline fn Lanes.matching(is_member: fn(Lane) -> Bool) -> Lanes {
+  var mask = u32(0)
+  for lane in 0..fan_out {
+    mask |= if is_member(lane) { u32(1) << lane } else { 0 }
+  }
+
+  Lanes { mask }
+}
+
+pub inline fn Lanes.below(self, count: Int) -> Lanes {
+  Lanes { mask: @mask & ((u32(1) << count) - 1) }
+}
+
+pub Lanes is Iterator {
+  fn next(edit self) -> Lane? {
+    if @mask == 0 { return none }
+    lane = @mask.trailing_zeros()
+    @mask &= @mask - 1
+    lane
+  }
+}
