@@ -12,12 +12,16 @@ import ./core/geometry
 import ./core/grid { Grid }
 import ./core/hierarchy { Hierarchy, Part }
 import ./core/packed { Packed, bytes_per_bit, node_count, packed_size }
+import ./core/probe { Probe }
+import ./core/rays
 import ./core/region
 import ./core/span { min_bits }
 import ./core/waste
 
 pub type Point = geometry.Point
 pub type Bounds = geometry.Bounds
+pub type Ray = geometry.Ray
+pub type BadRay = geometry.BadRay
 
 // The bits for each side of a box, from 1 to 8.
 pub type Bits = span.Bits
@@ -59,13 +63,13 @@ pub fn Tree.new(parts: [Bounds], budget_bytes: Int) -> Tree fails BuildError {
 
   model = enclose(parts)
   grid = Grid(model)
-  exact = Hierarchy(parallel.filled_by(parts.size, number => Part {
+  groups = Hierarchy(parallel.filled_by(parts.size, number => Part {
     box: grid.snap(parts[number]),
     number,
   }))
 
-  bits = budget.allocate(waste.estimate(exact), (budget_bytes - least) / bytes_per_bit)
-  Tree { packed: Packed(exact, bits), grid, model }
+  bits = budget.allocate(waste.estimate(groups), (budget_bytes - least) / bytes_per_bit)
+  Tree { packed: Packed(groups, bits), grid, model }
 }
 
 fn enclose(parts: [Bounds]) -> Bounds {
@@ -112,4 +116,30 @@ pub fn Tree.in_region(self, bounds: Bounds) -> List<Int> fails BadRegion {
   }
 
   found
+}
+
+// Returns the candidates that a ray may touch, each once and in no particular order.
+pub fn Tree.along_ray(self, ray: Ray) -> List<Int> {
+  var found = List<Int>()
+  if @packed.root is some(root) {
+    _ = rays.search(@packed, root, Probe(ray, @grid), edit found)
+  }
+
+  found
+}
+
+// The work that searches took.
+pub data Effort { nodes_visited: Int, candidates: Int }
+
+// Adds up the work that `along_ray` does for these rays, so that budgets can be compared.
+pub fn Tree.effort(self, sight_lines: [Ray]) -> Effort {
+  var total = Effort { nodes_visited: 0, candidates: 0 }, found = List<Int>()
+  root = @packed.root else return total
+  for ray in sight_lines {
+    found.clear()
+    total.nodes_visited += rays.search(@packed, root, Probe(ray, @grid), edit found)
+    total.candidates += found.size
+  }
+
+  total
 }

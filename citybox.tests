@@ -1,4 +1,5 @@
 import random { Rng }
+import ./core/exact
 import ./core/samples { Terrain, cube }
 
 // Returns a budget from the least that's accepted to a little more than can be used.
@@ -100,4 +101,79 @@ test "a region may only touch a part, or be infinite" {
 
 test "a region that's inside out or NaN is refused" {
   expect Tree(street(3), 1000).in_region(cube(1.0, each(0.0, F64.nan()))) fails BadRegion {}
+}
+
+// A line through a corner only just touches the box, so any rounding could lose it.
+fn any_corner(edit rng: Rng, parts: [Bounds]) -> Point {
+  part = parts[rng.below(parts.size)]
+  geometry.per_axis(axis => if rng.chance(0.5) { part.low[axis] } else { part.high[axis] })
+}
+
+test "a ray finds each part that it touches in exact arithmetic, once" (seed: u32) {
+  var rng = random.new(seed)
+  terrain = each(Terrain.all)
+  parts = samples.boxes(edit rng, terrain, 1 + rng.below(80))
+  tree = Tree(parts, any_budget(edit rng, parts.size))
+
+  from = samples.point(edit rng, if rng.chance(0.7) { terrain } else { :extreme })
+  to = any_corner(edit rng, parts)
+  heading = samples.point(edit rng, if rng.chance(0.5) { :lattice } else { :extreme })
+  reach = if rng.chance(0.5) {
+    F64.infinity()
+  } else {
+    samples.coordinate(edit rng, :extreme).abs()
+  }
+
+  ray = Ray(if rng.chance(0.5) { from } else { to }, heading, reach)
+  found = tree.along_ray(ray)
+  expect Set.of(found).size == found.size
+  for number, part in parts { expect found.has(number) or not exact.ray_touches(ray, part) }
+
+  if [0, 1, 2].any(axis => not (to[axis] - from[axis]).is_finite()) {
+    expect Ray.between(from, to) fails BadRay {}
+    return
+  }
+
+  seen = tree.along_ray(Ray.between(from, to))
+  for number, part in parts {
+    expect seen.has(number) or not exact.segment_touches(from, to, part)
+  }
+}
+
+// A box's low faces lie on the grid here, so that only the ray test's own margin can save the hit.
+test "a ray that grazes an edge finds the part, at any scale" {
+  part = cube(0.0, 1.0)
+  tree = Tree([part], 1000)
+  size = F64(1).ldexp(each(-1060, -500, 0, 500, 1010))
+  for a in 1..20 {
+    for b in 40..60 {
+      (x, y) = (F64(a) * size, F64(b) * size)
+      expect tree.along_ray(Ray([-3.0 * x, 3.0 * y, 0.0], [x, -y, 0.0])) == [0]
+    }
+  }
+}
+
+test "a part is found though its distance is too large for an F64" {
+  part = cube(1e308, 1.5e308)
+  ray = Ray([-1e308; 3], [1e308; 3], 2.0)
+  expect exact.ray_touches(ray, part)
+  expect Tree([part], 1000).along_ray(ray) == [0]
+}
+
+test "a ray leaves out what's behind it, beside it and beyond its reach" {
+  tree = Tree(street(100), budget_for(100, 8))
+  expect tree.along_ray(Ray([15.0, 0.5, 0.5], [2.0, 0.0, -0.0], 12.5)).sorted() == [2, 3, 4]
+  expect tree.along_ray(Ray([15.0, 0.0, 1.0], [-1.0, 0.0, 0.0])).sorted() == [0, 1]
+  expect tree.along_ray(Ray([15.0, each(-1.0, 2.0), 0.5], [1.0, 0.0, 0.0])).is_empty()
+  expect tree.along_ray(Ray([20.5, 0.5, 0.5], [0.0; 3])) == [2]
+
+  across = Ray.between([20.5, -5.0, 0.5], [20.5, 5.0, 0.5])
+  expect tree.effort([across, across]) == Effort { nodes_visited: 6, candidates: 2 }
+}
+
+test "a ray that isn't finite, or has a negative reach, is refused" {
+  bad = each(F64.nan(), F64.infinity())
+  expect Ray([0.0, bad, 0.0], [1.0; 3]) fails BadRay {}
+  expect Ray([0.0; 3], [1.0, 1.0, bad]) fails BadRay {}
+  expect Ray([0.0; 3], [1.0; 3], -bad) fails BadRay {}
 }

@@ -36,6 +36,28 @@ pub fn Bounds.clipped_to(self, other: Bounds) -> Bounds {
   }
 }
 
+// The points origin + t × direction, for each t from 0 to `reach`, including both.
+pub type Ray { pub readonly origin: Point, pub readonly direction: Point, pub readonly reach: F64 }
+
+pub data BadRay {}
+
+pub BadRay is Shown {
+  fn text(self) -> Text {
+    "a ray needs a finite origin and direction, and a reach of at least 0"
+  }
+}
+
+// The direction may have any length. If that's zero, the ray is a single point.
+pub fn Ray.new(origin: Point, direction: Point, reach: F64 = F64.infinity()) -> Ray fails BadRay {
+  if not (is_finite(origin) and is_finite(direction) and reach >= 0.0) { fail BadRay {} }
+  Ray { origin, direction, reach: if direction.all(x => x == 0.0) { 0.0 } else { reach } }
+}
+
+// Returns the line that stops at `to`, where t is 1.
+pub fn Ray.between(from: Point, to: Point) -> Ray fails BadRay {
+  Ray(from, per_axis(axis => to[axis] - from[axis]), 1.0)
+}
+
 pub type Axis = Int where 0 <= it < 3
 
 pub inline fn per_axis<T>(value: fn(Axis) -> T) -> [T; 3] { [value(0), value(1), value(2)] }

@@ -1,0 +1,45 @@
+// Decides whether a ray touches a box in big integers, with no rounding at all.
+import big { Integer }
+import ./geometry { Bounds, Point, Ray }
+
+// Every finite F64 is a whole multiple of 2^-1074.
+fn scaled(x: F64) -> Integer {
+  exponent = Int((x.bits() >> 52) & 0x7ff)
+  fraction = Int(x.bits() & ((1 << 52) - 1)) + if exponent > 0 { 1 << 52 } else { 0 }
+  Integer.from_int(if x < 0.0 { -fraction } else { fraction }).shl(max(exponent - 1, 0))
+}
+
+// `bottom` is positive.
+data Fraction { top: Integer, bottom: Integer }
+
+fn Fraction.of(x: F64) -> Fraction { Fraction { top: scaled(x), bottom: scaled(1.0) } }
+
+fn Fraction.is_at_most(self, other: Fraction) -> Bool {
+  @top.mul(other.bottom).compare(other.top.mul(@bottom)) <= 0
+}
+
+pub fn ray_touches(ray: Ray, box: Bounds) -> Bool {
+  touches(ray.origin, ray.direction.map(scaled), ray.reach, box)
+}
+
+pub fn segment_touches(from: Point, to: Point, box: Bounds) -> Bool {
+  touches(from, [0, 1, 2].map(axis => scaled(to[axis]).sub(scaled(from[axis]))), 1.0, box)
+}
+
+fn touches(origin: Point, direction: [Integer], reach: F64, box: Bounds) -> Bool {
+  var entries: List<Fraction> = [Fraction.of(0.0)], exits = List<Fraction>()
+  if reach.is_finite() { exits.push(Fraction.of(reach)) }
+  for axis, speed in direction {
+    to_low = scaled(box.low[axis]).sub(scaled(origin[axis]))
+    to_high = scaled(box.high[axis]).sub(scaled(origin[axis]))
+    if speed.is_zero() {
+      if to_low.sign() > 0 or to_high.sign() < 0 { return false }
+    } else {
+      (near, far) = if speed.sign() > 0 { (to_low, to_high) } else { (to_high.neg(), to_low.neg()) }
+      entries.push(Fraction { top: near, bottom: speed.abs() })
+      exits.push(Fraction { top: far, bottom: speed.abs() })
+    }
+  }
+
+  entries.all(entry => exits.all(exit => entry.is_at_most(exit)))
+}
