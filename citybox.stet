@@ -22,6 +22,7 @@ pub type Point = geometry.Point
 pub type Bounds = geometry.Bounds
 pub type Ray = geometry.Ray
 pub type BadRay = geometry.BadRay
+pub type Hit = rays.Hit
 
 // The bits for each side of a box, from 1 to 8.
 pub type Bits = span.Bits
@@ -126,6 +127,16 @@ pub fn Tree.along_ray(self, ray: Ray) -> List<Int> {
   }
 
   found
+}
+
+// Returns the first part that a ray truly hits, or the lowest number in a tie.
+//
+// `hit_at` tests the real shape of a candidate, and returns the t at which the ray meets it, if it
+// does. That point has to be in the part's box. A t that isn't from 0 to the ray's reach is a miss.
+pub fn Tree.pick<E>(self, ray: Ray, hit_at: fn(Int) -> F64? fails E) -> Hit? fails E {
+  var probe = Probe(ray, @grid), best: Hit? = none
+  rays.pick(@packed, try @packed.root, edit probe, edit best, hit_at)
+  best
 }
 
 // The work that searches took.

@@ -177,3 +177,69 @@ test "a ray that isn't finite, or has a negative reach, is refused" {
   expect Ray([0.0; 3], [1.0, 1.0, bad]) fails BadRay {}
   expect Ray([0.0; 3], [1.0; 3], -bad) fails BadRay {}
 }
+
+// Returns where a ray enters a box.
+fn plain_entry(ray: Ray, box: Bounds) -> F64? {
+  var entry = 0.0, exit = ray.reach
+  for axis, speed in ray.direction {
+    if speed == 0.0 {
+      if not (box.low[axis] <= ray.origin[axis] <= box.high[axis]) { return none }
+    } else {
+      (a, b) =
+        ((box.low[axis] - ray.origin[axis]) / speed, (box.high[axis] - ray.origin[axis]) / speed)
+      (entry, exit) = (max(entry, min(a, b)), min(exit, max(a, b)))
+    }
+  }
+
+  if entry <= exit { entry } else { none }
+}
+
+test "a pick agrees with trying every part" (seed: u32, count: u8) {
+  var rng = random.new(seed)
+  terrain: Terrain = each(:lattice, :local, :surveyed)
+  parts = samples.boxes(edit rng, terrain, count)
+  tree = Tree(parts, any_budget(edit rng, count))
+  for _ in 0..10 {
+    ray = Ray.between(samples.point(edit rng, terrain), samples.point(edit rng, terrain))
+
+    // Every third part has a hole where the ray goes through.
+    times = List.filled_by(count, part => if part % 3 == 0 {
+      none
+    } else {
+      plain_entry(ray, parts[part])
+    })
+
+    var hits = List<Hit>()
+    for part, time in times {
+      if time is some(t) { hits.push(Hit { part, t }) }
+    }
+
+    expect tree.pick(ray, part => times[part]) == hits.min_by(hit => (hit.t, hit.part))
+  }
+}
+
+test "a pick doesn't ask about what's hidden" {
+  parts = street(100)
+  ray = Ray([555.0, 0.5, 0.5], [-1.0, 0.0, 0.0])
+  var asked = List<Int>()
+  hit = Tree(parts, budget_for(100, 8)).pick(ray, part => {
+    asked.push(part)
+    plain_entry(ray, parts[part])
+  })
+
+  expect hit == Hit { part: 55, t: 4.0 } and asked == [55]
+}
+
+data MeshMissing {}
+
+test "a pick passes on its caller's failure, and ignores a hit that's off the ray" {
+  tree = Tree(street(3), 1000)
+  ray = Ray([-1.0, 0.5, 0.5], [1.0, 0.0, 0.0], 50.0)
+  t = each(-1.0, 51.0, F64.nan())
+  expect tree.pick(ray, _ => t) is none
+  expect tree.pick(ray, part => if part == 1 {
+    fail MeshMissing {}
+  } else {
+    none
+  }) fails MeshMissing {}
+}

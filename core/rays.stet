@@ -17,3 +17,35 @@ pub simd fn search(tree: Packed, node: Node, probe: Probe, edit found: List<Int>
 
   visits
 }
+
+// A ray meets this part at origin + t × direction.
+pub data Hit { part: Int, t: F64 }
+
+// Looks under `node` for a better hit than `best`. It takes the nearest boxes first, and shortens
+// the probe at each hit, so that what's hidden is never decoded.
+pub simd fn pick<E>(
+  tree: Packed,
+  node: Node,
+  edit probe: Probe,
+  edit best: Hit?,
+  hit_at: fn(Int) -> F64? fails E,
+) fails E {
+  row = tree.decode(node)
+  crossings = probe.cross(row)
+  var waiting = crossings.lanes.below(node.child_count())
+  while waiting.pop_least(crossings.entries) is some(lane)
+      and crossings.entries[lane] <= probe.reach {
+    if not node.is_leaf() {
+      pick(tree, tree.child(node, lane, row.box(lane)), edit probe, edit best, hit_at)
+      continue
+    }
+
+    part = tree.part_number(node, lane)
+    t = hit_at(part) else continue
+    loses_tie = best is some(hit) and t == hit.t and hit.part < part
+    if 0.0 <= t <= probe.reach and not loses_tie {
+      best = Hit { part, t }
+      probe.reach = t
+    }
+  }
+}
