@@ -65,7 +65,7 @@ pub fn Tree.new(parts: [Bounds], budget_bytes: Int) -> Tree fails BuildError {
   model = enclose(parts)
   grid = Grid(model)
   groups = Hierarchy(parallel.filled_by(parts.size, number => Part {
-    box: grid.snap(parts[number]),
+    box: grid.covering(parts[number]),
     number,
   }))
 
@@ -113,7 +113,7 @@ pub fn Tree.in_region(self, bounds: Bounds) -> List<Int> fails BadRegion {
 
   var found = List<Int>()
   if @packed.root is some(root) and bounds.overlaps(@model) {
-    region.search(@packed, root, @grid.snap(bounds), edit found)
+    region.search(@packed, root, @grid.touching(bounds), edit found)
   }
 
   found

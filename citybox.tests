@@ -85,7 +85,7 @@ test "a region finds each part that it touches once, and only parts whose decode
     found = tree.in_region(area)
     expect Set.of(found).size == found.size
     expect numbers_where(parts, part => part.overlaps(area)).all(number => found.has(number))
-    expect found.all(number => decoded[number].overlaps(area))
+    expect found.sorted() == numbers_where(decoded, box => box.overlaps(area))
   }
 }
 
@@ -242,4 +242,8 @@ test "a pick passes on its caller's failure, and ignores a hit that's off the ra
   } else {
     none
   }) fails MeshMissing {}
+}
+
+test "round coordinates decode exactly, once the steps are fine enough" {
+  expect Tree(street(64), budget_for(64, 8)).decoded_boxes() == street(64)
 }

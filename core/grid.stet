@@ -48,13 +48,24 @@ pub fn Grid.new(model: Bounds) -> Grid {
   Grid { cell_size, origin: per_axis(axis => cells_from_zero(model.low[axis], cell_size)) }
 }
 
-// Returns the cells that a box touches, leaving out what's beyond the grid. The box has to be
-// ordered, and to overlap the model.
-pub fn Grid.snap(self, bounds: Bounds) -> GridBox {
+// Returns the fewest cells that cover a part. A cell includes both of its edges, so a part that
+// ends on a round number doesn't spill into the next cell, which would cost it a whole step.
+pub fn Grid.covering(self, part: Bounds) -> GridBox {
+  GridBox {
+    spans: per_axis(axis => {
+      low = @last_cell_at(axis, part.low[axis])
+      Span { low, high: max(low, @first_cell_at(axis, part.high[axis])) }
+    }),
+  }
+}
+
+// Returns all the cells that a region touches. It has to overlap the model, and may reach beyond
+// it.
+pub fn Grid.touching(self, region: Bounds) -> GridBox {
   GridBox {
     spans: per_axis(axis => Span {
-      low: @nearest_cell(axis, bounds.low[axis]),
-      high: @nearest_cell(axis, bounds.high[axis]),
+      low: @first_cell_at(axis, region.low[axis]),
+      high: @last_cell_at(axis, region.high[axis]),
     }),
   }
 }
@@ -71,7 +82,13 @@ pub fn Grid.bounds_of(self, box: GridBox) -> Bounds {
   }
 }
 
-fn Grid.nearest_cell(self, axis: Axis, x: F64) -> Cell {
+// A coordinate on an edge is in two cells. One that's off the grid gets the nearest.
+fn Grid.first_cell_at(self, axis: Axis, x: F64) -> Cell {
+  next_edge = -cells_from_zero(-x, @cell_size)
+  i32((next_edge - @origin[axis] - 1.0).to_int_clamped(0, last_cell))
+}
+
+fn Grid.last_cell_at(self, axis: Axis, x: F64) -> Cell {
   i32((cells_from_zero(x, @cell_size) - @origin[axis]).to_int_clamped(0, last_cell))
 }
 

@@ -7,7 +7,7 @@ test "a box's cells contain it" (seed: u32) {
   var model = parts[0]
   for part in parts { model = model.union(part) }
   grid = Grid(model)
-  expect parts.all(part => grid.bounds_of(grid.snap(part)).contains(part))
+  expect parts.all(part => grid.bounds_of(grid.covering(part)).contains(part))
 }
 
 test "a model of 100 km has cells of an eighth of a millimeter" {
@@ -16,5 +16,5 @@ test "a model of 100 km has cells of an eighth of a millimeter" {
 
 test "a tiny negative coordinate stays below zero in a huge model" {
   grid = Grid(cube(-1e300, 1e300))
-  expect grid.bounds_of(grid.snap(cube(-5e-324, 0.0))).low[0] < 0.0
+  expect grid.bounds_of(grid.covering(cube(-5e-324, 0.0))).low[0] < 0.0
 }
