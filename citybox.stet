@@ -52,7 +52,11 @@ pub fn budget_for(part_count: Size, bits: Bits) -> Size {
 }
 
 // Builds a tree of at most `budget_bytes`. It doesn't keep `parts`.
-pub fn Tree.new(parts: [Bounds], budget_bytes: Int) -> Tree fails BuildError {
+//
+// Precision goes where it saves the most work for searches like `sight_lines`. With none, it goes
+// where it would for random lines.
+pub fn Tree.new(parts: [Bounds], budget_bytes: Int, sight_lines: [Ray] = []) -> Tree
+    fails BuildError {
   claim if succeeds { result.size_in_bytes() <= budget_bytes }
 
   if parts.find_where(part => not (part.is_finite() and part.is_ordered())) is some(number) {
@@ -69,7 +73,8 @@ pub fn Tree.new(parts: [Bounds], budget_bytes: Int) -> Tree fails BuildError {
     number,
   }))
 
-  bits = budget.allocate(waste.estimate(groups), (budget_bytes - least) / bytes_per_bit)
+  curves = waste.estimate(groups, sight_lines.map(ray => Probe(ray, grid)))
+  bits = budget.allocate(curves, (budget_bytes - least) / bytes_per_bit)
   Tree { packed: Packed(groups, bits), grid, model }
 }
 

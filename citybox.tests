@@ -8,10 +8,23 @@ fn any_budget(edit rng: Rng, part_count: Size) -> Int {
   least + rng.below(budget_for(part_count, 8) - least + 20)
 }
 
+fn any_sight_lines(edit rng: Rng, terrain: Terrain) -> List<Ray> {
+  List.filled_by(
+    rng.below(3) * 10,
+    _ => Ray(samples.point(edit rng, terrain), samples.point(edit rng, :lattice)),
+  )
+}
+
+fn any_tree(edit rng: Rng, terrain: Terrain, parts: [Bounds]) -> Tree {
+  sight_lines = any_sight_lines(edit rng, terrain)
+  Tree(parts, any_budget(edit rng, parts.size), sight_lines)
+}
+
 test "every part is listed once, in a box that contains its original" (seed: u32, count: u8) {
   var rng = random.new(seed)
-  parts = samples.boxes(edit rng, each(Terrain.all), count)
-  tree = Tree(parts, any_budget(edit rng, count))
+  terrain = each(Terrain.all)
+  parts = samples.boxes(edit rng, terrain, count)
+  tree = any_tree(edit rng, terrain, parts)
   var numbers = List<Int>()
   tree.each_part((number, box) => {
     expect box.contains(parts[number]) and box.is_finite()
@@ -35,8 +48,9 @@ test "a larger budget never enlarges a part" (seed: u32, count: u8) {
   terrain = each(Terrain.all)
   parts = samples.boxes(edit rng, terrain, count)
   smaller = any_budget(edit rng, count)
-  loose = Tree(parts, smaller).decoded_boxes()
-  tight = Tree(parts, smaller + rng.below(100)).decoded_boxes()
+  sight_lines = any_sight_lines(edit rng, terrain)
+  loose = Tree(parts, smaller, sight_lines).decoded_boxes()
+  tight = Tree(parts, smaller + rng.below(100), sight_lines).decoded_boxes()
   for number, box in tight { expect loose[number].contains(box) }
 }
 
@@ -78,7 +92,7 @@ test "a region finds each part that it touches once, and only parts whose decode
   var rng = random.new(seed)
   terrain = each(Terrain.all)
   parts = samples.boxes(edit rng, terrain, count)
-  tree = Tree(parts, any_budget(edit rng, count))
+  tree = any_tree(edit rng, terrain, parts)
   decoded = tree.decoded_boxes()
   for _ in 0..10 {
     area = samples.box(edit rng, if rng.chance(0.8) { terrain } else { :extreme })
@@ -113,7 +127,7 @@ test "a ray finds each part that it touches in exact arithmetic, once" (seed: u3
   var rng = random.new(seed)
   terrain = each(Terrain.all)
   parts = samples.boxes(edit rng, terrain, 1 + rng.below(80))
-  tree = Tree(parts, any_budget(edit rng, parts.size))
+  tree = any_tree(edit rng, terrain, parts)
 
   from = samples.point(edit rng, if rng.chance(0.7) { terrain } else { :extreme })
   to = any_corner(edit rng, parts)
@@ -198,7 +212,7 @@ test "a pick agrees with trying every part" (seed: u32, count: u8) {
   var rng = random.new(seed)
   terrain: Terrain = each(:lattice, :local, :surveyed)
   parts = samples.boxes(edit rng, terrain, count)
-  tree = Tree(parts, any_budget(edit rng, count))
+  tree = any_tree(edit rng, terrain, parts)
   for _ in 0..10 {
     ray = Ray.between(samples.point(edit rng, terrain), samples.point(edit rng, terrain))
 
@@ -246,4 +260,14 @@ test "a pick passes on its caller's failure, and ignores a hit that's off the ra
 
 test "round coordinates decode exactly, once the steps are fine enough" {
   expect Tree(street(64), budget_for(64, 8)).decoded_boxes() == street(64)
+}
+
+test "bits go to whichever end of a street the sight lines cross" {
+  start = each(0.0, 4480.0)
+
+  // These pass between the parts, a meter from one, so every candidate is a false one.
+  gaps = List.filled_by(64, i => Ray([start + F64(10 * i + 2), -5.0, 0.5], [0.0, 1.0, 0.0]))
+  parts = street(512)
+  expect Tree(parts, budget_for(512, 3)).effort(gaps).candidates >= 32
+  expect Tree(parts, budget_for(512, 3), gaps).effort(gaps).candidates == 0
 }

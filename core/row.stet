@@ -68,6 +68,10 @@ pub inline fn Lanes.matching(is_member: fn(Lane) -> Bool) -> Lanes {
   Lanes { mask }
 }
 
+pub inline fn Lanes.has(self, lane: Lane) -> Bool { (@mask >> lane) & 1 == 1 }
+
+pub inline fn Lanes.size(self) -> Int { @mask.count_ones() }
+
 pub inline fn Lanes.below(self, count: Int) -> Lanes {
   Lanes { mask: @mask & ((u32(1) << count) - 1) }
 }
