@@ -71,12 +71,17 @@ fn City.add(edit self, kind: Kind, low: Point, size: Point) {
   @kinds.push(kind)
 }
 
-// Returns lines of 300 m, from the eyes of people in the streets of the city's center.
-pub fn City.street_views(self, seed: Int, count: Size) -> List<Ray> {
+// Returns lines of 300 m, from the eyes of people in the streets. They stand around the center,
+// within `spread` of the city's width.
+pub fn City.street_views(self, seed: Int, count: Size, spread: F64) -> List<Ray> {
   var rng = random.new(seed)
   List.filled_by(count, _ => {
-    street = ((0.4 + 0.2 * rng.float()) * @width / plot_size).floor()
-    eye = [street * plot_size + rng.float() * street_width, (0.4 + 0.2 * rng.float()) * @width, 1.7]
+    street = ((0.5 + spread * (rng.float() - 0.5)) * @width / plot_size).floor()
+    eye = [
+      street * plot_size + rng.float() * street_width,
+      (0.5 + spread * (rng.float() - 0.5)) * @width,
+      1.7,
+    ]
     (turn, tilt) = (rng.float() * tau, rng.float() * 0.25 - 0.02)
     Ray(eye, [turn.cos() * tilt.cos(), turn.sin() * tilt.cos(), tilt.sin()], reach: 300.0)
   })
