@@ -10,8 +10,8 @@ import parallel
 import ./core/budget
 import ./core/geometry
 import ./core/grid { Grid }
-import ./core/hierarchy { Hierarchy, Part }
-import ./core/packed { Packed, bytes_per_bit, node_count, packed_size }
+import ./core/hierarchy { Hierarchy, Part, node_count }
+import ./core/packed { Packed, bytes_per_bit, packed_size }
 import ./core/probe { Probe }
 import ./core/rays
 import ./core/region
@@ -58,6 +58,9 @@ pub fn budget_for(part_count: Size, bits: Bits) -> Size {
 pub fn Tree.new(parts: [Bounds], budget_bytes: Int, sight_lines: [Ray] = []) -> Tree
     fails BuildError {
   claim if succeeds { result.size_in_bytes() <= budget_bytes }
+  claim succeeds
+    == (budget_bytes >= budget_for(parts.size, 1)
+      and parts.all(part => part.is_finite() and part.is_ordered()))
 
   if parts.find_where(part => not (part.is_finite() and part.is_ordered())) is some(number) {
     fail :bad_part(number)

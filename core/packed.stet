@@ -7,7 +7,7 @@
 //
 // Every field starts at its lowest bit, and is zero for a child that's absent.
 import ./grid { GridBox }
-import ./hierarchy { Group, Hierarchy, fan_out }
+import ./hierarchy { Group, Hierarchy, fan_out, node_count }
 import ./row { Lane, Row }
 import ./span { Bits, Ruler, min_bits }
 
@@ -27,6 +27,8 @@ pub type Packed { pub readonly bytes: List<u8>, pub readonly root: Node?, number
 // Packs a hierarchy, with `bits[i]` for each side of the children of its node i.
 pub fn Packed.new(tree: Hierarchy, bits: [Bits]) -> Packed {
   require bits.size == tree.nodes.size
+
+  claim result.bytes.size == packed_size(tree.parts.size, bits.sum())
 
   number_width = number_width_for(tree.parts.size)
   var starts = List<Size>(), end = 0
@@ -81,16 +83,6 @@ pub fn packed_size(part_count: Size, total_bits: Size) -> Size {
   leaves = part_count.ceil_div(fan_out)
   heads = leaves * number_width_for(part_count) + (node_count(part_count) - leaves) * link_size
   heads + total_bits * bytes_per_bit + padding
-}
-
-pub fn node_count(part_count: Size) -> Size {
-  var level = part_count.ceil_div(fan_out), total = level
-  while level > 1 {
-    level = level.ceil_div(fan_out)
-    total += level
-  }
-
-  total
 }
 
 fn number_width_for(part_count: Size) -> Size { u64(max(part_count - 1, 0)).bit_width() }
