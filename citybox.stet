@@ -90,7 +90,7 @@ fn enclose(parts: [Bounds]) -> Bounds {
 
 pub fn Tree.part_count(self) -> Size { @packed.root?.part_count else 0 }
 
-// Returns all the memory that the tree takes, including its part numbers.
+// Returns the memory that the tree asks for, including its part numbers and header.
 pub fn Tree.size_in_bytes(self) -> Int { header_size + @packed.bytes.size }
 
 // Calls `visit` with each part's number and decoded box, and stops if it fails.

@@ -83,6 +83,7 @@ fn group(start: Size, end: Size, is_leaf: Bool, box_at: fn(Size) -> GridBox) -> 
 const smallest_parallel_job = 8192
 
 // Reorders the parts so that each aligned run of 8, 64, 512… of them is compact.
+// allow(may-not-terminate): a cut leaves at least one subtree on each side.
 fn arrange(edit parts: [Part]) {
   if parts.size <= fan_out { return }
 

@@ -166,6 +166,7 @@ pub inline fn Packed.part_number(self, leaf: Node, lane: Lane) -> Size {
 }
 
 // Calls `visit` with the number and the decoded box of each part under a node.
+// allow(may-not-terminate): each call is one level nearer to the leaves.
 pub fn Packed.each_part<E>(self, node: Node, visit: fn(Size, GridBox) fails E) fails E {
   row = @decode(node)
   for lane in 0..node.child_count() {

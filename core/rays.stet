@@ -4,6 +4,7 @@ import ./probe { Probe }
 
 // Adds the number of each part under `node` whose decoded box the ray may touch, and returns how
 // many nodes were visited.
+// allow(may-not-terminate): each call is one level nearer to the leaves.
 pub simd fn search(tree: Packed, node: Node, probe: Probe, edit found: List<Int>) -> Int {
   row = tree.decode(node)
   var visits = 1
@@ -23,6 +24,7 @@ pub data Hit { part: Int, t: F64 }
 
 // Looks under `node` for a better hit than `best`. It takes the nearest boxes first, and shortens
 // the probe at each hit, so that what's hidden is never decoded.
+// allow(may-not-terminate): each call is one level nearer to the leaves.
 pub simd fn pick<E>(
   tree: Packed,
   node: Node,

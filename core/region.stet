@@ -4,6 +4,7 @@ import ./packed { Node, Packed }
 import ./row { Lanes, Row }
 
 // Adds the number of each part under `node` whose decoded box overlaps the region.
+// allow(may-not-terminate): each call is one level nearer to the leaves.
 pub simd fn search(tree: Packed, node: Node, region: GridBox, edit found: List<Int>) {
   if region.contains(node.box) { return add_all(tree, node, edit found) }
 
@@ -28,6 +29,7 @@ inline fn overlapping(row: Row, region: GridBox) -> Lanes {
 }
 
 // This decodes no boxes, so each child is just handed its parent's.
+// allow(may-not-terminate): each call is one level nearer to the leaves.
 fn add_all(tree: Packed, node: Node, edit found: List<Int>) {
   for lane in 0..node.child_count() {
     if node.is_leaf() {

@@ -86,6 +86,7 @@ pub Lanes is Iterator {
 }
 
 // Removes and returns the lane that has the least key.
+// allow(may-not-terminate): each pass clears a bit of the mask.
 pub inline fn Lanes.pop_least(edit self, keys: [F64; fan_out]) -> Lane? {
   var rest = copy self
   var least = try rest.next()

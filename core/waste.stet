@@ -36,6 +36,7 @@ pub fn estimate(tree: Hierarchy, sight_lines: [Probe]) -> List<WasteCurve> {
 data Traffic { lines: List<Int>, share: F64 }
 
 // Fills in the curves of a node and all that's under it.
+// allow(may-not-terminate): each call is one level nearer to the leaves.
 fn survey(tree: Hierarchy, at: Size, probes: [Probe], traffic: Traffic, edit curves: [WasteCurve]) {
   node = tree.nodes[at]
   findings = examine(tree, node, probes, traffic.lines)

@@ -15,6 +15,7 @@ pub type Kind = ground | slab | column | window | pipe | fitting
 
 pub data City { boxes: List<Bounds> = [], kinds: List<Kind> = [], width: F64 }
 
+// allow(may-not-terminate): each plot adds parts.
 pub fn City.new(part_count: Size) -> City {
   row_size = (part_count / parts_per_plot).isqrt() + 1
   var city = City { width: F64(row_size) * plot_size }, rng = random.new(2027), plot = 0
