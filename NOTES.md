@@ -10,3 +10,12 @@
 3. Each part is in exactly one leaf, so no search reports it twice.
 4. Extra precision never makes a part's decoded box larger, on any side.
 5. The tree never takes more bytes than my budget.
+
+## Other rules
+- The budget counts the bytes that the tree asks for, with a fixed 192 for its header. The allocator may round its one list up to a whole page.
+- A tree uses all but at most 5 bytes of its budget, until every node has 8 bits per side.
+- A tree can't be edited. Build another when the model changes. It may have no parts.
+- A region may be infinite. One that's inside out or has a NaN fails with `BadRegion`.
+- A ray fails with `BadRay` unless its origin and direction are finite and its reach is at least 0. One with a zero direction is a single point.
+- In a pick, the lowest part number wins a tie, and a t that isn't from 0 to the ray's reach is a miss.
+- The grid spans the whole model, so a stray part that's millions of kilometers away makes every box coarser. Searches then slow down, but still miss nothing.
