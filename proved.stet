@@ -16,10 +16,13 @@ pub proof fn precision_only_shrinks(loose: Span, tight: Span, child: Span, few: 
 
   spec coarse = Ruler(loose, few)
   spec fine = Ruler(tight, many)
+
+  // The coarse step fits the loose parent, and the tight one spans no more of those steps.
+  prove (loose.high >> coarse.shift) - (loose.low >> coarse.shift) < 1 << few by bits
   prove (tight.high >> coarse.shift) <= (loose.high >> coarse.shift) by bits
   prove (tight.low >> coarse.shift) >= (loose.low >> coarse.shift) by bits
 
-  // The coarse step would fit the tight parent too, so the fine one can't be longer.
+  // So the fine step can't be longer.
   step_is_finest(tight, many, coarse.shift)
   finer_step_only_shrinks(coarse, fine, child)
 }
