@@ -1,5 +1,3 @@
-import arrays
-
 const steady: WasteCurve = [14.0, 12.0, 10.0, 8.0, 6.0, 4.0, 2.0, 0.0]
 
 test "bits go where they save the most" {
@@ -17,8 +15,14 @@ test "a node gets a bit that only helps along with later ones" {
 type Levels = List<[u8; 8]> where it.size <= 12
 
 // These curves have many ties, and needn't fall.
+fn rough_curve(levels: [u8; 8]) -> WasteCurve {
+  var curve = [F32(0); 8]
+  for i, level in levels { curve[i] = F32(level % 4) }
+  curve
+}
+
 test "one more upgrade adds a bit to one node, and takes none away" (levels: Levels) {
-  curves = levels.map(curve => arrays.map(curve, level => F32(level % 4)))
+  curves = levels.map(rough_curve)
   for spare in 0..curves.size * 7 {
     fewer = allocate(curves, spare)
     more = allocate(curves, spare + 1)
