@@ -57,7 +57,7 @@ These are for the demo's city at 4,000,000 parts, on four cores of an AMD EPYC. 
 - Forty million parts built in 9 s. A build needs about 60 bytes a part of scratch memory, which is outside the budget.
 
 ## How it works
-- **Grid** (core/grid.stet). Boxes are snapped outward to 2^30 cells along the model's longest side, which is finer than a millimeter for a model of 1,000 km.
+- **Grid** (core/grid.stet). Boxes are snapped outward to a grid of up to 2^30 cells along the model's longest side, which is finer than a millimeter for a model of 1,000 km.
 - **Tree** (core/hierarchy.stet). Parts are grouped eight to a node, by surface area.
 - **Offsets** (core/span.stet). Each side is a count of steps inward from its decoded parent. Steps are aligned powers of two, so a finer step or a tighter parent can't push a side outward.
 - **Precision** (core/waste.stet, core/budget.stet). Needless visits are counted at each node for each precision, and blended with an estimate from areas. Extra bits are ranked by what they save, and the budget buys the top of that ranking.
