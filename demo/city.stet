@@ -89,8 +89,9 @@ pub fn City.street_views(self, seed: Int, count: Size, spread: F64) -> List<Ray>
 }
 
 // Returns the t at which a ray meets a part. A real program would test the part's mesh here.
-pub fn City.hit_at(self, part: Int, ray: Ray) -> F64? {
-  box = @boxes[part]
+pub fn City.hit_at(self, part: Int, ray: Ray) -> F64? { entry_into(@boxes[part], ray) }
+
+pub fn entry_into(box: Bounds, ray: Ray) -> F64? {
   var entry = 0.0, exit = ray.reach
   for axis, speed in ray.direction {
     (to_low, to_high) = (box.low[axis] - ray.origin[axis], box.high[axis] - ray.origin[axis])
