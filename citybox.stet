@@ -30,7 +30,7 @@ pub type Bits = span.Bits
 // The budget is charged this much for the Tree itself, apart from its one list of bytes.
 const header_size = 192
 
-pub type Tree { packed: Packed, grid: Grid, model: Bounds }
+pub type Tree { packed: Packed, grid: Grid }
 
 // These hold the number of the first bad part, and the least budget that would do.
 pub type BuildError = bad_part(Size) | budget_too_small(Size)
@@ -69,8 +69,7 @@ pub fn Tree.new(parts: [Bounds], budget_bytes: Int, sight_lines: [Ray] = []) -> 
   least = budget_for(parts.size, min_bits)
   if budget_bytes < least { fail :budget_too_small(least) }
 
-  model = enclose(parts)
-  grid = Grid(model)
+  grid = Grid(enclose(parts))
   groups = Hierarchy(parallel.filled_by(parts.size, number => Part {
     box: grid.covering(parts[number]),
     number,
@@ -78,7 +77,7 @@ pub fn Tree.new(parts: [Bounds], budget_bytes: Int, sight_lines: [Ray] = []) -> 
 
   curves = waste.estimate(groups, sight_lines.map(ray => Probe(ray, grid)))
   bits = budget.allocate(curves, (budget_bytes - least) / bytes_per_bit)
-  Tree { packed: Packed(groups, bits), grid, model }
+  Tree { packed: Packed(groups, bits), grid }
 }
 
 fn enclose(parts: [Bounds]) -> Bounds {
@@ -96,12 +95,15 @@ pub fn Tree.size_in_bytes(self) -> Int { header_size + @packed.bytes.size }
 // Calls `visit` with each part's number and decoded box, and stops if it fails.
 pub fn Tree.each_part<E>(self, visit: fn(Int, Bounds) fails E) fails E {
   root = @packed.root else return
-  @packed.each_part(root, (number, box) => visit(number, @grid.bounds_of(box).clipped_to(@model)))
+  @packed.each_part(
+    root,
+    (number, box) => visit(number, @grid.bounds_of(box).clipped_to(@grid.model)),
+  )
 }
 
 // Returns every part's decoded box, in the order that the parts were given.
 pub fn Tree.decoded_boxes(self) -> List<Bounds> {
-  var boxes = List.filled(@part_count(), @model)
+  var boxes = List.filled(@part_count(), @grid.model)
   @each_part((number, box) => { boxes[number] = box })
   boxes
 }
@@ -120,7 +122,7 @@ pub fn Tree.in_region(self, bounds: Bounds) -> List<Int> fails BadRegion {
   if not bounds.is_ordered() { fail BadRegion {} }
 
   var found = List<Int>()
-  if @packed.root is some(root) and bounds.overlaps(@model) {
+  if @packed.root is some(root) and bounds.overlaps(@grid.model) {
     region.search(@packed, root, @grid.touching(bounds), edit found)
   }
 
@@ -143,7 +145,7 @@ pub fn Tree.along_ray(self, ray: Ray) -> List<Int> {
 // does. That point has to be in the part's box. A t that isn't from 0 to the ray's reach is a miss.
 pub fn Tree.pick<E>(self, ray: Ray, hit_at: fn(Int) -> F64? fails E) -> Hit? fails E {
   var probe = Probe(ray, @grid), best: Hit? = none
-  rays.pick(@packed, try @packed.root, edit probe, edit best, hit_at)
+  rays.pick(@packed, try @packed.root, @grid, ray.reach, edit probe, edit best, hit_at)
   best
 }
 

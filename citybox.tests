@@ -208,6 +208,38 @@ fn plain_entry(ray: Ray, box: Bounds) -> F64? {
   if entry <= exit { entry } else { none }
 }
 
+// Returns a box that's larger by `margin` on every side.
+fn widened(box: Bounds, margin: F64) -> Bounds {
+  Bounds {
+    low: geometry.per_axis(axis => box.low[axis] - margin),
+    high: geometry.per_axis(axis => box.high[axis] + margin),
+  }
+}
+
+test "a ray's candidates are the decoded boxes that it meets or grazes, from near or far" (
+  seed: u32,
+  count: u8,
+) {
+  var rng = random.new(seed)
+  terrain: Terrain = each(:lattice, :local, :surveyed)
+  parts = samples.boxes(edit rng, terrain, 1 + Int(count))
+  tree = any_tree(edit rng, terrain, parts)
+  decoded = tree.decoded_boxes()
+  for distance in [0.0, 1.0, 30.0, 1e3, 1e6] {
+    (target, heading) = (any_corner(edit rng, parts), samples.point(edit rng, :local))
+    origin = geometry.per_axis(axis => target[axis] - distance * heading[axis])
+    ray = Ray(origin, heading, distance + rng.float())
+    found = tree.along_ray(ray)
+    for number, box in decoded {
+      if found.has(number) {
+        expect plain_entry(ray, widened(box, 0.01)) is not none
+      } else {
+        expect plain_entry(ray, box) is none
+      }
+    }
+  }
+}
+
 test "a pick agrees with trying every part" (seed: u32, count: u8) {
   var rng = random.new(seed)
   terrain: Terrain = each(:lattice, :local, :surveyed)

@@ -33,6 +33,7 @@ pub fn Town.new(row_size: Size) -> Town {
       low: [x, south, ground - 0.3],
       high: [x + road_width, south + length, ground],
     })
+
     town.boxes.push(Bounds {
       low: [west, y, ground - 0.3],
       high: [west + length, y + road_width, ground],

@@ -29,7 +29,12 @@ pub inline fn GridBox.area(self) -> F64 {
 }
 
 // `origin` is where cell 0 starts, as a whole number of cells from the caller's zero.
-pub type Grid { cell_size: F64, origin: [F64; 3] }
+pub type Grid {
+  pub readonly model: Bounds,
+  pub readonly cell_size: F64,
+  pub readonly cells_per_unit: F64,
+  origin: [F64; 3],
+}
 
 // Returns a grid that covers a finite model.
 pub fn Grid.new(model: Bounds) -> Grid {
@@ -45,8 +50,12 @@ pub fn Grid.new(model: Bounds) -> Grid {
 
   (_, exponent) = least_size.frexp()
   cell_size = F64(1).ldexp(exponent)
-  Grid { cell_size, origin: per_axis(axis => cells_from_zero(model.low[axis], cell_size)) }
+  origin = per_axis(axis => cells_from_zero(model.low[axis], cell_size))
+  Grid { model, cell_size, cells_per_unit: 1.0 / cell_size, origin }
 }
+
+// Returns a coordinate in cells. Rounding may move it onto a cell's edge, but never past one.
+pub inline fn Grid.position(self, axis: Axis, x: F64) -> F64 { x * @cells_per_unit - @origin[axis] }
 
 // Returns the fewest cells that cover a part. A cell includes both of its edges, so a part that
 // ends on a round number doesn't spill into the next cell, which would cost it a whole step.
@@ -71,9 +80,7 @@ pub fn Grid.touching(self, region: Bounds) -> GridBox {
 }
 
 // Returns the coordinate at which a cell starts.
-pub inline fn Grid.edge(self, axis: Axis, cell: i32) -> F64 {
-  (F64(cell) + @origin[axis]) * @cell_size
-}
+inline fn Grid.edge(self, axis: Axis, cell: i32) -> F64 { (F64(cell) + @origin[axis]) * @cell_size }
 
 pub fn Grid.bounds_of(self, box: GridBox) -> Bounds {
   Bounds {

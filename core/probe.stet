@@ -1,74 +1,134 @@
-// Tests a ray against eight boxes at once. Rounding can add a hit here, but can't lose one.
+// Tests a ray against a row of boxes at once. Rounding can add a hit here, but can't lose one.
+//
+// The ray's start is widened to whole cells, so its distance to any face is an exact integer.
+// Progress along the ray is measured in cells of the axis on which it moves fastest.
+import hint
 import ./geometry { Ray, per_axis }
 import ./grid { Grid }
 import ./hierarchy { fan_out }
 import ./row { Lanes, Row }
+import ./span { grid_bits }
 
-// Each t is moved outward by this share of itself. Its own relative error is under 2^-50: 2^-51
-// from a reciprocal that's subnormal, and 2^-53 each from `Ray.between`, the scale and the
-// distance. The last product is rounded too, but that can't swap two numbers' order.
-const margin = 1.0 / F64(1 << 48)
+// An entry and an exit each have three roundings of 2^-24, which this more than makes up for.
+const leeway: F32 = 1.0 + 1.0 / F32(1 << 20)
 
-// An origin nearer to zero than this can be subtracted from any F64 without overflow.
-const safe_origin = 1e290
+// A ray that's this many times slower on one axis can't cross a cell of it while it's in the grid.
+const slowest = F64(1 << 40)
 
-// A ray's progress along one axis. A distance from the origin, times a scale, is a bound on t.
-data Course { origin: F64, is_backward: Bool, entry_scale: F64, exit_scale: F64 }
+const least_positive = 5e-324
 
-fn Course.new(origin: F64, speed: F64) -> Course {
-  if speed == 0.0 {
-    return Course {
-      origin,
-      is_backward: false,
-      entry_scale: F64.infinity(),
-      exit_scale: F64.infinity(),
-    }
-  }
+// A ray can start within `radius` cells of the grid's middle, and its distances still fit an i32.
+const middle = 1 << (grid_bits - 1)
+const radius = 1 << grid_bits
 
-  // An overflow would put an entry too late. It does no harm to an exit.
-  scale = 1.0 / speed
-  finite_scale = scale.clamp(-F64.max_value(), F64.max_value())
+type Edge = i32 where middle - radius <= it <= middle + radius
+
+// On one axis, the ray starts strictly between two cell edges, and takes `pace` to cross a cell.
+data Course { below: Edge, above: Edge, pace: F32 }
+
+// The ray starts somewhere from `low` to `high`, which are in cells.
+inline fn Course.new(low: F64, high: F64, pace: F64) -> Course {
   Course {
-    origin,
-    is_backward: speed < 0.0,
-    entry_scale: if origin.abs() < safe_origin { finite_scale * (1.0 - margin) } else { 0.0 },
-    exit_scale: scale * (1.0 + margin),
+    below: i32((low.ceil() - 1.0).to_int_clamped(middle - radius, middle + radius)),
+    above: i32((high.floor() + 1.0).to_int_clamped(middle - radius, middle + radius)),
+    pace: F32(pace.clamp(-slowest, slowest)),
   }
 }
 
-pub type Probe { grid: Grid, courses: [Course; 3], pub reach: F64 }
+// `start` is the ray's t where the probe starts, or a little less.
+pub type Probe { courses: [Course; 3], start: F64, top_speed: F64, pub readonly reach: F32 = 0.0 }
 
-pub fn Probe.new(ray: Ray, grid: Grid) -> Probe {
-  Probe {
-    grid,
-    courses: per_axis(axis => Course(ray.origin[axis], ray.direction[axis])),
-    reach: ray.reach,
+pub inline fn Probe.new(ray: Ray, grid: Grid) -> Probe {
+  var top_speed = least_positive, is_near = true
+  cells = per_axis(axis => grid.position(axis, ray.origin[axis]))
+  for axis in 0..3 {
+    speed = ray.direction[axis].abs()
+    top_speed = if speed > top_speed { speed } else { top_speed }
+    is_near &= (cells[axis] - F64(middle)).abs() < F64(radius)
   }
+
+  if not is_near { return Probe.from_afar(ray, grid, top_speed) }
+
+  courses = per_axis(axis => Course(cells[axis], cells[axis], top_speed / ray.direction[axis]))
+  var probe = Probe { courses, start: 0.0, top_speed }
+  probe.end_at(ray.reach, grid)
+  probe
 }
 
-// The ray doesn't enter a lane's box before the t in `entries`.
-pub data Crossings { lanes: Lanes, entries: [F64; fan_out] }
+// Starts the probe where the ray would enter the model, give or take the error in working that out.
+fn Probe.from_afar(ray: Ray, grid: Grid, top_speed: F64) -> Probe {
+  hint.no_inline()
+
+  var entry = 0.0
+  for axis, speed in ray.direction {
+    face = if speed > 0.0 { grid.model.low[axis] } else { grid.model.high[axis] }
+    if speed != 0.0 { entry = max(entry, (face - ray.origin[axis]) / speed) }
+  }
+
+  // The entry has three roundings of 2^-53, counting one in `Ray.between`, and may have
+  // underflowed.
+  error = entry / F64(1 << 48) + 2.0 * least_positive
+  ranges = per_axis(axis => {
+    (origin, speed) = (ray.origin[axis], ray.direction[axis])
+    x = if speed == 0.0 { origin } else { origin + entry * speed }
+    spread = if speed == 0.0 { 0.0 } else { error * speed.abs() + 2.0 * grid.cell_size }
+
+    // After an overflow, it could be anywhere.
+    if x.is_finite() {
+      (grid.position(axis, x - spread), grid.position(axis, x + spread))
+    } else {
+      (0.0, F64(radius))
+    }
+  })
+
+  var probe = Probe {
+    courses: per_axis(
+      axis => Course(ranges[axis].0, ranges[axis].1, top_speed / ray.direction[axis])
+    ),
+    start: if entry.is_finite() { entry - error } else { 0.0 },
+    top_speed,
+    reach: -1.0,
+  }
+
+  if ranges.all(((low, high)) => low <= F64(radius) and high >= 0.0) {
+    probe.end_at(ray.reach, grid)
+  }
+
+  probe
+}
+
+// Stops the probe at a t of the ray's.
+pub inline fn Probe.end_at(edit self, t: F64, grid: Grid) {
+  @reach = F32((t - @start) * @top_speed * grid.cells_per_unit)
+}
+
+// Whether the probe goes as far as a box that it enters at `entry`.
+pub inline fn Probe.reaches(self, entry: F32) -> Bool { entry <= @reach * leeway }
+
+// `entries` says how far along the probe each lane's box starts.
+pub data Crossings { lanes: Lanes, entries: [F32; fan_out] }
 
 pub inline fn Probe.cross(self, row: Row) -> Crossings {
-  var entries = [0.0; fan_out], exits = [@reach; fan_out]
+  var entries = [F32(0); fan_out], exits = [@reach; fan_out]
   for axis in 0..3 {
     course = @courses[axis]
-    var near = [i32(0); fan_out], far = [i32(0); fan_out]
     for lane in 0..fan_out {
-      (low, high) = (row.low[axis][lane], row.high[axis][lane] +% 1)
-      near[lane] = if course.is_backward { high } else { low }
-      far[lane] = if course.is_backward { low } else { high }
-    }
-
-    // A ray that runs along a face gives 0 × infinity. That's NaN, which these comparisons pass
-    // over, where `min` and `max` wouldn't.
-    for lane in 0..fan_out {
-      entry = (@grid.edge(axis, near[lane]) - course.origin) * course.entry_scale
-      exit = (@grid.edge(axis, far[lane]) - course.origin) * course.exit_scale
-      entries[lane] = if entry > entries[lane] { entry } else { entries[lane] }
-      exits[lane] = if exit < exits[lane] { exit } else { exits[lane] }
+      // A cell less an Edge can't wrap, and a guard would cost more than the subtraction.
+      to_low = F32(row.low[axis][lane] -% course.above) * course.pace
+      to_high = F32(row.high[axis][lane] -% (course.below - 1)) * course.pace
+      entries[lane] = later(entries[lane], earlier(to_low, to_high))
+      exits[lane] = earlier(exits[lane], later(to_low, to_high))
     }
   }
 
-  Crossings { lanes: Lanes.matching(lane => entries[lane] <= exits[lane]), entries }
+  Crossings { lanes: Lanes.matching(lane => entries[lane] <= exits[lane] * leeway), entries }
+}
+
+// These are one instruction each, where `min` and `max` take more to handle a NaN.
+inline fn earlier(a: F32, b: F32) -> F32 {
+  if a < b { a } else { b }
+}
+
+inline fn later(a: F32, b: F32) -> F32 {
+  if a > b { a } else { b }
 }

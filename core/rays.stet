@@ -1,4 +1,5 @@
 // Searches the packed tree along a ray.
+import ./grid { Grid }
 import ./packed { Node, Packed }
 import ./probe { Probe }
 
@@ -28,6 +29,8 @@ pub data Hit { part: Int, t: F64 }
 pub simd fn pick<E>(
   tree: Packed,
   node: Node,
+  grid: Grid,
+  reach: F64,
   edit probe: Probe,
   edit best: Hit?,
   hit_at: fn(Int) -> F64? fails E,
@@ -36,18 +39,18 @@ pub simd fn pick<E>(
   crossings = probe.cross(row)
   var waiting = crossings.lanes.below(node.child_count())
   while waiting.pop_least(crossings.entries) is some(lane)
-      and crossings.entries[lane] <= probe.reach {
+      and probe.reaches(crossings.entries[lane]) {
     if not node.is_leaf() {
-      pick(tree, tree.child(node, lane, row.box(lane)), edit probe, edit best, hit_at)
+      pick(tree, tree.child(node, lane, row.box(lane)), grid, reach, edit probe, edit best, hit_at)
       continue
     }
 
     part = tree.part_number(node, lane)
     t = hit_at(part) else continue
     loses_tie = best is some(hit) and t == hit.t and hit.part < part
-    if 0.0 <= t <= probe.reach and not loses_tie {
+    if 0.0 <= t <= (best?.t else reach) and not loses_tie {
       best = Hit { part, t }
-      probe.reach = t
+      probe.end_at(t, grid)
     }
   }
 }
