@@ -10,12 +10,11 @@ import parallel
 import ./core/budget
 import ./core/geometry
 import ./core/grid { Grid }
-import ./core/hierarchy { Hierarchy, Part, node_count }
-import ./core/packed { Packed, bytes_per_bit, packed_size }
+import ./core/hierarchy { Hierarchy, Part }
+import ./core/packed { Packed }
 import ./core/probe { Probe }
 import ./core/rays
 import ./core/region
-import ./core/span { min_bits }
 import ./core/waste
 
 pub type Point = geometry.Point
@@ -25,10 +24,10 @@ pub type BadRay = geometry.BadRay
 pub type Hit = rays.Hit
 
 // The bits for each side of a box, from 1 to 8.
-pub type Bits = span.Bits
+pub type Bits = Int where 1 <= it <= 8
 
 // The budget is charged this much for the Tree itself, apart from its one list of bytes.
-const header_size = 192
+const header_size = 159
 
 pub type Tree { packed: Packed, grid: Grid }
 
@@ -45,10 +44,21 @@ BuildError is Shown {
   }
 }
 
-// Returns the budget in bytes that gives a tree an average of `bits` for each side. One bit is the
-// least that a tree can have, and it has no use for more than eight.
+// Returns the budget in bytes for an average of `bits` for each side. One bit is the least that's
+// accepted.
+//
+// It's the size of a plain tree with that many bits throughout, eight children to a node and whole
+// part numbers. Whatever the real tree saves on those goes to precision.
 pub fn budget_for(part_count: Size, bits: Bits) -> Size {
-  header_size + packed_size(part_count, node_count(part_count) * bits)
+  leaves = part_count.ceil_div(8)
+  var branches = 0, level = leaves
+  while level > 1 {
+    level = level.ceil_div(8)
+    branches += level
+  }
+
+  heads = leaves * packed.number_width_for(part_count) + branches * 8
+  header_size + packed.padding + heads + (leaves + branches) * 6 * bits
 }
 
 // Builds a tree of at most `budget_bytes`. It doesn't keep `parts`.
@@ -57,8 +67,8 @@ pub fn budget_for(part_count: Size, bits: Bits) -> Size {
 // where it would for random lines.
 pub fn Tree.new(parts: [Bounds], budget_bytes: Int, sight_lines: [Ray] = []) -> Tree
     fails BuildError {
-  claim if succeeds { result.size_in_bytes() <= budget_bytes }
-  claim succeeds
+  tested claim if succeeds { result.size_in_bytes() <= budget_bytes }
+  tested claim succeeds
     == (budget_bytes >= budget_for(parts.size, 1)
       and parts.all(part => part.is_finite() and part.is_ordered()))
 
@@ -66,7 +76,7 @@ pub fn Tree.new(parts: [Bounds], budget_bytes: Int, sight_lines: [Ray] = []) -> 
     fail :bad_part(number)
   }
 
-  least = budget_for(parts.size, min_bits)
+  least = budget_for(parts.size, 1)
   if budget_bytes < least { fail :budget_too_small(least) }
 
   grid = Grid(enclose(parts))
@@ -75,8 +85,8 @@ pub fn Tree.new(parts: [Bounds], budget_bytes: Int, sight_lines: [Ray] = []) -> 
     number,
   }))
 
-  curves = waste.estimate(groups, sight_lines.map(ray => Probe(ray, grid)))
-  bits = budget.allocate(curves, (budget_bytes - least) / bytes_per_bit)
+  bids = waste.estimate(groups, sight_lines.map(ray => Probe(ray, grid)))
+  bits = budget.allocate(bids, budget_bytes - header_size - packed.bare_size(groups))
   Tree { packed: Packed(groups, bits), grid }
 }
 
@@ -87,18 +97,14 @@ fn enclose(parts: [Bounds]) -> Bounds {
   model
 }
 
-pub fn Tree.part_count(self) -> Size { @packed.root?.part_count else 0 }
+pub fn Tree.part_count(self) -> Size { @packed.part_count }
 
 // Returns the memory that the tree asks for, including its part numbers and header.
 pub fn Tree.size_in_bytes(self) -> Int { header_size + @packed.bytes.size }
 
 // Calls `visit` with each part's number and decoded box, and stops if it fails.
 pub fn Tree.each_part<E>(self, visit: fn(Int, Bounds) fails E) fails E {
-  root = @packed.root else return
-  @packed.each_part(
-    root,
-    (number, box) => visit(number, @grid.bounds_of(box).clipped_to(@grid.model)),
-  )
+  @packed.each_part((number, box) => visit(number, @grid.bounds_of(box).clipped_to(@grid.model)))
 }
 
 // Returns every part's decoded box, in the order that the parts were given.
@@ -122,7 +128,7 @@ pub fn Tree.in_region(self, bounds: Bounds) -> List<Int> fails BadRegion {
   if not bounds.is_ordered() { fail BadRegion {} }
 
   var found = List<Int>()
-  if @packed.root is some(root) and bounds.overlaps(@grid.model) {
+  if @packed.root() is some(root) and bounds.overlaps(@grid.model) {
     region.search(@packed, root, @grid.touching(bounds), edit found)
   }
 
@@ -132,8 +138,9 @@ pub fn Tree.in_region(self, bounds: Bounds) -> List<Int> fails BadRegion {
 // Returns the candidates that a ray may touch, each once and in no particular order.
 pub fn Tree.along_ray(self, ray: Ray) -> List<Int> {
   var found = List<Int>()
-  if @packed.root is some(root) {
-    _ = rays.search(@packed, root, Probe(ray, @grid), edit found)
+  if @packed.root() is some(root) {
+    probe = Probe(ray, @grid)
+    _ = rays.search(@packed, root, probe, probe.window_in(@packed.box), edit found)
   }
 
   found
@@ -145,7 +152,16 @@ pub fn Tree.along_ray(self, ray: Ray) -> List<Int> {
 // does. That point has to be in the part's box. A t that isn't from 0 to the ray's reach is a miss.
 pub fn Tree.pick<E>(self, ray: Ray, hit_at: fn(Int) -> F64? fails E) -> Hit? fails E {
   var probe = Probe(ray, @grid), best: Hit? = none
-  rays.pick(@packed, try @packed.root, @grid, ray.reach, edit probe, edit best, hit_at)
+  rays.pick(
+    @packed,
+    try @packed.root(),
+    probe.window_in(@packed.box),
+    @grid,
+    ray.reach,
+    edit probe,
+    edit best,
+    hit_at,
+  )
   best
 }
 
@@ -155,10 +171,17 @@ pub data Effort { nodes_visited: Int, candidates: Int }
 // Adds up the work that `along_ray` does for these rays, so that budgets can be compared.
 pub fn Tree.effort(self, sight_lines: [Ray]) -> Effort {
   var total = Effort { nodes_visited: 0, candidates: 0 }, found = List<Int>()
-  root = @packed.root else return total
+  root = @packed.root() else return total
   for ray in sight_lines {
     found.clear()
-    total.nodes_visited += rays.search(@packed, root, Probe(ray, @grid), edit found)
+    probe = Probe(ray, @grid)
+    total.nodes_visited += rays.search(
+      @packed,
+      root,
+      probe,
+      probe.window_in(@packed.box),
+      edit found,
+    )
     total.candidates += found.size
   }
 

@@ -38,9 +38,10 @@ test "every part is listed once, in a box that contains its original" (seed: u32
 test "a tree fits its budget, and uses all that it can" (seed: u32, count: u8) {
   var rng = random.new(seed)
   allowed = any_budget(edit rng, count)
-  size = Tree(samples.boxes(edit rng, :local, count), allowed).size_in_bytes()
+  parts = samples.boxes(edit rng, :local, count)
+  size = Tree(parts, allowed).size_in_bytes()
   expect size <= allowed
-  expect size > allowed - 6 or size == budget_for(count, 8)
+  expect size > allowed - 6 or size == Tree(parts, Int.max_value()).size_in_bytes()
 }
 
 test "a larger budget never enlarges a part" (seed: u32, count: u8) {
@@ -58,7 +59,15 @@ test "a budget is refused only if it's below one bit for each side" {
   parts = List.filled(9, cube(0.0, 1.0))
   expect Tree(parts, each(Int.min_value(), 0, 232)) fails :budget_too_small(233)
   expect Tree(parts, 233).size_in_bytes() == 233
-  expect Tree(parts, Int.max_value()).size_in_bytes() == 233 + 3 * 7 * 6
+
+  // That's one leaf, with a head, nine 4-bit numbers, and a byte for each side.
+  expect Tree(parts, Int.max_value()).size_in_bytes() == 199 + 4 + 5 + 9 * 6
+}
+
+test "budgets, worked by hand" {
+  expect budget_for(0, 8) == 199
+  expect budget_for(9, 1) == 199 + 2 * (4 + 6) + (8 + 6)
+  expect budget_for(4_026_298, 3) == 22_001_119
 }
 
 test "the first bad part is named" {
@@ -182,7 +191,7 @@ test "a ray leaves out what's behind it, beside it and beyond its reach" {
   expect tree.along_ray(Ray([20.5, 0.5, 0.5], [0.0; 3])) == [2]
 
   across = Ray.between([20.5, -5.0, 0.5], [20.5, 5.0, 0.5])
-  expect tree.effort([across, across]) == Effort { nodes_visited: 6, candidates: 2 }
+  expect tree.effort([across, across]) == Effort { nodes_visited: 4, candidates: 2 }
 }
 
 test "a ray that isn't finite, or has a negative reach, is refused" {
@@ -300,6 +309,6 @@ test "bits go to whichever end of a street the sight lines cross" {
   // These pass between the parts, a meter from one, so every candidate is a false one.
   gaps = List.filled_by(64, i => Ray([start + F64(10 * i + 2), -5.0, 0.5], [0.0, 1.0, 0.0]))
   parts = street(512)
-  expect Tree(parts, budget_for(512, 3)).effort(gaps).candidates >= 32
-  expect Tree(parts, budget_for(512, 3), gaps).effort(gaps).candidates == 0
+  expect Tree(parts, budget_for(512, 1)).effort(gaps).candidates >= 32
+  expect Tree(parts, budget_for(512, 1), gaps).effort(gaps).candidates == 0
 }

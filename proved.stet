@@ -4,8 +4,8 @@ import ./core/span { Bits, Ruler, Shift, Span }
 pub proof fn offsets_fit(parent: Span, child: Span, bits: Bits) {
   require parent.contains(child)
 
-  claim 0 <= Ruler(parent, bits).low_offset(child.low) < 1 << bits
-  claim 0 <= Ruler(parent, bits).high_offset(child.high) < 1 << bits
+  claim 0 <= Ruler(parent, bits).offset(child.low) < 1 << bits
+  claim 0 <= Ruler(parent, bits).offset(child.high) < 1 << bits
 }
 
 // Neither more bits nor a tighter parent can make a decoded child larger.

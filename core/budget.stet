@@ -1,59 +1,99 @@
-// Shares out a fixed number of extra bits among the nodes.
-import sorted
-import ./span { Bits, max_bits, min_bits }
+// Shares out a fixed number of bytes among the nodes, as bits for their children's offsets.
+import ./hierarchy { ChildCount }
+import ./span { Bits, max_bits }
 
-pub const upgrades_per_node = max_bits - min_bits
+// A node's bits for each side, along each axis.
+pub type Precision = [Bits; 3]
 
-// The work that a node is expected to waste at each precision, starting from `min_bits`.
-pub type WasteCurve = [F32; upgrades_per_node + 1]
+// The work that one axis of a node is expected to waste, with each number of bits.
+pub type WasteCurve = [F32; max_bits + 1]
 
-// One more bit for each side, at one node. Every upgrade takes the same memory.
-data Upgrade { node: Size, saving: F32 }
+// What each further bit would save for its size, as a logarithm. These never rise along the list.
+pub type Ranks = [u8; max_bits]
 
-// Returns each node's bits per side, after making the `spare` upgrades that save the most.
+// A node's case for more bits, along each axis.
+pub data Bid { ranks: [Ranks; 3], count: ChildCount }
+
+// Returns the bytes that one axis of a node takes, for two offsets of each child.
+pub inline fn offsets_size(count: Size, bits: Size) -> Size { (count * bits + 3) >> 2 }
+
+// Ranks each of an axis's bits. One that only pays off together with the next few gets their
+// average, so that a node isn't passed over because its first bit doesn't help.
+pub inline fn ranks_of(curve: WasteCurve) -> Ranks {
+  var savings = [F32.infinity(); max_bits]
+  for start in 0..max_bits {
+    var best = F32(0)
+    for last in reverse start..max_bits {
+      average = (curve[start] - curve[last + 1]) * reciprocals[last - start]
+      best = if average > best { average } else { best }
+      savings[last] = if best < savings[last] { best } else { savings[last] }
+    }
+  }
+
+  var ranks = [u8(0); max_bits]
+  for bit in 0..max_bits { ranks[bit] = rank_of(savings[bit]) }
+  ranks
+}
+
+const reciprocals: [F32; max_bits] = [
+  1.0,
+  1.0 / 2.0,
+  1.0 / 3.0,
+  1.0 / 4.0,
+  1.0 / 5.0,
+  1.0 / 6.0,
+  1.0 / 7.0,
+  1.0 / 8.0,
+]
+
+// There are two ranks to an octave, from 2^-111 to 2^17. The top of a float's bits is its
+// logarithm.
+inline fn rank_of(saving: F32) -> u8 { u8((saving.bits() >> 22).clamp(32, 32 + 255) - 32) }
+
+// Returns each node's precision, after buying the best bits that `spare` bytes can.
 //
-// Their order doesn't depend on `spare`, and settles every tie between nodes. That's why a larger
-// budget never takes a bit from any node.
-pub fn allocate(curves: [WasteCurve], spare: Int) -> List<Bits> {
+// Bits are bought by rank, and then by node and axis, until one doesn't fit. That order doesn't
+// depend on `spare`, which is why a larger budget never takes a bit from any node.
+pub fn allocate(bids: [Bid], spare: Int) -> List<Precision> {
   require spare >= 0
 
-  claim result.size == curves.size
-  claim result.sum() <= curves.size * min_bits + spare
+  tested claim result.size == bids.size
 
-  var upgrades = List<Upgrade>()
-  for node, curve in curves {
-    for saving in savings(curve) { upgrades.push(Upgrade { node, saving }) }
+  costs = cost_of_each_rank(bids)
+  var left = spare, last_rank = 255
+  while last_rank > 0 and costs[last_rank] <= left {
+    left -= costs[last_rank]
+    last_rank -= 1
   }
 
-  if spare < upgrades.size {
-    sorted.select_nth(edit upgrades, spare, is_better)
-    upgrades.truncate(spare)
-  }
+  // All that's above `last_rank` is paid for, and some of what's at it will be.
+  var precisions = List<Precision>.filled(bids.size, [0; 3])
+  for node, bid in bids {
+    for axis, ranks in bid.ranks {
+      var bits = ranks.count(rank => rank > last_rank)
+      while left >= 0 and bits < max_bits and ranks[bits] == last_rank {
+        left -= cost_of_bit(bid.count, bits)
+        bits += Int(left >= 0)
+      }
 
-  var bits = List<Bits>.filled(curves.size, min_bits)
-  for upgrade in upgrades { bits[upgrade.node] += 1 }
-  bits
-}
-
-// A tie goes to the later node, which is at least as near to the root.
-fn is_better(a: Upgrade, b: Upgrade) -> Bool {
-  if a.saving == b.saving { a.node > b.node } else { a.saving > b.saving }
-}
-
-// Returns what each of a node's upgrades saves. One that only pays off together with the next few
-// gets their average, so that a node isn't passed over because its first bit doesn't help.
-fn savings(curve: WasteCurve) -> [F32; upgrades_per_node] {
-  var saved = [F32(0); upgrades_per_node], start = 0
-  while start < upgrades_per_node {
-    var end = start + 1, best = curve[start] - curve[end]
-    for later in start + 2..=upgrades_per_node {
-      average = (curve[start] - curve[later]) / F32(later - start)
-      if average > best { (end, best) = (later, average) }
+      precisions[node][axis] = bits
     }
-
-    saved[start..end].fill(best)
-    start = end
   }
 
-  saved
+  precisions
+}
+
+fn cost_of_each_rank(bids: [Bid]) -> [Int; 256] {
+  var costs = [0; 256]
+  for bid in bids {
+    for ranks in bid.ranks {
+      for bit, rank in ranks { costs[Int(rank)] += cost_of_bit(bid.count, bit) }
+    }
+  }
+
+  costs
+}
+
+inline fn cost_of_bit(count: ChildCount, bit: Size) -> Int {
+  offsets_size(count, bit + 1) - offsets_size(count, bit)
 }

@@ -1,32 +1,55 @@
-const steady: WasteCurve = [14.0, 12.0, 10.0, 8.0, 6.0, 4.0, 2.0, 0.0]
+const steady: WasteCurve = [16.0, 14.0, 12.0, 10.0, 8.0, 6.0, 4.0, 2.0, 0.0]
+const flat: WasteCurve = [0.0; 9]
+
+// With four children, each bit takes a byte.
+fn bid_along_x(curve: WasteCurve) -> Bid {
+  Bid { ranks: [ranks_of(curve), ranks_of(flat), ranks_of(flat)], count: 4 }
+}
 
 test "bits go where they save the most" {
-  halving: WasteCurve = [24.0, 12.0, 6.0, 3.0, 1.5, 0.75, 0.5, 0.25]
-  expect allocate([halving, steady], 0) == [1, 1]
-  expect allocate([halving, steady], 5) == [4, 3]
-  expect allocate([halving, steady], 99) == [8, 8]
+  halving: WasteCurve = [24.0, 12.0, 6.0, 3.0, 1.5, 0.75, 0.5, 0.25, 0.125]
+  bids = [bid_along_x(halving), bid_along_x(steady)]
+  expect allocate(bids, 0) == [[0, 0, 0], [0, 0, 0]]
+  expect allocate(bids, 5) == [[3, 0, 0], [2, 0, 0]]
+  expect allocate(bids, 99) == [[8, 8, 8], [8, 8, 8]]
 }
 
 test "a node gets a bit that only helps along with later ones" {
-  late: WasteCurve = [9.0, 9.0, 9.0, 0.0, 0.0, 0.0, 0.0, 0.0]
-  expect allocate([late, steady], 3) == [4, 1]
+  late: WasteCurve = [9.0, 9.0, 9.0, 0.0, 0.0, 0.0, 0.0, 0.0, 0.0]
+  expect allocate([bid_along_x(steady), bid_along_x(late)], 3) == [[0, 0, 0], [3, 0, 0]]
 }
 
-type Levels = List<[u8; 8]> where it.size <= 12
+data RoughNode { levels: [[u8; 9]; 3], count: ChildCount }
+type RoughNodes = List<RoughNode> where it.size <= 4
 
 // These curves have many ties, and needn't fall.
-fn rough_curve(levels: [u8; 8]) -> WasteCurve {
-  var curve = [F32(0); 8]
-  for i, level in levels { curve[i] = F32(level % 4) }
-  curve
+fn rough_bid(node: RoughNode) -> Bid {
+  var ranks = [[u8(0); 8]; 3]
+  for axis, levels in node.levels {
+    var curve = flat
+    for i, level in levels { curve[i] = F32(level % 4) }
+    ranks[axis] = ranks_of(curve)
+  }
+
+  Bid { ranks, count: node.count }
 }
 
-test "one more upgrade adds a bit to one node, and takes none away" (levels: Levels) {
-  curves = levels.map(rough_curve)
-  for spare in 0..curves.size * 7 {
-    fewer = allocate(curves, spare)
-    more = allocate(curves, spare + 1)
-    expect more.sum() == curves.size + spare + 1
-    for node, bits in more { expect bits >= fewer[node] }
+test "one more byte takes no bit away, and all but three bytes are spent" (nodes: RoughNodes) {
+  bids = nodes.map(rough_bid)
+  var fewer = allocate(bids, 0)
+  for spare in 0..=bids.sum(bid => 6 * bid.count) {
+    more = allocate(bids, spare)
+    var spent = 0
+    for node, precision in more {
+      for axis, bits in precision {
+        expect bits >= fewer[node][axis]
+        spent += (2 * bids[node].count * bits).ceil_div(8)
+      }
+    }
+
+    expect spare - 3 <= spent <= spare
+    fewer = more
   }
+
+  expect fewer.all(precision => precision == [8, 8, 8])
 }

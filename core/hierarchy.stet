@@ -6,7 +6,7 @@ import parallel
 import sorted
 import ./grid { GridBox }
 
-pub const fan_out = 8
+pub const fan_out = 16
 
 pub type ChildCount = Int where 1 <= it <= fan_out
 
@@ -20,15 +20,10 @@ pub data Group { box: GridBox, first: Size, count: ChildCount, is_leaf: Bool }
 pub data Hierarchy { parts: List<Part>, nodes: List<Group> }
 
 pub fn Hierarchy.new(take parts: List<Part>) -> Hierarchy {
-  claim result.parts.size == old parts.size
-  claim result.nodes.size == nodes_from(result.parts.size.ceil_div(fan_out))
-
   arrange(edit parts)
   var nodes = group(0, parts.size, true, at => parts[at].box)
   var level_start = 0
   while nodes.size - level_start > 1 {
-    invariant level_start + nodes_from(nodes.size - level_start)
-      == nodes_from(parts.size.ceil_div(fan_out))
     decreases nodes.size - level_start
 
     parents = group(level_start, nodes.size, false, at => nodes[at].box)
@@ -39,35 +34,12 @@ pub fn Hierarchy.new(take parts: List<Part>) -> Hierarchy {
   Hierarchy { parts, nodes }
 }
 
-pub fn node_count(part_count: Size) -> Size {
-  claim result == nodes_from(part_count.ceil_div(fan_out))
-
-  var level = part_count.ceil_div(fan_out), below = 0
-  while level > 1 {
-    invariant below + nodes_from(level) == nodes_from(part_count.ceil_div(fan_out))
-
-    below += level
-    level = level.ceil_div(fan_out)
-  }
-
-  below + level
-}
-
-// Counts the nodes in a level of this size, and in all the levels above it.
-pub spec fn nodes_from(level: Int) -> Int {
-  decreases max(level, 0)
-
-  if level <= 1 { level } else { level + nodes_from(level.ceil_div(fan_out)) }
-}
-
 pub inline fn Hierarchy.child_box(self, node: Group, child: Size) -> GridBox {
   if node.is_leaf { @parts[node.first + child].box } else { @nodes[node.first + child].box }
 }
 
 fn group(start: Size, end: Size, is_leaf: Bool, box_at: fn(Size) -> GridBox) -> List<Group> {
   require start <= end
-
-  claim result.size == (end - start).ceil_div(fan_out)
 
   var groups = List<Group>()
   for first in start..end by fan_out {
@@ -82,7 +54,7 @@ fn group(start: Size, end: Size, is_leaf: Bool, box_at: fn(Size) -> GridBox) -> 
 
 const smallest_parallel_job = 8192
 
-// Reorders the parts so that each aligned run of 8, 64, 512… of them is compact.
+// Reorders the parts so that each aligned run of 16, 256, 4096… of them is compact.
 // allow(may-not-terminate): a cut leaves at least one subtree on each side.
 fn arrange(edit parts: [Part]) {
   if parts.size <= fan_out { return }

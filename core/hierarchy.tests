@@ -19,7 +19,7 @@ fn shuffled_hierarchy(boxes: [GridBox]) -> Hierarchy {
 }
 
 test "each part and each node has exactly one parent, which contains it" {
-  count = each(0, 1, 7, 8, 9, 63, 64, 65, 512, 513, 8200)
+  count = each(0, 1, 15, 16, 17, 255, 256, 257, 4096, 4097, 8200)
   boxes = List.filled_by(count, i => plate(i * 7919 % 50_000, i * i % 30_000, 1 + i % 900))
   tree = shuffled_hierarchy(boxes)
   var numbers = List<Int>(), children = List<Int>()
@@ -41,13 +41,13 @@ test "each part and each node has exactly one parent, which contains it" {
 
 test "neighbors along a street share a leaf" {
   tree = shuffled_hierarchy(List.filled_by(512, i => plate(0, i * 1000, 1000)))
-  expect tree.nodes[..64].all(leaf => leaf.box.spans[1].high - leaf.box.spans[1].low == 7999)
+  expect tree.nodes[..32].all(leaf => leaf.box.spans[1].high - leaf.box.spans[1].low == 15_999)
 }
 
 test "large parts are kept apart from the small ones among them" {
-  small = List.filled_by(8, i => plate(500_000 + i * 1000, 500_000, 1000))
-  large = List.filled_by(8, i => plate(i * 1000, 0, 1_001_000))
+  small = List.filled_by(16, i => plate(500_000 + i * 1000, 500_000, 1000))
+  large = List.filled_by(16, i => plate(i * 1000, 0, 1_001_000))
   tree = shuffled_hierarchy(small + large)
-  small_counts = tree.parts.chunks(8).map(leaf => leaf.count(part => part.number < 8))
-  expect small_counts.sorted() == [0, 8]
+  small_counts = tree.parts.chunks(16).map(leaf => leaf.count(part => part.number < 16))
+  expect small_counts.sorted() == [0, 16]
 }

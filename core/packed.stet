@@ -1,101 +1,128 @@
-// The packed tree's format. Siblings are stored one after another, and each node has these bytes:
+// The packed tree's format. Siblings are stored one after another. A node has up to 16 children,
+// which are all parts, all leaves or all branches, and these fields, each in whole bytes:
 //
-//   8, in a branch   its link. The high 40 bits say where its first child is. The low 24 have 3 for
-//                    each child, which give that child's bits per side, less one
-//   w, in a leaf     its 8 part numbers, of w bits each
-//   6 × b            for low x, high x, low y and so on, its 8 children's offsets, of b bits each
+//   head          4 bytes. From the lowest bit: the shift of each axis's ruler in 5 bits each, its
+//                 bits per side in 4 each, and in a branch, a bit that's set if it holds leaves
+//   x, y and z    for each child, its low offset and then its high one
+//   in a leaf     the part numbers
+//   in a branch   5 bytes that say where the first child is, and a link of 2 bytes to each child.
+//                 That has how far it is past the first, above 4 bits for its own count less one
 //
-// Every field starts at its lowest bit, and is zero for a child that's absent.
+// The shifts could be worked out from the node's decoded box. With them stored, a search only needs
+// that box's low corner.
+import ./budget { Precision, offsets_size }
+import ./geometry { per_axis }
 import ./grid { GridBox }
-import ./hierarchy { Group, Hierarchy, fan_out, node_count }
+import ./hierarchy { ChildCount, Group, Hierarchy, fan_out }
 import ./row { Lane, Row }
-import ./span { Bits, Ruler, min_bits }
+import ./span { Bits, Ruler, Span, max_bits, step_end, step_start }
 
-// What one more bit for each side adds to a node.
-pub const bytes_per_bit = 6
+const head_size = 4
+const address_size = 5
+const link_size = 2
 
-const link_size = 8
+// With these spare bytes at the end, any field can be read by whole vectors.
+pub const padding = 40
 
-// With these spare bytes at the end, any field can be read by one 64-bit load.
-const padding = 7
+// All that's needed to read a node. `corner` is the low corner of its decoded box.
+pub data Node { at: Size, count: ChildCount, is_leaf: Bool, corner: [i32; 3] }
 
-// All that's needed to read a node. `box` is decoded, and a leaf's height is 0.
-pub data Node { at: Size, bits: Bits, box: GridBox, height: Size, part_count: Size }
+// The root is the first node, and `box` is its exact box.
+pub type Packed {
+  pub readonly bytes: List<u8>,
+  pub readonly part_count: Size,
+  pub readonly box: GridBox,
+  root_count: Size,
+}
 
-pub type Packed { pub readonly bytes: List<u8>, pub readonly root: Node?, number_width: Size }
+pub inline fn Packed.root(self) -> Node? {
+  Node {
+    at: 0,
+    count: try ChildCount.of(@root_count),
+    is_leaf: @part_count <= fan_out,
+    corner: per_axis(axis => @box.spans[axis].low),
+  }
+}
 
-// Packs a hierarchy, with `bits[i]` for each side of the children of its node i.
-pub fn Packed.new(tree: Hierarchy, bits: [Bits]) -> Packed {
-  require bits.size == tree.nodes.size
+pub inline fn number_width_for(part_count: Size) -> Size { u64(max(part_count - 1, 0)).bit_width() }
 
-  claim result.bytes.size == packed_size(tree.parts.size, bits.sum())
-
+// Returns the size of a tree that has no bits for any offset.
+pub fn bare_size(tree: Hierarchy) -> Size {
   number_width = number_width_for(tree.parts.size)
-  var starts = List<Size>(), end = 0
-  for i, node in tree.nodes {
-    starts.push(end)
-    end += head_size(node.is_leaf, number_width) + bytes_per_bit * bits[i]
+  tree.nodes.sum(node => node_size(node, [0; 3], number_width)) + padding
+}
+
+fn node_size(node: Group, precision: Precision, number_width: Size) -> Size {
+  tail = if node.is_leaf {
+    (node.count * number_width).ceil_div(8)
+  } else {
+    address_size + node.count * link_size
   }
 
-  var bytes = List.filled(packed_size(tree.parts.size, bits.sum()), u8(0))
-  top = tree.nodes.last() else return Packed { bytes, root: none, number_width }
+  head_size + precision.sum(bits => offsets_size(node.count, bits)) + tail
+}
+
+// Packs a hierarchy, with `precisions[i]` for the children of its node i.
+pub fn Packed.new(tree: Hierarchy, precisions: [Precision]) -> Packed {
+  require precisions.size == tree.nodes.size
+
+  part_count = tree.parts.size
+  number_width = number_width_for(part_count)
+  top = tree.nodes.last() else {
+    box = GridBox { spans: [Span { low: 0, high: 0 }; 3] }
+    return Packed { bytes: List.filled(padding, u8(0)), part_count, box, root_count: 0 }
+  }
+
+  var starts = List.filled(tree.nodes.size, 0)
+  var end = node_size(top, precisions[precisions.size - 1], number_width)
+  for node in reverse tree.nodes {
+    if node.is_leaf { break }
+    for child in node.first..node.first + node.count {
+      starts[child] = end
+      end += node_size(tree.nodes[child], precisions[child], number_width)
+    }
+  }
+
+  var bytes = List.filled(end + padding, u8(0))
 
   // A parent is written first, since its children are coded within what it decodes to.
   var decoded = List.filled(tree.nodes.size, top.box)
   for i, node in reverse tree.nodes {
     edit out = bytes[starts[i]..]
-    if node.is_leaf {
-      for lane in 0..node.count {
-        put_field(edit out, lane * number_width, tree.parts[node.first + lane].number)
-      }
-    } else {
-      out.store_le64(0, link(starts[node.first], bits[node.first..node.first + node.count]))
-    }
-
-    for axis in 0..3 {
-      ruler = Ruler(decoded[i].spans[axis], bits[i])
-      edit sides = out[head_size(node.is_leaf, number_width) + 2 * axis * bits[i]..]
+    var head = 0, at = head_size
+    for axis, bits in precisions[i] {
+      ruler = Ruler(decoded[i].spans[axis], bits)
+      head |= (ruler.shift << (5 * axis)) | (bits << (15 + 4 * axis))
       for lane in 0..node.count {
         child = tree.child_box(node, lane).spans[axis]
-        put_field(edit sides, lane * bits[i], ruler.low_offset(child.low))
-        put_field(edit sides, (fan_out + lane) * bits[i], ruler.high_offset(child.high))
+        put_field(edit out[at..], 2 * lane * bits, ruler.offset(child.low))
+        put_field(edit out[at..], (2 * lane + 1) * bits, ruler.offset(child.high))
         if not node.is_leaf {
           decoded[node.first + lane].spans[axis] = ruler.round_trip(child)
         }
       }
+
+      at += offsets_size(node.count, bits)
     }
+
+    if node.is_leaf {
+      for lane in 0..node.count {
+        put_field(edit out[at..], lane * number_width, tree.parts[node.first + lane].number)
+      }
+    } else {
+      head |= Int(tree.nodes[node.first].is_leaf) << 27
+      put_field(edit out[at..], 0, starts[node.first])
+      for lane in 0..node.count {
+        distance = starts[node.first + lane] - starts[node.first]
+        link = (distance << 4) | (tree.nodes[node.first + lane].count - 1)
+        out.store_le16(at + address_size + lane * link_size, u16(link))
+      }
+    }
+
+    out.store_le32(0, u32(head))
   }
 
-  last = tree.nodes.size - 1
-  root = Node {
-    at: starts[last],
-    bits: bits[last],
-    box: top.box,
-    height: max(number_width - 1, 0) / 3,
-    part_count: tree.parts.size,
-  }
-
-  Packed { bytes, root, number_width }
-}
-
-// Returns the size of a tree whose nodes' bits per side add up to `total_bits`.
-pub fn packed_size(part_count: Size, total_bits: Size) -> Size {
-  leaves = part_count.ceil_div(fan_out)
-  heads = leaves * number_width_for(part_count) + (node_count(part_count) - leaves) * link_size
-  heads + total_bits * bytes_per_bit + padding
-}
-
-fn number_width_for(part_count: Size) -> Size { u64(max(part_count - 1, 0)).bit_width() }
-
-// Returns the bytes that come before a node's offsets.
-fn head_size(is_leaf: Bool, number_width: Size) -> Size {
-  if is_leaf { number_width } else { link_size }
-}
-
-fn link(first_child_at: Size, child_bits: [Bits]) -> u64 {
-  var word = u64(first_child_at) << 24
-  for lane, bits in child_bits { word |= u64(bits - min_bits) << (3 * lane) }
-  word
+  Packed { bytes, part_count, box: top.box, root_count: top.count }
 }
 
 fn put_field(edit bytes: [u8], first_bit: Size, value: Int) {
@@ -103,77 +130,101 @@ fn put_field(edit bytes: [u8], first_bit: Size, value: Int) {
   bytes.store_le64(at, bytes.load_le64(at) | (u64(value) << (first_bit % 8)))
 }
 
-pub inline fn Node.is_leaf(self) -> Bool { @height == 0 }
+// Where the fields after a node's offsets are, and the top of its head, which describes them.
+pub data Tail { at: Size, form: u32 }
 
-pub inline fn Node.child_count(self) -> Int { ((@part_count - 1) >> (3 * @height)) + 1 }
+// The boxes are in whole steps, so they may reach outside the node's own. Lanes past its count have
+// no meaning.
+pub data Decoded { boxes: Row, tail: Tail }
 
-// Decodes the boxes of a node's children. A lane with no child gets the node's own box.
-pub inline fn Packed.decode(self, node: Node) -> Row {
-  start = node.at + head_size(node.is_leaf(), @number_width)
-  var row = Row {}
+pub inline fn Packed.decode(self, node: Node) -> Decoded {
+  head = @bytes.load_le32(node.at)
+  var boxes = Row {}, at = node.at + head_size
   for axis in 0..3 {
-    ruler = Ruler(node.box.spans[axis], node.bits)
-    lows = unpack(@bytes.load_le64(start + 2 * axis * node.bits), node.bits)
-    highs = unpack(@bytes.load_le64(start + (2 * axis + 1) * node.bits), node.bits)
-    for lane in 0..fan_out { row.low[axis][lane] = ruler.low_at(lows[lane]) }
-    for lane in 0..fan_out { row.high[axis][lane] = ruler.high_at(highs[lane]) }
+    shift = Int((head >> (5 * axis)) & 31)
+    bits = Int((head >> (15 + 4 * axis)) & 15)
+    pairs = unpack(@bytes, at, bits)
+    mask = (i32(1) << bits) - 1
+    for lane in 0..fan_out {
+      boxes.low[axis][lane] = step_start(node.corner[axis], shift, pairs[lane] & mask)
+      boxes.high[axis][lane] = step_end(node.corner[axis], shift, (pairs[lane] >> bits) & mask)
+    }
+
+    at += offsets_size(node.count, bits)
   }
 
-  row
+  Decoded { boxes, tail: Tail { at, form: head >> 27 } }
 }
 
-// Four offsets fit in 32 bits, so each lane shifts its own half of the word.
-inline fn unpack(word: u64, bits: Bits) -> [i32; fan_out] {
-  first = u32.wrap(word)
-  second = u32.wrap(word >> (4 * bits))
-  places: [u32; fan_out] = [0, 1, 2, 3, 4, 5, 6, 7]
-  mask = (u32(1) << bits) - 1
-  var offsets = [i32(0); fan_out]
+// Returns each lane's two offsets in its lowest bits.
+//
+// A pair has at most 16 bits. So it's wholly inside one of the field's 32-bit words, or one of
+// those that start two bytes later.
+inline fn unpack(bytes: [u8], at: Size, bits: Size) -> [i32; fan_out] {
+  field = bytes[at..at + 34]
+  var words = [u32(0); 16], pairs = [i32(0); fan_out]
+  for k in 0..8 { words[k] = field.load_le32(4 * k) }
+  for k in 0..8 { words[8 + k] = field.load_le32(2 + 4 * k) }
   for lane in 0..fan_out {
-    half = if places[lane] < 4 { first } else { second }
-    offsets[lane] = i32.wrap((half >> Int(((places[lane] & 3) *% u32(bits)) & 31)) & mask)
+    word = words[Int(pair_places[bits].words[lane])]
+    pairs[lane] = i32.wrap(word >> Int(pair_places[bits].shifts[lane]))
   }
 
-  offsets
+  pairs
 }
 
-// Returns one of a branch's children, given the box that it decoded to.
-pub inline fn Packed.child(self, branch: Node, lane: Lane, box: GridBox) -> Node {
-  word = @bytes.load_le64(branch.at)
-  height = branch.height - 1
-  earlier_heads = lane * head_size(height == 0, @number_width)
-  earlier_bits = lane * min_bits + sum_of_octal_digits(word & ((u64(1) << (3 * lane)) - 1))
-  full_count = 1 << (3 * branch.height)
+type Under16 = u32 where it < 16
+data PairPlaces { words: [Under16; fan_out], shifts: [Under16; fan_out] }
+
+const pair_places = all_pair_places()
+
+fn all_pair_places() -> [PairPlaces; max_bits + 1] {
+  var all = [PairPlaces { words: [0; fan_out], shifts: [0; fan_out] }; max_bits + 1]
+  for bits in 0..=max_bits {
+    for lane in 0..fan_out {
+      first_bit = 2 * bits * lane
+      all[bits].words[lane] = u32(first_bit / 32 + first_bit / 16 % 2 * 8)
+      all[bits].shifts[lane] = u32(first_bit % 16)
+    }
+  }
+
+  all
+}
+
+// Returns one of a branch's children.
+pub inline fn Packed.child(self, branch: Node, decoded: Decoded, lane: Lane) -> Node {
+  first = Int(@bytes.load_le64(decoded.tail.at) & ((1 << (8 * address_size)) - 1))
+  link = Int(@bytes.load_le16(decoded.tail.at + address_size + lane * link_size))
   Node {
-    at: Int(word >> 24) + earlier_heads + earlier_bits * bytes_per_bit,
-    bits: min_bits + Int((word >> (3 * lane)) & 7),
-    box,
-    height,
-    part_count: min(full_count, branch.part_count - lane * full_count),
+    at: first + (link >> 4),
+    count: (link & 15) + 1,
+    is_leaf: decoded.tail.form == 1,
+    corner: per_axis(axis => max(decoded.boxes.low[axis][lane], branch.corner[axis])),
   }
 }
 
-// Adds up the lowest seven digits, first in pairs and then by one multiplication.
-inline fn sum_of_octal_digits(digits: u64) -> Int {
-  pairs = (digits & 0o07070707) + ((digits >> 3) & 0o00070707)
-  Int(((pairs * 0o01010101) >> 18) & 0o77)
-}
-
-pub inline fn Packed.part_number(self, leaf: Node, lane: Lane) -> Size {
-  first_bit = lane * @number_width
+pub inline fn Packed.part_number(self, leaf: Tail, lane: Lane) -> Size {
+  width = number_width_for(@part_count)
+  first_bit = lane * width
   word = @bytes.load_le64(leaf.at + first_bit / 8)
-  Int((word >> (first_bit % 8)) & ((u64(1) << @number_width) - 1))
+  Int((word >> (first_bit % 8)) & ((u64(1) << width) - 1))
 }
 
-// Calls `visit` with the number and the decoded box of each part under a node.
+// Calls `visit` with the number and the decoded box of each part.
+pub fn Packed.each_part<E>(self, visit: fn(Size, GridBox) fails E) fails E {
+  if @root() is some(root) { @each_part_under(root, @box, visit) }
+}
+
 // allow(may-not-terminate): each call is one level nearer to the leaves.
-pub fn Packed.each_part<E>(self, node: Node, visit: fn(Size, GridBox) fails E) fails E {
-  row = @decode(node)
-  for lane in 0..node.child_count() {
-    if node.is_leaf() {
-      visit(@part_number(node, lane), row.box(lane))
+simd fn Packed.each_part_under<E>(self, node: Node, box: GridBox, visit: fn(Size, GridBox) fails E)
+    fails E {
+  decoded = @decode(node)
+  for lane in 0..node.count {
+    child_box = decoded.boxes.box_within(lane, box)
+    if node.is_leaf {
+      visit(@part_number(decoded.tail, lane), child_box)
     } else {
-      @each_part(@child(node, lane, row.box(lane)), visit)
+      @each_part_under(@child(node, decoded, lane), child_box, visit)
     }
   }
 }

@@ -1,16 +1,13 @@
-import random
+import random { Rng }
 import ./geometry { per_axis }
 import ./samples
 import ./span { Span }
 
 // Returns the decoded boxes in the caller's order, having checked that each part came once.
-fn decoded_parts(tree: Hierarchy, bits: [Bits]) -> List<GridBox> {
+fn decoded_parts(tree: Hierarchy, bits: [Precision]) -> List<GridBox> {
   packed = Packed(tree, bits)
   var found = List<(Int, GridBox)>()
-  if packed.root is some(root) {
-    packed.each_part(root, (number, box) => found.push((number, box)))
-  }
-
+  packed.each_part((number, box) => found.push((number, box)))
   found.sort_by(entry => entry.0)
   expect found.map(entry => entry.0) == List.filled_by(tree.parts.size, i => i)
   found.map(entry => entry.1)
@@ -26,12 +23,12 @@ fn plain_rounding(parent: Span, child: Span, bits: Int) -> Span {
   }
 }
 
-fn plain_decode(tree: Hierarchy, bits: [Bits], at: Int, box: GridBox, edit found: [GridBox]) {
+fn plain_decode(tree: Hierarchy, bits: [Precision], at: Int, box: GridBox, edit found: [GridBox]) {
   node = tree.nodes[at]
   for child in node.first..node.first + node.count {
     exact = if node.is_leaf { tree.parts[child].box } else { tree.nodes[child].box }
     rounded = GridBox {
-      spans: per_axis(axis => plain_rounding(box.spans[axis], exact.spans[axis], bits[at])),
+      spans: per_axis(axis => plain_rounding(box.spans[axis], exact.spans[axis], bits[at][axis])),
     }
 
     if node.is_leaf {
@@ -42,11 +39,15 @@ fn plain_decode(tree: Hierarchy, bits: [Bits], at: Int, box: GridBox, edit found
   }
 }
 
+fn any_precision(edit rng: Rng, least: Precision) -> Precision {
+  per_axis<Bits>(axis => rng.between(least[axis], 8))
+}
+
 test "each part decodes once, as in a plain version, and contains its original" (seed: u32) {
   var rng = random.new(seed)
-  parts = samples.parts(edit rng, each(1, 2, 8, 9, 64, 65, 513) + rng.below(2) * rng.below(60))
+  parts = samples.parts(edit rng, each(1, 2, 16, 17, 256, 257, 513) + rng.below(2) * rng.below(60))
   tree = Hierarchy(parts)
-  bits = List<Bits>.filled_by(tree.nodes.size, _ => 1 + rng.below(8))
+  bits = List.filled_by(tree.nodes.size, _ => any_precision(edit rng, [0; 3]))
   decoded = decoded_parts(tree, bits)
   expect parts.all(part => decoded[part.number].contains(part.box))
 
@@ -59,18 +60,20 @@ test "each part decodes once, as in a plain version, and contains its original" 
 test "more bits at any nodes never enlarge a part" (seed: u32, count: u8) {
   var rng = random.new(seed)
   tree = Hierarchy(samples.parts(edit rng, count))
-  few = List<Bits>.filled_by(tree.nodes.size, _ => 1 + rng.below(8))
-  many = List<Bits>.filled_by(few.size, i => few[i] + rng.below(2) * rng.below(9 - few[i]))
+  few = List.filled_by(tree.nodes.size, _ => any_precision(edit rng, [0; 3]))
+  many = few.map(least => if rng.chance(0.5) { least } else { any_precision(edit rng, least) })
   loose = decoded_parts(tree, few)
   for number, tight in decoded_parts(tree, many) { expect loose[number].contains(tight) }
 }
 
-test "the last child is found behind seven of the widest siblings" {
+test "the last child is found behind fifteen of the widest siblings" {
   var rng = random.new(1)
-  parts = samples.parts(edit rng, 512)
-  decoded = decoded_parts(Hierarchy(parts), List<Bits>.filled(73, 8))
+  parts = samples.parts(edit rng, 4096)
+  decoded = decoded_parts(Hierarchy(parts), List<Precision>.filled(273, [8; 3]))
   expect parts.all(part => decoded[part.number].contains(part.box))
 }
 
-// Nine parts take two leaves with 4-bit numbers, and a root.
-expect packed_size(9, 3) == 2 * (4 + 6) + (8 + 6) + 7
+test "seventeen parts take two leaves with 5-bit numbers, and a root" {
+  var rng = random.new(1)
+  expect bare_size(Hierarchy(samples.parts(edit rng, 17))) == (4 + 10) + (4 + 1) + (4 + 5 + 4) + 40
+}

@@ -3,10 +3,10 @@
 // The ray's start is widened to whole cells, so its distance to any face is an exact integer.
 // Progress along the ray is measured in cells of the axis on which it moves fastest.
 import hint
-import ./geometry { Ray, per_axis }
-import ./grid { Grid }
+import ./geometry { Axis, Ray, per_axis }
+import ./grid { Grid, GridBox }
 import ./hierarchy { fan_out }
-import ./row { Lanes, Row }
+import ./row { Cells, Lane, Lanes, Row }
 import ./span { grid_bits }
 
 // An entry and an exit each have three roundings of 2^-24, which this more than makes up for.
@@ -105,23 +105,61 @@ pub inline fn Probe.end_at(edit self, t: F64, grid: Grid) {
 // Whether the probe goes as far as a box that it enters at `entry`.
 pub inline fn Probe.reaches(self, entry: F32) -> Bool { entry <= @reach * leeway }
 
-// `entries` says how far along the probe each lane's box starts.
-pub data Crossings { lanes: Lanes, entries: [F32; fan_out] }
+// The stretch of a probe that's inside a box.
+pub data Window { entry: F32, exit: F32 }
 
-pub inline fn Probe.cross(self, row: Row) -> Crossings {
-  var entries = [F32(0); fan_out], exits = [@reach; fan_out]
+pub inline fn Probe.window(self) -> Window { Window { entry: 0.0, exit: @reach } }
+
+pub inline fn Probe.window_in(self, box: GridBox) -> Window {
+  var window = @window()
   for axis in 0..3 {
-    course = @courses[axis]
-    for lane in 0..fan_out {
-      // A cell less an Edge can't wrap, and a guard would cost more than the subtraction.
-      to_low = F32(row.low[axis][lane] -% course.above) * course.pace
-      to_high = F32(row.high[axis][lane] -% (course.below - 1)) * course.pace
-      entries[lane] = later(entries[lane], earlier(to_low, to_high))
-      exits[lane] = earlier(exits[lane], later(to_low, to_high))
-    }
+    window = @courses[axis].narrowed(window, box.spans[axis].low, box.spans[axis].high)
   }
 
-  Crossings { lanes: Lanes.matching(lane => entries[lane] <= exits[lane] * leeway), entries }
+  window
+}
+
+// Returns the stretch of a window where the ray is from one cell to another.
+inline fn Course.narrowed(self, window: Window, low: i32, high: i32) -> Window {
+  // A cell less an Edge can't wrap, and a guard would cost more than the subtraction.
+  to_low = F32(low -% @above) * @pace
+  to_high = F32(high -% (@below - 1)) * @pace
+  Window {
+    entry: later(window.entry, earlier(to_low, to_high)),
+    exit: earlier(window.exit, later(to_low, to_high)),
+  }
+}
+
+// A window for each lane.
+pub data Windows { entries: [F32; fan_out], exits: [F32; fan_out] }
+
+pub inline fn Windows.new(window: Window) -> Windows {
+  Windows { entries: [window.entry; fan_out], exits: [window.exit; fan_out] }
+}
+
+pub inline fn Windows.at(self, lane: Lane) -> Window {
+  Window { entry: @entries[lane], exit: @exits[lane] }
+}
+
+// Returns the lanes whose boxes the ray may touch.
+pub inline fn Windows.open(self) -> Lanes {
+  Lanes.matching(lane => @entries[lane] <= @exits[lane] * leeway)
+}
+
+// Narrows each window to where the probe is from one cell to another, along an axis.
+pub inline fn Probe.narrow(self, edit windows: Windows, axis: Axis, low: Cells, high: Cells) {
+  course = @courses[axis]
+  for lane in 0..fan_out {
+    window = course.narrowed(windows.at(lane), low[lane], high[lane])
+    (windows.entries[lane], windows.exits[lane]) = (window.entry, window.exit)
+  }
+}
+
+// Starting from the parent's window has the same effect as clipping the boxes to the parent.
+pub inline fn Probe.cross(self, row: Row, parent: Window) -> Windows {
+  var windows = Windows(parent)
+  for axis in 0..3 { @narrow(edit windows, axis, row.low[axis], row.high[axis]) }
+  windows
 }
 
 // These are one instruction each, where `min` and `max` take more to handle a NaN.

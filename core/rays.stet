@@ -1,19 +1,26 @@
 // Searches the packed tree along a ray.
 import ./grid { Grid }
 import ./packed { Node, Packed }
-import ./probe { Probe }
+import ./probe { Probe, Window }
 
 // Adds the number of each part under `node` whose decoded box the ray may touch, and returns how
 // many nodes were visited.
 // allow(may-not-terminate): each call is one level nearer to the leaves.
-pub simd fn search(tree: Packed, node: Node, probe: Probe, edit found: List<Int>) -> Int {
-  row = tree.decode(node)
+pub simd fn search(
+  tree: Packed,
+  node: Node,
+  probe: Probe,
+  window: Window,
+  edit found: List<Int>,
+) -> Int {
+  decoded = tree.decode(node)
+  windows = probe.cross(decoded.boxes, window)
   var visits = 1
-  for lane in probe.cross(row).lanes.below(node.child_count()) {
-    if node.is_leaf() {
-      found.push(tree.part_number(node, lane))
+  for lane in windows.open().below(node.count) {
+    if node.is_leaf {
+      found.push(tree.part_number(decoded.tail, lane))
     } else {
-      visits += search(tree, tree.child(node, lane, row.box(lane)), probe, edit found)
+      visits += search(tree, tree.child(node, decoded, lane), probe, windows.at(lane), edit found)
     }
   }
 
@@ -29,23 +36,24 @@ pub data Hit { part: Int, t: F64 }
 pub simd fn pick<E>(
   tree: Packed,
   node: Node,
+  window: Window,
   grid: Grid,
   reach: F64,
   edit probe: Probe,
   edit best: Hit?,
   hit_at: fn(Int) -> F64? fails E,
 ) fails E {
-  row = tree.decode(node)
-  crossings = probe.cross(row)
-  var waiting = crossings.lanes.below(node.child_count())
-  while waiting.pop_least(crossings.entries) is some(lane)
-      and probe.reaches(crossings.entries[lane]) {
-    if not node.is_leaf() {
-      pick(tree, tree.child(node, lane, row.box(lane)), grid, reach, edit probe, edit best, hit_at)
+  decoded = tree.decode(node)
+  windows = probe.cross(decoded.boxes, window)
+  var waiting = windows.open().below(node.count)
+  while waiting.pop_least(windows.entries) is some(lane) and probe.reaches(windows.entries[lane]) {
+    if not node.is_leaf {
+      child = tree.child(node, decoded, lane)
+      pick(tree, child, windows.at(lane), grid, reach, edit probe, edit best, hit_at)
       continue
     }
 
-    part = tree.part_number(node, lane)
+    part = tree.part_number(decoded.tail, lane)
     t = hit_at(part) else continue
     loses_tie = best is some(hit) and t == hit.t and hit.part < part
     if 0.0 <= t <= (best?.t else reach) and not loses_tie {

@@ -6,18 +6,17 @@ import ./row { Lanes, Row }
 // Adds the number of each part under `node` whose decoded box overlaps the region.
 // allow(may-not-terminate): each call is one level nearer to the leaves.
 pub simd fn search(tree: Packed, node: Node, region: GridBox, edit found: List<Int>) {
-  if region.contains(node.box) { return add_all(tree, node, edit found) }
-
-  row = tree.decode(node)
-  for lane in overlapping(row, region).below(node.child_count()) {
-    if node.is_leaf() {
-      found.push(tree.part_number(node, lane))
+  decoded = tree.decode(node)
+  for lane in overlapping(decoded.boxes, region).below(node.count) {
+    if node.is_leaf {
+      found.push(tree.part_number(decoded.tail, lane))
     } else {
-      search(tree, tree.child(node, lane, row.box(lane)), region, edit found)
+      search(tree, tree.child(node, decoded, lane), region, edit found)
     }
   }
 }
 
+// The boxes needn't be clipped. A region that overlaps one and its parent overlaps what they share.
 inline fn overlapping(row: Row, region: GridBox) -> Lanes {
   [x, y, z] = region.spans
   Lanes.matching(lane => {
@@ -26,16 +25,4 @@ inline fn overlapping(row: Row, region: GridBox) -> Lanes {
     in_z = (row.low[2][lane] <= z.high) & (z.low <= row.high[2][lane])
     in_x & in_y & in_z
   })
-}
-
-// This decodes no boxes, so each child is just handed its parent's.
-// allow(may-not-terminate): each call is one level nearer to the leaves.
-fn add_all(tree: Packed, node: Node, edit found: List<Int>) {
-  for lane in 0..node.child_count() {
-    if node.is_leaf() {
-      found.push(tree.part_number(node, lane))
-    } else {
-      add_all(tree, tree.child(node, lane, node.box), edit found)
-    }
-  }
 }

@@ -1,19 +1,25 @@
 // The boxes of one node's children, with a vector lane for each.
+import masks
 import ./geometry { per_axis }
 import ./grid { GridBox }
 import ./hierarchy { Group, Hierarchy, fan_out }
-import ./span { Bits, Ruler, Span }
+import ./span { Span }
 
 pub type Lane = Int where 0 <= it < fan_out
 
-// These are indexed by axis, and then by lane.
-pub data Row {
-  low: [[i32; fan_out]; 3] = [[0; fan_out]; 3],
-  high: [[i32; fan_out]; 3] = [[0; fan_out]; 3],
-}
+pub type Cells = [i32; fan_out]
 
-pub inline fn Row.box(self, lane: Lane) -> GridBox {
-  GridBox { spans: per_axis(axis => Span { low: @low[axis][lane], high: @high[axis][lane] }) }
+// These are indexed by axis, and then by lane.
+pub data Row { low: [Cells; 3] = [[0; fan_out]; 3], high: [Cells; 3] = [[0; fan_out]; 3] }
+
+// Returns the part of a lane's box that's inside its parent.
+pub inline fn Row.box_within(self, lane: Lane, parent: GridBox) -> GridBox {
+  GridBox {
+    spans: per_axis(axis => Span {
+      low: max(@low[axis][lane], parent.spans[axis].low),
+      high: min(@high[axis][lane], parent.spans[axis].high),
+    }),
+  }
 }
 
 // Returns the exact boxes of a node's children. A lane with no child gets the node's own box.
@@ -29,43 +35,11 @@ pub inline fn Row.of_children(tree: Hierarchy, node: Group) -> Row {
   row
 }
 
-// Returns what these boxes would decode to, if they were coded within `parent`.
-pub inline fn Row.rounded(self, parent: GridBox, bits: Bits) -> Row {
-  var row = Row {}
-  for axis in 0..3 {
-    ruler = Ruler(parent.spans[axis], bits)
-    for lane in 0..fan_out {
-      row.low[axis][lane] = ruler.low_at(ruler.low_offset(@low[axis][lane]))
-      row.high[axis][lane] = ruler.high_at(ruler.high_offset(@high[axis][lane]))
-    }
-  }
-
-  row
-}
-
-// Adds up `GridBox.area` for all the lanes.
-pub inline fn Row.area(self) -> F32 {
-  var areas = [F32(0); fan_out]
-  for lane in 0..fan_out {
-    x = F32(@high[0][lane] - @low[0][lane] + 1)
-    y = F32(@high[1][lane] - @low[1][lane] + 1)
-    z = F32(@high[2][lane] - @low[2][lane] + 1)
-    areas[lane] = x * y + y * z + z * x
-  }
-
-  areas.sum()
-}
-
 // A set of lanes, with a bit for each.
 pub data Lanes { mask: u32 }
 
 pub inline fn Lanes.matching(is_member: fn(Lane) -> Bool) -> Lanes {
-  var mask = u32(0)
-  for lane in 0..fan_out {
-    mask |= if is_member(lane) { u32(1) << lane } else { 0 }
-  }
-
-  Lanes { mask }
+  Lanes { mask: masks.bitmask_x16(is_member) }
 }
 
 pub inline fn Lanes.has(self, lane: Lane) -> Bool { (@mask >> lane) & 1 == 1 }
