@@ -11,6 +11,7 @@ import ./core/budget
 import ./core/geometry
 import ./core/grid { Grid }
 import ./core/hierarchy { Hierarchy, Part }
+import ./core/numbers
 import ./core/packed { Packed }
 import ./core/probe { Probe }
 import ./core/rays
@@ -57,7 +58,7 @@ pub fn budget_for(part_count: Size, bits: Bits) -> Size {
     branches += level
   }
 
-  heads = leaves * packed.number_width_for(part_count) + branches * 8
+  heads = leaves * numbers.width_for(part_count) + branches * 8
   header_size + packed.padding + heads + (leaves + branches) * 6 * bits
 }
 

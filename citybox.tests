@@ -25,13 +25,13 @@ test "every part is listed once, in a box that contains its original" (seed: u32
   terrain = each(Terrain.all)
   parts = samples.boxes(edit rng, terrain, count)
   tree = any_tree(edit rng, terrain, parts)
-  var numbers = List<Int>()
+  var listed = List<Int>()
   tree.each_part((number, box) => {
     expect box.contains(parts[number]) and box.is_finite()
-    numbers.push(number)
+    listed.push(number)
   })
 
-  expect numbers.sorted() == List.filled_by(count, i => i)
+  expect listed.sorted() == List.filled_by(count, i => i)
   expect tree.part_count() == count
 }
 

@@ -2,9 +2,10 @@
 // which are all parts, all leaves or all branches, and these fields, each in whole bytes:
 //
 //   head          4 bytes. From the lowest bit: the shift of each axis's ruler in 5 bits each, its
-//                 bits per side in 4 each, and in a branch, a bit that's set if it holds leaves
+//                 bits per side in 4 each, and its form in 5. That's how a leaf's numbers are coded,
+//                 or in a branch, 1 if it holds leaves and otherwise 0
 //   x, y and z    for each child, its low offset and then its high one
-//   in a leaf     the part numbers
+//   in a leaf     the part numbers (numbers.stet)
 //   in a branch   5 bytes that say where the first child is, and a link of 2 bytes to each child.
 //                 That has how far it is past the first, above 4 bits for its own count less one
 //
@@ -14,6 +15,7 @@ import ./budget { Precision, offsets_size }
 import ./geometry { per_axis }
 import ./grid { GridBox }
 import ./hierarchy { ChildCount, Group, Hierarchy, fan_out }
+import ./numbers { Form, put_field }
 import ./row { Lane, Row }
 import ./span { Bits, Ruler, Span, max_bits, step_end, step_start }
 
@@ -44,17 +46,15 @@ pub inline fn Packed.root(self) -> Node? {
   }
 }
 
-pub inline fn number_width_for(part_count: Size) -> Size { u64(max(part_count - 1, 0)).bit_width() }
-
 // Returns the size of a tree that has no bits for any offset.
 pub fn bare_size(tree: Hierarchy) -> Size {
-  number_width = number_width_for(tree.parts.size)
-  tree.nodes.sum(node => node_size(node, [0; 3], number_width)) + padding
+  tree.nodes.sum(node => node_size(tree, node, [0; 3])) + padding
 }
 
-fn node_size(node: Group, precision: Precision, number_width: Size) -> Size {
+fn node_size(tree: Hierarchy, node: Group, precision: Precision) -> Size {
   tail = if node.is_leaf {
-    (node.count * number_width).ceil_div(8)
+    width = numbers.width_for(tree.parts.size)
+    numbers.size(numbers.form_for(numbers_in(tree, node), width), node.count, width)
   } else {
     address_size + node.count * link_size
   }
@@ -62,24 +62,28 @@ fn node_size(node: Group, precision: Precision, number_width: Size) -> Size {
   head_size + precision.sum(bits => offsets_size(node.count, bits)) + tail
 }
 
+fn numbers_in(tree: Hierarchy, leaf: Group) -> List<Size> {
+  List.filled_by(leaf.count, lane => tree.parts[leaf.first + lane].number)
+}
+
 // Packs a hierarchy, with `precisions[i]` for the children of its node i.
 pub fn Packed.new(tree: Hierarchy, precisions: [Precision]) -> Packed {
   require precisions.size == tree.nodes.size
 
   part_count = tree.parts.size
-  number_width = number_width_for(part_count)
+  number_width = numbers.width_for(part_count)
   top = tree.nodes.last() else {
     box = GridBox { spans: [Span { low: 0, high: 0 }; 3] }
     return Packed { bytes: List.filled(padding, u8(0)), part_count, box, root_count: 0 }
   }
 
   var starts = List.filled(tree.nodes.size, 0)
-  var end = node_size(top, precisions[precisions.size - 1], number_width)
+  var end = node_size(tree, top, precisions[precisions.size - 1])
   for node in reverse tree.nodes {
     if node.is_leaf { break }
     for child in node.first..node.first + node.count {
       starts[child] = end
-      end += node_size(tree.nodes[child], precisions[child], number_width)
+      end += node_size(tree, tree.nodes[child], precisions[child])
     }
   }
 
@@ -106,9 +110,10 @@ pub fn Packed.new(tree: Hierarchy, precisions: [Precision]) -> Packed {
     }
 
     if node.is_leaf {
-      for lane in 0..node.count {
-        put_field(edit out[at..], lane * number_width, tree.parts[node.first + lane].number)
-      }
+      parts = numbers_in(tree, node)
+      form = numbers.form_for(parts, number_width)
+      head |= Int(form) << 27
+      numbers.write(edit out[at..], parts, form, number_width)
     } else {
       head |= Int(tree.nodes[node.first].is_leaf) << 27
       put_field(edit out[at..], 0, starts[node.first])
@@ -125,13 +130,8 @@ pub fn Packed.new(tree: Hierarchy, precisions: [Precision]) -> Packed {
   Packed { bytes, part_count, box: top.box, root_count: top.count }
 }
 
-fn put_field(edit bytes: [u8], first_bit: Size, value: Int) {
-  at = first_bit / 8
-  bytes.store_le64(at, bytes.load_le64(at) | (u64(value) << (first_bit % 8)))
-}
-
 // Where the fields after a node's offsets are, and the top of its head, which describes them.
-pub data Tail { at: Size, form: u32 }
+pub data Tail { at: Size, form: Form }
 
 // The boxes are in whole steps, so they may reach outside the node's own. Lanes past its count have
 // no meaning.
@@ -204,10 +204,7 @@ pub inline fn Packed.child(self, branch: Node, decoded: Decoded, lane: Lane) -> 
 }
 
 pub inline fn Packed.part_number(self, leaf: Tail, lane: Lane) -> Size {
-  width = number_width_for(@part_count)
-  first_bit = lane * width
-  word = @bytes.load_le64(leaf.at + first_bit / 8)
-  Int((word >> (first_bit % 8)) & ((u64(1) << width) - 1))
+  numbers.get(@bytes[leaf.at..], leaf.form, numbers.width_for(@part_count), lane)
 }
 
 // Calls `visit` with the number and the decoded box of each part.

@@ -1,0 +1,61 @@
+// Codes the part numbers of one leaf.
+//
+// Neighbors are usually listed near each other. So if it saves room, a leaf has its least number in
+// whole bytes, and then each part's difference from that. Otherwise it has the numbers themselves.
+
+// Either the bits that each difference takes, or `whole`.
+pub type Form = u32 where it < 32
+
+const whole: Form = 31
+
+// Returns the bits that a whole number takes.
+pub inline fn width_for(part_count: Size) -> Size { u64(max(part_count - 1, 0)).bit_width() }
+
+// The bytes that a leaf's least number takes, and the bits for each part after it.
+data Layout { base_size: Size, width: Size }
+
+inline fn Layout.new(form: Form, whole_width: Size) -> Layout {
+  Layout {
+    base_size: if form == whole { 0 } else { (whole_width + 7) >> 3 },
+    width: if form == whole { whole_width } else { Int(form) },
+  }
+}
+
+// Returns the form that takes the least room.
+pub inline fn form_for(numbers: [Size], whole_width: Size) -> Form {
+  range = (numbers.max() else 0) - (numbers.min() else 0)
+  form = Form.of(u32(u64(range).bit_width())) else whole
+  is_smaller = size(form, numbers.size, whole_width) < size(whole, numbers.size, whole_width)
+  if is_smaller { form } else { whole }
+}
+
+pub inline fn size(form: Form, count: Size, whole_width: Size) -> Size {
+  layout = Layout(form, whole_width)
+  layout.base_size + ((count * layout.width + 7) >> 3)
+}
+
+// `out` has to be zeros, with 8 to spare.
+pub fn write(edit out: [u8], numbers: [Size], form: Form, whole_width: Size) {
+  layout = Layout(form, whole_width)
+  base = if form == whole { 0 } else { numbers.min() else 0 }
+  put_field(edit out, 0, base)
+  for i, number in numbers {
+    put_field(edit out, 8 * layout.base_size + i * layout.width, number - base)
+  }
+}
+
+pub fn put_field(edit bytes: [u8], first_bit: Size, value: Int) {
+  at = first_bit / 8
+  bytes.store_le64(at, bytes.load_le64(at) | (u64(value) << (first_bit % 8)))
+}
+
+// Returns one of the numbers that are coded at the start of `bytes`.
+pub inline fn get(bytes: [u8], form: Form, whole_width: Size, index: Size) -> Size {
+  layout = Layout(form, whole_width)
+  base = field(bytes, 0, 8 * layout.base_size)
+  base + field(bytes, 8 * layout.base_size + index * layout.width, layout.width)
+}
+
+inline fn field(bytes: [u8], first_bit: Size, width: Size) -> Size {
+  Int((bytes.load_le64(first_bit >> 3) >> (first_bit & 7)) & ((u64(1) << width) - 1))
+}

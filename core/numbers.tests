@@ -1,0 +1,24 @@
+import random
+
+test "numbers come back as they went in, and never take more room than whole ones" (seed: u32) {
+  var rng = random.new(seed)
+  whole_width = rng.between(0, 40)
+  range = 1 << rng.between(0, whole_width)
+  least = rng.below((1 << whole_width) - range + 1)
+  given = List<Size>.filled_by(rng.between(1, 16), _ => least + rng.below(range))
+
+  form = form_for(given, whole_width)
+  room = size(form, given.size, whole_width)
+  expect room <= (given.size * whole_width).ceil_div(8)
+
+  var bytes = List.filled(room + 40, u8(0))
+  write(edit bytes, given, form, whole_width)
+  bytes[room..].fill(0xff)
+  for i, number in given { expect get(bytes, form, whole_width, i) == number }
+}
+
+test "close numbers are stored as differences" {
+  expect form_for([3_000_000, 3_000_031, 3_000_007], 22) == 5
+  expect size(5, 3, 22) == 3 + 2
+  expect form_for([0, 3_000_000], 22) == whole
+}
