@@ -13,16 +13,16 @@ import ./core/grid { Grid }
 import ./core/hierarchy { Hierarchy, Part }
 import ./core/numbers
 import ./core/packed { Packed }
+import ./core/pick
 import ./core/probe { Probe }
-import ./core/rays
-import ./core/region
+import ./core/search
 import ./core/waste
 
 pub type Point = geometry.Point
 pub type Bounds = geometry.Bounds
 pub type Ray = geometry.Ray
 pub type BadRay = geometry.BadRay
-pub type Hit = rays.Hit
+pub type Hit = pick.Hit
 
 // The bits for each side of a box, from 1 to 8.
 pub type Bits = Int where 1 <= it <= 8
@@ -129,21 +129,14 @@ pub fn Tree.in_region(self, bounds: Bounds) -> List<Int> fails BadRegion {
   if not bounds.is_ordered() { fail BadRegion {} }
 
   var found = List<Int>()
-  if @packed.root() is some(root) and bounds.overlaps(@grid.model) {
-    region.search(@packed, root, @grid.touching(bounds), edit found)
-  }
-
+  if bounds.overlaps(@grid.model) { search.within(@packed, @grid.touching(bounds), edit found) }
   found
 }
 
 // Returns the candidates that a ray may touch, each once and in no particular order.
 pub fn Tree.along_ray(self, ray: Ray) -> List<Int> {
   var found = List<Int>()
-  if @packed.root() is some(root) {
-    probe = Probe(ray, @grid)
-    _ = rays.search(@packed, root, probe, probe.window_in(@packed.box), edit found)
-  }
-
+  _ = search.along(@packed, Probe(ray, @grid), edit found)
   found
 }
 
@@ -153,7 +146,7 @@ pub fn Tree.along_ray(self, ray: Ray) -> List<Int> {
 // does. That point has to be in the part's box. A t that isn't from 0 to the ray's reach is a miss.
 pub fn Tree.pick<E>(self, ray: Ray, hit_at: fn(Int) -> F64? fails E) -> Hit? fails E {
   var probe = Probe(ray, @grid), best: Hit? = none
-  rays.pick(
+  pick.nearest(
     @packed,
     try @packed.root(),
     probe.window_in(@packed.box),
@@ -172,17 +165,9 @@ pub data Effort { nodes_visited: Int, candidates: Int }
 // Adds up the work that `along_ray` does for these rays, so that budgets can be compared.
 pub fn Tree.effort(self, sight_lines: [Ray]) -> Effort {
   var total = Effort { nodes_visited: 0, candidates: 0 }, found = List<Int>()
-  root = @packed.root() else return total
   for ray in sight_lines {
     found.clear()
-    probe = Probe(ray, @grid)
-    total.nodes_visited += rays.search(
-      @packed,
-      root,
-      probe,
-      probe.window_in(@packed.box),
-      edit found,
-    )
+    total.nodes_visited += search.along(@packed, Probe(ray, @grid), edit found)
     total.candidates += found.size
   }
 

@@ -2,6 +2,9 @@
 //
 // Neighbors are usually listed near each other. So if it saves room, a leaf has its least number in
 // whole bytes, and then each part's difference from that. Otherwise it has the numbers themselves.
+import hint
+import ./hierarchy { fan_out }
+import ./row { Lanes }
 
 // Either the bits that each difference takes, or `whole`.
 pub type Form = u32 where it < 32
@@ -54,6 +57,66 @@ pub inline fn get(bytes: [u8], form: Form, whole_width: Size, index: Size) -> Si
   layout = Layout(form, whole_width)
   base = field(bytes, 0, 8 * layout.base_size)
   base + field(bytes, 8 * layout.base_size + index * layout.width, layout.width)
+}
+
+// Puts the numbers of some lanes at the start of `out`, and overwrites the rest of it.
+pub inline fn select(bytes: [u8], form: Form, whole_width: Size, lanes: Lanes, edit out: [Int]) {
+  require out.size == fan_out
+
+  layout = Layout(form, whole_width)
+  if layout.width > 31 {
+    hint.cold_path()
+    var count = 0
+    for lane in lanes {
+      out[count] = get(bytes, form, whole_width, lane)
+      count += 1
+    }
+
+    return
+  }
+
+  base = field(bytes, 0, 8 * layout.base_size)
+  (first, second) = (u8.wrap(lanes.mask), u8.wrap(lanes.mask >> 8))
+  select_of_eight(bytes[layout.base_size..], base, layout.width, first, edit out[..8])
+
+  // Eight numbers take as many bytes as each has bits. A small leaf has nothing that far along.
+  at = layout.base_size + if second == 0 { 0 } else { layout.width }
+  edit rest = out[first.count_ones()..]
+  select_of_eight(bytes[at..], base, layout.width, second, edit rest[..8])
+}
+
+inline fn select_of_eight(bytes: [u8], base: Size, width: Size, mask: u8, edit out: [Int]) {
+  require width < 32, out.size == 8, bytes.size >= 32
+
+  var words = [u32(0); 8], differences = [u32(0); 8]
+  for k in 0..8 { words[k] = bytes.load_le32(4 * k) }
+  for k in 0..8 {
+    first_bit = u32(set_bits[Int(mask)][k]) * u32(width)
+    start = words[Int(first_bit >> 5)] >> Int(first_bit & 31)
+    rest = (words[Int(((first_bit >> 5) + 1) & 7)] <<% 1) <<% Int(~first_bit & 31)
+    differences[k] = (start | rest) & ((u32(1) << width) - 1)
+  }
+
+  for k in 0..8 { out[k] = base + Int(differences[k]) }
+}
+
+type Under8 = u8 where it < 8
+
+// For each byte, this lists the bits that are set.
+const set_bits = all_set_bits()
+
+fn all_set_bits() -> [[Under8; 8]; 256] {
+  var all: [[Under8; 8]; 256] = [[0; 8]; 256]
+  for byte in 0..256 {
+    var count = 0
+    for bit in 0..8 {
+      if (byte >> bit) & 1 == 0 { continue }
+      all[byte][count] = u8(bit)
+      count += 1
+    }
+  }
+
+  all
 }
 
 inline fn field(bytes: [u8], first_bit: Size, width: Size) -> Size {

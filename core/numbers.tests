@@ -15,6 +15,12 @@ test "numbers come back as they went in, and never take more room than whole one
   write(edit bytes, given, form, whole_width)
   bytes[room..].fill(0xff)
   for i, number in given { expect get(bytes, form, whole_width, i) == number }
+
+  lanes = Lanes { mask: u32(rng.below(1 << given.size)) }
+  var expected = List<Int>(), selected = [0; 16]
+  for lane in lanes { expected.push(given[lane]) }
+  select(bytes, form, whole_width, lanes, edit selected)
+  expect selected[..expected.size] == expected
 }
 
 test "close numbers are stored as differences" {

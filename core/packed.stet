@@ -16,7 +16,7 @@ import ./geometry { per_axis }
 import ./grid { GridBox }
 import ./hierarchy { ChildCount, Group, Hierarchy, fan_out }
 import ./numbers { Form, put_field }
-import ./row { Lane, Row }
+import ./row { Cells, Lane, Lanes, Row }
 import ./span { Bits, Ruler, Span, max_bits, step_end, step_start }
 
 const head_size = 4
@@ -191,16 +191,53 @@ fn all_pair_places() -> [PairPlaces; max_bits + 1] {
   all
 }
 
-// Returns one of a branch's children.
-pub inline fn Packed.child(self, branch: Node, decoded: Decoded, lane: Lane) -> Node {
-  first = Int(@bytes.load_le64(decoded.tail.at) & ((1 << (8 * address_size)) - 1))
-  link = Int(@bytes.load_le16(decoded.tail.at + address_size + lane * link_size))
-  Node {
-    at: first + (link >> 4),
-    count: (link & 15) + 1,
-    is_leaf: decoded.tail.form == 1,
-    corner: per_axis(axis => max(decoded.boxes.low[axis][lane], branch.corner[axis])),
+pub inline fn Tail.holds_leaves(self) -> Bool { @form == 1 }
+
+// All that's needed to find a branch's children.
+pub data Opened {
+  corners: [Cells; 3] = [[0; fan_out]; 3],
+  links: [u16; fan_out] = [0; fan_out],
+  first: Size = 0,
+  holds_leaves: Bool = false,
+}
+
+pub inline fn Packed.open(self, branch: Node, decoded: Decoded) -> Opened {
+  tail = @bytes[decoded.tail.at..decoded.tail.at + address_size + fan_out * link_size]
+  var corners = [[i32(0); fan_out]; 3], links = [u16(0); fan_out]
+  for axis in 0..3 {
+    for lane in 0..fan_out {
+      corners[axis][lane] = max(decoded.boxes.low[axis][lane], branch.corner[axis])
+    }
   }
+
+  for lane in 0..fan_out {
+    links[lane] = tail.load_le16(address_size + lane * link_size)
+  }
+
+  first = Int(tail.load_le64(0) & ((1 << (8 * address_size)) - 1))
+  Opened { corners, links, first, holds_leaves: decoded.tail.holds_leaves() }
+}
+
+pub inline fn Opened.child(self, lane: Lane) -> Node {
+  link = Int(@links[lane])
+  Node {
+    at: @first + (link >> 4),
+    count: (link & 15) + 1,
+    is_leaf: @holds_leaves,
+    corner: per_axis(axis => @corners[axis][lane]),
+  }
+}
+
+// Starts loading a node, most of which are in two or three cache lines.
+pub inline fn Packed.prefetch(self, node: Node) {
+  for line in 0..3 { @bytes.prefetch(node.at + 64 * line) }
+}
+
+// Puts the part numbers of some lanes at the start of `out`, and overwrites the rest of it.
+pub inline fn Packed.part_numbers(self, leaf: Tail, lanes: Lanes, edit out: [Int]) {
+  require out.size == fan_out
+
+  numbers.select(@bytes[leaf.at..], leaf.form, numbers.width_for(@part_count), lanes, edit out)
 }
 
 pub inline fn Packed.part_number(self, leaf: Tail, lane: Lane) -> Size {
@@ -221,7 +258,7 @@ simd fn Packed.each_part_under<E>(self, node: Node, box: GridBox, visit: fn(Size
     if node.is_leaf {
       visit(@part_number(decoded.tail, lane), child_box)
     } else {
-      @each_part_under(@child(node, decoded, lane), child_box, visit)
+      @each_part_under(@open(node, decoded).child(lane), child_box, visit)
     }
   }
 }

@@ -1,31 +1,7 @@
-// Searches the packed tree along a ray.
+// Finds the nearest part along a ray.
 import ./grid { Grid }
 import ./packed { Node, Packed }
 import ./probe { Probe, Window }
-
-// Adds the number of each part under `node` whose decoded box the ray may touch, and returns how
-// many nodes were visited.
-// allow(may-not-terminate): each call is one level nearer to the leaves.
-pub simd fn search(
-  tree: Packed,
-  node: Node,
-  probe: Probe,
-  window: Window,
-  edit found: List<Int>,
-) -> Int {
-  decoded = tree.decode(node)
-  windows = probe.cross(decoded.boxes, window)
-  var visits = 1
-  for lane in windows.open().below(node.count) {
-    if node.is_leaf {
-      found.push(tree.part_number(decoded.tail, lane))
-    } else {
-      visits += search(tree, tree.child(node, decoded, lane), probe, windows.at(lane), edit found)
-    }
-  }
-
-  visits
-}
 
 // A ray meets this part at origin + t × direction.
 pub data Hit { part: Int, t: F64 }
@@ -33,7 +9,7 @@ pub data Hit { part: Int, t: F64 }
 // Looks under `node` for a better hit than `best`. It takes the nearest boxes first, and shortens
 // the probe at each hit, so that what's hidden is never decoded.
 // allow(may-not-terminate): each call is one level nearer to the leaves.
-pub simd fn pick<E>(
+pub simd fn nearest<E>(
   tree: Packed,
   node: Node,
   window: Window,
@@ -48,8 +24,8 @@ pub simd fn pick<E>(
   var waiting = windows.open().below(node.count)
   while waiting.pop_least(windows.entries) is some(lane) and probe.reaches(windows.entries[lane]) {
     if not node.is_leaf {
-      child = tree.child(node, decoded, lane)
-      pick(tree, child, windows.at(lane), grid, reach, edit probe, edit best, hit_at)
+      child = tree.open(node, decoded).child(lane)
+      nearest(tree, child, windows.at(lane), grid, reach, edit probe, edit best, hit_at)
       continue
     }
 
