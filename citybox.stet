@@ -10,9 +10,11 @@ import parallel
 import ./core/budget
 import ./core/geometry
 import ./core/grid { Grid }
-import ./core/hierarchy { Hierarchy, Part }
+import ./core/grouping
+import ./core/model { Model }
 import ./core/numbers
 import ./core/packed { Packed }
+import ./core/packing
 import ./core/pick
 import ./core/probe { Probe }
 import ./core/search
@@ -28,7 +30,7 @@ pub type Hit = pick.Hit
 pub type Bits = Int where 1 <= it <= 8
 
 // The budget is charged this much for the Tree itself, apart from its one list of bytes.
-const header_size = 159
+const header_size = 152
 
 pub type Tree { packed: Packed, grid: Grid }
 
@@ -59,7 +61,7 @@ pub fn budget_for(part_count: Size, bits: Bits) -> Size {
   }
 
   heads = leaves * numbers.width_for(part_count) + branches * 8
-  header_size + packed.padding + heads + (leaves + branches) * 6 * bits
+  199 + heads + (leaves + branches) * 6 * bits
 }
 
 // Builds a tree of at most `budget_bytes`. It doesn't keep `parts`.
@@ -80,15 +82,15 @@ pub fn Tree.new(parts: [Bounds], budget_bytes: Int, sight_lines: [Ray] = []) -> 
   least = budget_for(parts.size, 1)
   if budget_bytes < least { fail :budget_too_small(least) }
 
-  grid = Grid(enclose(parts))
-  groups = Hierarchy(parallel.filled_by(parts.size, number => Part {
-    box: grid.covering(parts[number]),
-    number,
-  }))
+  model = Model { parts, grid: Grid(enclose(parts)) }
+  groups = grouping.group(model)
+  spare = budget_bytes - header_size - packing.bare_size(groups)
+  precisions = budget.allocate(
+    waste.estimate(groups, model, parallel.map(sight_lines, ray => Probe(ray, model.grid))),
+    spare,
+  )
 
-  bids = waste.estimate(groups, sight_lines.map(ray => Probe(ray, grid)))
-  bits = budget.allocate(bids, budget_bytes - header_size - packed.bare_size(groups))
-  Tree { packed: Packed(groups, bits), grid }
+  Tree { packed: packing.pack(groups, model, precisions), grid: model.grid }
 }
 
 fn enclose(parts: [Bounds]) -> Bounds {
@@ -149,6 +151,7 @@ pub fn Tree.pick<E>(self, ray: Ray, hit_at: fn(Int) -> F64? fails E) -> Hit? fai
   pick.nearest(
     @packed,
     try @packed.root(),
+    false,
     probe.window_in(@packed.box),
     @grid,
     ray.reach,

@@ -60,8 +60,8 @@ test "a budget is refused only if it's below one bit for each side" {
   expect Tree(parts, each(Int.min_value(), 0, 232)) fails :budget_too_small(233)
   expect Tree(parts, 233).size_in_bytes() == 233
 
-  // That's one leaf, with a head, nine 4-bit numbers, and a byte for each side.
-  expect Tree(parts, Int.max_value()).size_in_bytes() == 199 + 4 + 5 + 9 * 6
+  // After the header and padding, that's a root with one link, and a leaf with nine 4-bit numbers.
+  expect Tree(parts, Int.max_value()).size_in_bytes() == 152 + 34 + (4 + 6 + 7) + (4 + 9 * 6 + 5)
 }
 
 test "budgets, worked by hand" {

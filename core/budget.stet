@@ -1,9 +1,12 @@
 // Shares out a fixed number of bytes among the nodes, as bits for their children's offsets.
-import ./hierarchy { ChildCount }
-import ./span { Bits, max_bits }
+import parallel
+import ./row { ChildCount }
+import ./span { max_bits }
+
+type StoredBits = u8 where it <= max_bits
 
 // A node's bits for each side, along each axis.
-pub type Precision = [Bits; 3]
+pub type Precision = [StoredBits; 3]
 
 // The work that one axis of a node is expected to waste, with each number of bits.
 pub type WasteCurve = [F32; max_bits + 1]
@@ -76,7 +79,7 @@ pub fn allocate(bids: [Bid], spare: Int) -> List<Precision> {
         bits += Int(left >= 0)
       }
 
-      precisions[node][axis] = bits
+      precisions[node][axis] = u8(bits)
     }
   }
 
@@ -84,14 +87,20 @@ pub fn allocate(bids: [Bid], spare: Int) -> List<Precision> {
 }
 
 fn cost_of_each_rank(bids: [Bid]) -> [Int; 256] {
-  var costs = [0; 256]
-  for bid in bids {
-    for ranks in bid.ranks {
-      for bit, rank in ranks { costs[Int(rank)] += cost_of_bit(bid.count, bit) }
-    }
-  }
-
-  costs
+  parallel.fold(
+    bids.size,
+    bids.size / 16_384 + 1,
+    [0; 256],
+    (edit costs, node) => {
+      for bit in 0..max_bits {
+        cost = cost_of_bit(bids[node].count, bit)
+        for ranks in bids[node].ranks { costs[Int(ranks[bit])] += cost }
+      }
+    },
+    (edit costs, take more) => {
+      for rank in 0..256 { costs[rank] += more[rank] }
+    },
+  )
 }
 
 inline fn cost_of_bit(count: ChildCount, bit: Size) -> Int {

@@ -37,13 +37,13 @@ fn rough_bid(node: RoughNode) -> Bid {
 test "one more byte takes no bit away, and all but three bytes are spent" (nodes: RoughNodes) {
   bids = nodes.map(rough_bid)
   var fewer = allocate(bids, 0)
-  for spare in 0..=bids.sum(bid => 6 * bid.count) {
+  for spare in 0..=bids.sum(bid => 6 * Int(bid.count)) {
     more = allocate(bids, spare)
     var spent = 0
     for node, precision in more {
       for axis, bits in precision {
         expect bits >= fewer[node][axis]
-        spent += (2 * bids[node].count * bits).ceil_div(8)
+        spent += (2 * Int(bids[node].count) * bits).ceil_div(8)
       }
     }
 

@@ -50,8 +50,8 @@ pub fn Grid.new(model: Bounds) -> Grid {
 
   (_, exponent) = least_size.frexp()
   cell_size = F64(1).ldexp(exponent)
-  origin = per_axis(axis => cells_from_zero(model.low[axis], cell_size))
-  Grid { model, cell_size, cells_per_unit: 1.0 / cell_size, origin }
+  at_zero = Grid { model, cell_size, cells_per_unit: 1.0 / cell_size, origin: [0.0; 3] }
+  Grid { ..at_zero, origin: per_axis(axis => at_zero.cells_from_zero(model.low[axis])) }
 }
 
 // Returns a coordinate in cells. Rounding may move it onto a cell's edge, but never past one.
@@ -70,7 +70,7 @@ pub fn Grid.covering(self, part: Bounds) -> GridBox {
 
 // Returns all the cells that a region touches. It has to overlap the model, and may reach beyond
 // it.
-pub fn Grid.touching(self, region: Bounds) -> GridBox {
+pub inline fn Grid.touching(self, region: Bounds) -> GridBox {
   GridBox {
     spans: per_axis(axis => Span {
       low: @first_cell_at(axis, region.low[axis]),
@@ -90,18 +90,18 @@ pub fn Grid.bounds_of(self, box: GridBox) -> Bounds {
 }
 
 // A coordinate on an edge is in two cells. One that's off the grid gets the nearest.
-fn Grid.first_cell_at(self, axis: Axis, x: F64) -> Cell {
-  next_edge = -cells_from_zero(-x, @cell_size)
+pub inline fn Grid.first_cell_at(self, axis: Axis, x: F64) -> Cell {
+  next_edge = -@cells_from_zero(-x)
   i32((next_edge - @origin[axis] - 1.0).to_int_clamped(0, last_cell))
 }
 
-fn Grid.last_cell_at(self, axis: Axis, x: F64) -> Cell {
-  i32((cells_from_zero(x, @cell_size) - @origin[axis]).to_int_clamped(0, last_cell))
+pub inline fn Grid.last_cell_at(self, axis: Axis, x: F64) -> Cell {
+  i32((@cells_from_zero(x) - @origin[axis]).to_int_clamped(0, last_cell))
 }
 
-fn cells_from_zero(x: F64, cell_size: F64) -> F64 {
-  cells = (x / cell_size).floor()
+inline fn Grid.cells_from_zero(self, x: F64) -> F64 {
+  cells = (x * @cells_per_unit).floor()
 
-  // The quotient is exact unless it underflows, which turns a tiny negative one into zero.
-  if cells * cell_size > x { cells - 1.0 } else { cells }
+  // The product is exact unless it underflows, which turns a tiny negative one into zero.
+  if cells * @cell_size > x { cells - 1.0 } else { cells }
 }

@@ -3,13 +3,15 @@
 // Neighbors are usually listed near each other. So if it saves room, a leaf has its least number in
 // whole bytes, and then each part's difference from that. Otherwise it has the numbers themselves.
 import hint
-import ./hierarchy { fan_out }
-import ./row { Lanes }
+import ./row { Lanes, fan_out }
 
 // Either the bits that each difference takes, or `whole`.
-pub type Form = u32 where it < 32
+pub type Form = u8 where it < 32
 
 const whole: Form = 31
+
+// Reading numbers may touch this many bytes after them.
+pub const padding = 32
 
 // Returns the bits that a whole number takes.
 pub inline fn width_for(part_count: Size) -> Size { u64(max(part_count - 1, 0)).bit_width() }
@@ -27,7 +29,7 @@ inline fn Layout.new(form: Form, whole_width: Size) -> Layout {
 // Returns the form that takes the least room.
 pub inline fn form_for(numbers: [Size], whole_width: Size) -> Form {
   range = (numbers.max() else 0) - (numbers.min() else 0)
-  form = Form.of(u32(u64(range).bit_width())) else whole
+  form = Form.of(u8(u64(range).bit_width())) else whole
   is_smaller = size(form, numbers.size, whole_width) < size(whole, numbers.size, whole_width)
   if is_smaller { form } else { whole }
 }
@@ -47,7 +49,7 @@ pub fn write(edit out: [u8], numbers: [Size], form: Form, whole_width: Size) {
   }
 }
 
-pub fn put_field(edit bytes: [u8], first_bit: Size, value: Int) {
+fn put_field(edit bytes: [u8], first_bit: Size, value: Int) {
   at = first_bit / 8
   bytes.store_le64(at, bytes.load_le64(at) | (u64(value) << (first_bit % 8)))
 }

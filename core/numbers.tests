@@ -11,7 +11,7 @@ test "numbers come back as they went in, and never take more room than whole one
   room = size(form, given.size, whole_width)
   expect room <= (given.size * whole_width).ceil_div(8)
 
-  var bytes = List.filled(room + 40, u8(0))
+  var bytes = List.filled(room + padding, u8(0))
   write(edit bytes, given, form, whole_width)
   bytes[room..].fill(0xff)
   for i, number in given { expect get(bytes, form, whole_width, i) == number }

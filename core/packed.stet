@@ -1,5 +1,6 @@
-// The packed tree's format. Siblings are stored one after another. A node has up to 16 children,
-// which are all parts, all leaves or all branches, and these fields, each in whole bytes:
+// The packed tree's format. The branches come first and then the leaves, with siblings together. A
+// node has up to 16 children, which are all parts, all leaves or all branches, and these fields,
+// each in whole bytes:
 //
 //   head          4 bytes. From the lowest bit: the shift of each axis's ruler in 5 bits each, its
 //                 bits per side in 4 each, and its form in 5. That's how a leaf's numbers are coded,
@@ -11,123 +12,30 @@
 //
 // The shifts could be worked out from the node's decoded box. With them stored, a search only needs
 // that box's low corner.
-import ./budget { Precision, offsets_size }
+import ./budget { offsets_size }
 import ./geometry { per_axis }
 import ./grid { GridBox }
-import ./hierarchy { ChildCount, Group, Hierarchy, fan_out }
-import ./numbers { Form, put_field }
-import ./row { Cells, Lane, Lanes, Row }
-import ./span { Bits, Ruler, Span, max_bits, step_end, step_start }
+import ./numbers { Form }
+import ./row { Cells, ChildCount, Lane, Lanes, Row, fan_out }
+import ./span { max_bits, step_end, step_start }
 
-const head_size = 4
-const address_size = 5
-const link_size = 2
+pub const head_size = 4
+pub const address_size = 5
+pub const link_size = 2
 
 // With these spare bytes at the end, any field can be read by whole vectors.
-pub const padding = 40
+pub const padding = 34
 
 // All that's needed to read a node. `corner` is the low corner of its decoded box.
-pub data Node { at: Size, count: ChildCount, is_leaf: Bool, corner: [i32; 3] }
+pub data Node { at: Size, corner: [i32; 3], count: ChildCount }
 
-// The root is the first node, and `box` is its exact box.
-pub type Packed {
-  pub readonly bytes: List<u8>,
-  pub readonly part_count: Size,
-  pub readonly box: GridBox,
-  root_count: Size,
-}
+// `box` is the root's exact box, and `root_count` is 0 if there are no parts.
+pub data Packed { bytes: List<u8>, part_count: Size, box: GridBox, root_count: u8 }
 
+// The root is the first node, and is always a branch.
 pub inline fn Packed.root(self) -> Node? {
-  Node {
-    at: 0,
-    count: try ChildCount.of(@root_count),
-    is_leaf: @part_count <= fan_out,
-    corner: per_axis(axis => @box.spans[axis].low),
-  }
-}
-
-// Returns the size of a tree that has no bits for any offset.
-pub fn bare_size(tree: Hierarchy) -> Size {
-  tree.nodes.sum(node => node_size(tree, node, [0; 3])) + padding
-}
-
-fn node_size(tree: Hierarchy, node: Group, precision: Precision) -> Size {
-  tail = if node.is_leaf {
-    width = numbers.width_for(tree.parts.size)
-    numbers.size(numbers.form_for(numbers_in(tree, node), width), node.count, width)
-  } else {
-    address_size + node.count * link_size
-  }
-
-  head_size + precision.sum(bits => offsets_size(node.count, bits)) + tail
-}
-
-fn numbers_in(tree: Hierarchy, leaf: Group) -> List<Size> {
-  List.filled_by(leaf.count, lane => tree.parts[leaf.first + lane].number)
-}
-
-// Packs a hierarchy, with `precisions[i]` for the children of its node i.
-pub fn Packed.new(tree: Hierarchy, precisions: [Precision]) -> Packed {
-  require precisions.size == tree.nodes.size
-
-  part_count = tree.parts.size
-  number_width = numbers.width_for(part_count)
-  top = tree.nodes.last() else {
-    box = GridBox { spans: [Span { low: 0, high: 0 }; 3] }
-    return Packed { bytes: List.filled(padding, u8(0)), part_count, box, root_count: 0 }
-  }
-
-  var starts = List.filled(tree.nodes.size, 0)
-  var end = node_size(tree, top, precisions[precisions.size - 1])
-  for node in reverse tree.nodes {
-    if node.is_leaf { break }
-    for child in node.first..node.first + node.count {
-      starts[child] = end
-      end += node_size(tree, tree.nodes[child], precisions[child])
-    }
-  }
-
-  var bytes = List.filled(end + padding, u8(0))
-
-  // A parent is written first, since its children are coded within what it decodes to.
-  var decoded = List.filled(tree.nodes.size, top.box)
-  for i, node in reverse tree.nodes {
-    edit out = bytes[starts[i]..]
-    var head = 0, at = head_size
-    for axis, bits in precisions[i] {
-      ruler = Ruler(decoded[i].spans[axis], bits)
-      head |= (ruler.shift << (5 * axis)) | (bits << (15 + 4 * axis))
-      for lane in 0..node.count {
-        child = tree.child_box(node, lane).spans[axis]
-        put_field(edit out[at..], 2 * lane * bits, ruler.offset(child.low))
-        put_field(edit out[at..], (2 * lane + 1) * bits, ruler.offset(child.high))
-        if not node.is_leaf {
-          decoded[node.first + lane].spans[axis] = ruler.round_trip(child)
-        }
-      }
-
-      at += offsets_size(node.count, bits)
-    }
-
-    if node.is_leaf {
-      parts = numbers_in(tree, node)
-      form = numbers.form_for(parts, number_width)
-      head |= Int(form) << 27
-      numbers.write(edit out[at..], parts, form, number_width)
-    } else {
-      head |= Int(tree.nodes[node.first].is_leaf) << 27
-      put_field(edit out[at..], 0, starts[node.first])
-      for lane in 0..node.count {
-        distance = starts[node.first + lane] - starts[node.first]
-        link = (distance << 4) | (tree.nodes[node.first + lane].count - 1)
-        out.store_le16(at + address_size + lane * link_size, u16(link))
-      }
-    }
-
-    out.store_le32(0, u32(head))
-  }
-
-  Packed { bytes, part_count, box: top.box, root_count: top.count }
+  count = try ChildCount.of(@root_count)
+  Node { at: 0, corner: per_axis(axis => @box.spans[axis].low), count }
 }
 
 // Where the fields after a node's offsets are, and the top of its head, which describes them.
@@ -153,7 +61,7 @@ pub inline fn Packed.decode(self, node: Node) -> Decoded {
     at += offsets_size(node.count, bits)
   }
 
-  Decoded { boxes, tail: Tail { at, form: head >> 27 } }
+  Decoded { boxes, tail: Tail { at, form: u8(head >> 27) } }
 }
 
 // Returns each lane's two offsets in its lowest bits.
@@ -198,7 +106,6 @@ pub data Opened {
   corners: [Cells; 3] = [[0; fan_out]; 3],
   links: [u16; fan_out] = [0; fan_out],
   first: Size = 0,
-  holds_leaves: Bool = false,
 }
 
 pub inline fn Packed.open(self, branch: Node, decoded: Decoded) -> Opened {
@@ -215,15 +122,14 @@ pub inline fn Packed.open(self, branch: Node, decoded: Decoded) -> Opened {
   }
 
   first = Int(tail.load_le64(0) & ((1 << (8 * address_size)) - 1))
-  Opened { corners, links, first, holds_leaves: decoded.tail.holds_leaves() }
+  Opened { corners, links, first }
 }
 
 pub inline fn Opened.child(self, lane: Lane) -> Node {
   link = Int(@links[lane])
   Node {
     at: @first + (link >> 4),
-    count: (link & 15) + 1,
-    is_leaf: @holds_leaves,
+    count: u8(link & 15) + 1,
     corner: per_axis(axis => @corners[axis][lane]),
   }
 }
@@ -246,19 +152,25 @@ pub inline fn Packed.part_number(self, leaf: Tail, lane: Lane) -> Size {
 
 // Calls `visit` with the number and the decoded box of each part.
 pub fn Packed.each_part<E>(self, visit: fn(Size, GridBox) fails E) fails E {
-  if @root() is some(root) { @each_part_under(root, @box, visit) }
+  if @root() is some(root) { @each_part_under(root, false, @box, visit) }
 }
 
 // allow(may-not-terminate): each call is one level nearer to the leaves.
-simd fn Packed.each_part_under<E>(self, node: Node, box: GridBox, visit: fn(Size, GridBox) fails E)
-    fails E {
+simd fn Packed.each_part_under<E>(
+  self,
+  node: Node,
+  is_leaf: Bool,
+  box: GridBox,
+  visit: fn(Size, GridBox) fails E,
+) fails E {
   decoded = @decode(node)
-  for lane in 0..node.count {
+  for lane in 0..Int(node.count) {
     child_box = decoded.boxes.box_within(lane, box)
-    if node.is_leaf {
+    if is_leaf {
       visit(@part_number(decoded.tail, lane), child_box)
     } else {
-      @each_part_under(@open(node, decoded).child(lane), child_box, visit)
+      child = @open(node, decoded).child(lane)
+      @each_part_under(child, decoded.tail.holds_leaves(), child_box, visit)
     }
   }
 }

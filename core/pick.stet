@@ -12,6 +12,7 @@ pub data Hit { part: Int, t: F64 }
 pub simd fn nearest<E>(
   tree: Packed,
   node: Node,
+  is_leaf: Bool,
   window: Window,
   grid: Grid,
   reach: F64,
@@ -23,9 +24,19 @@ pub simd fn nearest<E>(
   windows = probe.cross(decoded.boxes, window)
   var waiting = windows.open().below(node.count)
   while waiting.pop_least(windows.entries) is some(lane) and probe.reaches(windows.entries[lane]) {
-    if not node.is_leaf {
+    if not is_leaf {
       child = tree.open(node, decoded).child(lane)
-      nearest(tree, child, windows.at(lane), grid, reach, edit probe, edit best, hit_at)
+      nearest(
+        tree,
+        child,
+        decoded.tail.holds_leaves(),
+        windows.at(lane),
+        grid,
+        reach,
+        edit probe,
+        edit best,
+        hit_at,
+      )
       continue
     }
 

@@ -5,8 +5,7 @@
 import hint
 import ./geometry { Axis, Ray, per_axis }
 import ./grid { Grid, GridBox }
-import ./hierarchy { fan_out }
-import ./row { Cells, Lane, Lanes, Row }
+import ./row { Cells, Lane, Lanes, Row, fan_out }
 import ./span { grid_bits }
 
 // An entry and an exit each have three roundings of 2^-24, which this more than makes up for.

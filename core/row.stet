@@ -2,9 +2,11 @@
 import masks
 import ./geometry { per_axis }
 import ./grid { GridBox }
-import ./hierarchy { Group, Hierarchy, fan_out }
 import ./span { Span }
 
+pub const fan_out = 16
+
+pub type ChildCount = u8 where 1 <= it <= fan_out
 pub type Lane = Int where 0 <= it < fan_out
 
 pub type Cells = [i32; fan_out]
@@ -22,17 +24,10 @@ pub inline fn Row.box_within(self, lane: Lane, parent: GridBox) -> GridBox {
   }
 }
 
-// Returns the exact boxes of a node's children. A lane with no child gets the node's own box.
-pub inline fn Row.of_children(tree: Hierarchy, node: Group) -> Row {
-  var row = Row {}
-  for lane in 0..fan_out {
-    box = if lane < node.count { tree.child_box(node, lane) } else { node.box }
-    for axis, span in box.spans {
-      (row.low[axis][lane], row.high[axis][lane]) = (span.low, span.high)
-    }
+pub inline fn Row.put(edit self, lane: Lane, box: GridBox) {
+  for axis, span in box.spans {
+    (@low[axis][lane], @high[axis][lane]) = (span.low, span.high)
   }
-
-  row
 }
 
 // A set of lanes, with a bit for each.
@@ -42,12 +37,12 @@ pub inline fn Lanes.matching(is_member: fn(Lane) -> Bool) -> Lanes {
   Lanes { mask: masks.bitmask_x16(is_member) }
 }
 
-pub inline fn Lanes.has(self, lane: Lane) -> Bool { (@mask >> lane) & 1 == 1 }
+pub inline fn Lanes.first(count: ChildCount) -> Lanes { Lanes { mask: (u32(1) << count) - 1 } }
 
 pub inline fn Lanes.size(self) -> Int { @mask.count_ones() }
 
-pub inline fn Lanes.below(self, count: Int) -> Lanes {
-  Lanes { mask: @mask & ((u32(1) << count) - 1) }
+pub inline fn Lanes.below(self, count: ChildCount) -> Lanes {
+  Lanes { mask: @mask & Lanes.first(count).mask }
 }
 
 pub Lanes is Iterator {

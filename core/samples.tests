@@ -1,9 +1,9 @@
 // Inputs that several modules' tests share.
 import random { Rng }
 import ./geometry { Bounds, Point, per_axis }
-import ./grid { GridBox }
-import ./hierarchy { Part }
-import ./span { Span, grid_bits }
+import ./grid { Grid }
+import ./model { Model }
+import ./span { grid_bits }
 
 // The kinds of coordinates that a model may have.
 pub type Terrain = lattice | local | surveyed | microscopic | extreme
@@ -42,15 +42,19 @@ pub fn boxes(edit rng: Rng, terrain: Terrain, count: Size) -> List<Bounds> {
 
 pub fn cube(low: F64, high: F64) -> Bounds { Bounds { low: [low; 3], high: [high; 3] } }
 
-// Returns random parts on the grid, whose lengths have every order of magnitude.
-pub fn parts(edit rng: Rng, count: Size) -> List<Part> {
+// Returns random parts, whose lengths have every order of magnitude.
+pub fn parts(edit rng: Rng, count: Size) -> List<Bounds> {
   cells = 1 << rng.below(grid_bits + 1)
-  List.filled_by(count, number => {
-    spans = per_axis(_ => {
-      low = rng.below(cells)
-      Span { low: i32(low), high: i32(low + (rng.below(cells - low) >> rng.below(12))) }
-    })
-
-    Part { box: GridBox { spans }, number }
+  List.filled_by(count, _ => {
+    low = per_axis(_ => rng.below(cells))
+    high = per_axis(axis => low[axis] + 1 + (rng.below(cells - low[axis]) >> rng.below(12)))
+    Bounds { low: per_axis(axis => F64(low[axis])), high: per_axis(axis => F64(high[axis])) }
   })
+}
+
+// A cell is about one unit, however small the parts are, so that some boxes are only a few cells.
+pub fn model(all: [Bounds]) -> Model {
+  var bounds = cube(0.0, F64((1 << grid_bits) - 4))
+  for part in all { bounds = bounds.union(part) }
+  Model { parts: all, grid: Grid(bounds) }
 }

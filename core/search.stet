@@ -3,10 +3,9 @@
 // It goes down the tree breadth first, a few nodes at a time. No branch depends on any one node's
 // result, so the processor overlaps their work, and their waits for memory.
 import ./grid { GridBox }
-import ./hierarchy { fan_out }
 import ./packed { Node, Opened, Packed }
 import ./probe { Probe, Window, Windows }
-import ./row { Lanes, Row }
+import ./row { Lanes, Row, fan_out }
 
 // Adds the number of each part whose decoded box a ray may touch, and returns how many nodes were
 // visited.
@@ -57,11 +56,7 @@ inline fn walk(
   var branches = List<Visit>(), leaves = List<Visit>()
   branches.reserve(32)
   leaves.reserve(32)
-  if root.is_leaf {
-    leaves.push(Visit { node: root, window })
-  } else {
-    branches.push(Visit { node: root, window })
-  }
+  branches.push(Visit { node: root, window })
 
   var opened = [Opened {}; batch_size], windows = [Windows(window); batch_size]
   var done = 0, leaves_done = 0

@@ -6,12 +6,14 @@
 //
 // An axis is judged as if the other two, and the node's own box, had decoded exactly. So the
 // estimates don't depend on the budget, which `budget.allocate` relies on.
+import parallel
 import ./budget { Bid, WasteCurve }
 import ./geometry { Axis, per_axis }
 import ./grid { GridBox }
-import ./hierarchy { ChildCount, Hierarchy, fan_out }
+import ./hierarchy { Branch, Foliage, Hierarchy }
+import ./model { Model }
 import ./probe { Probe, Windows }
-import ./row { Cells, Lanes, Row }
+import ./row { Cells, ChildCount, Row, fan_out }
 import ./span { Ruler, max_bits }
 
 const precisions = max_bits + 1
@@ -24,12 +26,41 @@ const node_weight = 4.0
 const prior_lines = 8.0
 
 // Returns a bid for each node.
-pub fn estimate(tree: Hierarchy, sight_lines: [Probe]) -> List<Bid> {
-  var bids = List.filled(tree.nodes.size, Bid { ranks: [[0; max_bits]; 3], count: 1 })
-  if not tree.nodes.is_empty() {
-    everything = Traffic { lines: List.filled_by(sight_lines.size, i => i), share: 1.0 }
-    survey(tree, tree.nodes.size - 1, sight_lines, everything, edit bids)
+pub fn estimate(tree: Hierarchy, model: Model, sight_lines: [Probe]) -> List<Bid> {
+  var bids = List.filled(tree.node_count, Bid { ranks: [[0; max_bits]; 3], count: 1 })
+  if tree.branches.is_empty() { return bids }
+
+  // Each pass is a level of the branches, whose traffic the pass before it has found.
+  var traffic: List<Traffic> = [
+    Traffic { lines: List.filled_by(sight_lines.size, i => i), share: 1.0 },
+  ]
+  var done = 0
+
+  // allow(may-not-terminate): each branch has one parent.
+  while done < traffic.size {
+    start = replace(edit done, traffic.size)
+    below = parallel.filled_by(done - start, i => {
+      branch = tree.branches[start + i]
+      if branch.holds_leaves() { [] } else { route(tree, branch, sight_lines, traffic[start + i]) }
+    })
+
+    for children in take below { traffic.append(children) }
   }
+
+  bids[..done].parallel_each((i, edit bid) => {
+    bid = examine_branch(tree, tree.branches[i], sight_lines, traffic[i])
+  })
+
+  var bounds: List<Int> = [0]
+  for branch in tree.branches {
+    bounds.push(bounds[bounds.size - 1] + branch.foliage.leaves.size)
+  }
+
+  parallel.parts(edit bids[done..], bounds, (i, edit leaf_bids) => {
+    if leaf_bids.is_empty() { return }
+    leaf_traffic = route(tree, tree.branches[i], sight_lines, traffic[i])
+    examine_leaves(tree.branches[i].foliage, model, sight_lines, leaf_traffic, edit leaf_bids)
+  })
 
   bids
 }
@@ -37,50 +68,54 @@ pub fn estimate(tree: Hierarchy, sight_lines: [Probe]) -> List<Bid> {
 // The sight lines that reach a node, and the share of all searches that are expected to.
 data Traffic { lines: List<Int>, share: F64 }
 
-// Fills in the bids of a node and all that's under it.
-// allow(may-not-terminate): each call is one level nearer to the leaves.
-fn survey(tree: Hierarchy, at: Size, probes: [Probe], traffic: Traffic, edit bids: [Bid]) {
-  node = tree.nodes[at]
-  children = Row.of_children(tree, node)
-  share_per_line = traffic.share / (F64(traffic.lines.size) + prior_lines)
-  weight = share_per_line * if node.is_leaf { 1.0 } else { node_weight }
-  bids[at] = examine(node.box, children, node.count, probes, traffic.lines, weight)
-  if node.is_leaf { return }
+inline fn Traffic.share_per_line(self) -> F64 { @share / (F64(@lines.size) + prior_lines) }
 
-  for lane, lines in lines_by_child(children, node.count, probes, traffic.lines) {
-    predicted = prior_lines * tree.child_box(node, lane).area() / node.box.area()
-    share = share_per_line * (F64(lines.size) + predicted)
-    survey(tree, node.first + lane, probes, Traffic { lines, share }, edit bids)
-  }
-}
-
-simd fn lines_by_child(
-  children: Row,
-  count: ChildCount,
-  probes: [Probe],
-  lines: [Int],
-) -> List<List<Int>> {
-  var by_child = List.filled(count, List<Int>())
-  for line in lines {
+// Returns the traffic of each of a branch's children.
+simd fn route(tree: Hierarchy, branch: Branch, probes: [Probe], traffic: Traffic) -> List<Traffic> {
+  boxes = tree.child_boxes(branch)
+  var children = List.filled(branch.count, Traffic { lines: [], share: 0.0 })
+  for line in traffic.lines {
     probe = probes[line]
-    for lane in probe.cross(children, probe.window()).open().below(count) {
-      by_child[lane].push(line)
+    for lane in probe.cross(boxes, probe.window()).open().below(branch.count) {
+      children[lane].lines.push(line)
     }
   }
 
-  by_child
+  for lane, edit child in children {
+    predicted = prior_lines * tree.child_box(branch, lane).area() / branch.box.area()
+    child.share = traffic.share_per_line() * (F64(child.lines.size) + predicted)
+  }
+
+  children
+}
+
+simd fn examine_branch(tree: Hierarchy, branch: Branch, probes: [Probe], traffic: Traffic) -> Bid {
+  examine(branch.box, tree.child_boxes(branch), branch.count, probes, traffic, node_weight)
+}
+
+simd fn examine_leaves(
+  foliage: Foliage,
+  model: Model,
+  probes: [Probe],
+  traffic: [Traffic],
+  edit bids: [Bid],
+) {
+  foliage.each_leaf(model, (lane, boxes, _) => {
+    leaf = foliage.leaves[lane]
+    bids[lane] = examine(leaf.box, boxes, leaf.count, probes, traffic[lane], 1.0)
+  })
 }
 
 // One axis of a row.
 data Sides { low: Cells = [0; fan_out], high: Cells = [0; fan_out] }
 
 // Makes the bid of a node whose box is `box`. Each needless visit there costs `weight`.
-simd fn examine(
+inline fn examine(
   box: GridBox,
   exact: Row,
   count: ChildCount,
   probes: [Probe],
-  lines: [Int],
+  traffic: Traffic,
   weight: F64,
 ) -> Bid {
   var rounded = [[Sides {}; precisions]; 3]
@@ -94,11 +129,10 @@ simd fn examine(
     }
   }
 
-  // A lane with no child has the node's own box, which rounding doesn't change.
   var needless = [[0; precisions]; 3]
-  for line in lines {
+  for line in traffic.lines {
     probe = probes[line]
-    true_hits = probe.cross(exact, probe.window()).open().size()
+    true_hits = probe.cross(exact, probe.window()).open().below(count).size()
     for axis in 0..3 {
       var others = Windows(probe.window())
       for other in 0..3 {
@@ -110,7 +144,7 @@ simd fn examine(
       for bits in 0..precisions {
         var windows = copy others
         probe.narrow(edit windows, axis, rounded[axis][bits].low, rounded[axis][bits].high)
-        false_hits = windows.open().size() - true_hits
+        false_hits = windows.open().below(count).size() - true_hits
         if false_hits == 0 { break }  // More bits only shrink the boxes further.
         needless[axis][bits] += false_hits
       }
@@ -118,11 +152,11 @@ simd fn examine(
   }
 
   lines_per_area = F32(prior_lines / box.area())
-  cost = F32(weight / F64(count))
+  cost = F32(weight * traffic.share_per_line() / F64(count))
   ranks = per_axis(axis => {
     var curve: WasteCurve = [0.0; precisions]
     for bits in 0..precisions {
-      predicted = lines_per_area * added_area(exact, axis, rounded[axis][bits])
+      predicted = lines_per_area * added_area(exact, axis, rounded[axis][bits], count)
       curve[bits] = cost * (F32(needless[axis][bits]) + predicted)
     }
 
@@ -133,7 +167,7 @@ simd fn examine(
 }
 
 // Returns how much a row's `GridBox.area` grows in all, when one axis is rounded.
-inline fn added_area(exact: Row, axis: Axis, rounded: Sides) -> F32 {
+inline fn added_area(exact: Row, axis: Axis, rounded: Sides, count: ChildCount) -> F32 {
   (a, b) = ((axis + 1) % 3, (axis + 2) % 3)
   var areas = [F32(0); fan_out]
   for lane in 0..fan_out {
@@ -141,7 +175,7 @@ inline fn added_area(exact: Row, axis: Axis, rounded: Sides) -> F32 {
       + cells_between(exact.high[axis][lane], rounded.high[lane])
     girth = cells_between(exact.low[a][lane], exact.high[a][lane])
       + cells_between(exact.low[b][lane], exact.high[b][lane])
-    areas[lane] = growth * (girth + 2.0)
+    areas[lane] = if lane < count { growth * (girth + 2.0) } else { 0.0 }
   }
 
   var halves = [F32(0); 8], quarters = [F32(0); 4]

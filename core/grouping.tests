@@ -1,0 +1,61 @@
+import random
+import ./geometry { Bounds }
+import ./samples
+
+fn plate(x: Int, y: Int, length: Int) -> Bounds {
+  Bounds { low: [F64(x), F64(y), 0.0], high: [F64(x + length), F64(y + length), 1000.0] }
+}
+
+fn shuffled(take parts: List<Bounds>) -> List<Bounds> {
+  var rng = random.new(1)
+  rng.shuffle(edit parts)
+  parts
+}
+
+// Returns the parts of each leaf.
+fn leaves_of(parts: [Bounds]) -> List<List<Bounds>> {
+  group(samples.model(parts)).branches.flat_map(branch => {
+    List.filled_by(branch.foliage.leaves.size, lane => {
+      branch.foliage.parts_of(lane).map(number => parts[number])
+    })
+  })
+}
+
+test "each part and each node has exactly one parent, which contains it" {
+  count = each(0, 1, 15, 16, 17, 255, 256, 257, 4096, 4097, 8200)
+  parts =
+    shuffled(List.filled_by(count, i => plate(i * 7919 % 50_000, i * i % 30_000, 1 + i % 900)))
+  model = samples.model(parts)
+  tree = group(model)
+  var listed = List<Int>(), children = List<Int>()
+  for branch in tree.branches {
+    for lane in 0..Int(branch.count) {
+      box = tree.child_box(branch, lane)
+      expect branch.box.contains(box)
+      children.push(branch.first + lane)
+      if not branch.holds_leaves() { continue }
+
+      for number in branch.foliage.parts_of(lane) {
+        expect box.contains(model.grid.covering(parts[number]))
+        listed.push(number)
+      }
+    }
+  }
+
+  expect listed.sorted() == List.filled_by(count, i => i)
+  expect children.sorted() == List.filled_by(max(tree.node_count - 1, 0), i => i + 1)
+}
+
+test "neighbors along a street share a leaf" {
+  for leaf in leaves_of(shuffled(List.filled_by(512, i => plate(0, i * 1000, 1000)))) {
+    starts = leaf.map(part => part.low[1]).sorted()
+    expect starts == List.filled_by(16, i => starts[0] + F64(i * 1000))
+  }
+}
+
+test "large parts are kept apart from the small ones among them" {
+  small = List.filled_by(16, i => plate(500_000 + i * 1000, 500_000, 1000))
+  large = List.filled_by(16, i => plate(i * 1000, 0, 1_001_000))
+  small_counts = leaves_of(shuffled(small + large)).map(leaf => leaf.count(part => small.has(part)))
+  expect small_counts.sorted() == [0, 16]
+}

@@ -1,0 +1,173 @@
+// Writes a hierarchy in the format that packed.stet describes.
+import parallel
+import ./budget { Precision, offsets_size }
+import ./geometry { per_axis }
+import ./grid { GridBox }
+import ./hierarchy { Branch, Hierarchy }
+import ./model { Model }
+import ./numbers { Form }
+import ./packed { Packed, address_size, head_size, link_size, padding }
+import ./row { ChildCount, Row, fan_out }
+import ./span { Ruler, Span }
+
+// Returns the size of a tree that has no bits for any offset.
+pub fn bare_size(tree: Hierarchy) -> Size {
+  tails = tree.branches.sum(branch => links_size(branch.count) + branch.foliage.numbers_size())
+  tree.node_count * head_size + tails + padding
+}
+
+inline fn links_size(count: Size) -> Size { address_size + count * link_size }
+
+// Returns the size of a node's head and offsets.
+inline fn boxes_size(count: ChildCount, precision: Precision) -> Size {
+  [x, y, z] = precision
+  head_size + offsets_size(count, x) + offsets_size(count, y) + offsets_size(count, z)
+}
+
+// Packs a hierarchy, with `precisions[i]` for the children of its node i.
+pub fn pack(tree: Hierarchy, model: Model, precisions: [Precision]) -> Packed {
+  require precisions.size == tree.node_count
+
+  part_count = model.parts.size
+  root = tree.branches.first() else {
+    box = GridBox { spans: [Span { low: 0, high: 0 }; 3] }
+    return Packed { bytes: List.filled(padding, u8(0)), part_count, box, root_count: 0 }
+  }
+
+  // Stretch i is branch i, and stretch count + i is that branch's leaves.
+  count = tree.branches.size
+  var bounds: List<Int> = [0]
+  for i, size in parallel.filled_by(2 * count, i => stretch_size(tree, precisions, i)) {
+    bounds.push(bounds[i] + size)
+  }
+
+  job = Job { tree, model, precisions, bounds, decoded: decode_branches(tree, precisions) }
+  var bytes = List.filled(bounds[2 * count] + padding, u8(0))
+  parallel.parts(edit bytes[..bounds[2 * count]], bounds, (i, edit out) => {
+    if i < count {
+      job.write_branch(i, edit out)
+    } else if not out.is_empty() {
+      job.write_leaves(i - count, edit out)
+    }
+  })
+
+  Packed { bytes, part_count, box: root.box, root_count: root.count }
+}
+
+fn stretch_size(tree: Hierarchy, precisions: [Precision], i: Size) -> Size {
+  if tree.branches.get(i) is some(branch) {
+    return boxes_size(branch.count, precisions[i]) + links_size(branch.count)
+  }
+
+  parent = tree.branches[i - tree.branches.size]
+  var size = parent.foliage.numbers_size()
+  for lane, leaf in parent.foliage.leaves {
+    size += boxes_size(leaf.count, precisions[parent.first + lane])
+  }
+
+  size
+}
+
+// Returns the box that each branch decodes to.
+fn decode_branches(tree: Hierarchy, precisions: [Precision]) -> List<GridBox> {
+  var decoded: List<GridBox> = [tree.branches[0].box]
+  for i, branch in tree.branches {
+    if branch.holds_leaves() { continue }
+    rulers = Rulers(decoded[i], precisions[i])
+    for lane in 0..Int(branch.count) {
+      decoded.push(rulers.round_trip(tree.child_box(branch, lane)))
+    }
+  }
+
+  decoded
+}
+
+data Rulers { along: [Ruler; 3], precision: Precision }
+
+inline fn Rulers.new(parent: GridBox, precision: Precision) -> Rulers {
+  Rulers { along: per_axis(axis => Ruler(parent.spans[axis], precision[axis])), precision }
+}
+
+inline fn Rulers.round_trip(self, child: GridBox) -> GridBox {
+  GridBox { spans: per_axis(axis => @along[axis].round_trip(child.spans[axis])) }
+}
+
+data Job {
+  tree: read Hierarchy,
+  model: Model,
+  precisions: [Precision],
+  bounds: [Int],
+  decoded: List<GridBox>,
+}
+
+simd fn Job.write_branch(self, i: Size, edit out: [u8]) {
+  branch = @tree.branches[i]
+  form = u8(Int(branch.holds_leaves()))
+  rulers = Rulers(@decoded[i], @precisions[i])
+  at = write_boxes(rulers, @tree.child_boxes(branch), branch.count, form, edit out)
+
+  first = @bounds[if branch.holds_leaves() { @tree.branches.size + i } else { branch.first }]
+  out.store_le32(at, u32(first & 0xffff_ffff))
+  out[at + 4] = u8(first >> 32)
+
+  var distance = 0
+  for lane in 0..Int(branch.count) {
+    count = @tree.child_count(branch, lane)
+    out.store_le16(at + links_size(lane), u16((distance << 4) | (Int(count) - 1)))
+    distance += boxes_size(count, @precisions[branch.first + lane])
+    distance += if branch.holds_leaves() {
+      branch.foliage.numbers_size_of(lane)
+    } else {
+      links_size(count)
+    }
+  }
+}
+
+// Writes the leaves of branch i.
+simd fn Job.write_leaves(self, i: Size, edit out: [u8]) {
+  branch = @tree.branches[i]
+  branch_rulers = Rulers(@decoded[i], @precisions[i])
+  var at = 0
+  branch.foliage.each_leaf(@model, (lane, boxes, coded_numbers) => {
+    leaf = branch.foliage.leaves[lane]
+    rulers = Rulers(branch_rulers.round_trip(leaf.box), @precisions[branch.first + lane])
+    at += write_boxes(rulers, boxes, leaf.count, leaf.form, edit out[at..])
+    out[at..at + coded_numbers.size].copy_from(coded_numbers)
+    at += coded_numbers.size
+  })
+}
+
+// Writes a node's head and offsets, and returns their size.
+inline fn write_boxes(
+  rulers: Rulers,
+  boxes: Row,
+  count: ChildCount,
+  form: Form,
+  edit out: [u8],
+) -> Size {
+  // Each word that's stored here runs on into the next field, so this has room to spare.
+  var scratch = [u8(0); 128], head = Int(form) << 27, at = head_size
+  for axis in 0..3 {
+    (ruler, bits) = (rulers.along[axis], Int(rulers.precision[axis]))
+    head |= (ruler.shift << (5 * axis)) | (bits << (15 + 4 * axis))
+
+    var pairs = [u32(0); fan_out]
+    for lane in 0..fan_out {
+      (low, high) = (ruler.offset(boxes.low[axis][lane]), ruler.offset(boxes.high[axis][lane]))
+      pairs[lane] = u32(low | (high << bits))
+    }
+
+    // Four pairs take as many bytes as an offset has bits.
+    for quarter in 0..4 {
+      var word = u64(0)
+      for k in 0..4 { word |= u64(pairs[4 * quarter + k]) << (2 * bits * k) }
+      scratch.store_le64(at + quarter * bits, word)
+    }
+
+    at += offsets_size(count, bits)
+  }
+
+  scratch.store_le32(0, u32(head))
+  out[..at].copy_from(scratch[..at])
+  at
+}

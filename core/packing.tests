@@ -1,0 +1,93 @@
+import random { Rng }
+import ./grouping
+import ./samples
+import ./span { Bits }
+
+// Returns the decoded boxes in the caller's order, having checked that each part came once.
+fn decoded_parts(tree: Hierarchy, model: Model, precisions: [Precision]) -> List<GridBox> {
+  var found = List<(Int, GridBox)>()
+  pack(tree, model, precisions).each_part((number, box) => found.push((number, box)))
+  found.sort_by(entry => entry.0)
+  expect found.map(entry => entry.0) == List.filled_by(model.parts.size, i => i)
+  found.map(entry => entry.1)
+}
+
+// The plain version doubles the step until few enough steps cover the parent.
+fn plain_rounding(parent: Span, child: Span, bits: Int) -> Span {
+  var step = 1
+  while parent.high / step - parent.low / step + 1 > 2.pow(bits) { step *= 2 }
+  Span {
+    low: i32(max(child.low / step * step, parent.low)),
+    high: i32(min(child.high / step * step + step - 1, parent.high)),
+  }
+}
+
+fn plain_box(parent: GridBox, child: GridBox, precision: Precision) -> GridBox {
+  GridBox {
+    spans: per_axis(axis => plain_rounding(parent.spans[axis], child.spans[axis], precision[axis])),
+  }
+}
+
+// Replaces the exact box of each part under a branch with its decoded one.
+fn plain_decode(tree: Hierarchy, bits: [Precision], at: Int, box: GridBox, edit parts: [GridBox]) {
+  branch = tree.branches[at]
+  for lane in 0..Int(branch.count) {
+    (child, child_box) =
+      (branch.first + lane, plain_box(box, tree.child_box(branch, lane), bits[at]))
+    if not branch.holds_leaves() {
+      plain_decode(tree, bits, child, child_box, edit parts)
+      continue
+    }
+
+    for part in branch.foliage.parts_of(lane) {
+      parts[part] = plain_box(child_box, parts[part], bits[child])
+    }
+  }
+}
+
+fn any_precision(edit rng: Rng, least: Precision) -> Precision {
+  var precision = least
+  for edit bits in precision { bits = u8(rng.between(bits, 8)) }
+  precision
+}
+
+test "each part decodes once, as in a plain version, and contains its original" (seed: u32) {
+  var rng = random.new(seed)
+  parts = samples.parts(edit rng, each(1, 2, 16, 17, 256, 257, 513) + rng.below(2) * rng.below(60))
+  model = samples.model(parts)
+  tree = grouping.group(model)
+  bits = List.filled_by(tree.node_count, _ => any_precision(edit rng, [0; 3]))
+  decoded = decoded_parts(tree, model, bits)
+  var expected = parts.map(part => model.grid.covering(part))
+  for number, box in decoded { expect box.contains(expected[number]) }
+
+  plain_decode(tree, bits, 0, tree.branches[0].box, edit expected)
+  expect decoded == expected
+}
+
+test "more bits at any nodes never enlarge a part" (seed: u32, count: u8) {
+  var rng = random.new(seed)
+  parts = samples.parts(edit rng, 2 * Int(count))
+  model = samples.model(parts)
+  tree = grouping.group(model)
+  few = List.filled_by(tree.node_count, _ => any_precision(edit rng, [0; 3]))
+  many = few.map(least => if rng.chance(0.5) { least } else { any_precision(edit rng, least) })
+  loose = decoded_parts(tree, model, few)
+  for number, tight in decoded_parts(tree, model, many) { expect loose[number].contains(tight) }
+}
+
+test "the last child is found behind the widest siblings" {
+  var rng = random.new(1)
+  parts = samples.parts(edit rng, 4096)
+  model = samples.model(parts)
+  tree = grouping.group(model)
+  for number, box in decoded_parts(tree, model, List<Precision>.filled(tree.node_count, [8; 3])) {
+    expect box.contains(model.grid.covering(parts[number]))
+  }
+}
+
+test "nine parts take a root with one link, and a leaf with 4-bit numbers" {
+  var rng = random.new(1)
+  parts = samples.parts(edit rng, 9)
+  expect bare_size(grouping.group(samples.model(parts))) == (4 + 5 + 2) + (4 + 5) + 34
+}
