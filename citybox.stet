@@ -83,7 +83,11 @@ pub fn Tree.new(parts: [Bounds], budget_bytes: Int, sight_lines: [Ray] = []) -> 
   if budget_bytes < least { fail :budget_too_small(least) }
 
   model = Model { parts, grid: Grid(enclose(parts)) }
-  groups = grouping.group(model)
+  var groups = grouping.group(model, :compact)
+
+  // This mustn't depend on the budget, or a larger one could give a part a larger box.
+  if header_size + packing.bare_size(groups) > least { groups = grouping.group(model, :full) }
+
   spare = budget_bytes - header_size - packing.bare_size(groups)
   precisions = budget.allocate(
     waste.estimate(groups, model, parallel.map(sight_lines, ray => Probe(ray, model.grid))),

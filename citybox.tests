@@ -70,6 +70,26 @@ test "budgets, worked by hand" {
   expect budget_for(4_026_298, 3) == 22_001_119
 }
 
+// Each of these is so much larger than the next that it would get a leaf of its own.
+fn nested_cubes(count: Size) -> List<Bounds> {
+  List.filled_by(count, i => cube(0.0, F64(1).ldexp(-i / 2)))
+}
+
+test "the least budget is enough for any parts, in any order" (seed: u32, count: u8) {
+  var rng = random.new(seed)
+  var parts = if rng.chance(0.5) {
+    nested_cubes(count % 64)
+  } else {
+    samples.boxes(edit rng, each(Terrain.all), count)
+  }
+
+  rng.shuffle(edit parts)
+  least = budget_for(parts.size, 1)
+  tree = Tree(parts, least)
+  expect tree.size_in_bytes() <= least
+  for number, box in tree.decoded_boxes() { expect box.contains(parts[number]) }
+}
+
 test "the first bad part is named" {
   var bad = cube(0.0, 1.0)
   axis = each(0..3)
@@ -309,6 +329,6 @@ test "bits go to whichever end of a street the sight lines cross" {
   // These pass between the parts, a meter from one, so every candidate is a false one.
   gaps = List.filled_by(64, i => Ray([start + F64(10 * i + 2), -5.0, 0.5], [0.0, 1.0, 0.0]))
   parts = street(512)
-  expect Tree(parts, budget_for(512, 1)).effort(gaps).candidates >= 32
-  expect Tree(parts, budget_for(512, 1), gaps).effort(gaps).candidates == 0
+  expect Tree(parts, budget_for(512, 2)).effort(gaps).candidates >= 32
+  expect Tree(parts, budget_for(512, 2), gaps).effort(gaps).candidates == 0
 }

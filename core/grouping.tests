@@ -14,7 +14,7 @@ fn shuffled(take parts: List<Bounds>) -> List<Bounds> {
 
 // Returns the parts of each leaf.
 fn leaves_of(parts: [Bounds]) -> List<List<Bounds>> {
-  group(samples.model(parts)).branches.flat_map(branch => {
+  group(samples.model(parts), :compact).branches.flat_map(branch => {
     List.filled_by(branch.foliage.leaves.size, lane => {
       branch.foliage.parts_of(lane).map(number => parts[number])
     })
@@ -26,7 +26,7 @@ test "each part and each node has exactly one parent, which contains it" {
   parts =
     shuffled(List.filled_by(count, i => plate(i * 7919 % 50_000, i * i % 30_000, 1 + i % 900)))
   model = samples.model(parts)
-  tree = group(model)
+  tree = group(model, each(:compact, :full))
   var listed = List<Int>(), children = List<Int>()
   for branch in tree.branches {
     for lane in 0..Int(branch.count) {
@@ -58,4 +58,16 @@ test "large parts are kept apart from the small ones among them" {
   large = List.filled_by(16, i => plate(i * 1000, 0, 1_001_000))
   small_counts = leaves_of(shuffled(small + large)).map(leaf => leaf.count(part => small.has(part)))
   expect small_counts.sorted() == [0, 16]
+}
+
+test "a full tree has no more leaves than it needs" {
+  count = each(1, 16, 17, 300, 4097)
+  parts = shuffled(List.filled_by(count, i => plate(i * i % 30_000, 0, 1 << (i % 24))))
+  tree = group(samples.model(parts), :full)
+  expect tree.node_count - tree.branches.size == count.ceil_div(16)
+  expect tree.branches.count(branch => branch.holds_leaves()) == count.ceil_div(256)
+}
+
+test "parts that are all alike are still grouped" {
+  expect leaves_of(List.filled(600, plate(5, 5, 10))).size == 38
 }

@@ -20,7 +20,7 @@ pub fn Foliage.new(part_count: Size) -> Foliage {
   Foliage { coded: List.filled(numbers.padding, u8(0)), whole_width: numbers.width_for(part_count) }
 }
 
-pub fn Foliage.add(edit self, box: GridBox, parts: [Size]) {
+pub fn Foliage.add(edit self, box: GridBox, parts: [Int]) {
   form = numbers.form_for(parts, @whole_width)
   at = @numbers_size()
   @coded.grow_by(numbers.size(form, parts.size, @whole_width), 0)

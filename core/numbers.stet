@@ -27,7 +27,7 @@ inline fn Layout.new(form: Form, whole_width: Size) -> Layout {
 }
 
 // Returns the form that takes the least room.
-pub inline fn form_for(numbers: [Size], whole_width: Size) -> Form {
+pub inline fn form_for(numbers: [Int], whole_width: Size) -> Form {
   range = (numbers.max() else 0) - (numbers.min() else 0)
   form = Form.of(u8(u64(range).bit_width())) else whole
   is_smaller = size(form, numbers.size, whole_width) < size(whole, numbers.size, whole_width)
@@ -40,7 +40,7 @@ pub inline fn size(form: Form, count: Size, whole_width: Size) -> Size {
 }
 
 // `out` has to be zeros, with 8 to spare.
-pub fn write(edit out: [u8], numbers: [Size], form: Form, whole_width: Size) {
+pub fn write(edit out: [u8], numbers: [Int], form: Form, whole_width: Size) {
   layout = Layout(form, whole_width)
   base = if form == whole { 0 } else { numbers.min() else 0 }
   put_field(edit out, 0, base)

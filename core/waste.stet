@@ -1,11 +1,11 @@
 // Estimates the needless work that rounding would cause at each node, for each axis and precision.
 //
-// Sample sight lines are followed down the exact tree. At each node, a line that meets a child's
+// Sample sight lines are followed down the tree. At each node, a line that meets a child's
 // rounded box but not its true one is a needless visit. Most nodes of a large tree see few lines or
 // none, so the counts are blended with what surface areas predict for random lines.
 //
-// An axis is judged as if the other two, and the node's own box, had decoded exactly. So the
-// estimates don't depend on the budget, which `budget.allocate` relies on.
+// An axis is judged as if the other two were exact, and the node's ancestors had all the bits that
+// they can. So the estimates don't depend on the budget, which `budget.allocate` relies on.
 import parallel
 import ./budget { Bid, WasteCurve }
 import ./geometry { Axis, per_axis }
@@ -32,7 +32,11 @@ pub fn estimate(tree: Hierarchy, model: Model, sight_lines: [Probe]) -> List<Bid
 
   // Each pass is a level of the branches, whose traffic the pass before it has found.
   var traffic: List<Traffic> = [
-    Traffic { lines: List.filled_by(sight_lines.size, i => i), share: 1.0 },
+    Traffic {
+      box: tree.branches[0].box,
+      lines: List.filled_by(sight_lines.size, i => i),
+      share: 1.0,
+    },
   ]
   var done = 0
 
@@ -65,15 +69,25 @@ pub fn estimate(tree: Hierarchy, model: Model, sight_lines: [Probe]) -> List<Bid
   bids
 }
 
-// The sight lines that reach a node, and the share of all searches that are expected to.
-data Traffic { lines: List<Int>, share: F64 }
+// A node's box at its tightest, the sight lines that reach that, and the share of all searches that
+// are expected to.
+data Traffic { box: GridBox, lines: List<Int>, share: F64 }
 
 inline fn Traffic.share_per_line(self) -> F64 { @share / (F64(@lines.size) + prior_lines) }
 
 // Returns the traffic of each of a branch's children.
 simd fn route(tree: Hierarchy, branch: Branch, probes: [Probe], traffic: Traffic) -> List<Traffic> {
-  boxes = tree.child_boxes(branch)
-  var children = List.filled(branch.count, Traffic { lines: [], share: 0.0 })
+  exact = tree.child_boxes(branch)
+  var boxes = Row {}
+  for axis in 0..3 {
+    sides = round(exact, axis, Ruler(traffic.box.spans[axis], max_bits))
+    (boxes.low[axis], boxes.high[axis]) = (sides.low, sides.high)
+  }
+
+  var children = List.filled_by(branch.count, lane => {
+    Traffic { box: boxes.box_within(lane, traffic.box), lines: [], share: 0.0 }
+  })
+
   for line in traffic.lines {
     probe = probes[line]
     for lane in probe.cross(boxes, probe.window()).open().below(branch.count) {
@@ -81,8 +95,8 @@ simd fn route(tree: Hierarchy, branch: Branch, probes: [Probe], traffic: Traffic
     }
   }
 
-  for lane, edit child in children {
-    predicted = prior_lines * tree.child_box(branch, lane).area() / branch.box.area()
+  for edit child in children {
+    predicted = prior_lines * child.box.area() / traffic.box.area()
     child.share = traffic.share_per_line() * (F64(child.lines.size) + predicted)
   }
 
@@ -90,7 +104,7 @@ simd fn route(tree: Hierarchy, branch: Branch, probes: [Probe], traffic: Traffic
 }
 
 simd fn examine_branch(tree: Hierarchy, branch: Branch, probes: [Probe], traffic: Traffic) -> Bid {
-  examine(branch.box, tree.child_boxes(branch), branch.count, probes, traffic, node_weight)
+  examine(tree.child_boxes(branch), branch.count, probes, traffic, node_weight)
 }
 
 simd fn examine_leaves(
@@ -101,17 +115,25 @@ simd fn examine_leaves(
   edit bids: [Bid],
 ) {
   foliage.each_leaf(model, (lane, boxes, _) => {
-    leaf = foliage.leaves[lane]
-    bids[lane] = examine(leaf.box, boxes, leaf.count, probes, traffic[lane], 1.0)
+    bids[lane] = examine(boxes, foliage.leaves[lane].count, probes, traffic[lane], 1.0)
   })
 }
 
 // One axis of a row.
 data Sides { low: Cells = [0; fan_out], high: Cells = [0; fan_out] }
 
-// Makes the bid of a node whose box is `box`. Each needless visit there costs `weight`.
+inline fn round(exact: Row, axis: Axis, ruler: Ruler) -> Sides {
+  var sides = Sides {}
+  for lane in 0..fan_out {
+    sides.low[lane] = ruler.low_at(ruler.offset(exact.low[axis][lane]))
+    sides.high[lane] = ruler.high_at(ruler.offset(exact.high[axis][lane]))
+  }
+
+  sides
+}
+
+// Makes the bid of a node, given its children. Each needless visit there costs `weight`.
 inline fn examine(
-  box: GridBox,
   exact: Row,
   count: ChildCount,
   probes: [Probe],
@@ -121,11 +143,7 @@ inline fn examine(
   var rounded = [[Sides {}; precisions]; 3]
   for axis in 0..3 {
     for bits in 0..precisions {
-      ruler = Ruler(box.spans[axis], bits)
-      for lane in 0..fan_out {
-        rounded[axis][bits].low[lane] = ruler.low_at(ruler.offset(exact.low[axis][lane]))
-        rounded[axis][bits].high[lane] = ruler.high_at(ruler.offset(exact.high[axis][lane]))
-      }
+      rounded[axis][bits] = round(exact, axis, Ruler(traffic.box.spans[axis], bits))
     }
   }
 
@@ -151,7 +169,7 @@ inline fn examine(
     }
   }
 
-  lines_per_area = F32(prior_lines / box.area())
+  lines_per_area = F32(prior_lines / traffic.box.area())
   cost = F32(weight * traffic.share_per_line() / F64(count))
   ranks = per_axis(axis => {
     var curve: WasteCurve = [0.0; precisions]

@@ -7,7 +7,7 @@ const part_count = 2_100_000
 fn main() {
   city = City(part_count)
   samples = city.street_views(1, 20_000, spread: 0.3)
-  budget = citybox.budget_for(part_count, bits: 2)
+  budget = citybox.budget_for(part_count, bits: 1)
   tree = Tree(city.boxes, budget, samples)
   confirm(tree.size_in_bytes() <= budget, "the tree is within its budget")
 

@@ -1,0 +1,84 @@
+// Turns a binary tree of twigs into branches of up to sixteen children. A twig is a branch that
+// holds leaves.
+//
+// Of all the ways to do that, it finds the one whose branches have the least area in all.
+import ./grid { GridBox }
+import ./hierarchy { Branch, Foliage, Hierarchy }
+import ./row { ChildCount, fan_out }
+
+// `costs[n]` is the least area of the branches above its twigs, if it can take n + 1 lanes of its
+// parent.
+pub type Cluster { box: GridBox, costs: [F32; fan_out], contents: Contents }
+
+type Contents = twig(Foliage) | pair(Box<Cluster>, Box<Cluster>)
+
+pub fn Cluster.twig(box: GridBox, take foliage: Foliage) -> Cluster {
+  Cluster { box, costs: [0.0; fan_out], contents: :twig(foliage) }
+}
+
+pub fn Cluster.pair(take first: Cluster, take second: Cluster) -> Cluster {
+  box = first.box.union(second.box)
+  var costs = [F32(box.area()) + share(first, second, fan_out).cost; fan_out]
+  for lanes in 2..=fan_out {
+    costs[lanes - 1] = min(costs[lanes - 1], share(first, second, lanes).cost)
+  }
+
+  Cluster { box, costs, contents: :pair(Box.of(first), Box.of(second)) }
+}
+
+data Share { first_lanes: Int, cost: F32 }
+
+// Returns the best way to share some lanes between two clusters.
+inline fn share(first: Cluster, second: Cluster, lanes: Int) -> Share {
+  var best = Share { first_lanes: 1, cost: F32.infinity() }
+  for first_lanes in 1..lanes {
+    cost = first.costs[first_lanes - 1] + second.costs[lanes - first_lanes - 1]
+    best.first_lanes = if cost < best.cost { first_lanes } else { best.first_lanes }
+    best.cost = if cost < best.cost { cost } else { best.cost }
+  }
+
+  best
+}
+
+pub fn Cluster.into_hierarchy(take self) -> Hierarchy {
+  var branches = List<Branch>(), waiting = Deque<Box<Cluster>>()
+  waiting.push_back(Box.of(self))
+
+  // allow(may-not-terminate): each cluster is replaced by smaller ones.
+  while waiting.pop_front() is some(cluster) {
+    Cluster { box, contents, .. } = take cluster.value
+    match take contents {
+      :twig(foliage) =>
+        branches.push(Branch { box, first: 0, count: ChildCount(foliage.leaves.size), foliage })
+      :pair(first, second) => {
+        ahead = waiting.size
+        enqueue_both(first, second, fan_out, edit waiting)
+        count = ChildCount(waiting.size - ahead)
+        branches.push(Branch { box, first: branches.size + 1 + ahead, count })
+      }
+    }
+  }
+
+  Hierarchy(branches)
+}
+
+// Queues the children that two clusters become, in this many lanes at most.
+// allow(may-not-terminate): each call has fewer lanes.
+fn enqueue_both(
+  take first: Box<Cluster>,
+  take second: Box<Cluster>,
+  lanes: Int,
+  edit waiting: Deque<Box<Cluster>>,
+) {
+  first_lanes = share(first, second, lanes).first_lanes
+  enqueue(first, first_lanes, edit waiting)
+  enqueue(second, lanes - first_lanes, edit waiting)
+}
+
+// allow(may-not-terminate): each call has fewer lanes.
+fn enqueue(take cluster: Box<Cluster>, lanes: Int, edit waiting: Deque<Box<Cluster>>) {
+  if cluster.costs[lanes - 1] == cluster.costs[0] { return waiting.push_back(cluster) }
+
+  :pair(first, second) = (take cluster.contents) else panic("a twig's costs are all equal")
+  enqueue_both(first, second, lanes, edit waiting)
+}
