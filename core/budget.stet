@@ -1,5 +1,6 @@
 // Shares out a fixed number of bytes among the nodes, as bits for their children's offsets.
 import parallel
+import ./pairs { pairs_size }
 import ./row { ChildCount }
 import ./span { max_bits }
 
@@ -16,9 +17,6 @@ pub type Ranks = [u8; max_bits]
 
 // A node's case for more bits, along each axis.
 pub data Bid { ranks: [Ranks; 3], count: ChildCount }
-
-// Returns the bytes that one axis of a node takes, for two offsets of each child.
-pub inline fn offsets_size(count: Size, bits: Size) -> Size { (count * bits + 3) >> 2 }
 
 // Ranks each of an axis's bits. One that only pays off together with the next few gets their
 // average, so that a node isn't passed over because its first bit doesn't help.
@@ -104,5 +102,5 @@ fn cost_of_each_rank(bids: [Bid]) -> [Int; 256] {
 }
 
 inline fn cost_of_bit(count: ChildCount, bit: Size) -> Int {
-  offsets_size(count, bit + 1) - offsets_size(count, bit)
+  pairs_size(count, bit + 1) - pairs_size(count, bit)
 }

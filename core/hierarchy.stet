@@ -45,7 +45,7 @@ pub fn Foliage.parts_of(self, lane: Size) -> List<Size> {
 pub inline fn Foliage.each_leaf(self, model: Model, visit: fn(Size, Row, [u8])) {
   var at = 0, parts = [0; fan_out]
   for lane, leaf in @leaves {
-    numbers.select(@coded[at..], leaf.form, @whole_width, Lanes.first(leaf.count), edit parts)
+    numbers.select(@coded, at, leaf.form, @whole_width, Lanes.first(leaf.count), edit parts)
     size = @numbers_size_of(lane)
     visit(lane, model.boxes(parts[..leaf.count]), @coded[at..at + size])
     at += size

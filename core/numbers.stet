@@ -2,16 +2,17 @@
 //
 // Neighbors are usually listed near each other. So if it saves room, a leaf has its least number in
 // whole bytes, and then each part's difference from that. Otherwise it has the numbers themselves.
-import hint
+import ./pairs
 import ./row { Lanes, fan_out }
+import ./span { max_bits }
 
-// Either the bits that each difference takes, or `whole`.
+// Half of the bits that each difference takes, or `whole`. A difference can then be read as a pair.
 pub type Form = u8 where it < 32
 
-const whole: Form = 31
+const whole: Form = max_bits + 1
 
 // Reading numbers may touch this many bytes after them.
-pub const padding = 32
+pub const padding = pairs.read_size
 
 // Returns the bits that a whole number takes.
 pub inline fn width_for(part_count: Size) -> Size { u64(max(part_count - 1, 0)).bit_width() }
@@ -22,14 +23,14 @@ data Layout { base_size: Size, width: Size }
 inline fn Layout.new(form: Form, whole_width: Size) -> Layout {
   Layout {
     base_size: if form == whole { 0 } else { (whole_width + 7) >> 3 },
-    width: if form == whole { whole_width } else { Int(form) },
+    width: if form == whole { whole_width } else { 2 * Int(form) },
   }
 }
 
 // Returns the form that takes the least room.
 pub inline fn form_for(numbers: [Int], whole_width: Size) -> Form {
   range = (numbers.max() else 0) - (numbers.min() else 0)
-  form = Form.of(u8(u64(range).bit_width())) else whole
+  form = u8(min(u64(range).bit_width().ceil_div(2), Int(whole)))
   is_smaller = size(form, numbers.size, whole_width) < size(whole, numbers.size, whole_width)
   if is_smaller { form } else { whole }
 }
@@ -61,54 +62,44 @@ pub inline fn get(bytes: [u8], form: Form, whole_width: Size, index: Size) -> Si
   base + field(bytes, 8 * layout.base_size + index * layout.width, layout.width)
 }
 
-// Puts the numbers of some lanes at the start of `out`, and overwrites the rest of it.
-pub inline fn select(bytes: [u8], form: Form, whole_width: Size, lanes: Lanes, edit out: [Int]) {
-  require out.size == fan_out
-
-  layout = Layout(form, whole_width)
-  if layout.width > 31 {
-    hint.cold_path()
+// Puts the numbers of some lanes at the start of `out`, and overwrites up to 8 more of its items.
+pub inline fn select(
+  bytes: [u8],
+  at: Size,
+  form: Form,
+  whole_width: Size,
+  lanes: Lanes,
+  edit out: [Int],
+) {
+  if form >= whole {
     var count = 0
     for lane in lanes {
-      out[count] = get(bytes, form, whole_width, lane)
+      out[count] = field(bytes, 8 * at + lane * whole_width, whole_width)
       count += 1
     }
 
     return
   }
 
-  base = field(bytes, 0, 8 * layout.base_size)
-  (first, second) = (u8.wrap(lanes.mask), u8.wrap(lanes.mask >> 8))
-  select_of_eight(bytes[layout.base_size..], base, layout.width, first, edit out[..8])
-
-  // Eight numbers take as many bytes as each has bits. A small leaf has nothing that far along.
-  at = layout.base_size + if second == 0 { 0 } else { layout.width }
-  edit rest = out[first.count_ones()..]
-  select_of_eight(bytes[at..], base, layout.width, second, edit rest[..8])
-}
-
-inline fn select_of_eight(bytes: [u8], base: Size, width: Size, mask: u8, edit out: [Int]) {
-  require width < 32, out.size == 8, bytes.size >= 32
-
-  var words = [u32(0); 8], differences = [u32(0); 8]
-  for k in 0..8 { words[k] = bytes.load_le32(4 * k) }
-  for k in 0..8 {
-    first_bit = u32(set_bits[Int(mask)][k]) * u32(width)
-    start = words[Int(first_bit >> 5)] >> Int(first_bit & 31)
-    rest = (words[Int(((first_bit >> 5) + 1) & 7)] <<% 1) <<% Int(~first_bit & 31)
-    differences[k] = (start | rest) & ((u32(1) << width) - 1)
+  base_size = Layout(form, whole_width).base_size
+  base = field(bytes, 8 * at, 8 * base_size)
+  differences = pairs.read_joined(bytes, at + base_size, form)
+  for half in 0..2 {
+    start = if half == 0 { 0 } else { (lanes.mask & 0xff).count_ones() }
+    mask = Int((lanes.mask >> (8 * half)) & 0xff)
+    var eight = [i32(0); 8], chosen = [i32(0); 8]
+    for k in 0..8 { eight[k] = differences[8 * half + k] }
+    for k in 0..8 { chosen[k] = eight[Int(set_bits[mask][k] & 7)] }
+    edit places = out[start..start + 8]
+    for k in 0..8 { places[k] = base + Int(chosen[k]) }
   }
-
-  for k in 0..8 { out[k] = base + Int(differences[k]) }
 }
-
-type Under8 = u8 where it < 8
 
 // For each byte, this lists the bits that are set.
 const set_bits = all_set_bits()
 
-fn all_set_bits() -> [[Under8; 8]; 256] {
-  var all: [[Under8; 8]; 256] = [[0; 8]; 256]
+fn all_set_bits() -> [[u8; 8]; 256] {
+  var all = [[u8(0); 8]; 256]
   for byte in 0..256 {
     var count = 0
     for bit in 0..8 {

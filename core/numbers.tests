@@ -19,12 +19,12 @@ test "numbers come back as they went in, and never take more room than whole one
   lanes = Lanes { mask: u32(rng.below(1 << given.size)) }
   var expected = List<Int>(), selected = [0; 16]
   for lane in lanes { expected.push(given[lane]) }
-  select(bytes, form, whole_width, lanes, edit selected)
+  select(bytes, 0, form, whole_width, lanes, edit selected)
   expect selected[..expected.size] == expected
 }
 
 test "close numbers are stored as differences" {
-  expect form_for([3_000_000, 3_000_031, 3_000_007], 22) == 5
-  expect size(5, 3, 22) == 3 + 2
+  expect form_for([3_000_000, 3_000_031, 3_000_007], 22) == 3
+  expect size(3, 3, 22) == 3 + 3
   expect form_for([0, 3_000_000], 22) == whole
 }

@@ -12,22 +12,24 @@
 //
 // The shifts could be worked out from the node's decoded box. With them stored, a search only needs
 // that box's low corner.
-import ./budget { offsets_size }
-import ./geometry { per_axis }
+import ./geometry { Axis, per_axis }
 import ./grid { GridBox }
 import ./numbers { Form }
+import ./pairs { Pairs, pairs_size }
 import ./row { Cells, ChildCount, Lane, Lanes, Row, fan_out }
-import ./span { max_bits, step_end, step_start }
+import ./span { Bits, step_end, step_start }
 
 pub const head_size = 4
 pub const address_size = 5
 pub const link_size = 2
 
 // With these spare bytes at the end, any field can be read by whole vectors.
-pub const padding = 34
+pub const padding = pairs.read_size
+
+pub type Address = Int where 0 <= it < 1 << (8 * address_size + 1)
 
 // All that's needed to read a node. `corner` is the low corner of its decoded box.
-pub data Node { at: Size, corner: [i32; 3], count: ChildCount }
+pub data Node { at: Address, corner: [i32; 3], count: ChildCount }
 
 // `box` is the root's exact box, and `root_count` is 0 if there are no parts.
 pub data Packed { bytes: List<u8>, part_count: Size, box: GridBox, root_count: u8 }
@@ -39,7 +41,7 @@ pub inline fn Packed.root(self) -> Node? {
 }
 
 // Where the fields after a node's offsets are, and the top of its head, which describes them.
-pub data Tail { at: Size, form: Form }
+pub data Tail { at: Int, form: Form }
 
 // The boxes are in whole steps, so they may reach outside the node's own. Lanes past its count have
 // no meaning.
@@ -49,86 +51,70 @@ pub inline fn Packed.decode(self, node: Node) -> Decoded {
   head = @bytes.load_le32(node.at)
   var boxes = Row {}, at = node.at + head_size
   for axis in 0..3 {
-    shift = Int((head >> (5 * axis)) & 31)
-    bits = Int((head >> (15 + 4 * axis)) & 15)
-    pairs = unpack(@bytes, at, bits)
-    mask = (i32(1) << bits) - 1
-    for lane in 0..fan_out {
-      boxes.low[axis][lane] = step_start(node.corner[axis], shift, pairs[lane] & mask)
-      boxes.high[axis][lane] = step_end(node.corner[axis], shift, (pairs[lane] >> bits) & mask)
-    }
-
-    at += offsets_size(node.count, bits)
+    bits = Bits((head >> (15 + 4 * axis)) & 15)
+    set_steps(edit boxes, axis, node, head, Pairs.read(@bytes, at, bits))
+    at += pairs_size(node.count, bits)
   }
 
   Decoded { boxes, tail: Tail { at, form: u8(head >> 27) } }
 }
 
-// Returns each lane's two offsets in its lowest bits.
-//
-// A pair has at most 16 bits. So it's wholly inside one of the field's 32-bit words, or one of
-// those that start two bytes later.
-inline fn unpack(bytes: [u8], at: Size, bits: Size) -> [i32; fan_out] {
-  field = bytes[at..at + 34]
-  var words = [u32(0); 16], pairs = [i32(0); fan_out]
-  for k in 0..8 { words[k] = field.load_le32(4 * k) }
-  for k in 0..8 { words[8 + k] = field.load_le32(2 + 4 * k) }
-  for lane in 0..fan_out {
-    word = words[Int(pair_places[bits].words[lane])]
-    pairs[lane] = i32.wrap(word >> Int(pair_places[bits].shifts[lane]))
+// Passes a decoded branch to `use`. There's a quicker way for 8 bits on every axis, which busy
+// branches have. Each way gets its own copy of `use`, so that the boxes stay in registers.
+pub inline fn Packed.decode_branch(self, node: Node, use: fn(Decoded)) {
+  head = @bytes.load_le32(node.at)
+  if (head >> 15) & 0xfff != 0x888 { return use(@decode(node)) }
+
+  (start, size) = (node.at + head_size, 2 * Int(node.count))
+  var boxes = Row {}
+  for axis in 0..3 {
+    set_steps(edit boxes, axis, node, head, Pairs.read_bytes(@bytes, start + axis * size))
   }
 
-  pairs
+  use(Decoded { boxes, tail: Tail { at: start + 3 * size, form: u8(head >> 27) } })
 }
 
-type Under16 = u32 where it < 16
-data PairPlaces { words: [Under16; fan_out], shifts: [Under16; fan_out] }
-
-const pair_places = all_pair_places()
-
-fn all_pair_places() -> [PairPlaces; max_bits + 1] {
-  var all = [PairPlaces { words: [0; fan_out], shifts: [0; fan_out] }; max_bits + 1]
-  for bits in 0..=max_bits {
-    for lane in 0..fan_out {
-      first_bit = 2 * bits * lane
-      all[bits].words[lane] = u32(first_bit / 32 + first_bit / 16 % 2 * 8)
-      all[bits].shifts[lane] = u32(first_bit % 16)
-    }
+inline fn set_steps(edit boxes: Row, axis: Axis, node: Node, head: u32, offsets: Pairs) {
+  shift = Int((head >> (5 * axis)) & 31)
+  for lane in 0..fan_out {
+    boxes.low[axis][lane] = step_start(node.corner[axis], shift, offsets.low[lane])
+    boxes.high[axis][lane] = step_end(node.corner[axis], shift, offsets.high[lane])
   }
-
-  all
 }
 
 pub inline fn Tail.holds_leaves(self) -> Bool { @form == 1 }
 
-// All that's needed to find a branch's children.
-pub data Opened {
-  corners: [Cells; 3] = [[0; fan_out]; 3],
-  links: [u16; fan_out] = [0; fan_out],
-  first: Size = 0,
+// All that's needed to find the children of some branches, each of which has a slot of 16 lanes.
+pub type Opened<slots, lanes> {
+  corners: [[i32; lanes]; 3] = [[0; lanes]; 3],
+  links: [u16; lanes] = [0; lanes],
+  firsts: [FirstAddress; slots] = [0; slots],
 }
 
-pub inline fn Packed.open(self, branch: Node, decoded: Decoded) -> Opened {
-  tail = @bytes[decoded.tail.at..decoded.tail.at + address_size + fan_out * link_size]
-  var corners = [[i32(0); fan_out]; 3], links = [u16(0); fan_out]
+type FirstAddress = Int where 0 <= it < 1 << (8 * address_size)
+
+pub inline fn Opened.new() -> Opened<slots, lanes> { Opened {} }
+
+pub inline fn Opened.put(edit self, slot: Size, tree: Packed, branch: Node, decoded: Decoded) {
   for axis in 0..3 {
     for lane in 0..fan_out {
-      corners[axis][lane] = max(decoded.boxes.low[axis][lane], branch.corner[axis])
+      @corners[axis][slot * fan_out + lane] =
+        max(decoded.boxes.low[axis][lane], branch.corner[axis])
     }
   }
 
+  tail = tree.bytes[decoded.tail.at..decoded.tail.at + address_size + fan_out * link_size]
   for lane in 0..fan_out {
-    links[lane] = tail.load_le16(address_size + lane * link_size)
+    @links[slot * fan_out + lane] = tail.load_le16(address_size + lane * link_size)
   }
 
-  first = Int(tail.load_le64(0) & ((1 << (8 * address_size)) - 1))
-  Opened { corners, links, first }
+  @firsts[slot] = Int(tail.load_le64(0) & ((1 << (8 * address_size)) - 1))
 }
 
-pub inline fn Opened.child(self, lane: Lane) -> Node {
+pub inline fn Opened.child(self, lane: Size) -> Node {
   link = Int(@links[lane])
   Node {
-    at: @first + (link >> 4),
+    at: @firsts[lane >> 4] + (link >> 4),
     count: u8(link & 15) + 1,
     corner: per_axis(axis => @corners[axis][lane]),
   }
@@ -139,11 +125,9 @@ pub inline fn Packed.prefetch(self, node: Node) {
   for line in 0..3 { @bytes.prefetch(node.at + 64 * line) }
 }
 
-// Puts the part numbers of some lanes at the start of `out`, and overwrites the rest of it.
+// Puts the part numbers of some lanes at the start of `out`, and overwrites up to 8 more items.
 pub inline fn Packed.part_numbers(self, leaf: Tail, lanes: Lanes, edit out: [Int]) {
-  require out.size == fan_out
-
-  numbers.select(@bytes[leaf.at..], leaf.form, numbers.width_for(@part_count), lanes, edit out)
+  numbers.select(@bytes, leaf.at, leaf.form, numbers.width_for(@part_count), lanes, edit out)
 }
 
 pub inline fn Packed.part_number(self, leaf: Tail, lane: Lane) -> Size {
@@ -164,12 +148,14 @@ simd fn Packed.each_part_under<E>(
   visit: fn(Size, GridBox) fails E,
 ) fails E {
   decoded = @decode(node)
+  var opened = Opened<1, fan_out>()
+  if not is_leaf { opened.put(0, self, node, decoded) }
   for lane in 0..Int(node.count) {
     child_box = decoded.boxes.box_within(lane, box)
     if is_leaf {
       visit(@part_number(decoded.tail, lane), child_box)
     } else {
-      child = @open(node, decoded).child(lane)
+      child = opened.child(lane)
       @each_part_under(child, decoded.tail.holds_leaves(), child_box, visit)
     }
   }

@@ -1,12 +1,13 @@
 // Writes a hierarchy in the format that packed.stet describes.
 import parallel
-import ./budget { Precision, offsets_size }
+import ./budget { Precision }
 import ./geometry { per_axis }
 import ./grid { GridBox }
 import ./hierarchy { Branch, Hierarchy }
 import ./model { Model }
 import ./numbers { Form }
 import ./packed { Packed, address_size, head_size, link_size, padding }
+import ./pairs { pairs_size }
 import ./row { ChildCount, Row, fan_out }
 import ./span { Ruler, Span }
 
@@ -21,7 +22,7 @@ inline fn links_size(count: Size) -> Size { address_size + count * link_size }
 // Returns the size of a node's head and offsets.
 inline fn boxes_size(count: ChildCount, precision: Precision) -> Size {
   [x, y, z] = precision
-  head_size + offsets_size(count, x) + offsets_size(count, y) + offsets_size(count, z)
+  head_size + pairs_size(count, x) + pairs_size(count, y) + pairs_size(count, z)
 }
 
 // Packs a hierarchy, with `precisions[i]` for the children of its node i.
@@ -151,20 +152,20 @@ inline fn write_boxes(
     (ruler, bits) = (rulers.along[axis], Int(rulers.precision[axis]))
     head |= (ruler.shift << (5 * axis)) | (bits << (15 + 4 * axis))
 
-    var pairs = [u32(0); fan_out]
+    var joined = [u32(0); fan_out]
     for lane in 0..fan_out {
       (low, high) = (ruler.offset(boxes.low[axis][lane]), ruler.offset(boxes.high[axis][lane]))
-      pairs[lane] = u32(low | (high << bits))
+      joined[lane] = u32(low | (high << bits))
     }
 
     // Four pairs take as many bytes as an offset has bits.
     for quarter in 0..4 {
       var word = u64(0)
-      for k in 0..4 { word |= u64(pairs[4 * quarter + k]) << (2 * bits * k) }
+      for k in 0..4 { word |= u64(joined[4 * quarter + k]) << (2 * bits * k) }
       scratch.store_le64(at + quarter * bits, word)
     }
 
-    at += offsets_size(count, bits)
+    at += pairs_size(count, bits)
   }
 
   scratch.store_le32(0, u32(head))

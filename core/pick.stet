@@ -1,6 +1,6 @@
 // Finds the nearest part along a ray.
 import ./grid { Grid }
-import ./packed { Node, Packed }
+import ./packed { Node, Opened, Packed }
 import ./probe { Probe, Window }
 
 // A ray meets this part at origin + t × direction.
@@ -25,7 +25,9 @@ pub simd fn nearest<E>(
   var waiting = windows.open().below(node.count)
   while waiting.pop_least(windows.entries) is some(lane) and probe.reaches(windows.entries[lane]) {
     if not is_leaf {
-      child = tree.open(node, decoded).child(lane)
+      var opened = Opened<1, 16>()
+      opened.put(0, tree, node, decoded)
+      child = opened.child(lane)
       nearest(
         tree,
         child,

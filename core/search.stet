@@ -42,6 +42,14 @@ data Visit { node: Node, window: Window }
 
 // The lanes of this many branches fit in a u64.
 const batch_size = 4
+const batch_lanes = batch_size * fan_out
+
+// What was found at a few branches.
+data Batch {
+  opened: Opened<batch_size, batch_lanes>,
+  entries: [F32; batch_lanes] = [0.0; batch_lanes],
+  exits: [F32; batch_lanes] = [0.0; batch_lanes],
+}
 
 // Leaves wait until there are this many, or no branch is left.
 const enough_leaves = 64
@@ -58,61 +66,68 @@ inline fn walk(
   leaves.reserve(32)
   branches.push(Visit { node: root, window })
 
-  var opened = [Opened {}; batch_size], windows = [Windows(window); batch_size]
-  var done = 0, leaves_done = 0
+  var batch = Batch { opened: Opened() }, done = 0, leaves_done = 0
 
   // allow(may-not-terminate): each node is queued once at most.
-  loop {
-    // allow(may-not-terminate): as above.
-    while done < branches.size and leaves.size < enough_leaves {
-      batch = branches[done..min(done + batch_size, branches.size)]
-      done += batch.size
-      var to_branches = u64(0), to_leaves = u64(0)
-      for slot, visit in batch {
-        decoded = tree.decode(visit.node)
+  while done < branches.size {
+    visits = branches[done..min(done + batch_size, branches.size)]
+    done += visits.size
+    var to_all = u64(0), to_leaves = u64(0)
+    for slot, visit in visits {
+      tree.decode_branch(visit.node, decoded => {
         meeting = meet(decoded.boxes, visit.window)
-        opened[slot] = tree.open(visit.node, decoded)
-        windows[slot] = meeting.windows
-        lanes = u64(meeting.lanes.below(visit.node.count).mask) << (slot * fan_out)
-        leaf_lanes = if decoded.tail.holds_leaves() { lanes } else { 0 }
-        to_leaves |= leaf_lanes
-        to_branches |= lanes ^ leaf_lanes
-      }
+        batch.opened.put(slot, tree, visit.node, decoded)
+        for lane in 0..fan_out {
+          batch.entries[slot * fan_out + lane] = meeting.windows.entries[lane]
+        }
 
-      enqueue(tree, opened, windows, to_branches, edit branches)
-      enqueue(tree, opened, windows, to_leaves, edit leaves)
+        for lane in 0..fan_out {
+          batch.exits[slot * fan_out + lane] = meeting.windows.exits[lane]
+        }
+
+        to_all |= u64(meeting.lanes.below(visit.node.count).mask) << (slot * fan_out)
+        to_leaves |= (u64(Int(decoded.tail.holds_leaves())) * 0xffff) << (slot * fan_out)
+      })
     }
 
-    if leaves.is_empty() { return done + leaves_done }
-
-    var count = found.size
-    found.grow_by(leaves.size * fan_out, 0)
-    for visit in leaves {
-      decoded = tree.decode(visit.node)
-      lanes = meet(decoded.boxes, visit.window).lanes.below(visit.node.count)
-      tree.part_numbers(decoded.tail, lanes, edit found[count..count + fan_out])
-      count += lanes.size()
+    batch.enqueue(tree, to_all & ~to_leaves, edit branches)
+    batch.enqueue(tree, to_all & to_leaves, edit leaves)
+    if done == branches.size or leaves.size >= enough_leaves {
+      collect(tree, leaves, edit found, meet)
+      leaves_done += leaves.size
+      leaves.clear()
     }
+  }
 
-    found.truncate(count)
-    leaves_done += leaves.size
-    leaves.clear()
+  done + leaves_done
+}
+
+inline fn Batch.enqueue(self, tree: Packed, lanes: u64, edit queue: List<Visit>) {
+  var left = lanes
+  while left != 0 {
+    lane = left.trailing_zeros()
+    left &= left - 1
+    node = @opened.child(lane)
+    tree.prefetch(node)
+    queue.push(Visit { node, window: Window { entry: @entries[lane], exit: @exits[lane] } })
   }
 }
 
-inline fn enqueue(
+// Adds the candidates in some leaves.
+inline fn collect(
   tree: Packed,
-  opened: [Opened; batch_size],
-  windows: [Windows; batch_size],
-  lanes: u64,
-  edit queue: List<Visit>,
+  leaves: [Visit],
+  edit found: List<Int>,
+  meet: fn(Row, Window) -> Meeting,
 ) {
-  var left = lanes
-  while left != 0 {
-    bit = left.trailing_zeros()
-    left &= left - 1
-    node = opened[bit >> 4].child(bit & 15)
-    tree.prefetch(node)
-    queue.push(Visit { node, window: windows[bit >> 4].at(bit & 15) })
+  var count = found.size
+  found.grow_by(leaves.size * fan_out, 0)
+  for visit in leaves {
+    decoded = tree.decode(visit.node)
+    lanes = meet(decoded.boxes, visit.window).lanes.below(visit.node.count)
+    tree.part_numbers(decoded.tail, lanes, edit found[count..count + fan_out])
+    count += lanes.size()
   }
+
+  found.truncate(count)
 }

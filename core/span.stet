@@ -45,7 +45,7 @@ pub inline fn step_start(parent_low: i32, shift: Int, offset: i32) -> i32 {
 }
 
 pub inline fn step_end(parent_low: i32, shift: Int, offset: i32) -> i32 {
-  step_start(parent_low, shift, offset) | ((i32(1) <<% shift) -% 1)
+  step_start(parent_low, shift, offset +% 1) -% 1
 }
 
 pub inline fn Ruler.low_at(self, offset: i32) -> i32 {

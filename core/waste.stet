@@ -18,9 +18,15 @@ import ./span { Ruler, max_bits }
 
 const precisions = max_bits + 1
 
-// A needless visit to a node counts as this many false candidates. It decodes sixteen boxes, and a
-// loose node also makes the steps coarser for all of its children.
-const node_weight = 4.0
+// What a needless visit to a node's child costs, and what any visit to the node costs for each axis
+// that has less than 8 bits. The unit is a false candidate.
+data Price { needless_visit: F64, coarseness: F64 }
+
+const leaf_price = Price { needless_visit: 1.0, coarseness: 0.0 }
+
+// A visit decodes sixteen boxes, and a loose node also makes the steps coarser for its children.
+// `Packed.decode_branch` is quickest with 8 bits.
+const branch_price = Price { needless_visit: 4.0, coarseness: 1.0 }
 
 // At each node, what areas predict counts as much as this many sight lines.
 const prior_lines = 8.0
@@ -104,7 +110,7 @@ simd fn route(tree: Hierarchy, branch: Branch, probes: [Probe], traffic: Traffic
 }
 
 simd fn examine_branch(tree: Hierarchy, branch: Branch, probes: [Probe], traffic: Traffic) -> Bid {
-  examine(tree.child_boxes(branch), branch.count, probes, traffic, node_weight)
+  examine(tree.child_boxes(branch), branch.count, probes, traffic, branch_price)
 }
 
 simd fn examine_leaves(
@@ -115,7 +121,7 @@ simd fn examine_leaves(
   edit bids: [Bid],
 ) {
   foliage.each_leaf(model, (lane, boxes, _) => {
-    bids[lane] = examine(boxes, foliage.leaves[lane].count, probes, traffic[lane], 1.0)
+    bids[lane] = examine(boxes, foliage.leaves[lane].count, probes, traffic[lane], leaf_price)
   })
 }
 
@@ -132,13 +138,13 @@ inline fn round(exact: Row, axis: Axis, ruler: Ruler) -> Sides {
   sides
 }
 
-// Makes the bid of a node, given its children. Each needless visit there costs `weight`.
+// Makes the bid of a node, given its children.
 inline fn examine(
   exact: Row,
   count: ChildCount,
   probes: [Probe],
   traffic: Traffic,
-  weight: F64,
+  price: Price,
 ) -> Bid {
   var rounded = [[Sides {}; precisions]; 3]
   for axis in 0..3 {
@@ -170,12 +176,14 @@ inline fn examine(
   }
 
   lines_per_area = F32(prior_lines / traffic.box.area())
-  cost = F32(weight * traffic.share_per_line() / F64(count))
+  cost = F32(price.needless_visit * traffic.share_per_line() / F64(count))
+  slowness = F32(price.coarseness * traffic.share / F64(count))
   ranks = per_axis(axis => {
     var curve: WasteCurve = [0.0; precisions]
     for bits in 0..precisions {
       predicted = lines_per_area * added_area(exact, axis, rounded[axis][bits], count)
       curve[bits] = cost * (F32(needless[axis][bits]) + predicted)
+        + if bits < max_bits { slowness } else { 0.0 }
     }
 
     budget.ranks_of(curve)
