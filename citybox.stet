@@ -151,19 +151,7 @@ pub fn Tree.along_ray(self, ray: Ray) -> List<Int> {
 // `hit_at` tests the real shape of a candidate, and returns the t at which the ray meets it, if it
 // does. That point has to be in the part's box. A t that isn't from 0 to the ray's reach is a miss.
 pub fn Tree.pick<E>(self, ray: Ray, hit_at: fn(Int) -> F64? fails E) -> Hit? fails E {
-  var probe = Probe(ray, @grid), best: Hit? = none
-  pick.nearest(
-    @packed,
-    try @packed.root(),
-    false,
-    probe.window_in(@packed.box),
-    @grid,
-    ray.reach,
-    edit probe,
-    edit best,
-    hit_at,
-  )
-  best
+  pick.nearest(@packed, @grid, ray, hit_at)
 }
 
 // The work that searches took.

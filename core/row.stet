@@ -53,16 +53,3 @@ pub Lanes is Iterator {
     lane
   }
 }
-
-// Removes and returns the lane that has the least key.
-// allow(may-not-terminate): each pass clears a bit of the mask.
-pub inline fn Lanes.pop_least(edit self, keys: [F32; fan_out]) -> Lane? {
-  var rest = copy self
-  var least = try rest.next()
-  while rest.next() is some(lane) {
-    least = if keys[lane] < keys[least] { lane } else { least }
-  }
-
-  @mask ^= u32(1) << least
-  least
-}
