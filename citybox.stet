@@ -8,6 +8,7 @@ pub module
 
 import parallel
 import ./core/budget
+import ./core/bundles
 import ./core/geometry
 import ./core/grid { Grid }
 import ./core/grouping
@@ -75,18 +76,18 @@ pub fn Tree.new(parts: [Bounds], budget_bytes: Int, sight_lines: [Ray] = []) -> 
     == (budget_bytes >= budget_for(parts.size, 1)
       and parts.all(part => part.is_finite() and part.is_ordered()))
 
-  if parts.find_where(part => not (part.is_finite() and part.is_ordered())) is some(number) {
-    fail :bad_part(number)
-  }
+  runs = bundles.of(parts) else fail :bad_part(
+    parts.find_where(part => not bundles.is_good(part)) else panic("no part is bad")
+  )
 
   least = budget_for(parts.size, 1)
   if budget_bytes < least { fail :budget_too_small(least) }
 
-  model = Model { parts, grid: Grid(enclose(parts)) }
-  var groups = grouping.group(model, :compact)
+  model = Model { parts, grid: Grid(bundles.enclose(runs)) }
+  var groups = grouping.group(model, runs, :compact)
 
   // This mustn't depend on the budget, or a larger one could give a part a larger box.
-  if header_size + packing.bare_size(groups) > least { groups = grouping.group(model, :full) }
+  if header_size + packing.bare_size(groups) > least { groups = grouping.group(model, runs, :full) }
 
   spare = budget_bytes - header_size - packing.bare_size(groups)
   precisions = budget.allocate(
@@ -95,13 +96,6 @@ pub fn Tree.new(parts: [Bounds], budget_bytes: Int, sight_lines: [Ray] = []) -> 
   )
 
   Tree { packed: packing.pack(groups, model, precisions), grid: model.grid }
-}
-
-fn enclose(parts: [Bounds]) -> Bounds {
-  // With no parts, there's nothing to find in any box.
-  var model = parts.first() else Bounds { low: [0.0; 3], high: [0.0; 3] }
-  for part in parts { model = model.union(part) }
-  model
 }
 
 pub fn Tree.part_count(self) -> Size { @packed.part_count }

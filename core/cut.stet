@@ -1,7 +1,7 @@
 // Cuts a set of items in two, so that the halves have little surface area for what they hold.
 import sorted
 import ./geometry { per_axis }
-import ./item { Item, Sides, enclose, nothing }
+import ./item { Item, Sides, Summary, nothing, summarize }
 import ./row { fan_out }
 
 // An order is an axis, or this. Ordering by length keeps a road or a floor slab out of a leaf of
@@ -33,7 +33,7 @@ inline fn Binning.bin(self, sides: Sides, order: Order) -> Int {
 }
 
 // The items are now in two runs, of which the second starts at `at`.
-pub data Halves { at: Size, first: Sides, second: Sides }
+pub data Halves { at: Size, first: Summary, second: Summary }
 
 // Makes the cheapest cut between two bins. There's none if the items are all alike.
 pub simd fn cheaply(edit items: [Item], box: Sides) -> Halves? {
@@ -43,7 +43,7 @@ pub simd fn cheaply(edit items: [Item], box: Sides) -> Halves? {
     for order in 0..order_count {
       bin = binning.bin(item.sides, order)
       boxes[order][bin] = boxes[order][bin].union(item.sides)
-      counts[order][bin] += 1
+      counts[order][bin] += item.count()
     }
   }
 
@@ -77,10 +77,14 @@ pub simd fn cheaply(edit items: [Item], box: Sides) -> Halves? {
     at += Int(binning.bin(item.sides, order) < bin)
   }
 
-  var first = nothing, second = nothing
-  for k in 0..bin { first = first.union(boxes[order][k]) }
-  for k in bin..bin_count { second = second.union(boxes[order][k]) }
-  Halves { at, first, second }
+  first = total_of(boxes[order][..bin], counts[order][..bin])
+  Halves { at, first, second: total_of(boxes[order][bin..], counts[order][bin..]) }
+}
+
+inline fn total_of(boxes: [Sides], counts: [Int]) -> Summary {
+  var box = nothing
+  for other in boxes { box = box.union(other) }
+  Summary { box, part_count: counts.sum() }
 }
 
 // Searches meet a box in proportion to its area, and then visit the leaves that its parts need.
@@ -99,5 +103,5 @@ pub fn evenly(edit items: [Item], box: Sides) -> Halves {
     a.sides.low(axis) + a.sides.high(axis) < b.sides.low(axis) + b.sides.high(axis)
   })
 
-  Halves { at, first: enclose(items[..at]), second: enclose(items[at..]) }
+  Halves { at, first: summarize(items[..at]), second: summarize(items[at..]) }
 }

@@ -21,10 +21,10 @@ pub fn Bounds.overlaps(self, other: Bounds) -> Bool {
   [0, 1, 2].all(axis => @low[axis] <= other.high[axis] and other.low[axis] <= @high[axis])
 }
 
-pub fn Bounds.union(self, other: Bounds) -> Bounds {
+pub inline fn Bounds.union(self, other: Bounds) -> Bounds {
   Bounds {
-    low: per_axis(axis => min(@low[axis], other.low[axis])),
-    high: per_axis(axis => max(@high[axis], other.high[axis])),
+    low: per_axis(axis => lesser(@low[axis], other.low[axis])),
+    high: per_axis(axis => greater(@high[axis], other.high[axis])),
   }
 }
 
@@ -61,5 +61,14 @@ pub fn Ray.between(from: Point, to: Point) -> Ray fails BadRay {
 pub type Axis = Int where 0 <= it < 3
 
 pub inline fn per_axis<T>(value: fn(Axis) -> T) -> [T; 3] { [value(0), value(1), value(2)] }
+
+// For floats these are one instruction each, where `min` and `max` take more to handle a NaN.
+pub inline fn lesser<T: Ordered + Plain>(a: T, b: T) -> T {
+  if a < b { a } else { b }
+}
+
+pub inline fn greater<T: Ordered + Plain>(a: T, b: T) -> T {
+  if a > b { a } else { b }
+}
 
 fn is_finite(point: Point) -> Bool { point.all(x => x.is_finite()) }

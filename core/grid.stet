@@ -59,7 +59,7 @@ pub inline fn Grid.position(self, axis: Axis, x: F64) -> F64 { x * @cells_per_un
 
 // Returns the fewest cells that cover a part. A cell includes both of its edges, so a part that
 // ends on a round number doesn't spill into the next cell, which would cost it a whole step.
-pub fn Grid.covering(self, part: Bounds) -> GridBox {
+pub inline fn Grid.covering(self, part: Bounds) -> GridBox {
   GridBox {
     spans: per_axis(axis => {
       low = @last_cell_at(axis, part.low[axis])

@@ -1,9 +1,10 @@
 // Groups parts into a hierarchy, by cutting them in two until each set fits in a leaf.
 import parallel
+import ./bundles { Bundle }
 import ./cluster { Cluster }
 import ./cut
 import ./hierarchy { Foliage, Hierarchy }
-import ./item { Item, Sides, enclose }
+import ./item { Item, Sides, Summary, summarize }
 import ./model { Model }
 import ./row { fan_out }
 
@@ -16,21 +17,82 @@ const max_cheap_depth = 48
 
 const smallest_parallel_job = 8192
 
-pub fn group(model: Model, shape: Shape) -> Hierarchy {
+// A set of up to this many parts is cut a part at a time, and not by bundles.
+const smallest_bundled_set = 2048
+
+// A bundle is opened once it has this share of its set's area, since it would blur any cut.
+const loose_share: F32 = 0.125
+
+pub fn group(model: Model, bundles: [List<Bundle>], shape: Shape) -> Hierarchy {
   if model.parts.is_empty() { return Hierarchy([]) }
 
-  var items = parallel.filled_by(model.parts.size, number => {
-    Item(model.grid.covering(model.parts[number]), number)
-  })
+  var items = parallel
+    .map(bundles, job => {
+      job.map(bundle => Item(model.grid.covering(bundle.box), bundle.first, bundle.count))
+    })
+    .flatten()
 
   cheap_cuts = if shape is :compact { max_cheap_depth } else { 0 }
-  cluster_of(model, edit items, enclose(items), cheap_cuts).into_hierarchy()
+  cluster_of(model, edit items, summarize(items), cheap_cuts).into_hierarchy()
 }
 
-// allow(may-not-terminate): a cut leaves items on both sides.
-fn cluster_of(model: Model, edit items: [Item], box: Sides, cheap_cuts: Int) -> Cluster {
-  var leaves = List<Sprout>()
-  divide(model, edit items, box, cheap_cuts, edit leaves) else twig(model, items, box, leaves)
+// allow(may-not-terminate): each call has fewer bundles, or fewer parts.
+fn cluster_of(model: Model, edit items: [Item], set: Summary, cheap_cuts: Int) -> Cluster {
+  has_bundles = items.size < set.part_count
+  if not has_bundles and items.size < smallest_parallel_job {
+    var leaves = List<Sprout>()
+    cluster = divide(model, edit items, set.box, cheap_cuts, edit leaves)
+    return cluster else twig(model, items, set.box, leaves)
+  }
+
+  // If few bundles would be left, all are opened, so that a long list is only copied once. With an
+  // area of 0, every bundle is loose.
+  var loose_area = loose_share * set.box.area()
+  size_when_opened = opened_size(items, loose_area)
+  if set.part_count < smallest_bundled_set or size_when_opened > set.part_count / 4 {
+    loose_area = 0.0
+  }
+
+  must_open = has_bundles and (loose_area == 0.0 or size_when_opened > items.size)
+  cheap = if cheap_cuts > 0 and not must_open { cut.cheaply(edit items, set.box) } else { none }
+  if has_bundles and cheap is none {
+    var opened = open(model, items, if must_open { loose_area } else { 0.0 })
+    return cluster_of(model, edit opened, summarize(opened), cheap_cuts)
+  }
+
+  halves = cheap else cut.evenly(edit items, set.box)
+  var both = parallel.map_parts(edit items, [0, halves.at, items.size], (i, edit half) => {
+    cluster_of(model, edit half, if i == 0 { halves.first } else { halves.second }, cheap_cuts - 1)
+  })
+
+  second = both.remove(1)
+  Cluster.pair(both.remove(0), second)
+}
+
+inline fn is_loose(item: Item, loose_area: F32) -> Bool {
+  item.count() > 1 and item.sides.area() > loose_area
+}
+
+fn opened_size(items: [Item], loose_area: F32) -> Int {
+  items.sum(item => if is_loose(item, loose_area) { item.count() } else { 1 })
+}
+
+// Replaces each loose bundle with its parts.
+simd fn open(model: Model, items: [Item], loose_area: F32) -> List<Item> {
+  var opened = List<Item>()
+  opened.reserve(opened_size(items, loose_area))
+  for item in items {
+    if not is_loose(item, loose_area) {
+      opened.push(item)
+      continue
+    }
+
+    for number in item.first()..item.first() + item.count() {
+      opened.push(Item(model.grid.covering(model.parts[number]), number, 1))
+    }
+  }
+
+  opened
 }
 
 // A leaf that has no twig yet. Its items come straight after those of the one before it.
@@ -53,29 +115,15 @@ fn divide(
 
   cheap = if cheap_cuts > 0 { cut.cheaply(edit items, box) } else { none }
   halves = cheap else cut.evenly(edit items, box)
-  if items.size >= smallest_parallel_job {
-    var both = parallel.map_parts(edit items, [0, halves.at, items.size], (i, edit half) => {
-      cluster_of(
-        model,
-        edit half,
-        if i == 0 { halves.first } else { halves.second },
-        cheap_cuts - 1,
-      )
-    })
-
-    second = both.remove(1)
-    return Cluster.pair(both.remove(0), second)
-  }
-
   start = leaves.size
-  first = divide(model, edit items[..halves.at], halves.first, cheap_cuts - 1, edit leaves)
+  first = divide(model, edit items[..halves.at], halves.first.box, cheap_cuts - 1, edit leaves)
   middle = leaves.size
-  second = divide(model, edit items[halves.at..], halves.second, cheap_cuts - 1, edit leaves)
+  second = divide(model, edit items[halves.at..], halves.second.box, cheap_cuts - 1, edit leaves)
   if first is none and second is none and leaves.size - start <= fan_out { return none }
 
   pair = Cluster.pair(
-    first else twig(model, items[..halves.at], halves.first, leaves[start..middle]),
-    second else twig(model, items[halves.at..], halves.second, leaves[middle..]),
+    first else twig(model, items[..halves.at], halves.first.box, leaves[start..middle]),
+    second else twig(model, items[halves.at..], halves.second.box, leaves[middle..]),
   )
 
   leaves.truncate(start)
@@ -85,7 +133,7 @@ fn divide(
 fn twig(model: Model, items: [Item], box: Sides, leaves: [Sprout]) -> Cluster {
   var foliage = Foliage(model.parts.size), numbers = [0; fan_out], at = 0
   for leaf in leaves {
-    for lane in 0..leaf.count { numbers[lane] = items[at + lane].number() }
+    for lane in 0..leaf.count { numbers[lane] = items[at + lane].first() }
     foliage.add(leaf.box.box(), numbers[..leaf.count])
     at += leaf.count
   }

@@ -12,9 +12,17 @@ fn shuffled(take parts: List<Bounds>) -> List<Bounds> {
   parts
 }
 
+// Lists blocks of 50 parts, one after another, with a stray now and then.
+fn blocks(count: Size) -> List<Bounds> {
+  List.filled_by(count, i => {
+    block = if i % 997 == 0 { i * i } else { i / 50 }
+    plate(block % 13 * 100_000 + i % 7 * 1000, block / 13 % 13 * 100_000 + i % 5 * 1000, 1000)
+  })
+}
+
 // Returns the parts of each leaf.
 fn leaves_of(parts: [Bounds]) -> List<List<Bounds>> {
-  group(samples.model(parts), :compact).branches.flat_map(branch => {
+  samples.hierarchy(samples.model(parts), :compact).branches.flat_map(branch => {
     List.filled_by(branch.foliage.leaves.size, lane => {
       branch.foliage.parts_of(lane).map(number => parts[number])
     })
@@ -23,10 +31,10 @@ fn leaves_of(parts: [Bounds]) -> List<List<Bounds>> {
 
 test "each part and each node has exactly one parent, which contains it" {
   count = each(0, 1, 15, 16, 17, 255, 256, 257, 4096, 4097, 8200)
-  parts =
-    shuffled(List.filled_by(count, i => plate(i * 7919 % 50_000, i * i % 30_000, 1 + i % 900)))
+  scattered = List.filled_by(count, i => plate(i * 7919 % 50_000, i * i % 30_000, 1 + i % 900))
+  parts = each(shuffled(scattered), blocks(count))
   model = samples.model(parts)
-  tree = group(model, each(:compact, :full))
+  tree = samples.hierarchy(model, each(:compact, :full))
   var listed = List<Int>(), children = List<Int>()
   for branch in tree.branches {
     for lane in 0..Int(branch.count) {
@@ -63,11 +71,22 @@ test "large parts are kept apart from the small ones among them" {
 test "a full tree has no more leaves than it needs" {
   count = each(1, 16, 17, 300, 4097)
   parts = shuffled(List.filled_by(count, i => plate(i * i % 30_000, 0, 1 << (i % 24))))
-  tree = group(samples.model(parts), :full)
+  tree = samples.hierarchy(samples.model(parts), :full)
   expect tree.node_count - tree.branches.size == count.ceil_div(16)
   expect tree.branches.count(branch => branch.holds_leaves()) == count.ceil_div(256)
 }
 
 test "parts that are all alike are still grouped" {
   expect leaves_of(List.filled(600, plate(5, 5, 10))).size == 38
+}
+
+test "bundles that can't be told apart are opened" {
+  // Each bundle is a thin rod, and all of them cross at the middle of their box.
+  rods = List.filled_by(3 * 1024, i => {
+    var rod = samples.cube(0.0, 0.0)
+    (rod.low[i / 1024], rod.high[i / 1024]) = (-1e6, 1e6)
+    rod
+  })
+
+  expect leaves_of(rods).sum(leaf => leaf.size) == rods.size
 }

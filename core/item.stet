@@ -31,19 +31,34 @@ pub inline fn Sides.box(self) -> GridBox {
   GridBox { spans: per_axis(axis => Span { low: i32(@low(axis)), high: i32(@high(axis)) }) }
 }
 
-// A part's box, with its number in the two spare lanes.
+// A part or a bundle of them. The two spare lanes of its box hold its first number and its count.
 pub type Item { pub readonly sides: Sides }
 
-pub inline fn Item.new(box: GridBox, number: Size) -> Item {
+const count_bits = 5
+
+pub inline fn Item.new(box: GridBox, first: Size, count: Size) -> Item {
+  require 1 <= count <= 1 << count_bits
+
   [x, y, z] = box.spans
-  (bottom, top) = (i32(number & 0x7fff_ffff), i32(number >> 31))
+  (bottom, top) = (i32(first & 0x7fff_ffff), i32(((first >> 31) << count_bits) | (count - 1)))
   Item { sides: Sides { lanes: [x.low, y.low, z.low, bottom, -x.high, -y.high, -z.high, top] } }
 }
 
-pub inline fn Item.number(self) -> Size { (Int(@sides.lanes[7]) << 31) | Int(@sides.lanes[3]) }
+pub inline fn Item.first(self) -> Int {
+  ((Int(@sides.lanes[7]) >> count_bits) << 31) | Int(@sides.lanes[3])
+}
 
-pub inline fn enclose(items: [Item]) -> Sides {
-  var sides = nothing
-  for item in items { sides = sides.union(item.sides) }
-  sides
+pub inline fn Item.count(self) -> Int { (Int(@sides.lanes[7]) & ((1 << count_bits) - 1)) + 1 }
+
+// What's known of a set of items.
+pub data Summary { box: Sides, part_count: Int }
+
+pub simd fn summarize(items: [Item]) -> Summary {
+  var summary = Summary { box: nothing, part_count: 0 }
+  for item in items {
+    summary.box = summary.box.union(item.sides)
+    summary.part_count += item.count()
+  }
+
+  summary
 }

@@ -1,5 +1,4 @@
 import random { Rng }
-import ./grouping
 import ./samples
 import ./span { Bits }
 
@@ -55,7 +54,7 @@ test "each part decodes once, as in a plain version, and contains its original" 
   var rng = random.new(seed)
   parts = samples.parts(edit rng, each(1, 2, 16, 17, 256, 257, 513) + rng.below(2) * rng.below(60))
   model = samples.model(parts)
-  tree = grouping.group(model, :compact)
+  tree = samples.hierarchy(model, :compact)
   bits = List.filled_by(tree.node_count, _ => any_precision(edit rng, [0; 3]))
   decoded = decoded_parts(tree, model, bits)
   var expected = parts.map(part => model.grid.covering(part))
@@ -69,7 +68,7 @@ test "more bits at any nodes never enlarge a part" (seed: u32, count: u8) {
   var rng = random.new(seed)
   parts = samples.parts(edit rng, 2 * Int(count))
   model = samples.model(parts)
-  tree = grouping.group(model, :compact)
+  tree = samples.hierarchy(model, :compact)
   few = List.filled_by(tree.node_count, _ => any_precision(edit rng, [0; 3]))
   many = few.map(least => if rng.chance(0.5) { least } else { any_precision(edit rng, least) })
   loose = decoded_parts(tree, model, few)
@@ -80,7 +79,7 @@ test "the last child is found behind the widest siblings" {
   var rng = random.new(1)
   parts = samples.parts(edit rng, 4096)
   model = samples.model(parts)
-  tree = grouping.group(model, :full)
+  tree = samples.hierarchy(model, :full)
   for number, box in decoded_parts(tree, model, List<Precision>.filled(tree.node_count, [8; 3])) {
     expect box.contains(model.grid.covering(parts[number]))
   }
@@ -89,5 +88,5 @@ test "the last child is found behind the widest siblings" {
 test "nine parts take a root with one link, and a leaf with 4-bit numbers" {
   var rng = random.new(1)
   parts = samples.parts(edit rng, 9)
-  expect bare_size(grouping.group(samples.model(parts), :compact)) == (4 + 5 + 2) + (4 + 5) + 34
+  expect bare_size(samples.hierarchy(samples.model(parts), :compact)) == (4 + 5 + 2) + (4 + 5) + 34
 }

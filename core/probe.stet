@@ -3,7 +3,7 @@
 // The ray's start is widened to whole cells, so its distance to any face is an exact integer.
 // Progress along the ray is measured in cells of the axis on which it moves fastest.
 import hint
-import ./geometry { Axis, Ray, per_axis }
+import ./geometry { Axis, Ray, greater, lesser, per_axis }
 import ./grid { Grid, GridBox }
 import ./row { Cells, Lane, Lanes, Row, fan_out }
 import ./span { grid_bits }
@@ -124,8 +124,8 @@ inline fn Course.narrowed(self, window: Window, low: i32, high: i32) -> Window {
   to_low = F32(low -% @above) * @pace
   to_high = F32(high -% (@below - 1)) * @pace
   Window {
-    entry: later(window.entry, earlier(to_low, to_high)),
-    exit: earlier(window.exit, later(to_low, to_high)),
+    entry: greater(window.entry, lesser(to_low, to_high)),
+    exit: lesser(window.exit, greater(to_low, to_high)),
   }
 }
 
@@ -159,13 +159,4 @@ pub inline fn Probe.cross(self, row: Row, parent: Window) -> Windows {
   var windows = Windows(parent)
   for axis in 0..3 { @narrow(edit windows, axis, row.low[axis], row.high[axis]) }
   windows
-}
-
-// These are one instruction each, where `min` and `max` take more to handle a NaN.
-inline fn earlier(a: F32, b: F32) -> F32 {
-  if a < b { a } else { b }
-}
-
-inline fn later(a: F32, b: F32) -> F32 {
-  if a > b { a } else { b }
 }

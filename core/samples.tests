@@ -1,7 +1,10 @@
 // Inputs that several modules' tests share.
 import random { Rng }
+import ./bundles
 import ./geometry { Bounds, Point, per_axis }
 import ./grid { Grid }
+import ./grouping { Shape }
+import ./hierarchy { Hierarchy }
 import ./model { Model }
 import ./span { grid_bits }
 
@@ -50,6 +53,10 @@ pub fn parts(edit rng: Rng, count: Size) -> List<Bounds> {
     high = per_axis(axis => low[axis] + 1 + (rng.below(cells - low[axis]) >> rng.below(12)))
     Bounds { low: per_axis(axis => F64(low[axis])), high: per_axis(axis => F64(high[axis])) }
   })
+}
+
+pub fn hierarchy(of: Model, shape: Shape) -> Hierarchy {
+  grouping.group(of, bundles.of(of.parts) else panic("a part is bad"), shape)
 }
 
 // A cell is about one unit, however small the parts are, so that some boxes are only a few cells.

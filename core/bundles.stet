@@ -1,0 +1,81 @@
+// Reads the caller's list once, to check it and to find runs of parts that lie together.
+//
+// A model is usually listed a building at a time. So the top of the tree can be made from a few
+// bundles of consecutive parts, and needn't look at each part at every level.
+import parallel
+import ./geometry { Bounds, per_axis }
+
+pub const max_bundle_size = 32
+
+// A run is cut in two if that leaves less than this share of its area for each part.
+const worthwhile_share = 0.3
+
+// A run is cut this many times over at most. A bundle that's still loose is opened sooner.
+const max_cuts = 2
+
+const parts_per_job = 512 * max_bundle_size
+
+pub data Bundle { box: Bounds, first: Size, count: Size }
+
+pub inline fn is_good(part: Bounds) -> Bool { part.is_finite() and part.is_ordered() }
+
+// Returns bundles that cover the parts in order, or none if a part isn't good.
+pub fn of(parts: [Bounds]) -> List<List<Bundle>>? {
+  jobs = parallel.filled_by(parts.size.ceil_div(parts_per_job), job => {
+    bundles_in(parts.chunk_up_to(job, parts_per_job), job * parts_per_job)
+  })
+
+  var all = List<List<Bundle>>()
+  for job in take jobs { all.push(try job) }
+  all
+}
+
+simd fn bundles_in(parts: [Bounds], first: Size) -> List<Bundle>? {
+  var bundles = List<Bundle>()
+  for start in 0..parts.size by max_bundle_size {
+    run = parts[start..min(start + max_bundle_size, parts.size)]
+    if not run.all(is_good) { return none }
+    add_run(run, first + start, max_cuts, edit bundles)
+  }
+
+  bundles
+}
+
+// allow(may-not-terminate): each call has a cut less.
+simd fn add_run(run: [Bounds], first: Size, cuts: Int, edit bundles: List<Bundle>) {
+  require 1 <= run.size <= max_bundle_size
+
+  var costs_after = [0.0; max_bundle_size], box = run[run.size - 1]
+  for at in reverse 0..run.size {
+    box = box.union(run[at])
+    costs_after[at] = area(box) * F64(run.size - at)
+  }
+
+  var before = run[0], best = 0, least_cost = worthwhile_share * costs_after[0]
+  for at in 1..run.size {
+    cost = area(before) * F64(at) + costs_after[at]
+    if cost < least_cost { (best, least_cost) = (at, cost) }
+    before = before.union(run[at])
+  }
+
+  if best == 0 or cuts == 0 { return bundles.push(Bundle { box, first, count: run.size }) }
+
+  add_run(run[..best], first, cuts - 1, edit bundles)
+  add_run(run[best..], first + best, cuts - 1, edit bundles)
+}
+
+// If this overflows, the run just isn't cut.
+inline fn area(box: Bounds) -> F64 {
+  [x, y, z] = per_axis(axis => box.high[axis] - box.low[axis])
+  x * y + (x + y) * z
+}
+
+// With no parts, there's nothing to find in any box.
+pub fn enclose(bundles: [List<Bundle>]) -> Bounds {
+  var box = bundles.first()?.first()?.box else Bounds { low: [0.0; 3], high: [0.0; 3] }
+  for job in bundles {
+    for bundle in job { box = box.union(bundle.box) }
+  }
+
+  box
+}
