@@ -1,7 +1,7 @@
 // Cuts a set of items in two, so that the halves have little surface area for what they hold.
 import sorted
-import ./geometry { per_axis }
-import ./item { Item, Sides, Summary, nothing, summarize }
+import ./geometry { lesser, per_axis }
+import ./item { Item, Sides, nothing, summarize }
 import ./row { fan_out }
 
 // An order is an axis, or this. Ordering by length keeps a road or a floor slab out of a leaf of
@@ -11,85 +11,164 @@ const by_length = 3
 const order_count = 4
 const bin_count = 16
 
+// A few parts that cross a large set, such as roads, are cut off first. That saves next to nothing
+// by itself, so the costs don't show it, but any subtree that kept one would be as large as the
+// set. Such a part is at least half as long as the set, which puts it in the first two bins.
+const long_bins = 2
+const least_crossed_set: F32 = 2048.0
+const parts_per_crosser: F32 = 64.0
+
 type Order = Int where 0 <= it < order_count
 
-// Sorts the items of a box into bins, by their middles along an axis or by their length's octave.
-data Binning { starts: [Int; 3], scales: [Int; 3], top_octave: Int }
+// Returns each item's bin in each order: by its middle on an axis, or by half octaves of its
+// length.
+//
+// It takes four items at a time, and gives each one four lanes.
+inline fn bins_of(items: [Item], box: Sides) -> List<u8> {
+  require items.size >= 4
 
-inline fn Binning.new(box: Sides) -> Binning {
-  Binning {
-    starts: per_axis(axis => 2 * box.low(axis)),
-    scales: per_axis(axis => (bin_count << 31) / box.length(axis)),
-    top_octave: u64(box.longest()).bit_width(),
+  first_keys = per_axis(axis => i32(2 * box.low(axis)))
+  axis_scales = per_axis(axis => F32(bin_count / 2) / F32(box.length(axis)))
+  var starts = [octaves(i32(box.longest() - 1)); 16], scales = [-2.0 / F32(1 << 23); 16]
+  for k in 0..16 {
+    if k % 4 != by_length {
+      (starts[k], scales[k]) = (first_keys[k % 4], axis_scales[k % 4])
+    }
   }
+
+  var bins = List.filled(items.size * order_count, u8(0))
+  for next in 0..items.size by 4 {
+    at = min(next, items.size - 4)
+    four = items[at..at + 4]
+    var lanes = [i32(0); 32], spans = [i32(0); 16], middles = [i32(0); 16], keys = [i32(0); 16]
+    for k in 0..32 { lanes[k] = four[k / 8].sides.lanes[k % 8] }
+
+    // These are sums of two cells, or of two i32s with opposite signs. Only the spare lanes can
+    // wrap.
+    for k in 0..16 { spans[k] = 0 -% lanes[low_lane(k)] -% lanes[low_lane(k) + 4] }
+    for k in 0..16 { middles[k] = lanes[low_lane(k)] -% lanes[low_lane(k) + 4] }
+    for k in 0..16 {
+      keys[k] = max(spans[k / 4 * 4], max(spans[k / 4 * 4 + 1], spans[k / 4 * 4 + 2]))
+    }
+
+    for k in 0..16 { keys[k] = octaves(keys[k]) }
+    for k in 0..16 {
+      keys[k] = if k % 4 == by_length { keys[k] } else { middles[k] }
+    }
+
+    edit out = bins[at * order_count..at * order_count + 16]
+    for k in 0..16 {
+      out[k] = u8((F32(keys[k] -% starts[k]) * scales[k]).to_int_clamped(0, bin_count - 1))
+    }
+  }
+
+  bins
 }
 
-inline fn Binning.bin(self, sides: Sides, order: Order) -> Int {
-  if order == by_length {
-    min(@top_octave - u64(sides.longest()).bit_width(), bin_count - 1)
-  } else {
-    ((sides.low(order) + sides.high(order) - @starts[order]) * @scales[order]) >> 32
-  }
+// A float's bits are roughly its logarithm, in units of 2^-23.
+inline fn octaves(length: i32) -> i32 { i32.wrap(F32(length).bits()) }
+
+// Where four boxes have 8 lanes each, this is the low side that goes with one of 4 lanes each.
+inline fn low_lane(lane: Int) -> Int { lane / 4 * 8 + lane % 4 }
+
+// What's in one bin of each order. An order has 8 lanes of `sides`, and the first of 4 in `counts`.
+data Bins { sides: [i32; 32] = [i32.max_value(); 32], counts: [F32; 16] = [0.0; 16] }
+
+inline fn Bins.add(edit self, other: Bins) {
+  for k in 0..32 { @sides[k] = min(@sides[k], other.sides[k]) }
+  for k in 0..16 { @counts[k] += other.counts[k] }
 }
+
+inline fn Bins.box(self, order: Order) -> Sides {
+  var lanes = [i32(0); 8]
+  for k in 0..8 { lanes[k] = @sides[8 * order + k] }
+  Sides { lanes }
+}
+
+// Returns each order's cost in the first of its 4 lanes. Searches meet a box in proportion to its
+// area, and then visit the leaves that its parts need.
+inline fn Bins.costs(self) -> [F32; 16] {
+  var lengths = [F32(0); 16], faces = [F32(0); 16], costs = [F32(0); 16]
+  for k in 0..16 {
+    lengths[k] = F32(1 -% @sides[low_lane(k)] -% @sides[low_lane(k) + 4])
+  }
+
+  for k in 0..16 { faces[k] = lengths[k] * lengths[next_axis(k)] }
+  for k in 0..16 {
+    area = faces[k] + faces[next_axis(k)] + faces[next_axis(next_axis(k))]
+    leaves = (@counts[k] * (1.0 / F32(fan_out))).ceil()
+    costs[k] = if leaves > 0.0 { area * leaves } else { F32.infinity() }
+  }
+
+  costs
+}
+
+inline fn next_axis(lane: Int) -> Int { lane / 4 * 4 + (lane % 4 + 1) % 3 }
 
 // The items are now in two runs, of which the second starts at `at`.
-pub data Halves { at: Size, first: Summary, second: Summary }
+pub data Halves { at: Size, first: Sides, second: Sides }
 
 // Makes the cheapest cut between two bins. There's none if the items are all alike.
 pub simd fn cheaply(edit items: [Item], box: Sides) -> Halves? {
-  binning = Binning(box)
-  var boxes = [[nothing; bin_count]; order_count], counts = [[0; bin_count]; order_count]
-  for item in items {
+  require items.size >= 4
+
+  places = bins_of(items, box)
+  var all = [Bins {}; bin_count]
+  for i, item in items {
+    own = places.chunk(i, order_count)
+    count = F32(item.count())
     for order in 0..order_count {
-      bin = binning.bin(item.sides, order)
-      boxes[order][bin] = boxes[order][bin].union(item.sides)
-      counts[order][bin] += item.count()
+      edit bins = all[Int(own[order])]
+      for k in 0..8 {
+        bins.sides[8 * order + k] = min(bins.sides[8 * order + k], item.sides.lanes[k])
+      }
+
+      bins.counts[4 * order] += count
     }
   }
 
-  var least_cost = F32.infinity(), best = 0
-  for order in 0..order_count {
-    var costs = [F32(0); bin_count], after = nothing, before = nothing, count = 0
-    for bin in reverse 1..bin_count {
-      after = after.union(boxes[order][bin])
-      count += counts[order][bin]
-      costs[bin] = cost(after, count)
-    }
+  var costs_after = [[F32(0); 16]; bin_count], after = Bins {}, before = Bins {}
+  for bin in reverse 1..bin_count {
+    after.add(all[bin])
+    costs_after[bin] = after.costs()
+  }
 
-    count = 0
-    for bin in 1..bin_count {
-      before = before.union(boxes[order][bin - 1])
-      count += counts[order][bin - 1]
-      total = costs[bin] + cost(before, count)
-      best = if total < least_cost { order * bin_count + bin } else { best }
-      least_cost = if total < least_cost { total } else { least_cost }
+  var least_costs = [F32.infinity(); 16], best_bins = [i32(0); 16]
+  for bin in 1..bin_count {
+    before.add(all[bin - 1])
+    costs = before.costs()
+    for k in 0..16 {
+      total = costs[k] + costs_after[bin][k]
+      best_bins[k] = if total < least_costs[k] { i32(bin) } else { best_bins[k] }
+      least_costs[k] = lesser(total, least_costs[k])
     }
   }
 
-  if best == 0 { return none }
+  var order: Order = 0
+  for other in 1..order_count {
+    order = if least_costs[4 * other] < least_costs[4 * order] { other } else { order }
+  }
 
-  (order, bin) = (best / bin_count, best % bin_count)
+  var cut = best_bins[4 * order]
+  long_count = all[..long_bins].sum(bins => bins.counts[4 * by_length])
+  part_count = all[0].counts[0] + after.counts[0]
+  if long_count > 0.0 and part_count >= max(least_crossed_set, parts_per_crosser * long_count) {
+    (order, cut) = (by_length, long_bins)
+  }
+
+  if cut == 0 { return none }
+
   var at = 0
   for i in 0..items.size {
-    item = items[i]
-    items[i] = items[at]
-    items[at] = item
-    at += Int(binning.bin(item.sides, order) < bin)
+    is_first = places[i * order_count + order] < cut
+    items.swap(i, at)
+    at += Int(is_first)
   }
 
-  first = total_of(boxes[order][..bin], counts[order][..bin])
-  Halves { at, first, second: total_of(boxes[order][bin..], counts[order][bin..]) }
-}
-
-inline fn total_of(boxes: [Sides], counts: [Int]) -> Summary {
-  var box = nothing
-  for other in boxes { box = box.union(other) }
-  Summary { box, part_count: counts.sum() }
-}
-
-// Searches meet a box in proportion to its area, and then visit the leaves that its parts need.
-inline fn cost(box: Sides, part_count: Int) -> F32 {
-  if part_count == 0 { F32.infinity() } else { box.area() * F32((part_count + fan_out - 1) >> 4) }
+  var first = nothing, second = nothing
+  for bins in all[..cut] { first = first.union(bins.box(order)) }
+  for bins in all[cut..] { second = second.union(bins.box(order)) }
+  Halves { at, first, second }
 }
 
 // Cuts the box's longest side near the middle item, so that the first half fills its nodes.
@@ -103,5 +182,5 @@ pub fn evenly(edit items: [Item], box: Sides) -> Halves {
     a.sides.low(axis) + a.sides.high(axis) < b.sides.low(axis) + b.sides.high(axis)
   })
 
-  Halves { at, first: summarize(items[..at]), second: summarize(items[at..]) }
+  Halves { at, first: summarize(items[..at]).box, second: summarize(items[at..]).box }
 }

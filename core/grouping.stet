@@ -4,7 +4,7 @@ import ./bundles { Bundle }
 import ./cluster { Cluster }
 import ./cut
 import ./hierarchy { Foliage, Hierarchy }
-import ./item { Item, Sides, Summary, summarize }
+import ./item { Item, Sides, summarize }
 import ./model { Model }
 import ./row { fan_out }
 
@@ -18,10 +18,10 @@ const max_cheap_depth = 48
 const smallest_parallel_job = 8192
 
 // A set of up to this many parts is cut a part at a time, and not by bundles.
-const smallest_bundled_set = 2048
+const smallest_bundled_set = 512
 
 // A bundle is opened once it has this share of its set's area, since it would blur any cut.
-const loose_share: F32 = 0.125
+const loose_share: F32 = 0.4
 
 pub fn group(model: Model, bundles: [List<Bundle>], shape: Shape) -> Hierarchy {
   if model.parts.is_empty() { return Hierarchy([]) }
@@ -33,11 +33,12 @@ pub fn group(model: Model, bundles: [List<Bundle>], shape: Shape) -> Hierarchy {
     .flatten()
 
   cheap_cuts = if shape is :compact { max_cheap_depth } else { 0 }
-  cluster_of(model, edit items, summarize(items), cheap_cuts).into_hierarchy()
+  cluster_of(model, edit items, cheap_cuts).into_hierarchy()
 }
 
 // allow(may-not-terminate): each call has fewer bundles, or fewer parts.
-fn cluster_of(model: Model, edit items: [Item], set: Summary, cheap_cuts: Int) -> Cluster {
+fn cluster_of(model: Model, edit items: [Item], cheap_cuts: Int) -> Cluster {
+  set = summarize(items)
   has_bundles = items.size < set.part_count
   if not has_bundles and items.size < smallest_parallel_job {
     var leaves = List<Sprout>()
@@ -57,12 +58,12 @@ fn cluster_of(model: Model, edit items: [Item], set: Summary, cheap_cuts: Int) -
   cheap = if cheap_cuts > 0 and not must_open { cut.cheaply(edit items, set.box) } else { none }
   if has_bundles and cheap is none {
     var opened = open(model, items, if must_open { loose_area } else { 0.0 })
-    return cluster_of(model, edit opened, summarize(opened), cheap_cuts)
+    return cluster_of(model, edit opened, cheap_cuts)
   }
 
   halves = cheap else cut.evenly(edit items, set.box)
-  var both = parallel.map_parts(edit items, [0, halves.at, items.size], (i, edit half) => {
-    cluster_of(model, edit half, if i == 0 { halves.first } else { halves.second }, cheap_cuts - 1)
+  var both = parallel.map_parts(edit items, [0, halves.at, items.size], (_, edit half) => {
+    cluster_of(model, edit half, cheap_cuts - 1)
   })
 
   second = both.remove(1)
@@ -116,14 +117,14 @@ fn divide(
   cheap = if cheap_cuts > 0 { cut.cheaply(edit items, box) } else { none }
   halves = cheap else cut.evenly(edit items, box)
   start = leaves.size
-  first = divide(model, edit items[..halves.at], halves.first.box, cheap_cuts - 1, edit leaves)
+  first = divide(model, edit items[..halves.at], halves.first, cheap_cuts - 1, edit leaves)
   middle = leaves.size
-  second = divide(model, edit items[halves.at..], halves.second.box, cheap_cuts - 1, edit leaves)
+  second = divide(model, edit items[halves.at..], halves.second, cheap_cuts - 1, edit leaves)
   if first is none and second is none and leaves.size - start <= fan_out { return none }
 
   pair = Cluster.pair(
-    first else twig(model, items[..halves.at], halves.first.box, leaves[start..middle]),
-    second else twig(model, items[halves.at..], halves.second.box, leaves[middle..]),
+    first else twig(model, items[..halves.at], halves.first, leaves[start..middle]),
+    second else twig(model, items[halves.at..], halves.second, leaves[middle..]),
   )
 
   leaves.truncate(start)

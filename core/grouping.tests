@@ -90,3 +90,19 @@ test "bundles that can't be told apart are opened" {
 
   expect leaves_of(rods).sum(leaf => leaf.size) == rods.size
 }
+
+test "roads are set apart at the root" {
+  roads = List.filled_by(8, i => {
+    var road = plate(0, 0, 1_300_000)
+    (road.low[i % 2], road.high[i % 2]) = (F64(i * 150_000), F64(i * 150_000 + 1000))
+    road
+  })
+
+  houses = List.filled_by(4096, i => plate(i % 64 * 20_000, i / 64 * 20_000, 9000))
+  parts = houses + roads
+  tree = samples.hierarchy(samples.model(parts), :compact)
+  root = tree.branches[0]
+  expect tree.branches[root.first..root.first + root.count].any(child => {
+    child.holds_leaves() and child.foliage.parts_of(0).sorted() == List.filled_by(8, i => 4096 + i)
+  })
+}
