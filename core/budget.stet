@@ -1,5 +1,6 @@
 // Shares out a fixed number of bytes among the nodes, as bits for their children's offsets.
 import parallel
+import ./geometry { greater, lesser }
 import ./pairs { pairs_size }
 import ./row { ChildCount }
 import ./span { max_bits }
@@ -9,8 +10,9 @@ type StoredBits = u8 where it <= max_bits
 // A node's bits for each side, along each axis.
 pub type Precision = [StoredBits; 3]
 
-// The work that one axis of a node is expected to waste, with each number of bits.
-pub type WasteCurve = [F32; max_bits + 1]
+// The work that a node is expected to waste, by the number of bits and then by axis. The fourth
+// lane only fills a vector.
+pub type WasteCurves = [[F32; 4]; max_bits + 1]
 
 // What each further bit would save for its size, as a logarithm. These never rise along the list.
 pub type Ranks = [u8; max_bits]
@@ -18,21 +20,27 @@ pub type Ranks = [u8; max_bits]
 // A node's case for more bits, along each axis.
 pub data Bid { ranks: [Ranks; 3], count: ChildCount }
 
-// Ranks each of an axis's bits. One that only pays off together with the next few gets their
-// average, so that a node isn't passed over because its first bit doesn't help.
-pub inline fn ranks_of(curve: WasteCurve) -> Ranks {
-  var savings = [F32.infinity(); max_bits]
+// Ranks each axis's bits. One that only pays off together with the next few gets their average, so
+// that a node isn't passed over because its first bit doesn't help.
+pub inline fn ranks_of(curves: WasteCurves) -> [Ranks; 3] {
+  var savings = [[F32.infinity(); 4]; max_bits]
   for start in 0..max_bits {
-    var best = F32(0)
-    for last in reverse start..max_bits {
-      average = (curve[start] - curve[last + 1]) * reciprocals[last - start]
-      best = if average > best { average } else { best }
-      savings[last] = if best < savings[last] { best } else { savings[last] }
+    var best = [F32(0); 4]
+    for last in reverse 0..max_bits {
+      if last < start { continue }
+      for k in 0..4 {
+        average = (curves[start][k] - curves[last + 1][k]) * reciprocals[last - start]
+        best[k] = greater(average, best[k])
+        savings[last][k] = lesser(best[k], savings[last][k])
+      }
     }
   }
 
-  var ranks = [u8(0); max_bits]
-  for bit in 0..max_bits { ranks[bit] = rank_of(savings[bit]) }
+  var ranks = [[u8(0); max_bits]; 3]
+  for axis in 0..3 {
+    for bit in 0..max_bits { ranks[axis][bit] = rank_of(savings[bit][axis]) }
+  }
+
   ranks
 }
 

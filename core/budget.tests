@@ -1,13 +1,16 @@
-const steady: WasteCurve = [16.0, 14.0, 12.0, 10.0, 8.0, 6.0, 4.0, 2.0, 0.0]
-const flat: WasteCurve = [0.0; 9]
+type Curve = [F32; 9]
+
+const steady: Curve = [16.0, 14.0, 12.0, 10.0, 8.0, 6.0, 4.0, 2.0, 0.0]
 
 // With four children, each bit takes a byte.
-fn bid_along_x(curve: WasteCurve) -> Bid {
-  Bid { ranks: [ranks_of(curve), ranks_of(flat), ranks_of(flat)], count: 4 }
+fn bid_along_x(curve: Curve) -> Bid {
+  var curves = [[F32(0); 4]; 9]
+  for bits, waste in curve { curves[bits][0] = waste }
+  Bid { ranks: ranks_of(curves), count: 4 }
 }
 
 test "bits go where they save the most" {
-  halving: WasteCurve = [24.0, 12.0, 6.0, 3.0, 1.5, 0.75, 0.5, 0.25, 0.125]
+  halving: Curve = [24.0, 12.0, 6.0, 3.0, 1.5, 0.75, 0.5, 0.25, 0.125]
   bids = [bid_along_x(halving), bid_along_x(steady)]
   expect allocate(bids, 0) == [[0, 0, 0], [0, 0, 0]]
   expect allocate(bids, 5) == [[3, 0, 0], [2, 0, 0]]
@@ -15,7 +18,7 @@ test "bits go where they save the most" {
 }
 
 test "a node gets a bit that only helps along with later ones" {
-  late: WasteCurve = [9.0, 9.0, 9.0, 0.0, 0.0, 0.0, 0.0, 0.0, 0.0]
+  late: Curve = [9.0, 9.0, 9.0, 0.0, 0.0, 0.0, 0.0, 0.0, 0.0]
   expect allocate([bid_along_x(steady), bid_along_x(late)], 3) == [[0, 0, 0], [3, 0, 0]]
 }
 
@@ -24,14 +27,12 @@ type RoughNodes = List<RoughNode> where it.size <= 4
 
 // These curves have many ties, and needn't fall.
 fn rough_bid(node: RoughNode) -> Bid {
-  var ranks = [[u8(0); 8]; 3]
+  var curves = [[F32(0); 4]; 9]
   for axis, levels in node.levels {
-    var curve = flat
-    for i, level in levels { curve[i] = F32(level % 4) }
-    ranks[axis] = ranks_of(curve)
+    for bits, level in levels { curves[bits][axis] = F32(level % 4) }
   }
 
-  Bid { ranks, count: node.count }
+  Bid { ranks: ranks_of(curves), count: node.count }
 }
 
 test "one more byte takes no bit away, and all but three bytes are spent" (nodes: RoughNodes) {

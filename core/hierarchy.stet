@@ -43,11 +43,23 @@ pub fn Foliage.parts_of(self, lane: Size) -> List<Size> {
 
 // Calls `visit` with each leaf's lane, its parts' boxes and their coded numbers.
 pub inline fn Foliage.each_leaf(self, model: Model, visit: fn(Size, Row, [u8])) {
-  var at = 0, parts = [0; fan_out]
+  var parts = [[0; fan_out]; fan_out], at = 0
   for lane, leaf in @leaves {
-    numbers.select(@coded, at, leaf.form, @whole_width, Lanes.first(leaf.count), edit parts)
+    lanes = Lanes.first(leaf.count)
+    numbers.select(@coded, at, leaf.form, @whole_width, lanes, edit parts[lane])
+    at += @numbers_size_of(lane)
+  }
+
+  // Each leaf's parts are fetched while the two before it are visited.
+  at = 0
+  for next in 0..@leaves.size + 2 {
+    if next < @leaves.size {
+      for part in parts[next][..@leaves[next].count] { model.parts.prefetch(part) }
+    }
+
+    lane = Size.of(next - 2) else continue
     size = @numbers_size_of(lane)
-    visit(lane, model.boxes(parts[..leaf.count]), @coded[at..at + size])
+    visit(lane, model.boxes(parts[lane][..@leaves[lane].count]), @coded[at..at + size])
     at += size
   }
 }

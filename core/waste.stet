@@ -7,13 +7,14 @@
 // An axis is judged as if the other two were exact, and the node's ancestors had all the bits that
 // they can. So the estimates don't depend on the budget, which `budget.allocate` relies on.
 import parallel
-import ./budget { Bid, WasteCurve }
-import ./geometry { Axis, per_axis }
+import cpu/simd512
+import ./budget { Bid, WasteCurves }
+import ./geometry { lesser }
 import ./grid { GridBox }
 import ./hierarchy { Branch, Foliage, Hierarchy }
 import ./model { Model }
 import ./probe { Probe, Windows }
-import ./row { Cells, ChildCount, Row, fan_out }
+import ./row { ChildCount, Row, fan_out }
 import ./span { Ruler, max_bits }
 
 const precisions = max_bits + 1
@@ -29,7 +30,10 @@ const leaf_price = Price { needless_visit: 1.0, coarseness: 0.0 }
 const branch_price = Price { needless_visit: 4.0, coarseness: 1.0 }
 
 // At each node, what areas predict counts as much as this many sight lines.
-const prior_lines = 8.0
+const prior_lines = 24.0
+
+// A node that more lines reach is judged by an even sample of about this many.
+const enough_lines = 24
 
 // Returns a bid for each node.
 pub fn estimate(tree: Hierarchy, model: Model, sight_lines: [Probe]) -> List<Bid> {
@@ -83,18 +87,24 @@ inline fn Traffic.share_per_line(self) -> F64 { @share / (F64(@lines.size) + pri
 
 // Returns the traffic of each of a branch's children.
 simd fn route(tree: Hierarchy, branch: Branch, probes: [Probe], traffic: Traffic) -> List<Traffic> {
+  simd512.enable()
+
   exact = tree.child_boxes(branch)
   var boxes = Row {}
   for axis in 0..3 {
-    sides = round(exact, axis, Ruler(traffic.box.spans[axis], max_bits))
-    (boxes.low[axis], boxes.high[axis]) = (sides.low, sides.high)
+    ruler = Ruler(traffic.box.spans[axis], max_bits)
+    for lane in 0..fan_out {
+      boxes.low[axis][lane] = ruler.low_at(ruler.offset(exact.low[axis][lane]))
+      boxes.high[axis][lane] = ruler.high_at(ruler.offset(exact.high[axis][lane]))
+    }
   }
 
   var children = List.filled_by(branch.count, lane => {
     Traffic { box: boxes.box_within(lane, traffic.box), lines: [], share: 0.0 }
   })
 
-  for line in traffic.lines {
+  for i, line in traffic.lines {
+    if traffic.lines.get(i + 8) is some(later) { probes.prefetch(later) }
     probe = probes[line]
     for lane in probe.cross(boxes, probe.window()).open().below(branch.count) {
       children[lane].lines.push(line)
@@ -110,6 +120,8 @@ simd fn route(tree: Hierarchy, branch: Branch, probes: [Probe], traffic: Traffic
 }
 
 simd fn examine_branch(tree: Hierarchy, branch: Branch, probes: [Probe], traffic: Traffic) -> Bid {
+  simd512.enable()
+
   examine(tree.child_boxes(branch), branch.count, probes, traffic, branch_price)
 }
 
@@ -120,22 +132,11 @@ simd fn examine_leaves(
   traffic: [Traffic],
   edit bids: [Bid],
 ) {
+  simd512.enable()
+
   foliage.each_leaf(model, (lane, boxes, _) => {
     bids[lane] = examine(boxes, foliage.leaves[lane].count, probes, traffic[lane], leaf_price)
   })
-}
-
-// One axis of a row.
-data Sides { low: Cells = [0; fan_out], high: Cells = [0; fan_out] }
-
-inline fn round(exact: Row, axis: Axis, ruler: Ruler) -> Sides {
-  var sides = Sides {}
-  for lane in 0..fan_out {
-    sides.low[lane] = ruler.low_at(ruler.offset(exact.low[axis][lane]))
-    sides.high[lane] = ruler.high_at(ruler.offset(exact.high[axis][lane]))
-  }
-
-  sides
 }
 
 // Makes the bid of a node, given its children.
@@ -146,69 +147,103 @@ inline fn examine(
   traffic: Traffic,
   price: Price,
 ) -> Bid {
-  var rounded = [[Sides {}; precisions]; 3]
-  for axis in 0..3 {
-    for bits in 0..precisions {
-      rounded[axis][bits] = round(exact, axis, Ruler(traffic.box.spans[axis], bits))
+  // A step is a power of two, so rounding to it is masking.
+  var masks = [[i32(0); 4]; precisions]
+  for bits in 0..precisions {
+    for axis in 0..3 {
+      masks[bits][axis] = (i32(1) << Ruler(traffic.box.spans[axis], bits).shift) - 1
     }
   }
 
-  var needless = [[0; precisions]; 3]
-  for line in traffic.lines {
-    probe = probes[line]
-    true_hits = probe.cross(exact, probe.window()).open().below(count).size()
+  needless = count_needless(exact, count, masks, probes, traffic)
+  lines_per_area = F32(prior_lines / traffic.box.area())
+  cost = F32(price.needless_visit * traffic.share_per_line() / F64(count))
+  slowness = F32(price.coarseness * traffic.share / F64(count))
+  growth = Growth(exact, count, traffic.box)
+  var curves = [[F32(0); 4]; precisions]
+  for bits in 0..precisions {
+    for k in 0..4 {
+      predicted = lines_per_area * lesser(growth.per_cell[k] * F32(masks[bits][k]), growth.most[k])
+      curves[bits][k] = cost * (needless[bits][k] + predicted)
+        + if bits < max_bits { slowness } else { 0.0 }
+    }
+  }
+
+  Bid { ranks: budget.ranks_of(curves), count }
+}
+
+// Counts the children that the lines meet only because an axis is rounded, by bits and then by
+// axis.
+inline fn count_needless(
+  exact: Row,
+  count: ChildCount,
+  masks: [[i32; 4]; precisions],
+  probes: [Probe],
+  traffic: Traffic,
+) -> WasteCurves {
+  stride = traffic.lines.size / enough_lines + 1
+  var needless = [[F32(0); 4]; precisions]
+  for i in 0..traffic.lines.size by stride {
+    probe = probes[traffic.lines[i]]
+    window = probe.window_in(traffic.box)
+    true_hits = probe.cross(exact, window).open().below(count).size()
     for axis in 0..3 {
-      var others = Windows(probe.window())
+      var others = Windows(window)
       for other in 0..3 {
         if other != axis {
           probe.narrow(edit others, other, exact.low[other], exact.high[other])
         }
       }
 
-      for bits in 0..precisions {
-        var windows = copy others
-        probe.narrow(edit windows, axis, rounded[axis][bits].low, rounded[axis][bits].high)
+      var bits = 0
+      while bits < precisions {
+        var windows = copy others, low = exact.low[axis], high = exact.high[axis]
+        for lane in 0..fan_out { low[lane] &= ~masks[bits][axis] }
+        for lane in 0..fan_out { high[lane] |= masks[bits][axis] }
+        probe.narrow(edit windows, axis, low, high)
         false_hits = windows.open().below(count).size() - true_hits
         if false_hits == 0 { break }  // More bits only shrink the boxes further.
-        needless[axis][bits] += false_hits
+        needless[bits][axis] += F32(false_hits * stride)
+        bits += 1
       }
     }
   }
 
-  lines_per_area = F32(prior_lines / traffic.box.area())
-  cost = F32(price.needless_visit * traffic.share_per_line() / F64(count))
-  slowness = F32(price.coarseness * traffic.share / F64(count))
-  ranks = per_axis(axis => {
-    var curve: WasteCurve = [0.0; precisions]
-    for bits in 0..precisions {
-      predicted = lines_per_area * added_area(exact, axis, rounded[axis][bits], count)
-      curve[bits] = cost * (F32(needless[axis][bits]) + predicted)
-        + if bits < max_bits { slowness } else { 0.0 }
-    }
-
-    budget.ranks_of(curve)
-  })
-
-  Bid { ranks, count }
+  needless
 }
 
-// Returns how much a row's `GridBox.area` grows in all, when one axis is rounded.
-inline fn added_area(exact: Row, axis: Axis, rounded: Sides, count: ChildCount) -> F32 {
-  (a, b) = ((axis + 1) % 3, (axis + 2) % 3)
-  var areas = [F32(0); fan_out]
-  for lane in 0..fan_out {
-    growth = cells_between(rounded.low[lane], exact.low[axis][lane])
-      + cells_between(exact.high[axis][lane], rounded.high[lane])
-    girth = cells_between(exact.low[a][lane], exact.high[a][lane])
-      + cells_between(exact.low[b][lane], exact.high[b][lane])
-    areas[lane] = if lane < count { growth * (girth + 2.0) } else { 0.0 }
+// How the children's `GridBox.area` grows in all as they get longer on each axis. Rounding adds a
+// step to each on average, until they're as long as their parent.
+data Growth { per_cell: [F32; 4], most: [F32; 4] }
+
+inline fn Growth.new(children: Row, count: ChildCount, parent: GridBox) -> Growth {
+  var lengths = [[F32(0); fan_out]; 3]
+  for axis in 0..3 {
+    for lane in 0..fan_out {
+      // Two cells' difference can't wrap.
+      length = F32(children.high[axis][lane] -% children.low[axis][lane]) + 1.0
+      lengths[axis][lane] = if lane < count { length } else { 0.0 }
+    }
   }
 
+  var growth = Growth { per_cell: [0.0; 4], most: [0.0; 4] }
+  for axis in 0..3 {
+    room = F32(parent.spans[axis].high - parent.spans[axis].low) + 1.0
+    var girths = [F32(0); fan_out], gains = [F32(0); fan_out]
+    for lane in 0..fan_out {
+      girths[lane] = lengths[(axis + 1) % 3][lane] + lengths[(axis + 2) % 3][lane]
+      gains[lane] = girths[lane] * (room - lengths[axis][lane])
+    }
+
+    (growth.per_cell[axis], growth.most[axis]) = (total(girths), total(gains))
+  }
+
+  growth
+}
+
+inline fn total(row: [F32; fan_out]) -> F32 {
   var halves = [F32(0); 8], quarters = [F32(0); 4]
-  for k in 0..8 { halves[k] = areas[k] + areas[k + 8] }
+  for k in 0..8 { halves[k] = row[k] + row[k + 8] }
   for k in 0..4 { quarters[k] = halves[k] + halves[k + 4] }
   (quarters[0] + quarters[2]) + (quarters[1] + quarters[3])
 }
-
-// Two cells' difference can't wrap.
-inline fn cells_between(low: i32, high: i32) -> F32 { F32(high -% low) }

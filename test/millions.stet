@@ -18,8 +18,9 @@ fn main() {
   views = city.street_views(3, 5000, spread: 0.3)
   (tuned, untuned) = (tree.effort(views), Tree(city.boxes, budget).effort(views))
   confirm(tuned.candidates * 3 < untuned.candidates, "sight lines remove most candidates")
-  confirm(tuned.nodes_visited < untuned.nodes_visited, "sight lines save visits")
-  confirm(tuned.nodes_visited < 60 * views.size, "a search visits few nodes")
+  finest = Tree(city.boxes, Int.max_value()).effort(views)
+  confirm(tuned.nodes_visited == finest.nodes_visited, "no visit is left that bits could save")
+  confirm(tuned.nodes_visited < 30 * views.size, "a search visits few nodes")
 }
 
 fn check_boxes(city: City, tree: Tree, finer_tree: Tree) {
