@@ -1,12 +1,13 @@
 // Groups parts into a hierarchy, by cutting them in two until each set fits in a leaf.
 import parallel
+import cpu/simd512
 import ./bundles { Bundle }
 import ./cluster { Cluster }
 import ./cut
 import ./hierarchy { Foliage, Hierarchy }
 import ./item { Item, Sides, summarize }
 import ./model { Model }
-import ./row { fan_out }
+import ./row { ChildCount, fan_out }
 
 // A `compact` tree is quicker to search. A `full` one fills its nodes, so it always fits the least
 // budget.
@@ -28,7 +29,7 @@ pub fn group(model: Model, bundles: [List<Bundle>], shape: Shape) -> Hierarchy {
 
   var items = parallel
     .map(bundles, job => {
-      job.map(bundle => Item(model.grid.covering(bundle.box), bundle.first, bundle.count))
+      job.map(bundle => Item.of_box(model.grid.covering(bundle.box), bundle.first, bundle.count))
     })
     .flatten()
 
@@ -80,16 +81,25 @@ fn opened_size(items: [Item], loose_area: F32) -> Int {
 
 // Replaces each loose bundle with its parts.
 simd fn open(model: Model, items: [Item], loose_area: F32) -> List<Item> {
+  simd512.enable()
+
   var opened = List<Item>()
   opened.reserve(opened_size(items, loose_area))
-  for item in items {
+  for i, item in items {
+    if items.get(i + 2) is some(later) {
+      for k in 0..later.count() { model.parts.prefetch(later.first() + k) }
+    }
+
     if not is_loose(item, loose_area) {
       opened.push(item)
       continue
     }
 
-    for number in item.first()..item.first() + item.count() {
-      opened.push(Item(model.grid.covering(model.parts[number]), number, 1))
+    end = item.first() + item.count()
+    for first in item.first()..end by fan_out {
+      count = min(fan_out, end - first)
+      boxes = model.boxes(count, lane => first + lane)
+      for lane in 0..count { opened.push(Item.of_lane(boxes, lane, first + lane)) }
     }
   }
 
@@ -131,13 +141,14 @@ fn divide(
   pair
 }
 
-fn twig(model: Model, items: [Item], box: Sides, leaves: [Sprout]) -> Cluster {
-  var foliage = Foliage(model.parts.size), numbers = [0; fan_out], at = 0
-  for leaf in leaves {
-    for lane in 0..leaf.count { numbers[lane] = items[at + lane].first() }
-    foliage.add(leaf.box.box(), numbers[..leaf.count])
+simd fn twig(model: Model, items: [Item], box: Sides, leaves: [Sprout]) -> Cluster {
+  var at = 0
+  foliage = Foliage(ChildCount(leaves.size), model.parts.size, (lane, edit parts) => {
+    leaf = leaves[lane]
+    for i, item in items[at..at + leaf.count] { parts[i] = item.first() }
     at += leaf.count
-  }
+    (leaf.box.box(), ChildCount(leaf.count))
+  })
 
   Cluster.twig(box.box(), foliage)
 }

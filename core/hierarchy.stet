@@ -16,16 +16,22 @@ pub type Foliage {
   whole_width: Size = 0,
 }
 
-pub fn Foliage.new(part_count: Size) -> Foliage {
-  Foliage { coded: List.filled(numbers.padding, u8(0)), whole_width: numbers.width_for(part_count) }
-}
+// Makes `count` leaves. `leaf_at` puts a leaf's parts in the array that it's given.
+pub inline fn Foliage.new(
+  count: ChildCount,
+  part_count: Size,
+  leaf_at: fn(Size, edit [Int; fan_out]) -> (GridBox, ChildCount),
+) -> Foliage {
+  whole_width = numbers.width_for(part_count)
+  var coded = [u8(0); fan_out * fan_out * 8], parts = [0; fan_out], size = 0
+  leaves = List.filled_by(count, lane => {
+    (box, part_total) = leaf_at(lane, edit parts)
+    form = numbers.write(edit coded[size..], parts[..part_total], whole_width)
+    size += numbers.size(form, part_total, whole_width)
+    Leaf { box, count: part_total, form }
+  })
 
-pub fn Foliage.add(edit self, box: GridBox, parts: [Int]) {
-  form = numbers.form_for(parts, @whole_width)
-  at = @numbers_size()
-  @coded.grow_by(numbers.size(form, parts.size, @whole_width), 0)
-  numbers.write(edit @coded[at..], parts, form, @whole_width)
-  @leaves.push(Leaf { box, count: ChildCount(parts.size), form })
+  Foliage { leaves, coded: copy coded[..size + numbers.padding], whole_width }
 }
 
 pub inline fn Foliage.numbers_size(self) -> Size { max(@coded.size - numbers.padding, 0) }
@@ -59,7 +65,7 @@ pub inline fn Foliage.each_leaf(self, model: Model, visit: fn(Size, Row, [u8])) 
 
     lane = Size.of(next - 2) else continue
     size = @numbers_size_of(lane)
-    visit(lane, model.boxes(parts[lane][..@leaves[lane].count]), @coded[at..at + size])
+    visit(lane, model.boxes(@leaves[lane].count, i => parts[lane][i]), @coded[at..at + size])
     at += size
   }
 }

@@ -1,6 +1,7 @@
 // What's being grouped, in a form that fills one vector.
 import ./geometry { Axis, per_axis }
 import ./grid { GridBox }
+import ./row { Lane, Row }
 import ./span { Span }
 
 // A box's low cells are at 0 to 2, and its high cells are at 4 to 6, negated. So a union is just
@@ -36,12 +37,21 @@ pub type Item { pub readonly sides: Sides }
 
 const count_bits = 5
 
-pub inline fn Item.new(box: GridBox, first: Size, count: Size) -> Item {
+inline fn Item.new(low: [i32; 3], high: [i32; 3], first: Size, count: Size) -> Item {
   require 1 <= count <= 1 << count_bits
 
-  [x, y, z] = box.spans
   (bottom, top) = (i32(first & 0x7fff_ffff), i32(((first >> 31) << count_bits) | (count - 1)))
-  Item { sides: Sides { lanes: [x.low, y.low, z.low, bottom, -x.high, -y.high, -z.high, top] } }
+  Item {
+    sides: Sides { lanes: [low[0], low[1], low[2], bottom, -high[0], -high[1], -high[2], top] },
+  }
+}
+
+pub inline fn Item.of_box(box: GridBox, first: Size, count: Size) -> Item {
+  Item(per_axis(axis => box.spans[axis].low), per_axis(axis => box.spans[axis].high), first, count)
+}
+
+pub inline fn Item.of_lane(row: Row, lane: Lane, number: Size) -> Item {
+  Item(per_axis(axis => row.low[axis][lane]), per_axis(axis => row.high[axis][lane]), number, 1)
 }
 
 pub inline fn Item.first(self) -> Int {

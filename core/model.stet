@@ -6,12 +6,12 @@ import ./row { Row, fan_out }
 pub data Model { parts: [Bounds], grid: Grid }
 
 // Returns the cells that cover some parts. A lane with no part gets a copy of the last one.
-pub inline fn Model.boxes(self, numbers: [Int]) -> Row {
-  require 1 <= numbers.size <= fan_out
+pub inline fn Model.boxes(self, count: Size, number_at: fn(Size) -> Int) -> Row {
+  require 1 <= count <= fan_out
 
   var lows = [[0.0; fan_out]; 3], highs = [[0.0; fan_out]; 3]
   for lane in 0..fan_out {
-    part = @parts[numbers[min(lane, numbers.size - 1)]]
+    part = @parts[number_at(min(lane, count - 1))]
     for axis in 0..3 {
       (lows[axis][lane], highs[axis][lane]) = (part.low[axis], part.high[axis])
     }

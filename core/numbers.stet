@@ -27,32 +27,33 @@ inline fn Layout.new(form: Form, whole_width: Size) -> Layout {
   }
 }
 
-// Returns the form that takes the least room.
-pub inline fn form_for(numbers: [Int], whole_width: Size) -> Form {
-  range = (numbers.max() else 0) - (numbers.min() else 0)
-  form = u8(min(u64(range).bit_width().ceil_div(2), Int(whole)))
-  is_smaller = size(form, numbers.size, whole_width) < size(whole, numbers.size, whole_width)
-  if is_smaller { form } else { whole }
+// Codes some numbers in the form that takes the least room, and returns that form. `out` has to be
+// long enough for whole numbers, with 8 bytes to spare.
+pub inline fn write(edit out: [u8], numbers: [Int], whole_width: Size) -> Form {
+  var least = Int.max_value(), most = 0
+  for number in numbers { (least, most) = (min(least, number), max(most, number)) }
+
+  short = u8(min((u64(most - least).bit_width() + 1) >> 1, Int(whole)))
+  is_smaller = size(short, numbers.size, whole_width) < size(whole, numbers.size, whole_width)
+  (form, base) = if is_smaller { (short, least) } else { (whole, 0) }
+  layout = Layout(form, whole_width)
+  out.store_le64(0, u64(base))
+
+  // `word` has the bits from the start of byte `at`.
+  var at = layout.base_size, word = u64(0), used = 0
+  for number in numbers {
+    word |= u64(number - base) << used
+    used += layout.width
+    out.store_le64(at, word)
+    (at, word, used) = (at + (used >> 3), word >> (used & ~7), used & 7)
+  }
+
+  form
 }
 
 pub inline fn size(form: Form, count: Size, whole_width: Size) -> Size {
   layout = Layout(form, whole_width)
   layout.base_size + ((count * layout.width + 7) >> 3)
-}
-
-// `out` has to be zeros, with 8 to spare.
-pub fn write(edit out: [u8], numbers: [Int], form: Form, whole_width: Size) {
-  layout = Layout(form, whole_width)
-  base = if form == whole { 0 } else { numbers.min() else 0 }
-  put_field(edit out, 0, base)
-  for i, number in numbers {
-    put_field(edit out, 8 * layout.base_size + i * layout.width, number - base)
-  }
-}
-
-fn put_field(edit bytes: [u8], first_bit: Size, value: Int) {
-  at = first_bit / 8
-  bytes.store_le64(at, bytes.load_le64(at) | (u64(value) << (first_bit % 8)))
 }
 
 // Returns one of the numbers that are coded at the start of `bytes`.

@@ -5,14 +5,14 @@ test "numbers come back as they went in, and never take more room than whole one
   whole_width = rng.between(0, 40)
   range = 1 << rng.between(0, whole_width)
   least = rng.below((1 << whole_width) - range + 1)
-  given = List<Size>.filled_by(rng.between(1, 16), _ => least + rng.below(range))
+  given = List.filled_by(rng.between(1, 16), _ => least + rng.below(range))
 
-  form = form_for(given, whole_width)
+  var bytes = List.filled(16 * 5 + padding, u8(0xff))
+  form = write(edit bytes, given, whole_width)
   room = size(form, given.size, whole_width)
   expect room <= (given.size * whole_width).ceil_div(8)
 
-  var bytes = List.filled(room + padding, u8(0))
-  write(edit bytes, given, form, whole_width)
+  bytes.truncate(room + padding)
   bytes[room..].fill(0xff)
   for i, number in given { expect get(bytes, form, whole_width, i) == number }
 
@@ -24,7 +24,8 @@ test "numbers come back as they went in, and never take more room than whole one
 }
 
 test "close numbers are stored as differences" {
-  expect form_for([3_000_000, 3_000_031, 3_000_007], 22) == 3
+  var bytes = [u8(0); 32]
+  expect write(edit bytes, [3_000_000, 3_000_031, 3_000_007], 22) == 3
   expect size(3, 3, 22) == 3 + 3
-  expect form_for([0, 3_000_000], 22) == whole
+  expect write(edit bytes, [0, 3_000_000], 22) == whole
 }

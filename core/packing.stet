@@ -155,10 +155,10 @@ inline fn write_boxes(
     (ruler, bits) = (rulers.along[axis], Int(rulers.precision[axis]))
     head |= (ruler.shift << (5 * axis)) | (bits << (15 + 4 * axis))
 
-    var joined = [u32(0); fan_out]
+    var joined = [u16(0); fan_out]
     for lane in 0..fan_out {
       (low, high) = (ruler.offset(boxes.low[axis][lane]), ruler.offset(boxes.high[axis][lane]))
-      joined[lane] = u32(low | (high << bits))
+      joined[lane] = u16(low | (high << bits))
     }
 
     // Four pairs take as many bytes as an offset has bits.
