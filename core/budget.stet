@@ -1,6 +1,6 @@
 // Shares out a fixed number of bytes among the nodes, as bits for their children's offsets.
 import parallel
-import ./geometry { greater, lesser }
+import ./geometry { greater, lesser, per_axis }
 import ./pairs { pairs_size }
 import ./row { ChildCount }
 import ./span { max_bits }
@@ -76,20 +76,22 @@ pub fn allocate(bids: [Bid], spare: Int) -> List<Precision> {
   }
 
   // All that's above `last_rank` is paid for, and some of what's at it will be.
-  var precisions = List<Precision>.filled(bids.size, [0; 3])
+  var precisions = parallel.map(bids, bid => bits_above(bid, last_rank))
   for node, bid in bids {
-    for axis, ranks in bid.ranks {
-      var bits = ranks.count(rank => rank > last_rank)
-      while left >= 0 and bits < max_bits and ranks[bits] == last_rank {
+    for axis, edit bits in precisions[node] {
+      while bits < max_bits and bid.ranks[axis][Int(bits)] == last_rank {
         left -= cost_of_bit(bid.count, bits)
-        bits += Int(left >= 0)
+        if left < 0 { return precisions }
+        bits += 1
       }
-
-      precisions[node][axis] = u8(bits)
     }
   }
 
   precisions
+}
+
+inline fn bits_above(bid: Bid, least_rank: Int) -> Precision {
+  per_axis(axis => StoredBits(bid.ranks[axis].count(rank => rank > least_rank)))
 }
 
 fn cost_of_each_rank(bids: [Bid]) -> [Int; 256] {

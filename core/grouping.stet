@@ -17,6 +17,7 @@ pub type Shape = compact | full
 const max_cheap_depth = 48
 
 const smallest_parallel_job = 8192
+const items_per_job = 4096
 
 // A set of up to this many parts is cut a part at a time, and not by bundles.
 const smallest_bundled_set = 512
@@ -75,35 +76,48 @@ inline fn is_loose(item: Item, loose_area: F32) -> Bool {
   item.count() > 1 and item.sides.area() > loose_area
 }
 
-fn opened_size(items: [Item], loose_area: F32) -> Int {
+simd fn opened_size(items: [Item], loose_area: F32) -> Int {
   items.sum(item => if is_loose(item, loose_area) { item.count() } else { 1 })
 }
 
 // Replaces each loose bundle with its parts.
-simd fn open(model: Model, items: [Item], loose_area: F32) -> List<Item> {
+fn open(model: Model, items: [Item], loose_area: F32) -> List<Item> {
+  var bounds: List<Int> = [0]
+  for job in items.chunks(items_per_job) {
+    bounds.push(bounds[bounds.size - 1] + opened_size(job, loose_area))
+  }
+
+  var opened = List.filled(bounds[bounds.size - 1], Item.blank())
+  parallel.parts(edit opened, bounds, (job, edit out) => {
+    open_into(edit out, model, items.chunk_up_to(job, items_per_job), loose_area)
+  })
+
+  opened
+}
+
+simd fn open_into(edit out: [Item], model: Model, items: [Item], loose_area: F32) {
   simd512.enable()
 
-  var opened = List<Item>()
-  opened.reserve(opened_size(items, loose_area))
+  var at = 0
   for i, item in items {
-    if items.get(i + 2) is some(later) {
-      for k in 0..later.count() { model.parts.prefetch(later.first() + k) }
+    if not is_loose(item, loose_area) {
+      out[at] = item
+      at += 1
+      continue
     }
 
-    if not is_loose(item, loose_area) {
-      opened.push(item)
-      continue
+    if items.get(i + 2) is some(later) {
+      for k in 0..later.count() { model.parts.prefetch(later.first() + k) }
     }
 
     end = item.first() + item.count()
     for first in item.first()..end by fan_out {
       count = min(fan_out, end - first)
       boxes = model.boxes(count, lane => first + lane)
-      for lane in 0..count { opened.push(Item.of_lane(boxes, lane, first + lane)) }
+      for lane in 0..count { out[at + lane] = Item.of_lane(boxes, lane, first + lane) }
+      at += count
     }
   }
-
-  opened
 }
 
 // A leaf that has no twig yet. Its items come straight after those of the one before it.

@@ -46,6 +46,8 @@ inline fn Item.new(low: [i32; 3], high: [i32; 3], first: Size, count: Size) -> I
   }
 }
 
+pub inline fn Item.blank() -> Item { Item { sides: Sides { lanes: [0; 8] } } }
+
 pub inline fn Item.of_box(box: GridBox, first: Size, count: Size) -> Item {
   Item(per_axis(axis => box.spans[axis].low), per_axis(axis => box.spans[axis].high), first, count)
 }

@@ -37,7 +37,7 @@ const enough_lines = 24
 
 // Returns a bid for each node.
 pub fn estimate(tree: Hierarchy, model: Model, sight_lines: [Probe]) -> List<Bid> {
-  var bids = List.filled(tree.node_count, Bid { ranks: [[0; max_bits]; 3], count: 1 })
+  var bids = parallel.filled_by(tree.node_count, _ => Bid { ranks: [[0; max_bits]; 3], count: 1 })
   if tree.branches.is_empty() { return bids }
 
   // Each pass is a level of the branches, whose traffic the pass before it has found.
