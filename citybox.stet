@@ -8,7 +8,7 @@ pub module
 
 import parallel
 import ./core/budget
-import ./core/bundles
+import ./core/bundles { Bundle }
 import ./core/geometry
 import ./core/grid { Grid }
 import ./core/grouping
@@ -76,10 +76,7 @@ pub fn Tree.new(parts: [Bounds], budget_bytes: Int, sight_lines: [Ray] = []) -> 
     == (budget_bytes >= budget_for(parts.size, 1)
       and parts.all(part => part.is_finite() and part.is_ordered()))
 
-  runs = bundles.of(parts) else fail :bad_part(
-    parts.find_where(part => not bundles.is_good(part)) else panic("no part is bad")
-  )
-
+  runs = checked_bundles(parts)
   least = budget_for(parts.size, 1)
   if budget_bytes < least { fail :budget_too_small(least) }
 
@@ -87,7 +84,9 @@ pub fn Tree.new(parts: [Bounds], budget_bytes: Int, sight_lines: [Ray] = []) -> 
   var groups = grouping.group(model, runs, :compact)
 
   // This mustn't depend on the budget, or a larger one could give a part a larger box.
-  if header_size + packing.bare_size(groups) > least { groups = grouping.group(model, runs, :full) }
+  if header_size + packing.bare_size(groups) > least {
+    groups = grouping.group(model, checked_bundles(parts), :full)
+  }
 
   spare = budget_bytes - header_size - packing.bare_size(groups)
   precisions = budget.allocate(
@@ -96,6 +95,12 @@ pub fn Tree.new(parts: [Bounds], budget_bytes: Int, sight_lines: [Ray] = []) -> 
   )
 
   Tree { packed: packing.pack(groups, model, precisions), grid: model.grid }
+}
+
+fn checked_bundles(parts: [Bounds]) -> List<List<Bundle>> fails BuildError {
+  if bundles.of(parts) is some(runs) { return runs }
+
+  fail :bad_part(parts.find_where(part => not bundles.is_good(part)) else panic("no part is bad"))
 }
 
 pub fn Tree.part_count(self) -> Size { @packed.part_count }

@@ -6,33 +6,40 @@ import ./grid { GridBox }
 import ./hierarchy { Branch, Foliage, Hierarchy }
 import ./row { ChildCount, fan_out }
 
-// `costs[n]` is the least area of the branches above its twigs, if it can take n + 1 lanes of its
-// parent.
-pub type Cluster { box: GridBox, costs: [F32; fan_out], contents: Contents }
+pub type Cluster { box: GridBox, contents: Contents }
 
-type Contents = twig(Foliage) | pair(Box<Cluster>, Box<Cluster>)
+type Contents = twig(Foliage) | pair(Box<Cluster>, Box<Cluster>, Costs)
+
+// Item n is the least area of the branches above a cluster's twigs, if it can take n + 1 lanes of
+// its parent.
+type Costs = [F32; fan_out]
+
+inline fn Cluster.costs(self) -> Costs {
+  if @contents is :pair(_, _, costs) { costs } else { [0.0; fan_out] }
+}
 
 pub fn Cluster.twig(box: GridBox, take foliage: Foliage) -> Cluster {
-  Cluster { box, costs: [0.0; fan_out], contents: :twig(foliage) }
+  Cluster { box, contents: :twig(foliage) }
 }
 
 pub fn Cluster.pair(take first: Cluster, take second: Cluster) -> Cluster {
+  (first_costs, second_costs) = (first.costs(), second.costs())
   box = first.box.union(second.box)
-  var costs = [F32(box.area()) + share(first, second, fan_out).cost; fan_out]
+  var costs = [F32(box.area()) + share(first_costs, second_costs, fan_out).cost; fan_out]
   for lanes in 2..=fan_out {
-    costs[lanes - 1] = min(costs[lanes - 1], share(first, second, lanes).cost)
+    costs[lanes - 1] = min(costs[lanes - 1], share(first_costs, second_costs, lanes).cost)
   }
 
-  Cluster { box, costs, contents: :pair(Box.of(first), Box.of(second)) }
+  Cluster { box, contents: :pair(Box.of(first), Box.of(second), costs) }
 }
 
 data Share { first_lanes: Int, cost: F32 }
 
 // Returns the best way to share some lanes between two clusters.
-inline fn share(first: Cluster, second: Cluster, lanes: Int) -> Share {
+inline fn share(first: Costs, second: Costs, lanes: Int) -> Share {
   var best = Share { first_lanes: 1, cost: F32.infinity() }
   for first_lanes in 1..lanes {
-    cost = first.costs[first_lanes - 1] + second.costs[lanes - first_lanes - 1]
+    cost = first[first_lanes - 1] + second[lanes - first_lanes - 1]
     best.first_lanes = if cost < best.cost { first_lanes } else { best.first_lanes }
     best.cost = if cost < best.cost { cost } else { best.cost }
   }
@@ -46,11 +53,11 @@ pub fn Cluster.into_hierarchy(take self) -> Hierarchy {
 
   // allow(may-not-terminate): each cluster is replaced by smaller ones.
   while waiting.pop_front() is some(cluster) {
-    Cluster { box, contents, .. } = take cluster.value
+    Cluster { box, contents } = take cluster.value
     match take contents {
       :twig(foliage) =>
         branches.push(Branch { box, first: 0, count: ChildCount(foliage.leaves.size), foliage })
-      :pair(first, second) => {
+      :pair(first, second, _) => {
         ahead = waiting.size
         enqueue_both(first, second, fan_out, edit waiting)
         count = ChildCount(waiting.size - ahead)
@@ -70,15 +77,15 @@ fn enqueue_both(
   lanes: Int,
   edit waiting: Deque<Box<Cluster>>,
 ) {
-  first_lanes = share(first, second, lanes).first_lanes
+  first_lanes = share(first.costs(), second.costs(), lanes).first_lanes
   enqueue(first, first_lanes, edit waiting)
   enqueue(second, lanes - first_lanes, edit waiting)
 }
 
 // allow(may-not-terminate): each call has fewer lanes.
 fn enqueue(take cluster: Box<Cluster>, lanes: Int, edit waiting: Deque<Box<Cluster>>) {
-  if cluster.costs[lanes - 1] == cluster.costs[0] { return waiting.push_back(cluster) }
+  if cluster.costs()[lanes - 1] == cluster.costs()[0] { return waiting.push_back(cluster) }
 
-  :pair(first, second) = (take cluster.contents) else panic("a twig's costs are all equal")
+  :pair(first, second, _) = (take cluster.contents) else panic("a twig's costs are all equal")
   enqueue_both(first, second, lanes, edit waiting)
 }

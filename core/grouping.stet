@@ -25,17 +25,26 @@ const smallest_bundled_set = 512
 // A bundle is opened once it has this share of its set's area, since it would blur any cut.
 const loose_share: F32 = 0.4
 
-pub fn group(model: Model, bundles: [List<Bundle>], shape: Shape) -> Hierarchy {
+pub fn group(model: Model, take bundles: List<List<Bundle>>, shape: Shape) -> Hierarchy {
   if model.parts.is_empty() { return Hierarchy([]) }
 
-  var items = parallel
-    .map(bundles, job => {
-      job.map(bundle => Item.of_box(model.grid.covering(bundle.box), bundle.first, bundle.count))
-    })
-    .flatten()
-
+  var items = items_of(model, bundles)
   cheap_cuts = if shape is :compact { max_cheap_depth } else { 0 }
   cluster_of(model, edit items, cheap_cuts).into_hierarchy()
+}
+
+fn items_of(model: Model, take bundles: List<List<Bundle>>) -> List<Item> {
+  var bounds: List<Int> = [0]
+  for i, job in bundles { bounds.push(bounds[i] + job.size) }
+
+  var items = List.filled(bounds[bundles.size], Item.blank())
+  parallel.parts(edit items, bounds, (job, edit out) => {
+    for i, bundle in bundles[job] {
+      out[i] = Item.of_box(model.grid.covering(bundle.box), bundle.first, bundle.count)
+    }
+  })
+
+  items
 }
 
 // allow(may-not-terminate): each call has fewer bundles, or fewer parts.
@@ -157,7 +166,7 @@ fn divide(
 
 simd fn twig(model: Model, items: [Item], box: Sides, leaves: [Sprout]) -> Cluster {
   var at = 0
-  foliage = Foliage(ChildCount(leaves.size), model.parts.size, (lane, edit parts) => {
+  foliage = Foliage(box.box(), ChildCount(leaves.size), model.parts.size, (lane, edit parts) => {
     leaf = leaves[lane]
     for i, item in items[at..at + leaf.count] { parts[i] = item.first() }
     at += leaf.count

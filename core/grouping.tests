@@ -38,7 +38,7 @@ test "each part and each node has exactly one parent, which contains it" {
   var listed = List<Int>(), children = List<Int>()
   for branch in tree.branches {
     for lane in 0..Int(branch.count) {
-      box = tree.child_box(branch, lane)
+      box = tree.child_boxes(branch).box_within(lane, model.grid.touching(model.grid.model))
       expect branch.box.contains(box)
       children.push(branch.first + lane)
       if not branch.holds_leaves() { continue }

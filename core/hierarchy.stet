@@ -1,13 +1,21 @@
-// A tree of exact boxes, which only lasts until it has been packed.
+// A tree of boxes, which only lasts until it has been packed.
 //
 // It doesn't keep the parts' own boxes, since snapping them again is about as quick as storing
 // them.
+import ./geometry { per_axis }
 import ./grid { GridBox }
 import ./model { Model }
 import ./numbers { Form }
 import ./row { ChildCount, Lanes, Row, fan_out }
+import ./span { Ruler, max_bits }
 
-pub data Leaf { box: GridBox, count: ChildCount, form: Form }
+// A leaf's box is kept as offsets of 8 bits within its parent's exact box. The packed tree can't
+// have finer steps than those, so it rounds this box just as it would the exact one.
+pub data Leaf { low: [u8; 3], high: [u8; 3], count: ChildCount, form: Form }
+
+inline fn finest_rulers(box: GridBox) -> [Ruler; 3] {
+  per_axis(axis => Ruler(box.spans[axis], max_bits))
+}
 
 // The leaves of one branch, and their coded part numbers, one leaf's after another's.
 pub type Foliage {
@@ -16,19 +24,26 @@ pub type Foliage {
   whole_width: Size = 0,
 }
 
-// Makes `count` leaves. `leaf_at` puts a leaf's parts in the array that it's given.
+// Makes `count` leaves within a box. `leaf_at` puts a leaf's parts in the array that it's given.
 pub inline fn Foliage.new(
+  box: GridBox,
   count: ChildCount,
   part_count: Size,
   leaf_at: fn(Size, edit [Int; fan_out]) -> (GridBox, ChildCount),
 ) -> Foliage {
   whole_width = numbers.width_for(part_count)
+  rulers = finest_rulers(box)
   var coded = [u8(0); fan_out * fan_out * 8], parts = [0; fan_out], size = 0
   leaves = List.filled_by(count, lane => {
-    (box, part_total) = leaf_at(lane, edit parts)
+    (own, part_total) = leaf_at(lane, edit parts)
     form = numbers.write(edit coded[size..], parts[..part_total], whole_width)
     size += numbers.size(form, part_total, whole_width)
-    Leaf { box, count: part_total, form }
+    Leaf {
+      low: per_axis(axis => u8(rulers[axis].offset(own.spans[axis].low))),
+      high: per_axis(axis => u8(rulers[axis].offset(own.spans[axis].high))),
+      count: part_total,
+      form,
+    }
   })
 
   Foliage { leaves, coded: copy coded[..size + numbers.padding], whole_width }
@@ -90,14 +105,6 @@ pub fn Hierarchy.new(take branches: List<Branch>) -> Hierarchy {
   Hierarchy { branches, node_count }
 }
 
-pub inline fn Hierarchy.child_box(self, branch: Branch, lane: Size) -> GridBox {
-  if branch.holds_leaves() {
-    branch.foliage.leaves[lane].box
-  } else {
-    @branches[branch.first + lane].box
-  }
-}
-
 pub inline fn Hierarchy.child_count(self, branch: Branch, lane: Size) -> ChildCount {
   if branch.holds_leaves() {
     branch.foliage.leaves[lane].count
@@ -109,8 +116,18 @@ pub inline fn Hierarchy.child_count(self, branch: Branch, lane: Size) -> ChildCo
 // A lane with no child gets a copy of the last one.
 pub inline fn Hierarchy.child_boxes(self, branch: Branch) -> Row {
   var row = Row {}
-  for lane in 0..fan_out {
-    row.put(lane, @child_box(branch, min(lane, branch.count - 1)))
+  last = Int(branch.count) - 1
+  if not branch.holds_leaves() {
+    for lane in 0..fan_out { row.put(lane, @branches[branch.first + min(lane, last)].box) }
+    return row
+  }
+
+  for axis, ruler in finest_rulers(branch.box) {
+    for lane in 0..fan_out {
+      leaf = branch.foliage.leaves[min(lane, last)]
+      row.low[axis][lane] = ruler.low_at(leaf.low[axis])
+      row.high[axis][lane] = ruler.high_at(leaf.high[axis])
+    }
   }
 
   row

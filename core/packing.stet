@@ -39,6 +39,7 @@ pub fn pack(tree: Hierarchy, model: Model, precisions: [Precision]) -> Packed {
   // Stretch i is branch i, and stretch count + i is that branch's leaves.
   count = tree.branches.size
   var bounds: List<Int> = [0]
+  bounds.reserve_exact(2 * count)
   for i, size in parallel.filled_by(2 * count, i => stretch_size(tree, precisions, i)) {
     bounds.push(bounds[i] + size)
   }
@@ -73,11 +74,12 @@ fn stretch_size(tree: Hierarchy, precisions: [Precision], i: Size) -> Size {
 // Returns the box that each branch decodes to.
 fn decode_branches(tree: Hierarchy, precisions: [Precision]) -> List<GridBox> {
   var decoded: List<GridBox> = [tree.branches[0].box]
+  decoded.reserve_exact(tree.branches.size - 1)
   for i, branch in tree.branches {
     if branch.holds_leaves() { continue }
     rulers = Rulers(decoded[i], precisions[i])
     for lane in 0..Int(branch.count) {
-      decoded.push(rulers.round_trip(tree.child_box(branch, lane)))
+      decoded.push(rulers.round_trip(tree.branches[branch.first + lane].box))
     }
   }
 
@@ -131,10 +133,12 @@ simd fn Job.write_leaves(self, i: Size, edit out: [u8]) {
 
   branch = @tree.branches[i]
   branch_rulers = Rulers(@decoded[i], @precisions[i])
+  leaf_boxes = @tree.child_boxes(branch)
   var at = 0
   branch.foliage.each_leaf(@model, (lane, boxes, coded_numbers) => {
     leaf = branch.foliage.leaves[lane]
-    rulers = Rulers(branch_rulers.round_trip(leaf.box), @precisions[branch.first + lane])
+    decoded = branch_rulers.round_trip(leaf_boxes.box_within(lane, branch.box))
+    rulers = Rulers(decoded, @precisions[branch.first + lane])
     at += write_boxes(rulers, boxes, leaf.count, leaf.form, edit out[at..])
     out[at..at + coded_numbers.size].copy_from(coded_numbers)
     at += coded_numbers.size

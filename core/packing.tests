@@ -31,15 +31,18 @@ fn plain_box(parent: GridBox, child: GridBox, precision: Precision) -> GridBox {
 fn plain_decode(tree: Hierarchy, bits: [Precision], at: Int, box: GridBox, edit parts: [GridBox]) {
   branch = tree.branches[at]
   for lane in 0..Int(branch.count) {
-    (child, child_box) =
-      (branch.first + lane, plain_box(box, tree.child_box(branch, lane), bits[at]))
+    child = branch.first + lane
     if not branch.holds_leaves() {
+      child_box = plain_box(box, tree.branches[child].box, bits[at])
       plain_decode(tree, bits, child, child_box, edit parts)
       continue
     }
 
-    for part in branch.foliage.parts_of(lane) {
-      parts[part] = plain_box(child_box, parts[part], bits[child])
+    own = branch.foliage.parts_of(lane)
+    var exact = parts[own[0]]
+    for part in own { exact = exact.union(parts[part]) }
+    for part in own {
+      parts[part] = plain_box(plain_box(box, exact, bits[at]), parts[part], bits[child])
     }
   }
 }

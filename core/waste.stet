@@ -48,22 +48,28 @@ pub fn estimate(tree: Hierarchy, model: Model, sight_lines: [Probe]) -> List<Bid
       share: 1.0,
     },
   ]
+  traffic.reserve_exact(tree.branches.size - 1)
   var done = 0
 
   // allow(may-not-terminate): each branch has one parent.
   while done < traffic.size {
     start = replace(edit done, traffic.size)
+    bids[start..done].parallel_each((i, edit bid) => {
+      bid = examine_branch(tree, tree.branches[start + i], sight_lines, traffic[start + i])
+    })
+
     below = parallel.filled_by(done - start, i => {
       branch = tree.branches[start + i]
       if branch.holds_leaves() { [] } else { route(tree, branch, sight_lines, traffic[start + i]) }
     })
 
+    // Only the lines that go on to leaves are needed again.
+    for at in start..done {
+      if not tree.branches[at].holds_leaves() { traffic[at].lines = [] }
+    }
+
     for children in take below { traffic.append(children) }
   }
-
-  bids[..done].parallel_each((i, edit bid) => {
-    bid = examine_branch(tree, tree.branches[i], sight_lines, traffic[i])
-  })
 
   var bounds: List<Int> = [0]
   for branch in tree.branches {
