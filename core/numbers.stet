@@ -63,7 +63,9 @@ pub inline fn get(bytes: [u8], form: Form, whole_width: Size, index: Size) -> Si
   base + field(bytes, 8 * layout.base_size + index * layout.width, layout.width)
 }
 
-// Puts the numbers of some lanes at the start of `out`, and overwrites up to 8 more of its items.
+pub const overrun = 8
+
+// Puts the numbers of some lanes at the start of `out`. It may overwrite `overrun` more items.
 pub inline fn select(
   bytes: [u8],
   at: Size,

@@ -125,7 +125,7 @@ pub inline fn Packed.prefetch(self, node: Node) {
   for line in 0..3 { @bytes.prefetch(node.at + 64 * line) }
 }
 
-// Puts the part numbers of some lanes at the start of `out`, and overwrites up to 8 more items.
+// Puts the part numbers of some lanes at the start of `out`, as `numbers.select` does.
 pub inline fn Packed.part_numbers(self, leaf: Tail, lanes: Lanes, edit out: [Int]) {
   numbers.select(@bytes, leaf.at, leaf.form, numbers.width_for(@part_count), lanes, edit out)
 }

@@ -3,7 +3,8 @@
 // It goes down the tree breadth first, a few nodes at a time. No branch depends on any one node's
 // result, so the processor overlaps their work, and their waits for memory.
 import ./grid { GridBox }
-import ./packed { Node, Opened, Packed }
+import ./numbers { Form }
+import ./packed { Node, Opened, Packed, Tail }
 import ./probe { Probe, Window, Windows }
 import ./row { Lanes, Row, fan_out }
 
@@ -113,21 +114,39 @@ inline fn Batch.enqueue(self, tree: Packed, lanes: u64, edit queue: List<Visit>)
   }
 }
 
-// Adds the candidates in some leaves.
+const leaves_per_pass = 32
+
+// Adds the candidates in some leaves. It counts them first, so that `found` has little to spare.
 inline fn collect(
   tree: Packed,
   leaves: [Visit],
   edit found: List<Int>,
   meet: fn(Row, Window) -> Meeting,
 ) {
-  var count = found.size
-  found.grow_by(leaves.size * fan_out, 0)
-  for visit in leaves {
-    decoded = tree.decode(visit.node)
-    lanes = meet(decoded.boxes, visit.window).lanes.below(visit.node.count)
-    tree.part_numbers(decoded.tail, lanes, edit found[count..count + fan_out])
-    count += lanes.size()
-  }
+  for some_leaves in leaves.chunks(leaves_per_pass) {
+    var finds = [Find { at: 0, form: 0, lanes: Lanes { mask: 0 } }; leaves_per_pass]
+    var size = 0
+    var total = 0
+    for visit in some_leaves {
+      decoded = tree.decode(visit.node)
+      lanes = meet(decoded.boxes, visit.window).lanes.below(visit.node.count)
+      finds[size] = Find { at: decoded.tail.at, form: decoded.tail.form, lanes }
+      size += Int(lanes.mask != 0)
+      total += lanes.size()
+    }
 
-  found.truncate(count)
+    if total == 0 { continue }
+
+    var count = found.size
+    found.grow_by(total + numbers.overrun, 0)
+    for find in finds[..size] {
+      tree.part_numbers(Tail { at: find.at, form: find.form }, find.lanes, edit found[count..])
+      count += find.lanes.size()
+    }
+
+    found.truncate(count)
+  }
 }
+
+// A leaf that has candidates, and where its numbers are.
+data Find { at: Int, lanes: Lanes, form: Form }
