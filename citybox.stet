@@ -72,9 +72,12 @@ pub fn budget_for(part_count: Size, bits: Bits) -> Size {
 pub fn Tree.new(parts: [Bounds], budget_bytes: Int, sight_lines: [Ray] = []) -> Tree
     fails BuildError {
   tested claim if succeeds { result.size_in_bytes() <= budget_bytes }
-  tested claim succeeds
-    == (budget_bytes >= budget_for(parts.size, 1)
-      and parts.all(part => part.is_finite() and part.is_ordered()))
+  tested claim if succeeds { parts.all(part => part.is_finite() and part.is_ordered()) }
+  claim if succeeds { budget_bytes >= budget_for(parts.size, 1) }
+  claim if fails {
+    budget_bytes < budget_for(parts.size, 1)
+      or not parts.all(part => part.is_finite() and part.is_ordered())
+  }
 
   runs = checked_bundles(parts)
   least = budget_for(parts.size, 1)
@@ -98,6 +101,10 @@ pub fn Tree.new(parts: [Bounds], budget_bytes: Int, sight_lines: [Ray] = []) -> 
 }
 
 fn checked_bundles(parts: [Bounds]) -> List<List<Bundle>> fails BuildError {
+  claim if fails {
+    not parts.all(part => part.is_finite() and part.is_ordered())
+  }
+
   if bundles.of(parts) is some(runs) { return runs }
 
   fail :bad_part(parts.find_where(part => not bundles.is_good(part)) else panic("no part is bad"))

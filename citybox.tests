@@ -70,15 +70,27 @@ test "budgets, worked by hand" {
   expect budget_for(4_026_298, 3) == 22_001_119
 }
 
-// Each of these is so much larger than the next that it would get a leaf of its own.
-fn nested_cubes(count: Size) -> List<Bounds> {
-  List.filled_by(count, i => cube(0.0, F64(1).ldexp(-i / 2)))
+// Each of these points is so far beyond the next that it would get a leaf of its own.
+fn outposts(count: Size) -> List<Bounds> {
+  List.filled_by(count, i => cube(F64(1).ldexp(-i), F64(1).ldexp(-i)))
+}
+
+test "parts whose best tree is too large for the least budget get a full one" {
+  parts = outposts(46)
+  least = budget_for(parts.size, 1)
+  runs = checked_bundles(parts)
+  compact = grouping.group(Model { parts, grid: Grid(bundles.enclose(runs)) }, runs, :compact)
+  expect header_size + packing.bare_size(compact) > least
+
+  tree = Tree(parts, least)
+  expect tree.size_in_bytes() <= least
+  for number, part in parts { expect tree.in_region(part).has(number) }
 }
 
 test "the least budget is enough for any parts, in any order" (seed: u32, count: u8) {
   var rng = random.new(seed)
   var parts = if rng.chance(0.5) {
-    nested_cubes(count % 64)
+    outposts(count % 64)
   } else {
     samples.boxes(edit rng, each(Terrain.all), count)
   }

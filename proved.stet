@@ -17,19 +17,23 @@ pub proof fn precision_only_shrinks(loose: Span, tight: Span, child: Span, few: 
   spec coarse = Ruler(loose, few)
   spec fine = Ruler(tight, many)
 
-  // The coarse step fits the loose parent, and the tight one spans no more of those steps.
-  prove (loose.high >> coarse.shift) - (loose.low >> coarse.shift) < 1 << few by bits
-  prove (tight.high >> coarse.shift) <= (loose.high >> coarse.shift) by bits
-  prove (tight.low >> coarse.shift) >= (loose.low >> coarse.shift) by bits
+  // With no bits, the coarse step is the longest that there is.
+  if few > 0 {
+    // The coarse step fits the loose parent, and the tight one spans no more of those steps.
+    prove (loose.high >> coarse.shift) - (loose.low >> coarse.shift) < 1 << few by bits
+    prove (tight.high >> coarse.shift) <= (loose.high >> coarse.shift) by bits
+    prove (tight.low >> coarse.shift) >= (loose.low >> coarse.shift) by bits
 
-  // So the fine step can't be longer.
-  step_is_finest(tight, many, coarse.shift)
+    // So the fine step can't be longer.
+    step_is_finest(tight, many, coarse.shift)
+  }
+
   finer_step_only_shrinks(coarse, fine, child)
 }
 
 // No bits are wasted: any step whose offsets would fit is at least as long as the chosen one.
 pub proof fn step_is_finest(parent: Span, bits: Bits, shift: Shift) {
-  require (parent.high >> shift) - (parent.low >> shift) < 1 << bits
+  require bits > 0, (parent.high >> shift) - (parent.low >> shift) < 1 << bits
 
   claim Ruler(parent, bits).shift <= shift by bits
 }

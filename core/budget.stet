@@ -66,7 +66,7 @@ inline fn rank_of(saving: F32) -> u8 { u8((saving.bits() >> 22).clamp(32, 32 + 2
 pub fn allocate(bids: [Bid], spare: Int) -> List<Precision> {
   require spare >= 0
 
-  tested claim result.size == bids.size
+  claim result.size == bids.size
 
   costs = cost_of_each_rank(bids)
   var left = spare, last_rank = 255

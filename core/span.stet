@@ -60,11 +60,11 @@ pub inline fn Ruler.high_at(self, offset: i32) -> i32 {
 pub fn Ruler.round_trip(self, child: Span) -> Span {
   require @parent.contains(child)
 
-  tested claim never panics
-  tested claim @parent.low <= result.low <= child.low and child.high <= result.high <= @parent.high
+  claim never panics
+  claim @parent.low <= result.low <= child.low and child.high <= result.high <= @parent.high
 
   // Neither end moves by a whole step.
-  tested claim child.low - result.low < 1 << @shift and result.high - child.high < 1 << @shift
+  claim child.low - result.low < 1 << @shift and result.high - child.high < 1 << @shift
 
   Span { low: @low_at(@offset(child.low)), high: @high_at(@offset(child.high)) }
 }
