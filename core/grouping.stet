@@ -1,6 +1,5 @@
 // Groups parts into a hierarchy, by cutting them in two until each set fits in a leaf.
 import parallel
-import cpu/simd512
 import ./bundles { Bundle }
 import ./cluster { Cluster }
 import ./cut
@@ -105,8 +104,6 @@ fn open(model: Model, items: [Item], loose_area: F32) -> List<Item> {
 }
 
 simd fn open_into(edit out: [Item], model: Model, items: [Item], loose_area: F32) {
-  simd512.enable()
-
   var at = 0
   for i, item in items {
     if not is_loose(item, loose_area) {

@@ -1,6 +1,5 @@
 // Writes a hierarchy in the format that packed.stet describes.
 import parallel
-import cpu/simd512
 import ./budget { Precision }
 import ./geometry { per_axis }
 import ./grid { GridBox }
@@ -129,8 +128,6 @@ simd fn Job.write_branch(self, i: Size, edit out: [u8]) {
 
 // Writes the leaves of branch i.
 simd fn Job.write_leaves(self, i: Size, edit out: [u8]) {
-  simd512.enable()
-
   branch = @tree.branches[i]
   branch_rulers = Rulers(@decoded[i], @precisions[i])
   leaf_boxes = @tree.child_boxes(branch)

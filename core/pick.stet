@@ -1,6 +1,5 @@
 // Finds the nearest part along a ray. It takes the nearest boxes first, and shortens the probe at
 // each hit, so that what's hidden is never decoded.
-import cpu/simd512
 import ./geometry { Ray }
 import ./grid { Grid }
 import ./packed { Node, Opened, Packed }
@@ -35,8 +34,6 @@ simd fn Pick.try_branch<E>(
   window: Window,
   hit_at: fn(Int) -> F64? fails E,
 ) fails E {
-  simd512.enable()
-
   var opened = Opened<1, fan_out>(), windows = Windows(window), holds_leaves = false
   tree.decode_branch(branch, decoded => {
     windows = @probe.cross(decoded.boxes, window)

@@ -2,7 +2,6 @@
 //
 // The ray's start is widened to whole cells, so its distance to any face is an exact integer.
 // Progress along the ray is measured in cells of the axis on which it moves fastest.
-import hint
 import ./geometry { Axis, Ray, greater, lesser, per_axis }
 import ./grid { Grid, GridBox }
 import ./row { Cells, Lane, Lanes, Row, fan_out }
@@ -56,8 +55,6 @@ pub inline fn Probe.new(ray: Ray, grid: Grid) -> Probe {
 
 // Starts the probe where the ray would enter the model, give or take the error in working that out.
 fn Probe.from_afar(ray: Ray, grid: Grid, top_speed: F64) -> Probe {
-  hint.no_inline()
-
   var entry = 0.0
   for axis, speed in ray.direction {
     face = if speed > 0.0 { grid.model.low[axis] } else { grid.model.high[axis] }

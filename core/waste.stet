@@ -7,7 +7,6 @@
 // An axis is judged as if the other two were exact, and the node's ancestors had all the bits that
 // they can. So the estimates don't depend on the budget, which `budget.allocate` relies on.
 import parallel
-import cpu/simd512
 import ./budget { Bid, WasteCurves }
 import ./geometry { lesser }
 import ./grid { GridBox }
@@ -93,8 +92,6 @@ inline fn Traffic.share_per_line(self) -> F64 { @share / (F64(@lines.size) + pri
 
 // Returns the traffic of each of a branch's children.
 simd fn route(tree: Hierarchy, branch: Branch, probes: [Probe], traffic: Traffic) -> List<Traffic> {
-  simd512.enable()
-
   exact = tree.child_boxes(branch)
   var boxes = Row {}
   for axis in 0..3 {
@@ -126,8 +123,6 @@ simd fn route(tree: Hierarchy, branch: Branch, probes: [Probe], traffic: Traffic
 }
 
 simd fn examine_branch(tree: Hierarchy, branch: Branch, probes: [Probe], traffic: Traffic) -> Bid {
-  simd512.enable()
-
   examine(tree.child_boxes(branch), branch.count, probes, traffic, branch_price)
 }
 
@@ -138,8 +133,6 @@ simd fn examine_leaves(
   traffic: [Traffic],
   edit bids: [Bid],
 ) {
-  simd512.enable()
-
   foliage.each_leaf(model, (lane, boxes, _) => {
     bids[lane] = examine(boxes, foliage.leaves[lane].count, probes, traffic[lane], leaf_price)
   })
