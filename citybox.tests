@@ -305,6 +305,48 @@ test "a pick agrees with trying every part" (seed: u32, count: u8) {
   }
 }
 
+// Lists runs of parts that are each inside one box, so that the tree's top is made from bundles.
+fn buildings(edit rng: Rng, terrain: Terrain, count: Size) -> List<Bounds> {
+  var parts = List<Bounds>()
+  while parts.size < count {
+    outline = samples.box(edit rng, terrain)
+    for _ in 0..rng.between(1, 90) {
+      var part = outline
+      axis = rng.below(3)
+      if rng.chance(0.5) {
+        part.high[axis] = part.low[axis]
+      } else {
+        part.low[axis] = part.high[axis]
+      }
+
+      parts.push(part)
+    }
+  }
+
+  parts
+}
+
+test "a model that's listed by buildings is searched as a scan of its parts would be" (seed: u32) {
+  var rng = random.new(seed)
+  terrain = Terrain.all[rng.below(Terrain.all.size)]
+  parts = buildings(edit rng, terrain, rng.between(500, 1500))
+  tree = any_tree(edit rng, terrain, parts)
+  decoded = tree.decoded_boxes()
+  for number, box in decoded { expect box.contains(parts[number]) }
+
+  far = F64.infinity()
+  for area in [samples.box(edit rng, terrain), cube(-far, far)] {
+    expect tree.in_region(area).sorted() == numbers_where(decoded, box => box.overlaps(area))
+  }
+
+  // A ray that starts at a part's corner touches it, whichever way it goes.
+  corner = any_corner(edit rng, parts)
+  found = Set.of(tree.along_ray(Ray(corner, samples.point(edit rng, :lattice))))
+  for number, part in parts {
+    expect found.has(number) or not part.contains(Bounds { low: corner, high: corner })
+  }
+}
+
 test "a pick doesn't ask about what's hidden" {
   parts = street(100)
   ray = Ray([555.0, 0.5, 0.5], [-1.0, 0.0, 0.0])
