@@ -48,6 +48,9 @@ BuildError is Shown {
   }
 }
 
+// It covers the real tree's header and padding.
+const plain_header_size = 199
+
 // Returns the budget in bytes for an average of `bits` for each side. One bit is the least that's
 // accepted.
 //
@@ -62,7 +65,7 @@ pub fn budget_for(part_count: Size, bits: Bits) -> Size {
   }
 
   heads = leaves * numbers.width_for(part_count) + branches * 8
-  199 + heads + (leaves + branches) * 6 * bits
+  plain_header_size + heads + (leaves + branches) * 6 * bits
 }
 
 // Builds a tree of at most `budget_bytes`. It doesn't keep `parts`.

@@ -18,7 +18,7 @@ const max_cheap_depth = 48
 const smallest_parallel_job = 8192
 const items_per_job = 4096
 
-// A set of up to this many parts is cut a part at a time, and not by bundles.
+// A set of fewer parts than this is cut a part at a time, and not by bundles.
 const smallest_bundled_set = 512
 
 // A bundle is opened once it has this share of its set's area, since it would blur any cut.
