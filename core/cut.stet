@@ -1,7 +1,7 @@
 // Cuts a set of items in two, so that the halves have little surface area for what they hold.
 import sorted
 import ./geometry { lesser, per_axis }
-import ./item { Item, Sides, nothing, summarize }
+import ./item { Item, Side, Sides, last_side, nothing, summarize }
 import ./row { fan_out }
 
 // An order is an axis, or this. Ordering by length keeps a road or a floor slab out of a leaf of
@@ -40,13 +40,11 @@ inline fn bins_of(items: [Item], box: Sides) -> List<u8> {
   for next in 0..items.size by 4 {
     at = min(next, items.size - 4)
     four = items[at..at + 4]
-    var lanes = [i32(0); 32], spans = [i32(0); 16], middles = [i32(0); 16], keys = [i32(0); 16]
+    var lanes = [Side(0); 32], spans = [i32(0); 16], middles = [i32(0); 16], keys = [i32(0); 16]
     for k in 0..32 { lanes[k] = four[k / 8].sides.lanes[k % 8] }
 
-    // These are sums of two cells, or of two i32s with opposite signs. Only the spare lanes can
-    // wrap.
-    for k in 0..16 { spans[k] = 0 -% lanes[low_lane(k)] -% lanes[low_lane(k) + 4] }
-    for k in 0..16 { middles[k] = lanes[low_lane(k)] -% lanes[low_lane(k) + 4] }
+    for k in 0..16 { spans[k] = -lanes[low_lane(k)] - lanes[low_lane(k) + 4] }
+    for k in 0..16 { middles[k] = lanes[low_lane(k)] - lanes[low_lane(k) + 4] }
     for k in 0..16 {
       keys[k] = max(spans[k / 4 * 4], max(spans[k / 4 * 4 + 1], spans[k / 4 * 4 + 2]))
     }
@@ -58,7 +56,7 @@ inline fn bins_of(items: [Item], box: Sides) -> List<u8> {
 
     edit out = bins[at * order_count..at * order_count + 16]
     for k in 0..16 {
-      out[k] = u8((F32(keys[k] -% starts[k]) * scales[k]).to_int_clamped(0, bin_count - 1))
+      out[k] = u8((F32(keys[k] - starts[k]) * scales[k]).to_int_clamped(0, bin_count - 1))
     }
   }
 
@@ -72,7 +70,7 @@ inline fn octaves(length: i32) -> i32 { i32.wrap(F32(length).bits()) }
 inline fn low_lane(lane: Int) -> Int { lane / 4 * 8 + lane % 4 }
 
 // What's in one bin of each order. An order has 8 lanes of `sides`, and the first of 4 in `counts`.
-data Bins { sides: [i32; 32] = [i32.max_value(); 32], counts: [F32; 16] = [0.0; 16] }
+data Bins { sides: [Side; 32] = [last_side; 32], counts: [F32; 16] = [0.0; 16] }
 
 inline fn Bins.add(edit self, other: Bins) {
   for k in 0..32 { @sides[k] = min(@sides[k], other.sides[k]) }
@@ -80,7 +78,7 @@ inline fn Bins.add(edit self, other: Bins) {
 }
 
 inline fn Bins.box(self, order: Order) -> Sides {
-  var lanes = [i32(0); 8]
+  var lanes = [Side(0); 8]
   for k in 0..8 { lanes[k] = @sides[8 * order + k] }
   Sides { lanes }
 }
@@ -90,7 +88,7 @@ inline fn Bins.box(self, order: Order) -> Sides {
 inline fn Bins.costs(self) -> [F32; 16] {
   var lengths = [F32(0); 16], faces = [F32(0); 16], costs = [F32(0); 16]
   for k in 0..16 {
-    lengths[k] = F32(1 -% @sides[low_lane(k)] -% @sides[low_lane(k) + 4])
+    lengths[k] = F32(1 - @sides[low_lane(k)] - @sides[low_lane(k) + 4])
   }
 
   for k in 0..16 { faces[k] = lengths[k] * lengths[next_axis(k)] }

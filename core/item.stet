@@ -2,17 +2,22 @@
 import ./geometry { Axis, per_axis }
 import ./grid { GridBox }
 import ./row { Lane, Row }
-import ./span { Span }
+import ./span { Span, grid_bits }
 
 // A box's low cells are at 0 to 2, and its high cells are at 4 to 6, negated. So a union is just
 // the least of each lane. Lanes 3 and 7 have no part in the box.
-pub data Sides { lanes: [i32; 8] }
+pub data Sides { lanes: [Side; 8] }
+
+pub const last_side = (1 << grid_bits) - 1
+
+// Any two of these can be added in an i32.
+pub type Side = i32 where -last_side <= it <= last_side
 
 // A union with this changes nothing.
-pub const nothing = Sides { lanes: [i32.max_value(); 8] }
+pub const nothing = Sides { lanes: [last_side; 8] }
 
 pub inline fn Sides.union(self, other: Sides) -> Sides {
-  var lanes = [i32(0); 8]
+  var lanes = [Side(0); 8]
   for k in 0..8 { lanes[k] = min(@lanes[k], other.lanes[k]) }
   Sides { lanes }
 }
@@ -40,7 +45,7 @@ const count_bits = 5
 inline fn Item.new(low: [i32; 3], high: [i32; 3], first: Size, count: Size) -> Item {
   require 1 <= count <= 1 << count_bits
 
-  (bottom, top) = (i32(first & 0x7fff_ffff), i32(((first >> 31) << count_bits) | (count - 1)))
+  (bottom, top) = (i32(first & last_side), i32(((first >> grid_bits) << count_bits) | (count - 1)))
   Item {
     sides: Sides { lanes: [low[0], low[1], low[2], bottom, -high[0], -high[1], -high[2], top] },
   }
@@ -57,7 +62,7 @@ pub inline fn Item.of_lane(row: Row, lane: Lane, number: Size) -> Item {
 }
 
 pub inline fn Item.first(self) -> Int {
-  ((Int(@sides.lanes[7]) >> count_bits) << 31) | Int(@sides.lanes[3])
+  ((Int(@sides.lanes[7]) >> count_bits) << grid_bits) | Int(@sides.lanes[3])
 }
 
 pub inline fn Item.count(self) -> Int { (Int(@sides.lanes[7]) & ((1 << count_bits) - 1)) + 1 }

@@ -117,7 +117,8 @@ pub inline fn Probe.window_in(self, box: GridBox) -> Window {
 
 // Returns the stretch of a window where the ray is from one cell to another.
 inline fn Course.narrowed(self, window: Window, low: i32, high: i32) -> Window {
-  // A cell less an Edge can't wrap, and a guard would cost more than the subtraction.
+  // A cell is within 1.5 × 2^30 of any Edge, so this only wraps in a lane that has no child. Such a
+  // lane holds stray bytes, and is dropped afterward.
   to_low = F32(low -% @above) * @pace
   to_high = F32(high -% (@below - 1)) * @pace
   Window {

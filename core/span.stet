@@ -34,11 +34,11 @@ pub inline fn Ruler.new(parent: Span, bits: Bits) -> Ruler {
   Ruler { parent, shift: shift + Int(largest_offset >> bits != 0) }
 }
 
-pub inline fn Ruler.offset(self, cell: i32) -> i32 { (cell >> @shift) -% (@parent.low >> @shift) }
+pub inline fn Ruler.offset(self, cell: i32) -> i32 { (cell >> @shift) - (@parent.low >> @shift) }
 
 // These return the first and last cells of the step at an offset, which may be outside the parent.
 //
-// They and `offset` run in vector lanes, where an overflow guard costs more than the sum. The
+// They run in vector lanes, where an overflow guard costs more than the sum. The
 // claims on `round_trip` show that nothing wraps.
 pub inline fn step_start(parent_low: i32, shift: Int, offset: i32) -> i32 {
   ((parent_low >> shift) +% offset) <<% shift

@@ -219,8 +219,7 @@ inline fn Growth.new(children: Row, count: ChildCount, parent: GridBox) -> Growt
   var lengths = [[F32(0); fan_out]; 3]
   for axis in 0..3 {
     for lane in 0..fan_out {
-      // Two cells' difference can't wrap.
-      length = F32(children.high[axis][lane] -% children.low[axis][lane]) + 1.0
+      length = F32(children.high[axis][lane] - children.low[axis][lane]) + 1.0
       lengths[axis][lane] = if lane < count { length } else { 0.0 }
     }
   }
