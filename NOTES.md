@@ -3,6 +3,7 @@
 ## Open questions
 - **What does the budget cover?** It's taken to be the finished tree: boxes, links, part numbers and header. The caller's own boxes and the scratch memory of a build are outside it.
 - **What is "extra precision"?** It's taken in the strong sense: more bits at any node, even a far ancestor of the part, and so also a larger budget for the same parts and sight lines. Other sight lines may take bits from a node, and then its boxes can grow.
+- **Which answers must tuning keep?** They're taken to be picks, true hits, refusals and `budget_for`. Decoded boxes, false candidates, their order and the counts from `effort` follow the tree's layout, and may change with it.
 
 ## Rules that must always hold
 1. A part's decoded box contains the box that I gave for it.
@@ -12,8 +13,9 @@
 5. The tree never takes more bytes than my budget.
 
 ## Other rules
-- The budget counts the bytes that the tree asks for, with a fixed 192 for its header. The allocator may round its one list up to a whole page.
-- A tree uses all but at most 5 bytes of its budget, until every node has 8 bits per side.
+- The budget counts the bytes that the tree asks for, with a fixed 152 for its header. The allocator may round its one list up to a whole page.
+- A tree uses all but at most 5 bytes of its budget, until every node has 8 bits per side. It may get there with less than `budget_for(part_count, 8)`.
+- The bits in `budget_for` measure a plain tree, with whole part numbers. What the real tree saves goes to precision, so the order of the parts affects their decoded boxes.
 - A tree can't be edited. Build another when the model changes. It may have no parts.
 - A region may be infinite. One that's inside out or has a NaN fails with `BadRegion`.
 - A ray fails with `BadRay` unless its origin and direction are finite and its reach is at least 0. One with a zero direction is a single point.

@@ -1,5 +1,5 @@
 # citybox
-A Stet package that stores a city model's bounding boxes in a few bits per side, and searches them without unpacking the tree. Four million parts fit in 22 MB, where their plain boxes take 192 MB, and a pick takes under 2 µs.
+A Stet package that stores a city model's bounding boxes in a few bits per side, and searches them without unpacking the tree. Four million parts fit in 22 MB, where their plain boxes take 192 MB, and a pick takes under a microsecond.
 
 Boxes are rounded outward, so a search returns *candidates*: every part that it truly touches, and some that it only comes near. You set a memory budget and give some sample sight lines, and the bits go where they prevent the most needless visits.
 
@@ -43,36 +43,42 @@ These are for the demo's city at 4,000,000 parts, on four cores of an AMD EPYC. 
 
 | Bits | Sight lines | MB | Build, s | Nodes | Candidates | Ray, µs | Pick, µs | Region, µs |
 |-:|-:|-:|-:|-:|-:|-:|-:|-:|
-| 1 | 0 | 15.0 | 0.8 | 5177.4 | 6880.1 | 180.2 | 438.5 | 89.4 |
-| 2 | 0 | 18.4 | 0.8 | 47.7 | 32.5 | 2.8 | 2.5 | 1.1 |
-| 2 | 100,000 | 18.4 | 1.0 | 46.9 | 6.5 | 2.3 | 1.6 | 1.0 |
-| 3 | 0 | 21.9 | 0.6 | 46.9 | 14.3 | 2.6 | 2.0 | 1.1 |
-| 3 | 100,000 | 21.9 | 1.1 | 46.8 | 3.9 | 2.7 | 1.7 | 1.4 |
-| 4 | 0 | 25.3 | 0.6 | 46.8 | 7.8 | 2.9 | 1.6 | 1.2 |
-| 4 | 100,000 | 25.3 | 1.1 | 46.8 | 3.7 | 2.7 | 1.8 | 1.2 |
-| 8 | 0 | 39.0 | 0.6 | 46.8 | 3.7 | 2.5 | 1.5 | 1.1 |
+| 1 | 0 | 15.0 | 0.1 | 23.4 | 27.0 | 0.4 | 1.2 | 0.3 |
+| 1 | 100,000 | 15.0 | 0.2 | 23.4 | 3.9 | 0.5 | 0.7 | 0.3 |
+| 2 | 0 | 18.4 | 0.1 | 23.4 | 11.2 | 0.4 | 0.8 | 0.3 |
+| 2 | 100,000 | 18.4 | 0.1 | 23.4 | 3.7 | 0.4 | 0.7 | 0.3 |
+| 3 | 0 | 21.9 | 0.1 | 23.4 | 6.0 | 0.4 | 0.7 | 0.3 |
+| 3 | 100,000 | 21.9 | 0.1 | 23.4 | 3.7 | 0.4 | 0.7 | 0.3 |
+| 4 | 0 | 25.3 | 0.1 | 23.4 | 4.6 | 0.4 | 0.7 | 0.3 |
+| 4 | 100,000 | 25.3 | 0.1 | 23.4 | 3.7 | 0.4 | 0.6 | 0.3 |
+| 8 | 0 | 32.8 | 0.1 | 23.4 | 3.7 | 0.4 | 0.6 | 0.3 |
 
-- One bit is the least that works. It leaves nothing to share out, and is very slow.
-- Sample the views that people will really use, since bits are taken from elsewhere. At 3 bits, a tree tuned for a tenth of the city gave 38 candidates a ray across all of it, against 14 with no sight lines. To tune for picking, end each sample at the surface that it meets.
-- Forty million parts built in 9 s. A build needs about 60 bytes a part of scratch memory, which is outside the budget.
+- List the parts building by building, if you can. Neighbors then have close numbers, which take less room and leave more for precision. On the surveyed city below, shuffling the list took a ray from 6.5 candidates to 14.6, and the build from 0.13 s to 0.3 s.
+- Sample the views that people will really use, since bits are taken from elsewhere. At 3 bits, a tree tuned for a tenth of the city gave 9.3 candidates a ray across all of it, against 6.0 with no sight lines. To tune for picking, end each sample at the surface that it meets.
+- A build needs about 7 bytes a part of scratch memory, or 35 if the list is shuffled. That's outside the budget. Forty million parts built in 2 s.
+
+bench/load.stet times a surveyed city that's 5 km across, with turned buildings and long roads. Its four million parts build in 0.13 s, at 3 bits and with 100,000 sight lines. On one core, a million picks then take 0.5 s, and a million rays or regions take 0.3 s. To repeat that, run `stet build bench/load.stet -o tmp/load && tmp/load 80 3`. These times are with AVX-512, and are about a tenth longer with only AVX2.
 
 ## How it works
-- **Grid** (core/grid.stet). Boxes are snapped outward to a grid of up to 2^30 cells along the model's longest side, which is finer than a millimeter for a model of 1,000 km.
-- **Tree** (core/hierarchy.stet). Parts are grouped eight to a node, by surface area.
-- **Offsets** (core/span.stet). Each side is a count of steps inward from its decoded parent. Steps are aligned powers of two, so a finer step or a tighter parent can't push a side outward.
-- **Precision** (core/waste.stet, core/budget.stet). Needless visits are counted at each node for each precision, and blended with an estimate from areas. Extra bits are ranked by what they save, and the budget buys the top of that ranking.
-- **Searches** (core/packed.stet, core/rays.stet, core/region.stet). A node's eight boxes are decoded and tested together, in vector lanes.
+The files are in core/.
+- **Grid** (grid.stet). Boxes are snapped outward to a grid of up to 2^30 cells along the model's longest side, which is finer than a millimeter for a model of 1,000 km.
+- **Tree** (bundles.stet, grouping.stet, cluster.stet). Parts are grouped up to sixteen to a node, by surface area. Runs of neighbors in the list move as one bundle until their set is small.
+- **Offsets** (span.stet). Each side is a count of steps from where its decoded parent starts. A node has 0 to 8 bits a side for each axis. Steps are aligned powers of two, so a finer step or a tighter parent can't push a side outward.
+- **Precision** (waste.stet, budget.stet). Needless visits are counted for each node, axis and precision, and blended with an estimate from areas. Extra bits are ranked by what they save, and the budget buys the top of that ranking.
+- **Format** (packed.stet, numbers.stet). The tree is one list of bytes. A leaf's part numbers are stored as differences, where that's smaller.
+- **Searches** (probe.stet, search.stet, pick.stet). A node's boxes are decoded and tested together, in vector lanes. Rays and regions go breadth first, and picks go nearest first.
 
 ## What's proved
-- A tree's `size_in_bytes()` is within its budget. A build is refused exactly when a part is bad, or the budget is below `budget_for(part_count, 1)`.
+- A budget below `budget_for(part_count, 1)` is never accepted. A build only returns an error if the budget is below that, or a part is bad.
 - For one box within its decoded parent, along one axis of the grid: its offsets fit in their bits, and what they decode to contains the box, stays inside the parent, and is less than a step too large at each end.
 - For that same step, neither more bits nor a tighter parent can make the decoded box larger (proved.stet).
 
 ## What's only tested
-Snapping to the grid, grouping, packing the offsets into bytes and searching aren't proved. So for a whole tree these are tested, on generated models and on a city of two million parts:
+Snapping to the grid, grouping, sharing out the bits, packing the offsets into bytes and searching aren't proved. So for a whole tree these are tested, on generated models and on cities of two and four million parts:
+- A tree's `size_in_bytes()` is within its budget. On small models, the least budget is enough and a bad part is refused.
 - Every decoded box contains its original, and a larger budget never enlarges one, for the same parts and sight lines.
 - Each part is in exactly one leaf.
 - No search misses a true hit. On the generated models, rays are compared with exact arithmetic, for coordinates from the smallest F64 to the largest.
 - A pick agrees with trying every part, and sight lines reduce needless work.
 
-Indexes and sums that the compiler can't prove safe are checked at run time.
+Indexes and sums that the compiler can't prove safe are checked at run time, apart from the sums that decode a box and measure a ray's distance to it. Those also run on a node's unused lanes, where they may wrap.
