@@ -75,11 +75,10 @@ pub fn budget_for(part_count: Size, bits: Bits) -> Size {
 pub fn Tree.new(parts: [Bounds], budget_bytes: Int, sight_lines: [Ray] = []) -> Tree
     fails BuildError {
   tested claim if succeeds { result.size_in_bytes() <= budget_bytes }
-  tested claim if succeeds { parts.all(part => part.is_finite() and part.is_ordered()) }
-  claim if succeeds { budget_bytes >= budget_for(parts.size, 1) }
-  claim if fails {
-    budget_bytes < budget_for(parts.size, 1)
-      or not parts.all(part => part.is_finite() and part.is_ordered())
+  claim succeeds == (parts.all(is_sound) and budget_bytes >= budget_for(parts.size, 1))
+  claim if fails :bad_part(number) { is_first_bad(parts, number) }
+  claim if fails :budget_too_small(least) {
+    parts.all(is_sound) and least == budget_for(parts.size, 1)
   }
 
   runs = checked_bundles(parts)
@@ -103,10 +102,20 @@ pub fn Tree.new(parts: [Bounds], budget_bytes: Int, sight_lines: [Ray] = []) -> 
   Tree { packed: packing.pack(groups, model, precisions), grid: model.grid }
 }
 
-fn checked_bundles(parts: [Bounds]) -> List<List<Bundle>> fails BuildError {
-  claim if fails {
-    not parts.all(part => part.is_finite() and part.is_ordered())
+// This is worded apart from the code's own test, so that one slip can't change both.
+spec fn is_sound(part: Bounds) -> Bool {
+  every axis in 0..3 {
+    -F64.max_value() <= part.low[axis] <= part.high[axis] <= F64.max_value()
   }
+}
+
+spec fn is_first_bad(parts: [Bounds], number: Int) -> Bool {
+  0 <= number < parts.size and parts[..number].all(is_sound) and not is_sound(parts[number])
+}
+
+fn checked_bundles(parts: [Bounds]) -> List<List<Bundle>> fails BuildError {
+  claim succeeds == parts.all(is_sound)
+  claim if fails problem { problem is :bad_part(number) and is_first_bad(parts, number) }
 
   if bundles.of(parts) is some(runs) { return runs }
 

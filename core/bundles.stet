@@ -21,9 +21,21 @@ pub inline fn is_good(part: Bounds) -> Bool { part.is_finite() and part.is_order
 
 // Returns bundles that cover the parts in order, or none if a part isn't good.
 pub fn of(parts: [Bounds]) -> List<List<Bundle>>? {
+  claim (result is not none) == parts.all(is_good)
+
   jobs = parallel.filled_by(parts.size.ceil_div(parts_per_job), job => {
     bundles_in(parts.chunk_up_to(job, parts_per_job), job * parts_per_job)
   })
+
+  // Every part is in some job.
+  prove every i in 0..parts.size {
+    if jobs[i / parts_per_job] is not none { is_good(parts[i]) }
+  } by {
+    prove identical(
+      parts[i],
+      parts.chunk_up_to(i / parts_per_job, parts_per_job)[i % parts_per_job],
+    )
+  }
 
   var all = List<List<Bundle>>()
   for job in take jobs { all.push(try job) }
@@ -31,6 +43,8 @@ pub fn of(parts: [Bounds]) -> List<List<Bundle>>? {
 }
 
 simd fn bundles_in(parts: [Bounds], first: Size) -> List<Bundle>? {
+  claim (result is not none) == parts.all(is_good)
+
   var bundles = List<Bundle>()
   for start in 0..parts.size by max_bundle_size {
     run = parts[start..min(start + max_bundle_size, parts.size)]
