@@ -96,6 +96,7 @@ pub fn Tree.new(parts: [Bounds], budget_bytes: Int, sight_lines: [Ray] = []) -> 
   spare = budget_bytes - header_size - packing.bare_size(groups)
   precisions = budget.allocate(
     waste.estimate(groups, model, parallel.map(sight_lines, ray => Probe(ray, model.grid))),
+    groups.counts,
     spare,
   )
 

@@ -2,24 +2,24 @@ type Curve = [F32; 9]
 
 const steady: Curve = [16.0, 14.0, 12.0, 10.0, 8.0, 6.0, 4.0, 2.0, 0.0]
 
-// With four children, each bit takes a byte.
 fn bid_along_x(curve: Curve) -> Bid {
   var curves = [[F32(0); 4]; 9]
   for bits, waste in curve { curves[bits][0] = waste }
-  Bid { ranks: ranks_of(curves), count: 4 }
+  Bid(curves)
 }
 
+// With four children, each bit takes a byte.
 test "bits go where they save the most" {
   halving: Curve = [24.0, 12.0, 6.0, 3.0, 1.5, 0.75, 0.5, 0.25, 0.125]
   bids = [bid_along_x(halving), bid_along_x(steady)]
-  expect allocate(bids, 0) == [[0, 0, 0], [0, 0, 0]]
-  expect allocate(bids, 5) == [[3, 0, 0], [2, 0, 0]]
-  expect allocate(bids, 99) == [[8, 8, 8], [8, 8, 8]]
+  expect allocate(bids, [4, 4], 0) == [[0, 0, 0], [0, 0, 0]]
+  expect allocate(bids, [4, 4], 5) == [[3, 0, 0], [2, 0, 0]]
+  expect allocate(bids, [4, 4], 99) == [[8, 8, 8], [8, 8, 8]]
 }
 
 test "a node gets a bit that only helps along with later ones" {
   late: Curve = [9.0, 9.0, 9.0, 0.0, 0.0, 0.0, 0.0, 0.0, 0.0]
-  expect allocate([bid_along_x(steady), bid_along_x(late)], 3) == [[0, 0, 0], [3, 0, 0]]
+  expect allocate([bid_along_x(steady), bid_along_x(late)], [4, 4], 3) == [[0, 0, 0], [3, 0, 0]]
 }
 
 data RoughNode { levels: [[u8; 9]; 3], count: ChildCount }
@@ -32,23 +32,23 @@ fn rough_bid(node: RoughNode) -> Bid {
     for bits, level in levels { curves[bits][axis] = F32(level % 4) }
   }
 
-  Bid { ranks: ranks_of(curves), count: node.count }
+  Bid(curves)
 }
 
 test "one more byte takes no bit away, and all but three bytes are spent" (nodes: RoughNodes) {
-  bids = nodes.map(rough_bid)
-  var fewer = allocate(bids, 0)
-  for spare in 0..=bids.sum(bid => 6 * Int(bid.count)) {
-    more = allocate(bids, spare)
-    var spent = 0
+  (bids, counts) = (nodes.map(rough_bid), nodes.map(node => node.count))
+  var fewer = allocate(bids, counts, 0)
+  for spare in 0..=counts.sum(count => 6 * Int(count)) {
+    more = allocate(bids, counts, spare)
+    var used = 0
     for node, precision in more {
       for axis, bits in precision {
         expect bits >= fewer[node][axis]
-        spent += (2 * Int(bids[node].count) * bits).ceil_div(8)
+        used += (2 * Int(counts[node]) * bits).ceil_div(8)
       }
     }
 
-    expect spare - 3 <= spent <= spare
+    expect spare - 3 <= used <= spare
     fewer = more
   }
 

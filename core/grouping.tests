@@ -51,7 +51,7 @@ test "each part and each node has exactly one parent, which contains it" {
   }
 
   expect listed.sorted() == List.filled_by(count, i => i)
-  expect children.sorted() == List.filled_by(max(tree.node_count - 1, 0), i => i + 1)
+  expect children.sorted() == List.filled_by(max(tree.node_count() - 1, 0), i => i + 1)
 }
 
 test "neighbors along a street share a leaf" {
@@ -72,7 +72,7 @@ test "a full tree has no more leaves than it needs" {
   count = each(1, 16, 17, 300, 4097)
   parts = shuffled(List.filled_by(count, i => plate(i * i % 30_000, 0, 1 << (i % 24))))
   tree = samples.hierarchy(samples.model(parts), :full)
-  expect tree.node_count - tree.branches.size == count.ceil_div(16)
+  expect tree.node_count() - tree.branches.size == count.ceil_div(16)
   expect tree.branches.count(branch => branch.holds_leaves()) == count.ceil_div(256)
 }
 

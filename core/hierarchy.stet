@@ -91,18 +91,21 @@ pub data Branch { box: GridBox, first: Size, count: ChildCount, foliage: Foliage
 pub inline fn Branch.holds_leaves(self) -> Bool { not @foliage.leaves.is_empty() }
 
 // The branches are listed breadth first from the root. The leaves are numbered after them.
-pub data Hierarchy { branches: List<Branch>, node_count: Size }
+// `counts` has each node's number of children.
+pub data Hierarchy { branches: List<Branch>, counts: List<ChildCount> }
+
+pub inline fn Hierarchy.node_count(self) -> Size { @counts.size }
 
 // Numbers the leaves.
 pub fn Hierarchy.new(take branches: List<Branch>) -> Hierarchy {
-  var node_count = branches.size
+  var counts = branches.map(branch => branch.count)
   for edit branch in branches {
     if not branch.holds_leaves() { continue }
-    branch.first = node_count
-    node_count += branch.count
+    branch.first = counts.size
+    for leaf in branch.foliage.leaves { counts.push(leaf.count) }
   }
 
-  Hierarchy { branches, node_count }
+  Hierarchy { branches, counts }
 }
 
 pub inline fn Hierarchy.child_count(self, branch: Branch, lane: Size) -> ChildCount {

@@ -14,7 +14,7 @@ import ./span { Ruler, Span }
 // Returns the size of a tree that has no bits for any offset.
 pub fn bare_size(tree: Hierarchy) -> Size {
   tails = tree.branches.sum(branch => links_size(branch.count) + branch.foliage.numbers_size())
-  tree.node_count * head_size + tails + padding
+  tree.node_count() * head_size + tails + padding
 }
 
 inline fn links_size(count: Size) -> Size { address_size + count * link_size }
@@ -27,7 +27,7 @@ inline fn boxes_size(count: ChildCount, precision: Precision) -> Size {
 
 // Packs a hierarchy, with `precisions[i]` for the children of its node i.
 pub fn pack(tree: Hierarchy, model: Model, precisions: [Precision]) -> Packed {
-  require precisions.size == tree.node_count
+  require precisions.size == tree.node_count()
 
   part_count = model.parts.size
   root = tree.branches.first() else {

@@ -58,7 +58,7 @@ test "each part decodes once, as in a plain version, and contains its original" 
   parts = samples.parts(edit rng, each(1, 2, 16, 17, 256, 257, 513) + rng.below(2) * rng.below(60))
   model = samples.model(parts)
   tree = samples.hierarchy(model, :compact)
-  bits = List.filled_by(tree.node_count, _ => any_precision(edit rng, [0; 3]))
+  bits = List.filled_by(tree.node_count(), _ => any_precision(edit rng, [0; 3]))
   decoded = decoded_parts(tree, model, bits)
   var expected = parts.map(part => model.grid.covering(part))
   for number, box in decoded { expect box.contains(expected[number]) }
@@ -72,7 +72,7 @@ test "more bits at any nodes never enlarge a part" (seed: u32, count: u8) {
   parts = samples.parts(edit rng, 2 * Int(count))
   model = samples.model(parts)
   tree = samples.hierarchy(model, :compact)
-  few = List.filled_by(tree.node_count, _ => any_precision(edit rng, [0; 3]))
+  few = List.filled_by(tree.node_count(), _ => any_precision(edit rng, [0; 3]))
   many = few.map(least => if rng.chance(0.5) { least } else { any_precision(edit rng, least) })
   loose = decoded_parts(tree, model, few)
   for number, tight in decoded_parts(tree, model, many) { expect loose[number].contains(tight) }
@@ -83,7 +83,7 @@ test "the last child is found behind the widest siblings" {
   parts = samples.parts(edit rng, 4096)
   model = samples.model(parts)
   tree = samples.hierarchy(model, :full)
-  for number, box in decoded_parts(tree, model, List<Precision>.filled(tree.node_count, [8; 3])) {
+  for number, box in decoded_parts(tree, model, List<Precision>.filled(tree.node_count(), [8; 3])) {
     expect box.contains(model.grid.covering(parts[number]))
   }
 }

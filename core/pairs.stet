@@ -5,8 +5,14 @@ import ./span { Bits, max_bits }
 // A read touches this many bytes, however few the pairs take.
 pub const read_size = 34
 
-// Returns the bytes that some pairs take.
-pub inline fn pairs_size(count: Int, bits: Int) -> Int { (count * bits + 3) >> 2 }
+// The whole bytes that some pairs take.
+pub spec fn field_size(count: Int, bits: Int) -> Int { (2 * count * bits).ceil_div(8) }
+
+pub inline fn pairs_size(count: Int, bits: Int) -> Int {
+  claim result == field_size(count, bits)
+
+  (count * bits + 3) >> 2
+}
 
 pub data Pairs { low: Cells, high: Cells }
 

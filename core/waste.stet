@@ -36,7 +36,7 @@ const enough_lines = 24
 
 // Returns a bid for each node.
 pub fn estimate(tree: Hierarchy, model: Model, sight_lines: [Probe]) -> List<Bid> {
-  var bids = parallel.filled_by(tree.node_count, _ => Bid { ranks: [[0; max_bits]; 3], count: 1 })
+  var bids = parallel.filled_by(tree.node_count(), _ => Bid.blank())
   if tree.branches.is_empty() { return bids }
 
   // Each pass is a level of the branches, whose traffic the pass before it has found.
@@ -168,7 +168,7 @@ inline fn examine(
     }
   }
 
-  Bid { ranks: budget.ranks_of(curves), count }
+  Bid(curves)
 }
 
 // Counts the children that the lines meet only because an axis is rounded, by bits and then by
