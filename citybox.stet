@@ -6,20 +6,16 @@
 
 pub module
 
-import parallel
-import ./core/budget
+import ./core/build { grouped, header_size, packed_within }
 import ./core/bundles { Bundle }
 import ./core/geometry
 import ./core/grid { Grid }
-import ./core/grouping
+import ./core/hierarchy { Hierarchy }
 import ./core/model { Model }
-import ./core/numbers
 import ./core/packed { Packed }
-import ./core/packing
 import ./core/pick
 import ./core/probe { Probe }
 import ./core/search
-import ./core/waste
 
 pub type Point = geometry.Point
 pub type Bounds = geometry.Bounds
@@ -29,9 +25,6 @@ pub type Hit = pick.Hit
 
 // The bits for each side of a box, from 1 to 8.
 pub type Bits = Int where 1 <= it <= 8
-
-// The budget is charged this much for the Tree itself, apart from its one list of bytes.
-const header_size = 152
 
 pub type Tree { packed: Packed, grid: Grid }
 
@@ -48,25 +41,12 @@ BuildError is Shown {
   }
 }
 
-// It covers the real tree's header and padding.
-const plain_header_size = 199
-
 // Returns the budget in bytes for an average of `bits` for each side. One bit is the least that's
 // accepted.
 //
 // It's the size of a plain tree with that many bits throughout, eight children to a node and whole
 // part numbers. Whatever the real tree saves on those goes to precision.
-pub fn budget_for(part_count: Size, bits: Bits) -> Size {
-  leaves = part_count.ceil_div(8)
-  var branches = 0, level = leaves
-  while level > 1 {
-    level = level.ceil_div(8)
-    branches += level
-  }
-
-  heads = leaves * numbers.width_for(part_count) + branches * 8
-  plain_header_size + heads + (leaves + branches) * 6 * bits
-}
+pub fn budget_for(part_count: Size, bits: Bits) -> Size { build.plain_size(part_count, bits) }
 
 // Builds a tree of at most `budget_bytes`. It doesn't keep `parts`.
 //
@@ -81,27 +61,31 @@ pub fn Tree.new(parts: [Bounds], budget_bytes: Int, sight_lines: [Ray] = []) -> 
     parts.all(is_sound) and least == budget_for(parts.size, 1)
   }
 
+  // The budget has no say in the tree's shape, but only in its nodes' bits.
+  claim if succeeds {
+    identical(
+      result.packed,
+      packed_within(groups_of(parts), model_of(parts), sight_lines, budget_bytes),
+    )
+  }
+
   runs = checked_bundles(parts)
   least = budget_for(parts.size, 1)
   if budget_bytes < least { fail :budget_too_small(least) }
 
   model = Model { parts, grid: Grid(bundles.enclose(runs)) }
-  var groups = grouping.group(model, runs, :compact)
-
-  // This mustn't depend on the budget, or a larger one could give a part a larger box.
-  if header_size + packing.bare_size(groups) > least {
-    groups = grouping.group(model, checked_bundles(parts), :full)
+  Tree {
+    packed: packed_within(grouped(model, runs), model, sight_lines, budget_bytes),
+    grid: model.grid,
   }
-
-  spare = budget_bytes - header_size - packing.bare_size(groups)
-  precisions = budget.allocate(
-    waste.estimate(groups, model, parallel.map(sight_lines, ray => Probe(ray, model.grid))),
-    groups.counts,
-    spare,
-  )
-
-  Tree { packed: packing.pack(groups, model, precisions), grid: model.grid }
 }
+
+// These name what a build makes of some good parts, for its claims.
+fn model_of(parts: [Bounds]) -> Model {
+  Model { parts, grid: Grid(bundles.enclose(bundles.of(parts) else [])) }
+}
+
+fn groups_of(parts: [Bounds]) -> Hierarchy { grouped(model_of(parts), bundles.of(parts) else []) }
 
 // This is worded apart from the code's own test, so that one slip can't change both.
 spec fn is_sound(part: Bounds) -> Bool {

@@ -1,5 +1,7 @@
 import random { Rng }
 import ./core/exact
+import ./core/grouping
+import ./core/packing
 import ./core/samples { Terrain, cube }
 
 // Returns a budget from the least that's accepted to a little more than can be used.
@@ -85,6 +87,23 @@ test "parts whose best tree is too large for the least budget get a full one" {
   tree = Tree(parts, least)
   expect tree.size_in_bytes() <= least
   for number, part in parts { expect tree.in_region(part).has(number) }
+}
+
+test "outposts only shrink as the budget grows, even once a compact tree would fit it" {
+  parts = outposts(each(46, 60))
+  least = budget_for(parts.size, 1)
+  sight_lines = List.filled(each(0, 5), Ray([0.0; 3], [1.0; 3]))
+  var loose = Tree(parts, least, sight_lines).decoded_boxes()
+  for allowed in least + 1..=budget_for(parts.size, 8) + 200 by 3 {
+    tree = Tree(parts, allowed, sight_lines)
+    tight = tree.decoded_boxes()
+    expect tree.size_in_bytes() <= allowed
+    for number, box in tight {
+      expect loose[number].contains(box) and box.contains(parts[number])
+    }
+
+    loose = tight
+  }
 }
 
 test "the least budget is enough for any parts, in any order" (seed: u32, count: u8) {

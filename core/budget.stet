@@ -98,6 +98,7 @@ pub fn allocate(bids: [Bid], counts: [ChildCount], spare: Int) -> List<Precision
 
   claim result.size == bids.size
   claim spent(counts, result, bids.size) <= spare
+  claim every node in 0..bids.size { has_what_fits(bids, counts, node, result[node], spare) }
 
   costs = cost_of_each_rank(bids, counts)
   var left = spare, last_rank = 255
@@ -119,14 +120,45 @@ pub fn allocate(bids: [Bid], counts: [ChildCount], spare: Int) -> List<Precision
     }
 
     invariant 0 <= left == spare - spent(counts, precisions, bids.size)
+    invariant left == spare - cost_before(bids, counts, last_rank, node)
+    invariant every earlier in 0..node {
+      has_what_fits(bids, counts, earlier, precisions[earlier], spare)
+    }
 
     spec before = precisions
     bid.buy(counts[node], last_rank, edit precisions[node], edit left)
     proof one_node_changed(counts, before, precisions, node, bids.size)
-    if left < 0 { break }
+    proof bought_what_fits(bids, counts, last_rank, node, precisions[node], spare)
+    if left < 0 {
+      prove spare < cost_before(bids, counts, last_rank, node + 1)
+      prove every later in node + 1..bids.size {
+        precisions[later] == bids[later].precision_above(last_rank)
+      }
+
+      prove every later in node + 1..bids.size {
+        has_what_fits(bids, counts, later, precisions[later], spare)
+      } by {
+        nothing_more_fits(bids, counts, last_rank, node, later, precisions[later], spare)
+      }
+
+      break
+    }
   }
 
   precisions
+}
+
+// More spare bytes never take a bit from any node.
+pub proof fn more_bytes_keep_every_bit(bids: [Bid], counts: [ChildCount], few: Int, many: Int) {
+  require 0 <= few <= many, counts.size == bids.size
+
+  claim is_as_fine(allocate(bids, counts, many), allocate(bids, counts, few))
+}
+
+pub spec fn is_as_fine(fine: [Precision], coarse: [Precision]) -> Bool {
+  fine.size == coarse.size and every node in 0..fine.size {
+    every axis in 0..3 { fine[node][axis] >= coarse[node][axis] }
+  }
 }
 
 // Adds a node's bits of one rank, until `left` falls below 0.
@@ -138,10 +170,16 @@ inline fn Bid.buy(self, count: ChildCount, rank: Int, edit precision: Precision,
     offsets_size(count, precision) - offsets_size(count, old precision) == old left - left
   }
 
-  for axis in 0..3 {
-    buy_along(@ranks[axis], count, rank, edit precision[axis], edit left)
-    if left < 0 { return }
+  claim @has_bought(count, rank, precision, old left)
+  claim if left >= 0 {
+    left == old left - @cost_at(count, rank, 3)
+  } else {
+    old left < @cost_at(count, rank, 3)
   }
+
+  buy_along(@ranks[0], count, rank, edit precision[0], edit left)
+  buy_along(@ranks[1], count, rank, edit precision[1], edit left)
+  buy_along(@ranks[2], count, rank, edit precision[2], edit left)
 }
 
 inline fn buy_along(
@@ -151,15 +189,23 @@ inline fn buy_along(
   edit bits: StoredBits,
   edit left: Int,
 ) {
-  proved require left >= 0
+  proved require never_rises(ranks) and bits == bits_above(ranks, rank)
 
-  claim field_size(count, bits) - field_size(count, old bits) <= old left
+  spec all = axis_cost_at(ranks, count, rank)
+  claim field_size(count, bits) - field_size(count, old bits) <= max(old left, 0)
   claim if left >= 0 {
-    field_size(count, bits) - field_size(count, old bits) == old left - left
+    bits == bits_above(ranks, rank - 1) and left == old left - all
+  } else {
+    old left < all
   }
 
+  claim left <= old left and all >= 0
+  claim has_bought_along(ranks, count, rank, bits, old left)
+
   while bits < max_bits and ranks[Int(bits)] == rank {
-    invariant 0 <= left == old left - field_size(count, bits) + field_size(count, old bits)
+    invariant left == old left - field_size(count, bits) + field_size(count, old bits)
+    invariant bits == old bits or left >= 0
+    invariant old bits <= bits <= bits_above(ranks, rank - 1)
 
     left -= cost_of_bit(count, bits)
     if left < 0 { return }

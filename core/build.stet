@@ -1,0 +1,89 @@
+// The stages of a build, and what each one may know of the budget.
+import parallel
+import ./budget { Bid, Precision }
+import ./bundles { Bundle }
+import ./geometry { Ray }
+import ./grouping
+import ./hierarchy { Hierarchy }
+import ./model { Model }
+import ./numbers
+import ./packed { Packed }
+import ./packing
+import ./probe { Probe }
+import ./span { Bits }
+import ./waste
+
+// The budget is charged this much for the Tree itself, apart from its one list of bytes.
+pub const header_size = 152
+
+// It covers the real tree's header and padding.
+const plain_header_size = 199
+
+// This is `citybox.budget_for`.
+pub fn plain_size(part_count: Size, bits: Bits) -> Size {
+  leaves = part_count.ceil_div(8)
+  var branches = 0, level = leaves
+  while level > 1 {
+    level = level.ceil_div(8)
+    branches += level
+  }
+
+  heads = leaves * numbers.width_for(part_count) + branches * 8
+  plain_header_size + heads + (leaves + branches) * 6 * bits
+}
+
+// Returns a compact hierarchy, or a full one if that wouldn't fit the least budget.
+pub fn grouped(model: Model, take runs: List<List<Bundle>>) -> Hierarchy {
+  compact = grouping.group(model, runs, :compact)
+  if header_size + packing.bare_size(compact) <= plain_size(model.parts.size, 1) { return compact }
+
+  grouping.group(model, bundles.of(model.parts) else panic("the parts were checked"), :full)
+}
+
+pub fn packed_within(
+  groups: Hierarchy,
+  model: Model,
+  sight_lines: [Ray],
+  budget_bytes: Int,
+) -> Packed {
+  packing.pack(groups, model, precisions_for(groups, model, sight_lines, budget_bytes))
+}
+
+fn precisions_for(
+  groups: Hierarchy,
+  model: Model,
+  sight_lines: [Ray],
+  budget_bytes: Int,
+) -> List<Precision> {
+  spare = budget_bytes - header_size - packing.bare_size(groups)
+  budget.allocate(bids_for(groups, model, sight_lines), groups.counts, spare)
+}
+
+fn bids_for(groups: Hierarchy, model: Model, sight_lines: [Ray]) -> List<Bid> {
+  waste.estimate(groups, model, parallel.map(sight_lines, ray => Probe(ray, model.grid)))
+}
+
+// For the same parts and sight lines, a larger budget never takes a bit from any node.
+pub proof fn larger_budget_keeps_every_bit(
+  groups: Hierarchy,
+  model: Model,
+  sight_lines: [Ray],
+  small: Int,
+  large: Int,
+) {
+  require small <= large
+
+  claim if precisions_for(groups, model, sight_lines, small) returns coarse {
+    if precisions_for(groups, model, sight_lines, large) returns fine {
+      budget.is_as_fine(fine, coarse)
+    }
+  } by {
+    spec fixed = header_size + packing.bare_size(groups)
+    budget.more_bytes_keep_every_bit(
+      bids_for(groups, model, sight_lines),
+      groups.counts,
+      small - fixed,
+      large - fixed,
+    )
+  }
+}
