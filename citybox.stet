@@ -54,7 +54,7 @@ pub fn budget_for(part_count: Size, bits: Bits) -> Size { build.plain_size(part_
 // where it would for random lines.
 pub fn Tree.new(parts: [Bounds], budget_bytes: Int, sight_lines: [Ray] = []) -> Tree
     fails BuildError {
-  tested claim if succeeds { result.size_in_bytes() <= budget_bytes }
+  claim if succeeds { result.size_in_bytes() <= budget_bytes }
   claim succeeds == (parts.all(is_sound) and budget_bytes >= budget_for(parts.size, 1))
   claim if fails :bad_part(number) { is_first_bad(parts, number) }
   claim if fails :budget_too_small(least) {

@@ -46,6 +46,8 @@ pub fn packed_within(
   sight_lines: [Ray],
   budget_bytes: Int,
 ) -> Packed {
+  claim header_size + result.bytes.size <= budget_bytes
+
   packing.pack(groups, model, precisions_for(groups, model, sight_lines, budget_bytes))
 }
 

@@ -92,17 +92,51 @@ pub inline fn Branch.holds_leaves(self) -> Bool { not @foliage.leaves.is_empty()
 
 // The branches are listed breadth first from the root. The leaves are numbered after them.
 // `counts` has each node's number of children.
-pub data Hierarchy { branches: List<Branch>, counts: List<ChildCount> }
+pub type Hierarchy { pub readonly branches: List<Branch>, pub readonly counts: List<ChildCount> }
+  claim @counts.size == @branches.size + leaf_count(@branches)
+  claim every i in 0..@branches.size { is_numbered(@branches, @counts, i) }
+
+pub spec fn leaf_count(branches: [Branch]) -> Int {
+  claim result >= 0
+
+  branches.sum(branch => branch.foliage.leaves.size)
+}
+
+// A branch's leaves come after those of the branches before it, and all have their counts listed.
+pub spec fn is_numbered(branches: [Branch], counts: [ChildCount], i: Int) -> Bool {
+  require 0 <= i < branches.size
+
+  branch = branches[i]
+  i < counts.size
+    and counts[i] == branch.count
+    and if branch.holds_leaves() {
+      branch.first == branches.size + leaf_count(branches[..i])
+        and branch.first + branch.foliage.leaves.size <= counts.size
+        and every lane, leaf in branch.foliage.leaves { counts[branch.first + lane] == leaf.count }
+    }
+}
 
 pub inline fn Hierarchy.node_count(self) -> Size { @counts.size }
 
 // Numbers the leaves.
 pub fn Hierarchy.new(take branches: List<Branch>) -> Hierarchy {
   var counts = branches.map(branch => branch.count)
-  for edit branch in branches {
-    if not branch.holds_leaves() { continue }
-    branch.first = counts.size
-    for leaf in branch.foliage.leaves { counts.push(leaf.count) }
+  for i in 0..branches.size {
+    invariant branches.size == old branches.size
+    invariant counts.size == branches.size + leaf_count(branches[..i])
+    invariant every later in i..branches.size { counts[later] == branches[later].count }
+    invariant every earlier in 0..i { is_numbered(branches, counts, earlier) }
+
+    if not branches[i].holds_leaves() { continue }
+    spec (was, listed) = (branches, counts)
+    branches[i].first = counts.size
+    for lane, leaf in branches[i].foliage.leaves {
+      invariant counts == listed + branches[i].foliage.leaves[..lane].map(each => each.count)
+
+      counts.push(leaf.count)
+    }
+
+    prove every end in 0..=branches.size { leaf_count(branches[..end]) == leaf_count(was[..end]) }
   }
 
   Hierarchy { branches, counts }

@@ -1,9 +1,9 @@
 // Writes a hierarchy in the format that packed.stet describes.
 import parallel
-import ./budget { Precision }
+import ./budget { Precision, offsets_size, spent }
 import ./geometry { per_axis }
 import ./grid { GridBox }
-import ./hierarchy { Branch, Hierarchy }
+import ./hierarchy { Branch, Hierarchy, leaf_count }
 import ./model { Model }
 import ./numbers { Form }
 import ./packed { Packed, address_size, head_size, link_size, padding }
@@ -13,14 +13,25 @@ import ./span { Ruler, Span }
 
 // Returns the size of a tree that has no bits for any offset.
 pub fn bare_size(tree: Hierarchy) -> Size {
+  claim result == tree.counts.size * head_size + tails_size(tree.branches) + padding
+
   tails = tree.branches.sum(branch => links_size(branch.count) + branch.foliage.numbers_size())
   tree.node_count() * head_size + tails + padding
+}
+
+// The bytes of some branches' links, and of their leaves' part numbers.
+pub spec fn tails_size(branches: [Branch]) -> Int {
+  branches.sum(
+    branch => address_size + Int(branch.count) * link_size + branch.foliage.numbers_size()
+  )
 }
 
 inline fn links_size(count: Size) -> Size { address_size + count * link_size }
 
 // Returns the size of a node's head and offsets.
 inline fn boxes_size(count: ChildCount, precision: Precision) -> Size {
+  claim result == head_size + offsets_size(count, precision)
+
   [x, y, z] = precision
   head_size + pairs_size(count, x) + pairs_size(count, y) + pairs_size(count, z)
 }
@@ -28,6 +39,12 @@ inline fn boxes_size(count: ChildCount, precision: Precision) -> Size {
 // Packs a hierarchy, with `precisions[i]` for the children of its node i.
 pub fn pack(tree: Hierarchy, model: Model, precisions: [Precision]) -> Packed {
   require precisions.size == tree.node_count()
+
+  claim result.bytes.size
+    == tree.counts.size * head_size
+      + tails_size(tree.branches)
+      + padding
+      + spent(tree.counts, precisions, precisions.size)
 
   part_count = model.parts.size
   root = tree.branches.first() else {
@@ -37,12 +54,7 @@ pub fn pack(tree: Hierarchy, model: Model, precisions: [Precision]) -> Packed {
 
   // Stretch i is branch i, and stretch count + i is that branch's leaves.
   count = tree.branches.size
-  var bounds: List<Int> = [0]
-  bounds.reserve_exact(2 * count)
-  for i, size in parallel.filled_by(2 * count, i => stretch_size(tree, precisions, i)) {
-    bounds.push(bounds[i] + size)
-  }
-
+  bounds = stretch_bounds(tree, precisions)
   job = Job { tree, model, precisions, bounds, decoded: decode_branches(tree, precisions) }
   var bytes = List.filled(bounds[2 * count] + padding, u8(0))
   parallel.parts(edit bytes[..bounds[2 * count]], bounds, (i, edit out) => {
@@ -56,7 +68,46 @@ pub fn pack(tree: Hierarchy, model: Model, precisions: [Precision]) -> Packed {
   Packed { bytes, part_count, box: root.box, root_count: root.count }
 }
 
+// Returns where each stretch starts, and where the last one ends.
+fn stretch_bounds(tree: Hierarchy, precisions: [Precision]) -> List<Int> {
+  require precisions.size == tree.node_count()
+
+  claim result.size == 2 * tree.branches.size + 1
+  claim every i, start in result { start == stretch_start(tree, precisions, i) }
+
+  var bounds: List<Int> = [0]
+  bounds.reserve_exact(2 * tree.branches.size)
+  for i, size in parallel.filled_by(
+    2 * tree.branches.size,
+    i => stretch_size(tree, precisions, i),
+  ) {
+    invariant bounds.size == i + 1
+    invariant every k, start in bounds { start == stretch_start(tree, precisions, k) }
+
+    bounds.push(bounds[i] + size)
+  }
+
+  bounds
+}
+
+// Adds up the nodes before a stretch, and their links and part numbers.
+spec fn stretch_start(tree: Hierarchy, precisions: [Precision], i: Int) -> Int {
+  require 0 <= i <= 2 * tree.branches.size
+
+  branches = tree.branches[..min(i, tree.branches.size)]
+  twigs = tree.branches[..max(i - tree.branches.size, 0)]
+  nodes = branches.size + leaf_count(twigs)
+  nodes * head_size
+    + spent(tree.counts, precisions, nodes)
+    + branches.sum(branch => address_size + Int(branch.count) * link_size)
+    + twigs.sum(branch => branch.foliage.numbers_size())
+}
+
 fn stretch_size(tree: Hierarchy, precisions: [Precision], i: Size) -> Size {
+  require precisions.size == tree.node_count(), i < 2 * tree.branches.size
+
+  claim result == stretch_start(tree, precisions, i + 1) - stretch_start(tree, precisions, i)
+
   if tree.branches.get(i) is some(branch) {
     return boxes_size(branch.count, precisions[i]) + links_size(branch.count)
   }
@@ -64,6 +115,12 @@ fn stretch_size(tree: Hierarchy, precisions: [Precision], i: Size) -> Size {
   parent = tree.branches[i - tree.branches.size]
   var size = parent.foliage.numbers_size()
   for lane, leaf in parent.foliage.leaves {
+    invariant size
+      == parent.foliage.numbers_size()
+        + lane * head_size
+        + spent(tree.counts, precisions, parent.first + lane)
+        - spent(tree.counts, precisions, parent.first)
+
     size += boxes_size(leaf.count, precisions[parent.first + lane])
   }
 
