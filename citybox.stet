@@ -82,10 +82,12 @@ pub fn Tree.new(parts: [Bounds], budget_bytes: Int, sight_lines: [Ray] = []) -> 
 
 // These name what a build makes of some good parts, for its claims.
 fn model_of(parts: [Bounds]) -> Model {
-  Model { parts, grid: Grid(bundles.enclose(bundles.of(parts) else [])) }
+  Model { parts, grid: Grid(bundles.enclose(bundles.of(parts) else panic("a part is bad"))) }
 }
 
-fn groups_of(parts: [Bounds]) -> Hierarchy { grouped(model_of(parts), bundles.of(parts) else []) }
+fn groups_of(parts: [Bounds]) -> Hierarchy {
+  grouped(model_of(parts), bundles.of(parts) else panic("a part is bad"))
+}
 
 // This is worded apart from the code's own test, so that one slip can't change both.
 spec fn is_sound(part: Bounds) -> Bool {
@@ -100,6 +102,7 @@ spec fn is_first_bad(parts: [Bounds], number: Int) -> Bool {
 
 fn checked_bundles(parts: [Bounds]) -> List<List<Bundle>> fails BuildError {
   claim succeeds == parts.all(is_sound)
+  claim if succeeds { bundles.parts_in_all(result) == range_list(0, parts.size) }
   claim if fails problem { problem is :bad_part(number) and is_first_bad(parts, number) }
 
   if bundles.of(parts) is some(runs) { return runs }

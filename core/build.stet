@@ -34,6 +34,10 @@ pub fn plain_size(part_count: Size, bits: Bits) -> Size {
 
 // Returns a compact hierarchy, or a full one if that wouldn't fit the least budget.
 pub fn grouped(model: Model, take runs: List<List<Bundle>>) -> Hierarchy {
+  proved require bundles.parts_in_all(runs) == range_list(0, model.parts.size)
+
+  claim result.has_each_part_once(model.parts.size)
+
   compact = grouping.group(model, runs, :compact)
   if header_size + packing.bare_size(compact) <= plain_size(model.parts.size, 1) { return compact }
 

@@ -17,11 +17,19 @@ const parts_per_job = 512 * max_bundle_size
 
 pub data Bundle { box: Bounds, first: Size, count: Size }
 
+// Lists the parts of some bundles.
+pub spec fn parts_in(bundles: [Bundle]) -> [Int] {
+  bundles.flat_map(bundle => range_list(bundle.first, bundle.first + bundle.count))
+}
+
+pub spec fn parts_in_all(jobs: [List<Bundle>]) -> [Int] { jobs.flat_map(job => parts_in(job)) }
+
 pub inline fn is_good(part: Bounds) -> Bool { part.is_finite() and part.is_ordered() }
 
 // Returns bundles that cover the parts in order, or none if a part isn't good.
 pub fn of(parts: [Bounds]) -> List<List<Bundle>>? {
   claim (result is not none) == parts.all(is_good)
+  claim if result is some(all) { parts_in_all(all) == range_list(0, parts.size) }
 
   jobs = parallel.filled_by(parts.size.ceil_div(parts_per_job), job => {
     bundles_in(parts.chunk_up_to(job, parts_per_job), job * parts_per_job)
@@ -38,15 +46,25 @@ pub fn of(parts: [Bounds]) -> List<List<Bundle>>? {
   }
 
   var all = List<List<Bundle>>()
-  for job in take jobs { all.push(try job) }
+  for i, job in take jobs {
+    invariant parts_in_all(all) == range_list(0, min(i * parts_per_job, parts.size))
+
+    all.push(try job)
+  }
+
   all
 }
 
 simd fn bundles_in(parts: [Bounds], first: Size) -> List<Bundle>? {
   claim (result is not none) == parts.all(is_good)
+  claim if result is some(all) { parts_in(all) == range_list(first, first + parts.size) }
 
   var bundles = List<Bundle>()
-  for start in 0..parts.size by max_bundle_size {
+  for i in 0..parts.size.ceil_div(max_bundle_size) {
+    invariant parts_in(bundles) == range_list(first, first + min(i * max_bundle_size, parts.size))
+    invariant parts[..min(i * max_bundle_size, parts.size)].all(is_good)
+
+    start = i * max_bundle_size
     run = parts[start..min(start + max_bundle_size, parts.size)]
     if not run.all(is_good) { return none }
     add_run(run, first + start, max_cuts, edit bundles)
@@ -58,6 +76,8 @@ simd fn bundles_in(parts: [Bounds], first: Size) -> List<Bundle>? {
 // allow(may-not-terminate): each call has a cut less.
 simd fn add_run(run: [Bounds], first: Size, cuts: Int, edit bundles: List<Bundle>) {
   require 1 <= run.size <= max_bundle_size
+
+  claim parts_in(bundles) == parts_in(old bundles) + range_list(first, first + run.size)
 
   var costs_after = [0.0; max_bundle_size], box = run[run.size - 1]
   for at in reverse 0..run.size {

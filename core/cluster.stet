@@ -3,7 +3,7 @@
 //
 // Of all the ways to do that, it finds the one whose branches have the least area in all.
 import ./grid { GridBox }
-import ./hierarchy { Branch, Foliage, Hierarchy }
+import ./hierarchy { Branch, Foliage, Hierarchy, parts_held }
 import ./row { ChildCount, fan_out }
 
 pub type Cluster { box: GridBox, contents: Contents }
@@ -14,15 +14,27 @@ type Contents = twig(Foliage) | pair(Box<Cluster>, Box<Cluster>, Costs)
 // its parent.
 type Costs = [F32; fan_out]
 
+// Lists the parts in a cluster's leaves.
+pub spec fn Cluster.parts(self) -> [Int] {
+  match @contents {
+    :twig(foliage) => foliage.parts
+    :pair(first, second, _) => first.value.parts() + second.value.parts()
+  }
+}
+
 inline fn Cluster.costs(self) -> Costs {
   if @contents is :pair(_, _, costs) { costs } else { [0.0; fan_out] }
 }
 
 pub fn Cluster.twig(box: GridBox, take foliage: Foliage) -> Cluster {
+  claim result.parts() == foliage.parts
+
   Cluster { box, contents: :twig(foliage) }
 }
 
 pub fn Cluster.pair(take first: Cluster, take second: Cluster) -> Cluster {
+  claim result.parts() == first.parts() + second.parts()
+
   (first_costs, second_costs) = (first.costs(), second.costs())
   box = first.box.union(second.box)
   var costs = [F32(box.area()) + share(first_costs, second_costs, fan_out).cost; fan_out]
@@ -48,11 +60,18 @@ inline fn share(first: Costs, second: Costs, lanes: Int) -> Share {
 }
 
 pub fn Cluster.into_hierarchy(take self) -> Hierarchy {
+  claim is_permutation(parts_held(result.branches), @parts())
+
   var branches = List<Branch>(), waiting = Deque<Box<Cluster>>()
   waiting.push_back(Box.of(self))
 
   // allow(may-not-terminate): each cluster is replaced by smaller ones.
   while waiting.pop_front() is some(cluster) {
+    invariant is_permutation(
+      parts_held(branches) + parts_waiting(waiting.items()),
+      (old self).parts(),
+    )
+
     Cluster { box, contents } = take cluster.value
     match take contents {
       :twig(foliage) =>
@@ -69,6 +88,10 @@ pub fn Cluster.into_hierarchy(take self) -> Hierarchy {
   Hierarchy(branches)
 }
 
+spec fn parts_waiting(clusters: [Box<Cluster>]) -> [Int] {
+  clusters.flat_map(cluster => cluster.value.parts())
+}
+
 // Queues the children that two clusters become, in this many lanes at most.
 // allow(may-not-terminate): each call has fewer lanes.
 fn enqueue_both(
@@ -77,6 +100,9 @@ fn enqueue_both(
   lanes: Int,
   edit waiting: Deque<Box<Cluster>>,
 ) {
+  claim parts_waiting(waiting.items())
+    == parts_waiting((old waiting).items()) + first.value.parts() + second.value.parts()
+
   first_lanes = share(first.costs(), second.costs(), lanes).first_lanes
   enqueue(first, first_lanes, edit waiting)
   enqueue(second, lanes - first_lanes, edit waiting)
@@ -84,6 +110,9 @@ fn enqueue_both(
 
 // allow(may-not-terminate): each call has fewer lanes.
 fn enqueue(take cluster: Box<Cluster>, lanes: Int, edit waiting: Deque<Box<Cluster>>) {
+  claim parts_waiting(waiting.items())
+    == parts_waiting((old waiting).items()) + (old cluster).value.parts()
+
   if cluster.costs()[lanes - 1] == cluster.costs()[0] { return waiting.push_back(cluster) }
 
   :pair(first, second, _) = (take cluster.contents) else panic("a twig's costs are all equal")

@@ -110,6 +110,8 @@ pub data Halves { at: Size, first: Sides, second: Sides }
 pub simd fn cheaply(edit items: [Item], box: Sides) -> Halves? {
   require items.size >= 4
 
+  claim is_permutation(items, old items)
+
   places = bins_of(items, box)
   var all = [Bins {}; bin_count]
   for i, item in items {
@@ -173,12 +175,32 @@ pub simd fn cheaply(edit items: [Item], box: Sides) -> Halves? {
 pub fn evenly(edit items: [Item], box: Sides) -> Halves {
   require items.size > fan_out
 
+  claim is_permutation(items, old items)
+  claim 0 < result.at < items.size and result.at % fan_out == 0
+  claim if items.size > fan_out * fan_out { result.at % (fan_out * fan_out) == 0 }
+
   unit = if items.size > fan_out * fan_out { fan_out * fan_out } else { fan_out }
   at = items.size.ceil_div(unit) / 2 * unit
   axis = [0, 1, 2].find_max_by(axis => box.length(axis)) else 0
-  sorted.select_nth(edit items, at, (a, b) => {
-    a.sides.low(axis) + a.sides.high(axis) < b.sides.low(axis) + b.sides.high(axis)
-  })
+  var middles = items.map(item => item.sides.middle(axis))
+  sorted.select_nth(edit middles, at, (a, b) => a < b)
 
+  // Items that tie with the first of the second half may go on either side.
+  lower = move_ahead(edit items, item => item.sides.middle(axis) < middles[at])
+  _ = move_ahead(edit items[lower..], item => item.sides.middle(axis) == middles[at])
   Halves { at, first: summarize(items[..at]).box, second: summarize(items[at..]).box }
+}
+
+// Moves some items ahead of the rest, and returns how many there are.
+inline fn move_ahead(edit items: [Item], is_first: fn(Item) -> Bool) -> Size {
+  claim is_permutation(items, old items) and result <= items.size
+
+  var at = 0
+  for i in 0..items.size {
+    is_moved = is_first(items[i])
+    items.swap(i, at)
+    at += Int(is_moved)
+  }
+
+  at
 }

@@ -1,12 +1,13 @@
 // Groups parts into a hierarchy, by cutting them in two until each set fits in a leaf.
 import parallel
-import ./bundles { Bundle }
+import ./bundles { Bundle, parts_in, parts_in_all }
 import ./cluster { Cluster }
 import ./cut
-import ./hierarchy { Foliage, Hierarchy }
-import ./item { Item, Sides, summarize }
+import ./hierarchy { Foliage, Hierarchy, Sprout, items_in }
+import ./item { Item, Sides, parts_of, summarize }
 import ./model { Model }
-import ./row { ChildCount, fan_out }
+import ./numbers
+import ./row { fan_out }
 
 // A `compact` tree is quicker to search. A `full` one fills its nodes, so it always fits the least
 // budget.
@@ -25,6 +26,10 @@ const smallest_bundled_set = 512
 const loose_share: F32 = 0.4
 
 pub fn group(model: Model, take bundles: List<List<Bundle>>, shape: Shape) -> Hierarchy {
+  proved require parts_in_all(bundles) == range_list(0, model.parts.size)
+
+  claim result.has_each_part_once(model.parts.size)
+
   if model.parts.is_empty() { return Hierarchy([]) }
 
   var items = items_of(model, bundles)
@@ -33,21 +38,45 @@ pub fn group(model: Model, take bundles: List<List<Bundle>>, shape: Shape) -> Hi
 }
 
 fn items_of(model: Model, take bundles: List<List<Bundle>>) -> List<Item> {
+  claim parts_of(result) == parts_in_all(bundles)
+
   var bounds: List<Int> = [0]
-  for i, job in bundles { bounds.push(bounds[i] + job.size) }
+  for i, job in bundles {
+    invariant bounds.size == i + 1 and bounds[0] == 0
+    invariant every k in 0..i { bounds[k + 1] == bounds[k] + bundles[k].size }
+
+    bounds.push(bounds[i] + job.size)
+  }
 
   var items = List.filled(bounds[bundles.size], Item.blank())
   parallel.parts(edit items, bounds, (job, edit out) => {
-    for i, bundle in bundles[job] {
-      out[i] = Item.of_box(model.grid.covering(bundle.box), bundle.first, bundle.count)
-    }
+    invariant parts_of(items[..bounds[job]]) == parts_in_all(bundles[..job])
+
+    spec before = items
+    snap_into(edit out, model, bundles[job])
+    prove items[..bounds[job + 1]] == before[..bounds[job]] + out
   })
 
   items
 }
 
+inline fn snap_into(edit out: [Item], model: Model, bundles: [Bundle]) {
+  require out.size == bundles.size
+
+  claim parts_of(out) == parts_in(bundles)
+
+  for i, bundle in bundles {
+    invariant parts_of(out[..i]) == parts_in(bundles[..i])
+
+    out[i] = Item.of_box(model.grid.covering(bundle.box), bundle.first, bundle.count)
+  }
+}
+
 // allow(may-not-terminate): each call has fewer bundles, or fewer parts.
 fn cluster_of(model: Model, edit items: [Item], cheap_cuts: Int) -> Cluster {
+  claim is_permutation(result.parts(), parts_of(old items))
+
+  proof item.has_no_bundles(items)
   set = summarize(items)
   has_bundles = items.size < set.part_count
   if not has_bundles and items.size < smallest_parallel_job {
@@ -59,23 +88,29 @@ fn cluster_of(model: Model, edit items: [Item], cheap_cuts: Int) -> Cluster {
   // If few bundles would be left, all are opened, so that a long list is only copied once. With an
   // area of 0, every bundle is loose.
   var loose_area = loose_share * set.box.area()
-  size_when_opened = opened_size(items, loose_area)
-  if set.part_count < smallest_bundled_set or size_when_opened > set.part_count / 4 {
+  size_if_opened = opened_size(items, loose_area)
+  if set.part_count < smallest_bundled_set or size_if_opened > set.part_count / 4 {
     loose_area = 0.0
   }
 
-  must_open = has_bundles and (loose_area == 0.0 or size_when_opened > items.size)
+  must_open = has_bundles and (loose_area == 0.0 or size_if_opened > items.size)
   cheap = if cheap_cuts > 0 and not must_open { cut.cheaply(edit items, set.box) } else { none }
   if has_bundles and cheap is none {
+    proof item.reordered_parts(items, old items)
     var opened = open(model, items, if must_open { loose_area } else { 0.0 })
     return cluster_of(model, edit opened, cheap_cuts)
   }
 
   halves = cheap else cut.evenly(edit items, set.box)
+  proof item.reordered_parts(items, old items)
+  spec cut_items = items
   var both = parallel.map_parts(edit items, [0, halves.at, items.size], (_, edit half) => {
     cluster_of(model, edit half, cheap_cuts - 1)
   })
 
+  prove is_permutation(both[0].parts(), parts_of(cut_items[..halves.at]))
+  prove is_permutation(both[1].parts(), parts_of(cut_items[halves.at..]))
+  prove parts_of(cut_items) == parts_of(cut_items[..halves.at]) + parts_of(cut_items[halves.at..])
   second = both.remove(1)
   Cluster.pair(both.remove(0), second)
 }
@@ -84,28 +119,53 @@ inline fn is_loose(item: Item, loose_area: F32) -> Bool {
   item.count() > 1 and item.sides.area() > loose_area
 }
 
+spec fn size_when_opened(items: [Item], loose_area: F32) -> Int {
+  items.sum(item => if is_loose(item, loose_area) { item.count() } else { 1 })
+}
+
 simd fn opened_size(items: [Item], loose_area: F32) -> Int {
+  claim result == size_when_opened(items, loose_area)
+
   items.sum(item => if is_loose(item, loose_area) { item.count() } else { 1 })
 }
 
 // Replaces each loose bundle with its parts.
 fn open(model: Model, items: [Item], loose_area: F32) -> List<Item> {
+  claim parts_of(result) == parts_of(items)
+
   var bounds: List<Int> = [0]
-  for job in items.chunks(items_per_job) {
-    bounds.push(bounds[bounds.size - 1] + opened_size(job, loose_area))
+  for job in 0..items.size.ceil_div(items_per_job) {
+    invariant bounds.size == job + 1 and bounds[0] == 0
+    invariant every k in 0..job {
+      bounds[k + 1] == bounds[k] + size_when_opened(items.chunk_up_to(k, items_per_job), loose_area)
+    }
+
+    bounds.push(bounds[job] + opened_size(items.chunk_up_to(job, items_per_job), loose_area))
   }
 
   var opened = List.filled(bounds[bounds.size - 1], Item.blank())
   parallel.parts(edit opened, bounds, (job, edit out) => {
+    invariant parts_of(opened[..bounds[job]])
+      == parts_of(items[..min(job * items_per_job, items.size)])
+
+    spec before = opened
     open_into(edit out, model, items.chunk_up_to(job, items_per_job), loose_area)
+    prove opened[..bounds[job + 1]] == before[..bounds[job]] + out
   })
 
   opened
 }
 
 simd fn open_into(edit out: [Item], model: Model, items: [Item], loose_area: F32) {
+  proved require out.size == size_when_opened(items, loose_area)
+
+  claim parts_of(out) == parts_of(items)
+
   var at = 0
   for i, item in items {
+    invariant at == size_when_opened(items[..i], loose_area)
+    invariant at <= out.size and parts_of(out[..at]) == parts_of(items[..i])
+
     if not is_loose(item, loose_area) {
       out[at] = item
       at += 1
@@ -116,18 +176,34 @@ simd fn open_into(edit out: [Item], model: Model, items: [Item], loose_area: F32
       for k in 0..later.count() { model.parts.prefetch(later.first() + k) }
     }
 
-    end = item.first() + item.count()
-    for first in item.first()..end by fan_out {
-      count = min(fan_out, end - first)
-      boxes = model.boxes(count, lane => first + lane)
-      for lane in 0..count { out[at + lane] = Item.of_lane(boxes, lane, first + lane) }
-      at += count
-    }
+    spec done = out[..at]
+    list_parts(edit out[at..at + item.count()], model, item.first())
+    prove out[..at + item.count()] == done + out[at..at + item.count()]
+    at += item.count()
   }
 }
 
-// A leaf that has no twig yet. Its items come straight after those of the one before it.
-data Sprout { box: Sides, count: Size }
+// Fills `out` with consecutive parts.
+inline fn list_parts(edit out: [Item], model: Model, first: Size) {
+  claim parts_of(out) == range_list(first, first + out.size)
+
+  for row in 0..out.size.ceil_div(fan_out) {
+    invariant every k in 0..min(row * fan_out, out.size) {
+      out[k].first() == first + k and out[k].count() == 1
+    }
+
+    at = row * fan_out
+    count = min(fan_out, out.size - at)
+    boxes = model.boxes(count, lane => first + at + lane)
+    for lane in 0..count {
+      invariant every k in 0..at + lane { out[k].first() == first + k and out[k].count() == 1 }
+
+      out[at + lane] = Item.of_lane(boxes, lane, first + at + lane)
+    }
+  }
+
+  proof item.has_no_bundles(out)
+}
 
 // Returns the items' cluster. But if they make few enough leaves for one twig, it adds those to
 // `leaves` instead, since their neighbors may fit in that twig too.
@@ -139,6 +215,14 @@ fn divide(
   cheap_cuts: Int,
   edit leaves: List<Sprout>,
 ) -> Cluster? {
+  claim is_permutation(items, old items)
+  claim (old leaves).is_prefix_of(leaves)
+  claim if result is some(cluster) {
+    leaves.size == old leaves.size and is_permutation(cluster.parts(), firsts(old items))
+  } else {
+    items_in(leaves[old leaves.size..]) == items.size
+  }
+
   if items.size <= fan_out {
     leaves.push(Sprout { box, count: items.size })
     return none
@@ -147,9 +231,12 @@ fn divide(
   cheap = if cheap_cuts > 0 { cut.cheaply(edit items, box) } else { none }
   halves = cheap else cut.evenly(edit items, box)
   start = leaves.size
+  spec cut_items = items
   first = divide(model, edit items[..halves.at], halves.first, cheap_cuts - 1, edit leaves)
   middle = leaves.size
   second = divide(model, edit items[halves.at..], halves.second, cheap_cuts - 1, edit leaves)
+  prove is_permutation(items[..halves.at], cut_items[..halves.at])
+  prove is_permutation(items[halves.at..], cut_items[halves.at..])
   if first is none and second is none and leaves.size - start <= fan_out { return none }
 
   pair = Cluster.pair(
@@ -157,18 +244,21 @@ fn divide(
     second else twig(model, items[halves.at..], halves.second, leaves[middle..]),
   )
 
+  proof permutation_map(items[..halves.at], cut_items[..halves.at], item => item.first())
+  proof permutation_map(items[halves.at..], cut_items[halves.at..], item => item.first())
+  proof permutation_map(cut_items, old items, item => item.first())
+  prove firsts(cut_items) == firsts(cut_items[..halves.at]) + firsts(cut_items[halves.at..])
+  prove is_permutation(pair.parts(), firsts(cut_items))
   leaves.truncate(start)
   pair
 }
 
 simd fn twig(model: Model, items: [Item], box: Sides, leaves: [Sprout]) -> Cluster {
-  var at = 0
-  foliage = Foliage(box.box(), ChildCount(leaves.size), model.parts.size, (lane, edit parts) => {
-    leaf = leaves[lane]
-    for i, item in items[at..at + leaf.count] { parts[i] = item.first() }
-    at += leaf.count
-    (leaf.box.box(), ChildCount(leaf.count))
-  })
+  proved require items_in(leaves) == items.size
 
-  Cluster.twig(box.box(), foliage)
+  claim result.parts() == firsts(items)
+
+  Cluster.twig(box.box(), Foliage(box.box(), items, leaves, numbers.width_for(model.parts.size)))
 }
+
+spec fn firsts(items: [Item]) -> [Int] { items.map(item => item.first()) }

@@ -1,6 +1,8 @@
 import random
 import ./geometry { Bounds }
+import ./grid { GridBox }
 import ./samples
+import ./span { Span }
 
 fn plate(x: Int, y: Int, length: Int) -> Bounds {
   Bounds { low: [F64(x), F64(y), 0.0], high: [F64(x + length), F64(y + length), 1000.0] }
@@ -105,4 +107,14 @@ test "roads are set apart at the root" {
   expect tree.branches[root.first..root.first + root.count].any(child => {
     child.holds_leaves() and child.foliage.parts_of(0).sorted() == List.filled_by(8, i => 4096 + i)
   })
+}
+
+test "an even cut puts the lower middles first, however many tie" (places: [u8; 40]) {
+  var items = List.filled_by(40, i => {
+    cell = i32(places[i] % 8)
+    Item.of_box(GridBox { spans: [Span { low: cell, high: cell }; 3] }, i, 1)
+  })
+
+  halves = cut.evenly(edit items, summarize(items).box)
+  expect halves.at == 16 and halves.first.high(0) <= halves.second.low(0)
 }

@@ -4,6 +4,7 @@
 // them.
 import ./geometry { per_axis }
 import ./grid { GridBox }
+import ./item { Item, Sides }
 import ./model { Model }
 import ./numbers { Form }
 import ./row { ChildCount, Lanes, Row, fan_out }
@@ -17,36 +18,58 @@ inline fn finest_rulers(box: GridBox) -> [Ruler; 3] {
   per_axis(axis => Ruler(box.spans[axis], max_bits))
 }
 
+// A leaf that has no twig yet. Its items come straight after those of the one before it.
+pub data Sprout { box: Sides, count: Size }
+
+pub spec fn items_in(sprouts: [Sprout]) -> Int { sprouts.sum(sprout => sprout.count) }
+
 // The leaves of one branch, and their coded part numbers, one leaf's after another's.
 pub type Foliage {
   pub readonly leaves: List<Leaf> = [],
   coded: List<u8> = [],
   whole_width: Size = 0,
+  pub readonly parts: ProofOnly<List<Int>> = proof_only([]),
 }
 
-// Makes `count` leaves within a box. `leaf_at` puts a leaf's parts in the array that it's given.
+// Makes the leaves of some items within a box. None of the items may be a bundle.
 pub inline fn Foliage.new(
   box: GridBox,
-  count: ChildCount,
-  part_count: Size,
-  leaf_at: fn(Size, edit [Int; fan_out]) -> (GridBox, ChildCount),
+  items: [Item],
+  sprouts: [Sprout],
+  whole_width: Size,
 ) -> Foliage {
-  whole_width = numbers.width_for(part_count)
+  proved require items_in(sprouts) == items.size
+
+  claim result.leaves.size == sprouts.size
+  claim result.parts == items.map(item => item.first())
+  claim 8 * result.numbers_size() <= items.size * whole_width + 7 * sprouts.size
+
   rulers = finest_rulers(box)
-  var coded = [u8(0); fan_out * fan_out * 8], parts = [0; fan_out], size = 0
-  leaves = List.filled_by(count, lane => {
-    (own, part_total) = leaf_at(lane, edit parts)
-    form = numbers.write(edit coded[size..], parts[..part_total], whole_width)
-    size += numbers.size(form, part_total, whole_width)
-    Leaf {
+  var leaves = List<Leaf>(), coded = [u8(0); fan_out * fan_out * 8], parts = [0; fan_out]
+  var at = 0, size = 0
+  leaves.reserve_exact(sprouts.size)
+  for lane, sprout in sprouts {
+    invariant leaves.size == lane and at == items_in(sprouts[..lane])
+    invariant 0 <= 8 * size <= at * whole_width + 7 * lane
+
+    for i, item in items[at..at + sprout.count] { parts[i] = item.first() }
+    form = numbers.write(edit coded[size..], parts[..sprout.count], whole_width)
+    (at, size) = (at + sprout.count, size + numbers.size(form, sprout.count, whole_width))
+    own = sprout.box.box()
+    leaves.push(Leaf {
       low: per_axis(axis => u8(rulers[axis].offset(own.spans[axis].low))),
       high: per_axis(axis => u8(rulers[axis].offset(own.spans[axis].high))),
-      count: part_total,
+      count: ChildCount(sprout.count),
       form,
-    }
-  })
+    })
+  }
 
-  Foliage { leaves, coded: copy coded[..size + numbers.padding], whole_width }
+  Foliage {
+    leaves,
+    coded: copy coded[..size + numbers.padding],
+    whole_width,
+    parts: proof_only(items.map(item => item.first())),
+  }
 }
 
 pub inline fn Foliage.numbers_size(self) -> Size { max(@coded.size - numbers.padding, 0) }
@@ -102,6 +125,15 @@ pub spec fn leaf_count(branches: [Branch]) -> Int {
   branches.sum(branch => branch.foliage.leaves.size)
 }
 
+// Lists the parts in the leaves of some branches.
+pub spec fn parts_held(branches: [Branch]) -> [Int] {
+  branches.flat_map(branch => branch.foliage.parts)
+}
+
+pub spec fn Hierarchy.has_each_part_once(self, part_count: Int) -> Bool {
+  is_permutation(parts_held(@branches), range_list(0, part_count))
+}
+
 // A branch's leaves come after those of the branches before it, and all have their counts listed.
 pub spec fn is_numbered(branches: [Branch], counts: [ChildCount], i: Int) -> Bool {
   require 0 <= i < branches.size
@@ -118,11 +150,23 @@ pub spec fn is_numbered(branches: [Branch], counts: [ChildCount], i: Int) -> Boo
 
 pub inline fn Hierarchy.node_count(self) -> Size { @counts.size }
 
+// Only the number of a branch's first leaf may differ.
+pub spec fn is_renumbered(now: Branch, was: Branch) -> Bool {
+  identical(now.box, was.box)
+    and now.count == was.count
+    and identical(now.foliage, was.foliage)
+    and (now.holds_leaves() or now.first == was.first)
+}
+
 // Numbers the leaves.
 pub fn Hierarchy.new(take branches: List<Branch>) -> Hierarchy {
+  claim result.branches.size == old branches.size
+  claim every i, branch in result.branches { is_renumbered(branch, (old branches)[i]) }
+
   var counts = branches.map(branch => branch.count)
   for i in 0..branches.size {
     invariant branches.size == old branches.size
+    invariant every k, branch in branches { is_renumbered(branch, (old branches)[k]) }
     invariant counts.size == branches.size + leaf_count(branches[..i])
     invariant every later in i..branches.size { counts[later] == branches[later].count }
     invariant every earlier in 0..i { is_numbered(branches, counts, earlier) }

@@ -25,6 +25,10 @@ pub inline fn Sides.union(self, other: Sides) -> Sides {
 pub inline fn Sides.low(self, axis: Axis) -> Int { @lanes[axis] }
 pub inline fn Sides.high(self, axis: Axis) -> Int { -Int(@lanes[4 + axis]) }
 pub inline fn Sides.length(self, axis: Axis) -> Int { @high(axis) - @low(axis) + 1 }
+
+// This is in half cells.
+pub inline fn Sides.middle(self, axis: Axis) -> i32 { @lanes[axis] - @lanes[4 + axis] }
+
 pub inline fn Sides.longest(self) -> Int { max(@length(0), max(@length(1), @length(2))) }
 
 // This is the same measure as `GridBox.area`.
@@ -44,6 +48,8 @@ const count_bits = 5
 
 inline fn Item.new(low: [i32; 3], high: [i32; 3], first: Size, count: Size) -> Item {
   require 1 <= count <= 1 << count_bits
+
+  claim result.first() == first and result.count() == count
 
   (bottom, top) = (i32(first & last_side), i32(((first >> grid_bits) << count_bits) | (count - 1)))
   Item {
@@ -67,12 +73,51 @@ pub inline fn Item.first(self) -> Int {
 
 pub inline fn Item.count(self) -> Int { (Int(@sides.lanes[7]) & ((1 << count_bits) - 1)) + 1 }
 
+// Lists the parts of some items.
+pub spec fn parts_of(items: [Item]) -> [Int] { items.flat_map(item => item.parts()) }
+
+pub spec fn Item.parts(self) -> [Int] {
+  claim result.size == @count() >= 1
+
+  range_list(@first(), @first() + @count())
+}
+
+// Reordering items only reorders their parts.
+pub proof fn reordered_parts(a: [Item], b: [Item]) {
+  require is_permutation(a, b)
+
+  claim is_permutation(parts_of(a), parts_of(b))
+
+  prove every part in parts_of(a) + parts_of(b) {
+    parts_of(a).count_of(part) == parts_of(b).count_of(part)
+  } by {
+    copies_add_up(a, part)
+    copies_add_up(b, part)
+    permutation_sum(a, b, item => item.parts().count_of(part))
+  }
+}
+
+proof fn copies_add_up(items: [Item], part: Int) {
+  claim parts_of(items).count_of(part) == items.sum(item => item.parts().count_of(part))
+}
+
+// There are only as few parts as items if none is a bundle.
+pub proof fn has_no_bundles(items: [Item]) {
+  claim parts_of(items).size >= items.size
+  claim (parts_of(items).size == items.size) == items.all(item => item.count() == 1)
+  claim if parts_of(items).size == items.size { parts_of(items) == items.map(item => item.first()) }
+}
+
 // What's known of a set of items.
 pub data Summary { box: Sides, part_count: Int }
 
 pub simd fn summarize(items: [Item]) -> Summary {
+  claim result.part_count == parts_of(items).size
+
   var summary = Summary { box: nothing, part_count: 0 }
-  for item in items {
+  for i, item in items {
+    invariant summary.part_count == parts_of(items[..i]).size
+
     summary.box = summary.box.union(item.sides)
     summary.part_count += item.count()
   }

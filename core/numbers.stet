@@ -30,6 +30,8 @@ inline fn Layout.new(form: Form, whole_width: Size) -> Layout {
 // Codes some numbers in the form that takes the least room, and returns that form. `out` has to be
 // long enough for whole numbers, with 8 bytes to spare.
 pub inline fn write(edit out: [u8], numbers: [Int], whole_width: Size) -> Form {
+  claim 8 * size(result, numbers.size, whole_width) <= numbers.size * whole_width + 7
+
   var least = Int.max_value(), most = 0
   for number in numbers { (least, most) = (min(least, number), max(most, number)) }
 
