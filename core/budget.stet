@@ -94,7 +94,8 @@ inline fn rank_of(saving: F32) -> u8 { u8((saving.bits() >> 22).clamp(32, 32 + 2
 //
 // Bits are bought by rank, and then by node and axis, until one doesn't fit.
 pub fn allocate(bids: [Bid], counts: [ChildCount], spare: Int) -> List<Precision> {
-  require spare >= 0, counts.size == bids.size
+  require counts.size == bids.size
+  proved require spare >= 0
 
   claim result.size == bids.size
   claim spent(counts, result, bids.size) <= spare

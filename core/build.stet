@@ -21,6 +21,9 @@ const plain_header_size = 199
 
 // This is `citybox.budget_for`.
 pub fn plain_size(part_count: Size, bits: Bits) -> Size {
+  claim result
+    >= plain_header_size + part_count.ceil_div(8) * (numbers.width_for(part_count) + 6 * bits)
+
   leaves = part_count.ceil_div(8)
   var branches = 0, level = leaves
   while level > 1 {
@@ -32,11 +35,19 @@ pub fn plain_size(part_count: Size, bits: Bits) -> Size {
   plain_header_size + heads + (leaves + branches) * 6 * bits
 }
 
+// The budget that a tree needs before it has any bits.
+spec fn bare_budget(groups: Hierarchy) -> Int {
+  header_size + packing.bare_bytes(groups.branches) + packed.padding
+}
+
 // Returns a compact hierarchy, or a full one if that wouldn't fit the least budget.
 pub fn grouped(model: Model, take runs: List<List<Bundle>>) -> Hierarchy {
   proved require bundles.parts_in_all(runs) == range_list(0, model.parts.size)
 
   claim result.has_each_part_once(model.parts.size)
+
+  // So the least budget is enough for any parts.
+  claim bare_budget(result) <= plain_size(model.parts.size, 1)
 
   compact = grouping.group(model, runs, :compact)
   if header_size + packing.bare_size(compact) <= plain_size(model.parts.size, 1) { return compact }
@@ -50,6 +61,8 @@ pub fn packed_within(
   sight_lines: [Ray],
   budget_bytes: Int,
 ) -> Packed {
+  proved require bare_budget(groups) <= budget_bytes
+
   claim header_size + result.bytes.size <= budget_bytes
 
   packing.pack(groups, model, precisions_for(groups, model, sight_lines, budget_bytes))
@@ -61,6 +74,8 @@ fn precisions_for(
   sight_lines: [Ray],
   budget_bytes: Int,
 ) -> List<Precision> {
+  proved require bare_budget(groups) <= budget_bytes
+
   spare = budget_bytes - header_size - packing.bare_size(groups)
   budget.allocate(bids_for(groups, model, sight_lines), groups.counts, spare)
 }
@@ -77,7 +92,7 @@ pub proof fn larger_budget_keeps_every_bit(
   small: Int,
   large: Int,
 ) {
-  require small <= large
+  require bare_budget(groups) <= small <= large
 
   claim if precisions_for(groups, model, sight_lines, small) returns coarse {
     if precisions_for(groups, model, sight_lines, large) returns fine {

@@ -4,6 +4,8 @@
 // Of all the ways to do that, it finds the one whose branches have the least area in all.
 import ./grid { GridBox }
 import ./hierarchy { Branch, Foliage, Hierarchy, parts_held }
+import ./packed { link_size }
+import ./packing { bare_bytes, branch_size, own_size }
 import ./row { ChildCount, fan_out }
 
 pub type Cluster { box: GridBox, contents: Contents }
@@ -22,18 +24,28 @@ pub spec fn Cluster.parts(self) -> [Int] {
   }
 }
 
+// The most bytes that a cluster takes with no bits, if each of its pairs becomes a branch.
+pub spec fn Cluster.most_bytes(self) -> Int {
+  match @contents {
+    :twig(foliage) => own_size(foliage.leaves.size, foliage)
+    :pair(first, second, _) => branch_size(2) + first.value.most_bytes() + second.value.most_bytes()
+  }
+}
+
 inline fn Cluster.costs(self) -> Costs {
   if @contents is :pair(_, _, costs) { costs } else { [0.0; fan_out] }
 }
 
 pub fn Cluster.twig(box: GridBox, take foliage: Foliage) -> Cluster {
   claim result.parts() == foliage.parts
+  claim result.most_bytes() == own_size(foliage.leaves.size, foliage)
 
   Cluster { box, contents: :twig(foliage) }
 }
 
 pub fn Cluster.pair(take first: Cluster, take second: Cluster) -> Cluster {
   claim result.parts() == first.parts() + second.parts()
+  claim result.most_bytes() == branch_size(2) + first.most_bytes() + second.most_bytes()
 
   (first_costs, second_costs) = (first.costs(), second.costs())
   box = first.box.union(second.box)
@@ -61,6 +73,7 @@ inline fn share(first: Costs, second: Costs, lanes: Int) -> Share {
 
 pub fn Cluster.into_hierarchy(take self) -> Hierarchy {
   claim is_permutation(parts_held(result.branches), @parts())
+  claim bare_bytes(result.branches) <= @most_bytes()
 
   var branches = List<Branch>(), waiting = Deque<Box<Cluster>>()
   waiting.push_back(Box.of(self))
@@ -71,6 +84,8 @@ pub fn Cluster.into_hierarchy(take self) -> Hierarchy {
       parts_held(branches) + parts_waiting(waiting.items()),
       (old self).parts(),
     )
+    invariant bare_bytes(branches) + bytes_waiting(waiting.items()) - link_size * waiting.size
+      <= (old self).most_bytes()
 
     Cluster { box, contents } = take cluster.value
     match take contents {
@@ -92,6 +107,11 @@ spec fn parts_waiting(clusters: [Box<Cluster>]) -> [Int] {
   clusters.flat_map(cluster => cluster.value.parts())
 }
 
+// This counts the link to each cluster.
+spec fn bytes_waiting(clusters: [Box<Cluster>]) -> Int {
+  clusters.sum(cluster => link_size + cluster.value.most_bytes())
+}
+
 // Queues the children that two clusters become, in this many lanes at most.
 // allow(may-not-terminate): each call has fewer lanes.
 fn enqueue_both(
@@ -102,6 +122,8 @@ fn enqueue_both(
 ) {
   claim parts_waiting(waiting.items())
     == parts_waiting((old waiting).items()) + first.value.parts() + second.value.parts()
+  claim bytes_waiting(waiting.items())
+    <= bytes_waiting((old waiting).items()) + bytes_waiting([first, second])
 
   first_lanes = share(first.costs(), second.costs(), lanes).first_lanes
   enqueue(first, first_lanes, edit waiting)
@@ -112,6 +134,8 @@ fn enqueue_both(
 fn enqueue(take cluster: Box<Cluster>, lanes: Int, edit waiting: Deque<Box<Cluster>>) {
   claim parts_waiting(waiting.items())
     == parts_waiting((old waiting).items()) + (old cluster).value.parts()
+  claim bytes_waiting(waiting.items())
+    <= bytes_waiting((old waiting).items()) + bytes_waiting([old cluster])
 
   if cluster.costs()[lanes - 1] == cluster.costs()[0] { return waiting.push_back(cluster) }
 

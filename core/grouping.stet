@@ -7,6 +7,8 @@ import ./hierarchy { Foliage, Hierarchy, Sprout, items_in }
 import ./item { Item, Sides, parts_of, summarize }
 import ./model { Model }
 import ./numbers
+import ./packed { head_size, link_size }
+import ./packing { branch_size }
 import ./row { fan_out }
 
 // A `compact` tree is quicker to search. A `full` one fills its nodes, so it always fits the least
@@ -25,10 +27,23 @@ const smallest_bundled_set = 512
 // A bundle is opened once it has this share of its set's area, since it would blur any cut.
 const loose_share: F32 = 0.4
 
+// Whether the bytes for some parts are no more than full twigs and leaves would take, with a branch
+// for each twig but the first. It counts in bits, and each leaf may waste 7 after its numbers.
+pub spec fn fits_when_full(bytes: Int, count: Int, model: Model) -> Bool {
+  twigs = count.ceil_div(fan_out * fan_out)
+  leaves = count.ceil_div(fan_out)
+  bare =
+    twigs * branch_size(0) + max(twigs - 1, 0) * branch_size(2) + leaves * (link_size + head_size)
+  8 * bytes <= 8 * bare + count * numbers.width_for(model.parts.size) + 7 * leaves
+}
+
 pub fn group(model: Model, take bundles: List<List<Bundle>>, shape: Shape) -> Hierarchy {
   proved require parts_in_all(bundles) == range_list(0, model.parts.size)
 
   claim result.has_each_part_once(model.parts.size)
+  claim if shape is :full {
+    fits_when_full(packing.bare_bytes(result.branches), model.parts.size, model)
+  }
 
   if model.parts.is_empty() { return Hierarchy([]) }
 
@@ -75,6 +90,9 @@ inline fn snap_into(edit out: [Item], model: Model, bundles: [Bundle]) {
 // allow(may-not-terminate): each call has fewer bundles, or fewer parts.
 fn cluster_of(model: Model, edit items: [Item], cheap_cuts: Int) -> Cluster {
   claim is_permutation(result.parts(), parts_of(old items))
+  claim if cheap_cuts <= 0 and items.size > 0 {
+    fits_when_full(result.most_bytes(), parts_of(old items).size, model)
+  }
 
   proof item.has_no_bundles(items)
   set = summarize(items)
@@ -103,14 +121,32 @@ fn cluster_of(model: Model, edit items: [Item], cheap_cuts: Int) -> Cluster {
 
   halves = cheap else cut.evenly(edit items, set.box)
   proof item.reordered_parts(items, old items)
-  spec cut_items = items
-  var both = parallel.map_parts(edit items, [0, halves.at, items.size], (_, edit half) => {
-    cluster_of(model, edit half, cheap_cuts - 1)
+  proof item.has_no_bundles(items[..halves.at])
+  proof item.has_no_bundles(items[halves.at..])
+  prove parts_of(items) == parts_of(items[..halves.at]) + parts_of(items[halves.at..])
+  proof item.has_no_bundles(items)
+  pair_of(model, edit items, halves.at, cheap_cuts - 1)
+}
+
+// Groups the items on each side of a cut, at the same time.
+// allow(may-not-terminate): each side has fewer items.
+fn pair_of(model: Model, edit items: [Item], at: Size, cheap_cuts: Int) -> Cluster {
+  require at <= items.size
+
+  spec low = parts_of((old items)[..at])
+  spec high = parts_of((old items)[at..])
+  claim is_permutation(result.parts(), low + high)
+  claim if cheap_cuts <= 0 and 0 < at < items.size and low.size % (fan_out * fan_out) == 0 {
+    fits_when_full(result.most_bytes(), low.size + high.size, model)
+  }
+
+  var both = parallel.map_parts(edit items, [0, at, items.size], (_, edit half) => {
+    cluster_of(model, edit half, cheap_cuts)
   })
 
-  prove is_permutation(both[0].parts(), parts_of(cut_items[..halves.at]))
-  prove is_permutation(both[1].parts(), parts_of(cut_items[halves.at..]))
-  prove parts_of(cut_items) == parts_of(cut_items[..halves.at]) + parts_of(cut_items[halves.at..])
+  prove is_permutation(both[0].parts(), low) and is_permutation(both[1].parts(), high)
+  proof item.has_no_bundles((old items)[..at])
+  proof item.has_no_bundles((old items)[at..])
   second = both.remove(1)
   Cluster.pair(both.remove(0), second)
 }
@@ -223,6 +259,15 @@ fn divide(
     items_in(leaves[old leaves.size..]) == items.size
   }
 
+  claim if cheap_cuts <= 0 {
+    if result is some(cluster) {
+      items.size > fan_out * fan_out and fits_when_full(cluster.most_bytes(), items.size, model)
+    } else {
+      items.size <= fan_out * fan_out
+        and leaves.size - old leaves.size == max(items.size.ceil_div(fan_out), 1)
+    }
+  }
+
   if items.size <= fan_out {
     leaves.push(Sprout { box, count: items.size })
     return none
@@ -257,6 +302,9 @@ simd fn twig(model: Model, items: [Item], box: Sides, leaves: [Sprout]) -> Clust
   proved require items_in(leaves) == items.size
 
   claim result.parts() == firsts(items)
+  claim if 0 < items.size <= fan_out * fan_out and leaves.size == items.size.ceil_div(fan_out) {
+    fits_when_full(result.most_bytes(), items.size, model)
+  }
 
   Cluster.twig(box.box(), Foliage(box.box(), items, leaves, numbers.width_for(model.parts.size)))
 }

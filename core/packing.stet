@@ -3,7 +3,7 @@ import parallel
 import ./budget { Precision, offsets_size, spent }
 import ./geometry { per_axis }
 import ./grid { GridBox }
-import ./hierarchy { Branch, Hierarchy, leaf_count }
+import ./hierarchy { Branch, Foliage, Hierarchy, leaf_count }
 import ./model { Model }
 import ./numbers { Form }
 import ./packed { Packed, address_size, head_size, link_size, padding }
@@ -13,18 +13,22 @@ import ./span { Ruler, Span }
 
 // Returns the size of a tree that has no bits for any offset.
 pub fn bare_size(tree: Hierarchy) -> Size {
-  claim result == tree.counts.size * head_size + tails_size(tree.branches) + padding
+  claim result == bare_bytes(tree.branches) + padding
 
   tails = tree.branches.sum(branch => links_size(branch.count) + branch.foliage.numbers_size())
   tree.node_count() * head_size + tails + padding
 }
 
-// The bytes of some branches' links, and of their leaves' part numbers.
-pub spec fn tails_size(branches: [Branch]) -> Int {
-  branches.sum(
-    branch => address_size + Int(branch.count) * link_size + branch.foliage.numbers_size()
-  )
+// The bytes that some branches and their leaves take, apart from their offsets.
+pub spec fn bare_bytes(branches: [Branch]) -> Int {
+  branches.sum(branch => own_size(branch.count, branch.foliage))
 }
+
+pub spec fn own_size(count: Int, foliage: Foliage) -> Int {
+  branch_size(count) + foliage.leaves.size * head_size + foliage.numbers_size()
+}
+
+pub spec fn branch_size(count: Int) -> Int { head_size + address_size + count * link_size }
 
 inline fn links_size(count: Size) -> Size { address_size + count * link_size }
 
@@ -41,10 +45,7 @@ pub fn pack(tree: Hierarchy, model: Model, precisions: [Precision]) -> Packed {
   require precisions.size == tree.node_count()
 
   claim result.bytes.size
-    == tree.counts.size * head_size
-      + tails_size(tree.branches)
-      + padding
-      + spent(tree.counts, precisions, precisions.size)
+    == bare_bytes(tree.branches) + padding + spent(tree.counts, precisions, precisions.size)
 
   part_count = model.parts.size
   root = tree.branches.first() else {
