@@ -61,6 +61,8 @@ pub fn Tree.new(parts: [Bounds], budget_bytes: Int, sight_lines: [Ray] = []) -> 
     parts.all(is_sound) and least == budget_for(parts.size, 1)
   }
 
+  claim if succeeds { parts.all(part => result.grid.model.contains(part)) }
+
   // The budget has no say in the tree's shape, but only in its nodes' bits.
   claim if succeeds {
     identical(
@@ -73,6 +75,7 @@ pub fn Tree.new(parts: [Bounds], budget_bytes: Int, sight_lines: [Ray] = []) -> 
   least = budget_for(parts.size, 1)
   if budget_bytes < least { fail :budget_too_small(least) }
 
+  proof bundles.enclosed_parts(runs, parts)
   model = Model { parts, grid: Grid(bundles.enclose(runs)) }
   Tree {
     packed: packed_within(grouped(model, runs), model, sight_lines, budget_bytes),
@@ -102,6 +105,7 @@ spec fn is_first_bad(parts: [Bounds], number: Int) -> Bool {
 
 fn checked_bundles(parts: [Bounds]) -> List<List<Bundle>> fails BuildError {
   claim succeeds == parts.all(is_sound)
+  claim if succeeds { bundles.all_surround(result, parts) }
   claim if succeeds { bundles.parts_in_all(result) == range_list(0, parts.size) }
   claim if fails problem { problem is :bad_part(number) and is_first_bad(parts, number) }
 
@@ -117,7 +121,7 @@ pub fn Tree.size_in_bytes(self) -> Int { header_size + @packed.bytes.size }
 
 // Calls `visit` with each part's number and decoded box, and stops if it fails.
 pub fn Tree.each_part<E>(self, visit: fn(Int, Bounds) fails E) fails E {
-  @packed.each_part((number, box) => visit(number, @grid.bounds_of(box).clipped_to(@grid.model)))
+  @packed.each_part((number, box) => visit(number, @grid.bounds_of(box)))
 }
 
 // Returns every part's decoded box, in the order that the parts were given.

@@ -24,11 +24,24 @@ pub spec fn parts_in(bundles: [Bundle]) -> [Int] {
 
 pub spec fn parts_in_all(jobs: [List<Bundle>]) -> [Int] { jobs.flat_map(job => parts_in(job)) }
 
+// Each part is inside the box of some bundle, and those boxes are all ordered.
+spec fn surround(bundles: [Bundle], parts: [Bounds]) -> Bool {
+  bundles.all(bundle => bundle.box.is_ordered()) and every part in parts {
+    any bundle in bundles { bundle.box.contains(part) }
+  }
+}
+
+pub spec fn all_surround(jobs: [List<Bundle>], parts: [Bounds]) -> Bool {
+  jobs.size == parts.size.ceil_div(parts_per_job)
+    and every i, job in jobs { surround(job, parts.chunk_up_to(i, parts_per_job)) }
+}
+
 pub inline fn is_good(part: Bounds) -> Bool { part.is_finite() and part.is_ordered() }
 
 // Returns bundles that cover the parts in order, or none if a part isn't good.
 pub fn of(parts: [Bounds]) -> List<List<Bundle>>? {
   claim (result is not none) == parts.all(is_good)
+  claim if result is some(all) { all_surround(all, parts) }
   claim if result is some(all) { parts_in_all(all) == range_list(0, parts.size) }
 
   jobs = parallel.filled_by(parts.size.ceil_div(parts_per_job), job => {
@@ -47,6 +60,8 @@ pub fn of(parts: [Bounds]) -> List<List<Bundle>>? {
 
   var all = List<List<Bundle>>()
   for i, job in take jobs {
+    invariant all.size == i
+      and every k in 0..i { surround(all[k], parts.chunk_up_to(k, parts_per_job)) }
     invariant parts_in_all(all) == range_list(0, min(i * parts_per_job, parts.size))
 
     all.push(try job)
@@ -57,10 +72,12 @@ pub fn of(parts: [Bounds]) -> List<List<Bundle>>? {
 
 simd fn bundles_in(parts: [Bounds], first: Size) -> List<Bundle>? {
   claim (result is not none) == parts.all(is_good)
+  claim if result is some(all) { surround(all, parts) }
   claim if result is some(all) { parts_in(all) == range_list(first, first + parts.size) }
 
   var bundles = List<Bundle>()
   for i in 0..parts.size.ceil_div(max_bundle_size) {
+    invariant surround(bundles, parts[..min(i * max_bundle_size, parts.size)])
     invariant parts_in(bundles) == range_list(first, first + min(i * max_bundle_size, parts.size))
     invariant parts[..min(i * max_bundle_size, parts.size)].all(is_good)
 
@@ -76,11 +93,17 @@ simd fn bundles_in(parts: [Bounds], first: Size) -> List<Bundle>? {
 // allow(may-not-terminate): each call has a cut less.
 simd fn add_run(run: [Bounds], first: Size, cuts: Int, edit bundles: List<Bundle>) {
   require 1 <= run.size <= max_bundle_size
+  proved require run.all(is_good)
 
+  claim bundles.size >= old bundles.size
+    and every k in 0..old bundles.size { identical(bundles[k], (old bundles)[k]) }
+  claim surround(bundles[old bundles.size..], run)
   claim parts_in(bundles) == parts_in(old bundles) + range_list(first, first + run.size)
 
   var costs_after = [0.0; max_bundle_size], box = run[run.size - 1]
   for at in reverse 0..run.size {
+    invariant box.is_ordered() and every k in at..run.size { box.contains(run[k]) }
+
     box = box.union(run[at])
     costs_after[at] = area(box) * F64(run.size - at)
   }
@@ -106,10 +129,45 @@ inline fn area(box: Bounds) -> F64 {
 
 // With no parts, there's nothing to find in any box.
 pub fn enclose(bundles: [List<Bundle>]) -> Bounds {
+  claim if bundles.all(job => job.all(bundle => bundle.box.is_ordered())) {
+    every job in bundles {
+      every bundle in job { result.contains(bundle.box) }
+    }
+  }
+
   var box = bundles.first()?.first()?.box else Bounds { low: [0.0; 3], high: [0.0; 3] }
-  for job in bundles {
-    for bundle in job { box = box.union(bundle.box) }
+  spec are_ordered = bundles.all(job => job.all(bundle => bundle.box.is_ordered()))
+  for i, job in bundles {
+    invariant if are_ordered {
+      box.is_ordered() and every done in bundles[..i] {
+        every bundle in done { box.contains(bundle.box) }
+      }
+    }
+
+    spec before = box
+    for k, bundle in job {
+      invariant if are_ordered {
+        box.contains(before) and every done in job[..k] { box.contains(done.box) }
+      }
+
+      box = box.union(bundle.box)
+    }
   }
 
   box
+}
+
+pub proof fn enclosed_parts(jobs: [List<Bundle>], parts: [Bounds]) {
+  require all_surround(jobs, parts)
+
+  claim every part in parts { enclose(jobs).contains(part) }
+
+  prove jobs.all(job => job.all(bundle => bundle.box.is_ordered()))
+  prove every i in 0..parts.size { enclose(jobs).contains(parts[i]) } by {
+    job = i / parts_per_job
+    prove identical(parts[i], parts.chunk_up_to(job, parts_per_job)[i % parts_per_job])
+    prove surround(jobs[job], parts.chunk_up_to(job, parts_per_job))
+    prove any bundle in jobs[job] { bundle.box.contains(parts[i]) }
+    prove every bundle in jobs[job] { enclose(jobs).contains(bundle.box) }
+  }
 }

@@ -22,6 +22,8 @@ pub fn Bounds.overlaps(self, other: Bounds) -> Bool {
 }
 
 pub inline fn Bounds.union(self, other: Bounds) -> Bounds {
+  claim if @is_ordered() and other.is_ordered() { result.contains(self) and result.contains(other) }
+
   Bounds {
     low: per_axis(axis => lesser(@low[axis], other.low[axis])),
     high: per_axis(axis => greater(@high[axis], other.high[axis])),

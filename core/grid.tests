@@ -1,4 +1,5 @@
 import random
+import ./model { Model }
 import ./samples { Terrain, cube }
 
 test "a box's cells contain it" (seed: u32) {
@@ -9,6 +10,20 @@ test "a box's cells contain it" (seed: u32) {
   grid = Grid(model)
   expect parts.all(part => grid.bounds_of(grid.covering(part)).contains(part))
 }
+
+test "a row of parts gets the cells that each gets alone" (seed: u32) {
+  var rng = random.new(seed)
+  parts = samples.boxes(edit rng, each(Terrain.all), 16)
+  var model = parts[0]
+  for part in parts { model = model.union(part) }
+  grid = Grid(model)
+  row = Model { parts, grid }.boxes(16, i => i)
+  for lane, part in parts {
+    expect row.box_within(lane, everything) == grid.covering(part)
+  }
+}
+
+const everything = GridBox { spans: [Span { low: 0, high: last_cell }; 3] }
 
 test "a model of 100 km has cells of an eighth of a millimeter" {
   expect Grid(cube(5_400_000.0, 5_500_000.0)).cell_size == 1.0 / 8192.0

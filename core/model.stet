@@ -1,33 +1,47 @@
 // The caller's parts, as the grid sees them.
 import ./geometry { Bounds }
 import ./grid { Grid }
-import ./row { Row, fan_out }
+import ./row { Lane, Row, fan_out }
 
 pub data Model { parts: [Bounds], grid: Grid }
 
+// A lane's cells cover a part.
+pub spec fn Model.covers(self, row: Row, lane: Lane, number: Int) -> Bool {
+  0 <= number < @parts.size and every axis in 0..3 {
+    @grid.reaches(
+      axis,
+      row.low[axis][lane],
+      row.high[axis][lane],
+      @parts[number].low[axis],
+      @parts[number].high[axis],
+    )
+  }
+}
+
 // Returns the cells that cover some parts. A lane with no part gets a copy of the last one.
-pub inline fn Model.boxes(self, count: Size, number_at: fn(Size) -> Int) -> Row {
+pub inline fn Model.boxes(self, count: Size, number_at: pure fn(Size) -> Int) -> Row {
   require 1 <= count <= fan_out
+
+  claim every lane in 0..fan_out { @covers(result, lane, number_at(min(lane, count - 1))) }
 
   var lows = [[0.0; fan_out]; 3], highs = [[0.0; fan_out]; 3]
   for lane in 0..fan_out {
+    invariant every done in 0..lane {
+      number = number_at(min(done, count - 1))
+      0 <= number < @parts.size and every axis in 0..3 {
+        identical(lows[axis][done], @parts[number].low[axis])
+          and identical(highs[axis][done], @parts[number].high[axis])
+      }
+    }
+
     part = @parts[number_at(min(lane, count - 1))]
     for axis in 0..3 {
       (lows[axis][lane], highs[axis][lane]) = (part.low[axis], part.high[axis])
     }
   }
 
-  var row = Row {}
-  for axis in 0..3 {
-    for lane in 0..fan_out {
-      row.low[axis][lane] = @grid.last_cell_at(axis, lows[axis][lane])
-    }
-
-    // A part that ends on a cell's edge doesn't spill into the next, which would cost a whole step.
-    for lane in 0..fan_out {
-      row.high[axis][lane] = max(row.low[axis][lane], @grid.first_cell_at(axis, highs[axis][lane]))
-    }
-  }
-
-  row
+  x = @grid.spans_of(0, lows[0], highs[0])
+  y = @grid.spans_of(1, lows[1], highs[1])
+  z = @grid.spans_of(2, lows[2], highs[2])
+  Row { low: [x.0, y.0, z.0], high: [x.1, y.1, z.1] }
 }
