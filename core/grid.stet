@@ -15,6 +15,8 @@ pub fn GridBox.contains(self, other: GridBox) -> Bool {
   [0, 1, 2].all(axis => @spans[axis].contains(other.spans[axis]))
 }
 
+pub inline fn GridBox.corner(self) -> [i32; 3] { per_axis(axis => @spans[axis].low) }
+
 pub spec fn GridBox.overlaps(self, other: GridBox) -> Bool {
   every axis in 0..3 {
     @spans[axis].low <= other.spans[axis].high and other.spans[axis].low <= @spans[axis].high

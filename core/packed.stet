@@ -12,6 +12,7 @@
 //
 // The shifts could be worked out from the node's decoded box. With them stored, a search only needs
 // that box's low corner.
+import ./format
 import ./geometry { Axis, per_axis }
 import ./grid { GridBox }
 import ./numbers { Form }
@@ -37,7 +38,7 @@ pub data Packed { bytes: List<u8>, part_count: Size, box: GridBox, root_count: u
 // The root is the first node, and is always a branch.
 pub inline fn Packed.root(self) -> Node? {
   count = try ChildCount.of(@root_count)
-  Node { at: 0, corner: per_axis(axis => @box.spans[axis].low), count }
+  Node { at: 0, corner: @box.corner(), count }
 }
 
 // Where the fields after a node's offsets are, and the top of its head, which describes them.
@@ -47,12 +48,35 @@ pub data Tail { at: Int, form: Form }
 // no meaning.
 pub data Decoded { boxes: Row, tail: Tail }
 
+// The lanes along the axes before `end` are what the format says.
+pub spec fn has_steps(boxes: Row, bytes: [u8], node: Node, end: Int) -> Bool {
+  every axis in 0..min(end, 3) {
+    every lane in 0..fan_out {
+      boxes.low[axis][lane] == format.low_at(bytes, node, axis, lane)
+        and boxes.high[axis][lane] == format.high_at(bytes, node, axis, lane)
+    }
+  }
+}
+
+pub spec fn Tail.is_of(self, bytes: [u8], node: Node) -> Bool {
+  @at == format.tail_at(bytes, node) and @form == format.form_at(bytes, node.at)
+}
+
+pub spec fn Decoded.is_of(self, bytes: [u8], node: Node) -> Bool {
+  has_steps(@boxes, bytes, node, 3) and @tail.is_of(bytes, node)
+}
+
 pub inline fn Packed.decode(self, node: Node) -> Decoded {
+  claim result.is_of(@bytes, node)
+
   head = @bytes.load_le32(node.at)
+  proof format.head_has_fields(@bytes, node.at)
   var boxes = Row {}, at = node.at + head_size
   for axis in 0..3 {
+    invariant at == format.offsets_at(@bytes, node, axis) and has_steps(boxes, @bytes, node, axis)
+
     bits = Bits((head >> (15 + 4 * axis)) & 15)
-    set_steps(edit boxes, axis, node, head, Pairs.read(@bytes, at, bits))
+    set_steps(edit boxes, axis, node, head, Pairs.read(@bytes, at, bits), proof_only(@bytes))
     at += pairs_size(node.count, bits)
   }
 
@@ -62,21 +86,66 @@ pub inline fn Packed.decode(self, node: Node) -> Decoded {
 // Passes a decoded branch to `use`. There's a quicker way for 8 bits on every axis, which busy
 // branches have. Each way gets its own copy of `use`, so that the boxes stay in registers.
 pub inline fn Packed.decode_branch(self, node: Node, use: fn(Decoded)) {
-  head = @bytes.load_le32(node.at)
-  if (head >> 15) & 0xfff != 0x888 { return use(@decode(node)) }
+  if @has_whole_bytes(node) { use(@decode_bytes(node)) } else { use(@decode(node)) }
+}
 
+inline fn Packed.has_whole_bytes(self, node: Node) -> Bool {
+  (@bytes.load_le32(node.at) >> 15) & 0xfff == 0x888
+}
+
+inline fn Packed.decode_bytes(self, node: Node) -> Decoded {
+  proved require node.at + head_size <= @bytes.size and @has_whole_bytes(node)
+
+  claim result.is_of(@bytes, node)
+
+  head = @bytes.load_le32(node.at)
+  proof format.head_has_fields(@bytes, node.at)
+  prove every axis in 0..3 { format.bits_at(@bytes, node.at, axis) == 8 } by { cases axis }
   (start, size) = (node.at + head_size, 2 * Int(node.count))
   var boxes = Row {}
   for axis in 0..3 {
-    set_steps(edit boxes, axis, node, head, Pairs.read_bytes(@bytes, start + axis * size))
+    invariant has_steps(boxes, @bytes, node, axis)
+
+    set_steps(
+      edit boxes,
+      axis,
+      node,
+      head,
+      Pairs.read_bytes(@bytes, start + axis * size),
+      proof_only(@bytes),
+    )
   }
 
-  use(Decoded { boxes, tail: Tail { at: start + 3 * size, form: u8(head >> 27) } })
+  Decoded { boxes, tail: Tail { at: start + 3 * size, form: u8(head >> 27) } }
 }
 
-inline fn set_steps(edit boxes: Row, axis: Axis, node: Node, head: u32, offsets: Pairs) {
+inline fn set_steps(
+  edit boxes: Row,
+  axis: Axis,
+  node: Node,
+  head: u32,
+  offsets: Pairs,
+  bytes: ProofOnly<[u8]>,
+) {
+  proved require has_steps(boxes, bytes, node, axis)
+  proved require format.shift_at(bytes, node.at, axis) == (head >> (5 * axis)) & 31
+  proved require offsets.are_at(
+    bytes,
+    format.offsets_at(bytes, node, axis),
+    format.bits_at(bytes, node.at, axis),
+    fan_out,
+  )
+
+  claim has_steps(boxes, bytes, node, axis + 1)
+
   shift = Int((head >> (5 * axis)) & 31)
   for lane in 0..fan_out {
+    invariant has_steps(boxes, bytes, node, axis)
+    invariant every done in 0..lane {
+      boxes.low[axis][done] == format.low_at(bytes, node, axis, done)
+        and boxes.high[axis][done] == format.high_at(bytes, node, axis, done)
+    }
+
     boxes.low[axis][lane] = step_start(node.corner[axis], shift, offsets.low[lane])
     boxes.high[axis][lane] = step_end(node.corner[axis], shift, offsets.high[lane])
   }

@@ -1,7 +1,6 @@
 // Writes a hierarchy in the format that packed.stet describes.
 import parallel
 import ./budget { Precision, offsets_size, spent }
-import ./geometry { per_axis }
 import ./grid { GridBox }
 import ./hierarchy { Branch, Foliage, Hierarchy, leaf_count }
 import ./model { Model }
@@ -9,7 +8,8 @@ import ./numbers { Form }
 import ./packed { Packed, address_size, head_size, link_size, padding }
 import ./pairs { pairs_size }
 import ./row { ChildCount, Row, fan_out }
-import ./span { Ruler, Span }
+import ./rulers { Rulers }
+import ./span { Span }
 
 // Returns the size of a tree that has no bits for any offset.
 pub fn bare_size(tree: Hierarchy) -> Size {
@@ -143,16 +143,6 @@ fn decode_branches(tree: Hierarchy, precisions: [Precision]) -> List<GridBox> {
   decoded
 }
 
-data Rulers { along: [Ruler; 3], precision: Precision }
-
-inline fn Rulers.new(parent: GridBox, precision: Precision) -> Rulers {
-  Rulers { along: per_axis(axis => Ruler(parent.spans[axis], precision[axis])), precision }
-}
-
-inline fn Rulers.round_trip(self, child: GridBox) -> GridBox {
-  GridBox { spans: per_axis(axis => @along[axis].round_trip(child.spans[axis])) }
-}
-
 data Job {
   tree: read Hierarchy,
   model: Model,
@@ -165,7 +155,9 @@ simd fn Job.write_branch(self, i: Size, edit out: [u8]) {
   branch = @tree.branches[i]
   form = u8(Int(branch.holds_leaves()))
   rulers = Rulers(@decoded[i], @precisions[i])
-  at = write_boxes(rulers, @tree.child_boxes(branch), branch.count, form, edit out)
+  boxes = @tree.child_boxes(branch)
+  boxes.check_within(@decoded[i])
+  at = rulers.write(boxes, branch.count, form, edit out)
 
   first = @bounds[if branch.holds_leaves() { @tree.branches.size + i } else { branch.first }]
   out.store_le32(at, u32(first & 0xffff_ffff))
@@ -194,43 +186,9 @@ simd fn Job.write_leaves(self, i: Size, edit out: [u8]) {
     leaf = branch.foliage.leaves[lane]
     decoded = branch_rulers.round_trip(leaf_boxes.box_within(lane, branch.box))
     rulers = Rulers(decoded, @precisions[branch.first + lane])
-    at += write_boxes(rulers, boxes, leaf.count, leaf.form, edit out[at..])
+    boxes.check_within(decoded)
+    at += rulers.write(boxes, leaf.count, leaf.form, edit out[at..])
     out[at..at + coded_numbers.size].copy_from(coded_numbers)
     at += coded_numbers.size
   })
-}
-
-// Writes a node's head and offsets, and returns their size.
-inline fn write_boxes(
-  rulers: Rulers,
-  boxes: Row,
-  count: ChildCount,
-  form: Form,
-  edit out: [u8],
-) -> Size {
-  // Each word that's stored here runs on into the next field, so this has room to spare.
-  var scratch = [u8(0); 128], head = Int(form) << 27, at = head_size
-  for axis in 0..3 {
-    (ruler, bits) = (rulers.along[axis], Int(rulers.precision[axis]))
-    head |= (ruler.shift << (5 * axis)) | (bits << (15 + 4 * axis))
-
-    var joined = [u16(0); fan_out]
-    for lane in 0..fan_out {
-      (low, high) = (ruler.offset(boxes.low[axis][lane]), ruler.offset(boxes.high[axis][lane]))
-      joined[lane] = u16(low | (high << bits))
-    }
-
-    // Four pairs take as many bytes as an offset has bits.
-    for quarter in 0..4 {
-      var word = u64(0)
-      for k in 0..4 { word |= u64(joined[4 * quarter + k]) << (2 * bits * k) }
-      scratch.store_le64(at + quarter * bits, word)
-    }
-
-    at += pairs_size(count, bits)
-  }
-
-  scratch.store_le32(0, u32(head))
-  out[..at].copy_from(scratch[..at])
-  at
 }

@@ -1,4 +1,5 @@
 import random { Rng }
+import ./geometry { per_axis }
 import ./samples
 import ./span { Bits }
 

@@ -1,8 +1,8 @@
 // The boxes of one node's children, with a vector lane for each.
 import masks
-import ./geometry { per_axis }
+import ./geometry { Axis, per_axis }
 import ./grid { GridBox }
-import ./span { Span }
+import ./span { Span, grid_bits }
 
 pub const fan_out = 16
 
@@ -13,6 +13,45 @@ pub type Cells = [i32; fan_out]
 
 // These are indexed by axis, and then by lane.
 pub data Row { low: [Cells; 3] = [[0; fan_out]; 3], high: [Cells; 3] = [[0; fan_out]; 3] }
+
+// Each lane has a box that's inside `parent`.
+pub spec fn Row.is_within(self, parent: GridBox) -> Bool {
+  every axis in 0..3 {
+    every lane in 0..fan_out {
+      parent.spans[axis].low <= @low[axis][lane] <= @high[axis][lane] <= parent.spans[axis].high
+    }
+  }
+}
+
+// The proofs don't follow the boxes through the grouping, so the packing checks them with this.
+pub inline fn Row.check_within(self, parent: GridBox) {
+  claim @is_within(parent)
+
+  for axis in 0..3 {
+    invariant every done in 0..axis {
+      every lane in 0..fan_out {
+        parent.spans[done].low <= @low[done][lane] <= @high[done][lane] <= parent.spans[done].high
+      }
+    }
+
+    (low, high, room) = (@low[axis], @high[axis], parent.spans[axis])
+    inside = Lanes.matching(
+      lane => (room.low <= low[lane]) & (low[lane] <= high[lane]) & (high[lane] <= room.high)
+    )
+    if inside.mask != 0xffff { panic("a box is outside its parent's") }
+    prove every lane in 0..fan_out { inside.has(lane) }
+  }
+}
+
+// A lane's box, if it has one.
+pub spec fn Row.box(self, lane: Lane) -> GridBox {
+  GridBox { spans: [@span(0, lane), @span(1, lane), @span(2, lane)] }
+}
+
+spec fn Row.span(self, axis: Axis, lane: Lane) -> Span {
+  (low, high) = (@low[axis][lane], @high[axis][lane])
+  if 0 <= low <= high < 1 << grid_bits { Span { low, high } } else { Span { low: 0, high: 0 } }
+}
 
 // Returns the part of a lane's box that's inside its parent.
 pub inline fn Row.box_within(self, lane: Lane, parent: GridBox) -> GridBox {
@@ -33,7 +72,12 @@ pub inline fn Row.put(edit self, lane: Lane, box: GridBox) {
 // A set of lanes, with a bit for each.
 pub data Lanes { mask: u32 }
 
-pub inline fn Lanes.matching(is_member: fn(Lane) -> Bool) -> Lanes {
+pub spec fn Lanes.has(self, lane: Int) -> Bool { has_bit(@mask, lane) }
+
+pub inline fn Lanes.matching(is_member: pure fn(Lane) -> Bool) -> Lanes {
+  claim result.mask <= 0xffff
+  claim every lane in 0..fan_out { result.has(lane) == is_member(lane) }
+
   Lanes { mask: masks.bitmask_x16(is_member) }
 }
 

@@ -5,6 +5,8 @@
 // of itself on one grid that the whole model shares. A finer step then only adds places to round
 // to.
 
+part proofs/span
+
 // The grid has 2^grid_bits cells along each axis.
 pub const grid_bits = 30
 pub const max_bits = 8

@@ -1,5 +1,5 @@
-// Laws of the offset coding. This file is only here for its proofs.
-import ./core/span { Bits, Ruler, Shift, Span }
+// Laws of the offset coding.
+part of span
 
 pub proof fn offsets_fit(parent: Span, child: Span, bits: Bits) {
   require parent.contains(child)
@@ -44,4 +44,12 @@ proof fn finer_step_only_shrinks(coarse: Ruler, fine: Ruler, child: Span) {
 
   claim coarse.round_trip(child).low <= fine.round_trip(child).low by bits
   claim coarse.round_trip(child).high >= fine.round_trip(child).high by bits
+}
+
+// The steps that a child's offsets name are on the grid, so decoding them doesn't wrap.
+pub proof fn steps_are_cells(ruler: Ruler, child: Span) {
+  require ruler.parent.contains(child)
+
+  claim step_start(ruler.parent.low, ruler.shift, ruler.offset(child.low)) >= 0
+  claim step_end(ruler.parent.low, ruler.shift, ruler.offset(child.high)) < 1 << grid_bits
 }

@@ -1,0 +1,88 @@
+// Reads the format that packed.stet describes, a field at a time. It's only for claims, which tie
+// both the packing and the searches' vector code to it.
+import cursor/low_bits { number_at }
+import ./fields
+import ./geometry { Axis }
+import ./grid { GridBox }
+import ./packed { Node, head_size }
+import ./pairs { field_size }
+import ./row { Lane }
+import ./span { Span, grid_bits, step_end, step_start }
+
+pub spec fn shift_at(bytes: [u8], at: Int, axis: Int) -> Int {
+  claim 0 <= result < 32
+
+  number_at(bytes, 8 * at + 5 * axis, 5)
+}
+
+pub spec fn bits_at(bytes: [u8], at: Int, axis: Int) -> Int {
+  claim 0 <= result < 16
+
+  number_at(bytes, 8 * at + 15 + 4 * axis, 4)
+}
+
+pub spec fn form_at(bytes: [u8], at: Int) -> Int {
+  claim 0 <= result < 32
+
+  number_at(bytes, 8 * at + 27, 5)
+}
+
+// Where a node's offsets along an axis start.
+pub spec fn offsets_at(bytes: [u8], node: Node, axis: Int) -> Int {
+  node.at
+    + head_size
+    + (if axis > 0 { field_size(node.count, bits_at(bytes, node.at, 0)) } else { 0 })
+    + (if axis > 1 { field_size(node.count, bits_at(bytes, node.at, 1)) } else { 0 })
+    + (if axis > 2 { field_size(node.count, bits_at(bytes, node.at, 2)) } else { 0 })
+}
+
+pub spec fn tail_at(bytes: [u8], node: Node) -> Int { offsets_at(bytes, node, 3) }
+
+// The first and last cells of the steps that a lane's offsets name.
+pub spec fn low_at(bytes: [u8], node: Node, axis: Axis, lane: Lane) -> i32 {
+  opaque
+
+  offset = pairs.low_in(bytes, offsets_at(bytes, node, axis), bits_at(bytes, node.at, axis), lane)
+  step_start(node.corner[axis], shift_at(bytes, node.at, axis), i32(offset))
+}
+
+pub spec fn high_at(bytes: [u8], node: Node, axis: Axis, lane: Lane) -> i32 {
+  opaque
+
+  offset = pairs.high_in(bytes, offsets_at(bytes, node, axis), bits_at(bytes, node.at, axis), lane)
+  step_end(node.corner[axis], shift_at(bytes, node.at, axis), i32(offset))
+}
+
+// The cells of a lane that are in its parent. There's none unless its steps are on the grid.
+pub spec fn span_at(bytes: [u8], node: Node, axis: Axis, lane: Lane, parent: Span) -> Span? {
+  (low, high) = (low_at(bytes, node, axis, lane), high_at(bytes, node, axis, lane))
+  if low < 0 or high >= 1 << grid_bits or max(low, parent.low) > min(high, parent.high) {
+    return none
+  }
+
+  Span { low: max(low, parent.low), high: min(high, parent.high) }
+}
+
+pub spec fn box_at(bytes: [u8], node: Node, lane: Lane, parent: GridBox) -> GridBox? {
+  x = try span_at(bytes, node, 0, lane, parent.spans[0])
+  y = try span_at(bytes, node, 1, lane, parent.spans[1])
+  z = try span_at(bytes, node, 2, lane, parent.spans[2])
+  GridBox { spans: [x, y, z] }
+}
+
+pub proof fn head_has_fields(bytes: [u8], at: Int) {
+  require 0 <= at <= bytes.size - head_size
+
+  spec head = bytes.load_le32(at)
+  claim form_at(bytes, at) == head >> 27
+  claim every axis in 0..3 {
+    shift_at(bytes, at, axis) == (head >> (5 * axis)) & 31
+      and bits_at(bytes, at, axis) == (head >> (15 + 4 * axis)) & 15
+  } by {
+    fields.field_of_le32(bytes, at, 5 * axis, 5)
+    fields.field_of_le32(bytes, at, 15 + 4 * axis, 4)
+    cases axis
+  }
+
+  fields.field_of_le32(bytes, at, 27, 5)
+}

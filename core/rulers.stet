@@ -1,0 +1,227 @@
+// Codes the boxes of one node's children, as the head and offsets that packed.stet describes.
+import ./budget { Precision, offsets_size }
+import ./fields { same_bytes }
+import ./format
+import ./geometry { Axis, per_axis }
+import ./grid { GridBox }
+import ./numbers { Form }
+import ./packed { Node, head_size }
+import ./pairs { Pairs, field_size, pairs_size }
+import ./row { ChildCount, Lane, Row, fan_out }
+import ./span { Ruler }
+
+pub type Rulers { along: [Ruler; 3], pub readonly precision: Precision }
+  claim every axis in 0..3 { @along[axis] == Ruler(@along[axis].parent, @precision[axis]) }
+
+pub inline fn Rulers.new(parent: GridBox, precision: Precision) -> Rulers {
+  claim result.parent() == parent and result.precision == precision
+
+  Rulers { along: per_axis(axis => Ruler(parent.spans[axis], precision[axis])), precision }
+}
+
+pub spec fn Rulers.parent(self) -> GridBox {
+  GridBox { spans: [@along[0].parent, @along[1].parent, @along[2].parent] }
+}
+
+pub inline fn Rulers.round_trip(self, child: GridBox) -> GridBox {
+  claim @parent().contains(child) and result == rounded(@parent(), @precision, child)
+
+  GridBox { spans: per_axis(axis => @along[axis].round_trip(child.spans[axis])) }
+}
+
+// What a child decodes to. A build never has one that's outside its parent.
+pub spec fn rounded(parent: GridBox, precision: Precision, child: GridBox) -> GridBox {
+  claim result.contains(child) and if parent.contains(child) { parent.contains(result) }
+
+  if not parent.contains(child) { return child }
+  GridBox {
+    spans: [
+      Ruler(parent.spans[0], precision[0]).round_trip(child.spans[0]),
+      Ruler(parent.spans[1], precision[1]).round_trip(child.spans[1]),
+      Ruler(parent.spans[2], precision[2]).round_trip(child.spans[2]),
+    ],
+  }
+}
+
+// Writes a node's head and offsets, and returns their size.
+pub inline fn Rulers.write(
+  self,
+  boxes: Row,
+  count: ChildCount,
+  form: Form,
+  edit out: [u8],
+) -> Size {
+  proved require boxes.is_within(@parent())
+
+  claim result == head_size + offsets_size(count, @precision) and result <= out.size
+  claim @has_fields(out, 0, boxes, count, form, 3)
+
+  // Each word that's stored here runs on into the next field, so this has room to spare.
+  var scratch = [u8(0); 128]
+  head = @head(form)
+  scratch.store_le32(0, head)
+  proof @head_is_read(scratch, form)
+
+  var at = head_size
+  for axis in 0..3 {
+    invariant at == field_start(count, @precision, axis)
+    invariant @has_fields(scratch, 0, boxes, count, form, axis)
+
+    spec before = scratch[..]
+    bits = Int(@precision[axis])
+    @offsets(boxes, axis).write(edit scratch, at, bits)
+    proof @fields_stay(before, 0, scratch, 0, boxes, count, form, axis)
+    at += pairs_size(count, bits)
+  }
+
+  out[..at].copy_from(scratch[..at])
+  proof @fields_stay(scratch, 0, out, 0, boxes, count, form, 3)
+  at
+}
+
+inline fn Rulers.head(self, form: Form) -> u32 {
+  var head = Int(form) << 27
+  for axis in 0..3 {
+    head |= (@along[axis].shift << (5 * axis)) | (Int(@precision[axis]) << (15 + 4 * axis))
+  }
+
+  u32(head)
+}
+
+inline fn Rulers.offsets(self, boxes: Row, axis: Axis) -> Pairs {
+  proved require boxes.is_within(@parent())
+
+  claim every lane in 0..fan_out {
+    result.low[lane] == @along[axis].offset(boxes.low[axis][lane])
+      and result.high[lane] == @along[axis].offset(boxes.high[axis][lane])
+  }
+
+  claim every lane in 0..fan_out {
+    0 <= result.low[lane] < 1 << @precision[axis] and 0 <= result.high[lane] < 1 << @precision[axis]
+  }
+
+  ruler = @along[axis]
+  var low = [i32(0); fan_out], high = [i32(0); fan_out]
+  for lane in 0..fan_out {
+    (low[lane], high[lane]) =
+      (ruler.offset(boxes.low[axis][lane]), ruler.offset(boxes.high[axis][lane]))
+  }
+
+  prove every lane in 0..fan_out {
+    0 <= low[lane] < 1 << @precision[axis] and 0 <= high[lane] < 1 << @precision[axis]
+  } by {
+    span.offsets_fit(ruler.parent, boxes.box(lane).spans[axis], @precision[axis])
+  }
+
+  Pairs { low, high }
+}
+
+// How far into a node the offsets along an axis start. After the last axis comes its tail.
+spec fn field_start(count: Int, precision: Precision, axis: Int) -> Int {
+  head_size
+    + (if axis > 0 { field_size(count, precision[0]) } else { 0 })
+    + (if axis > 1 { field_size(count, precision[1]) } else { 0 })
+    + (if axis > 2 { field_size(count, precision[2]) } else { 0 })
+}
+
+spec fn Rulers.has_head(self, bytes: [u8], at: Int, form: Form) -> Bool {
+  format.form_at(bytes, at) == form and every axis in 0..3 {
+    format.shift_at(bytes, at, axis) == @along[axis].shift
+      and format.bits_at(bytes, at, axis) == @precision[axis]
+  }
+}
+
+// The bytes from `at` on have a node's head, and its offsets along the axes before `end`.
+pub spec fn Rulers.has_fields(
+  self,
+  bytes: [u8],
+  at: Int,
+  boxes: Row,
+  count: ChildCount,
+  form: Form,
+  end: Int,
+) -> Bool {
+  opaque
+
+  boxes.is_within(@parent()) and @has_head(bytes, at, form) and every axis in 0..min(end, 3) {
+    @offsets(boxes, axis)
+      .are_at(bytes, at + field_start(count, @precision, axis), @precision[axis], count)
+  }
+}
+
+proof fn Rulers.head_is_read(self, bytes: [u8], form: Form) {
+  require bytes.size >= head_size, bytes.load_le32(0) == @head(form)
+
+  claim @has_head(bytes, 0, form)
+
+  format.head_has_fields(bytes, 0)
+  head = @head(form)
+  prove head >> 27 == form
+  prove every axis in 0..3 {
+    (head >> (5 * axis)) & 31 == @along[axis].shift
+      and (head >> (15 + 4 * axis)) & 15 == @precision[axis]
+  } by {
+    cases axis
+  }
+}
+
+// A node's fields are wherever its bytes are.
+pub proof fn Rulers.fields_stay(
+  self,
+  was: [u8],
+  from: Int,
+  now: [u8],
+  to: Int,
+  boxes: Row,
+  count: ChildCount,
+  form: Form,
+  end: Int,
+) {
+  require @has_fields(was, from, boxes, count, form, end)
+  require same_bytes(was, from, now, to, field_start(count, @precision, end))
+
+  claim @has_fields(now, to, boxes, count, form, end)
+
+  size = field_start(count, @precision, end)
+  fields.same_number(was, from, now, to, size, 27, 5)
+  prove every axis in 0..3 {
+    format.shift_at(now, to, axis) == @along[axis].shift
+      and format.bits_at(now, to, axis) == @precision[axis]
+  } by {
+    fields.same_number(was, from, now, to, size, 5 * axis, 5)
+    fields.same_number(was, from, now, to, size, 15 + 4 * axis, 4)
+  }
+
+  prove every axis in 0..min(end, 3) {
+    @offsets(boxes, axis)
+      .are_at(now, to + field_start(count, @precision, axis), @precision[axis], count)
+  } by {
+    start = field_start(count, @precision, axis)
+    @offsets(boxes, axis).stay_at(was, from + start, now, to + start, @precision[axis], count)
+  }
+}
+
+// Reading the bytes that were written for a child gives just what its round trip does.
+pub proof fn Rulers.reads_back(self, bytes: [u8], node: Node, boxes: Row, form: Form, lane: Lane) {
+  require @has_fields(bytes, node.at, boxes, node.count, form, 3), lane < node.count
+  require node.corner == @parent().corner()
+
+  claim format.box_at(bytes, node, lane, @parent())
+    == rounded(@parent(), @precision, boxes.box(lane))
+  claim format.form_at(bytes, node.at) == form
+  claim format.tail_at(bytes, node) == node.at + head_size + offsets_size(node.count, @precision)
+
+  prove every axis in 0..3 {
+    format.span_at(bytes, node, axis, lane, @along[axis].parent)
+      == @along[axis].round_trip(boxes.box(lane).spans[axis])
+  } by {
+    prove format.offsets_at(bytes, node, axis)
+      == node.at + field_start(node.count, @precision, axis)
+    offsets = @offsets(boxes, axis)
+    prove format.low_at(bytes, node, axis, lane)
+      == span.step_start(node.corner[axis], @along[axis].shift, offsets.low[lane])
+    prove format.high_at(bytes, node, axis, lane)
+      == span.step_end(node.corner[axis], @along[axis].shift, offsets.high[lane])
+    span.steps_are_cells(@along[axis], boxes.box(lane).spans[axis])
+  }
+}
