@@ -19,7 +19,7 @@ type Costs = [F32; fan_out]
 // Lists the parts in a cluster's leaves.
 pub spec fn Cluster.parts(self) -> [Int] {
   match @contents {
-    :twig(foliage) => foliage.parts
+    :twig(foliage) => foliage.parts()
     :pair(first, second, _) => first.value.parts() + second.value.parts()
   }
 }
@@ -37,7 +37,7 @@ inline fn Cluster.costs(self) -> Costs {
 }
 
 pub fn Cluster.twig(box: GridBox, take foliage: Foliage) -> Cluster {
-  claim result.parts() == foliage.parts
+  claim result.parts() == foliage.parts()
   claim result.most_bytes() == own_size(foliage.leaves.size, foliage)
 
   Cluster { box, contents: :twig(foliage) }

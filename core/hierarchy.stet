@@ -2,11 +2,12 @@
 //
 // It doesn't keep the parts' own boxes, since snapping them again is about as quick as storing
 // them.
+import ./fields { same_bytes }
 import ./geometry { per_axis }
 import ./grid { GridBox }
 import ./item { Item, Sides }
 import ./model { Model }
-import ./numbers { Form }
+import ./numbers { Form, Width }
 import ./row { ChildCount, Lanes, Row, fan_out }
 import ./span { Ruler, max_bits }
 
@@ -27,8 +28,66 @@ pub spec fn items_in(sprouts: [Sprout]) -> Int { sprouts.sum(sprout => sprout.co
 pub type Foliage {
   pub readonly leaves: List<Leaf> = [],
   coded: List<u8> = [],
-  whole_width: Size = 0,
-  pub readonly parts: ProofOnly<List<Int>> = proof_only([]),
+  pub readonly whole_width: Width = 0,
+  pub readonly leaf_parts: ProofOnly<List<List<Int>>> = proof_only([]),
+}
+  claim are_coded(@leaves, @leaf_parts, @coded, @whole_width)
+  claim max(@coded.size - numbers.padding, 0) == coded_size(@leaves, @whole_width)
+
+pub spec fn Foliage.parts(self) -> [Int] { @leaf_parts.flat_map(parts => parts) }
+
+pub spec fn coded_size(leaves: [Leaf], whole_width: Width) -> Int {
+  claim result >= 0
+
+  leaves.sum(leaf => numbers.size(leaf.form, leaf.count, whole_width))
+}
+
+spec fn are_coded(
+  leaves: [Leaf],
+  leaf_parts: [List<Int>],
+  coded: [u8],
+  whole_width: Width,
+) -> Bool {
+  leaf_parts.size == leaves.size and every lane, leaf in leaves {
+    leaf_parts[lane].size == leaf.count
+      and numbers.are_at(
+        leaf_parts[lane],
+        coded,
+        coded_size(leaves[..lane], whole_width),
+        leaf.form,
+        whole_width,
+      )
+  }
+}
+
+proof fn stay_coded(
+  leaves: [Leaf],
+  leaf_parts: [List<Int>],
+  was: [u8],
+  now: [u8],
+  whole_width: Width,
+) {
+  require are_coded(leaves, leaf_parts, was, whole_width)
+  require same_bytes(was, 0, now, 0, coded_size(leaves, whole_width))
+
+  claim are_coded(leaves, leaf_parts, now, whole_width)
+
+  prove every lane, leaf in leaves {
+    numbers.are_at(
+      leaf_parts[lane],
+      now,
+      coded_size(leaves[..lane], whole_width),
+      leaf.form,
+      whole_width,
+    )
+  } by {
+    at = coded_size(leaves[..lane], whole_width)
+    prove at
+        + numbers.size(leaf.form, leaf.count, whole_width)
+        + coded_size(leaves[lane + 1..], whole_width)
+      == coded_size(leaves, whole_width)
+    numbers.stay_at(leaf_parts[lane], was, at, now, at, leaf.form, whole_width)
+  }
 }
 
 // Makes the leaves of some items within a box. None of the items may be a bundle.
@@ -36,24 +95,34 @@ pub inline fn Foliage.new(
   box: GridBox,
   items: [Item],
   sprouts: [Sprout],
-  whole_width: Size,
+  whole_width: Width,
 ) -> Foliage {
   proved require items_in(sprouts) == items.size
 
   claim result.leaves.size == sprouts.size
-  claim result.parts == items.map(item => item.first())
+  claim result.parts() == items.map(item => item.first())
   claim 8 * result.numbers_size() <= items.size * whole_width + 7 * sprouts.size
 
   rulers = finest_rulers(box)
   var leaves = List<Leaf>(), coded = [u8(0); fan_out * fan_out * 8], parts = [0; fan_out]
   var at = 0, size = 0
+  spec var leaf_parts: List<List<Int>> = []
   leaves.reserve_exact(sprouts.size)
   for lane, sprout in sprouts {
     invariant leaves.size == lane and at == items_in(sprouts[..lane])
     invariant 0 <= 8 * size <= at * whole_width + 7 * lane
+    invariant size == coded_size(leaves, whole_width)
+      and are_coded(leaves, leaf_parts, coded, whole_width)
+    invariant leaf_parts.flat_map(own => own) == items[..at].map(item => item.first())
 
     for i, item in items[at..at + sprout.count] { parts[i] = item.first() }
+    prove parts[..sprout.count] == items[at..at + sprout.count].map(item => item.first())
+
+    spec before = coded[..]
     form = numbers.write(edit coded[size..], parts[..sprout.count], whole_width)
+    proof stay_coded(leaves, leaf_parts, before, coded, whole_width)
+    proof numbers.stay_at(parts[..sprout.count], coded[size..], 0, coded, size, form, whole_width)
+    spec leaf_parts = leaf_parts + [parts[..sprout.count]]
     (at, size) = (at + sprout.count, size + numbers.size(form, sprout.count, whole_width))
     own = sprout.box.box()
     leaves.push(Leaf {
@@ -64,12 +133,9 @@ pub inline fn Foliage.new(
     })
   }
 
-  Foliage {
-    leaves,
-    coded: copy coded[..size + numbers.padding],
-    whole_width,
-    parts: proof_only(items.map(item => item.first())),
-  }
+  kept = copy coded[..size + numbers.padding]
+  proof stay_coded(leaves, leaf_parts, coded, kept, whole_width)
+  Foliage { leaves, coded: kept, whole_width, leaf_parts: proof_only(leaf_parts) }
 }
 
 pub inline fn Foliage.numbers_size(self) -> Size { max(@coded.size - numbers.padding, 0) }
@@ -85,27 +151,62 @@ pub fn Foliage.parts_of(self, lane: Size) -> List<Size> {
   List.filled_by(leaf.count, i => numbers.get(@coded[at..], leaf.form, @whole_width, i))
 }
 
-// Calls `visit` with each leaf's lane, its parts' boxes and their coded numbers.
-pub inline fn Foliage.each_leaf(self, model: Model, visit: fn(Size, Row, [u8])) {
-  var parts = [[0; fan_out]; fan_out], at = 0
+// The part numbers of each leaf, from its first lane on.
+pub type Listing = [[Int; fan_out]; fan_out]
+
+pub spec fn Foliage.is_listed(self, listing: Listing, end: Int) -> Bool {
+  0 <= end <= min(@leaves.size, fan_out) and every lane in 0..end {
+    every i in 0..Int(@leaves[lane].count) { listing[lane][i] == @leaf_parts[lane][i] }
+  }
+}
+
+pub inline fn Foliage.listing(self) -> Listing {
+  claim @is_listed(result, @leaves.size)
+
+  var listing = [[0; fan_out]; fan_out], at = 0
   for lane, leaf in @leaves {
+    invariant at == coded_size(@leaves[..lane], @whole_width) and @is_listed(listing, lane)
+
     lanes = Lanes.first(leaf.count)
-    numbers.select(@coded, at, leaf.form, @whole_width, lanes, edit parts[lane])
+    numbers.select(@coded, at, leaf.form, @whole_width, lanes, edit listing[lane])
+    prove every i in 0..Int(leaf.count) { listing[lane][i] == @leaf_parts[lane][i] } by {
+      prove lanes.has(i) and lanes.place_of(i) == i
+      prove numbers.are_at(@leaf_parts[lane], @coded, at, leaf.form, @whole_width)
+    }
+
     at += @numbers_size_of(lane)
   }
 
-  // Each leaf's parts are fetched while the two before it are visited.
-  at = 0
-  for next in 0..@leaves.size + 2 {
-    if next < @leaves.size {
-      for part in parts[next][..@leaves[next].count] { model.parts.prefetch(part) }
-    }
+  listing
+}
 
-    lane = Size.of(next - 2) else continue
-    size = @numbers_size_of(lane)
-    visit(lane, model.boxes(@leaves[lane].count, i => parts[lane][i]), @coded[at..at + size])
-    at += size
+// Returns the boxes of a leaf's parts. Go through the leaves in order, since each one's parts are
+// fetched while the two before it are used.
+pub inline fn Foliage.boxes_of(self, lane: Size, listing: Listing, model: Model) -> Row {
+  require lane < @leaves.size
+
+  claim every i in 0..fan_out {
+    model.covers(result, i, listing[lane][min(i, Int(@leaves[lane].count) - 1)])
   }
+
+  for next in (if lane == 0 { 0 } else { lane + 2 })..min(lane + 3, @leaves.size) {
+    for part in listing[next][..@leaves[next].count] { model.parts.prefetch(part) }
+  }
+
+  model.boxes(@leaves[lane].count, i => listing[lane][i])
+}
+
+// Returns a leaf's coded numbers, which start at byte `at` of them all.
+pub inline fn Foliage.coded_numbers(self, lane: Size, at: Size) -> [u8] {
+  require lane < @leaves.size
+  proved require at == coded_size(@leaves[..lane], @whole_width)
+
+  claim result.size == @numbers_size_of(lane)
+  claim numbers.are_at(@leaf_parts[lane], result, 0, @leaves[lane].form, @whole_width)
+
+  own = @coded[at..at + @numbers_size_of(lane)]
+  proof numbers.stay_at(@leaf_parts[lane], @coded, at, own, 0, @leaves[lane].form, @whole_width)
+  own
 }
 
 // The children are consecutive nodes, from number `first`. They're all leaves or all branches.
@@ -127,7 +228,7 @@ pub spec fn leaf_count(branches: [Branch]) -> Int {
 
 // Lists the parts in the leaves of some branches.
 pub spec fn parts_held(branches: [Branch]) -> [Int] {
-  branches.flat_map(branch => branch.foliage.parts)
+  branches.flat_map(branch => branch.foliage.parts())
 }
 
 pub spec fn Hierarchy.has_each_part_once(self, part_count: Int) -> Bool {

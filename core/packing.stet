@@ -2,7 +2,7 @@
 import parallel
 import ./budget { Precision, offsets_size, spent }
 import ./grid { GridBox }
-import ./hierarchy { Branch, Foliage, Hierarchy, leaf_count }
+import ./hierarchy { Branch, Foliage, Hierarchy, coded_size, leaf_count }
 import ./model { Model }
 import ./numbers { Form }
 import ./packed { Packed, address_size, head_size, link_size, padding }
@@ -181,14 +181,18 @@ simd fn Job.write_leaves(self, i: Size, edit out: [u8]) {
   branch = @tree.branches[i]
   branch_rulers = Rulers(@decoded[i], @precisions[i])
   leaf_boxes = @tree.child_boxes(branch)
-  var at = 0
-  branch.foliage.each_leaf(@model, (lane, boxes, coded_numbers) => {
-    leaf = branch.foliage.leaves[lane]
+  listing = branch.foliage.listing()
+  var at = 0, numbers_at = 0
+  for lane, leaf in branch.foliage.leaves {
+    invariant numbers_at == coded_size(branch.foliage.leaves[..lane], branch.foliage.whole_width)
+
+    boxes = branch.foliage.boxes_of(lane, listing, @model)
+    coded_numbers = branch.foliage.coded_numbers(lane, numbers_at)
     decoded = branch_rulers.round_trip(leaf_boxes.box_within(lane, branch.box))
     rulers = Rulers(decoded, @precisions[branch.first + lane])
     boxes.check_within(decoded)
     at += rulers.write(boxes, leaf.count, leaf.form, edit out[at..])
     out[at..at + coded_numbers.size].copy_from(coded_numbers)
-    at += coded_numbers.size
-  })
+    (at, numbers_at) = (at + coded_numbers.size, numbers_at + coded_numbers.size)
+  }
 }

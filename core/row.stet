@@ -70,22 +70,33 @@ pub inline fn Row.put(edit self, lane: Lane, box: GridBox) {
 }
 
 // A set of lanes, with a bit for each.
-pub data Lanes { mask: u32 }
+pub data Lanes { mask: u32 where it < 1 << fan_out }
 
 pub spec fn Lanes.has(self, lane: Int) -> Bool { has_bit(@mask, lane) }
 
 pub inline fn Lanes.matching(is_member: pure fn(Lane) -> Bool) -> Lanes {
-  claim result.mask <= 0xffff
   claim every lane in 0..fan_out { result.has(lane) == is_member(lane) }
 
   Lanes { mask: masks.bitmask_x16(is_member) }
 }
 
-pub inline fn Lanes.first(count: ChildCount) -> Lanes { Lanes { mask: (u32(1) << count) - 1 } }
+// How many of the lanes come before this one.
+pub spec fn Lanes.place_of(self, lane: Lane) -> Int {
+  (@mask & ((u32(1) << lane) - 1)).count_ones()
+}
+
+pub inline fn Lanes.first(count: ChildCount) -> Lanes {
+  claim every lane in 0..fan_out { result.has(lane) == (lane < count) }
+  claim every lane in 0..fan_out { lane >= count or result.place_of(lane) == lane }
+
+  Lanes { mask: (u32(1) << count) - 1 }
+}
 
 pub inline fn Lanes.size(self) -> Int { @mask.count_ones() }
 
 pub inline fn Lanes.below(self, count: ChildCount) -> Lanes {
+  claim every lane in 0..fan_out { result.has(lane) == (@has(lane) and lane < count) }
+
   Lanes { mask: @mask & Lanes.first(count).mask }
 }
 

@@ -133,9 +133,11 @@ simd fn examine_leaves(
   traffic: [Traffic],
   edit bids: [Bid],
 ) {
-  foliage.each_leaf(model, (lane, boxes, _) => {
-    bids[lane] = examine(boxes, foliage.leaves[lane].count, probes, traffic[lane], leaf_price)
-  })
+  listing = foliage.listing()
+  for lane, leaf in foliage.leaves {
+    boxes = foliage.boxes_of(lane, listing, model)
+    bids[lane] = examine(boxes, leaf.count, probes, traffic[lane], leaf_price)
+  }
 }
 
 // Makes the bid of a node, given its children.
