@@ -3,7 +3,7 @@
 //
 // Of all the ways to do that, it finds the one whose branches have the least area in all.
 import ./grid { GridBox }
-import ./hierarchy { Branch, Foliage, Hierarchy, parts_held }
+import ./hierarchy { Branch, Foliage, Hierarchy, are_linked, next_child, parts_held }
 import ./packed { link_size }
 import ./packing { bare_bytes, branch_size, own_size }
 import ./row { ChildCount, fan_out }
@@ -86,6 +86,7 @@ pub fn Cluster.into_hierarchy(take self) -> Hierarchy {
     )
     invariant bare_bytes(branches) + bytes_waiting(waiting.items()) - link_size * waiting.size
       <= (old self).most_bytes()
+    invariant are_linked(branches) and next_child(branches) == branches.size + waiting.size
 
     Cluster { box, contents } = take cluster.value
     match take contents {

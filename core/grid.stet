@@ -11,6 +11,8 @@ const last_cell = (1 << grid_bits) - 1
 
 pub data GridBox { spans: [Span; 3] }
 
+pub const first_cell = GridBox { spans: [Span { low: 0, high: 0 }; 3] }
+
 pub fn GridBox.contains(self, other: GridBox) -> Bool {
   [0, 1, 2].all(axis => @spans[axis].contains(other.spans[axis]))
 }
@@ -109,7 +111,25 @@ pub inline fn Grid.covering(self, part: Bounds) -> GridBox {
   GridBox { spans: per_axis(axis => @span_of(axis, part.low[axis], part.high[axis])) }
 }
 
-inline fn Grid.span_of(self, axis: Axis, low: F64, high: F64) -> Span {
+pub inline fn Grid.span_of(self, axis: Axis, low: F64, high: F64) -> Span {
+  claim never panics
+  claim terminates
+  claim @reaches(axis, result.low, result.high, low, high)
+
+  first = @likely_last_cell(axis, low)
+  last = max(first, @likely_first_cell(axis, high))
+  if @is_right(axis, first, last, low, high) {
+    Span { low: first, high: last }
+  } else {
+    @sure_span(axis, low, high)
+  }
+}
+
+inline fn Grid.is_right(self, axis: Axis, first: i32, last: i32, low: F64, high: F64) -> Bool {
+  (@edge(axis, first) <= low) & (high <= @edge(axis, last + 1))
+}
+
+fn Grid.sure_span(self, axis: Axis, low: F64, high: F64) -> Span {
   claim @reaches(axis, result.low, result.high, low, high)
 
   (first, last) = (@last_cell_at(axis, low), @first_cell_at(axis, high))
@@ -121,11 +141,11 @@ inline fn Grid.span_of(self, axis: Axis, low: F64, high: F64) -> Span {
 pub inline fn Grid.spans_of(
   self,
   axis: Axis,
-  lows: [F64; fan_out],
-  highs: [F64; fan_out],
+  lows: Coordinates,
+  highs: Coordinates,
 ) -> (Cells, Cells) {
   claim every lane in 0..fan_out {
-    @reaches(axis, result.0[lane], result.1[lane], lows[lane], highs[lane])
+    @is_span(axis, result.0[lane], result.1[lane], lows[lane], highs[lane])
   }
 
   var first = [i32(0); fan_out], last = [i32(0); fan_out]
@@ -134,35 +154,40 @@ pub inline fn Grid.spans_of(
     last[lane] = max(first[lane], @likely_first_cell(axis, highs[lane]))
   }
 
-  var is_right = true
+  var are_right = true
   for lane in 0..fan_out {
-    invariant if is_right {
+    invariant if are_right {
       every done in 0..lane {
-        @reaches(axis, first[done], last[done], lows[done], highs[done])
+        @is_span(axis, first[done], last[done], lows[done], highs[done])
       }
     }
 
-    is_right &= (@edge(axis, first[lane]) <= lows[lane])
-      & (highs[lane] <= @edge(axis, last[lane] + 1))
+    are_right &= @is_right(axis, first[lane], last[lane], lows[lane], highs[lane])
   }
 
-  if is_right { (first, last) } else { @spans_one_by_one(axis, lows, highs) }
+  if are_right { (first, last) } else { @spans_one_by_one(axis, lows, highs) }
+}
+
+pub type Coordinates = [F64; fan_out]
+
+pub spec fn Grid.is_span(self, axis: Axis, first: Int, last: Int, low: F64, high: F64) -> Bool {
+  first == @span_of(axis, low, high).low and last == @span_of(axis, low, high).high
 }
 
 fn Grid.spans_one_by_one(
   self,
   axis: Axis,
-  lows: [F64; fan_out],
-  highs: [F64; fan_out],
+  lows: Coordinates,
+  highs: Coordinates,
 ) -> (Cells, Cells) {
   claim every lane in 0..fan_out {
-    @reaches(axis, result.0[lane], result.1[lane], lows[lane], highs[lane])
+    @is_span(axis, result.0[lane], result.1[lane], lows[lane], highs[lane])
   }
 
   var first = [i32(0); fan_out], last = [i32(0); fan_out]
   for lane in 0..fan_out {
     invariant every done in 0..lane {
-      @reaches(axis, first[done], last[done], lows[done], highs[done])
+      @is_span(axis, first[done], last[done], lows[done], highs[done])
     }
 
     span = @span_of(axis, lows[lane], highs[lane])

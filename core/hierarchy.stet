@@ -3,13 +3,13 @@
 // It doesn't keep the parts' own boxes, since snapping them again is about as quick as storing
 // them.
 import ./fields { same_bytes }
-import ./geometry { per_axis }
+import ./geometry { Axis, per_axis }
 import ./grid { GridBox }
 import ./item { Item, Sides }
 import ./model { Model }
 import ./numbers { Form, Width }
 import ./row { ChildCount, Lanes, Row, fan_out }
-import ./span { Ruler, max_bits }
+import ./span { Ruler, Span, max_bits, span_or_zero }
 
 // A leaf's box is kept as offsets of 8 bits within its parent's exact box. The packed tree can't
 // have finer steps than those, so it rounds this box just as it would the exact one.
@@ -186,7 +186,7 @@ pub inline fn Foliage.boxes_of(self, lane: Size, listing: Listing, model: Model)
   require lane < @leaves.size
 
   claim every i in 0..fan_out {
-    model.covers(result, i, listing[lane][min(i, Int(@leaves[lane].count) - 1)])
+    model.is_in(result, i, listing[lane][min(i, Int(@leaves[lane].count) - 1)])
   }
 
   for next in (if lane == 0 { 0 } else { lane + 2 })..min(lane + 3, @leaves.size) {
@@ -219,6 +219,45 @@ pub inline fn Branch.holds_leaves(self) -> Bool { not @foliage.leaves.is_empty()
 pub type Hierarchy { pub readonly branches: List<Branch>, pub readonly counts: List<ChildCount> }
   claim @counts.size == @branches.size + leaf_count(@branches)
   claim every i in 0..@branches.size { is_numbered(@branches, @counts, i) }
+  claim is_tree(@branches)
+
+// Each branch but the root is the child of just one other, which comes before it.
+pub spec fn is_tree(branches: [Branch]) -> Bool {
+  are_linked(branches) and (branches.size == 0 or next_child(branches) == branches.size)
+}
+
+pub spec fn are_linked(branches: [Branch]) -> Bool {
+  every i, branch in branches {
+    i < next_child(branches[..i])
+      and if branch.holds_leaves() {
+        branch.count == branch.foliage.leaves.size
+      } else {
+        branch.first == next_child(branches[..i])
+      }
+  }
+}
+
+// The first branch that's neither the root nor a child of one of these.
+pub spec fn next_child(branches: [Branch]) -> Int {
+  claim result >= 1
+
+  1 + branches.sum(branch => if branch.holds_leaves() { 0 } else { Int(branch.count) })
+}
+
+pub proof fn Hierarchy.children_exist(self, i: Int) {
+  require 0 <= i < @branches.size
+
+  spec branch = @branches[i]
+  claim i < branch.first and branch.first + branch.count <= @counts.size
+  claim if branch.holds_leaves() {
+    branch.count == branch.foliage.leaves.size
+  } else {
+    branch.first + branch.count <= @branches.size
+  }
+
+  prove is_numbered(@branches, @counts, i)
+  prove next_child(@branches) == next_child(@branches[..i + 1]) + next_child(@branches[i + 1..]) - 1
+}
 
 pub spec fn leaf_count(branches: [Branch]) -> Int {
   claim result >= 0
@@ -261,6 +300,8 @@ pub spec fn is_renumbered(now: Branch, was: Branch) -> Bool {
 
 // Numbers the leaves.
 pub fn Hierarchy.new(take branches: List<Branch>) -> Hierarchy {
+  proved require is_tree(branches)
+
   claim result.branches.size == old branches.size
   claim every i, branch in result.branches { is_renumbered(branch, (old branches)[i]) }
 
@@ -284,28 +325,60 @@ pub fn Hierarchy.new(take branches: List<Branch>) -> Hierarchy {
     prove every end in 0..=branches.size { leaf_count(branches[..end]) == leaf_count(was[..end]) }
   }
 
+  prove every end in 0..=branches.size {
+    next_child(branches[..end]) == next_child((old branches)[..end])
+  }
+
   Hierarchy { branches, counts }
 }
 
-pub inline fn Hierarchy.child_count(self, branch: Branch, lane: Size) -> ChildCount {
-  if branch.holds_leaves() {
-    branch.foliage.leaves[lane].count
-  } else {
-    @branches[branch.first + lane].count
+pub inline fn Hierarchy.child_count(self, i: Size, lane: Size) -> ChildCount {
+  @counts[@branches[i].first + lane]
+}
+
+// The box of one of a branch's children.
+pub spec fn Hierarchy.child_box(self, branch: Branch, lane: Int) -> GridBox {
+  opaque
+
+  if branch.foliage.leaves.get(lane) is some(leaf) {
+    return GridBox {
+      spans: [leaf.span(branch.box, 0), leaf.span(branch.box, 1), leaf.span(branch.box, 2)],
+    }
   }
+
+  @branches.get(branch.first + lane)?.box else branch.box
+}
+
+spec fn Leaf.span(self, parent: GridBox, axis: Axis) -> Span {
+  ruler = Ruler(parent.spans[axis], max_bits)
+  span_or_zero(ruler.low_at(@low[axis]), ruler.high_at(@high[axis]))
 }
 
 // A lane with no child gets a copy of the last one.
 pub inline fn Hierarchy.child_boxes(self, branch: Branch) -> Row {
+  claim every lane in 0..Int(branch.count) { result.box(lane) == @child_box(branch, lane) }
+
   var row = Row {}
   last = Int(branch.count) - 1
   if not branch.holds_leaves() {
-    for lane in 0..fan_out { row.put(lane, @branches[branch.first + min(lane, last)].box) }
+    for lane in 0..fan_out {
+      invariant every done in 0..min(lane, last + 1) { row.has(done, @child_box(branch, done)) }
+
+      row.put(lane, @branches[branch.first + min(lane, last)].box)
+    }
+
     return row
   }
 
   for axis, ruler in finest_rulers(branch.box) {
+    invariant axis == 0 or last < branch.foliage.leaves.size
+    invariant every earlier in 0..axis { has_leaf_sides(row, branch, earlier, last + 1) }
+
     for lane in 0..fan_out {
+      invariant (axis == 0 and lane <= last) or last < branch.foliage.leaves.size
+      invariant every earlier in 0..axis { has_leaf_sides(row, branch, earlier, last + 1) }
+      invariant has_leaf_sides(row, branch, axis, min(lane, last + 1))
+
       leaf = branch.foliage.leaves[min(lane, last)]
       row.low[axis][lane] = ruler.low_at(leaf.low[axis])
       row.high[axis][lane] = ruler.high_at(leaf.high[axis])
@@ -313,4 +386,13 @@ pub inline fn Hierarchy.child_boxes(self, branch: Branch) -> Row {
   }
 
   row
+}
+
+spec fn has_leaf_sides(row: Row, branch: Branch, axis: Axis, end: Int) -> Bool {
+  ruler = Ruler(branch.box.spans[axis], max_bits)
+  every lane in 0..min(end, fan_out) {
+    branch.foliage.leaves.get(lane) is some(leaf)
+      and row.low[axis][lane] == ruler.low_at(leaf.low[axis])
+      and row.high[axis][lane] == ruler.high_at(leaf.high[axis])
+  }
 }

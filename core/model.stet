@@ -1,28 +1,28 @@
 // The caller's parts, as the grid sees them.
 import ./geometry { Bounds }
-import ./grid { Grid }
+import ./grid { Grid, GridBox, first_cell }
 import ./row { Lane, Row, fan_out }
 
 pub data Model { parts: [Bounds], grid: Grid }
 
-// A lane's cells cover a part.
-pub spec fn Model.covers(self, row: Row, lane: Lane, number: Int) -> Bool {
-  0 <= number < @parts.size and every axis in 0..3 {
-    @grid.reaches(
-      axis,
-      row.low[axis][lane],
-      row.high[axis][lane],
-      @parts[number].low[axis],
-      @parts[number].high[axis],
-    )
-  }
+// The cells that cover a part.
+pub spec fn Model.cells(self, number: Int) -> GridBox {
+  opaque
+
+  claim if 0 <= number < @parts.size { @grid.is_covered(@parts[number], result) }
+
+  if 0 <= number < @parts.size { @grid.covering(@parts[number]) } else { first_cell }
+}
+
+pub spec fn Model.is_in(self, row: Row, lane: Lane, number: Int) -> Bool {
+  0 <= number < @parts.size and row.has(lane, @cells(number))
 }
 
 // Returns the cells that cover some parts. A lane with no part gets a copy of the last one.
 pub inline fn Model.boxes(self, count: Size, number_at: pure fn(Size) -> Int) -> Row {
   require 1 <= count <= fan_out
 
-  claim every lane in 0..fan_out { @covers(result, lane, number_at(min(lane, count - 1))) }
+  claim every lane in 0..fan_out { @is_in(result, lane, number_at(min(lane, count - 1))) }
 
   var lows = [[0.0; fan_out]; 3], highs = [[0.0; fan_out]; 3]
   for lane in 0..fan_out {

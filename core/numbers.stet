@@ -51,6 +51,8 @@ pub spec fn are_at(numbers: [Int], bytes: [u8], at: Int, form: Form, whole_width
 // Codes some numbers in the form that takes the least room, and returns that form. `out` has to be
 // long enough for whole numbers, with 8 bytes to spare.
 pub inline fn write(edit out: [u8], numbers: [Int], whole_width: Width) -> Form {
+  require numbers.size <= fan_out
+
   claim 8 * size(result, numbers.size, whole_width) <= numbers.size * whole_width + 7
   claim size(result, numbers.size, whole_width) <= out.size
   claim are_at(numbers, out, 0, result, whole_width)
@@ -94,6 +96,10 @@ pub inline fn write(edit out: [u8], numbers: [Int], whole_width: Width) -> Form 
 }
 
 pub inline fn size(form: Form, count: Size, whole_width: Width) -> Size {
+  require count <= fan_out
+
+  claim never panics
+
   layout = Layout(form, whole_width)
   layout.base_size + ((count * layout.width + 7) >> 3)
 }

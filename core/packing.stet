@@ -1,7 +1,7 @@
 // Writes a hierarchy in the format that packed.stet describes.
 import parallel
 import ./budget { Precision, offsets_size, spent }
-import ./grid { GridBox }
+import ./grid { GridBox, first_cell }
 import ./hierarchy { Branch, Foliage, Hierarchy, coded_size, leaf_count }
 import ./model { Model }
 import ./numbers { Form }
@@ -9,7 +9,6 @@ import ./packed { Packed, address_size, head_size, link_size, padding }
 import ./pairs { pairs_size }
 import ./row { ChildCount, Row, fan_out }
 import ./rulers { Rulers }
-import ./span { Span }
 
 // Returns the size of a tree that has no bits for any offset.
 pub fn bare_size(tree: Hierarchy) -> Size {
@@ -48,9 +47,11 @@ pub fn pack(tree: Hierarchy, model: Model, precisions: [Precision]) -> Packed {
     == bare_bytes(tree.branches) + padding + spent(tree.counts, precisions, precisions.size)
 
   part_count = model.parts.size
-  root = tree.branches.first() else {
-    box = GridBox { spans: [Span { low: 0, high: 0 }; 3] }
-    return Packed { bytes: List.filled(padding, u8(0)), part_count, box, root_count: 0 }
+  root = tree.branches.first() else return Packed {
+    bytes: List.filled(padding, u8(0)),
+    part_count,
+    box: first_cell,
+    root_count: 0,
   }
 
   // Stretch i is branch i, and stretch count + i is that branch's leaves.
@@ -165,7 +166,7 @@ simd fn Job.write_branch(self, i: Size, edit out: [u8]) {
 
   var distance = 0
   for lane in 0..Int(branch.count) {
-    count = @tree.child_count(branch, lane)
+    count = @tree.child_count(i, lane)
     out.store_le16(at + links_size(lane), u16((distance << 4) | (Int(count) - 1)))
     distance += boxes_size(count, @precisions[branch.first + lane])
     distance += if branch.holds_leaves() {

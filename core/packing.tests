@@ -1,7 +1,7 @@
 import random { Rng }
 import ./geometry { per_axis }
 import ./samples
-import ./span { Bits }
+import ./span { Bits, Span }
 
 // Returns the decoded boxes in the caller's order, having checked that each part came once.
 fn decoded_parts(tree: Hierarchy, model: Model, precisions: [Precision]) -> List<GridBox> {

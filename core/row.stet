@@ -2,7 +2,7 @@
 import masks
 import ./geometry { Axis, per_axis }
 import ./grid { GridBox }
-import ./span { Span, grid_bits }
+import ./span { Span, span_or_zero }
 
 pub const fan_out = 16
 
@@ -43,14 +43,26 @@ pub inline fn Row.check_within(self, parent: GridBox) {
   }
 }
 
+pub spec fn Row.has(self, lane: Lane, box: GridBox) -> Bool {
+  every axis in 0..3 {
+    @low[axis][lane] == box.spans[axis].low and @high[axis][lane] == box.spans[axis].high
+  }
+}
+
+// The boxes of the first lanes.
+pub spec fn Row.list(self, count: ChildCount) -> [GridBox] {
+  claim result.size == count and every lane in 0..Int(count) { result[lane] == @box(lane) }
+
+  range_list(0, count).map(lane => @box(lane.clamp(0, fan_out - 1)))
+}
+
 // A lane's box, if it has one.
 pub spec fn Row.box(self, lane: Lane) -> GridBox {
   GridBox { spans: [@span(0, lane), @span(1, lane), @span(2, lane)] }
 }
 
 spec fn Row.span(self, axis: Axis, lane: Lane) -> Span {
-  (low, high) = (@low[axis][lane], @high[axis][lane])
-  if 0 <= low <= high < 1 << grid_bits { Span { low, high } } else { Span { low: 0, high: 0 } }
+  span_or_zero(@low[axis][lane], @high[axis][lane])
 }
 
 // Returns the part of a lane's box that's inside its parent.
