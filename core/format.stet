@@ -4,7 +4,7 @@ import cursor/low_bits { number_at }
 import ./fields
 import ./geometry { Axis }
 import ./grid { GridBox }
-import ./packed { Node, head_size }
+import ./packed { Node, address_size, head_size, link_size }
 import ./pairs { field_size }
 import ./row { Lane }
 import ./span { Span, grid_bits, step_end, step_start }
@@ -68,6 +68,21 @@ pub spec fn box_at(bytes: [u8], node: Node, lane: Lane, parent: GridBox) -> Grid
   y = try span_at(bytes, node, 1, lane, parent.spans[1])
   z = try span_at(bytes, node, 2, lane, parent.spans[2])
   GridBox { spans: [x, y, z] }
+}
+
+// Where a branch's first child is, from the tail that starts at byte `at`.
+pub spec fn first_child_at(bytes: [u8], at: Int) -> Int {
+  claim 0 <= result < 1 << (8 * address_size)
+
+  two_bytes(bytes, at) + (two_bytes(bytes, at + 2) << 16) + (Int(byte_or_zero(bytes, at + 4)) << 32)
+}
+
+pub spec fn link_at(bytes: [u8], at: Int, lane: Int) -> Int {
+  two_bytes(bytes, at + address_size + lane * link_size)
+}
+
+spec fn two_bytes(bytes: [u8], at: Int) -> Int {
+  Int(byte_or_zero(bytes, at)) + (Int(byte_or_zero(bytes, at + 1)) << 8)
 }
 
 pub proof fn head_has_fields(bytes: [u8], at: Int) {

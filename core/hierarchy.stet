@@ -214,6 +214,8 @@ pub data Branch { box: GridBox, first: Size, count: ChildCount, foliage: Foliage
 
 pub inline fn Branch.holds_leaves(self) -> Bool { not @foliage.leaves.is_empty() }
 
+pub inline fn Branch.form(self) -> Form { u8(Int(@holds_leaves())) }
+
 // The branches are listed breadth first from the root. The leaves are numbered after them.
 // `counts` has each node's number of children.
 pub type Hierarchy { pub readonly branches: List<Branch>, pub readonly counts: List<ChildCount> }
@@ -347,6 +349,13 @@ pub spec fn Hierarchy.child_box(self, branch: Branch, lane: Int) -> GridBox {
   }
 
   @branches.get(branch.first + lane)?.box else branch.box
+}
+
+pub spec fn Hierarchy.child_list(self, branch: Branch) -> [GridBox] {
+  claim result.size == branch.count
+    and every lane, box in result { box == @child_box(branch, lane) }
+
+  range_list(0, branch.count).map(lane => @child_box(branch, lane))
 }
 
 spec fn Leaf.span(self, parent: GridBox, axis: Axis) -> Span {

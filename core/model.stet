@@ -14,6 +14,12 @@ pub spec fn Model.cells(self, number: Int) -> GridBox {
   if 0 <= number < @parts.size { @grid.covering(@parts[number]) } else { first_cell }
 }
 
+pub spec fn Model.cells_of(self, numbers: [Int]) -> [GridBox] {
+  claim result.size == numbers.size and every i, box in result { box == @cells(numbers[i]) }
+
+  numbers.map(number => @cells(number))
+}
+
 pub spec fn Model.is_in(self, row: Row, lane: Lane, number: Int) -> Bool {
   0 <= number < @parts.size and row.has(lane, @cells(number))
 }

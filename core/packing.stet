@@ -1,14 +1,20 @@
 // Writes a hierarchy in the format that packed.stet describes.
+
+part proofs/packing
+
 import parallel
 import ./budget { Precision, offsets_size, spent }
+import ./format
 import ./grid { GridBox, first_cell }
-import ./hierarchy { Branch, Foliage, Hierarchy, coded_size, leaf_count }
+import ./hierarchy {
+  Branch, Foliage, Hierarchy, Leaf, coded_size, is_numbered, leaf_count, next_child,
+}
 import ./model { Model }
-import ./numbers { Form }
+import ./numbers
 import ./packed { Packed, address_size, head_size, link_size, padding }
 import ./pairs { pairs_size }
 import ./row { ChildCount, Row, fan_out }
-import ./rulers { Rulers }
+import ./rulers { Rulers, rounded }
 
 // Returns the size of a tree that has no bits for any offset.
 pub fn bare_size(tree: Hierarchy) -> Size {
@@ -54,23 +60,16 @@ pub fn pack(tree: Hierarchy, model: Model, precisions: [Precision]) -> Packed {
     root_count: 0,
   }
 
-  // Stretch i is branch i, and stretch count + i is that branch's leaves.
-  count = tree.branches.size
   bounds = stretch_bounds(tree, precisions)
-  job = Job { tree, model, precisions, bounds, decoded: decode_branches(tree, precisions) }
-  var bytes = List.filled(bounds[2 * count] + padding, u8(0))
-  parallel.parts(edit bytes[..bounds[2 * count]], bounds, (i, edit out) => {
-    if i < count {
-      job.write_branch(i, edit out)
-    } else if not out.is_empty() {
-      job.write_leaves(i - count, edit out)
-    }
-  })
-
+  decoded = decode_branches(tree, precisions)
+  job = Job { tree, model, precisions, bounds, decoded }
+  var bytes = List.filled(bounds[bounds.size - 1] + padding, u8(0))
+  job.write(edit bytes)
   Packed { bytes, part_count, box: root.box, root_count: root.count }
 }
 
-// Returns where each stretch starts, and where the last one ends.
+// Returns where each stretch starts, and where the last one ends. There's one for each branch, and
+// then one for each branch's leaves.
 fn stretch_bounds(tree: Hierarchy, precisions: [Precision]) -> List<Int> {
   require precisions.size == tree.node_count()
 
@@ -131,12 +130,30 @@ fn stretch_size(tree: Hierarchy, precisions: [Precision], i: Size) -> Size {
 
 // Returns the box that each branch decodes to.
 fn decode_branches(tree: Hierarchy, precisions: [Precision]) -> List<GridBox> {
+  require precisions.size == tree.node_count(), tree.branches.size > 0
+
+  claim result.size == tree.branches.size and result[0] == tree.branches[0].box
+  claim every i in 0..result.size { result[i].contains(tree.branches[i].box) }
+  claim every i in 0..result.size { has_decoded_children(tree, precisions, result, i) }
+
   var decoded: List<GridBox> = [tree.branches[0].box]
   decoded.reserve_exact(tree.branches.size - 1)
   for i, branch in tree.branches {
+    invariant decoded.size == next_child(tree.branches[..i]) <= tree.branches.size
+    invariant decoded[0] == tree.branches[0].box
+    invariant every k in 0..decoded.size { decoded[k].contains(tree.branches[k].box) }
+    invariant every k in 0..i { has_decoded_children(tree, precisions, decoded, k) }
+
     if branch.holds_leaves() { continue }
+    proof tree.children_exist(i)
+    spec before = decoded
     rulers = Rulers(decoded[i], precisions[i])
     for lane in 0..Int(branch.count) {
+      invariant decoded.size == before.size + lane and before.is_prefix_of(decoded)
+      invariant every k in before.size..decoded.size {
+        decoded[k] == rounded(before[i], precisions[i], tree.branches[k].box)
+      }
+
       decoded.push(rulers.round_trip(tree.branches[branch.first + lane].box))
     }
   }
@@ -144,30 +161,70 @@ fn decode_branches(tree: Hierarchy, precisions: [Precision]) -> List<GridBox> {
   decoded
 }
 
-data Job {
+type Job {
   tree: read Hierarchy,
   model: Model,
   precisions: [Precision],
   bounds: [Int],
-  decoded: List<GridBox>,
+  decoded: [GridBox],
+}
+  claim @precisions.size == @tree.counts.size and @decoded.size == @tree.branches.size
+  claim @bounds.size == 2 * @tree.branches.size + 1
+  claim every i, start in @bounds { start == stretch_start(@tree, @precisions, i) }
+  claim every i, box in @decoded { box.contains(@tree.branches[i].box) }
+  claim every i in 0..@decoded.size { has_decoded_children(@tree, @precisions, @decoded, i) }
+
+fn Job.write(self, edit bytes: [u8]) {
+  claim every i in 0..2 * @tree.branches.size { @has_stretch(bytes, i) }
+
+  parallel.parts(edit bytes, @bounds, (i, edit out) => {
+    invariant every done in 0..i { @has_stretch(bytes, done) }
+
+    spec before = bytes
+    count = @tree.branches.size
+    if i < count { @write_branch(i, edit out) } else { @write_leaves(i - count, edit out) }
+    prove every done in 0..i { @has_stretch(bytes, done) } by {
+      rising(@bounds, done + 1, i)
+      prove bytes[@bounds[done]..@bounds[done + 1]] == before[@bounds[done]..@bounds[done + 1]]
+    }
+  })
 }
 
 simd fn Job.write_branch(self, i: Size, edit out: [u8]) {
+  require i < @tree.branches.size
+
+  claim @is_branch(out, i)
+
   branch = @tree.branches[i]
-  form = u8(Int(branch.holds_leaves()))
+  proof @tree.children_exist(i)
   rulers = Rulers(@decoded[i], @precisions[i])
   boxes = @tree.child_boxes(branch)
-  boxes.check_within(@decoded[i])
-  at = rulers.write(boxes, branch.count, form, edit out)
+  boxes.check_within(branch.box)
+  at = rulers.write(boxes, branch.count, branch.form(), edit out)
 
+  spec before = out
+  @write_links(i, edit out[at..])
+  prove boxes.list(branch.count) == @tree.child_list(branch)
+  proof rulers.fields_stay(before, 0, out, 0, boxes.list(branch.count), branch.form(), 3)
+}
+
+inline fn Job.write_links(self, i: Size, edit out: [u8]) {
+  require i < @tree.branches.size
+
+  claim @has_links(out, i, @tree.branches[i].count)
+
+  branch = @tree.branches[i]
+  proof @tree.children_exist(i)
   first = @bounds[if branch.holds_leaves() { @tree.branches.size + i } else { branch.first }]
-  out.store_le32(at, u32(first & 0xffff_ffff))
-  out[at + 4] = u8(first >> 32)
+  out.store_le32(0, u32(first & 0xffff_ffff))
+  out[4] = u8(first >> 32)
 
   var distance = 0
   for lane in 0..Int(branch.count) {
+    invariant distance == @distance_to(i, lane) and @has_links(out, i, lane)
+
     count = @tree.child_count(i, lane)
-    out.store_le16(at + links_size(lane), u16((distance << 4) | (Int(count) - 1)))
+    out.store_le16(links_size(lane), u16((distance << 4) | (Int(count) - 1)))
     distance += boxes_size(count, @precisions[branch.first + lane])
     distance += if branch.holds_leaves() {
       branch.foliage.numbers_size_of(lane)
@@ -179,21 +236,51 @@ simd fn Job.write_branch(self, i: Size, edit out: [u8]) {
 
 // Writes the leaves of branch i.
 simd fn Job.write_leaves(self, i: Size, edit out: [u8]) {
+  require i < @tree.branches.size
+
+  claim @has_leaves(out, i, @tree.branches[i].foliage.leaves.size)
+
   branch = @tree.branches[i]
+  if not branch.holds_leaves() { return }
+
+  proof @tree.children_exist(i)
+  prove is_numbered(@tree.branches, @tree.counts, i)
   branch_rulers = Rulers(@decoded[i], @precisions[i])
   leaf_boxes = @tree.child_boxes(branch)
+  leaf_boxes.check_within(branch.box)
   listing = branch.foliage.listing()
   var at = 0, numbers_at = 0
   for lane, leaf in branch.foliage.leaves {
     invariant numbers_at == coded_size(branch.foliage.leaves[..lane], branch.foliage.whole_width)
+    invariant at == @distance_to(i, lane) and @has_leaves(out, i, lane)
 
     boxes = branch.foliage.boxes_of(lane, listing, @model)
-    coded_numbers = branch.foliage.coded_numbers(lane, numbers_at)
-    decoded = branch_rulers.round_trip(leaf_boxes.box_within(lane, branch.box))
-    rulers = Rulers(decoded, @precisions[branch.first + lane])
-    boxes.check_within(decoded)
-    at += rulers.write(boxes, leaf.count, leaf.form, edit out[at..])
-    out[at..at + coded_numbers.size].copy_from(coded_numbers)
-    (at, numbers_at) = (at + coded_numbers.size, numbers_at + coded_numbers.size)
+    exact = leaf_boxes.box_within(lane, branch.box)
+    boxes.check_within(exact)
+    prove exact == @tree.child_box(branch, lane)
+    prove boxes.list(leaf.count) == @model.cells_of(branch.foliage.leaf_parts[lane])
+
+    rulers = Rulers(branch_rulers.round_trip(exact), @precisions[branch.first + lane])
+    coded = branch.foliage.coded_numbers(lane, numbers_at)
+    size = boxes_size(leaf.count, rulers.precision) + coded.size
+
+    spec before = out
+    write_leaf(rulers, boxes, leaf, coded, edit out[at..at + size])
+    prove @is_leaf(out[at..at + size], i, lane)
+    proof @leaves_stay(before, out, i, lane)
+    (at, numbers_at) = (at + size, numbers_at + coded.size)
   }
+}
+
+inline fn write_leaf(rulers: Rulers, boxes: Row, leaf: Leaf, coded_numbers: [u8], edit out: [u8]) {
+  proved require boxes.is_within(rulers.parent())
+
+  claim rulers.has_fields(out, 0, boxes.list(leaf.count), leaf.form, 3)
+  claim head_size + offsets_size(leaf.count, rulers.precision) <= out.size
+  claim out[head_size + offsets_size(leaf.count, rulers.precision)..] == coded_numbers
+
+  at = rulers.write(boxes, leaf.count, leaf.form, edit out)
+  spec before = out
+  out[at..].copy_from(coded_numbers)
+  proof rulers.fields_stay(before, 0, out, 0, boxes.list(leaf.count), leaf.form, 3)
 }

@@ -196,7 +196,7 @@ pub inline fn Pairs.write(self, edit out: [u8], at: Size, bits: Bits) {
 
     spec before = out
     out.store_le64(at + quarter * bits, word)
-    proof @stay_at(before, at, out, at, bits, 4 * quarter)
+    proof stay_at(before, at, out, at, bits, 4 * quarter)
     prove every k in 0..4 {
       @low[4 * quarter + k] == low_in(out, at, bits, 4 * quarter + k)
         and @high[4 * quarter + k] == high_in(out, at, bits, 4 * quarter + k)
@@ -229,13 +229,10 @@ proof fn Pairs.word_has_pair(self, word: u64, bits: Bits, first: Int, k: Int) {
 }
 
 // Pairs are wherever their bytes are.
-pub proof fn Pairs.stay_at(self, was: [u8], from: Int, now: [u8], to: Int, bits: Bits, count: Int) {
-  require 0 <= count <= fan_out, @are_at(was, from, bits, count)
-  require same_bytes(was, from, now, to, field_size(count, bits))
+pub proof fn stay_at(was: [u8], from: Int, now: [u8], to: Int, bits: Bits, count: Int) {
+  require 0 <= count <= fan_out, same_bytes(was, from, now, to, field_size(count, bits))
 
-  claim @are_at(now, to, bits, count)
-
-  prove every lane in 0..count {
+  claim every lane in 0..count {
     low_in(now, to, bits, lane) == low_in(was, from, bits, lane)
       and high_in(now, to, bits, lane) == high_in(was, from, bits, lane)
   } by {

@@ -54,7 +54,7 @@ pub inline fn Rulers.write(
   proved require boxes.is_within(@parent())
 
   claim result == head_size + offsets_size(count, @precision) and result <= out.size
-  claim @has_fields(out, 0, boxes, count, form, 3)
+  claim @has_fields(out, 0, boxes.list(count), form, 3)
 
   // Each word that's stored here runs on into the next field, so this has room to spare.
   var scratch = [u8(0); 128]
@@ -65,17 +65,18 @@ pub inline fn Rulers.write(
   var at = head_size
   for axis in 0..3 {
     invariant at == field_start(count, @precision, axis)
-    invariant @has_fields(scratch, 0, boxes, count, form, axis)
+    invariant @has_fields(scratch, 0, boxes.list(count), form, axis)
 
     spec before = scratch[..]
     bits = Int(@precision[axis])
     @offsets(boxes, axis).write(edit scratch, at, bits)
-    proof @fields_stay(before, 0, scratch, 0, boxes, count, form, axis)
+    proof @fields_stay(before, 0, scratch, 0, boxes.list(count), form, axis)
+    prove @has_offsets(scratch, 0, boxes.list(count), axis)
     at += pairs_size(count, bits)
   }
 
   out[..at].copy_from(scratch[..at])
-  proof @fields_stay(scratch, 0, out, 0, boxes, count, form, 3)
+  proof @fields_stay(scratch, 0, out, 0, boxes.list(count), form, 3)
   at
 }
 
@@ -131,22 +132,30 @@ spec fn Rulers.has_head(self, bytes: [u8], at: Int, form: Form) -> Bool {
   }
 }
 
+spec fn Rulers.has_offsets(self, bytes: [u8], at: Int, boxes: [GridBox], axis: Axis) -> Bool {
+  start = at + field_start(boxes.size, @precision, axis)
+  every lane, box in boxes {
+    pairs.low_in(bytes, start, @precision[axis], lane) == @along[axis].offset(box.spans[axis].low)
+      and pairs.high_in(bytes, start, @precision[axis], lane)
+        == @along[axis].offset(box.spans[axis].high)
+  }
+}
+
 // The bytes from `at` on have a node's head, and its offsets along the axes before `end`.
 pub spec fn Rulers.has_fields(
   self,
   bytes: [u8],
   at: Int,
-  boxes: Row,
-  count: ChildCount,
+  boxes: [GridBox],
   form: Form,
   end: Int,
 ) -> Bool {
   opaque
 
-  boxes.is_within(@parent()) and @has_head(bytes, at, form) and every axis in 0..min(end, 3) {
-    @offsets(boxes, axis)
-      .are_at(bytes, at + field_start(count, @precision, axis), @precision[axis], count)
-  }
+  boxes.size <= fan_out
+    and boxes.all(box => @parent().contains(box))
+    and @has_head(bytes, at, form)
+    and every axis in 0..min(end, 3) { @has_offsets(bytes, at, boxes, axis) }
 }
 
 proof fn Rulers.head_is_read(self, bytes: [u8], form: Form) {
@@ -172,17 +181,16 @@ pub proof fn Rulers.fields_stay(
   from: Int,
   now: [u8],
   to: Int,
-  boxes: Row,
-  count: ChildCount,
+  boxes: [GridBox],
   form: Form,
   end: Int,
 ) {
-  require @has_fields(was, from, boxes, count, form, end)
-  require same_bytes(was, from, now, to, field_start(count, @precision, end))
+  require @has_fields(was, from, boxes, form, end)
+  require same_bytes(was, from, now, to, field_start(boxes.size, @precision, end))
 
-  claim @has_fields(now, to, boxes, count, form, end)
+  claim @has_fields(now, to, boxes, form, end)
 
-  size = field_start(count, @precision, end)
+  size = field_start(boxes.size, @precision, end)
   fields.same_number(was, from, now, to, size, 27, 5)
   prove every axis in 0..3 {
     format.shift_at(now, to, axis) == @along[axis].shift
@@ -192,36 +200,39 @@ pub proof fn Rulers.fields_stay(
     fields.same_number(was, from, now, to, size, 15 + 4 * axis, 4)
   }
 
-  prove every axis in 0..min(end, 3) {
-    @offsets(boxes, axis)
-      .are_at(now, to + field_start(count, @precision, axis), @precision[axis], count)
-  } by {
-    start = field_start(count, @precision, axis)
-    @offsets(boxes, axis).stay_at(was, from + start, now, to + start, @precision[axis], count)
+  prove every axis in 0..min(end, 3) { @has_offsets(now, to, boxes, axis) } by {
+    start = field_start(boxes.size, @precision, axis)
+    pairs.stay_at(was, from + start, now, to + start, @precision[axis], boxes.size)
   }
 }
 
 // Reading the bytes that were written for a child gives just what its round trip does.
-pub proof fn Rulers.reads_back(self, bytes: [u8], node: Node, boxes: Row, form: Form, lane: Lane) {
-  require @has_fields(bytes, node.at, boxes, node.count, form, 3), lane < node.count
+pub proof fn Rulers.reads_back(
+  self,
+  bytes: [u8],
+  node: Node,
+  boxes: [GridBox],
+  form: Form,
+  lane: Lane,
+) {
+  require @has_fields(bytes, node.at, boxes, form, 3), lane < node.count, boxes.size == node.count
   require node.corner == @parent().corner()
 
-  claim format.box_at(bytes, node, lane, @parent())
-    == rounded(@parent(), @precision, boxes.box(lane))
+  claim format.box_at(bytes, node, lane, @parent()) == rounded(@parent(), @precision, boxes[lane])
   claim format.form_at(bytes, node.at) == form
   claim format.tail_at(bytes, node) == node.at + head_size + offsets_size(node.count, @precision)
 
   prove every axis in 0..3 {
     format.span_at(bytes, node, axis, lane, @along[axis].parent)
-      == @along[axis].round_trip(boxes.box(lane).spans[axis])
+      == @along[axis].round_trip(boxes[lane].spans[axis])
   } by {
     prove format.offsets_at(bytes, node, axis)
       == node.at + field_start(node.count, @precision, axis)
-    offsets = @offsets(boxes, axis)
+    (ruler, child) = (@along[axis], boxes[lane].spans[axis])
     prove format.low_at(bytes, node, axis, lane)
-      == span.step_start(node.corner[axis], @along[axis].shift, offsets.low[lane])
+      == span.step_start(node.corner[axis], ruler.shift, ruler.offset(child.low))
     prove format.high_at(bytes, node, axis, lane)
-      == span.step_end(node.corner[axis], @along[axis].shift, offsets.high[lane])
-    span.steps_are_cells(@along[axis], boxes.box(lane).spans[axis])
+      == span.step_end(node.corner[axis], ruler.shift, ruler.offset(child.high))
+    span.steps_are_cells(ruler, child)
   }
 }
