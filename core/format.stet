@@ -9,6 +9,9 @@ import ./pairs { field_size }
 import ./row { Lane }
 import ./span { Span, grid_bits, step_end, step_start }
 
+// A part, and its decoded box.
+pub spec data Entry { part: Int, box: GridBox }
+
 pub spec fn shift_at(bytes: [u8], at: Int, axis: Int) -> Int {
   claim 0 <= result < 32
 
