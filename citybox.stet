@@ -8,6 +8,7 @@ pub module
 
 import ./core/build { grouped, header_size, packed_within }
 import ./core/bundles { Bundle }
+import ./core/format { Entry }
 import ./core/geometry
 import ./core/grid { Grid }
 import ./core/hierarchy { Hierarchy }
@@ -15,6 +16,7 @@ import ./core/model { Model }
 import ./core/packed { Packed }
 import ./core/pick
 import ./core/probe { Probe }
+import ./core/rounding
 import ./core/search
 
 pub type Point = geometry.Point
@@ -61,9 +63,21 @@ pub fn Tree.new(parts: [Bounds], budget_bytes: Int, sight_lines: [Ray] = []) -> 
     parts.all(is_sound) and least == budget_for(parts.size, 1)
   }
 
-  claim if succeeds { parts.all(part => result.grid.model.contains(part)) }
+  // Each part is in exactly one leaf, and its decoded box contains its original.
+  claim if succeeds {
+    is_permutation(rounding.parts_in(result.entries()), range_list(0, parts.size))
+  }
+
+  claim if succeeds {
+    result.entries().all(entry => result.is_around(entry, parts))
+  }
+
+  claim if succeeds {
+    result.part_count() == parts.size and identical(result.grid, model_of(parts).grid)
+  }
 
   // The budget has no say in the tree's shape, but only in its nodes' bits.
+  claim if succeeds { rounding.are_nested(groups_of(parts), model_of(parts)) }
   claim if succeeds {
     identical(
       result.packed,
@@ -77,9 +91,43 @@ pub fn Tree.new(parts: [Bounds], budget_bytes: Int, sight_lines: [Ray] = []) -> 
 
   proof bundles.enclosed_parts(runs, parts)
   model = Model { parts, grid: Grid(bundles.enclose(runs)) }
-  Tree {
-    packed: packed_within(grouped(model, runs), model, sight_lines, budget_bytes),
-    grid: model.grid,
+  packed = packed_within(grouped(model, runs), model, sight_lines, budget_bytes)
+  prove every entry in format.entries(packed) {
+    0 <= entry.part < parts.size and model.grid.bounds_of(entry.box).contains(parts[entry.part])
+  } by {
+    prove rounding.parts_in(format.entries(packed)).has(entry.part)
+    prove range_list(0, parts.size).has(entry.part)
+    model.grid.more_cells_cover(parts[entry.part], model.cells(entry.part), entry.box)
+    model.grid.cells_contain(parts[entry.part], entry.box)
+  }
+
+  Tree { packed, grid: model.grid }
+}
+
+// What the tree's bytes hold: each part's number, with the cells of its decoded box.
+spec fn Tree.entries(self) -> [Entry] { format.entries(@packed) }
+
+spec fn Tree.is_around(self, entry: Entry, parts: [Bounds]) -> Bool {
+  0 <= entry.part < parts.size and @grid.bounds_of(entry.box).contains(parts[entry.part])
+}
+
+// For the same parts and sight lines, a larger budget never makes a decoded box larger.
+pub proof fn larger_budget_only_shrinks(
+  parts: [Bounds],
+  sight_lines: [Ray],
+  small: Int,
+  large: Int,
+) {
+  require small <= large
+
+  claim if Tree(parts, small, sight_lines) returns loose {
+    if Tree(parts, large, sight_lines) returns tight {
+      identical(tight.grid, loose.grid) and rounding.are_as_tight(tight.entries(), loose.entries())
+    }
+  } by {
+    if Tree(parts, small, sight_lines) returns _ {
+      build.larger_budget_only_shrinks(groups_of(parts), model_of(parts), sight_lines, small, large)
+    }
   }
 }
 

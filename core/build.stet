@@ -2,14 +2,16 @@
 import parallel
 import ./budget { Bid, Precision }
 import ./bundles { Bundle }
+import ./format
 import ./geometry { Ray }
 import ./grouping
-import ./hierarchy { Hierarchy }
+import ./hierarchy { Hierarchy, parts_held }
 import ./model { Model }
 import ./numbers
 import ./packed { Packed }
 import ./packing
 import ./probe { Probe }
+import ./rounding
 import ./span { Bits }
 import ./waste
 
@@ -36,7 +38,7 @@ pub fn plain_size(part_count: Size, bits: Bits) -> Size {
 }
 
 // The budget that a tree needs before it has any bits.
-spec fn bare_budget(groups: Hierarchy) -> Int {
+pub spec fn bare_budget(groups: Hierarchy) -> Int {
   header_size + packing.bare_bytes(groups.branches) + packed.padding
 }
 
@@ -63,9 +65,15 @@ pub fn packed_within(
 ) -> Packed {
   proved require bare_budget(groups) <= budget_bytes
 
-  claim header_size + result.bytes.size <= budget_bytes
+  claim header_size + result.bytes.size <= budget_bytes and result.part_count == model.parts.size
+  claim is_permutation(rounding.parts_in(format.entries(result)), parts_held(groups.branches))
+  claim rounding.cover_their_parts(format.entries(result), model)
+  claim rounding.are_nested(groups, model)
 
-  packing.pack(groups, model, precisions_for(groups, model, sight_lines, budget_bytes))
+  precisions = precisions_for(groups, model, sight_lines, budget_bytes)
+  proof rounding.every_leaf_is_reached(groups, model, precisions)
+  proof rounding.boxes_cover_parts(groups, model, precisions)
+  packing.pack(groups, model, precisions)
 }
 
 fn precisions_for(
@@ -106,5 +114,26 @@ pub proof fn larger_budget_keeps_every_bit(
       small - fixed,
       large - fixed,
     )
+  }
+}
+
+// So it never makes a part's decoded box larger.
+pub proof fn larger_budget_only_shrinks(
+  groups: Hierarchy,
+  model: Model,
+  sight_lines: [Ray],
+  small: Int,
+  large: Int,
+) {
+  require bare_budget(groups) <= small <= large, rounding.are_nested(groups, model)
+
+  claim if packed_within(groups, model, sight_lines, small) returns loose
+      and packed_within(groups, model, sight_lines, large) returns tight {
+    rounding.are_as_tight(format.entries(tight), format.entries(loose))
+  } by {
+    coarse = precisions_for(groups, model, sight_lines, small)
+    fine = precisions_for(groups, model, sight_lines, large)
+    larger_budget_keeps_every_bit(groups, model, sight_lines, small, large)
+    rounding.more_bits_only_shrink(groups, model, fine, coarse)
   }
 }

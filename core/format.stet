@@ -4,7 +4,8 @@ import cursor/low_bits { number_at }
 import ./fields
 import ./geometry { Axis }
 import ./grid { GridBox }
-import ./packed { Node, address_size, head_size, link_size }
+import ./numbers
+import ./packed { Node, Packed, address_size, head_size, link_size }
 import ./pairs { field_size }
 import ./row { Lane }
 import ./span { Span, grid_bits, step_end, step_start }
@@ -86,6 +87,61 @@ pub spec fn link_at(bytes: [u8], at: Int, lane: Int) -> Int {
 
 spec fn two_bytes(bytes: [u8], at: Int) -> Int {
   Int(byte_or_zero(bytes, at)) + (Int(byte_or_zero(bytes, at + 1)) << 8)
+}
+
+pub spec fn child_of(bytes: [u8], node: Node, lane: Lane) -> Node {
+  tail = tail_at(bytes, node)
+  link = link_at(bytes, tail, lane)
+  Node {
+    at: first_child_at(bytes, tail) + link / 16,
+    count: u8(link % 16 + 1),
+    corner: [
+      max(low_at(bytes, node, 0, lane), node.corner[0]),
+      max(low_at(bytes, node, 1, lane), node.corner[1]),
+      max(low_at(bytes, node, 2, lane), node.corner[2]),
+    ],
+  }
+}
+
+pub spec fn holds_leaves(bytes: [u8], node: Node) -> Bool { form_at(bytes, node.at) == 1 }
+
+pub spec fn part_at(tree: Packed, leaf: Node, lane: Int) -> Int {
+  numbers.number_in(
+    tree.bytes,
+    tail_at(tree.bytes, leaf),
+    u8(form_at(tree.bytes, leaf.at)),
+    numbers.width_for(tree.part_count),
+    lane,
+  )
+}
+
+// Lists each part in a packed tree, with its decoded box.
+pub spec fn entries(tree: Packed) -> [Entry] {
+  root = tree.root() else return []
+  entries_under(tree, root, false, tree.box, root.count)
+}
+
+// The same for a node's children before `end`. It passes over any that the packing wouldn't write.
+pub spec fn entries_under(
+  tree: Packed,
+  node: Node,
+  is_leaf: Bool,
+  box: GridBox,
+  end: Int,
+) -> [Entry] {
+  decreases (tree.bytes.size - node.at, end)
+
+  if not (0 < end <= node.count) { return [] }
+
+  before = entries_under(tree, node, is_leaf, box, end - 1)
+  inner = box_at(tree.bytes, node, end - 1, box) else return before
+  if is_leaf {
+    return before + [Entry { part: part_at(tree, node, end - 1), box: inner }]
+  }
+
+  child = child_of(tree.bytes, node, end - 1)
+  if not (node.at < child.at < tree.bytes.size) { return before }
+  before + entries_under(tree, child, holds_leaves(tree.bytes, node), inner, child.count)
 }
 
 pub proof fn head_has_fields(bytes: [u8], at: Int) {

@@ -292,6 +292,21 @@ pub proof fn Grid.more_cells_cover(self, part: Bounds, tight: GridBox, loose: Gr
   }
 }
 
+// Fewer cells never give a larger box.
+pub proof fn Grid.fewer_cells_shrink(self, tight: GridBox, loose: GridBox) {
+  require loose.contains(tight)
+
+  claim @bounds_of(loose).contains(@bounds_of(tight))
+
+  prove every axis in 0..3 {
+    @edge(axis, loose.spans[axis].low) <= @edge(axis, tight.spans[axis].low)
+      and @edge(axis, tight.spans[axis].high + 1) <= @edge(axis, loose.spans[axis].high + 1)
+  } by {
+    @edges_rise(axis, loose.spans[axis].low, tight.spans[axis].low)
+    @edges_rise(axis, tight.spans[axis].high + 1, loose.spans[axis].high + 1)
+  }
+}
+
 // A region that touches a part shares a cell with it.
 pub proof fn Grid.touches_cells(self, part: Bounds, box: GridBox, region: Bounds) {
   require @is_covered(part, box), region.overlaps(part)

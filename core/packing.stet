@@ -4,6 +4,7 @@ part proofs/packing
 
 import parallel
 import ./budget { Precision, offsets_size, spent }
+import ./fields
 import ./format
 import ./grid { GridBox, first_cell }
 import ./hierarchy {
@@ -11,9 +12,10 @@ import ./hierarchy {
 }
 import ./model { Model }
 import ./numbers
-import ./packed { Packed, address_size, head_size, link_size, padding }
+import ./packed { Node, Packed, address_size, head_size, link_size, padding }
 import ./pairs { pairs_size }
-import ./row { ChildCount, Row, fan_out }
+import ./rounding
+import ./row { ChildCount, Lane, Row, fan_out }
 import ./rulers { Rulers, rounded }
 
 // Returns the size of a tree that has no bits for any offset.
@@ -51,6 +53,9 @@ pub fn pack(tree: Hierarchy, model: Model, precisions: [Precision]) -> Packed {
 
   claim result.bytes.size
     == bare_bytes(tree.branches) + padding + spent(tree.counts, precisions, precisions.size)
+  claim format.entries(result) == rounding.entries(tree, model, precisions)
+  claim rounding.are_nested(tree, model)
+  claim result.part_count == model.parts.size
 
   part_count = model.parts.size
   root = tree.branches.first() else return Packed {
@@ -65,7 +70,18 @@ pub fn pack(tree: Hierarchy, model: Model, precisions: [Precision]) -> Packed {
   job = Job { tree, model, precisions, bounds, decoded }
   var bytes = List.filled(bounds[bounds.size - 1] + padding, u8(0))
   job.write(edit bytes)
-  Packed { bytes, part_count, box: root.box, root_count: root.count }
+  done = Packed { bytes, part_count, box: root.box, root_count: root.count }
+  proof job.branch_reads_back(
+    done,
+    0,
+    Node { at: 0, corner: root.box.corner(), count: root.count },
+    root.count,
+  )
+  prove every i in 0..tree.branches.size { rounding.is_nested(tree, model, i) } by {
+    job.was_nested(done, i)
+  }
+
+  done
 }
 
 // Returns where each stretch starts, and where the last one ends. There's one for each branch, and
@@ -242,6 +258,9 @@ simd fn Job.write_leaves(self, i: Size, edit out: [u8]) {
 
   branch = @tree.branches[i]
   if not branch.holds_leaves() { return }
+  if branch.foliage.whole_width != numbers.width_for(@model.parts.size) {
+    panic("these are another model's leaves")
+  }
 
   proof @tree.children_exist(i)
   prove is_numbered(@tree.branches, @tree.counts, i)

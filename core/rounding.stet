@@ -66,6 +66,12 @@ pub spec fn are_as_tight(tight: [Entry], loose: [Entry]) -> Bool {
   }
 }
 
+pub spec fn are_nested(tree: Hierarchy, model: Model) -> Bool {
+  opaque
+
+  every i in 0..tree.branches.size { is_nested(tree, model, i) }
+}
+
 // The exact box of branch i contains its children's, and each of its leaves contains its parts'.
 pub spec fn is_nested(tree: Hierarchy, model: Model, i: Int) -> Bool {
   require 0 <= i < tree.branches.size
@@ -116,7 +122,7 @@ pub proof fn more_bits_only_shrink(
   coarse: [Precision],
 ) {
   require is_as_fine(fine, coarse), fine.size == tree.counts.size
-  require every i in 0..tree.branches.size { is_nested(tree, model, i) }
+  require are_nested(tree, model)
 
   claim are_as_tight(entries(tree, model, fine), entries(tree, model, coarse))
 
@@ -136,7 +142,7 @@ proof fn shrink_under(
   end: Int,
 ) {
   require is_as_fine(fine, coarse), fine.size == tree.counts.size
-  require every k in 0..tree.branches.size { is_nested(tree, model, k) }
+  require are_nested(tree, model)
   require 0 <= i < tree.branches.size, 0 <= end <= tree.branches[i].count
   require loose.contains(tight), tight.contains(tree.branches[i].box)
   decreases (tree.branches.size - i, end)

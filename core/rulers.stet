@@ -219,6 +219,8 @@ pub proof fn Rulers.reads_back(
   require node.corner == @parent().corner()
 
   claim format.box_at(bytes, node, lane, @parent()) == rounded(@parent(), @precision, boxes[lane])
+  claim format.child_of(bytes, node, lane).corner
+    == rounded(@parent(), @precision, boxes[lane]).corner()
   claim format.form_at(bytes, node.at) == form
   claim format.tail_at(bytes, node) == node.at + head_size + offsets_size(node.count, @precision)
 
