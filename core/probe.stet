@@ -2,12 +2,15 @@
 //
 // The ray's start is widened to whole cells, so its distance to any face is an exact integer.
 // Progress along the ray is measured in cells of the axis on which it moves fastest.
+
+part proofs/probe
+
 import ./geometry { Axis, Ray, greater, lesser, per_axis }
 import ./grid { Grid, GridBox }
 import ./row { Cells, Lane, Lanes, Row, fan_out }
-import ./span { grid_bits }
+import ./span { Span, grid_bits }
 
-// An entry and an exit each have three roundings of 2^-24, which this more than makes up for.
+// This makes up for how entries and exits are rounded, as `Window.stays_open` proves.
 const leeway: F32 = 1.0 + 1.0 / F32(1 << 20)
 
 // A ray that's this many times slower on one axis can't cross a cell of it while it's in the grid.
@@ -26,6 +29,10 @@ data Course { below: Edge, above: Edge, pace: F32 }
 
 // The ray starts somewhere from `low` to `high`, which are in cells.
 inline fn Course.new(low: F64, high: F64, pace: F64) -> Course {
+  claim if 1.0 <= pace.abs() <= slowest {
+    (F64(result.pace) - pace).abs() <= 0.51 * doubt * pace.abs()
+  }
+
   Course {
     below: i32((low.ceil() - 1.0).to_int_clamped(middle - radius, middle + radius)),
     above: i32((high.floor() + 1.0).to_int_clamped(middle - radius, middle + radius)),
@@ -101,31 +108,63 @@ pub inline fn Probe.end_at(edit self, t: F64, grid: Grid) {
 // Whether the probe goes as far as a box that it enters at `entry`.
 pub inline fn Probe.reaches(self, entry: F32) -> Bool { entry <= @reach * leeway }
 
+// How far a probe has gone, in cells.
+pub type Progress = F64 where it == 0.0 or 1e-30 <= it <= 1e30
+
+// A pace or a reach may be off by this share of itself, which is twice what storing it in an F32
+// does.
+const doubt = 1.0 / F64(1 << 23)
+
+// The probe may be in a box when it has gone this far. This is in 64 bits, and nothing wraps.
+pub spec fn Probe.is_in(self, box: GridBox, progress: Progress) -> Bool {
+  progress * (1.0 - doubt) <= F64(@reach)
+    and every axis in 0..3 { @courses[axis].is_in(box.spans[axis], progress) }
+}
+
+spec fn Course.is_in(self, span: Span, progress: Progress) -> Bool {
+  to_low = F64(Int(span.low) - @above) * F64(@pace)
+  to_high = F64(Int(span.high) + 1 - @below) * F64(@pace)
+  (entry, exit) = if @pace > 0.0 { (to_low, to_high) } else { (to_high, to_low) }
+  1.0 <= F64(@pace).abs() <= slowest
+    and entry <= progress * (1.0 + doubt)
+    and progress * (1.0 - doubt) <= exit
+}
+
 // The stretch of a probe that's inside a box.
 pub data Window { entry: F32, exit: F32 }
+
+// A window has this point of the probe, but for how its ends were rounded.
+pub spec fn Window.holds(self, progress: Progress) -> Bool {
+  opaque
+
+  F64(@entry) <= progress * (1.0 + 3.0 * doubt) and progress * (1.0 - 3.0 * doubt) <= F64(@exit)
+}
 
 pub inline fn Probe.window(self) -> Window { Window { entry: 0.0, exit: @reach } }
 
 pub inline fn Probe.window_in(self, box: GridBox) -> Window {
-  var window = @window()
-  for axis in 0..3 {
-    window = @courses[axis].narrowed(window, box.spans[axis].low, box.spans[axis].high)
-  }
+  @narrowed(@window(), box.corner(), per_axis(axis => box.spans[axis].high))
+}
 
-  window
+inline fn Probe.narrowed(self, window: Window, low: [i32; 3], high: [i32; 3]) -> Window {
+  [x, y, z] = @courses
+  z.narrowed(y.narrowed(x.narrowed(window, low[0], high[0]), low[1], high[1]), low[2], high[2])
 }
 
 // Returns the stretch of a window where the ray is from one cell to another.
 inline fn Course.narrowed(self, window: Window, low: i32, high: i32) -> Window {
-  // A cell is within 1.5 × 2^30 of any Edge, so this only wraps in a lane that has no child. Such a
-  // lane holds stray bytes, and is dropped afterward.
+  // This only wraps in a lane that has no child, as `Course.never_wraps` proves. Such a lane holds
+  // stray bytes, and is dropped afterward.
   to_low = F32(low -% @above) * @pace
   to_high = F32(high -% (@below - 1)) * @pace
-  Window {
-    entry: greater(window.entry, lesser(to_low, to_high)),
-    exit: lesser(window.exit, greater(to_low, to_high)),
-  }
+  window.between(to_low, to_high)
 }
+
+inline fn Window.between(self, a: F32, b: F32) -> Window {
+  Window { entry: greater(@entry, lesser(a, b)), exit: lesser(@exit, greater(a, b)) }
+}
+
+inline fn Window.is_open(self) -> Bool { @entry <= @exit * leeway }
 
 // A window for each lane.
 pub data Windows { entries: [F32; fan_out], exits: [F32; fan_out] }
@@ -140,11 +179,20 @@ pub inline fn Windows.at(self, lane: Lane) -> Window {
 
 // Returns the lanes whose boxes the ray may touch.
 pub inline fn Windows.open(self) -> Lanes {
-  Lanes.matching(lane => @entries[lane] <= @exits[lane] * leeway)
+  claim every lane in 0..fan_out { result.has(lane) == @at(lane).is_open() }
+
+  Lanes.matching(lane => @at(lane).is_open())
 }
 
 // Narrows each window to where the probe is from one cell to another, along an axis.
 pub inline fn Probe.narrow(self, edit windows: Windows, axis: Axis, low: Cells, high: Cells) {
+  claim every lane in 0..fan_out {
+    identical(
+      windows.at(lane),
+      @courses[axis].narrowed((old windows).at(lane), low[lane], high[lane]),
+    )
+  }
+
   course = @courses[axis]
   for lane in 0..fan_out {
     window = course.narrowed(windows.at(lane), low[lane], high[lane])
@@ -154,7 +202,20 @@ pub inline fn Probe.narrow(self, edit windows: Windows, axis: Axis, low: Cells, 
 
 // Starting from the parent's window has the same effect as clipping the boxes to the parent.
 pub inline fn Probe.cross(self, row: Row, parent: Window) -> Windows {
+  claim every lane in 0..fan_out {
+    identical(
+      result.at(lane),
+      @narrowed(
+        parent,
+        per_axis(axis => row.low[axis][lane]),
+        per_axis(axis => row.high[axis][lane]),
+      ),
+    )
+  }
+
   var windows = Windows(parent)
-  for axis in 0..3 { @narrow(edit windows, axis, row.low[axis], row.high[axis]) }
+  @narrow(edit windows, 0, row.low[0], row.high[0])
+  @narrow(edit windows, 1, row.low[1], row.high[1])
+  @narrow(edit windows, 2, row.low[2], row.high[2])
   windows
 }

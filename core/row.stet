@@ -49,6 +49,13 @@ pub spec fn Row.has(self, lane: Lane, box: GridBox) -> Bool {
   }
 }
 
+// A lane's cells are all on the grid, and include a box's.
+pub spec fn Row.surrounds(self, lane: Lane, box: GridBox) -> Bool {
+  every axis in 0..3 {
+    box.spans[axis].is_between(@low[axis][lane], @high[axis][lane])
+  }
+}
+
 // The boxes of the first lanes.
 pub spec fn Row.list(self, count: ChildCount) -> [GridBox] {
   claim result.size == count and every lane in 0..Int(count) { result[lane] == @box(lane) }

@@ -24,6 +24,10 @@ pub data Span { low: Cell, high: Cell } where low <= high
 
 pub fn Span.contains(self, other: Span) -> Bool { @low <= other.low and other.high <= @high }
 
+pub spec fn Span.is_between(self, low: Int, high: Int) -> Bool {
+  0 <= low <= @low and @high <= high < 1 << grid_bits
+}
+
 pub spec fn span_or_zero(low: i32, high: i32) -> Span {
   if 0 <= low <= high < 1 << grid_bits { Span { low, high } } else { Span { low: 0, high: 0 } }
 }
