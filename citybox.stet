@@ -6,6 +6,8 @@
 
 pub module
 
+part laws
+
 import ./core/build { grouped, header_size, packed_within }
 import ./core/bundles { Bundle }
 import ./core/format { Entry }
@@ -15,7 +17,7 @@ import ./core/hierarchy { Hierarchy }
 import ./core/model { Model }
 import ./core/packed { Packed }
 import ./core/pick
-import ./core/probe { Probe }
+import ./core/probe { Probe, Progress }
 import ./core/rounding
 import ./core/search
 
@@ -63,20 +65,10 @@ pub fn Tree.new(parts: [Bounds], budget_bytes: Int, sight_lines: [Ray] = []) -> 
     parts.all(is_sound) and least == budget_for(parts.size, 1)
   }
 
-  // Each part is in exactly one leaf, and its decoded box contains its original.
-  claim if succeeds {
-    is_permutation(rounding.parts_in(result.entries()), range_list(0, parts.size))
-  }
-
-  claim if succeeds {
-    result.entries().all(entry => result.is_around(entry, parts))
-  }
-
-  claim if succeeds {
-    result.part_count() == parts.size and identical(result.grid, model_of(parts).grid)
-  }
+  claim if succeeds { result.holds(parts) }
 
   // The budget has no say in the tree's shape, but only in its nodes' bits.
+  claim if succeeds { identical(result.grid, model_of(parts).grid) }
   claim if succeeds { rounding.are_nested(groups_of(parts), model_of(parts)) }
   claim if succeeds {
     identical(
@@ -92,63 +84,8 @@ pub fn Tree.new(parts: [Bounds], budget_bytes: Int, sight_lines: [Ray] = []) -> 
   proof bundles.enclosed_parts(runs, parts)
   model = Model { parts, grid: Grid(bundles.enclose(runs)) }
   packed = packed_within(grouped(model, runs), model, sight_lines, budget_bytes)
-  prove every entry in format.entries(packed) {
-    0 <= entry.part < parts.size and model.grid.bounds_of(entry.box).contains(parts[entry.part])
-  } by {
-    prove rounding.parts_in(format.entries(packed)).has(entry.part)
-    prove range_list(0, parts.size).has(entry.part)
-    model.grid.more_cells_cover(parts[entry.part], model.cells(entry.part), entry.box)
-    model.grid.cells_contain(parts[entry.part], entry.box)
-  }
-
+  proof entries_are_around(model, format.entries(packed))
   Tree { packed, grid: model.grid }
-}
-
-// What the tree's bytes hold: each part's number, with the cells of its decoded box.
-spec fn Tree.entries(self) -> [Entry] { format.entries(@packed) }
-
-spec fn Tree.is_around(self, entry: Entry, parts: [Bounds]) -> Bool {
-  0 <= entry.part < parts.size and @grid.bounds_of(entry.box).contains(parts[entry.part])
-}
-
-// For the same parts and sight lines, a larger budget never makes a decoded box larger.
-pub proof fn larger_budget_only_shrinks(
-  parts: [Bounds],
-  sight_lines: [Ray],
-  small: Int,
-  large: Int,
-) {
-  require small <= large
-
-  claim if Tree(parts, small, sight_lines) returns loose {
-    if Tree(parts, large, sight_lines) returns tight {
-      identical(tight.grid, loose.grid) and rounding.are_as_tight(tight.entries(), loose.entries())
-    }
-  } by {
-    if Tree(parts, small, sight_lines) returns _ {
-      build.larger_budget_only_shrinks(groups_of(parts), model_of(parts), sight_lines, small, large)
-    }
-  }
-}
-
-// These name what a build makes of some good parts, for its claims.
-fn model_of(parts: [Bounds]) -> Model {
-  Model { parts, grid: Grid(bundles.enclose(bundles.of(parts) else panic("a part is bad"))) }
-}
-
-fn groups_of(parts: [Bounds]) -> Hierarchy {
-  grouped(model_of(parts), bundles.of(parts) else panic("a part is bad"))
-}
-
-// This is worded apart from the code's own test, so that one slip can't change both.
-spec fn is_sound(part: Bounds) -> Bool {
-  every axis in 0..3 {
-    -F64.max_value() <= part.low[axis] <= part.high[axis] <= F64.max_value()
-  }
-}
-
-spec fn is_first_bad(parts: [Bounds], number: Int) -> Bool {
-  0 <= number < parts.size and parts[..number].all(is_sound) and not is_sound(parts[number])
 }
 
 fn checked_bundles(parts: [Bounds]) -> List<List<Bundle>> fails BuildError {
@@ -190,7 +127,22 @@ BadRegion is Shown {
 // Returns the candidates that may touch a region, each once and in no particular order. The region
 // may be infinite on any side.
 pub fn Tree.in_region(self, bounds: Bounds) -> List<Int> fails BadRegion {
+  claim fails == not bounds.is_ordered()
+  claim if succeeds {
+    every entry in @entries() {
+      if bounds.overlaps(@grid.bounds_of(entry.box)) { result.has(entry.part) }
+    }
+  }
+
   if not bounds.is_ordered() { fail BadRegion {} }
+
+  prove every entry in @entries() {
+    if bounds.overlaps(@grid.bounds_of(entry.box)) {
+      bounds.overlaps(@grid.model) and @grid.touching(bounds).overlaps(entry.box)
+    }
+  } by {
+    @grid.touches_cells(entry.box, bounds)
+  }
 
   var found = List<Int>()
   if bounds.overlaps(@grid.model) { search.within(@packed, @grid.touching(bounds), edit found) }
@@ -199,6 +151,12 @@ pub fn Tree.in_region(self, bounds: Bounds) -> List<Int> fails BadRegion {
 
 // Returns the candidates that a ray may touch, each once and in no particular order.
 pub fn Tree.along_ray(self, ray: Ray) -> List<Int> {
+  claim every entry in @entries() {
+    every progress: Progress {
+      if Probe(ray, @grid).is_in(entry.box, progress) { result.has(entry.part) }
+    }
+  }
+
   var found = List<Int>()
   _ = search.along(@packed, Probe(ray, @grid), edit found)
   found

@@ -144,6 +144,57 @@ pub spec fn entries_under(
   before + entries_under(tree, child, holds_leaves(tree.bytes, node), inner, child.count)
 }
 
+// There's a way down from a node to a part, and each lane on it surrounds the part's box.
+pub spec fn leads_to(tree: Packed, node: Node, is_leaf: Bool, entry: Entry) -> Bool {
+  opaque
+
+  decreases (tree.bytes.size - node.at, 1)
+
+  any lane in 0..Int(node.count) { lane_leads(tree, node, is_leaf, lane, entry) }
+}
+
+pub spec fn lane_leads(tree: Packed, node: Node, is_leaf: Bool, lane: Lane, entry: Entry) -> Bool {
+  decreases (tree.bytes.size - node.at, 0)
+
+  if not surrounds(tree.bytes, node, lane, entry.box) { return false }
+  if is_leaf { return part_at(tree, node, lane) == entry.part }
+
+  child = child_of(tree.bytes, node, lane)
+  node.at < child.at < tree.bytes.size
+    and leads_to(tree, child, holds_leaves(tree.bytes, node), entry)
+}
+
+spec fn surrounds(bytes: [u8], node: Node, lane: Lane, box: GridBox) -> Bool {
+  every axis in 0..3 {
+    box.spans[axis].is_between(low_at(bytes, node, axis, lane), high_at(bytes, node, axis, lane))
+  }
+}
+
+pub proof fn entries_are_reached(
+  tree: Packed,
+  node: Node,
+  is_leaf: Bool,
+  box: GridBox,
+  end: Int,
+  entry: Entry,
+) {
+  require entries_under(tree, node, is_leaf, box, end).has(entry)
+  decreases (tree.bytes.size - node.at, end)
+
+  claim box.contains(entry.box) and leads_to(tree, node, is_leaf, entry)
+
+  if entries_under(tree, node, is_leaf, box, end - 1).has(entry) {
+    entries_are_reached(tree, node, is_leaf, box, end - 1, entry)
+  } else if box_at(tree.bytes, node, end - 1, box) is some(inner) {
+    child = child_of(tree.bytes, node, end - 1)
+    if not is_leaf {
+      entries_are_reached(tree, child, holds_leaves(tree.bytes, node), inner, child.count, entry)
+    }
+
+    prove inner.contains(entry.box) and lane_leads(tree, node, is_leaf, end - 1, entry)
+  }
+}
+
 pub proof fn head_has_fields(bytes: [u8], at: Int) {
   require 0 <= at <= bytes.size - head_size
 

@@ -200,12 +200,22 @@ fn Grid.spans_one_by_one(
 // Returns all the cells that a region touches. It has to overlap the model, and may reach beyond
 // it.
 pub inline fn Grid.touching(self, region: Bounds) -> GridBox {
-  GridBox {
-    spans: per_axis(axis => Span {
-      low: @first_cell_at(axis, region.low[axis]),
-      high: @last_cell_at(axis, region.high[axis]),
-    }),
+  GridBox { spans: per_axis(axis => @touched_span(axis, region.low[axis], region.high[axis])) }
+}
+
+inline fn Grid.touched_span(self, axis: Axis, low: F64, high: F64) -> Span {
+  require low <= high
+
+  claim never panics
+  claim terminates
+  claim result.low == @first_cell_at(axis, low) and result.high == @last_cell_at(axis, high)
+
+  (first, last) = (@first_cell_at(axis, low), @last_cell_at(axis, high))
+  prove first <= last by {
+    if first > last { @edges_rise(axis, last + 1, first) }
   }
+
+  Span { low: first, high: last }
 }
 
 // Returns the coordinate at which a cell starts.
@@ -307,11 +317,12 @@ pub proof fn Grid.fewer_cells_shrink(self, tight: GridBox, loose: GridBox) {
   }
 }
 
-// A region that touches a part shares a cell with it.
-pub proof fn Grid.touches_cells(self, part: Bounds, box: GridBox, region: Bounds) {
-  require @is_covered(part, box), region.overlaps(part)
+// A region that touches a decoded box shares a cell with it.
+pub proof fn Grid.touches_cells(self, box: GridBox, region: Bounds) {
+  require region.is_ordered(), region.overlaps(@bounds_of(box))
 
-  claim if @touching(region) returns cells { cells.overlaps(box) } by {
+  claim region.overlaps(@model)
+  claim @touching(region).overlaps(box) by {
     prove every axis in 0..3 {
       box.spans[axis].low <= @last_cell_at(axis, region.high[axis])
         and @first_cell_at(axis, region.low[axis]) <= box.spans[axis].high

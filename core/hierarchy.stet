@@ -148,7 +148,7 @@ pub fn Foliage.parts_of(self, lane: Size) -> List<Size> {
   var at = 0
   for earlier in 0..lane { at += @numbers_size_of(earlier) }
   leaf = @leaves[lane]
-  List.filled_by(leaf.count, i => numbers.get(@coded[at..], leaf.form, @whole_width, i))
+  List.filled_by(leaf.count, i => numbers.get(@coded, at, leaf.form, @whole_width, i))
 }
 
 // The part numbers of each leaf, from its first lane on.

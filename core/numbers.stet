@@ -104,13 +104,13 @@ pub inline fn size(form: Form, count: Size, whole_width: Width) -> Size {
   layout.base_size + ((count * layout.width + 7) >> 3)
 }
 
-// Returns one of the numbers that are coded at the start of `bytes`.
-pub inline fn get(bytes: [u8], form: Form, whole_width: Width, index: Size) -> Size {
-  claim result == number_in(bytes, 0, form, whole_width, index)
+// Returns one of the numbers that are coded from byte `at` on.
+pub inline fn get(bytes: [u8], at: Size, form: Form, whole_width: Width, index: Size) -> Size {
+  claim result == number_in(bytes, at, form, whole_width, index)
 
   layout = Layout(form, whole_width)
-  base = field(bytes, 0, 8 * layout.base_size)
-  base + field(bytes, 8 * layout.base_size + index * layout.width, layout.width)
+  base = field(bytes, 8 * at, 8 * layout.base_size)
+  base + field(bytes, 8 * (at + layout.base_size) + index * layout.width, layout.width)
 }
 
 pub const overrun = 8

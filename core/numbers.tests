@@ -14,7 +14,7 @@ test "numbers come back as they went in, and never take more room than whole one
 
   bytes.truncate(room + padding)
   bytes[room..].fill(0xff)
-  for i, number in given { expect get(bytes, form, whole_width, i) == number }
+  for i, number in given { expect get(bytes, 0, form, whole_width, i) == number }
 
   lanes = Lanes { mask: u32(rng.below(1 << given.size)) }
   var expected = List<Int>(), selected = [0; 16]

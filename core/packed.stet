@@ -165,6 +165,15 @@ type FirstAddress = Int where 0 <= it < 1 << (8 * address_size)
 pub inline fn Opened.new() -> Opened<slots, lanes> { Opened {} }
 
 pub inline fn Opened.put(edit self, slot: Size, tree: Packed, branch: Node, decoded: Decoded) {
+  require slot < slots, lanes == slots * fan_out
+  proved require decoded.is_of(tree.bytes, branch)
+
+  claim every lane in 0..fan_out {
+    @child(slot * fan_out + lane) == format.child_of(tree.bytes, branch, lane)
+  }
+
+  claim every lane in 0..slot * fan_out { @child(lane) == (old self).child(lane) }
+
   for axis in 0..3 {
     for lane in 0..fan_out {
       @corners[axis][slot * fan_out + lane] =
@@ -194,13 +203,25 @@ pub inline fn Packed.prefetch(self, node: Node) {
   for line in 0..3 { @bytes.prefetch(node.at + 64 * line) }
 }
 
+pub spec fn Packed.number_in(self, leaf: Tail, lane: Lane) -> Int {
+  numbers.number_in(@bytes, leaf.at, leaf.form, numbers.width_for(@part_count), lane)
+}
+
 // Puts the part numbers of some lanes at the start of `out`, as `numbers.select` does.
 pub inline fn Packed.part_numbers(self, leaf: Tail, lanes: Lanes, edit out: [Int]) {
+  claim every lane in 0..fan_out {
+    if lanes.has(lane) {
+      lanes.place_of(lane) < out.size and out[lanes.place_of(lane)] == @number_in(leaf, lane)
+    }
+  }
+
   numbers.select(@bytes, leaf.at, leaf.form, numbers.width_for(@part_count), lanes, edit out)
 }
 
 pub inline fn Packed.part_number(self, leaf: Tail, lane: Lane) -> Size {
-  numbers.get(@bytes[leaf.at..], leaf.form, numbers.width_for(@part_count), lane)
+  claim result == @number_in(leaf, lane)
+
+  numbers.get(@bytes, leaf.at, leaf.form, numbers.width_for(@part_count), lane)
 }
 
 // Calls `visit` with the number and the decoded box of each part.

@@ -111,7 +111,13 @@ pub inline fn Lanes.first(count: ChildCount) -> Lanes {
   Lanes { mask: (u32(1) << count) - 1 }
 }
 
-pub inline fn Lanes.size(self) -> Int { @mask.count_ones() }
+pub inline fn Lanes.size(self) -> Int {
+  claim every lane in 0..fan_out {
+    if @has(lane) { 0 <= @place_of(lane) < result }
+  }
+
+  @mask.count_ones()
+}
 
 pub inline fn Lanes.below(self, count: ChildCount) -> Lanes {
   claim every lane in 0..fan_out { result.has(lane) == (@has(lane) and lane < count) }

@@ -1,0 +1,106 @@
+// The terms of citybox's claims, and the rules that are about more than one call.
+part of citybox
+
+// What the tree's bytes hold: each part's number, with the cells of its decoded box.
+spec fn Tree.entries(self) -> [Entry] { format.entries(@packed) }
+
+// Each part is in exactly one leaf, and its decoded box contains its original.
+pub spec fn Tree.holds(self, parts: [Bounds]) -> Bool {
+  @part_count() == parts.size
+    and is_permutation(rounding.parts_in(@entries()), range_list(0, parts.size))
+    and @entries().all(entry => @is_around(entry, parts))
+}
+
+spec fn Tree.is_around(self, entry: Entry, parts: [Bounds]) -> Bool {
+  0 <= entry.part < parts.size and @grid.bounds_of(entry.box).contains(parts[entry.part])
+}
+
+// Two trees list the same parts, and none has a larger box in this one.
+spec fn Tree.is_as_tight(self, other: Tree) -> Bool {
+  (own, others) = (@entries(), other.entries())
+  own.size == others.size and every k, entry in own {
+    entry.part == others[k].part
+      and other.grid.bounds_of(others[k].box).contains(@grid.bounds_of(entry.box))
+  }
+}
+
+// These name what a build makes of some good parts, for its claims.
+fn model_of(parts: [Bounds]) -> Model {
+  Model { parts, grid: Grid(bundles.enclose(bundles.of(parts) else panic("a part is bad"))) }
+}
+
+fn groups_of(parts: [Bounds]) -> Hierarchy {
+  grouped(model_of(parts), bundles.of(parts) else panic("a part is bad"))
+}
+
+// This is worded apart from the code's own test, so that one slip can't change both.
+spec fn is_sound(part: Bounds) -> Bool {
+  every axis in 0..3 {
+    -F64.max_value() <= part.low[axis] <= part.high[axis] <= F64.max_value()
+  }
+}
+
+spec fn is_first_bad(parts: [Bounds], number: Int) -> Bool {
+  0 <= number < parts.size and parts[..number].all(is_sound) and not is_sound(parts[number])
+}
+
+// For the same parts and sight lines, a larger budget never makes a decoded box larger.
+pub proof fn larger_budget_only_shrinks(
+  parts: [Bounds],
+  sight_lines: [Ray],
+  small: Int,
+  large: Int,
+) {
+  require small <= large
+
+  claim if Tree(parts, small, sight_lines) returns loose {
+    if Tree(parts, large, sight_lines) returns tight { tight.is_as_tight(loose) }
+  } by {
+    if Tree(parts, small, sight_lines) returns loose {
+      build.larger_budget_only_shrinks(groups_of(parts), model_of(parts), sight_lines, small, large)
+      if Tree(parts, large, sight_lines) returns tight { fewer_cells_are_tighter(tight, loose) }
+    }
+  }
+}
+
+proof fn fewer_cells_are_tighter(tight: Tree, loose: Tree) {
+  require identical(tight.grid, loose.grid), rounding.are_as_tight(tight.entries(), loose.entries())
+
+  claim tight.is_as_tight(loose)
+
+  prove every k, entry in tight.entries() {
+    loose.grid.bounds_of(loose.entries()[k].box).contains(tight.grid.bounds_of(entry.box))
+  } by {
+    tight.grid.fewer_cells_shrink(entry.box, loose.entries()[k].box)
+  }
+}
+
+// A region search finds each part that it touches.
+pub proof fn regions_miss_nothing(tree: Tree, parts: [Bounds], region: Bounds, number: Size) {
+  require tree.holds(parts),
+    number < parts.size,
+    region.is_ordered(),
+    region.overlaps(parts[number])
+
+  claim if tree.in_region(region) returns found { found.has(number) }
+
+  prove range_list(0, parts.size)[number] == number and range_list(0, parts.size).has(number)
+  prove rounding.parts_in(tree.entries()).has(number)
+  prove any entry in tree.entries() { entry.part == number and tree.is_around(entry, parts) }
+}
+
+proof fn entries_are_around(model: Model, entries: [Entry]) {
+  require model.parts.all(part => model.grid.model.contains(part))
+  require is_permutation(rounding.parts_in(entries), range_list(0, model.parts.size))
+  require rounding.cover_their_parts(entries, model)
+
+  claim every entry in entries {
+    0 <= entry.part < model.parts.size
+      and model.grid.bounds_of(entry.box).contains(model.parts[entry.part])
+  } by {
+    prove rounding.parts_in(entries).has(entry.part)
+    prove range_list(0, model.parts.size).has(entry.part)
+    model.grid.more_cells_cover(model.parts[entry.part], model.cells(entry.part), entry.box)
+    model.grid.cells_contain(model.parts[entry.part], entry.box)
+  }
+}
