@@ -324,6 +324,53 @@ test "a pick agrees with trying every part" (seed: u32, count: u8) {
   }
 }
 
+// Returns a ray that passes exactly through a point, from up to 2^1000 steps away. It goes along an
+// axis, unless its origin can be exact too.
+fn ray_through(edit rng: Rng, target: Point) -> Ray {
+  distance = F64(1).ldexp(if rng.chance(0.6) { rng.between(0, 56) } else { rng.between(57, 1000) })
+  var heading = samples.point(edit rng, :lattice)
+  var origin = geometry.per_axis(axis => target[axis] - distance * heading[axis])
+  if not exact.ray_touches(Ray(origin, heading), Bounds { low: target, high: target }) {
+    (axis, speed) = (rng.below(3), if rng.chance(0.5) { 3.0 } else { -0.7 })
+    (origin, heading) = (target, [0.0; 3])
+    (origin[axis], heading[axis]) = (target[axis] - distance * speed, speed)
+  }
+
+  Ray(origin, heading)
+}
+
+// From far enough away, all the hits round to the same t, and the lowest number has to win.
+test "a pick from far away agrees with exact arithmetic, however its hits are rounded" (seed: u32) {
+  var rng = random.new(seed)
+  terrain: Terrain = each(:lattice, :local, :surveyed, :microscopic)
+  parts = samples.boxes(edit rng, terrain, 1 + rng.below(40))
+  tree = any_tree(edit rng, terrain, parts)
+  ray = ray_through(edit rng, any_corner(edit rng, parts))
+  times = parts.map(part => {
+    t = exact.ray_entry(ray, part) else return none
+    if rng.chance(0.5) { t } else { t.nextafter(F64.infinity()) }
+  })
+
+  found = tree.along_ray(ray)
+  var hits = List<Hit>()
+  for part, time in times {
+    if time is some(t) { hits.push(Hit { part, t }) }
+  }
+
+  expect not hits.is_empty() and hits.all(hit => found.has(hit.part))
+  expect tree.pick(ray, part => times[part]) == hits.min_by(hit => (hit.t, hit.part))
+}
+
+test "a pick from far away finds the nearest part of a street, until it can't tell them apart" {
+  parts = street(600)
+  tree = Tree(parts, budget_for(600, each(1, 8)))
+  for (distance, nearest) in [(1e4, 599), (1e9, 599), (1e15, 599), (1e30, 0), (1e300, 0)] {
+    ray = Ray([distance, 1.0, 0.0], [-1.0, 0.0, 0.0])
+    hit = tree.pick(ray, part => plain_entry(ray, parts[part]))
+    expect hit == Hit { part: nearest, t: distance - 5991.0 }
+  }
+}
+
 // Lists runs of parts that are each inside one box, so that the tree's top is made from bundles.
 fn buildings(edit rng: Rng, terrain: Terrain, count: Size) -> List<Bounds> {
   var parts = List<Bounds>()

@@ -19,27 +19,43 @@ fn Fraction.is_at_most(self, other: Fraction) -> Bool {
 }
 
 pub fn ray_touches(ray: Ray, box: Bounds) -> Bool {
-  touches(ray.origin, ray.direction.map(scaled), ray.reach, box)
+  entry_of(ray.origin, ray.direction.map(scaled), ray.reach, box) is not none
 }
 
 pub fn segment_touches(from: Point, to: Point, box: Bounds) -> Bool {
-  touches(from, [0, 1, 2].map(axis => scaled(to[axis]).sub(scaled(from[axis]))), 1.0, box)
+  direction = [0, 1, 2].map(axis => scaled(to[axis]).sub(scaled(from[axis])))
+  entry_of(from, direction, 1.0, box) is not none
 }
 
-fn touches(origin: Point, direction: [Integer], reach: F64, box: Bounds) -> Bool {
-  var entries: List<Fraction> = [Fraction.of(0.0)], exits = List<Fraction>()
+// Returns the t at which a ray enters a box, rounded down.
+pub fn ray_entry(ray: Ray, box: Bounds) -> F64? {
+  entry = try entry_of(ray.origin, ray.direction.map(scaled), ray.reach, box)
+
+  // Floats that aren't negative are in the order of their bits.
+  var low = u64(0), high = F64.infinity().bits()
+  while high - low > 1 {
+    middle = low + (high - low) / 2
+    if Fraction.of(F64.from_bits(middle)).is_at_most(entry) { low = middle } else { high = middle }
+  }
+
+  F64.from_bits(low)
+}
+
+fn entry_of(origin: Point, direction: [Integer], reach: F64, box: Bounds) -> Fraction? {
+  var entry = Fraction.of(0.0), exits = List<Fraction>()
   if reach.is_finite() { exits.push(Fraction.of(reach)) }
   for axis, speed in direction {
     to_low = scaled(box.low[axis]).sub(scaled(origin[axis]))
     to_high = scaled(box.high[axis]).sub(scaled(origin[axis]))
     if speed.is_zero() {
-      if to_low.sign() > 0 or to_high.sign() < 0 { return false }
+      if to_low.sign() > 0 or to_high.sign() < 0 { return none }
     } else {
       (near, far) = if speed.sign() > 0 { (to_low, to_high) } else { (to_high.neg(), to_low.neg()) }
-      entries.push(Fraction { top: near, bottom: speed.abs() })
+      crossing = Fraction { top: near, bottom: speed.abs() }
+      if entry.is_at_most(crossing) { entry = crossing }
       exits.push(Fraction { top: far, bottom: speed.abs() })
     }
   }
 
-  entries.all(entry => exits.all(exit => entry.is_at_most(exit)))
+  if exits.all(exit => entry.is_at_most(exit)) { entry } else { none }
 }
