@@ -348,7 +348,7 @@ test "a pick from far away agrees with exact arithmetic, however its hits are ro
   ray = ray_through(edit rng, any_corner(edit rng, parts))
   times = parts.map(part => {
     t = exact.ray_entry(ray, part) else return none
-    if rng.chance(0.5) { t } else { t.nextafter(F64.infinity()) }
+    if rng.chance(0.5) { t } else { t.nextafter(ray.reach) }
   })
 
   found = tree.along_ray(ray)

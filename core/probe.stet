@@ -106,7 +106,7 @@ pub inline fn Probe.end_at(edit self, t: F64, grid: Grid) {
 }
 
 // Whether the probe goes as far as a box that it enters at `entry`.
-pub inline fn Probe.reaches(self, entry: F32) -> Bool { entry <= @reach * leeway }
+pub inline fn Probe.reaches(self, entry: F32) -> Bool { Window { entry, exit: @reach }.is_open() }
 
 // How far a probe has gone, in cells.
 pub type Progress = F64 where it == 0.0 or 1e-30 <= it <= 1e30
