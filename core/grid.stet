@@ -4,7 +4,7 @@
 // F64, and scaling a coordinate finds its cell, unless that underflows. The proofs don't rest on
 // this: each cell that's found is compared with its own edges.
 import ./geometry { Axis, Bounds, per_axis }
-import ./row { Cells, fan_out }
+import ./row { Cells, Lanes, fan_out }
 import ./span { Cell, Span, grid_bits }
 
 const last_cell = (1 << grid_bits) - 1
@@ -111,7 +111,7 @@ pub inline fn Grid.covering(self, part: Bounds) -> GridBox {
   GridBox { spans: per_axis(axis => @span_of(axis, part.low[axis], part.high[axis])) }
 }
 
-pub inline fn Grid.span_of(self, axis: Axis, low: F64, high: F64) -> Span {
+inline fn Grid.span_of(self, axis: Axis, low: F64, high: F64) -> Span {
   claim never panics
   claim terminates
   claim @reaches(axis, result.low, result.high, low, high)
@@ -137,64 +137,38 @@ fn Grid.sure_span(self, axis: Axis, low: F64, high: F64) -> Span {
   Span { low: first, high: max(first, last) }
 }
 
-// This is `span_of` for each lane. It returns the first cells and the last ones.
-pub inline fn Grid.spans_of(
+pub type Coordinates = [F64; fan_out]
+
+// This is `span_of` for each lane, but it returns false if any lane needs the slow way.
+pub inline fn Grid.try_spans(
   self,
   axis: Axis,
   lows: Coordinates,
   highs: Coordinates,
-) -> (Cells, Cells) {
-  claim every lane in 0..fan_out {
-    @is_span(axis, result.0[lane], result.1[lane], lows[lane], highs[lane])
+  edit first: Cells,
+  edit last: Cells,
+) -> Bool {
+  claim if result {
+    every lane in 0..fan_out {
+      span = @span_of(axis, lows[lane], highs[lane])
+      first[lane] == span.low and last[lane] == span.high
+    }
   }
 
-  var first = [i32(0); fan_out], last = [i32(0); fan_out]
   for lane in 0..fan_out { first[lane] = @likely_last_cell(axis, lows[lane]) }
   for lane in 0..fan_out {
     last[lane] = max(first[lane], @likely_first_cell(axis, highs[lane]))
   }
 
-  var are_right = true
-  for lane in 0..fan_out {
-    invariant if are_right {
-      every done in 0..lane {
-        @is_span(axis, first[done], last[done], lows[done], highs[done])
-      }
-    }
-
-    are_right &= @is_right(axis, first[lane], last[lane], lows[lane], highs[lane])
+  var starts = [0.0; fan_out], ends = [0.0; fan_out]
+  for lane in 0..fan_out { starts[lane] = @edge(axis, first[lane]) }
+  for lane in 0..fan_out { ends[lane] = @edge(axis, last[lane] + 1) }
+  right = Lanes.matching(lane => (starts[lane] <= lows[lane]) & (highs[lane] <= ends[lane]))
+  prove if right.is_full() {
+    every lane in 0..fan_out { right.has(lane) }
   }
 
-  if are_right { (first, last) } else { @spans_one_by_one(axis, lows, highs) }
-}
-
-pub type Coordinates = [F64; fan_out]
-
-pub spec fn Grid.is_span(self, axis: Axis, first: Int, last: Int, low: F64, high: F64) -> Bool {
-  first == @span_of(axis, low, high).low and last == @span_of(axis, low, high).high
-}
-
-fn Grid.spans_one_by_one(
-  self,
-  axis: Axis,
-  lows: Coordinates,
-  highs: Coordinates,
-) -> (Cells, Cells) {
-  claim every lane in 0..fan_out {
-    @is_span(axis, result.0[lane], result.1[lane], lows[lane], highs[lane])
-  }
-
-  var first = [i32(0); fan_out], last = [i32(0); fan_out]
-  for lane in 0..fan_out {
-    invariant every done in 0..lane {
-      @is_span(axis, first[done], last[done], lows[done], highs[done])
-    }
-
-    span = @span_of(axis, lows[lane], highs[lane])
-    (first[lane], last[lane]) = (span.low, span.high)
-  }
-
-  (first, last)
+  right.is_full()
 }
 
 // Returns all the cells that a region touches. It has to overlap the model, and may reach beyond

@@ -46,8 +46,26 @@ pub inline fn Model.boxes(self, count: Size, number_at: pure fn(Size) -> Int) ->
     }
   }
 
-  x = @grid.spans_of(0, lows[0], highs[0])
-  y = @grid.spans_of(1, lows[1], highs[1])
-  z = @grid.spans_of(2, lows[2], highs[2])
-  Row { low: [x.0, y.0, z.0], high: [x.1, y.1, z.1] }
+  var row = Row {}
+  has_x = @grid.try_spans(0, lows[0], highs[0], edit row.low[0], edit row.high[0])
+  has_y = @grid.try_spans(1, lows[1], highs[1], edit row.low[1], edit row.high[1])
+  has_z = @grid.try_spans(2, lows[2], highs[2], edit row.low[2], edit row.high[2])
+  if has_x & has_y & has_z { return row }
+
+  var numbers = [0; fan_out]
+  for lane in 0..fan_out { numbers[lane] = number_at(min(lane, count - 1)) }
+  @boxes_one_by_one(numbers)
+}
+
+fn Model.boxes_one_by_one(self, numbers: [Int; fan_out]) -> Row {
+  claim every lane in 0..fan_out { @is_in(result, lane, numbers[lane]) }
+
+  var row = Row {}
+  for lane, number in numbers {
+    invariant every done in 0..lane { @is_in(row, done, numbers[done]) }
+
+    row.put(lane, @grid.covering(@parts[number]))
+  }
+
+  row
 }

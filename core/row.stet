@@ -38,7 +38,7 @@ pub inline fn Row.check_within(self, parent: GridBox) {
     inside = Lanes.matching(
       lane => (room.low <= low[lane]) & (low[lane] <= high[lane]) & (high[lane] <= room.high)
     )
-    if inside.mask != 0xffff { panic("a box is outside its parent's") }
+    if not inside.is_full() { panic("a box is outside its parent's") }
     prove every lane in 0..fan_out { inside.has(lane) }
   }
 }
@@ -110,6 +110,8 @@ pub inline fn Lanes.first(count: ChildCount) -> Lanes {
 
   Lanes { mask: (u32(1) << count) - 1 }
 }
+
+pub inline fn Lanes.is_full(self) -> Bool { @mask == 0xffff }
 
 pub inline fn Lanes.size(self) -> Int {
   claim every lane in 0..fan_out {
