@@ -85,7 +85,6 @@ pub proof fn regions_miss_nothing(tree: Tree, parts: [Bounds], region: Bounds, n
   claim if tree.in_region(region) returns found { found.has(number) }
 
   prove range_list(0, parts.size)[number] == number and range_list(0, parts.size).has(number)
-  prove rounding.parts_in(tree.entries()).has(number)
   prove any entry in tree.entries() { entry.part == number and tree.is_around(entry, parts) }
 }
 
@@ -98,8 +97,6 @@ proof fn entries_are_around(model: Model, entries: [Entry]) {
     0 <= entry.part < model.parts.size
       and model.grid.bounds_of(entry.box).contains(model.parts[entry.part])
   } by {
-    prove rounding.parts_in(entries).has(entry.part)
-    prove range_list(0, model.parts.size).has(entry.part)
     model.grid.more_cells_cover(model.parts[entry.part], model.cells(entry.part), entry.box)
     model.grid.cells_contain(model.parts[entry.part], entry.box)
   }

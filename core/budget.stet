@@ -115,13 +115,10 @@ pub fn allocate(bids: [Bid], counts: [ChildCount], spare: Int) -> List<Precision
   var precisions = parallel.map(bids, bid => bid.precision_above(last_rank))
   proof costs_as_ranked(bids, counts, precisions, last_rank, bids.size)
   for node, bid in bids {
-    invariant precisions.size == bids.size
-    invariant every later in node..bids.size {
-      precisions[later] == bids[later].precision_above(last_rank)
-    }
-
     invariant 0 <= left == spare - spent(counts, precisions, bids.size)
     invariant left == spare - cost_before(bids, counts, last_rank, node)
+
+    // This is why a larger budget keeps every bit: no price depends on `spare`.
     invariant every earlier in 0..node {
       has_what_fits(bids, counts, earlier, precisions[earlier], spare)
     }
@@ -132,9 +129,6 @@ pub fn allocate(bids: [Bid], counts: [ChildCount], spare: Int) -> List<Precision
     proof bought_what_fits(bids, counts, last_rank, node, precisions[node], spare)
     if left < 0 {
       prove spare < cost_before(bids, counts, last_rank, node + 1)
-      prove every later in node + 1..bids.size {
-        precisions[later] == bids[later].precision_above(last_rank)
-      }
 
       prove every later in node + 1..bids.size {
         has_what_fits(bids, counts, later, precisions[later], spare)

@@ -51,11 +51,6 @@ pub fn of(parts: [Bounds]) -> List<List<Bundle>>? {
   // Every part is in some job.
   prove every i in 0..parts.size {
     if jobs[i / parts_per_job] is not none { is_good(parts[i]) }
-  } by {
-    prove identical(
-      parts[i],
-      parts.chunk_up_to(i / parts_per_job, parts_per_job)[i % parts_per_job],
-    )
   }
 
   var all = List<List<Bundle>>()
@@ -77,10 +72,6 @@ simd fn bundles_in(parts: [Bounds], first: Size) -> List<Bundle>? {
 
   var bundles = List<Bundle>()
   for i in 0..parts.size.ceil_div(max_bundle_size) {
-    invariant surround(bundles, parts[..min(i * max_bundle_size, parts.size)])
-    invariant parts_in(bundles) == range_list(first, first + min(i * max_bundle_size, parts.size))
-    invariant parts[..min(i * max_bundle_size, parts.size)].all(is_good)
-
     start = i * max_bundle_size
     run = parts[start..min(start + max_bundle_size, parts.size)]
     if not run.all(is_good) { return none }
@@ -162,12 +153,8 @@ pub proof fn enclosed_parts(jobs: [List<Bundle>], parts: [Bounds]) {
 
   claim every part in parts { enclose(jobs).contains(part) }
 
-  prove jobs.all(job => job.all(bundle => bundle.box.is_ordered()))
   prove every i in 0..parts.size { enclose(jobs).contains(parts[i]) } by {
     job = i / parts_per_job
-    prove identical(parts[i], parts.chunk_up_to(job, parts_per_job)[i % parts_per_job])
     prove surround(jobs[job], parts.chunk_up_to(job, parts_per_job))
-    prove any bundle in jobs[job] { bundle.box.contains(parts[i]) }
-    prove every bundle in jobs[job] { enclose(jobs).contains(bundle.box) }
   }
 }

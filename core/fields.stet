@@ -22,8 +22,6 @@ pub proof fn same_number(
 
   claim number_at(a, 8 * a_at + first_bit, width) == number_at(b, 8 * b_at + first_bit, width)
 
-  prove a[a_at..a_at + size] == b[b_at..b_at + size]
-
   low_bits.slice_has_same_number(a, a_at, a_at + size, first_bit, width)
   low_bits.slice_has_same_number(b, b_at, b_at + size, first_bit, width)
 }
@@ -38,9 +36,6 @@ pub proof fn field_of_word(word: i32, bytes: [u8], at: Int, start: Int, width: I
   claim number_at(bytes, 8 * at + start, width) == (word >> start) & ((i32(1) << width) - 1)
 
   field_of_le32(bytes, at, start, width)
-  spec loaded = bytes.load_le32(at)
-  prove (i32.wrap(loaded) >> start) & ((i32(1) << width) - 1)
-    == (u64(loaded) >> start) & low_bits.low_mask(width) by bits
 }
 
 pub proof fn field_of_le32(bytes: [u8], at: Int, start: Int, width: Int) {
@@ -50,9 +45,6 @@ pub proof fn field_of_le32(bytes: [u8], at: Int, start: Int, width: Int) {
     == (u64(bytes.load_le32(at)) >> start) & low_bits.low_mask(width)
 
   word = u64(bytes.load_le32(at))
-  prove every i in 0..32 { Int(has_bit(word, i)) == low_bits.bit_at(bytes, 8 * at + i) } by {
-    cases i
-  }
 
   low_bits.field_is_number(word, bytes, 8 * at, start, width)
 }

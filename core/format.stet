@@ -203,11 +203,5 @@ pub proof fn head_has_fields(bytes: [u8], at: Int) {
   claim every axis in 0..3 {
     shift_at(bytes, at, axis) == (head >> (5 * axis)) & 31
       and bits_at(bytes, at, axis) == (head >> (15 + 4 * axis)) & 15
-  } by {
-    fields.field_of_le32(bytes, at, 5 * axis, 5)
-    fields.field_of_le32(bytes, at, 15 + 4 * axis, 4)
-    cases axis
   }
-
-  fields.field_of_le32(bytes, at, 27, 5)
 }

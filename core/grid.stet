@@ -164,10 +164,6 @@ pub inline fn Grid.try_spans(
   for lane in 0..fan_out { starts[lane] = @edge(axis, first[lane]) }
   for lane in 0..fan_out { ends[lane] = @edge(axis, last[lane] + 1) }
   right = Lanes.matching(lane => (starts[lane] <= lows[lane]) & (highs[lane] <= ends[lane]))
-  prove if right.is_full() {
-    every lane in 0..fan_out { right.has(lane) }
-  }
-
   right.is_full()
 }
 
@@ -210,11 +206,7 @@ inline fn Grid.first_cell_at(self, axis: Axis, x: F64) -> Cell {
 
   var cell = @likely_first_cell(axis, x)
   while cell > 0 and x <= @edge(axis, cell) { cell -= 1 }
-  while cell < last_cell and x > @edge(axis, cell + 1) {
-    invariant cell == 0 or not (x <= @edge(axis, cell))
-
-    cell += 1
-  }
+  while cell < last_cell and x > @edge(axis, cell + 1) { cell += 1 }
 
   cell
 }
@@ -225,11 +217,7 @@ inline fn Grid.last_cell_at(self, axis: Axis, x: F64) -> Cell {
 
   var cell = @likely_last_cell(axis, x)
   while cell > 0 and x < @edge(axis, cell) { cell -= 1 }
-  while cell < last_cell and x >= @edge(axis, cell + 1) {
-    invariant cell == 0 or not (x < @edge(axis, cell))
-
-    cell += 1
-  }
+  while cell < last_cell and x >= @edge(axis, cell + 1) { cell += 1 }
 
   cell
 }

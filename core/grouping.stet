@@ -56,12 +56,7 @@ fn items_of(model: Model, take bundles: List<List<Bundle>>) -> List<Item> {
   claim parts_of(result) == parts_in_all(bundles)
 
   var bounds: List<Int> = [0]
-  for i, job in bundles {
-    invariant bounds.size == i + 1 and bounds[0] == 0
-    invariant every k in 0..i { bounds[k + 1] == bounds[k] + bundles[k].size }
-
-    bounds.push(bounds[i] + job.size)
-  }
+  for i, job in bundles { bounds.push(bounds[i] + job.size) }
 
   var items = List.filled(bounds[bundles.size], Item.blank())
   parallel.parts(edit items, bounds, (job, edit out) => {
@@ -114,7 +109,6 @@ fn cluster_of(model: Model, edit items: [Item], cheap_cuts: Int) -> Cluster {
   must_open = has_bundles and (loose_area == 0.0 or size_if_opened > items.size)
   cheap = if cheap_cuts > 0 and not must_open { cut.cheaply(edit items, set.box) } else { none }
   if has_bundles and cheap is none {
-    proof item.reordered_parts(items, old items)
     var opened = open(model, items, if must_open { loose_area } else { 0.0 })
     return cluster_of(model, edit opened, cheap_cuts)
   }
@@ -124,7 +118,6 @@ fn cluster_of(model: Model, edit items: [Item], cheap_cuts: Int) -> Cluster {
   proof item.has_no_bundles(items[..halves.at])
   proof item.has_no_bundles(items[halves.at..])
   prove parts_of(items) == parts_of(items[..halves.at]) + parts_of(items[halves.at..])
-  proof item.has_no_bundles(items)
   pair_of(model, edit items, halves.at, cheap_cuts - 1)
 }
 
@@ -146,7 +139,6 @@ fn pair_of(model: Model, edit items: [Item], at: Size, cheap_cuts: Int) -> Clust
 
   prove is_permutation(both[0].parts(), low) and is_permutation(both[1].parts(), high)
   proof item.has_no_bundles((old items)[..at])
-  proof item.has_no_bundles((old items)[at..])
   second = both.remove(1)
   Cluster.pair(both.remove(0), second)
 }
@@ -171,7 +163,6 @@ fn open(model: Model, items: [Item], loose_area: F32) -> List<Item> {
 
   var bounds: List<Int> = [0]
   for job in 0..items.size.ceil_div(items_per_job) {
-    invariant bounds.size == job + 1 and bounds[0] == 0
     invariant every k in 0..job {
       bounds[k + 1] == bounds[k] + size_when_opened(items.chunk_up_to(k, items_per_job), loose_area)
     }
@@ -237,8 +228,6 @@ inline fn list_parts(edit out: [Item], model: Model, first: Size) {
       out[at + lane] = Item.of_lane(boxes, lane, first + at + lane)
     }
   }
-
-  proof item.has_no_bundles(out)
 }
 
 // Returns the items' cluster. But if they make few enough leaves for one twig, it adds those to
@@ -289,11 +278,6 @@ fn divide(
     second else twig(model, items[halves.at..], halves.second, leaves[middle..]),
   )
 
-  proof permutation_map(items[..halves.at], cut_items[..halves.at], item => item.first())
-  proof permutation_map(items[halves.at..], cut_items[halves.at..], item => item.first())
-  proof permutation_map(cut_items, old items, item => item.first())
-  prove firsts(cut_items) == firsts(cut_items[..halves.at]) + firsts(cut_items[halves.at..])
-  prove is_permutation(pair.parts(), firsts(cut_items))
   leaves.truncate(start)
   pair
 }

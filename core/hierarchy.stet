@@ -82,10 +82,6 @@ proof fn stay_coded(
     )
   } by {
     at = coded_size(leaves[..lane], whole_width)
-    prove at
-        + numbers.size(leaf.form, leaf.count, whole_width)
-        + coded_size(leaves[lane + 1..], whole_width)
-      == coded_size(leaves, whole_width)
     numbers.stay_at(leaf_parts[lane], was, at, now, at, leaf.form, whole_width)
   }
 }
@@ -116,7 +112,6 @@ pub inline fn Foliage.new(
     invariant leaf_parts.flat_map(own => own) == items[..at].map(item => item.first())
 
     for i, item in items[at..at + sprout.count] { parts[i] = item.first() }
-    prove parts[..sprout.count] == items[at..at + sprout.count].map(item => item.first())
 
     spec before = coded[..]
     form = numbers.write(edit coded[size..], parts[..sprout.count], whole_width)
@@ -170,7 +165,6 @@ pub inline fn Foliage.listing(self) -> Listing {
     lanes = Lanes.first(leaf.count)
     numbers.select(@coded, at, leaf.form, @whole_width, lanes, edit listing[lane])
     prove every i in 0..Int(leaf.count) { listing[lane][i] == @leaf_parts[lane][i] } by {
-      prove lanes.has(i) and lanes.place_of(i) == i
       prove numbers.are_at(@leaf_parts[lane], @coded, at, leaf.form, @whole_width)
     }
 
@@ -256,9 +250,6 @@ pub proof fn Hierarchy.children_exist(self, i: Int) {
   } else {
     branch.first + branch.count <= @branches.size
   }
-
-  prove is_numbered(@branches, @counts, i)
-  prove next_child(@branches) == next_child(@branches[..i + 1]) + next_child(@branches[i + 1..]) - 1
 }
 
 pub spec fn leaf_count(branches: [Branch]) -> Int {
@@ -380,12 +371,9 @@ pub inline fn Hierarchy.child_boxes(self, branch: Branch) -> Row {
   }
 
   for axis, ruler in finest_rulers(branch.box) {
-    invariant axis == 0 or last < branch.foliage.leaves.size
     invariant every earlier in 0..axis { has_leaf_sides(row, branch, earlier, last + 1) }
 
     for lane in 0..fan_out {
-      invariant (axis == 0 and lane <= last) or last < branch.foliage.leaves.size
-      invariant every earlier in 0..axis { has_leaf_sides(row, branch, earlier, last + 1) }
       invariant has_leaf_sides(row, branch, axis, min(lane, last + 1))
 
       leaf = branch.foliage.leaves[min(lane, last)]

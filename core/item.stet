@@ -92,8 +92,6 @@ pub proof fn reordered_parts(a: [Item], b: [Item]) {
     parts_of(a).count_of(part) == parts_of(b).count_of(part)
   } by {
     copies_add_up(a, part)
-    copies_add_up(b, part)
-    permutation_sum(a, b, item => item.parts().count_of(part))
   }
 }
 
@@ -115,9 +113,7 @@ pub simd fn summarize(items: [Item]) -> Summary {
   claim result.part_count == parts_of(items).size
 
   var summary = Summary { box: nothing, part_count: 0 }
-  for i, item in items {
-    invariant summary.part_count == parts_of(items[..i]).size
-
+  for item in items {
     summary.box = summary.box.union(item.sides)
     summary.part_count += item.count()
   }

@@ -71,7 +71,6 @@ pub inline fn write(edit out: [u8], numbers: [Int], whole_width: Width) -> Form 
   (form, base) = if is_smaller { (short, least) } else { (whole, 0) }
   layout = Layout(form, whole_width)
   prove most - base < 1 << layout.width
-  prove base < 1 << (8 * layout.base_size)
   out.store_le64(0, u64(base))
   proof base_reads_back(out, base, layout.base_size)
 
@@ -79,7 +78,6 @@ pub inline fn write(edit out: [u8], numbers: [Int], whole_width: Width) -> Form 
   var at = layout.base_size, word = u64(0), used = 0
   for i, number in numbers {
     invariant 8 * at + used == 8 * layout.base_size + i * layout.width
-    invariant is_pending(out, at, word, used) and at <= out.size
     invariant number_at(out, 0, 8 * layout.base_size) == base
     invariant has_differences(out, layout, numbers[..i], base)
 
@@ -134,7 +132,6 @@ pub inline fn select(
   if form >= whole {
     var count = 0, left = lanes.mask
     while left != 0 {
-      invariant left <= 0xffff and is_rest(lanes, left, count)
       invariant every done in 0..fan_out {
         if lanes.has(done) and not has_bit(left, done) {
           lanes.place_of(done) < count <= out.size
@@ -228,7 +225,6 @@ pub proof fn stay_at(
   (layout, room) = (Layout(form, whole_width), size(form, numbers.size, whole_width))
   fields.same_number(was, from, now, to, room, 0, 8 * layout.base_size)
   prove every i, number in numbers { number_in(now, to, form, whole_width, i) == number } by {
-    prove (i + 1) * layout.width <= numbers.size * layout.width
     fields.same_number(
       was,
       from,

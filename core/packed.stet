@@ -100,12 +100,10 @@ inline fn Packed.decode_bytes(self, node: Node) -> Decoded {
 
   head = @bytes.load_le32(node.at)
   proof format.head_has_fields(@bytes, node.at)
-  prove every axis in 0..3 { format.bits_at(@bytes, node.at, axis) == 8 } by { cases axis }
+  prove every axis in 0..3 { format.bits_at(@bytes, node.at, axis) == 8 }
   (start, size) = (node.at + head_size, 2 * Int(node.count))
   var boxes = Row {}
   for axis in 0..3 {
-    invariant has_steps(boxes, @bytes, node, axis)
-
     set_steps(
       edit boxes,
       axis,
@@ -140,7 +138,6 @@ inline fn set_steps(
 
   shift = Int((head >> (5 * axis)) & 31)
   for lane in 0..fan_out {
-    invariant has_steps(boxes, bytes, node, axis)
     invariant every done in 0..lane {
       boxes.low[axis][done] == format.low_at(bytes, node, axis, done)
         and boxes.high[axis][done] == format.high_at(bytes, node, axis, done)

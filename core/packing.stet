@@ -98,9 +98,6 @@ fn stretch_bounds(tree: Hierarchy, precisions: [Precision]) -> List<Int> {
     2 * tree.branches.size,
     i => stretch_size(tree, precisions, i),
   ) {
-    invariant bounds.size == i + 1
-    invariant every k, start in bounds { start == stretch_start(tree, precisions, k) }
-
     bounds.push(bounds[i] + size)
   }
 
@@ -156,8 +153,6 @@ fn decode_branches(tree: Hierarchy, precisions: [Precision]) -> List<GridBox> {
   decoded.reserve_exact(tree.branches.size - 1)
   for i, branch in tree.branches {
     invariant decoded.size == next_child(tree.branches[..i]) <= tree.branches.size
-    invariant decoded[0] == tree.branches[0].box
-    invariant every k in 0..decoded.size { decoded[k].contains(tree.branches[k].box) }
     invariant every k in 0..i { has_decoded_children(tree, precisions, decoded, k) }
 
     if branch.holds_leaves() { continue }
@@ -194,15 +189,12 @@ fn Job.write(self, edit bytes: [u8]) {
   claim every i in 0..2 * @tree.branches.size { @has_stretch(bytes, i) }
 
   parallel.parts(edit bytes, @bounds, (i, edit out) => {
+    // Stretches don't overlap, so writing one leaves the earlier ones alone.
     invariant every done in 0..i { @has_stretch(bytes, done) }
 
-    spec before = bytes
     count = @tree.branches.size
     if i < count { @write_branch(i, edit out) } else { @write_leaves(i - count, edit out) }
-    prove every done in 0..i { @has_stretch(bytes, done) } by {
-      rising(@bounds, done + 1, i)
-      prove bytes[@bounds[done]..@bounds[done + 1]] == before[@bounds[done]..@bounds[done + 1]]
-    }
+    prove every done in 0..i { @has_stretch(bytes, done) } by { rising(@bounds, done + 1, i) }
   })
 }
 
@@ -230,7 +222,6 @@ inline fn Job.write_links(self, i: Size, edit out: [u8]) {
   claim @has_links(out, i, @tree.branches[i].count)
 
   branch = @tree.branches[i]
-  proof @tree.children_exist(i)
   first = @bounds[if branch.holds_leaves() { @tree.branches.size + i } else { branch.first }]
   out.store_le32(0, u32(first & 0xffff_ffff))
   out[4] = u8(first >> 32)

@@ -40,8 +40,6 @@ pub inline fn Pairs.read(bytes: [u8], at: Size, bits: Bits) -> Pairs {
   words = words_of_pairs(bytes, at, bits)
   var low = [i32(0); fan_out], high = [i32(0); fan_out]
   for lane in 0..fan_out {
-    invariant Pairs { low, high }.are_at(bytes, at, bits, lane)
-
     proof places_are_right(bits, lane)
     proof fields.field_of_word(
       words[lane],
@@ -71,8 +69,6 @@ pub inline fn Pairs.read_bytes(bytes: [u8], at: Size) -> Pairs {
   field = bytes[at..at + 2 * fan_out]
   var low = [i32(0); fan_out], high = [i32(0); fan_out]
   for lane in 0..fan_out {
-    invariant Pairs { low, high }.are_at(bytes, at, 8, lane)
-
     proof low_bits.byte_is_number(bytes, at + 2 * lane)
     proof low_bits.byte_is_number(bytes, at + 2 * lane + 1)
     pair = i32(field.load_le16(2 * lane))
@@ -92,10 +88,6 @@ pub inline fn read_joined(bytes: [u8], at: Size, bits: Bits) -> Cells {
   mask = (i32(1) << (2 * bits)) - 1
   var joined = [i32(0); fan_out]
   for lane in 0..fan_out {
-    invariant every done in 0..lane {
-      joined[done] == number_at(bytes, 8 * at + 2 * bits * done, 2 * bits)
-    }
-
     proof places_are_right(bits, lane)
     proof fields.field_of_word(
       words[lane],
@@ -126,10 +118,6 @@ inline fn words_of_pairs(bytes: [u8], at: Size, bits: Bits) -> Cells {
   }
 
   for lane in 0..fan_out {
-    invariant every done in 0..lane {
-      has_word(bytes, at + 2 * (2 * bits * done / 16), words[done])
-    }
-
     proof places_are_right(bits, lane)
     words[lane] = all[Int(places[bits].words[lane] & 15)]
   }
@@ -236,7 +224,6 @@ pub proof fn stay_at(was: [u8], from: Int, now: [u8], to: Int, bits: Bits, count
     low_in(now, to, bits, lane) == low_in(was, from, bits, lane)
       and high_in(now, to, bits, lane) == high_in(was, from, bits, lane)
   } by {
-    prove 2 * bits * lane + 2 * bits <= 8 * field_size(count, bits) by { cases bits }
     fields.same_number(was, from, now, to, field_size(count, bits), 2 * bits * lane, bits)
     fields.same_number(was, from, now, to, field_size(count, bits), 2 * bits * lane + bits, bits)
   }

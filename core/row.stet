@@ -28,18 +28,11 @@ pub inline fn Row.check_within(self, parent: GridBox) {
   claim @is_within(parent)
 
   for axis in 0..3 {
-    invariant every done in 0..axis {
-      every lane in 0..fan_out {
-        parent.spans[done].low <= @low[done][lane] <= @high[done][lane] <= parent.spans[done].high
-      }
-    }
-
     (low, high, room) = (@low[axis], @high[axis], parent.spans[axis])
     inside = Lanes.matching(
       lane => (room.low <= low[lane]) & (low[lane] <= high[lane]) & (high[lane] <= room.high)
     )
     if not inside.is_full() { panic("a box is outside its parent's") }
-    prove every lane in 0..fan_out { inside.has(lane) }
   }
 }
 

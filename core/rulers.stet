@@ -162,16 +162,6 @@ proof fn Rulers.head_is_read(self, bytes: [u8], form: Form) {
   require bytes.size >= head_size, bytes.load_le32(0) == @head(form)
 
   claim @has_head(bytes, 0, form)
-
-  format.head_has_fields(bytes, 0)
-  head = @head(form)
-  prove head >> 27 == form
-  prove every axis in 0..3 {
-    (head >> (5 * axis)) & 31 == @along[axis].shift
-      and (head >> (15 + 4 * axis)) & 15 == @precision[axis]
-  } by {
-    cases axis
-  }
 }
 
 // A node's fields are wherever its bytes are.

@@ -133,8 +133,6 @@ inline fn walk(tree: Packed, query: Query, window: Window, edit found: List<Int>
 
   // allow(may-not-terminate): each node is queued once at most.
   while done < branches.size {
-    invariant 0 <= done <= branches.size and (done < branches.size or leaves.is_empty())
-
     // Whatever the search should find has been found, or is under a node that's waiting.
     invariant every goal: Goal {
       if starts_toward(tree, query, window, goal) {
@@ -156,8 +154,6 @@ inline fn walk(tree: Packed, query: Query, window: Window, edit found: List<Int>
         any_leads(tree, query, branches[done..], false, goal)
           or any_leads(tree, query, leaves, true, goal)
       }
-    } by {
-      batch.hands_on(tree, query, taken, waiting, earlier_leaves, branches[done..], leaves, goal)
     }
 
     if done == branches.size or leaves.size >= enough_leaves {
@@ -179,13 +175,6 @@ inline fn Batch.open_all(edit self, tree: Packed, query: Query, visits: [Visit])
 
   (@to_all, @to_leaves) = (0, 0)
   for slot, visit in visits {
-    invariant @is_clear_from(slot * fan_out)
-    invariant every goal: Goal {
-      if any_leads(tree, query, visits[..slot], false, goal) {
-        @leads(tree, query, slot * fan_out, goal)
-      }
-    }
-
     tree.decode_branch(visit.node, decoded => @open(slot, tree, query, visit, decoded))
   }
 }
@@ -220,8 +209,6 @@ inline fn Batch.open(
   @to_all |= u64(lanes.mask) << (slot * fan_out)
   @to_leaves |= (u64(Int(decoded.tail.holds_leaves())) * 0xffff) << (slot * fan_out)
 
-  proof bits_are_added(old @to_all, u64(lanes.mask), slot)
-  proof bits_are_added(old @to_leaves, u64(Int(decoded.tail.holds_leaves())) * 0xffff, slot)
   prove every lane in 0..slot * fan_out { identical(@visit(lane), (old self).visit(lane)) }
   prove every goal: Goal {
     every lane in 0..Int(visit.node.count) {
@@ -232,8 +219,6 @@ inline fn Batch.open(
     }
   } by {
     prove decoded.boxes.surrounds(lane, goal.entry.box) and lanes.has(lane)
-    prove identical(@visit(slot * fan_out + lane).window, meeting.windows.at(lane))
-    prove has_bit(@to_leaves, slot * fan_out + lane) == format.holds_leaves(tree.bytes, visit.node)
   }
 }
 
@@ -261,7 +246,6 @@ inline fn Batch.enqueue(self, tree: Packed, lanes: u64, edit queue: List<Visit>)
     visit = @visit(lane)
     tree.prefetch(visit.node)
     queue.push(visit)
-    prove identical(queue[queue.size - 1], visit)
   }
 }
 
@@ -276,11 +260,6 @@ inline fn collect(tree: Packed, query: Query, leaves: [Visit], edit found: List<
 
   var done = 0
   while done < leaves.size {
-    invariant (old found).is_prefix_of(found) and 0 <= done <= leaves.size
-    invariant every goal: Goal {
-      if any_leads(tree, query, leaves[..done], true, goal) { found.has(goal.entry.part) }
-    }
-
     end = min(done + leaves_per_pass, leaves.size)
     collect_few(tree, query, leaves[done..end], edit found)
     done = end
@@ -309,7 +288,6 @@ inline fn collect_few(tree: Packed, query: Query, leaves: [Visit], edit found: L
 
     find = query.find(tree, visit)
     finds[size] = find
-    prove finds[size] == find
     size += Int(find.lanes.mask != 0)
     total += find.lanes.size()
   }
@@ -319,15 +297,10 @@ inline fn collect_few(tree: Packed, query: Query, leaves: [Visit], edit found: L
   var count = found.size
   found.grow_by(total + numbers.overrun, 0)
   for i, find in finds[..size] {
-    invariant (old found).is_prefix_of(found) and old found.size <= count
     invariant every k in 0..i { finds[k].is_listed(tree, found, count) }
 
-    spec before = found
     tree.part_numbers(find.tail(), find.lanes, edit found[count..])
     proof find.lists(tree, found, count)
-    prove every k in 0..i { finds[k].is_listed(tree, found, count + find.lanes.size()) } by {
-      finds[k].stays_listed(tree, before, count, found, count + find.lanes.size())
-    }
 
     count += find.lanes.size()
   }

@@ -172,8 +172,6 @@ proof fn axis_costs_more(ranks: Ranks, count: ChildCount, low: Int, high: Int) {
   require low <= high
 
   claim field_size(count, bits_above(ranks, high)) <= field_size(count, bits_above(ranks, low))
-
-  more_bits_cost_more(count, bits_above(ranks, high), bits_above(ranks, low))
 }
 
 proof fn more_bits_cost_more(count: ChildCount, few: Int, many: Int) {

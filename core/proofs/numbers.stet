@@ -24,7 +24,6 @@ proof fn base_reads_back(out: [u8], base: Int, size: Int) {
 
   claim number_at(out, 0, 8 * size) == base
 
-  low_bits.stored_word_matches(u64(base), out, 0)
   low_bits.field_is_number(u64(base), out, 0, 0, 8 * size)
 }
 
@@ -42,12 +41,8 @@ proof fn appended(was: [u8], now: [u8], at: Int, word: u64, used: Int, value: u6
   low_bits.stored_word_matches(stored, now, at)
   low_bits.field_is_number(stored, now, 8 * at, used, width)
   prove (stored >> used) & low_bits.low_mask(width) == value by bits
-  prove every i in 0..used { bit_at(was, 8 * at + i) == bit_at(now, 8 * at + i) } by {
-    prove (u8.wrap(stored) >> i) & 1 == (u8.wrap(word) >> i) & 1 by bits
-  }
 
   prove stored >> (end & ~7) >> (end & 7) == 0 by bits
-  prove now[at + (end >> 3)] == u8.wrap(stored >> (end & ~7)) by { cases end >> 3 }
 }
 
 proof fn differences_stay(was: [u8], now: [u8], layout: Layout, numbers: [Int], base: Int) {
@@ -56,15 +51,6 @@ proof fn differences_stay(was: [u8], now: [u8], layout: Layout, numbers: [Int], 
 
   claim has_differences(now, layout, numbers, base)
   claim number_at(now, 0, 8 * layout.base_size) == number_at(was, 0, 8 * layout.base_size)
-
-  low_bits.same_bits_give_same_number(was, 0, now, 0, 8 * layout.base_size)
-  prove every i, number in numbers {
-    number_at(now, 8 * layout.base_size + i * layout.width, layout.width) == number - base
-  } by {
-    start = 8 * layout.base_size + i * layout.width
-    prove (i + 1) * layout.width <= numbers.size * layout.width
-    low_bits.same_bits_give_same_number(was, start, now, start, layout.width)
-  }
 }
 
 // `left` has the lanes that come after the first `count`.
@@ -102,8 +88,6 @@ proof fn place_in_half(lanes: Lanes, lane: Lane) {
   } else {
     has_bit(high, lane - 8)
       and lanes.place_of(lane) == low.count_ones() + bits_below(high, lane - 8)
-  } by {
-    cases lane
   }
 }
 

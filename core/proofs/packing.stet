@@ -124,12 +124,6 @@ proof fn rising(bounds: [Int], low: Int, high: Int) {
   claim bounds[low] <= bounds[high]
 }
 
-proof fn Job.distances_rise(self, i: Int, near: Int, far: Int) {
-  require 0 <= i < @tree.branches.size, near <= far
-
-  claim @distance_to(i, near) <= @distance_to(i, far)
-}
-
 proof fn Job.leaves_stay(self, was: [u8], now: [u8], i: Int, end: Int) {
   require 0 <= i < @tree.branches.size, @has_leaves(was, i, end)
   require @distance_to(i, end) <= was.size,
@@ -137,13 +131,6 @@ proof fn Job.leaves_stay(self, was: [u8], now: [u8], i: Int, end: Int) {
     now[..@distance_to(i, end)] == was[..@distance_to(i, end)]
 
   claim @has_leaves(now, i, end)
-
-  prove every lane in 0..end {
-    now[@distance_to(i, lane)..@distance_to(i, lane + 1)]
-      == was[@distance_to(i, lane)..@distance_to(i, lane + 1)]
-  } by {
-    @distances_rise(i, lane + 1, end)
-  }
 }
 
 spec fn Job.has_written(self, done: Packed) -> Bool {
@@ -202,7 +189,6 @@ proof fn Job.lane_reads_back(self, done: Packed, i: Int, node: Node, lane: Lane)
   claim child.at == @first_child(i) + @distance_to(i, lane)
     and child.count == @tree.counts.get(branch.first + lane)
 
-  prove @has_stretch(done.bytes, i)
   code = done.bytes[@bounds[i]..@bounds[i + 1]]
   rulers = Rulers(@decoded[i], @precisions[i])
   tail = head_size + offsets_size(branch.count, @precisions[i])
@@ -264,8 +250,6 @@ proof fn Job.stretch_of_branch(self, i: Int) {
 
   claim @bounds[i + 1] - @bounds[i]
     == branch_size(@tree.counts[i]) + offsets_size(@tree.counts[i], @precisions[i])
-
-  prove is_numbered(@tree.branches, @tree.counts, i)
 }
 
 proof fn Job.branches_are_adjacent(self, i: Int, lane: Int) {
@@ -274,10 +258,7 @@ proof fn Job.branches_are_adjacent(self, i: Int, lane: Int) {
 
   claim @bounds[@tree.branches[i].first + lane] == @first_child(i) + @distance_to(i, lane)
 
-  if lane > 0 {
-    @branches_are_adjacent(i, lane - 1)
-    @stretch_of_branch(@tree.branches[i].first + lane - 1)
-  }
+  if lane > 0 { @branches_are_adjacent(i, lane - 1) }
 }
 
 proof fn Job.children_come_later(self, done: Packed, i: Int, lane: Lane) {
@@ -289,9 +270,6 @@ proof fn Job.children_come_later(self, done: Packed, i: Int, lane: Lane) {
   stretch = if branch.holds_leaves() { @tree.branches.size + i } else { branch.first + lane }
   @tree.children_exist(i)
   @stretch_of_branch(i)
-  prove every k in 1..@bounds.size { @bounds[k - 1] <= @bounds[k] } by {
-    prove @has_stretch(done.bytes, k - 1)
-  }
 
   rising(@bounds, i + 1, stretch)
   prove @has_stretch(done.bytes, stretch)

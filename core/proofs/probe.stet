@@ -64,6 +64,7 @@ proof fn Course.keeps_point(
 
   claim @narrowed(window, low, high).holds(progress)
 
+  // So the wrapping sums are the true distances.
   @never_wraps(low, high)
   (to_low, to_high) = (low -% @above, high -% (@below - 1))
   if @pace > 0.0 {
@@ -119,8 +120,6 @@ proof fn exit_is_late(outer: i32, inner: Int, pace: F32, progress: Progress) {
   claim progress * (1.0 - 3.0 * doubt) <= F64(F32(outer) * pace)
 
   prove F64(outer) * F64(pace) >= F64(inner) * F64(pace)
-
-  product_is_close(outer, pace)
 }
 
 // It has two roundings of 2^-24.

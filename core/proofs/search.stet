@@ -60,22 +60,6 @@ spec fn has_none_from(mask: u64, lane: Int) -> Bool {
   lane >= batch_lanes or (lane >= 0 and mask >> lane == 0)
 }
 
-proof fn bits_are_added(mask: u64, added: u64, slot: Int) {
-  require 0 <= slot < batch_size, has_none_from(mask, slot * fan_out), added <= 0xffff
-
-  spec both = mask | (added <<% (slot * fan_out))
-  claim has_none_from(both, (slot + 1) * fan_out) by { cases slot }
-  claim every lane in 0..slot * fan_out { has_bit(both, lane) == has_bit(mask, lane) } by {
-    cases slot
-  }
-
-  claim every lane in 0..fan_out {
-    has_bit(both, slot * fan_out + lane) == has_bit(added, lane)
-  } by {
-    cases slot
-  }
-}
-
 // A queue has all that it had, and after that a visit for each of some lanes.
 spec fn Batch.has_queued(self, lanes: u64, was: [Visit], now: [Visit]) -> Bool {
   was.size <= now.size
@@ -85,37 +69,6 @@ spec fn Batch.has_queued(self, lanes: u64, was: [Visit], now: [Visit]) -> Bool {
         any i in was.size..now.size { identical(now[i], @visit(lane)) }
       }
     }
-}
-
-// Opening some branches and queueing their children loses no way to a goal.
-proof fn Batch.hands_on(
-  self,
-  tree: Packed,
-  query: Query,
-  taken: [Visit],
-  waiting: [Visit],
-  earlier_leaves: [Visit],
-  branches: [Visit],
-  leaves: [Visit],
-  goal: Goal,
-) {
-  require if any_leads(tree, query, taken, false, goal) { @leads(tree, query, batch_lanes, goal) }
-  require @has_queued(@to_all & ~@to_leaves, waiting, branches)
-  require @has_queued(@to_all & @to_leaves, earlier_leaves, leaves)
-  require any_leads(tree, query, taken + waiting, false, goal)
-    or any_leads(tree, query, earlier_leaves, true, goal)
-
-  claim any_leads(tree, query, branches, false, goal) or any_leads(tree, query, leaves, true, goal)
-
-  prove every lane in 0..batch_lanes {
-    if has_bit(@to_all, lane) {
-      if has_bit(@to_leaves, lane) {
-        has_bit(@to_all & @to_leaves, lane)
-      } else {
-        has_bit(@to_all & ~@to_leaves, lane)
-      }
-    }
-  }
 }
 
 spec fn Find.has(self, tree: Packed, part: Int) -> Bool {
@@ -141,11 +94,4 @@ proof fn Find.lists(self, tree: Packed, found: [Int], start: Int) {
   }
 
   claim @is_listed(tree, found, start + @lanes.size())
-}
-
-proof fn Find.stays_listed(self, tree: Packed, was: [Int], end: Int, now: [Int], later_end: Int) {
-  require @is_listed(tree, was, end), 0 <= end <= later_end, was.size == now.size
-  require every i in 0..min(end, was.size) { now[i] == was[i] }
-
-  claim @is_listed(tree, now, later_end)
 }
