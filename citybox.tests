@@ -1,3 +1,4 @@
+import bytes
 import random { Rng }
 import ./core/exact
 import ./core/grouping
@@ -44,6 +45,15 @@ test "a tree fits its budget, and uses all that it can" (seed: u32, count: u8) {
   size = Tree(parts, allowed).size_in_bytes()
   expect size <= allowed
   expect size > allowed - 6 or size == Tree(parts, Int.max_value()).size_in_bytes()
+}
+
+// The proof of the budget takes the header's size on trust. `memory_size` includes the allocator's
+// rounding, which the budget doesn't, so this takes away a list of the same size. A list's own
+// fields are 24 bytes of the header.
+test "a tree holds nothing but its header and its bytes" {
+  tree = Tree(street(each(0, 1, 300)), each(1300, 100_000))
+  alone = bytes.memory_size(List.filled(tree.size_in_bytes() - header_size, u8(0)))
+  expect bytes.memory_size(tree) == alone.map(size => size + header_size - 24)
 }
 
 test "a larger budget never enlarges a part" (seed: u32, count: u8) {

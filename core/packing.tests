@@ -1,4 +1,5 @@
 import random { Rng }
+import ./build
 import ./geometry { per_axis }
 import ./samples
 import ./span { Bits, Span }
@@ -87,6 +88,25 @@ test "the last child is found behind the widest siblings" {
   for number, box in decoded_parts(tree, model, List<Precision>.filled(tree.node_count(), [8; 3])) {
     expect box.contains(model.grid.covering(parts[number]))
   }
+}
+
+// Its top is cut on several threads, and its last leaf and twig have a single part.
+test "a large full tree is packed in the least budget, and loses no part" {
+  set_time_limit(120s)
+  var rng = random.new(1)
+  parts = samples.parts(edit rng, 64 * 256 + 1)
+  model = samples.model(parts)
+  least = build.plain_size(parts.size, 1)
+  tree = build.packed_within(samples.hierarchy(model, :full), model, [], least)
+  expect build.header_size + tree.bytes.size <= least
+
+  var appearances = List.filled(parts.size, 0)
+  tree.each_part((number, box) => {
+    expect box.contains(model.grid.covering(parts[number]))
+    appearances[number] += 1
+  })
+
+  expect appearances.all(count => count == 1)
 }
 
 test "nine parts take a root with one link, and a leaf with 4-bit numbers" {
