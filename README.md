@@ -60,25 +60,42 @@ These are for the demo's city at 4,000,000 parts, on four cores of an AMD EPYC. 
 bench/load.stet times a surveyed city that's 5 km across, with turned buildings and long roads. Its four million parts build in 0.13 s, at 3 bits and with 100,000 sight lines. On one core, a million picks then take 0.5 s, and a million rays or regions take 0.3 s. To repeat that, run `stet build bench/load.stet -o tmp/load && tmp/load 80 3`. These times are with AVX-512, and are about a tenth longer with only AVX2.
 
 ## How it works
-The files are in core/.
+The files are in core/, where build.stet runs the stages of a build.
 - **Grid** (grid.stet). Boxes are snapped outward to a grid of up to 2^30 cells along the model's longest side, which is finer than a millimeter for a model of 1,000 km.
 - **Tree** (bundles.stet, grouping.stet, cluster.stet). Parts are grouped up to sixteen to a node, by surface area. Runs of neighbors in the list move as one bundle until their set is small.
-- **Offsets** (span.stet). Each side is a count of steps from where its decoded parent starts. A node has 0 to 8 bits a side for each axis. Steps are aligned powers of two, so a finer step or a tighter parent can't push a side outward.
+- **Offsets** (span.stet, rulers.stet). Each side is a count of steps from where its decoded parent starts. A node has 0 to 8 bits a side for each axis. Steps are aligned powers of two, so a finer step or a tighter parent can't push a side outward.
 - **Precision** (waste.stet, budget.stet). Needless visits are counted for each node, axis and precision, and blended with an estimate from areas. Extra bits are ranked by what they save, and the budget buys the top of that ranking.
 - **Format** (packed.stet, numbers.stet). The tree is one list of bytes. A leaf's part numbers are stored as differences, where that's smaller.
 - **Searches** (probe.stet, search.stet, pick.stet). A node's boxes are decoded and tested together, in vector lanes. Rays and regions go breadth first, and picks go nearest first.
+- **Proofs** (format.stet, rounding.stet, fields.stet, proofs/). These never run. `stet doc FILE --code` prints any other file without its proofs.
 
 ## What's proved
-- A budget below `budget_for(part_count, 1)` is never accepted. A build only returns an error if the budget is below that, or a part is bad.
-- For one box within its decoded parent, along one axis of the grid: its offsets fit in their bits, and what they decode to contains the box, stays inside the parent, and is less than a step too large at each end.
-- For that same step, neither more bits nor a tighter parent can make the decoded box larger (proved.stet).
+These hold for any parts, budget and sight lines. They're about calls that return, so they don't rule out a panic. The claims are in citybox.stet and laws.stet, and `stet prove` checks them.
+
+- **Refusals.** A build fails just when a part is bad or the budget is below `budget_for(part_count, 1)`. It names the first bad part, or else that least budget.
+- **The budget.** `size_in_bytes()` is never over it, and the bits that are shared out cost no more than the spare bytes. The least budget is enough for any parts, since a full tree of any size fits it.
+- **One leaf each.** The packed bytes list every part exactly once.
+- **Containment.** The box that those bytes give a part contains its original. That covers snapping to the grid, rounding at every level, and packing the offsets, links and part numbers.
+- **Shrinking.** For the same parts and sight lines, a larger budget keeps the tree's shape, takes no bit from any node, and never enlarges a part's box. Nor do more bits at any nodes of a tree.
+- **Regions.** `in_region` finds every part that a region touches.
+- **Rays, in part.** A ray is first turned into a *probe*, which has whole cells for its start and 32-bit paces. `along_ray` finds every part whose decoded box that probe meets in 64-bit arithmetic. So the 32-bit test's margin is enough, and its sums don't wrap for a real child. Making the probe is only tested.
+
+"The box that the bytes give" is defined by core/format.stet, which reads a field at a time. The vector code that decodes a node's boxes, links and part numbers is proved to agree with it.
+
+## What's checked at run time
+A build panics if one of these is false, and the proofs above rely on that:
+- Each box is inside its parent's, before rounding. The proofs follow part numbers through the grouping, but not boxes.
+- The grid covers the model.
+- A leaf's numbers fit the model's width for them.
+
+Indexes and sums that the compiler can't prove safe are checked too, apart from the sums that decode a box and measure a ray's distance to it. Those also run on a node's unused lanes, where they may wrap.
 
 ## What's only tested
-Snapping to the grid, grouping, sharing out the bits, packing the offsets into bytes and searching aren't proved. So for a whole tree these are tested, on generated models and on cities of two and four million parts:
-- A tree's `size_in_bytes()` is within its budget. On small models, the least budget is enough and a bad part is refused.
-- Every decoded box contains its original, and a larger budget never enlarges one, for the same parts and sight lines.
-- Each part is in exactly one leaf.
-- No search misses a true hit. On the generated models, rays are compared with exact arithmetic, for coordinates from the smallest F64 to the largest.
-- A pick agrees with trying every part, and sight lines reduce needless work.
-
-Indexes and sums that the compiler can't prove safe are checked at run time, apart from the sums that decode a box and measure a ray's distance to it. Those also run on a node's unused lanes, where they may wrap.
+The tests use generated models, and cities of two and four million parts.
+- **That a probe follows its ray,** and so that a ray misses nothing. Rays are compared with exact arithmetic on small models, for coordinates from the smallest F64 to the largest. test/grazing.stet does the same on 200,000 parts, with rays that graze their corners.
+- **Picks.** They use the proved decoding and ray test, but their own walk isn't proved. They're compared with trying every part, in exact arithmetic too, and from up to 2^1000 steps away.
+- **That a search lists no part twice,** and lists only parts whose decoded boxes it touches or grazes.
+- **The walk in `each_part` and `decoded_boxes`,** which is compared with a plain version.
+- **That builds and searches end without a panic.**
+- **That the header really takes 152 bytes,** which `size_in_bytes()` assumes.
+- **That the bits are well spent:** the budget is used up, and sight lines reduce needless work.
