@@ -1,5 +1,6 @@
 import bytes
 import random { Rng }
+import tasks
 import ./core/exact
 import ./core/grouping
 import ./core/packing
@@ -461,4 +462,22 @@ test "bits go to whichever end of a street the sight lines cross" {
   parts = street(512)
   expect Tree(parts, budget_for(512, 2)).effort(gaps).candidates >= 32
   expect Tree(parts, budget_for(512, 2), gaps).effort(gaps).candidates == 0
+}
+
+// The test fails if the build takes more memory than this.
+fn build_within(memory: Int, parts: [Bounds], sight_lines: [Ray]) {
+  allowed = budget_for(parts.size, 3)
+  size = tasks.isolated(limits: tasks.Limits { memory }, () => {
+    Tree(parts, allowed, sight_lines).size_in_bytes()
+  })
+
+  expect size <= allowed
+}
+
+// The stray part makes the whole street one cell, so every sight line reaches every node.
+test "a stray part doesn't make the sight lines fill memory" {
+  set_time_limit(120s)
+  parts = street(50_000) + each([], [cube(1e30, 1e30)])
+  gaps = List.filled_by(20_000, i => Ray([F64(10 * i + 2), -5.0, 0.5], [0.0, 1.0, 0.0]))
+  build_within(12_000_000, parts, gaps)
 }
