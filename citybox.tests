@@ -481,3 +481,22 @@ test "a stray part doesn't make the sight lines fill memory" {
   gaps = List.filled_by(20_000, i => Ray([F64(10 * i + 2), -5.0, 0.5], [0.0, 1.0, 0.0]))
   build_within(12_000_000, parts, gaps)
 }
+
+// Many of these parts overlap, so a line may meet most of the tree.
+test "a build's memory grows with its parts plus its sight lines, however they lie" {
+  set_time_limit(120s)
+  var rng = random.new(1)
+  terrain = each(Terrain.all)
+  (part_count, line_count) = each((50_000, 10_000), (10_000, 20_000), (300, 20_000))
+  parts = match each(0..3) {
+    0 => samples.boxes(edit rng, terrain, part_count)
+    1 => buildings(edit rng, terrain, part_count)
+    else => List.filled(part_count, samples.box(edit rng, terrain))
+  }
+
+  sight_lines = List.filled_by(line_count, _ => {
+    Ray(any_corner(edit rng, parts), samples.point(edit rng, :local))
+  })
+
+  build_within(100 * parts.size + 500 * sight_lines.size, parts, sight_lines)
+}
