@@ -55,7 +55,7 @@ These are for the demo's city at 4,000,000 parts, on four cores of an AMD EPYC. 
 
 - List the parts building by building, if you can. Neighbors then have close numbers, which take less room and leave more for precision. On the surveyed city below, shuffling the list took a ray from 6.5 candidates to 14.6, and the build from 0.13 s to 0.3 s.
 - Sample the views that people will really use, since bits are taken from elsewhere. At 3 bits, a tree tuned for a tenth of the city gave 9.3 candidates a ray across all of it, against 6.0 with no sight lines. To tune for picking, end each sample at the surface that it meets.
-- A build needs about 7 bytes a part of scratch memory, or 35 if the list is shuffled. That's outside the budget. Forty million parts built in 2 s.
+- A build needs about 7 bytes a part of scratch memory, or 35 if the list is shuffled, and about 100 a sight line. Where many parts overlap, it may need 100 a part and 500 a line. That's outside the budget. Forty million parts built in 2 s.
 
 bench/load.stet times a surveyed city that's 5 km across, with turned buildings and long roads. Its four million parts build in 0.13 s, at 3 bits and with 100,000 sight lines. On one core, a million picks then take 0.5 s, and a million rays or regions take 0.3 s. To repeat that, run `stet build bench/load.stet -o tmp/load && tmp/load 80 3`. These times are with AVX-512, and are about a tenth longer with only AVX2.
 
@@ -64,7 +64,7 @@ The files are in core/, where build.stet runs the stages of a build.
 - **Grid** (grid.stet). Boxes are snapped outward to a grid of up to 2^30 cells along the model's longest side, which is finer than a millimeter for a model of 1,000 km.
 - **Tree** (bundles.stet, grouping.stet, cluster.stet). Parts are grouped up to sixteen to a node, by surface area. Runs of neighbors in the list move as one bundle until their set is small.
 - **Offsets** (span.stet, rulers.stet). Each side is a count of steps from where its decoded parent starts. A node has 0 to 8 bits a side for each axis. Steps are aligned powers of two, so a finer step or a tighter parent can't push a side outward.
-- **Precision** (waste.stet, budget.stet). Needless visits are counted for each node, axis and precision, and blended with an estimate from areas. Extra bits are ranked by what they save, and the budget buys the top of that ranking.
+- **Precision** (waste.stet, budget.stet). Needless visits are counted for each node, axis and precision, and blended with an estimate from areas. Where the lines reach too many nodes, a sample of them is followed. Extra bits are ranked by what they save, and the budget buys the top of that ranking.
 - **Format** (packed.stet, numbers.stet). The tree is one list of bytes. A leaf's part numbers are stored as differences, where that's smaller.
 - **Searches** (probe.stet, search.stet, pick.stet). A node's boxes are decoded and tested together, in vector lanes. Rays and regions go breadth first, and picks go nearest first.
 - **Proofs** (format.stet, rounding.stet, fields.stet, proofs/). These never run. `stet doc FILE --code` prints any other file without its proofs.
@@ -98,4 +98,5 @@ The tests use generated models, and cities of two and four million parts.
 - **The walk in `each_part` and `decoded_boxes`,** which is compared with a plain version.
 - **That builds and searches end without a panic.**
 - **That the header really takes 152 bytes,** which `size_in_bytes()` assumes.
+- **That a build's scratch memory grows with its parts plus its sight lines,** however they overlap.
 - **That the bits are well spent:** the budget is used up, and sight lines reduce needless work.

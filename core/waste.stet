@@ -7,6 +7,7 @@
 // An axis is judged as if the other two were exact, and the node's ancestors had all the bits that
 // they can. So the estimates don't depend on the budget, which `budget.allocate` relies on.
 import parallel
+import random
 import ./budget { Bid, WasteCurves }
 import ./geometry { lesser }
 import ./grid { GridBox }
@@ -34,6 +35,9 @@ const prior_lines = 24.0
 // A node that more lines reach is judged by an even sample of about this many.
 const enough_lines = 24
 
+// A level of branches has room to list each line this many times, and one more line for each part.
+const listings_per_line = 8
+
 // Returns a bid for each node.
 pub fn estimate(tree: Hierarchy, model: Model, sight_lines: [Probe]) -> List<Bid> {
   var bids = parallel.filled_by(tree.node_count(), _ => Bid.blank())
@@ -45,6 +49,7 @@ pub fn estimate(tree: Hierarchy, model: Model, sight_lines: [Probe]) -> List<Bid
       box: tree.branches[0].box,
       lines: List.filled_by(sight_lines.size, i => i),
       share: 1.0,
+      room: listings_per_line * sight_lines.size + model.parts.size,
     },
   ]
   traffic.reserve_exact(tree.branches.size - 1)
@@ -59,7 +64,10 @@ pub fn estimate(tree: Hierarchy, model: Model, sight_lines: [Probe]) -> List<Bid
 
     below = parallel.filled_by(done - start, i => {
       branch = tree.branches[start + i]
-      if branch.holds_leaves() { [] } else { route(tree, branch, sight_lines, traffic[start + i]) }
+      if branch.holds_leaves() { return [] }
+      var children = route(tree, branch, sight_lines, traffic[start + i])
+      share_room(edit children, traffic[start + i].room)
+      children
     })
 
     // Only the lines that go on to leaves are needed again.
@@ -85,8 +93,8 @@ pub fn estimate(tree: Hierarchy, model: Model, sight_lines: [Probe]) -> List<Bid
 }
 
 // A node's box at its tightest, the sight lines that reach that, and the share of all searches that
-// are expected to.
-data Traffic { box: GridBox, lines: List<Int>, share: F64 }
+// are expected to. A branch's `room` is how many lines any one level of its subtree may list.
+data Traffic { box: GridBox, lines: List<Int>, share: F64, room: Int = 0 }
 
 inline fn Traffic.share_per_line(self) -> F64 { @share / (F64(@lines.size) + prior_lines) }
 
@@ -120,6 +128,21 @@ simd fn route(tree: Hierarchy, branch: Branch, probes: [Probe], traffic: Traffic
   }
 
   children
+}
+
+// Where boxes overlap, every line may reach every node, which would take time and memory for parts
+// times lines. So a branch that's short of room keeps a sample of its lines. Its `share` is already
+// known, and stays as it is.
+fn share_room(edit children: [Traffic], room: Int) {
+  listed = children.sum(child => child.lines.size)
+  if listed == 0 { return }
+
+  // The sample is random, since every nth line might all be from one of several cameras.
+  var rng = random.new(listed)
+  for edit child in children {
+    child.room = room.mul_div(child.lines.size, listed, :floor) else panic("a share always fits")
+    if child.lines.size > child.room { child.lines = rng.sample(child.lines, child.room) }
+  }
 }
 
 simd fn examine_branch(tree: Hierarchy, branch: Branch, probes: [Probe], traffic: Traffic) -> Bid {
