@@ -450,6 +450,12 @@ test "a pick passes on its caller's failure, and ignores a hit that's off the ra
   }) fails MeshMissing {}
 }
 
+// Dividing by zero gives this t for a ray that runs beside a part's face and never meets it.
+test "a pick doesn't take an infinite t for a hit, though its ray has no end" {
+  ray = Ray([-1.0, 0.5, 0.5], [1.0, 0.0, 0.0])
+  expect Tree(street(3), 1000).pick(ray, _ => F64.infinity()) is none
+}
+
 test "round coordinates decode exactly, once the steps are fine enough" {
   expect Tree(street(64), budget_for(64, 8)).decoded_boxes() == street(64)
 }
