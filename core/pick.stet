@@ -25,6 +25,11 @@ const no_part = Int.max_value()
 
 data Pick { probe: Probe, best: Hit }
 
+// The best hit is the same as before, or else no further along the ray.
+spec fn Pick.is_as_near(self, before: Hit) -> Bool {
+  identical(@best, before) or 0.0 <= @best.t <= before.t
+}
+
 // allow(may-not-terminate): each call is one level nearer to the leaves.
 simd fn Pick.try_branch<E>(
   edit self,
@@ -34,6 +39,8 @@ simd fn Pick.try_branch<E>(
   window: Window,
   hit_at: fn(Int) -> F64? fails E,
 ) fails E {
+  claim @is_as_near(old @best)
+
   var opened = Opened<1, fan_out>(), windows = Windows(window), holds_leaves = false
   tree.decode_branch(branch, decoded => {
     windows = @probe.cross(decoded.boxes, window)
@@ -47,6 +54,8 @@ simd fn Pick.try_branch<E>(
 
   // allow(may-not-terminate): each pass takes a lane.
   while waiting.pop(@probe) is some(lane) {
+    invariant @is_as_near(old @best)
+
     if holds_leaves {
       @try_leaf(tree, grid, opened.child(lane), windows.at(lane), hit_at)
     } else {
@@ -69,6 +78,8 @@ inline fn Pick.try_leaf<E>(
 
   // allow(may-not-terminate): each pass takes a lane.
   while waiting.pop(@probe) is some(lane) {
+    invariant @is_as_near(old @best)
+
     part = tree.part_number(decoded.tail, lane)
     t = hit_at(part) else continue
     if t >= 0.0 and (t < @best.t or (t == @best.t and part < @best.part)) {
