@@ -19,5 +19,5 @@
 - A tree can't be edited. Build another when the model changes. It may have no parts.
 - A region may be infinite. One that's inside out or has a NaN fails with `BadRegion`.
 - A ray fails with `BadRay` unless its origin and direction are finite and its reach is at least 0. One with a zero direction is a single point.
-- In a pick, the lowest part number wins a tie, and a t that isn't from 0 to the ray's reach is a miss.
+- In a pick, the lowest part number wins a tie, and a t that's infinite, or isn't from 0 to the ray's reach, is a miss.
 - The grid spans the whole model, so a stray part that's millions of kilometers away makes every box coarser. Searches then slow down, but still miss nothing.

@@ -79,6 +79,7 @@ These hold for any parts, budget and sight lines. They're about calls that retur
 - **Shrinking.** For the same parts and sight lines, a larger budget keeps the tree's shape, takes no bit from any node, and never enlarges a part's box. Nor do more bits at any nodes of a tree.
 - **Regions.** `in_region` finds every part that a region touches.
 - **Rays, in part.** A ray is first turned into a *probe*, which has whole cells for its start and 32-bit paces. `along_ray` finds every part whose decoded box that probe meets in 64-bit arithmetic. So the 32-bit test's margin is enough, and its sums don't wrap for a real child. Making the probe is only tested.
+- **Picks, in part.** A hit's t is finite, and from 0 to the ray's reach, whatever your function returns.
 
 "The box that the bytes give" is defined by core/format.stet, which reads a field at a time. The vector code that decodes a node's boxes, links and part numbers is proved to agree with it.
 
@@ -93,7 +94,7 @@ Indexes and sums that the compiler can't prove safe are checked too, apart from 
 ## What's only tested
 The tests use generated models, and cities of two and four million parts.
 - **That a probe follows its ray,** and so that a ray misses nothing. Rays are compared with exact arithmetic on small models, for coordinates from the smallest F64 to the largest. test/grazing.stet does the same on 200,000 parts, with rays that graze their corners.
-- **Picks.** They use the proved decoding and ray test, but their own walk isn't proved. They're compared with trying every part, in exact arithmetic too, and from up to 2^1000 steps away.
+- **That a pick finds the nearest hit.** Picks use the proved decoding and ray test, but their own walk isn't proved. They're compared with trying every part, in exact arithmetic too, and from up to 2^1000 steps away.
 - **That a search lists no part twice,** and lists only parts whose decoded boxes it touches or grazes.
 - **The walk in `each_part` and `decoded_boxes`,** which is compared with a plain version.
 - **That builds and searches end without a panic.**

@@ -165,7 +165,8 @@ pub fn Tree.along_ray(self, ray: Ray) -> List<Int> {
 // Returns the first part that a ray truly hits, or the lowest number in a tie.
 //
 // `hit_at` tests the real shape of a candidate, and returns the t at which the ray meets it, if it
-// does. That point has to be in the part's box. A t that isn't from 0 to the ray's reach is a miss.
+// does. That point has to be in the part's box. A t that's infinite, or isn't from 0 to the ray's
+// reach, is a miss.
 pub fn Tree.pick<E>(self, ray: Ray, hit_at: fn(Int) -> F64? fails E) -> Hit? fails E {
   // A hit is at a real point of the ray, whatever `hit_at` returns.
   claim if succeeds and result is some(hit) { hit.t.is_finite() and 0.0 <= hit.t <= ray.reach }

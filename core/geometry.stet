@@ -40,6 +40,7 @@ pub fn Bounds.clipped_to(self, other: Bounds) -> Bounds {
 
 // The points origin + t × direction, for each t from 0 to `reach`, including both.
 pub type Ray { pub readonly origin: Point, pub readonly direction: Point, pub readonly reach: F64 }
+  where reach >= 0.0
 
 pub data BadRay {}
 

@@ -1,6 +1,6 @@
 // Finds the nearest part along a ray. It takes the nearest boxes first, and shortens the probe at
 // each hit, so that what's hidden is never decoded.
-import ./geometry { Ray }
+import ./geometry { Ray, lesser }
 import ./grid { Grid }
 import ./packed { Node, Opened, Packed }
 import ./probe { Probe, Window, Windows }
@@ -15,7 +15,9 @@ pub inline fn nearest<E>(
   ray: Ray,
   hit_at: fn(Int) -> F64? fails E,
 ) -> Hit? fails E {
-  var pick = Pick { probe: Probe(ray, grid), best: Hit { part: no_part, t: ray.reach } }
+  // A ray may have no end, but none of its points is at infinity.
+  last = lesser(ray.reach, F64.max_value())
+  var pick = Pick { probe: Probe(ray, grid), best: Hit { part: no_part, t: last } }
   pick.try_branch(tree, grid, try tree.root(), pick.probe.window_in(tree.box), hit_at)
   if pick.best.part == no_part { none } else { pick.best }
 }
