@@ -256,6 +256,13 @@ test "a ray leaves out what's behind it, beside it and beyond its reach" {
   expect tree.effort([across, across]) == Effort { nodes_visited: 4, candidates: 2 }
 }
 
+// A camera's tilt or speed gets this small if it's damped for a few minutes.
+test "a ray that passes far from the model finds nothing, though it barely moves on some axes" {
+  tree = Tree(street(100), budget_for(100, 8))
+  direction = each([1.0, 1e-310, -1e-310], [1e-310, 1e-310, -1e-310])
+  expect tree.along_ray(Ray([-9000.0, -50.0, 70.0], direction, each(1.0, F64.infinity()))) == []
+}
+
 test "a ray that isn't finite, or has a negative reach, is refused" {
   bad = each(F64.nan(), F64.infinity())
   expect Ray([0.0, bad, 0.0], [1.0; 3]) fails BadRay {}
