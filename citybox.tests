@@ -318,6 +318,40 @@ test "a ray's candidates are the decoded boxes that it meets or grazes, from nea
   }
 }
 
+// Returns a power of two, which is often so small that dividing by it overflows.
+fn any_scale(edit rng: Rng) -> F64 {
+  F64(1).ldexp(if rng.chance(0.5) { rng.between(-1074, -990) } else { rng.between(-990, 990) })
+}
+
+test "a ray's candidates are what it meets or grazes, whatever its speed on each axis" (seed: u32) {
+  var rng = random.new(seed)
+  terrain: Terrain = each(:lattice, :local, :surveyed)
+  parts = samples.boxes(edit rng, terrain, 1 + rng.below(20))
+  tree = any_tree(edit rng, terrain, parts)
+
+  // It's aimed at a corner, until an axis is slowed down or the origin is moved aside.
+  var origin = any_corner(edit rng, parts), direction = samples.point(edit rng, :local)
+  distance = F64(1).ldexp(rng.between(0, 20))
+  scale = if rng.chance(0.5) { 1.0 } else { any_scale(edit rng) }
+  for axis in 0..3 {
+    slowing = if rng.chance(0.6) { 1.0 } else { any_scale(edit rng) / F64(1 << rng.below(60)) }
+    direction[axis] *= min(slowing, 1.0)
+    origin[axis] -= distance * direction[axis]
+    if rng.chance(0.2) { origin[axis] += samples.coordinate(edit rng, :local) }
+    direction[axis] *= scale
+  }
+
+  ray = Ray(origin, direction, [1.0, distance / scale, F64.infinity()][rng.below(3)])
+  found = tree.along_ray(ray)
+  for number, box in tree.decoded_boxes() {
+    if found.has(number) {
+      expect exact.ray_touches(ray, widened(box, 0.01))
+    } else {
+      expect not exact.ray_touches(ray, box)
+    }
+  }
+}
+
 test "a pick agrees with trying every part" (seed: u32, count: u8) {
   var rng = random.new(seed)
   terrain: Terrain = each(:lattice, :local, :surveyed)
