@@ -62,21 +62,27 @@ pub inline fn Probe.new(ray: Ray, grid: Grid) -> Probe {
 
 // Starts the probe where the ray would enter the model, give or take the error in working that out.
 fn Probe.from_afar(ray: Ray, grid: Grid, top_speed: F64) -> Probe {
+  // Dividing by a tiny speed would overflow. So a slow ray is sped up by a power of two, which is
+  // exact. And an axis that's too slow to cross a cell has no say in the entry: if the ray meets
+  // the model at all, it's within a cell of it there once the other axes have arrived.
+  boost = max(-top_speed.frexp().1, 0)
+  speeds = per_axis(axis => ray.direction[axis].ldexp(boost))
   var entry = 0.0
-  for axis, speed in ray.direction {
+  for axis, speed in speeds {
+    if ray.direction[axis].abs() * slowest <= top_speed { continue }
     face = if speed > 0.0 { grid.model.low[axis] } else { grid.model.high[axis] }
-    if speed != 0.0 { entry = max(entry, (face - ray.origin[axis]) / speed) }
+    entry = max(entry, (face - ray.origin[axis]) / speed)
   }
 
   // The entry has three roundings of 2^-53, counting one in `Ray.between`, and may have
   // underflowed.
   error = entry / F64(1 << 48) + 2.0 * least_positive
   ranges = per_axis(axis => {
-    (origin, speed) = (ray.origin[axis], ray.direction[axis])
+    (origin, speed) = (ray.origin[axis], speeds[axis])
     x = if speed == 0.0 { origin } else { origin + entry * speed }
     spread = if speed == 0.0 { 0.0 } else { error * speed.abs() + 2.0 * grid.cell_size }
 
-    // After an overflow, it could be anywhere.
+    // Only a distance of over 1e295 can overflow, and then the ray could be anywhere.
     if x.is_finite() {
       (grid.position(axis, x - spread), grid.position(axis, x + spread))
     } else {
@@ -88,7 +94,7 @@ fn Probe.from_afar(ray: Ray, grid: Grid, top_speed: F64) -> Probe {
     courses: per_axis(
       axis => Course(ranges[axis].0, ranges[axis].1, top_speed / ray.direction[axis])
     ),
-    start: if entry.is_finite() { entry - error } else { 0.0 },
+    start: if entry.is_finite() { min((entry - error).ldexp(boost), F64.max_value()) } else { 0.0 },
     top_speed,
     reach: -1.0,
   }
