@@ -1,6 +1,7 @@
 # Notes
 
 ## Open questions
+- **Should a part that's very far from the rest be refused, or kept apart?** It's accepted, and the one grid spans the whole model, so every box gets coarser. Nothing is missed, but nothing warns of it either. In a city of four million parts, a ray's 6 candidates stay 6 with a stray 5,000 km away. They become 22 at a million km, 1,100 at ten million, and every part at 3.4e38, which some exporters write for an unset value. A huge ground plane does the same. Refusing such a part needs a limit that the spec doesn't give, and keeping it apart needs a second grid.
 - **What does the budget cover?** It's taken to be the finished tree: boxes, links, part numbers and header. The caller's own boxes and the scratch memory of a build are outside it.
 - **What is "extra precision"?** It's taken in the strong sense: more bits at any node, even a far ancestor of the part, and so also a larger budget for the same parts and sight lines. Other sight lines may take bits from a node, and then its boxes can grow.
 - **Which answers must tuning keep?** They're taken to be picks, true hits, refusals and `budget_for`. Decoded boxes, false candidates, their order and the counts from `effort` follow the tree's layout, and may change with it.
@@ -20,4 +21,4 @@
 - A region may be infinite. One that's inside out or has a NaN fails with `BadRegion`.
 - A ray fails with `BadRay` unless its origin and direction are finite and its reach is at least 0. One with a zero direction is a single point.
 - In a pick, the lowest part number wins a tie, and a t that's infinite, or isn't from 0 to the ray's reach, is a miss.
-- The grid spans the whole model, so a stray part that's millions of kilometers away makes every box coarser. Searches then slow down, but still miss nothing.
+- A ray's candidates include boxes that it misses by a few cells, by a millionth of the model's size, or by about 2^-48 of its distance from the model. From over 1e295 away, they may include any part.

@@ -55,6 +55,8 @@ These are for the demo's city at 4,000,000 parts, on four cores of an AMD EPYC. 
 
 - List the parts building by building, if you can. Neighbors then have close numbers, which take less room and leave more for precision. On the surveyed city below, shuffling the list took a ray from 6.5 candidates to 14.6, and the build from 0.13 s to 0.3 s.
 - Sample the views that people will really use, since bits are taken from elsewhere. At 3 bits, a tree tuned for a tenth of the city gave 9.3 candidates a ray across all of it, against 6.0 with no sight lines. To tune for picking, end each sample at the surface that it meets.
+- Check with `effort` that your samples help. If both they and the parts are spread evenly, they may only add noise. On a million scattered cubes, 20,000 of them took a ray from 26 candidates to 35.
+- Leave out placeholder boxes, such as a ground plane that reaches to 1e30. One part that's a million kilometers away or more makes every box coarser, until a search lists the whole model.
 - A build needs about 7 bytes a part of scratch memory, or 35 if the list is shuffled, and about 100 a sight line. Where many parts overlap, it may need 100 a part and 500 a line. That's outside the budget. Forty million parts built in 2 s.
 
 bench/load.stet times a surveyed city that's 5 km across, with turned buildings and long roads. Its four million parts build in 0.13 s, at 3 bits and with 100,000 sight lines. On one core, a million picks then take 0.5 s, and a million rays or regions take 0.3 s. To repeat that, run `stet build bench/load.stet -o tmp/load && tmp/load 80 3`. These times are with AVX-512, and are about a tenth longer with only AVX2.
@@ -70,7 +72,7 @@ The files are in core/, where build.stet runs the stages of a build.
 - **Proofs** (format.stet, rounding.stet, fields.stet, proofs/). These never run. `stet doc FILE --code` prints any other file without its proofs.
 
 ## What's proved
-These hold for any parts, budget and sight lines. They're about calls that return, so they don't rule out a panic. The claims are in citybox.stet and laws.stet, and `stet prove` checks them.
+These hold for any parts, budget and sight lines. They're about calls that return, so they don't rule out a panic. Nor do they say that a box is tight, or that a search lists few parts. The claims are in citybox.stet and laws.stet, and `stet prove` checks them.
 
 - **Refusals.** A build fails just when a part is bad or the budget is below `budget_for(part_count, 1)`. It names the first bad part, or else that least budget.
 - **The budget.** `size_in_bytes()` is never over it, and the bits that are shared out cost no more than the spare bytes. The least budget is enough for any parts, since a full tree of any size fits it.
