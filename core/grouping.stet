@@ -115,6 +115,8 @@ fn cluster_of(model: Model, edit items: [Item], cheap_cuts: Int) -> Cluster {
 
   halves = cheap else cut.evenly(edit items, set.box)
   proof item.reordered_parts(items, old items)
+
+  // The same reasoning holds on both sides of the cut.
   proof item.has_no_bundles(items[..halves.at])
   proof item.has_no_bundles(items[halves.at..])
   prove parts_of(items) == parts_of(items[..halves.at]) + parts_of(items[halves.at..])

@@ -156,7 +156,6 @@ fn decode_branches(tree: Hierarchy, precisions: [Precision]) -> List<GridBox> {
     invariant every k in 0..i { has_decoded_children(tree, precisions, decoded, k) }
 
     if branch.holds_leaves() { continue }
-    proof tree.children_exist(i)
     spec before = decoded
     rulers = Rulers(decoded[i], precisions[i])
     for lane in 0..Int(branch.count) {

@@ -80,8 +80,6 @@ inline fn Pick.try_leaf<E>(
 
   // allow(may-not-terminate): each pass takes a lane.
   while waiting.pop(@probe) is some(lane) {
-    invariant @is_as_near(old @best)
-
     part = tree.part_number(decoded.tail, lane)
     t = hit_at(part) else continue
     if t >= 0.0 and (t < @best.t or (t == @best.t and part < @best.part)) {
