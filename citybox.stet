@@ -32,8 +32,9 @@ pub type Bits = Int where 1 <= it <= 8
 
 pub type Tree { packed: Packed, grid: Grid }
 
-// These hold the number of the first bad part, and the least budget that would do.
-pub type BuildError = bad_part(Size) | budget_too_small(Size)
+// These hold the number of the first bad part, the least budget that would do, and the number of
+// the part that reaches furthest from zero.
+pub type BuildError = bad_part(Size) | budget_too_small(Size) | far_part(Size)
 
 BuildError is Shown {
   fn text(self) -> Text {
@@ -41,6 +42,8 @@ BuildError is Shown {
       :bad_part(number) =>
         "part {number} has a coordinate that isn't finite, or a low above its high"
       :budget_too_small(least) => "these parts need a budget of at least {least} bytes"
+      :far_part(number) =>
+        "part {number} is too far out to search the rest: remove it, or cut it down to the site"
     }
   }
 }

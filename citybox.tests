@@ -144,6 +144,52 @@ test "the first bad part is named" {
   expect Tree([cube(0.0, 1.0), bad, bad], 1000) fails :bad_part(1)
 }
 
+// Part i is a unit cube that starts at 2 × i on the x axis.
+fn cubes(count: Size) -> List<Bounds> {
+  List.filled_by(count, i => Bounds {
+    low: [F64(2 * i), 0.0, 0.0],
+    high: [F64(2 * i + 1), 1.0, 1.0],
+  })
+}
+
+fn spot(x: F64, y: F64 = 0.0) -> Bounds { Bounds { low: [x, y, 0.0], high: [x, y, 0.0] } }
+
+fn at_three_bits(parts: [Bounds]) -> Tree { Tree(parts, budget_for(parts.size, 3)) }
+
+test "a far point or a huge ground plane is refused, and the furthest part is named" {
+  most = F64.max_value()
+  plane = Bounds { low: [-most, -most, -1.0], high: [most, most, 0.0] }
+  expect at_three_bits(cubes(2000) + [spot(3.4e38)]) fails :far_part(2000)
+  expect at_three_bits(cubes(2000) + [plane]) fails :far_part(2000)
+  expect at_three_bits(cubes(2000) + [spot(1e30), spot(0.0, -1e30)]) fails :far_part(2000)
+  expect at_three_bits(cubes(2000) + [spot(1e30), spot(0.0, -2e30)]) fails :far_part(2001)
+  expect "{BuildError.far_part(2000)}"
+    == "part 2000 is too far out to search the rest: remove it, or cut it down to the site"
+}
+
+test "a part that's exactly 2^-30 of the model isn't a speck" {
+  edge = F64(1 << 30)
+  expect at_three_bits(cubes(2000) + [spot(edge)]).part_count() == 2001
+  expect at_three_bits(cubes(2000) + [spot(edge + 1.0)]) fails :far_part(2000)
+
+  // This model's size only rounds to 2^30.
+  expect at_three_bits(cubes(2000) + [spot(edge), spot(-5e-324)]) fails :far_part(2000)
+}
+
+test "a far part is only refused among over 1,000 parts, of which over half are specks" {
+  expect at_three_bits(cubes(999) + [spot(3.4e38)]).part_count() == 1000
+  parts = cubes(1000) + [spot(3.4e38)]
+  expect at_three_bits(parts) fails :far_part(1000)
+  expect at_three_bits(parts + List.filled(999, spot(0.0))).part_count() == 2000
+  expect at_three_bits(parts + List.filled(998, spot(0.0))) fails :far_part(1000)
+}
+
+test "a bad part or too small a budget is reported before a far part" {
+  parts = cubes(2000) + [spot(3.4e38)]
+  expect at_three_bits(parts + [spot(F64.nan())]) fails :bad_part(2001)
+  expect Tree(parts, 0) fails :budget_too_small(_)
+}
+
 fn numbers_where(boxes: [Bounds], is_wanted: fn(Bounds) -> Bool) -> List<Int> {
   List.filled_by(boxes.size, i => i).filter(number => is_wanted(boxes[number]))
 }
