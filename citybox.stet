@@ -20,6 +20,7 @@ import ./core/pick
 import ./core/probe { Probe, Progress }
 import ./core/rounding
 import ./core/search
+import ./core/specks { are_mostly_specks, is_first_furthest }
 
 pub type Point = geometry.Point
 pub type Bounds = geometry.Bounds
@@ -62,11 +63,14 @@ pub fn budget_for(part_count: Size, bits: Bits) -> Size { build.plain_size(part_
 pub fn Tree.new(parts: [Bounds], budget_bytes: Int, sight_lines: [Ray] = []) -> Tree
     fails BuildError {
   claim if succeeds { result.size_in_bytes() <= budget_bytes }
-  claim succeeds == (parts.all(is_sound) and budget_bytes >= budget_for(parts.size, 1))
+  spec is_affordable = parts.all(is_sound) and budget_bytes >= budget_for(parts.size, 1)
+  claim succeeds == (is_affordable and not are_mostly_specks(parts, model_of(parts).grid.model))
   claim if fails :bad_part(number) { is_first_bad(parts, number) }
   claim if fails :budget_too_small(least) {
-    parts.all(is_sound) and least == budget_for(parts.size, 1)
+    parts.all(is_sound) and budget_bytes < least and least == budget_for(parts.size, 1)
   }
+
+  claim if fails :far_part(number) { is_affordable and is_first_furthest(parts, number) }
 
   claim if succeeds { result.holds(parts) }
 

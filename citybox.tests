@@ -156,6 +156,12 @@ fn spot(x: F64, y: F64 = 0.0) -> Bounds { Bounds { low: [x, y, 0.0], high: [x, y
 
 fn at_three_bits(parts: [Bounds]) -> Tree { Tree(parts, budget_for(parts.size, 3)) }
 
+// Returns the far part that a build names, or none if it succeeds.
+fn blamed_in(parts: [Bounds]) -> Int? {
+  _ = at_three_bits(parts) catch :far_part(number) { return number }
+  none
+}
+
 test "a far point or a huge ground plane is refused, and the furthest part is named" {
   most = F64.max_value()
   plane = Bounds { low: [-most, -most, -1.0], high: [most, most, 0.0] }
@@ -176,6 +182,13 @@ test "a part that's exactly 2^-30 of the model isn't a speck" {
   expect at_three_bits(cubes(2000) + [spot(edge), spot(-5e-324)]) fails :far_part(2000)
 }
 
+test "a speck may be as small as the smallest F64" {
+  least = 5e-324
+  parts = List.filled(2000, cube(0.0, least))
+  expect blamed_in(parts + [spot(F64(1 << 30) * least)]) is none
+  expect blamed_in(parts + [spot(F64((1 << 30) + 1) * least)]) == 2000
+}
+
 test "a far part is only refused among over 1,000 parts, of which over half are specks" {
   expect at_three_bits(cubes(999) + [spot(3.4e38)]).part_count() == 1000
   parts = cubes(1000) + [spot(3.4e38)]
@@ -188,6 +201,69 @@ test "a bad part or too small a budget is reported before a far part" {
   parts = cubes(2000) + [spot(3.4e38)]
   expect at_three_bits(parts + [spot(F64.nan())]) fails :bad_part(2001)
   expect Tree(parts, 0) fails :budget_too_small(_)
+}
+
+// Returns a box whose longest side is twice `half_size`, or so close to that as to round to it.
+fn any_box_of(edit rng: Rng, half_size: F64) -> Bounds {
+  var box = cube(0.0, if rng.chance(0.5) { 0.0 } else { half_size })
+  hair = half_size.ldexp(-[52, 53, 60, 83, 2000][rng.below(5)]) + 5e-324
+  size = min(2.0 * half_size, F64.max_value())
+  (low, high) = match rng.below(5) {
+    0 => (0.0, size)
+    1 => (-hair, size)
+    2 => (min(hair, size), size)
+    3 => (-half_size, half_size.nextafter(if rng.chance(0.5) { 0.0 } else { size }))
+    else => (-half_size, half_size)
+  }
+
+  axis = rng.below(3)
+  (box.low[axis], box.high[axis]) = if rng.chance(0.5) { (low, high) } else { (-high, -low) }
+  box
+}
+
+test "a build is refused just when exact arithmetic finds mostly specks, at any scale" (seed: u32) {
+  var rng = random.new(seed)
+  exponent = [rng.between(-1074, -1000), rng.between(-1000, 993), 993][rng.below(3)]
+  half_size = (if rng.chance(0.5) { 1.0 } else { 1.0 + rng.float() }).ldexp(exponent)
+  small = any_box_of(edit rng, half_size)
+  large = List.filled_by(rng.between(1, 3), _ => any_box_of(edit rng, half_size.ldexp(30)))
+
+  // About half of the parts are small ones, which may be listed first, last or anywhere.
+  count = [1000, 1001, 1001, 1002, 1002, 1003][rng.below(6)]
+  small_count = count / 2 + [0, 1, 1, 400][rng.below(4)]
+  var parts = List.filled(small_count, small) + large
+  parts.grow_to(count, spot(0.0))
+  if rng.chance(0.5) { parts.reverse() }
+  if rng.chance(0.3) { rng.shuffle(edit parts) }
+
+  if count > 1000
+      and 2 * small_count > count
+      and exact.is_speck(small, large + [small, spot(0.0)]) {
+    distances = parts.flat_map(part => (part.low[..] + part.high[..]).map(x => x.abs()))
+    expect blamed_in(parts) == distances.find(distances.max() else 0.0).map(at => at / 6)
+  } else {
+    expect blamed_in(parts) is none
+  }
+}
+
+test "however far out a stray part is, it's named or else a ray still lists few parts" (seed: u32) {
+  var rng = random.new(seed)
+  distance = F64(1).ldexp(if rng.chance(0.7) { rng.between(13, 45) } else { rng.between(45, 1023) })
+  var stray = spot(-1.0, -1.0)
+  axis = rng.below(3)
+  stray.high[axis] = distance
+  stray.low[axis] = [distance, -1.0, -distance][rng.below(3)]
+  number = rng.below(1200)
+  var parts = cubes(1200)
+  parts.insert(number, stray)
+  if blamed_in(parts) is some(blamed) {
+    expect blamed == number
+  } else {
+    down = Ray([F64(2 * rng.below(1200)) + 0.5, 0.5, 5.0], [0.0, 0.0, -1.0])
+
+    // Three levels of 8 bits narrow a model of 2^30 m down to a step of 128 m, or 64 cubes.
+    expect 1 <= Tree(parts, budget_for(parts.size, 8)).along_ray(down).size <= 64
+  }
 }
 
 fn numbers_where(boxes: [Bounds], is_wanted: fn(Bounds) -> Bool) -> List<Int> {

@@ -1,4 +1,5 @@
-// Decides whether a ray touches a box in big integers, with no rounding at all.
+// Decides whether a ray touches a box, and whether a part is a speck, in big integers with no
+// rounding at all.
 import big { Integer }
 import ./geometry { Bounds, Point, Ray }
 
@@ -58,4 +59,25 @@ fn entry_of(origin: Point, direction: [Integer], reach: F64, box: Bounds) -> Fra
   }
 
   if exits.all(exit => entry.is_at_most(exit)) { entry } else { none }
+}
+
+// Whether a part's size is above 0, and under 2^-30 of the size of the box around all of these.
+pub fn is_speck(part: Bounds, all: [Bounds]) -> Bool {
+  size = size_around([part])
+  not size.is_zero() and size.shl(30).compare(size_around(all)) < 0
+}
+
+fn size_around(boxes: [Bounds]) -> Integer {
+  var longest = Integer.from_int(0)
+  for axis in 0..3 {
+    var low = F64.infinity(), high = -F64.infinity()
+    for box in boxes {
+      (low, high) = (min(low, box.low[axis]), max(high, box.high[axis]))
+    }
+
+    side = scaled(high).sub(scaled(low))
+    if side.compare(longest) > 0 { longest = side }
+  }
+
+  longest
 }

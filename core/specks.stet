@@ -1,0 +1,92 @@
+// Tells when a model is so large that the grid can't tell most of its parts apart.
+//
+// A box's size is its longest side. A speck is a part whose size is above 0 and under 2^-30 of the
+// model's, which makes it smaller than a cell. Sizes are compared exactly.
+import ./geometry { Bounds, greater, per_axis }
+
+const specks_across = F64(1 << 30)
+
+// The nearest F64 to a length, and what that leaves out. These are in the order of the lengths.
+type Length = (F64, F64)
+
+fn length_between(low: F64, high: F64) -> Length {
+  // With the larger term first, nothing after the sum is rounded.
+  (large, small) = if high.abs() >= low.abs() { (high, -low) } else { (-low, high) }
+  sum = large + small
+  (sum, small - (sum - large))
+}
+
+fn size_of(box: Bounds) -> Length {
+  [x, y, z] = per_axis(axis => length_between(box.low[axis], box.high[axis]))
+  greater(greater(x, y), z)
+}
+
+inline fn rounded_size_of(box: Bounds) -> F64 {
+  [x, y, z] = per_axis(axis => box.high[axis] - box.low[axis])
+  greater(greater(x, y), z)
+}
+
+// A part is a speck if `scale` times its size is under `limit`. Dividing the model's size instead
+// could underflow.
+type Gauge { scale: F64, limit: Length }
+
+fn Gauge.new(model: Bounds) -> Gauge {
+  if rounded_size_of(model).is_finite() {
+    return Gauge { scale: specks_across, limit: size_of(model) }
+  }
+
+  // Both ends of a side that's too long for an F64 are large, so halving them is exact.
+  half = Bounds {
+    low: per_axis(axis => model.low[axis] / 2.0),
+    high: per_axis(axis => model.high[axis] / 2.0),
+  }
+
+  Gauge { scale: specks_across / 2.0, limit: size_of(half) }
+}
+
+inline fn Gauge.is_speck(self, part: Bounds) -> Bool {
+  size = rounded_size_of(part) * @scale
+  if size == @limit.0 { return size > 0.0 and size_of(part).1 * @scale < @limit.1 }
+  0.0 < size < @limit.0
+}
+
+pub spec fn are_mostly_specks(parts: [Bounds], model: Bounds) -> Bool {
+  opaque
+
+  parts.size > 1000 and 2 * specks_in(parts, Gauge(model)) > parts.size
+}
+
+spec fn specks_in(parts: [Bounds], gauge: Gauge) -> Int {
+  parts.count(part => gauge.is_speck(part))
+}
+
+// This part has a coordinate that's further from zero than any before it, and as far as any after.
+pub spec fn is_first_furthest(parts: [Bounds], number: Int) -> Bool {
+  opaque
+
+  0 <= number < parts.size and every other, part in parts {
+    if other < number {
+      remoteness(part) < remoteness(parts[number])
+    } else {
+      remoteness(part) <= remoteness(parts[number])
+    }
+  }
+}
+
+// Returns how far a part's furthest coordinate is from zero.
+fn remoteness(part: Bounds) -> F64 {
+  claim if part.is_finite() {
+    every axis in 0..3 {
+      part.low[axis].abs() <= result and part.high[axis].abs() <= result
+    }
+  }
+
+  claim if part.is_finite() {
+    any axis in 0..3 {
+      part.low[axis].abs() == result or part.high[axis].abs() == result
+    }
+  }
+
+  [x, y, z] = per_axis(axis => greater(part.low[axis].abs(), part.high[axis].abs()))
+  greater(greater(x, y), z)
+}
