@@ -28,7 +28,7 @@ fn main() {
 
 | Call | What it does |
 |-|-|
-| `Tree(parts, budget_bytes, sight_lines)` | Builds a tree. It fails with `:bad_part(number)` for a box that's inside out or not finite, or with `:budget_too_small(least)`. The sight lines are optional. |
+| `Tree(parts, budget_bytes, sight_lines)` | Builds a tree. It fails with `:bad_part(number)` for a box that's inside out or not finite, then with `:budget_too_small(least)`, and then with `:far_part(number)`, as below. The sight lines are optional. |
 | `budget_for(part_count, bits)` | Gives the bytes for an average of 1 to 8 bits per side. Start with 3. |
 | `Ray(origin, direction, reach)` | Makes the ray origin + t × direction, for t from 0 to `reach`, which is infinite by default. `Ray.between(from, to)` makes a segment. |
 | `tree.along_ray(ray)`, `tree.in_region(bounds)` | List the candidates, each once and in no particular order. Touching a face counts. |
@@ -37,6 +37,14 @@ fn main() {
 | `tree.size_in_bytes()`, `tree.part_count()`, `tree.effort(rays)` | Say how large the tree is, and how many nodes and candidates some rays cost. |
 
 For a demo on a made-up city, run `stet build demo/main.stet -o tmp/demo && tmp/demo`.
+
+## Far parts
+One grid spans the whole model. So a placeholder box at 3.4e38, or a ground plane out to 1e30, would make every search list every part, and a build refuses such a model by this rule:
+- A box's size is its longest side. The model's size is that of the box around all its parts, even if that's too long for an F64.
+- A *speck* is a part whose size is above 0 and under 2^-30 of the model's.
+- A build of more than 1,000 parts fails with `:far_part(number)` if more than half of them are specks. It names the part with the coordinate furthest from zero, or the lowest number in a tie. Remove that part, or cut it down to the site.
+
+A model of up to 1,000 parts, or one that's mostly points, isn't protected. Nor is one whose stray part is just within the limit, which can make a ray list tens of parts in place of one. Those still miss nothing.
 
 ## Choosing a budget
 These are for the demo's city at 4,000,000 parts, on four cores of an AMD EPYC. The 100,000 sight lines are 300 m long, and start in the streets of its central quarter. The searches are other lines like those, on one core, and a region is a 20 m cube. To repeat them, run `stet build bench/main.stet -o tmp/bench && tmp/bench 4000000`.
@@ -56,14 +64,13 @@ These are for the demo's city at 4,000,000 parts, on four cores of an AMD EPYC. 
 - List the parts building by building, if you can. Neighbors then have close numbers, which take less room and leave more for precision. On the surveyed city below, shuffling the list took a ray from 6.5 candidates to 14.6, and the build from 0.13 s to 0.3 s.
 - Sample the views that people will really use, since bits are taken from elsewhere. At 3 bits, a tree tuned for a tenth of the city gave 9.3 candidates a ray across all of it, against 6.0 with no sight lines. To tune for picking, end each sample at the surface that it meets.
 - Check with `effort` that your samples help. If both they and the parts are spread evenly, they may only add noise. On a million scattered cubes, 20,000 of them took a ray from 26 candidates to 35.
-- Leave out placeholder boxes, such as a ground plane that reaches to 1e30. One part that's a million kilometers away or more makes every box coarser, until a search lists the whole model.
 - A build needs about 7 bytes a part of scratch memory, or 35 if the list is shuffled, and about 100 a sight line. Where many parts overlap, it may need 100 a part and 500 a line. That's outside the budget. Forty million parts built in 2 s.
 
 bench/load.stet times a surveyed city that's 5 km across, with turned buildings and long roads. Its four million parts build in 0.13 s, at 3 bits and with 100,000 sight lines. On one core, a million picks then take 0.5 s, and a million rays or regions take 0.3 s. To repeat that, run `stet build bench/load.stet -o tmp/load && tmp/load 80 3`. These times are with AVX-512, and are about a tenth longer with only AVX2.
 
 ## How it works
 The files are in core/, where build.stet runs the stages of a build.
-- **Grid** (grid.stet). Boxes are snapped outward to a grid of up to 2^30 cells along the model's longest side, which is finer than a millimeter for a model of 1,000 km.
+- **Grid** (grid.stet, specks.stet). Boxes are snapped outward to a grid of up to 2^30 cells along the model's longest side, which is finer than a millimeter for a model of 1,000 km.
 - **Tree** (bundles.stet, grouping.stet, cluster.stet). Parts are grouped up to sixteen to a node, by surface area. Runs of neighbors in the list move as one bundle until their set is small.
 - **Offsets** (span.stet, rulers.stet). Each side is a count of steps from where its decoded parent starts. A node has 0 to 8 bits a side for each axis. Steps are aligned powers of two, so a finer step or a tighter parent can't push a side outward.
 - **Precision** (waste.stet, budget.stet). Needless visits are counted for each node, axis and precision, and blended with an estimate from areas. Where the lines reach too many nodes, a sample of them is followed. Extra bits are ranked by what they save, and the budget buys the top of that ranking.
@@ -72,9 +79,9 @@ The files are in core/, where build.stet runs the stages of a build.
 - **Proofs** (format.stet, rounding.stet, fields.stet, proofs/). These never run. `stet doc FILE --code` prints any other file without its proofs.
 
 ## What's proved
-These hold for any parts, budget and sight lines. They're about calls that return, so they don't rule out a panic. Nor do they say that a box is tight, or that a search lists few parts. The claims are in citybox.stet and laws.stet, and `stet prove` checks them.
+These hold for any parts, budget and sight lines. They're about calls that return, so they don't rule out a panic. Nor do they say that a box is tight, or that a search lists few parts. The claims are in citybox.stet, laws.stet and core/specks.stet, and `stet prove` checks them.
 
-- **Refusals.** A build fails just when a part is bad or the budget is below `budget_for(part_count, 1)`. It names the first bad part, or else that least budget.
+- **Refusals.** A build fails just when a part is bad, the budget is below `budget_for(part_count, 1)`, or over half of more than 1,000 parts are specks. It names the first bad part, or else that least budget, or else the first part that's furthest from zero. Telling whether a part is a speck is only tested.
 - **The budget.** `size_in_bytes()` is never over it, and the bits that are shared out cost no more than the spare bytes. The least budget is enough for any parts, since a full tree of any size fits it.
 - **One leaf each.** The packed bytes list every part exactly once.
 - **Containment.** The box that those bytes give a part contains its original. That covers snapping to the grid, rounding at every level, and packing the offsets, links and part numbers.
@@ -96,6 +103,7 @@ Indexes and sums that the compiler can't prove safe are checked too, apart from 
 ## What's only tested
 The tests use generated models, and cities of two and four million parts.
 - **That a probe follows its ray,** and so that a ray misses nothing. Rays are compared with exact arithmetic on small models, for coordinates from the smallest F64 to the largest. test/grazing.stet does the same on 200,000 parts, with rays that graze their corners.
+- **That a part is a speck just when the rule says so.** That includes measuring the model. Refusals are compared with exact arithmetic, for sizes on either side of the limit and at every scale.
 - **That a pick finds the nearest hit.** Picks use the proved decoding and ray test, but their own walk isn't proved. They're compared with trying every part, in exact arithmetic too, and from up to 2^1000 steps away.
 - **That a search lists no part twice,** and lists only parts whose decoded boxes it touches or grazes.
 - **The walk in `each_part` and `decoded_boxes`,** which is compared with a plain version.

@@ -90,6 +90,8 @@ pub fn Tree.new(parts: [Bounds], budget_bytes: Int, sight_lines: [Ray] = []) -> 
 
   proof bundles.enclosed_parts(runs, parts)
   model = Model { parts, grid: Grid(bundles.enclose(runs)) }
+  if specks.far_part(parts, model.grid.model) is some(number) { fail :far_part(number) }
+
   packed = packed_within(grouped(model, runs), model, sight_lines, budget_bytes)
   proof entries_are_around(model, format.entries(packed))
   Tree { packed, grid: model.grid }

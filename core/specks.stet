@@ -2,9 +2,15 @@
 //
 // A box's size is its longest side. A speck is a part whose size is above 0 and under 2^-30 of the
 // model's, which makes it smaller than a cell. Sizes are compared exactly.
+import parallel
 import ./geometry { Bounds, greater, per_axis }
 
+// A model may have this many parts, whatever their sizes. It's quick to search even in full.
+const few_parts = 1000
+
 const specks_across = F64(1 << 30)
+
+const parts_per_job = 16_384
 
 // The nearest F64 to a length, and what that leaves out. These are in the order of the lengths.
 type Length = (F64, F64)
@@ -71,6 +77,41 @@ pub spec fn is_first_furthest(parts: [Bounds], number: Int) -> Bool {
       remoteness(part) <= remoteness(parts[number])
     }
   }
+}
+
+// Returns the number of the part to blame, if most of many parts are specks.
+pub fn far_part(parts: [Bounds], model: Bounds) -> Size? {
+  claim (result is not none) == are_mostly_specks(parts, model)
+  claim if result is some(number) and parts.all(part => part.is_finite()) {
+    is_first_furthest(parts, number)
+  }
+
+  if parts.size <= few_parts { return none }
+
+  // Half of the parts are usually enough to tell, and reading them is what takes the time.
+  gauge = Gauge(model)
+  half = parts.size.ceil_div(2)
+  early = count_in(parts[..half], gauge)
+  if early == 0 or 2 * (early + count_in(parts[half..], gauge)) <= parts.size { return none }
+
+  parts.find_max_by(remoteness)
+}
+
+fn count_in(parts: [Bounds], gauge: Gauge) -> Int {
+  claim result == specks_in(parts, gauge)
+
+  counts = parallel.filled_by(parts.size.ceil_div(parts_per_job), job => {
+    parts.chunk_up_to(job, parts_per_job).count(part => gauge.is_speck(part))
+  })
+
+  var total = 0
+  for job, count in counts {
+    invariant total == specks_in(parts[..min(job * parts_per_job, parts.size)], gauge)
+
+    total += count
+  }
+
+  total
 }
 
 // Returns how far a part's furthest coordinate is from zero.
