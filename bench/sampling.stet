@@ -1,0 +1,103 @@
+// Checks what sample sight lines do to the candidates of other lines, which are drawn the same way.
+// It prints each figure, and fails at the first that's over its limit. test/sampling.sh runs it.
+import arrays
+import citybox { Bits, Bounds, Point, Ray, Tree }
+import math { tau }
+import random { Rng }
+import ../demo/city { City }
+import ./town { Town }
+
+const line_count = 100_000
+
+// Samples may cost this many times the candidates that no samples do.
+const most_harm = 1.05
+
+fn main() {
+  var rng = random.new(1)
+  check_surveyed_city(edit rng)
+  check_demo_city()
+  check_scattered_cubes(edit rng)
+}
+
+// The `samples` and `searches` are different lines.
+data Trial { name: Text, parts: [Bounds], samples: List<Ray>, searches: List<Ray> }
+
+fn Trial.new<E>(name: Str, parts: [Bounds], draw: fn() -> Ray fails E) -> Trial fails E {
+  samples = List.filled_by(line_count, _ => draw())
+  Trial { name, parts, samples, searches: List.filled_by(line_count, _ => draw()) }
+}
+
+fn Trial.candidates(self, bits: Bits, sample_count: Size) -> F64 {
+  tree = Tree(@parts, citybox.budget_for(@parts.size, bits), @samples[..sample_count])
+  F64(tree.effort(@searches).candidates) / F64(@searches.size)
+}
+
+// Panics if a search gets more than `most` candidates on average, and otherwise returns how many.
+fn Trial.limit(self, bits: Bits, sample_count: Size, most: F64) -> F64 {
+  found = @candidates(bits, sample_count)
+  Console.print("{@name}, {bits} bits, {sample_count} samples: {found.to_fixed(2)}")
+  if found > most { panic("a search has too many candidates") }
+  found
+}
+
+// `unsampled` has the most candidates that no samples may give, at 1 to 4 bits.
+fn Trial.check_harmless(self, unsampled: [F64; 4]) {
+  for bits in 1..=4 {
+    plain = @limit(bits, 0, unsampled[bits - 1])
+    for count in [200, 2000, 20_000, 100_000] { _ = @limit(bits, count, most_harm * plain) }
+  }
+}
+
+fn check_surveyed_city(edit rng: Rng) {
+  town = Town(80)
+  trial = Trial("the surveyed city", town.boxes, () => town.sight_line(edit rng))
+  trial.check_harmless([21.3, 10.7, 6.8, 5.7])
+}
+
+fn check_demo_city() {
+  city = City(4_000_000)
+  street_trial("the demo's city", city, spread: 1.0).check_harmless([26.5, 10.9, 6.0, 4.5])
+
+  center = street_trial("the demo's central quarter", city, spread: 0.5)
+  _ = center.limit(1, 100_000, 4.1)
+  _ = center.limit(3, 100_000, 3.9)
+  _ = center.limit(3, 2000, 4.2)
+}
+
+fn street_trial(name: Str, city: City, spread: F64) -> Trial {
+  Trial {
+    name,
+    parts: city.boxes,
+    samples: city.street_views(1, line_count, spread),
+    searches: city.street_views(2, line_count, spread),
+  }
+}
+
+fn check_scattered_cubes(edit rng: Rng) {
+  site = Bounds { low: [0.0; 3], high: [1000.0; 3] }
+  cubes = scattered_cubes(edit rng, 1_000_000, site)
+  trial = Trial("scattered cubes", cubes, () => any_line(edit rng, site))
+  trial.check_harmless([189.0, 69.2, 18.7, 5.1])
+}
+
+fn scattered_cubes(edit rng: Rng, count: Size, site: Bounds) -> List<Bounds> {
+  List.filled_by(count, _ => {
+    [x, y, z] = point_in(edit rng, site)
+    Bounds { low: [x, y, z], high: [x + 1.0, y + 1.0, z + 1.0] }
+  })
+}
+
+fn point_in(edit rng: Rng, site: Bounds) -> Point {
+  arrays.map([0, 1, 2], axis => site.low[axis] + rng.float() * (site.high[axis] - site.low[axis]))
+}
+
+// Returns a line of 300 m that starts anywhere in a site, and points any way.
+fn any_line(edit rng: Rng, site: Bounds) -> Ray {
+  Ray(point_in(edit rng, site), heading(edit rng, 2.0 * rng.float() - 1.0), reach: 300.0)
+}
+
+// Returns a direction of length 1 that rises at this rate.
+fn heading(edit rng: Rng, rise: F64) -> Point {
+  (turn, level) = (rng.float() * tau, (1.0 - rise * rise).sqrt())
+  [turn.cos() * level, turn.sin() * level, rise]
+}
