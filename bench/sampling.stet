@@ -17,6 +17,7 @@ fn main() {
   check_surveyed_city(edit rng)
   check_demo_city()
   check_scattered_cubes(edit rng)
+  check_any_sites(edit rng)
 }
 
 // The `samples` and `searches` are different lines.
@@ -100,4 +101,46 @@ fn any_line(edit rng: Rng, site: Bounds) -> Ray {
 fn heading(edit rng: Rng, rise: F64) -> Point {
   (turn, level) = (rng.float() * tau, (1.0 - rise * rise).sqrt())
   [turn.cos() * level, turn.sin() * level, rise]
+}
+
+// The ways to look over a whole site.
+type View = any_way | level | aerial | plan
+
+fn View.line(self, edit rng: Rng, site: Bounds) -> Ray {
+  [x, y, z] = point_in(edit rng, site)
+  match self {
+    :any_way => any_line(edit rng, site)
+    :level => Ray([x, y, z], heading(edit rng, 0.0), reach: 300.0)
+    :aerial => Ray([x, y, site.high[2]], heading(edit rng, -0.4 - 0.5 * rng.float()))
+    :plan => Ray([x, y, site.high[2]], [0.0, 0.0, -1.0])
+  }
+}
+
+// There's no promise for every model, but harm has to be rare, and samples have to help on average.
+fn check_any_sites(edit rng: Rng) {
+  ratios = List.filled_by(60, _ => ratio_on_any_site(edit rng))
+  harmed = ratios.count(ratio => ratio > most_harm)
+  mean = ratios.sum() / F64(ratios.size)
+  Console.print(
+    "{harmed} of {ratios.size} drawn sites are harmed, and the mean is {mean.to_fixed(2)}"
+  )
+  if harmed > 2 or mean > 0.95 { panic("samples do too much harm") }
+}
+
+// Draws a model, a way to look at it, a number of samples and a budget. Returns how many times as
+// many candidates those samples give as none do.
+fn ratio_on_any_site(edit rng: Rng) -> F64 {
+  part_count = rng.between(100_000, 500_000)
+  parts = match rng.below(3) {
+    0 => Town((part_count / town.parts_per_plot).isqrt()).boxes
+    1 => City(part_count).boxes
+    else => scattered_cubes(edit rng, part_count, Bounds { low: [0.0; 3], high: [600.0; 3] })
+  }
+
+  var site = parts[0]
+  for part in parts { site = site.union(part) }
+  view = View.all[rng.below(View.all.size)]
+  trial = Trial("a drawn site", parts, () => view.line(edit rng, site))
+  bits = Bits(rng.between(1, 4))
+  trial.candidates(bits, line_count >> rng.below(13)) / trial.candidates(bits, 0)
 }
