@@ -61,19 +61,42 @@ These are for the demo's city at 4,000,000 parts, on four cores of an AMD EPYC. 
 | 4 | 100,000 | 25.3 | 0.1 | 23.4 | 3.7 | 0.4 | 0.6 | 0.3 |
 | 8 | 0 | 32.8 | 0.1 | 23.4 | 3.7 | 0.4 | 0.6 | 0.3 |
 
-- List the parts building by building, if you can. Neighbors then have close numbers, which take less room and leave more for precision. On the surveyed city below, shuffling the list took a ray from 6.5 candidates to 14.6, and the build from 0.13 s to 0.3 s.
-- Sample the views that people will really use, since bits are taken from elsewhere. At 3 bits, a tree tuned for a tenth of the city gave 9.3 candidates a ray across all of it, against 6.0 with no sight lines. To tune for picking, end each sample at the surface that it meets.
-- Check with `effort` that your samples help. If both they and the parts are spread evenly, they may only add noise. On a million scattered cubes, 20,000 of them took a ray from 26 candidates to 35.
+- List the parts building by building, if you can. Neighbors then have close numbers, which take less room and leave more for precision. On the surveyed city below, shuffling the list took a ray from 6.5 candidates to 14.7, and the build from 0.13 s to 0.3 s.
+- Sample the views that people will really use, since bits are taken from elsewhere. At 3 bits, a tree tuned for a tenth of the city gave 8.4 candidates a ray across all of it, against 6.0 with no sight lines. To tune for picking, end each sample at the surface that it meets.
+- Check with `effort`, on lines that you didn't sample, that your samples help. The next section says what to expect.
 - A build needs about 7 bytes a part of scratch memory, or 35 if the list is shuffled, and about 100 a sight line. Where many parts overlap, it may need 100 a part and 500 a line. That's outside the budget. Forty million parts built in 2 s.
 
 bench/load.stet times a surveyed city that's 5 km across, with turned buildings and long roads. Its four million parts build in 0.13 s, at 3 bits and with 100,000 sight lines. On one core, a million picks then take 0.5 s, and a million rays or regions take 0.3 s. To repeat that, run `stet build bench/load.stet -o tmp/load && tmp/load 80 3`. These times are with AVX-512, and are about a tenth longer with only AVX2.
+
+## Samples over a whole site
+Samples help most if they crowd into part of the model, or mostly run one way. These are the candidates for 100,000 other lines, when both they and the samples cover the whole site. The cubes are a million of 1 m, scattered through 1,000 m, with lines of 300 m that point any way. To repeat them, run test/sampling.sh.
+
+| Model | Bits | No samples | 200 | 2,000 | 20,000 | 100,000 |
+|-|-:|-:|-:|-:|-:|-:|
+| Surveyed city | 1 | 21.1 | 20.7 | 20.9 | 18.8 | 16.3 |
+| | 2 | 10.6 | 10.7 | 10.6 | 10.0 | 9.1 |
+| | 3 | 6.8 | 6.8 | 6.8 | 6.7 | 6.5 |
+| | 4 | 5.7 | 5.7 | 5.7 | 5.6 | 5.5 |
+| Demo's city | 1 | 26.4 | 23.4 | 21.7 | 19.2 | 17.5 |
+| | 2 | 10.9 | 10.0 | 9.8 | 8.6 | 8.0 |
+| | 3 | 6.0 | 5.7 | 5.7 | 5.4 | 5.1 |
+| | 4 | 4.5 | 4.4 | 4.4 | 4.3 | 4.2 |
+| Cubes | 1 | 188.3 | 188.3 | 188.1 | 187.7 | 187.4 |
+| | 2 | 69.1 | 66.8 | 64.1 | 61.8 | 60.9 |
+| | 3 | 18.6 | 18.3 | 17.9 | 17.6 | 17.2 |
+| | 4 | 5.0 | 5.0 | 4.9 | 4.8 | 4.8 |
+
+That's no promise for every model, and samples can still do harm:
+- Other draws of 200 samples cost up to 4% more candidates than none, in the surveyed city.
+- Of 400 trials with smaller models, four kinds of view and 24 to 100,000 samples, four cost over 5% more. The worst cost 13% more.
+- A few lines can't be told from chance, so they change little. Give each view that matters ten lines or more.
 
 ## How it works
 The files are in core/, where build.stet runs the stages of a build.
 - **Grid** (grid.stet, specks.stet). Boxes are snapped outward to a grid of up to 2^30 cells along the model's longest side, which is finer than a millimeter for a model of 1,000 km.
 - **Tree** (bundles.stet, grouping.stet, cluster.stet). Parts are grouped up to sixteen to a node, by surface area. Runs of neighbors in the list move as one bundle until their set is small.
 - **Offsets** (span.stet, rulers.stet). Each side is a count of steps from where its decoded parent starts. A node has 0 to 8 bits a side for each axis. Steps are aligned powers of two, so a finer step or a tighter parent can't push a side outward.
-- **Precision** (waste.stet, budget.stet). Needless visits are counted for each node, axis and precision, and blended with an estimate from areas. Where the lines reach too many nodes, a sample of them is followed. Extra bits are ranked by what they save, and the budget buys the top of that ranking.
+- **Precision** (waste.stet, budget.stet). Needless visits are counted for each node, axis and precision, and blended with an estimate from areas, whose faces are weighed by the ways that the lines run. A node is taken to be busier than its area predicts only as far as chance can't explain its lines. Where the lines reach too many nodes, a sample of them is followed. Extra bits are ranked by what they save, and the budget buys the top of that ranking.
 - **Format** (packed.stet, numbers.stet). The tree is one list of bytes. A leaf's part numbers are stored as differences, where that's smaller.
 - **Searches** (probe.stet, search.stet, pick.stet). A node's boxes are decoded and tested together, in vector lanes. Rays and regions go breadth first, and picks go nearest first.
 - **Proofs** (format.stet, rounding.stet, fields.stet, proofs/). These never run. `stet doc FILE --code` prints any other file without its proofs.
@@ -110,4 +133,4 @@ The tests use generated models, and cities of two and four million parts.
 - **That builds and searches end without a panic.**
 - **That the header really takes 152 bytes,** which `size_in_bytes()` assumes.
 - **That a build's scratch memory grows with its parts plus its sight lines,** however they overlap.
-- **That the bits are well spent:** the budget is used up, and sight lines reduce needless work.
+- **That the bits are well spent:** the budget is used up, sight lines reduce needless work, and on the three models above they cost at most 5% more candidates than none.

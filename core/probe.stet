@@ -111,6 +111,9 @@ pub inline fn Probe.end_at(edit self, t: F64, grid: Grid) {
   @reach = F32((t - @start) * @top_speed * grid.cells_per_unit)
 }
 
+// How fast the probe moves along an axis, where its fastest is 1.
+pub inline fn Probe.speed(self, axis: Axis) -> F64 { 1.0 / F64(@courses[axis].pace).abs() }
+
 // Whether the probe goes as far as a box that it enters at `entry`.
 pub inline fn Probe.reaches(self, entry: F32) -> Bool { Window { entry, exit: @reach }.is_open() }
 

@@ -2,14 +2,14 @@
 //
 // Sample sight lines are followed down the tree. At each node, a line that meets a child's
 // rounded box but not its true one is a needless visit. Most nodes of a large tree see few lines or
-// none, so the counts are blended with what surface areas predict for random lines.
+// none, so the counts are blended with what surface areas predict for lines that run the same ways.
 //
 // An axis is judged as if the other two were exact, and the node's ancestors had all the bits that
 // they can. So the estimates don't depend on the budget, which `budget.allocate` relies on.
 import parallel
 import random
 import ./budget { Bid, WasteCurves }
-import ./geometry { lesser }
+import ./geometry { lesser, per_axis }
 import ./grid { GridBox }
 import ./hierarchy { Branch, Foliage, Hierarchy }
 import ./model { Model }
@@ -29,8 +29,11 @@ const leaf_price = Price { needless_visit: 1.0, coarseness: 0.0 }
 // `Packed.decode_branch` is quickest with 8 bits.
 const branch_price = Price { needless_visit: 4.0, coarseness: 1.0 }
 
-// At each node, what areas predict counts as much as this many sight lines.
-const prior_lines = 24.0
+// For a node's needless visits, what areas predict counts as much as this many sight lines.
+const prior_lines = 100.0
+
+// For the ways that searches run, every axis starts with this many sight lines of its own.
+const prior_lines_per_axis = 24.0
 
 // A node that more lines reach is judged by an even sample of about this many.
 const enough_lines = 24
@@ -49,6 +52,7 @@ pub fn estimate(tree: Hierarchy, model: Model, sight_lines: [Probe]) -> List<Bid
       box: tree.branches[0].box,
       lines: List.filled_by(sight_lines.size, i => i),
       share: 1.0,
+      flow: flow_of(sight_lines),
       room: listings_per_line * sight_lines.size + model.parts.size,
     },
   ]
@@ -94,9 +98,24 @@ pub fn estimate(tree: Hierarchy, model: Model, sight_lines: [Probe]) -> List<Bid
 
 // A node's box at its tightest, the sight lines that reach that, and the share of all searches that
 // are expected to. A branch's `room` is how many lines any one level of its subtree may list.
-data Traffic { box: GridBox, lines: List<Int>, share: F64, room: Int = 0 }
+data Traffic { box: GridBox, lines: List<Int>, share: F64, flow: Flow, room: Int = 0 }
 
 inline fn Traffic.share_per_line(self) -> F64 { @share / (F64(@lines.size) + prior_lines) }
+
+// Returns half of the box's surface area, with each face weighed by the flow through it. The chance
+// that a search meets the box is in proportion, if searches are spread evenly.
+inline fn Traffic.area(self) -> F64 {
+  [x, y, z] = per_axis(axis => F64(@box.spans[axis].high - @box.spans[axis].low + 1))
+  x * y * @flow[2] + y * z * @flow[0] + z * x * @flow[1]
+}
+
+// How much searches move along each axis, in the whole model. It's 1 on average.
+type Flow = [F64; 3]
+
+fn flow_of(sight_lines: [Probe]) -> Flow {
+  sums = per_axis(axis => prior_lines_per_axis + sight_lines.sum(probe => probe.speed(axis)))
+  per_axis(axis => 3.0 * sums[axis] / sums.sum())
+}
 
 // Returns the traffic of each of a branch's children.
 simd fn route(tree: Hierarchy, branch: Branch, probes: [Probe], traffic: Traffic) -> List<Traffic> {
@@ -111,7 +130,7 @@ simd fn route(tree: Hierarchy, branch: Branch, probes: [Probe], traffic: Traffic
   }
 
   var children = List.filled_by(branch.count, lane => {
-    Traffic { box: boxes.box_within(lane, traffic.box), lines: [], share: 0.0 }
+    Traffic { box: boxes.box_within(lane, traffic.box), lines: [], share: 0.0, flow: traffic.flow }
   })
 
   for i, line in traffic.lines {
@@ -122,12 +141,38 @@ simd fn route(tree: Hierarchy, branch: Branch, probes: [Probe], traffic: Traffic
     }
   }
 
-  for edit child in children {
-    predicted = prior_lines * child.box.area() / traffic.box.area()
-    child.share = traffic.share_per_line() * (F64(child.lines.size) + predicted)
-  }
-
+  share_searches(edit children, traffic)
   children
+}
+
+// Gives each child the share that its area predicts, corrected by how many lines it really has.
+//
+// Any sample falls unevenly, and bits that follow its chance ups and downs are wasted. So the
+// counts are only trusted as far as they stray from the areas by more than chance would.
+inline fn share_searches(edit children: [Traffic], parent: Traffic) {
+  for edit child in children { child.share = parent.share * child.area() / parent.area() }
+  listed = children.sum(child => child.lines.size)
+  if listed == 0 { return }
+
+  // By chance alone, each child would add about 1 to the misfit. Dividing by the mean of the two
+  // counts keeps one line that happens to meet a tiny child from looking like a pattern.
+  lines_per_area = F64(listed) / children.sum(child => child.area())
+  misfit = children.sum(child => {
+    (seen, expected) = (F64(child.lines.size), lines_per_area * child.area())
+    (seen - expected) * (seen - expected) / ((seen + expected) / 2.0)
+  })
+
+  if misfit <= F64(children.size) { return }
+
+  doubt = F64(children.size) / misfit
+  for edit child in children {
+    crowding = doubt + (1.0 - doubt) * F64(child.lines.size) / (lines_per_area * child.area())
+
+    // Axes are judged one at a time, so it looks cheaper than it is to take bits from all three.
+    // That outweighs what a small difference could gain, so the first doubling or halving counts
+    // for half.
+    child.share *= crowding / crowding.clamp(0.5, 2.0).sqrt()
+  }
 }
 
 // Where boxes overlap, every line may reach every node, which would take time and memory for parts
@@ -180,10 +225,10 @@ inline fn examine(
   }
 
   needless = count_needless(exact, count, masks, probes, traffic)
-  lines_per_area = F32(prior_lines / traffic.box.area())
+  lines_per_area = F32(prior_lines / traffic.area())
   cost = F32(price.needless_visit * traffic.share_per_line() / F64(count))
   slowness = F32(price.coarseness * traffic.share / F64(count))
-  growth = Growth(exact, count, traffic.box)
+  growth = Growth(exact, count, traffic.box, traffic.flow)
   var curves = [[F32(0); 4]; precisions]
   for bits in 0..precisions {
     for k in 0..4 {
@@ -236,11 +281,11 @@ inline fn count_needless(
   needless
 }
 
-// How the children's `GridBox.area` grows in all as they get longer on each axis. Rounding adds a
+// How the children's `Traffic.area` grows in all as they get longer on each axis. Rounding adds a
 // step to each on average, until they're as long as their parent.
 data Growth { per_cell: [F32; 4], most: [F32; 4] }
 
-inline fn Growth.new(children: Row, count: ChildCount, parent: GridBox) -> Growth {
+inline fn Growth.new(children: Row, count: ChildCount, parent: GridBox, flow: Flow) -> Growth {
   var lengths = [[F32(0); fan_out]; 3]
   for axis in 0..3 {
     for lane in 0..fan_out {
@@ -252,9 +297,10 @@ inline fn Growth.new(children: Row, count: ChildCount, parent: GridBox) -> Growt
   var growth = Growth { per_cell: [0.0; 4], most: [0.0; 4] }
   for axis in 0..3 {
     room = F32(parent.spans[axis].high - parent.spans[axis].low) + 1.0
+    (next, last) = ((axis + 1) % 3, (axis + 2) % 3)
     var girths = [F32(0); fan_out], gains = [F32(0); fan_out]
     for lane in 0..fan_out {
-      girths[lane] = lengths[(axis + 1) % 3][lane] + lengths[(axis + 2) % 3][lane]
+      girths[lane] = lengths[next][lane] * F32(flow[last]) + lengths[last][lane] * F32(flow[next])
       gains[lane] = girths[lane] * (room - lengths[axis][lane])
     }
 
