@@ -125,7 +125,7 @@ Indexes and sums that the compiler can't prove safe are checked too, apart from 
 
 ## What's only tested
 The tests use generated models, and cities of two and four million parts.
-- **That a probe follows its ray,** and so that a ray misses nothing. Rays are compared with exact arithmetic on small models, for coordinates from the smallest F64 to the largest. test/grazing.stet does the same on 200,000 parts, with rays that graze their corners.
+- **That a probe follows its ray,** and so that a ray misses nothing. Rays are compared with exact arithmetic on small models, for coordinates from the smallest F64 to the largest, and for rays from afar that slip in through each face at any slope. test/grazing.stet does the same on 200,000 parts, with rays that graze their corners.
 - **That a part is a speck just when the rule says so.** That includes measuring the model. Refusals are compared with exact arithmetic, for sizes on either side of the limit and at every scale.
 - **That a pick finds the nearest hit.** Picks use the proved decoding and ray test, but their own walk isn't proved. They're compared with trying every part, in exact arithmetic too, and from up to 2^1000 steps away.
 - **That a search lists no part twice,** and lists only parts whose decoded boxes it touches or grazes.

@@ -474,6 +474,98 @@ test "a ray's candidates are what it meets or grazes, whatever its speed on each
   }
 }
 
+test "a ray from afar that slips in through a side finds the part" {
+  part = Bounds { low: [0.0; 3], high: [1000.0, 1.0, 1.0] }
+  tree = at_three_bits([part])
+  (gap, slope) = each((5.25, 0.0005), (1.05e-9, 1e-13))
+  ray = Ray([-10_000.0, -gap, 0.5], [1.0, slope, 0.0])
+  expect tree.along_ray(ray) == [0]
+  expect tree.pick(ray, _ => plain_entry(ray, part)) is some(hit)
+    and hit.part == 0
+    and hit.t.is_near(10_500.0, 1e-6)
+}
+
+// One side of a box. `inward` is 1 for its low side along `axis`, and -1 for its high one.
+data Face { axis: geometry.Axis, inward: F64 }
+
+// Returns a model's box. The grid has least to spare if its sides are just under a power of two,
+// and only a face at zero can be missed by much less than a cell.
+fn any_block(edit rng: Rng, face: Face) -> Bounds {
+  size = [1.0, 1.0 - 1e-8, 1.0 + rng.float()][rng.below(3)].ldexp(rng.between(-40, 40))
+  var block = cube(0.0, 0.0)
+  for axis in 0..3 {
+    length = if rng.chance(0.7) { size } else { size * rng.float().ldexp(-rng.below(40)) }
+    place = if axis == face.axis and rng.chance(0.7) {
+      0.0
+    } else {
+      (size * samples.coordinate(edit rng, :lattice)).ldexp(rng.below(25))
+    }
+
+    (block.low[axis], block.high[axis]) = if axis == face.axis and face.inward < 0.0 {
+      (place - length, place)
+    } else {
+      (place, place + length)
+    }
+  }
+
+  block
+}
+
+// Returns an endless ray that's aimed at a point on a face, from outside the block. It closes
+// in on the face at about `slope`, and may cross most of the block's length before it gets there.
+fn slipping_ray(edit rng: Rng, block: Bounds, face: Face, slope: F64) -> Ray {
+  var target = geometry.per_axis(axis => {
+    block.low[axis] + [0.01, 0.99, rng.float()][rng.below(3)] * (block.high[axis] - block.low[axis])
+  })
+
+  target[face.axis] = if face.inward > 0.0 { block.low[face.axis] } else { block.high[face.axis] }
+
+  var direction =
+    geometry.per_axis(_ => { [0.0, slope, 1.0][rng.below(3)] * (2.0 * rng.float() - 1.0) })
+
+  along = (face.axis + rng.between(1, 2)) % 3
+  direction[along] = if rng.chance(0.5) { 1.0 } else { -1.0 }
+  direction[face.axis] = face.inward * slope * (1.0 + rng.float())
+
+  size = [0, 1, 2].map(axis => block.high[axis] - block.low[axis]).max() else 0.0
+  distance = size * (1.0 + rng.float()).ldexp(rng.below(if rng.chance(0.7) { 12 } else { 70 }))
+  speed = F64(1).ldexp(if rng.chance(0.5) { 0 } else { rng.between(-800, 800) })
+  origin = geometry.per_axis(axis => target[axis] - distance * direction[axis])
+  Ray(origin, geometry.per_axis(axis => speed * direction[axis]))
+}
+
+// Such a ray is still beside the model when its other axes have arrived, by any amount from most of
+// the model's size down to a sliver of a cell.
+test "a ray from afar finds what it touches, through any face and at any slope" (seed: u32) {
+  var rng = random.new(seed), touches = 0
+  for axis in 0..3 {
+    for inward in [1.0, -1.0] {
+      face = Face { axis, inward }
+      for octave in 0..50 {
+        block = any_block(edit rng, face)
+        slope = F64(1).ldexp(-if octave < 45 { octave } else { rng.between(45, 200) })
+        endless = slipping_ray(edit rng, block, face, slope)
+        entry = exact.ray_entry(endless, block) else continue
+
+        // It may end as soon as it's in.
+        t = entry.nextafter(F64.infinity())
+        ray = Ray(
+          endless.origin,
+          endless.direction,
+          if rng.chance(0.3) { t } else { endless.reach },
+        )
+        tree = Tree([block], 1000)
+        expect tree.along_ray(ray) == [0]
+        expect tree.pick(ray, _ => t) == Hit { part: 0, t }
+        touches += 1
+      }
+    }
+  }
+
+  // Rounding its origin turns some of the rays aside.
+  expect touches > 150
+}
+
 test "a pick agrees with trying every part" (seed: u32, count: u8) {
   var rng = random.new(seed)
   terrain: Terrain = each(:lattice, :local, :surveyed)
