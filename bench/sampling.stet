@@ -1,6 +1,5 @@
 // Checks what sample sight lines do to the candidates of other lines, which are drawn the same way.
 // It prints each figure, and fails at the first that's over its limit. test/sampling.sh runs it.
-import arrays
 import citybox { Bits, Bounds, Point, Ray, Tree }
 import math { tau }
 import random { Rng }
@@ -89,7 +88,12 @@ fn scattered_cubes(edit rng: Rng, count: Size, site: Bounds) -> List<Bounds> {
 }
 
 fn point_in(edit rng: Rng, site: Bounds) -> Point {
-  arrays.map([0, 1, 2], axis => site.low[axis] + rng.float() * (site.high[axis] - site.low[axis]))
+  var point = site.low
+  for axis in 0..3 {
+    point[axis] += rng.float() * (site.high[axis] - site.low[axis])
+  }
+
+  point
 }
 
 // Returns a line of 300 m that starts anywhere in a site, and points any way.
