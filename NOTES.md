@@ -4,22 +4,30 @@
 There are none.
 
 ## Rules that must always hold
-1. A part's decoded box contains the box that I gave for it.
+1. A part's decoded box contains the latest box that I gave for it, in the build or in an edit.
 2. A ray or region search never misses a part that it truly touches. For a ray, that's from any distance and at any angle.
-3. Each part is in exactly one leaf, so no search reports it twice.
-4. Extra precision never makes a part's decoded box larger, on any side. That covers more bits at any node, even a far ancestor of the part, and so a larger budget for the same parts and sight lines, however those are weighed. Other sight lines may take bits from a node, and then its boxes can grow.
-5. The tree never takes more bytes than my budget. That covers the finished tree: boxes, links, part numbers and header. My own boxes and the scratch memory of a build are outside it.
+3. Each part that's there is in the tree exactly once, after any edits, so no search reports it twice. A removed part is never listed, counted or offered to a pick.
+4. Extra precision never makes a part's decoded box larger, on any side. That covers more bits at any node, even a far ancestor of the part, and so a larger budget for the same parts and sight lines, however those are weighed, and it still holds after the same edits. Other sight lines may take bits from a node, and then its boxes can grow.
+5. The tree never takes more bytes than my budget. That's the build's budget, and then the latest edit's. It covers the finished tree: boxes, links, part numbers, header and all that it keeps for edits. My own boxes and the scratch memory of a build or an edit are outside it.
 6. A build fails just for a bad part, too small a budget or a far part, in that order, and names the right part. README.md gives the rule for a far part.
+7. An edit happens whole or not at all. It fails just for its first faulty change, or else for too small a budget. After a failure, every answer, the size and the next number are as before.
+8. A part that no edit has named keeps its number and exactly its decoded box. No number is given out twice.
+9. This budget is always enough for an edit: the size as built, plus 4,096 bytes, one bit for each part of the build, and 100 bytes for each part that has ever been added, placed or removed.
 
 ## Other rules
 - Tuning has to keep picks, true hits, refusals and `budget_for`. Decoded boxes, false candidates, their order and the counts from `effort` follow the tree's layout, and may change with it.
 - The rule for a far part compares sizes exactly, with no rounding. A side from -1e-20 to 2^30 is longer than 2^30.
 - Samples that are drawn like the searches, over the whole site, may cost at most 5% more candidates than no samples, on the three models in README.md's table. There's no such promise for other models. Samples of one district have to go on helping there, and a build with no samples mustn't get worse. bench/sampling.stet has the limits.
-- The budget counts the bytes that the tree asks for, with a fixed 152 for its header. The allocator may round its one list up to a whole page.
-- A tree uses all but at most 5 bytes of its budget, until every node has 8 bits per side. It may get there with less than `budget_for(part_count, 8)`.
+- The budget counts the bytes that the tree asks for, with a fixed 160 for its header. The allocator may round each of its lists up to a whole page.
+- A build uses all but at most 5 bytes of its budget, until every node has 8 bits per side. It may get there with less than `budget_for(part_count, 8)`.
 - The bits in `budget_for` measure a plain tree, with whole part numbers. What the real tree saves goes to precision, so the order of the parts affects their decoded boxes.
-- A tree can't be edited. Build another when the model changes. It may have no parts.
+- A tree may have no parts.
+- A part that's been added or placed has exactly its latest box as its decoded box.
+- An edit's least budget is the size that it leaves the tree at. That can go down as well as up, and depends on the edits before it.
+- An edit with no changes leaves the tree as it is, and fails if that's over its budget.
+- The bits in the figure that's always enough are rounded up to a whole byte.
+- In the surveyed city, with a hundred runs of 1,000 parts moved, moving a run again takes on average at most a twentieth of a build. Searches take at most twice as long as before, and list at most 10% more candidates than a fresh build's. bench/editing.stet has the limits.
 - A region may be infinite. One that's inside out or has a NaN fails with `BadRegion`.
 - A ray fails with `BadRay` unless its origin and direction are finite and its reach is at least 0. One with a zero direction is a single point.
 - In a pick, the lowest part number wins a tie, and a t that's infinite, or isn't from 0 to the ray's reach, is a miss.
-- A ray's candidates include boxes that it misses by a few cells, by a millionth of the model's size, or by about 2^-48 of its distance from the model. From over 1e295 away, they may include any part.
+- A ray's candidates include boxes that it misses by a few cells, by a millionth of the model's size, or by about 2^-48 of its distance from the model. From over 1e295 away, they may include any part. An added or placed box is only listed if it's missed by about 2^-48 of its distance along the ray, or by under 1e-306, however far out other boxes lie.
