@@ -131,6 +131,6 @@ The tests use generated models, and cities of two and four million parts.
 - **That a search lists no part twice,** and lists only parts whose decoded boxes it touches or grazes.
 - **The walk in `each_part` and `decoded_boxes`,** which is compared with a plain version.
 - **That builds and searches end without a panic.**
-- **That the header really takes 152 bytes,** which `size_in_bytes()` assumes.
+- **That the header really takes 168 bytes,** which `size_in_bytes()` assumes.
 - **That a build's scratch memory grows with its parts plus its sight lines,** however they overlap.
 - **That the bits are well spent:** the budget is used up, sight lines reduce needless work, and on the three models above they cost at most 5% more candidates than none.

@@ -10,6 +10,7 @@ part laws
 
 import ./core/build { grouped, header_size, packed_within }
 import ./core/bundles { Bundle }
+import ./core/edits { Edits }
 import ./core/format { Entry }
 import ./core/geometry
 import ./core/grid { Grid }
@@ -27,11 +28,13 @@ pub type Bounds = geometry.Bounds
 pub type Ray = geometry.Ray
 pub type BadRay = geometry.BadRay
 pub type Hit = pick.Hit
+pub type Change = edits.Change
+pub type EditError = edits.EditError
 
 // The bits for each side of a box, from 1 to 8.
 pub type Bits = Int where 1 <= it <= 8
 
-pub type Tree { packed: Packed, grid: Grid }
+pub type Tree { packed: Packed, grid: Grid, edits: Box<Edits>? = none }
 
 // These hold the number of the first bad part, the least budget that would do, and the number of
 // the part that reaches furthest from zero.
@@ -108,19 +111,51 @@ fn checked_bundles(parts: [Bounds]) -> List<List<Bundle>> fails BuildError {
   fail :bad_part(parts.find_where(part => not bundles.is_good(part)) else panic("no part is bad"))
 }
 
-pub fn Tree.part_count(self) -> Size { @packed.part_count }
+// Makes some changes in order. If one is faulty, or the tree wouldn't then fit in `budget_bytes`,
+// it fails and changes nothing.
+pub fn Tree.apply(edit self, changes: [Change], budget_bytes: Int) fails EditError {
+  built_size = @built_size()
+  if changes.is_empty() {
+    if budget_bytes < @size_in_bytes() { fail :budget_too_small(@size_in_bytes()) }
+  } else if edit @edits is some(earlier) {
+    earlier.apply(changes, built_size, budget_bytes)
+  } else {
+    var first = Edits(@packed.part_count)
+    first.apply(changes, built_size, budget_bytes)
+    @edits = Box.of(first)
+  }
+}
 
-// Returns the memory that the tree asks for, including its part numbers and header.
-pub fn Tree.size_in_bytes(self) -> Int { header_size + @packed.bytes.size }
+// Returns a budget that's enough for any edit, so long as at most `changed_count` parts have then
+// ever been added, placed or removed. A part counts once, however often it changes.
+pub fn Tree.budget_for_edits(self, changed_count: Size) -> Int {
+  @built_size() + edits.allowance(@packed.part_count, changed_count)
+}
+
+// Counts the parts that are there now.
+pub fn Tree.part_count(self) -> Size { @edits?.part_count else @packed.part_count }
+
+// Returns the memory that the tree asks for, including its part numbers, header and edits.
+pub fn Tree.size_in_bytes(self) -> Int { @built_size() + (@edits?.size_in_bytes() else 0) }
+
+fn Tree.built_size(self) -> Size { header_size + @packed.bytes.size }
+
+// Whether an edit has named this part of the build, so that its packed box no longer counts.
+inline fn Tree.hides(self, number: Int) -> Bool {
+  @edits is some(changed) and changed.hidden.has(number)
+}
 
 // Calls `visit` with each part's number and decoded box, and stops if it fails.
 pub fn Tree.each_part<E>(self, visit: fn(Int, Bounds) fails E) fails E {
-  @packed.each_part((number, box) => visit(number, @grid.bounds_of(box)))
+  @packed.each_part((number, box) => {
+    if not @hides(number) { visit(number, @grid.bounds_of(box)) }
+  })
 }
 
-// Returns every part's decoded box, in the order that the parts were given.
+// Returns every part's decoded box, by its number. A removed part has an empty box, with lows of
+// +infinity and highs of -infinity.
 pub fn Tree.decoded_boxes(self) -> List<Bounds> {
-  var boxes = List.filled(@part_count(), @grid.model)
+  var boxes = List.filled(@packed.part_count, geometry.empty)
   @each_part((number, box) => { boxes[number] = box })
   boxes
 }
@@ -139,7 +174,9 @@ pub fn Tree.in_region(self, bounds: Bounds) -> List<Int> fails BadRegion {
   claim fails == not bounds.is_ordered()
   claim if succeeds {
     every entry in @entries() {
-      if bounds.overlaps(@grid.bounds_of(entry.box)) { result.has(entry.part) }
+      if not @hides(entry.part) and bounds.overlaps(@grid.bounds_of(entry.box)) {
+        result.has(entry.part)
+      }
     }
   }
 
@@ -155,6 +192,7 @@ pub fn Tree.in_region(self, bounds: Bounds) -> List<Int> fails BadRegion {
 
   var found = List<Int>()
   if bounds.overlaps(@grid.model) { search.within(@packed, @grid.touching(bounds), edit found) }
+  if @edits is some(changed) { found.retain(number => not changed.hidden.has(number)) }
   found
 }
 
@@ -162,13 +200,22 @@ pub fn Tree.in_region(self, bounds: Bounds) -> List<Int> fails BadRegion {
 pub fn Tree.along_ray(self, ray: Ray) -> List<Int> {
   claim every entry in @entries() {
     every progress: Progress {
-      if Probe(ray, @grid).is_in(entry.box, progress) { result.has(entry.part) }
+      if not @hides(entry.part) and Probe(ray, @grid).is_in(entry.box, progress) {
+        result.has(entry.part)
+      }
     }
   }
 
   var found = List<Int>()
-  _ = search.along(@packed, Probe(ray, @grid), edit found)
+  _ = @search_along(ray, edit found)
   found
+}
+
+// Lists a ray's candidates in `found`, which starts empty, and returns how many nodes were visited.
+inline fn Tree.search_along(self, ray: Ray, edit found: List<Int>) -> Int {
+  visited = search.along(@packed, Probe(ray, @grid), edit found)
+  if @edits is some(changed) { found.retain(number => not changed.hidden.has(number)) }
+  visited
 }
 
 // Returns the first part that a ray truly hits, or the lowest number in a tie.
@@ -180,7 +227,7 @@ pub fn Tree.pick<E>(self, ray: Ray, hit_at: fn(Int) -> F64? fails E) -> Hit? fai
   // A hit is at a real point of the ray, whatever `hit_at` returns.
   claim if succeeds and result is some(hit) { hit.t.is_finite() and 0.0 <= hit.t <= ray.reach }
 
-  pick.nearest(@packed, @grid, ray, hit_at)
+  pick.nearest(@packed, @grid, ray, part => if @hides(part) { none } else { hit_at(part) })
 }
 
 // The work that searches took.
@@ -191,7 +238,7 @@ pub fn Tree.effort(self, sight_lines: [Ray]) -> Effort {
   var total = Effort { nodes_visited: 0, candidates: 0 }, found = List<Int>()
   for ray in sight_lines {
     found.clear()
-    total.nodes_visited += search.along(@packed, Probe(ray, @grid), edit found)
+    total.nodes_visited += @search_along(ray, edit found)
     total.candidates += found.size
   }
 

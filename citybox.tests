@@ -70,17 +70,17 @@ test "a larger budget never enlarges a part" (seed: u32, count: u8) {
 
 test "a budget is refused only if it's below one bit for each side" {
   parts = List.filled(9, cube(0.0, 1.0))
-  expect Tree(parts, each(Int.min_value(), 0, 232)) fails :budget_too_small(233)
-  expect Tree(parts, 233).size_in_bytes() == 233
+  expect Tree(parts, each(Int.min_value(), 0, 248)) fails :budget_too_small(249)
+  expect Tree(parts, 249).size_in_bytes() == 249
 
   // After the header and padding, that's a root with one link, and a leaf with nine 4-bit numbers.
-  expect Tree(parts, Int.max_value()).size_in_bytes() == 152 + 34 + (4 + 6 + 7) + (4 + 9 * 6 + 5)
+  expect Tree(parts, Int.max_value()).size_in_bytes() == 168 + 34 + (4 + 6 + 7) + (4 + 9 * 6 + 5)
 }
 
 test "budgets, worked by hand" {
-  expect budget_for(0, 8) == 199
-  expect budget_for(9, 1) == 199 + 2 * (4 + 6) + (8 + 6)
-  expect budget_for(4_026_298, 3) == 22_001_119
+  expect budget_for(0, 8) == 215
+  expect budget_for(9, 1) == 215 + 2 * (4 + 6) + (8 + 6)
+  expect budget_for(4_026_298, 3) == 22_001_135
 }
 
 // Each of these points is so far beyond the next that it would get a leaf of its own.

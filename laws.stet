@@ -6,7 +6,8 @@ spec fn Tree.entries(self) -> [Entry] { format.entries(@packed) }
 
 // Each part is in exactly one leaf, and its decoded box contains its original.
 pub spec fn Tree.holds(self, parts: [Bounds]) -> Bool {
-  @part_count() == parts.size
+  @edits is none
+    and @part_count() == parts.size
     and is_permutation(rounding.parts_in(@entries()), range_list(0, parts.size))
     and @entries().all(entry => @is_around(entry, parts))
 }

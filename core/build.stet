@@ -15,11 +15,11 @@ import ./rounding
 import ./span { Bits }
 import ./waste
 
-// The budget is charged this much for the Tree itself, apart from its one list of bytes.
-pub const header_size = 152
+// The budget is charged this much for the Tree itself, apart from its list of bytes and its edits.
+pub const header_size = 168
 
 // It covers the real tree's header and padding.
-const plain_header_size = 199
+const plain_header_size = 215
 
 // This is `citybox.budget_for`.
 pub fn plain_size(part_count: Size, bits: Bits) -> Size {

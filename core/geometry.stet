@@ -5,6 +5,9 @@ pub type Point = [F64; 3]
 // An axis-aligned box, which includes its faces. It may be flat, or a single point.
 pub data Bounds { low: Point, high: Point }
 
+// The box that has no points.
+pub const empty = Bounds { low: [F64.infinity(); 3], high: [-F64.infinity(); 3] }
+
 // This is false if a coordinate is NaN.
 pub fn Bounds.is_ordered(self) -> Bool {
   @low[0] <= @high[0] and @low[1] <= @high[1] and @low[2] <= @high[2]
