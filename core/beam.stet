@@ -8,13 +8,15 @@
 import ./geometry { Ray, greater, lesser, per_axis }
 import ./grid { Coordinates }
 import ./plain_row { PlainRow }
-import ./row { Lanes, fan_out }
+import ./row { Lane, Lanes, fan_out }
 
 // Coordinates are scaled by this, so that no distance overflows, even with its leeway.
 const scale = 0.25
 
 // This makes up for anything that underflows.
 const margin = F64.smallest_normal()
+
+const least_positive = 5e-324
 
 // An entry or an exit has five roundings of 2^-53, counting one in `Ray.between`.
 const leeway = 1.0 / F64(1 << 49)
@@ -53,7 +55,7 @@ inline fn Course.new(origin: F64, speed: F64, top_speed: F64) -> Course {
 pub type Beam { courses: [Course; 3], top_speed: F64, reach: F64 = 0.0 }
 
 pub inline fn Beam.new(ray: Ray) -> Beam {
-  var top_speed = 5e-324
+  var top_speed = least_positive
   for speed in ray.direction { top_speed = greater(speed.abs(), top_speed) }
   courses = per_axis(axis => Course(ray.origin[axis], ray.direction[axis], top_speed))
   var beam = Beam { courses, top_speed }
@@ -62,7 +64,13 @@ pub inline fn Beam.new(ray: Ray) -> Beam {
 }
 
 // Stops the beam at a t of the ray's.
-pub inline fn Beam.end_at(edit self, t: F64) { @reach = t * @top_speed * scale + margin }
+inline fn Beam.end_at(edit self, t: F64) { @reach = t * @top_speed * scale + margin }
+
+// Stops the beam a little after a hit. The caller's t for another part may tie with this one or
+// beat it only by rounding, so this leaves the same share to spare as a probe does.
+pub inline fn Beam.end_after(edit self, t: F64) {
+  @end_at(t * (1.0 + 1.0 / F64(1 << 20)) + least_positive)
+}
 
 // The lanes whose boxes a ray may touch, and its progress as it enters each.
 pub data Entries { lanes: Lanes, progress: Coordinates }
@@ -84,4 +92,15 @@ pub inline fn Beam.cross(self, row: PlainRow) -> Entries {
   }
 
   Entries { lanes: row.matching(lane => entries[lane] <= exits[lane]), progress: entries }
+}
+
+// Removes and returns the nearest lane, unless it's beyond the beam's reach.
+pub inline fn Entries.pop_nearest(edit self, beam: Beam) -> Lane? {
+  var nearest = try @lanes.lowest()
+  for lane in @lanes.without(nearest) {
+    if @progress[lane] < @progress[nearest] { nearest = lane }
+  }
+
+  @lanes = @lanes.without(nearest)
+  if @progress[nearest] <= beam.reach { nearest } else { none }
 }

@@ -15,15 +15,24 @@ pub inline fn nearest<E>(
   ray: Ray,
   hit_at: fn(Int) -> F64? fails E,
 ) -> Hit? fails E {
-  // A ray may have no end, but none of its points is at infinity.
-  last = lesser(ray.reach, F64.max_value())
-  var pick = Pick { probe: Probe(ray, grid), best: Hit { part: no_part, t: last } }
+  var pick = Pick { probe: Probe(ray, grid), best: miss(ray) }
   pick.try_branch(tree, grid, try tree.root(), pick.probe.window_in(tree.box), hit_at)
-  if pick.best.part == no_part { none } else { pick.best }
+  unless_miss(pick.best)
 }
 
 // Any real part wins a tie with this.
 const no_part = Int.max_value()
+
+// Returns what any real hit beats. A ray may have no end, but none of its points is at infinity.
+pub inline fn miss(ray: Ray) -> Hit { Hit { part: no_part, t: lesser(ray.reach, F64.max_value()) } }
+
+pub inline fn unless_miss(best: Hit) -> Hit? {
+  if best.part == no_part { none } else { best }
+}
+
+pub inline fn beats(hit: Hit, best: Hit) -> Bool {
+  hit.t >= 0.0 and (hit.t < best.t or (hit.t == best.t and hit.part < best.part))
+}
 
 data Pick { probe: Probe, best: Hit }
 
@@ -82,7 +91,7 @@ inline fn Pick.try_leaf<E>(
   while waiting.pop(@probe) is some(lane) {
     part = tree.part_number(decoded.tail, lane)
     t = hit_at(part) else continue
-    if t >= 0.0 and (t < @best.t or (t == @best.t and part < @best.part)) {
+    if beats(Hit { part, t }, @best) {
       @best = Hit { part, t }
       @probe.end_at(t, grid)
     }

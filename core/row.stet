@@ -120,6 +120,12 @@ pub inline fn Lanes.below(self, count: ChildCount) -> Lanes {
   Lanes { mask: @mask & Lanes.first(count).mask }
 }
 
+pub inline fn Lanes.lowest(self) -> Lane? {
+  if @mask == 0 { none } else { @mask.trailing_zeros() }
+}
+
+pub inline fn Lanes.without(self, lane: Lane) -> Lanes { Lanes { mask: @mask & ~(u32(1) << lane) } }
+
 pub Lanes is Iterator {
   fn next(edit self) -> Lane? {
     if @mask == 0 { return none }

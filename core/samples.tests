@@ -1,4 +1,5 @@
 // Inputs that several modules' tests share.
+import bytes
 import random { Rng }
 import ./bundles
 import ./geometry { Bounds, Point, per_axis }
@@ -64,4 +65,10 @@ pub fn model(all: [Bounds]) -> Model {
   var bounds = cube(0.0, F64((1 << grid_bits) - 4))
   for part in all { bounds = bounds.union(part) }
   Model { parts: all, grid: Grid(bounds) }
+}
+
+// Whether a value's own fields take this many bytes. It measures many copies, since `memory_size`
+// includes the allocator's rounding.
+pub fn has_size<T: Owned + Copy>(value: T, size: Size) -> Bool {
+  bytes.memory_size(List.filled(4096, value)) == bytes.memory_size(List.filled(4096 * size, u8(0)))
 }
