@@ -1,6 +1,8 @@
 // Stores a city model's bounding boxes in a few bits per side, and searches them as they're packed.
 //
-// A part is known by its number, which is its position in the list that the tree was built from.
+// A part is known by its number, which is its position in the list that the tree was built from,
+// or the number that an edit gave it.
+//
 // Boxes are rounded outward, so a search returns candidates: every part that it truly touches, and
 // some that it only comes near.
 
@@ -111,19 +113,22 @@ fn checked_bundles(parts: [Bounds]) -> List<List<Bundle>> fails BuildError {
   fail :bad_part(parts.find_where(part => not bundles.is_good(part)) else panic("no part is bad"))
 }
 
-// Makes some changes in order. If one is faulty, or the tree wouldn't then fit in `budget_bytes`,
-// it fails and changes nothing.
-pub fn Tree.apply(edit self, changes: [Change], budget_bytes: Int) fails EditError {
-  built_size = @built_size()
+// Makes some changes in order, and returns the numbers of the parts that they add. If one is
+// faulty, or the tree wouldn't then fit in `budget_bytes`, it fails and changes nothing.
+pub fn Tree.apply(edit self, changes: [Change], budget_bytes: Int) -> ignorable List<Int>
+    fails EditError {
   if changes.is_empty() {
     if budget_bytes < @size_in_bytes() { fail :budget_too_small(@size_in_bytes()) }
-  } else if edit @edits is some(earlier) {
-    earlier.apply(changes, built_size, budget_bytes)
-  } else {
-    var first = Edits(@packed.part_count)
-    first.apply(changes, built_size, budget_bytes)
-    @edits = Box.of(first)
+    return []
   }
+
+  built_size = @built_size()
+  if edit @edits is some(earlier) { return earlier.apply(changes, built_size, budget_bytes) }
+
+  var first = Edits(@packed.part_count)
+  added = first.apply(changes, built_size, budget_bytes)
+  @edits = Box.of(first)
+  added
 }
 
 // Returns a budget that's enough for any edit, so long as at most `changed_count` parts have then
@@ -138,6 +143,8 @@ pub fn Tree.part_count(self) -> Size { @edits?.part_count else @packed.part_coun
 // Returns the memory that the tree asks for, including its part numbers, header and edits.
 pub fn Tree.size_in_bytes(self) -> Int { @built_size() + (@edits?.size_in_bytes() else 0) }
 
+fn Tree.next_number(self) -> Size { @edits?.next_number else @packed.part_count }
+
 fn Tree.built_size(self) -> Size { header_size + @packed.bytes.size }
 
 // Whether an edit has named this part of the build, so that its packed box no longer counts.
@@ -150,12 +157,14 @@ pub fn Tree.each_part<E>(self, visit: fn(Int, Bounds) fails E) fails E {
   @packed.each_part((number, box) => {
     if not @hides(number) { visit(number, @grid.bounds_of(box)) }
   })
+
+  if @edits is some(changed) { changed.each_part(visit) }
 }
 
 // Returns every part's decoded box, by its number. A removed part has an empty box, with lows of
 // +infinity and highs of -infinity.
 pub fn Tree.decoded_boxes(self) -> List<Bounds> {
-  var boxes = List.filled(@packed.part_count, geometry.empty)
+  var boxes = List.filled(@next_number(), geometry.empty)
   @each_part((number, box) => { boxes[number] = box })
   boxes
 }
@@ -192,7 +201,7 @@ pub fn Tree.in_region(self, bounds: Bounds) -> List<Int> fails BadRegion {
 
   var found = List<Int>()
   if bounds.overlaps(@grid.model) { search.within(@packed, @grid.touching(bounds), edit found) }
-  if @edits is some(changed) { found.retain(number => not changed.hidden.has(number)) }
+  if @edits is some(changed) { changed.within(bounds, edit found) }
   found
 }
 
@@ -214,8 +223,7 @@ pub fn Tree.along_ray(self, ray: Ray) -> List<Int> {
 // Lists a ray's candidates in `found`, which starts empty, and returns how many nodes were visited.
 inline fn Tree.search_along(self, ray: Ray, edit found: List<Int>) -> Int {
   visited = search.along(@packed, Probe(ray, @grid), edit found)
-  if @edits is some(changed) { found.retain(number => not changed.hidden.has(number)) }
-  visited
+  if @edits is some(changed) { visited + changed.along(ray, edit found) } else { visited }
 }
 
 // Returns the first part that a ray truly hits, or the lowest number in a tie.
@@ -227,7 +235,12 @@ pub fn Tree.pick<E>(self, ray: Ray, hit_at: fn(Int) -> F64? fails E) -> Hit? fai
   // A hit is at a real point of the ray, whatever `hit_at` returns.
   claim if succeeds and result is some(hit) { hit.t.is_finite() and 0.0 <= hit.t <= ray.reach }
 
-  pick.nearest(@packed, @grid, ray, part => if @hides(part) { none } else { hit_at(part) })
+  changed = @edits else return pick.nearest(@packed, @grid, ray, hit_at)
+  packed_hit = pick.nearest(@packed, @grid, ray, part => {
+    if changed.hidden.has(part) { none } else { hit_at(part) }
+  })
+
+  changed.nearest(ray, packed_hit, hit_at)
 }
 
 // The work that searches took.

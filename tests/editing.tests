@@ -1,7 +1,5 @@
 // Edits trees as a caller would.
-import bytes
-import citybox { Bounds, Change, EditError, Hit, Ray, Tree }
-import ../core/samples { cube }
+import citybox { Bounds, Change, Hit, Ray, Tree }
 import ../demo/city { entry_into }
 
 const plenty = Int.max_value()
@@ -72,7 +70,7 @@ test "an edit with no changes needs only the tree's own size" {
   if each(false, true) { tree.apply([:remove(2)], plenty) }
   size = tree.size_in_bytes()
   expect tree.apply([], size - 1) fails :budget_too_small(least) and least == size
-  tree.apply([], size)
+  expect tree.apply([], size) == []
   expect tree.size_in_bytes() == size
 }
 
@@ -82,4 +80,165 @@ test "the budget that's always enough, worked by hand" {
   tree.apply([:remove(2)], tree.budget_for_edits(1))
   expect tree.budget_for_edits(500) == built + 4096 + 250 + 50_000
   expect cubes(9).budget_for_edits(0) == cubes(9).size_in_bytes() + 4096 + 2
+}
+
+// A tree, with each part's latest box for picks to test.
+data Plan { tree: Tree, boxes: List<Bounds> }
+
+fn Plan.new(count: Size, bits: citybox.Bits = 3) -> Plan {
+  Plan { tree: cubes(count, bits), boxes: List.filled_by(count, slot) }
+}
+
+fn Plan.apply(edit self, changes: [Change]) -> ignorable List<Int> {
+  added = @tree.apply(changes, plenty)
+  for change in changes {
+    if change is :add(box) { @boxes.push(box) }
+    if change is :place(number, box) { @boxes[number] = box }
+  }
+
+  added
+}
+
+fn Plan.pick_down(self, x: F64) -> Hit? {
+  @tree.pick(down_at(x), part => entry_into(@boxes[part], down_at(x)))
+}
+
+fn first_edit() -> List<Change> { [:place(3, slot(50)), :remove(5), :add(slot(3))] }
+
+test "one edit places, removes and adds a part" {
+  var plan = Plan(10)
+  before = plan.tree.decoded_boxes()
+  expect plan.apply(first_edit()) == [10]
+  expect plan.pick_down(6.5) == Hit { part: 10, t: 19.0 }
+  expect plan.pick_down(100.5) == Hit { part: 3, t: 19.0 }
+  expect plan.pick_down(10.5) is none
+  expect not plan.tree.along_ray(down_at(6.5)).has(3)
+  expect_parts(plan.tree, numbers(0, 5) + numbers(6, 11))
+
+  after = plan.tree.decoded_boxes()
+  expect after.size == 11 and after[5] == nothing
+  for number in [0, 1, 2, 4, 6, 7, 8, 9] { expect after[number] == before[number] }
+}
+
+test "a removed part can be brought back, and the lowest number still wins a tie" {
+  var plan = Plan(10)
+  plan.apply(first_edit())
+  expect plan.apply([:add(slot(100))]) == [11]
+  plan.apply([:place(5, slot(5)), :place(1, slot(8)), :place(9, slot(0))])
+  expect plan.tree.part_count() == 12
+  expect [10.5, 16.5, 0.5, 2.5].map(x => plan.pick_down(x)?.part else -1) == [5, 1, 0, -1]
+}
+
+test "an edit may name a part more than once, or leave no parts" {
+  var plan = Plan(10)
+  expect plan.apply([:add(slot(20)), :place(10, slot(30)), :remove(10), :add(slot(40))]) == [10, 11]
+  left = numbers(0, 10) + [11]
+  expect_parts(plan.tree, left)
+
+  before = plan.tree
+  expect plan.apply([]) == []
+  expect_same(plan.tree, before)
+
+  plan.apply(left.map(number => Change.remove(number)))
+  expect_parts(plan.tree, [])
+  along = Ray([-1.0, 0.5, 0.5], [1.0, 0.0, 0.0])
+  expect plan.tree.along_ray(along) == [] and plan.tree.pick(along, _ => 1.0) is none
+}
+
+// Compares two trees' answers, down to their order.
+fn expect_same(tree: Tree, other: Tree) {
+  along = Ray([-1.0, 0.5, 0.5], [1.0, 0.0, 0.0])
+  expect tree.size_in_bytes() == other.size_in_bytes() and tree.part_count() == other.part_count()
+  expect tree.decoded_boxes() == other.decoded_boxes()
+  expect tree.in_region(everywhere) == other.in_region(everywhere)
+  expect tree.along_ray(along) == other.along_ray(along)
+  expect tree.effort([along]) == other.effort([along])
+}
+
+test "a part can be added to a tree that was built with none" {
+  var plan = Plan(0)
+  expect plan.apply([:add(slot(7))]) == [0]
+  expect plan.pick_down(14.5) == Hit { part: 0, t: 19.0 }
+}
+
+test "an edit fails at its first faulty change, and changes nothing" {
+  var tree = cubes(10), bad = slot(0)
+  bad.low[each(0..3)] = each(F64.nan(), 2.0, -F64.infinity())
+  expect tree.apply([:remove(2), :remove(2)], plenty) fails :no_such_part(1)
+  expect tree.apply([:remove(-1)], plenty) fails :no_such_part(0)
+  expect tree.apply([:place(each(10, -1), bad)], plenty) fails :no_such_part(0)
+  expect tree.apply([:add(slot(20)), :place(0, bad), :remove(99)], each(plenty, 0)) fails :bad_box(
+    1
+  )
+  expect tree.apply([:add(bad)], plenty) fails :bad_box(0)
+  expect tree.apply([:add(nothing)], plenty) fails :bad_box(0)
+  expect_same(tree, cubes(10))
+  expect_parts(tree, numbers(0, 10))
+  expect tree.apply([:add(slot(20))], plenty) == [10]
+}
+
+test "a failure says what was wrong" {
+  expect "{citybox.EditError.no_such_part(3)}"
+    == "change 3 names a part that was never added, or removes one twice"
+  expect "{citybox.EditError.bad_box(0)}"
+    == "change 0 has a coordinate that isn't finite, or a low above its high"
+  expect "{citybox.EditError.budget_too_small(9)}" == "this edit needs a budget of at least 9 bytes"
+}
+
+// Returns the least budget that an edit's failure names.
+fn least_for(edit tree: Tree, changes: [Change]) -> Int {
+  tree.apply(changes, 0) catch :budget_too_small(least) { return least }
+  panic("an edit needed no budget")
+}
+
+test "an edit names the least budget that would do" {
+  var tree = cubes(2000)
+  built = tree.size_in_bytes()
+  changes = numbers(2000, 2500).map(i => Change.add(slot(i)))
+  least = least_for(edit tree, changes)
+  expect least <= built + 4096 + 250 + 50_000
+  expect tree.apply(changes, least - 1) fails :budget_too_small(again) and again == least
+  expect tree.apply(changes, least) == numbers(2000, 2500)
+  expect tree.size_in_bytes() <= least
+}
+
+fn shifted(box: Bounds, y: F64, z: F64) -> Bounds {
+  Bounds {
+    low: [box.low[0], box.low[1] + y, box.low[2] + z],
+    high: [box.high[0], box.high[1] + y, box.high[2] + z],
+  }
+}
+
+test "a part counts once, however often it's moved" {
+  set_time_limit(120s)
+  var tree = cubes(2000)
+  allowed = tree.size_in_bytes() + 4096 + 250 + 10_000
+  for step in 1..=10_000 {
+    tree.apply(List.filled_by(100, i => Change.place(i, shifted(slot(i), F64(step), 0.0))), allowed)
+    expect tree.size_in_bytes() <= allowed
+  }
+
+  expect tree.decoded_boxes()[99] == shifted(slot(99), 10_000.0, 0.0)
+}
+
+test "a far point and an endless plane don't spoil searches for other parts" {
+  var plan = Plan(2000)
+  plan.apply(List.filled_by(2000, i => Change.place(i, shifted(slot(i), 0.0, 10.0))))
+  most = F64.max_value()
+  point = Bounds { low: [3.4e38, 0.0, 0.0], high: [3.4e38, 0.0, 0.0] }
+  plane = Bounds { low: [-most, -most, -1.0], high: [most, most, 0.0] }
+  expect plan.apply([:add(point), :add(plane)]) == [2000, 2001]
+  expect plan.tree.in_region(point).sorted() == [2000, 2001]
+  expect plan.tree.along_ray(down_at(14.5)).sorted() == [7, 2001]
+  expect plan.pick_down(14.5) == Hit { part: 7, t: 9.0 }
+  expect plan.pick_down(15.5) == Hit { part: 2001, t: 20.0 }
+}
+
+test "after the same edit, a larger build still has no larger box" {
+  var loose = Plan(2000, bits: 1), tight = Plan(2000, bits: 4)
+  expect loose.apply(first_edit()) == [2000] and tight.apply(first_edit()) == [2000]
+  (outer, inner) = (loose.tree.decoded_boxes(), tight.tree.decoded_boxes())
+  for number in numbers(0, 5) + numbers(6, 2001) {
+    expect outer[number].contains(inner[number]) and inner[number].contains(tight.boxes[number])
+  }
 }
