@@ -242,3 +242,27 @@ test "after the same edit, a larger build still has no larger box" {
     expect outer[number].contains(inner[number]) and inner[number].contains(tight.boxes[number])
   }
 }
+
+data MeshMissing {}
+
+test "a pick of placed parts keeps the old rules" {
+  var plan = Plan(0)
+  plan.apply(List.filled_by(300, i => Change.add(slot(i))))
+  ray = Ray([111.5, 0.5, 0.5], [-1.0, 0.0, 0.0], each(50.0, F64.infinity()))
+  var asked = List<Int>()
+  hit = plan.tree.pick(ray, part => {
+    asked.push(part)
+    entry_into(plan.boxes[part], ray)
+  })
+
+  expect hit == Hit { part: 55, t: 0.5 } and asked == [55]
+  for t in [-1.0, ray.reach + 1.0, F64.infinity(), F64.nan()] {
+    expect plan.tree.pick(ray, _ => t) is none
+  }
+
+  expect plan.tree.pick(ray, part => if part == 54 {
+    fail MeshMissing {}
+  } else {
+    none
+  }) fails MeshMissing {}
+}
