@@ -138,7 +138,7 @@ pub fn Tree.budget_for_edits(self, changed_count: Size) -> Int {
 }
 
 // Counts the parts that are there now.
-pub fn Tree.part_count(self) -> Size { @edits?.part_count else @packed.part_count }
+pub fn Tree.part_count(self) -> Size { @edits?.part_count() else @packed.part_count }
 
 // Returns the memory that the tree asks for, including its part numbers, header and edits.
 pub fn Tree.size_in_bytes(self) -> Int { @built_size() + (@edits?.size_in_bytes() else 0) }

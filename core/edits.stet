@@ -1,6 +1,9 @@
 // What edits have done to a tree. The packed bytes never change, and nor does the decoded box of a
 // part that no edit has named. A part that's been added or placed is in a layer, with its plain
 // box.
+//
+// An edit makes one new layer, and merges into it those that aren't much larger. So there are few
+// layers, and on average an edit's work goes by its own size, and not by all the edits before it.
 import ./beam { Beam }
 import ./bundles { is_good }
 import ./geometry { Bounds, Ray }
@@ -28,21 +31,26 @@ pub type Edits {
   pub readonly hidden: Hidden,
   layers: List<Layer> = [],
   built_count: Size,
-  pub readonly part_count: Size,
+  counts: Counts,
   pub readonly next_number: Size,
 }
 
+// The parts that are there, in the packed tree and in the layers.
+data Counts { packed: Size, placed: Size }
+
 // The budget is charged this much for an Edits itself, apart from what its lists hold.
-const header_size = 72
+const header_size = 80
 
 pub fn Edits.new(built_count: Size) -> Edits {
   Edits {
     hidden: Hidden(built_count),
     built_count,
-    part_count: built_count,
+    counts: Counts { packed: built_count, placed: 0 },
     next_number: built_count,
   }
 }
+
+pub fn Edits.part_count(self) -> Size { @counts.packed + @counts.placed }
 
 pub fn Edits.size_in_bytes(self) -> Int { @size_with(@layers.size, 0) }
 
@@ -64,18 +72,20 @@ pub fn allowance(built_count: Size, changed_count: Size) -> Int {
 pub fn Edits.apply(edit self, changes: [Change], built_size: Size, budget_bytes: Int) -> List<Int>
     fails EditError {
   outcome = @outcome_of(changes)
-  loose = @loose_parts(outcome)
-  least = built_size + @size_with(0, loose.size)
+  counts = @counts_after(outcome)
+  merge = @merge_for(outcome, counts.placed)
+  least = built_size + @size_with(merge.kept, merge.loose.size)
   if budget_bytes < least { fail :budget_too_small(least) }
 
   added = List.filled_by(outcome.next_number - @next_number, i => @next_number + i)
-  (@part_count, @next_number) = (@count_after(outcome), outcome.next_number)
+  (@counts, @next_number) = (counts, outcome.next_number)
+  @layers.truncate(merge.kept)
   for number, _ in outcome.latest {
     if number < @built_count { @hidden.add(number) }
+    for edit one in @layers { one.remove(number) }
   }
 
-  @layers.clear()
-  if not loose.is_empty() { @layers.push(Layer(loose)) }
+  if not merge.loose.is_empty() { @layers.push(Layer(merge.loose)) }
   @layers.shrink_to_fit()
   added
 }
@@ -113,28 +123,50 @@ fn Edits.outcome_of(self, changes: [Change]) -> Outcome fails EditError {
   outcome
 }
 
-fn Edits.has(self, number: Int) -> Bool {
-  (0 <= number < @built_count and not @hidden.has(number)) or @layers.any(one => one.has(number))
+fn Edits.has(self, number: Int) -> Bool { @is_packed(number) or @is_placed(number) }
+
+fn Edits.is_packed(self, number: Int) -> Bool {
+  0 <= number < @built_count and not @hidden.has(number)
 }
 
-fn Edits.count_after(self, outcome: Outcome) -> Size {
-  var count: Int = @part_count
-  for number, box in outcome.latest { count += Int(box is not none) - Int(@has(number)) }
-  count
+fn Edits.is_placed(self, number: Int) -> Bool { @layers.any(one => one.has(number)) }
+
+fn Edits.counts_after(self, outcome: Outcome) -> Counts {
+  var counts = @counts
+  for number, latest in outcome.latest {
+    if @is_packed(number) { counts.packed -= 1 } else if @is_placed(number) { counts.placed -= 1 }
+
+    if latest is not none { counts.placed += 1 }
+  }
+
+  counts
 }
 
-// Returns the parts that need a new layer.
-fn Edits.loose_parts(self, outcome: Outcome) -> List<Placed> {
-  var loose = List<Placed>()
+// An edit keeps the first few layers, and puts the `loose` parts in a new one. Those are the parts
+// that it places, and what's left of the other layers.
+data Merge { kept: Size, loose: List<Placed> }
+
+// A layer is kept if it's over this many times as large as the new one. A higher ratio gives
+// searches fewer layers to visit, and edits more to merge.
+const ratio = 8
+
+fn Edits.merge_for(self, outcome: Outcome, placed_count: Size) -> Merge {
+  var kept = @layers.size, loose = List<Placed>()
   for number, latest in outcome.latest {
     if latest is some(box) { loose.push(Placed { number, box }) }
   }
 
-  @each_part((number, box) => {
-    if not outcome.latest.has(number) { loose.push(Placed { number, box }) }
-  })
+  // A part that leaves a layer leaves an empty slot there, which only a merge frees.
+  while kept > 0
+      and (@layers[kept - 1].slot_count() <= ratio * loose.size
+        or @size_with(kept, loose.size) > allowance(@built_count, placed_count)) {
+    kept -= 1
+    @layers[kept].each_part((number, box) => {
+      if not outcome.latest.has(number) { loose.push(Placed { number, box }) }
+    })
+  }
 
-  loose
+  Merge { kept, loose }
 }
 
 // Calls `visit` with the number and the box of each part that's been added or placed.

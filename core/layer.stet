@@ -66,6 +66,13 @@ pub fn Layer.has(self, number: Int) -> Bool {
     and (@levels[0][slot / fan_out].lanes.mask >> (slot % fan_out)) & 1 == 1
 }
 
+// Empties a part's slot, if it has one. The boxes above it stay as they are.
+pub fn Layer.remove(edit self, number: Int) {
+  slot = @slot_of(number) else return
+  edit leaf = @levels[0][slot / fan_out]
+  leaf.lanes = leaf.lanes.without(slot % fan_out)
+}
+
 fn Layer.slot_of(self, number: Int) -> Int? {
   slot = try @by_number.get(@by_number.partition_point(other => @numbers[other] < number))
   if @numbers[slot] == number { slot } else { none }
