@@ -8,9 +8,10 @@ import ./town { Town }
 
 const run_count = 100
 const run_size = 1000
-const search_count = 100_000
+const batch_count = 100
+const batch_size = 1000
 
-// Each time is the best of this many, which are taken in turn, since other programs may be running.
+// Other programs may be running, so each short batch of searches gets the best of this many times.
 const rounds = 15
 
 // A city, with each part's latest box.
@@ -21,17 +22,17 @@ fn main() {
   var rng = random.new(1)
   samples = List.filled_by(100_000, _ => town.sight_line(edit rng))
   built = Plan(town.boxes, samples)
-  var edited = copy built
+  var edited = Plan(town.boxes, samples)
   for run in 0..run_count { _ = edited.drag(run) }
   report_size(edited.tree, built.tree)
 
-  searches = Searches {
-    rays: List.filled_by(search_count, _ => town.sight_line(edit rng)),
-    regions: List.filled_by(search_count, _ => town.region(edit rng)),
-  }
+  searches = List.filled_by(batch_count, _ => Batch {
+    rays: List.filled_by(batch_size, _ => town.sight_line(edit rng)),
+    regions: List.filled_by(batch_size, _ => town.region(edit rng)),
+  })
 
-  searches.compare_times(edited, built)
-  searches.compare_answers(edited, Plan(edited.boxes, samples))
+  compare_times(searches, edited, built)
+  compare_answers(searches, edited, Plan(edited.boxes, samples))
 
   var build_time = F64.infinity(), edit_time = build_time, slowest = build_time
   for _ in 0..5 {
@@ -46,8 +47,8 @@ fn main() {
   )
   limit("an edit's time, against a build's", edit_time / build_time, 0.05)
   report_size(edited.tree, built.tree)
-  searches.compare_times(edited, built)
-  searches.compare_answers(edited, Plan(edited.boxes, samples))
+  compare_times(searches, edited, built)
+  compare_answers(searches, edited, Plan(edited.boxes, samples))
 }
 
 fn tree_of(boxes: [Bounds], samples: [Ray]) -> Tree {
@@ -81,12 +82,12 @@ fn report_size(edited: Tree, built: Tree) {
   Console.print("the edits take {edited.size_in_bytes() - built.size_in_bytes()} bytes")
 }
 
-data Searches { rays: List<Ray>, regions: List<Bounds> }
+data Batch { rays: List<Ray>, regions: List<Bounds> }
 
 type Kind = picks | rays | regions
 
 // Returns the sum of the picked numbers, or of the counts of candidates.
-fn Searches.run(self, kind: Kind, plan: Plan) -> Int {
+fn Batch.run(self, kind: Kind, plan: Plan) -> Int {
   match kind {
     :picks => @rays.sum(ray => plan.pick(ray)?.part else 0)
     :rays => @rays.sum(ray => plan.tree.along_ray(ray).size)
@@ -94,25 +95,30 @@ fn Searches.run(self, kind: Kind, plan: Plan) -> Int {
   }
 }
 
-fn Searches.compare_times(self, edited: Plan, built: Plan) {
+fn compare_times(searches: [Batch], edited: Plan, built: Plan) {
   for kind in Kind.all {
-    var before = F64.infinity(), after = F64.infinity()
+    var before = List.filled(searches.size, F64.infinity()), after = copy before
     for _ in 0..rounds {
-      before = min(before, seconds_for(() => @run(kind, built)))
-      after = min(after, seconds_for(() => @run(kind, edited)))
+      keep_best(edit before, i => searches[i].run(kind, built))
+      keep_best(edit after, i => searches[i].run(kind, edited))
     }
 
-    limit("the time of {kind.name}, against the tree as built", after / before, 2.0)
+    limit("the time of {kind.name}, against the tree as built", after.sum() / before.sum(), 2.0)
   }
 }
 
-fn Searches.compare_answers(self, edited: Plan, fresh: Plan) {
-  if @rays.any(ray => edited.pick(ray) != fresh.pick(ray)) {
+fn keep_best<E>(edit times: [F64], work: fn(Int) -> Int fails E) fails E {
+  for i, edit best in times { best = min(best, seconds_for(() => work(i))) }
+}
+
+fn compare_answers(searches: [Batch], edited: Plan, fresh: Plan) {
+  if searches.any(batch => batch.rays.any(ray => edited.pick(ray) != fresh.pick(ray))) {
     panic("a pick differs from a fresh build's")
   }
 
   for kind in [Kind.rays, Kind.regions] {
-    share = F64(@run(kind, edited)) / F64(@run(kind, fresh))
+    found = searches.sum(batch => batch.run(kind, edited))
+    share = F64(found) / F64(searches.sum(batch => batch.run(kind, fresh)))
     limit("the candidates of {kind.name}, against a fresh build", share, 1.1)
   }
 }
