@@ -10,6 +10,8 @@ import ./row { fan_out }
 
 // Returns each position from 0 up to `count` once.
 pub fn order(count: Size, box_at: pure fn(Int) -> Bounds) -> List<Int> {
+  claim result.size == count
+
   var items = List.filled_by(count, index => Item { index })
   arrange(edit items, box_at)
   items.map(item => item.index)

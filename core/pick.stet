@@ -37,8 +37,8 @@ pub inline fn beats(hit: Hit, best: Hit) -> Bool {
 data Pick { probe: Probe, best: Hit }
 
 // The best hit is the same as before, or else no further along the ray.
-spec fn Pick.is_as_near(self, before: Hit) -> Bool {
-  identical(@best, before) or 0.0 <= @best.t <= before.t
+pub spec fn is_as_near(best: Hit, before: Hit) -> Bool {
+  identical(best, before) or 0.0 <= best.t <= before.t
 }
 
 // allow(may-not-terminate): each call is one level nearer to the leaves.
@@ -50,7 +50,7 @@ simd fn Pick.try_branch<E>(
   window: Window,
   hit_at: fn(Int) -> F64? fails E,
 ) fails E {
-  claim @is_as_near(old @best)
+  claim is_as_near(@best, old @best)
 
   var opened = Opened<1, fan_out>(), windows = Windows(window), holds_leaves = false
   tree.decode_branch(branch, decoded => {
@@ -65,7 +65,7 @@ simd fn Pick.try_branch<E>(
 
   // allow(may-not-terminate): each pass takes a lane.
   while waiting.pop(@probe) is some(lane) {
-    invariant @is_as_near(old @best)
+    invariant is_as_near(@best, old @best)
 
     if holds_leaves {
       @try_leaf(tree, grid, opened.child(lane), windows.at(lane), hit_at)

@@ -121,10 +121,20 @@ pub inline fn Lanes.below(self, count: ChildCount) -> Lanes {
 }
 
 pub inline fn Lanes.lowest(self) -> Lane? {
+  claim if result is some(lane) {
+    @has(lane)
+  } else {
+    every lane in 0..fan_out { not @has(lane) }
+  }
+
   if @mask == 0 { none } else { @mask.trailing_zeros() }
 }
 
-pub inline fn Lanes.without(self, lane: Lane) -> Lanes { Lanes { mask: @mask & ~(u32(1) << lane) } }
+pub inline fn Lanes.without(self, lane: Lane) -> Lanes {
+  claim every other in 0..fan_out { result.has(other) == (@has(other) and other != lane) }
+
+  Lanes { mask: @mask & ~(u32(1) << lane) }
+}
 
 pub Lanes is Iterator {
   fn next(edit self) -> Lane? {
