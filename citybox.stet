@@ -12,6 +12,7 @@ part laws
 
 import ./core/build { grouped, header_size, packed_within }
 import ./core/bundles { Bundle }
+import ./core/changes { last_change }
 import ./core/edits { Edits }
 import ./core/format { Entry }
 import ./core/geometry
@@ -30,13 +31,14 @@ pub type Bounds = geometry.Bounds
 pub type Ray = geometry.Ray
 pub type BadRay = geometry.BadRay
 pub type Hit = pick.Hit
-pub type Change = edits.Change
+pub type Change = changes.Change
 pub type EditError = edits.EditError
 
 // The bits for each side of a box, from 1 to 8.
 pub type Bits = Int where 1 <= it <= 8
 
 pub type Tree { packed: Packed, grid: Grid, edits: Box<Edits>? = none }
+  claim if @edits is some(changed) { changed.built_count == @packed.part_count }
 
 // These hold the number of the first bad part, the least budget that would do, and the number of
 // the part that reaches furthest from zero.
@@ -117,6 +119,33 @@ fn checked_bundles(parts: [Bounds]) -> List<List<Bundle>> fails BuildError {
 // faulty, or the tree wouldn't then fit in `budget_bytes`, it fails and changes nothing.
 pub fn Tree.apply(edit self, changes: [Change], budget_bytes: Int) -> ignorable List<Int>
     fails EditError {
+  spec earlier_edits = (old self).edits_so_far()
+  claim if fails { identical(self, old self) }
+  claim if fails problem { earlier_edits.is_refused(changes, budget_bytes, problem) }
+  claim if succeeds { earlier_edits.accepts(changes, changes.size) }
+  claim if succeeds { @size_in_bytes() <= budget_bytes }
+  claim if succeeds {
+    result == range_list((old self).next_number(), @next_number())
+  }
+
+  claim if succeeds { @edits_so_far().follows(earlier_edits, changes) }
+
+  // No part is lost, and none that's removed lingers.
+  claim if succeeds {
+    every number: Int {
+      every box: Bounds {
+        @covers(number, box)
+          == match last_change(changes, changes.size, (old self).next_number(), number) {
+            some(change) => identical(change.box(), box)
+            none => (old self).covers(number, box)
+          }
+      }
+    }
+  }
+
+  // A part that no edit has named keeps its decoded box.
+  claim identical(@packed, old @packed) and identical(@grid, old @grid)
+
   if changes.is_empty() {
     if budget_bytes < @size_in_bytes() { fail :budget_too_small(@size_in_bytes()) }
     return []
@@ -147,15 +176,11 @@ fn Tree.next_number(self) -> Size { @edits?.next_number else @packed.part_count 
 
 fn Tree.built_size(self) -> Size { header_size + @packed.bytes.size }
 
-// Whether an edit has named this part of the build, so that its packed box no longer counts.
-inline fn Tree.hides(self, number: Int) -> Bool {
-  @edits is some(changed) and changed.hidden.has(number)
-}
-
 // Calls `visit` with each part's number and decoded box, and stops if it fails.
 pub fn Tree.each_part<E>(self, visit: fn(Int, Bounds) fails E) fails E {
   @packed.each_part((number, box) => {
-    if not @hides(number) { visit(number, @grid.bounds_of(box)) }
+    is_hidden = @edits is some(changed) and changed.hidden.has(number)
+    if not is_hidden { visit(number, @grid.bounds_of(box)) }
   })
 
   if @edits is some(changed) { changed.each_part(visit) }
@@ -185,6 +210,14 @@ pub fn Tree.in_region(self, bounds: Bounds) -> List<Int> fails BadRegion {
     every entry in @entries() {
       if not @hides(entry.part) and bounds.overlaps(@grid.bounds_of(entry.box)) {
         result.has(entry.part)
+      }
+    }
+  }
+
+  claim if succeeds {
+    every number: Int {
+      every box: Bounds {
+        if @places(number, box) and bounds.overlaps(box) { result.has(number) }
       }
     }
   }

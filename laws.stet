@@ -16,6 +16,30 @@ spec fn Tree.is_around(self, entry: Entry, parts: [Bounds]) -> Bool {
   0 <= entry.part < parts.size and @grid.bounds_of(entry.box).contains(parts[entry.part])
 }
 
+// An edit has named this part of the build, so its entry no longer counts.
+spec fn Tree.hides(self, number: Int) -> Bool {
+  @edits is some(changed) and changed.hidden.hides(number)
+}
+
+// An edit has given this part this box, and it's still there.
+spec fn Tree.places(self, number: Int, box: Bounds) -> Bool {
+  @edits is some(changed) and changed.places(number, box)
+}
+
+// A part has been placed at this box, or is there as built, with a decoded box that contains it.
+pub spec fn Tree.covers(self, number: Int, box: Bounds) -> Bool {
+  @places(number, box) or any entry in @entries() {
+    entry.part == number
+      and 0 <= number < @packed.part_count
+      and not @hides(number)
+      and @grid.bounds_of(entry.box).contains(box)
+  }
+}
+
+fn Tree.edits_so_far(self) -> Edits {
+  if @edits is some(changed) { changed.value } else { Edits(@packed.part_count) }
+}
+
 // Two trees list the same parts, and none has a larger box in this one.
 spec fn Tree.is_as_tight(self, other: Tree) -> Bool {
   (own, others) = (@entries(), other.entries())
@@ -87,6 +111,28 @@ pub proof fn regions_miss_nothing(tree: Tree, parts: [Bounds], region: Bounds, n
 
   prove range_list(0, parts.size)[number] == number and range_list(0, parts.size).has(number)
   prove any entry in tree.entries() { entry.part == number and tree.is_around(entry, parts) }
+}
+
+// These two carry that through any number of edits, with what `Tree.apply` claims of `covers`.
+pub proof fn builds_cover_every_part(tree: Tree, parts: [Bounds], number: Size) {
+  require tree.holds(parts), number < parts.size
+
+  claim tree.covers(number, parts[number])
+
+  prove range_list(0, parts.size)[number] == number and range_list(0, parts.size).has(number)
+  prove any entry in tree.entries() { entry.part == number and tree.is_around(entry, parts) }
+}
+
+// A region search finds each part that it touches, if the tree covers that part's box.
+pub proof fn regions_miss_nothing_after_edits(
+  tree: Tree,
+  number: Int,
+  box: Bounds,
+  region: Bounds,
+) {
+  require tree.covers(number, box), region.is_ordered(), region.overlaps(box)
+
+  claim if tree.in_region(region) returns found { found.has(number) }
 }
 
 proof fn entries_are_around(model: Model, entries: [Entry]) {

@@ -14,6 +14,10 @@ import ./row { Lanes, fan_out }
 
 pub data Placed { number: Int, box: Bounds }
 
+pub spec fn lists(parts: [Placed], number: Int, box: Bounds) -> Bool {
+  any part in parts { part.number == number and identical(part.box, box) }
+}
+
 // `levels` go from the leaves up to a single row. `numbers` has the part in each slot, and
 // `by_number` has the slots in the order of those.
 pub type Layer { levels: List<List<PlainRow>>, numbers: List<Int>, by_number: List<Int> }
@@ -24,7 +28,11 @@ pub type Layer { levels: List<List<PlainRow>>, numbers: List<Int>, by_number: Li
 
 // Some slot has this part, with this box.
 pub spec fn Layer.holds(self, number: Int, box: Bounds) -> Bool {
-  any slot in 0..@numbers.size {
+  @holds_before(@numbers.size, number, box)
+}
+
+pub spec fn Layer.holds_before(self, end: Int, number: Int, box: Bounds) -> Bool {
+  any slot in 0..min(end, @numbers.size) {
     @numbers[slot] == number and identical(box_in(@levels[0], slot), box)
   }
 }
@@ -35,9 +43,7 @@ pub fn Layer.new(parts: [Placed]) -> Layer {
 
   claim result.slot_count() == parts.size
   claim every number: Int {
-    every box: Bounds {
-      result.holds(number, box) == parts.any(part => identical(part, Placed { number, box }))
-    }
+    every box: Bounds { result.holds(number, box) == lists(parts, number, box) }
   }
 
   order = neighbors.order(parts.size, i => parts[i].box)
@@ -171,9 +177,14 @@ fn Layer.slot_of(self, number: Int) -> Int? {
   if @numbers[slot] == number { slot } else { none }
 }
 
-pub inline fn Layer.each_part<E>(self, visit: fn(Int, Bounds) fails E) fails E {
-  for slot, number in @numbers {
-    if @levels[0][slot / fan_out].get(slot % fan_out) is some(box) { visit(number, box) }
+pub inline fn Layer.part_in(self, slot: Size) -> Placed? {
+  box = try @levels[0][slot / fan_out].get(slot % fan_out)
+  Placed { number: @numbers[slot], box }
+}
+
+pub fn Layer.each_part<E>(self, visit: fn(Int, Bounds) fails E) fails E {
+  for slot in 0..@slot_count() {
+    if @part_in(slot) is some(part) { visit(part.number, part.box) }
   }
 }
 
