@@ -10,6 +10,7 @@ pub module
 
 part laws
 
+import ./core/beam { Beam }
 import ./core/build { grouped, header_size, packed_within }
 import ./core/bundles { Bundle }
 import ./core/changes { last_change }
@@ -245,6 +246,12 @@ pub fn Tree.along_ray(self, ray: Ray) -> List<Int> {
       if not @hides(entry.part) and Probe(ray, @grid).is_in(entry.box, progress) {
         result.has(entry.part)
       }
+    }
+  }
+
+  claim every number: Int {
+    every box: Bounds {
+      if @places(number, box) and Beam(ray).meets(box) { result.has(number) }
     }
   }
 

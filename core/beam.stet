@@ -5,7 +5,10 @@
 //
 // Progress is measured along the axis on which the ray moves fastest, so it doesn't depend on the
 // length of the ray's direction.
-import ./geometry { Ray, greater, lesser, per_axis }
+
+part proofs/beam
+
+import ./geometry { Axis, Bounds, Ray, greater, lesser, per_axis }
 import ./grid { Coordinates }
 import ./plain_row { PlainRow }
 import ./row { Lane, Lanes, fan_out }
@@ -72,26 +75,60 @@ pub inline fn Beam.end_after(edit self, t: F64) {
   @end_at(t * (1.0 + 1.0 / F64(1 << 20)) + least_positive)
 }
 
+// The beam is between a box's sides on every axis at once, somewhere within its reach.
+pub spec fn Beam.meets(self, box: Bounds) -> Bool {
+  opaque
+
+  any progress: F64 { @is_in(box, progress) }
+}
+
 // The lanes whose boxes a ray may touch, and its progress as it enters each.
 pub data Entries { lanes: Lanes, progress: Coordinates }
 
 pub inline fn Beam.cross(self, row: PlainRow) -> Entries {
+  claim every lane: Lane {
+    if row.get(lane) is some(box) and @meets(box) { result.lanes.has(lane) }
+  }
+
   var entries = [0.0; fan_out], exits = [@reach; fan_out]
   for axis in 0..3 {
-    Course { entry, exit } = @courses[axis]
-    (near, far) = (row.sides[entry.side][axis], row.sides[exit.side][axis])
-
-    // A ray that runs along a face gives 0 times infinity. These drop that NaN, as it comes first.
-    for lane in 0..fan_out {
-      entries[lane] = greater(entry.progress_at(near[lane]), entries[lane])
+    invariant every lane: Lane {
+      every progress: F64 {
+        if @is_in(row.box(lane), progress) { entries[lane] <= progress <= exits[lane] }
+      }
     }
 
-    for lane in 0..fan_out {
-      exits[lane] = lesser(exit.progress_at(far[lane]), exits[lane])
-    }
+    @courses[axis].narrow(row, axis, edit entries, edit exits)
   }
 
   Entries { lanes: row.matching(lane => entries[lane] <= exits[lane]), progress: entries }
+}
+
+inline fn Course.narrow(
+  self,
+  row: PlainRow,
+  axis: Axis,
+  edit entries: Coordinates,
+  edit exits: Coordinates,
+) {
+  claim every lane: Lane {
+    every progress: F64 {
+      if @is_in(row.sides[0][axis][lane], row.sides[1][axis][lane], progress)
+          and (old entries)[lane] <= progress <= (old exits)[lane] {
+        entries[lane] <= progress <= exits[lane]
+      }
+    }
+  }
+
+  // A ray that runs along a face gives 0 times infinity. These drop that NaN, as it comes first.
+  (near, far) = (row.sides[@entry.side][axis], row.sides[@exit.side][axis])
+  for lane in 0..fan_out {
+    entries[lane] = greater(@entry.progress_at(near[lane]), entries[lane])
+  }
+
+  for lane in 0..fan_out {
+    exits[lane] = lesser(@exit.progress_at(far[lane]), exits[lane])
+  }
 }
 
 // Removes and returns the nearest lane, unless it's beyond the beam's reach.

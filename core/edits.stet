@@ -352,12 +352,24 @@ pub fn Edits.within(self, region: Bounds, edit found: List<Int>) {
 // Returns how many rows were visited.
 pub fn Edits.along(self, ray: Ray, edit found: List<Int>) -> Int {
   claim every number in old found { @hidden.hides(number) or found.has(number) }
+  claim every number: Int {
+    every box: Bounds {
+      if @places(number, box) and Beam(ray).meets(box) { found.has(number) }
+    }
+  }
 
   found.retain(number => not @hidden.has(number))
   beam = Beam(ray)
   var visited = 0
-  for one in @layers {
+  for i, one in @layers {
     invariant every number in old found { @hidden.hides(number) or found.has(number) }
+    invariant every k in 0..i {
+      every number: Int {
+        every box: Bounds {
+          if @layers[k].holds(number, box) and beam.meets(box) { found.has(number) }
+        }
+      }
+    }
 
     visited += one.along(beam, edit found)
   }

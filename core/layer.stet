@@ -10,7 +10,7 @@ import ./geometry { Bounds }
 import ./neighbors
 import ./pick { Hit }
 import ./plain_row { PlainRow }
-import ./row { Lanes, fan_out }
+import ./row { Lane, Lanes, fan_out }
 
 pub data Placed { number: Int, box: Bounds }
 
@@ -197,28 +197,43 @@ pub fn Layer.within(self, region: Bounds, edit found: List<Int>) {
     }
   }
 
-  _ = @search(@levels.size - 1, 0, :region(region), edit found)
-  prove every slot in 0..@numbers.size {
-    if @is_wanted(:region(region), slot) { found.has(@numbers[slot]) }
-  } by {
-    @leads_to(slot, @levels.size - 1)
-  }
+  _ = @search_all(:region(region), edit found)
 }
 
 // Adds the number of each part that a ray may touch, and returns how many rows were visited.
 pub fn Layer.along(self, beam: Beam, edit found: List<Int>) -> Int {
   claim (old found).is_prefix_of(found)
+  claim every number: Int {
+    every box: Bounds {
+      if @holds(number, box) and box.is_ordered() and beam.meets(box) { found.has(number) }
+    }
+  }
 
-  @search(@levels.size - 1, 0, :ray(beam), edit found)
+  @search_all(:ray(beam), edit found)
 }
 
 type Query = ray(Beam) | region(Bounds)
 
 inline fn Query.meet(self, row: PlainRow) -> Lanes {
+  claim every lane: Lane {
+    if row.get(lane) is some(box) and @meets(box) { result.has(lane) }
+  }
+
   match self {
     :ray(beam) => beam.cross(row).lanes
     :region(bounds) => row.overlapping(bounds)
   }
+}
+
+inline fn Layer.search_all(self, query: Query, edit found: List<Int>) -> Int {
+  claim (old found).is_prefix_of(found)
+  claim every slot in 0..@numbers.size {
+    if @is_wanted(query, slot) { found.has(@numbers[slot]) }
+  } by {
+    @leads_to(query, slot, @levels.size - 1)
+  }
+
+  @search(@levels.size - 1, 0, query, edit found)
 }
 
 // allow(may-not-terminate): each call is one level nearer to the leaves.
@@ -236,7 +251,7 @@ simd fn Layer.search(self, level: Int, index: Int, query: Query, edit found: Lis
       left.has(position(slot, level) % fan_out)
     }
   } by {
-    @leads_to(slot, level)
+    @leads_to(query, slot, level)
   }
 
   while left.lowest() is some(lane) {

@@ -33,21 +33,35 @@ spec fn position(slot: Int, level: Int) -> Int {
   if level <= 0 { slot } else { position(slot, level - 1) / fan_out }
 }
 
-// A region has to find this slot's part.
-spec fn Layer.is_wanted(self, query: Query, slot: Int) -> Bool {
-  query is :region(region)
-    and box_in(@levels[0], slot) is some(box)
-    and box.is_ordered()
-    and region.overlaps(box)
+spec fn Query.meets(self, box: Bounds) -> Bool {
+  match self {
+    :ray(beam) => beam.meets(box)
+    :region(region) => region.overlaps(box)
+  }
 }
 
-proof fn Layer.leads_to(self, slot: Int, level: Int) {
+// A search has to find this slot's part.
+spec fn Layer.is_wanted(self, query: Query, slot: Int) -> Bool {
+  box_in(@levels[0], slot) is some(box) and box.is_ordered() and query.meets(box)
+}
+
+// So it meets a box around that part at every level.
+proof fn Layer.leads_to(self, query: Query, slot: Int, level: Int) {
   require 0 <= level < @levels.size
   decreases level
 
-  claim if box_in(@levels[0], slot) is some(box) and box.is_ordered() {
-    box_in(@levels[level], position(slot, level)) is some(around) and around.contains(box)
+  claim if @is_wanted(query, slot) {
+    box_in(@levels[level], position(slot, level)) is some(around)
+      and around.is_ordered()
+      and query.meets(around)
   }
 
-  if level > 0 { @leads_to(slot, level - 1) }
+  if level > 0 {
+    @leads_to(query, slot, level - 1)
+    if query is :ray(beam)
+        and box_in(@levels[level - 1], position(slot, level - 1)) is some(box)
+        and box_in(@levels[level], position(slot, level)) is some(around) {
+      beam.meets_larger(box, around)
+    }
+  }
 }
