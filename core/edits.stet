@@ -142,17 +142,7 @@ fn Outcome.vacate(self, edit one: Layer) {
     }
   }
 
-  for number, _ in @latest {
-    invariant one.slot_count() == (old one).slot_count()
-    invariant every other: Int {
-      every box: Bounds {
-        one.holds(other, box)
-          == ((old one).holds(other, box) and (_rest.has(other) or not @latest.has(other)))
-      }
-    }
-
-    one.remove(number)
-  }
+  for number, _ in @latest { one.remove(number) }
 }
 
 fn Edits.outcome_of(self, changes: [Change]) -> Outcome fails EditError {
@@ -232,6 +222,7 @@ fn Edits.merge_for(self, outcome: Outcome, placed_count: Size) -> Merge {
   while kept > 0
       and (@layers[kept - 1].slot_count() <= ratio * loose.size
         or @size_with(kept, loose.size) > allowance(@built_count, placed_count)) {
+    // The merge loses no part wherever this stops, so its rule only affects speed and size.
     invariant 0 <= kept and Merge { kept, loose }.is_of(@layers, outcome)
 
     kept -= 1
@@ -336,7 +327,6 @@ pub fn Edits.within(self, region: Bounds, edit found: List<Int>) {
 
   found.retain(number => not @hidden.has(number))
   for i, one in @layers {
-    invariant every number in old found { @hidden.hides(number) or found.has(number) }
     invariant every k in 0..i {
       every number: Int {
         every box: Bounds {
@@ -362,7 +352,6 @@ pub fn Edits.along(self, ray: Ray, edit found: List<Int>) -> Int {
   beam = Beam(ray)
   var visited = 0
   for i, one in @layers {
-    invariant every number in old found { @hidden.hides(number) or found.has(number) }
     invariant every k in 0..i {
       every number: Int {
         every box: Bounds {

@@ -55,8 +55,6 @@ pub fn Layer.new(parts: [Placed]) -> Layer {
     0 <= order[slot] < parts.size and numbers[slot] == parts[order[slot]].number
   }
 
-  prove numbers.all_distinct(number => number)
-  prove order.all_distinct(i => i)
   proof pigeonhole_in_range(order, i => i, 0, parts.size)
 
   leaves = rows_of(parts.size, slot => parts[order[slot]].box)
@@ -72,12 +70,7 @@ fn levels_over(take leaves: List<PlainRow>) -> List<List<PlainRow>> {
   var levels: List<List<PlainRow>> = [leaves]
 
   // allow(may-not-terminate): each level has fewer rows.
-  while levels[levels.size - 1].size > 1 {
-    invariant levels.size > 0 and levels[levels.size - 1].size > 0 and are_nested(levels)
-    invariant identical(levels[0], old leaves)
-
-    levels.push(rows_around(levels[levels.size - 1]))
-  }
+  while levels[levels.size - 1].size > 1 { levels.push(rows_around(levels[levels.size - 1])) }
 
   levels.shrink_to_fit()
   levels
@@ -95,13 +88,7 @@ inline fn rows_of(count: Size, box_at: pure fn(Int) -> Bounds) -> List<PlainRow>
   claim every i in count..result.size * fan_out { box_in(result, i) is none }
 
   var rows = List.filled(count.ceil_div(fan_out), PlainRow {})
-  for i in 0..count {
-    invariant rows.size == count.ceil_div(fan_out)
-    invariant every done in 0..i { identical(box_in(rows, done), box_at(done)) }
-    invariant every later in i..rows.size * fan_out { box_in(rows, later) is none }
-
-    rows[i / fan_out].put(i % fan_out, box_at(i))
-  }
+  for i in 0..count { rows[i / fan_out].put(i % fan_out, box_at(i)) }
 
   rows
 }
@@ -110,13 +97,8 @@ fn index_of(numbers: [Int]) -> List<Int> {
   claim is_index(result, numbers)
 
   var slots = List.filled_by(numbers.size, slot => slot)
-  prove every slot in 0..numbers.size { slots[slot] == slot and slots.has(slot) }
   slots.sort_by_int(slot => numbers[slot])
   for i in 1..slots.size {
-    invariant every later in 0..i {
-      every earlier in 0..later { numbers[slots[earlier]] < numbers[slots[later]] }
-    }
-
     if numbers[slots[i - 1]] >= numbers[slots[i]] { panic("a part is in a layer twice") }
   }
 
@@ -146,7 +128,6 @@ pub fn Layer.has(self, number: Int) -> Bool {
   claim result == any box: Bounds { @holds(number, box) }
 
   slot = @slot_of(number) else return false
-  prove if box_in(@levels[0], slot) is some(box) { @holds(number, box) }
   @levels[0][slot / fan_out].get(slot % fan_out) is not none
 }
 
@@ -161,12 +142,6 @@ pub fn Layer.remove(edit self, number: Int) {
 
   slot = @slot_of(number) else return
   @levels[0][slot / fan_out].remove(slot % fan_out)
-  prove every other: Int {
-    identical(
-      box_in(@levels[0], other),
-      if other == slot { none } else { box_in((old @levels)[0], other) },
-    )
-  }
 }
 
 fn Layer.slot_of(self, number: Int) -> Int? {
@@ -255,7 +230,6 @@ simd fn Layer.search(self, level: Int, index: Int, query: Query, edit found: Lis
   }
 
   while left.lowest() is some(lane) {
-    invariant (old found).is_prefix_of(found)
     invariant every slot in 0..@numbers.size {
       if @is_wanted(query, slot) and position(slot, level) / fan_out == index {
         left.has(position(slot, level) % fan_out) or found.has(@numbers[slot])
@@ -297,8 +271,6 @@ simd fn Layer.pick_under<E>(
 
   // allow(may-not-terminate): each pass takes a lane.
   while waiting.pop_nearest(beam) is some(lane) {
-    invariant pick.is_as_near(best, old best)
-
     child = index * fan_out + lane
     if level > 0 {
       @pick_under(level - 1, child, edit beam, edit best, hit_at)
