@@ -1,10 +1,10 @@
 // Drags runs of parts around the surveyed city, and compares the edited tree with the tree as it
 // was built, and with a fresh build. It prints each figure, and fails at the first that's over its
 // limit. test/editing.sh runs it.
-import citybox { Bounds, Change, Hit, Ray, Tree }
+import citybox { Bounds, Hit, Ray, Tree }
 import random
 import ../demo/city { entry_into }
-import ./town { Town }
+import ./town { Town, drag_run }
 
 const run_count = 100
 const run_size = 1000
@@ -61,18 +61,7 @@ fn Plan.new(boxes: [Bounds], samples: [Ray]) -> Plan {
 
 // Moves one run of parts in an edit of its own, and returns the seconds that it took.
 fn Plan.drag(edit self, run: Int) -> F64 {
-  first = run * (@boxes.size / run_count)
-  var changes = List<Change>()
-  for number in first..first + run_size {
-    edit box = @boxes[number]
-    for axis, step in [30.0, 20.0] {
-      box.low[axis] += step
-      box.high[axis] += step
-    }
-
-    changes.push(:place(number, box))
-  }
-
+  changes = drag_run(edit @boxes, run * (@boxes.size / run_count), run_size)
   seconds_for(() => @tree.apply(changes, @tree.budget_for_edits(run_count * run_size)).size)
 }
 

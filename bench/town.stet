@@ -1,5 +1,5 @@
 // Makes up a surveyed city of 5 km, and the searches that its planners make. Lengths are in meters.
-import citybox { Bounds, Point, Ray }
+import citybox { Bounds, Change, Point, Ray }
 import math { tau }
 import random { Rng }
 
@@ -113,4 +113,20 @@ fn heading(turn: F64, tilt: F64) -> Point {
 pub fn Town.region(self, edit rng: Rng) -> Bounds {
   (x, y) = (west + rng.float() * @width(), south + rng.float() * @width())
   Bounds { low: [x, y, ground], high: [x + 20.0, y + 20.0, ground + 20.0] }
+}
+
+// Moves some consecutive parts by (30, 20, 0), and returns the edit that does the same to a tree.
+pub fn drag_run(edit boxes: [Bounds], first: Int, count: Size) -> List<Change> {
+  var changes = List<Change>()
+  for number in first..first + count {
+    edit box = boxes[number]
+    for axis, step in [30.0, 20.0] {
+      box.low[axis] += step
+      box.high[axis] += step
+    }
+
+    changes.push(:place(number, box))
+  }
+
+  changes
 }

@@ -1,5 +1,6 @@
 // Edits trees as a caller would.
 import citybox { Bounds, Change, Hit, Ray, Tree }
+import tasks
 import ../demo/city { entry_into }
 
 const plenty = Int.max_value()
@@ -265,4 +266,38 @@ test "a pick of placed parts keeps the old rules" {
   } else {
     none
   }) fails MeshMissing {}
+}
+
+// The limit is on all that's allocated, so it would catch a list's spare room too. It leaves 5% for
+// the allocator's rounding, and some for one edit's scratch memory.
+test "an edited tree keeps no more memory than its size" {
+  set_time_limit(120s)
+  built = cubes(2000)
+  edits = [17_000, 1100, 70].map(count => List.filled_by(count, i => Change.add(slot(i))))
+  size = edited(built, edits).size_in_bytes()
+  kept = tasks.isolated(limits: tasks.Limits { memory: 60 * size * 105 / 100 + 5_000_000 }, () => {
+    List.filled_by(60, _ => edited(built, edits)).sum(tree => tree.size_in_bytes())
+  })
+
+  expect kept == 60 * size
+}
+
+fn edited(take tree: Tree, edits: [List<Change>]) -> Tree {
+  for changes in edits { tree.apply(changes, plenty) }
+  tree
+}
+
+// This is README.md's recipe.
+test "a fresh build can keep every number, by stand-ins for removed and far parts" {
+  var plan = Plan(2000)
+  far = Bounds { low: [3.4e38, 0.0, 0.0], high: [3.4e38, 0.0, 0.0] }
+  plan.apply(first_edit() + [:add(far), :add(slot(9)), :remove(2002)])
+
+  var parts = copy plan.boxes
+  for number in [5, 2001, 2002] { parts[number] = parts[number - 1] }
+  var fresh = Tree(parts, citybox.budget_for(parts.size, 3))
+  fresh.apply([:remove(5), :place(2001, far), :remove(2002)], fresh.budget_for_edits(3))
+  expect_parts(fresh, plan.tree.in_region(everywhere).sorted())
+  expect fresh.in_region(far) == [2001]
+  expect fresh.apply([:add(slot(9)), :place(5, slot(5))], plenty) == [2003]
 }
