@@ -301,3 +301,27 @@ test "a fresh build can keep every number, by stand-ins for removed and far part
   expect fresh.in_region(far) == [2001]
   expect fresh.apply([:add(slot(9)), :place(5, slot(5))], plenty) == [2003]
 }
+
+test "placed parts tie if their hits both round to a t of 0" {
+  var tree = cubes(0)
+  tree.apply(
+    [2e-200, 1e-200].map(x => Change.add(Bounds { low: [x, 0.0, 0.0], high: [x, 1.0, 1.0] })),
+    plenty,
+  )
+  expect tree.pick(Ray([0.0; 3], [1e200, 0.0, 0.0]), _ => 0.0) == Hit { part: 0, t: 0.0 }
+}
+
+test "a ray visits few nodes, however many small edits there have been" {
+  var tree = cubes(0)
+  for i in 0..3000 {
+    tree.apply([:add(slot(i * 7 % 3000))], plenty)
+    expect tree.effort([down_at(14.5)]).nodes_visited <= 12
+  }
+}
+
+test "removing placed parts gives their memory back" {
+  var tree = cubes(0)
+  tree.apply(List.filled_by(3000, i => Change.add(slot(i))), plenty)
+  for left in reverse 0..3000 { tree.apply([:remove(left)], tree.budget_for_edits(left)) }
+  expect_parts(tree, [])
+}
