@@ -1,5 +1,5 @@
 # citybox
-A Stet package that stores a city model's bounding boxes in a few bits per side, and searches them without unpacking the tree. Four million parts fit in 22 MB, where their plain boxes take 192 MB, and a pick takes under a microsecond.
+A Stet package that stores a city model's bounding boxes in a few bits per side, and searches them without unpacking the tree. Four million parts fit in 22 MB, where their plain boxes take 192 MB, and a pick takes under a microsecond. Parts can then be added, moved and removed, without the boxes that the tree was built from.
 
 Boxes are rounded outward, so a search returns *candidates*: every part that it truly touches, and some that it only comes near. You set a memory budget and give some sample sight lines, and the bits go where they prevent the most needless visits.
 
@@ -33,16 +33,74 @@ fn main() {
 | `Ray(origin, direction, reach)` | Makes the ray origin + t × direction, for t from 0 to `reach`, which is infinite by default. `Ray.between(from, to)` makes a segment. |
 | `tree.along_ray(ray)`, `tree.in_region(bounds)` | List the candidates, each once and in no particular order. Touching a face counts. |
 | `tree.pick(ray, part => …)` | Finds the nearest true hit. Your function tests a candidate's real shape, and returns its t or none. |
-| `tree.each_part((part, box) => …)`, `tree.decoded_boxes()` | Give the decoded boxes. |
+| `tree.each_part((part, box) => …)`, `tree.decoded_boxes()` | Give the decoded boxes. The list is indexed by number, and a removed part has lows of +infinity and highs of -infinity there. |
+| `tree.apply(changes, budget_bytes)` | Makes an edit, as below, and returns the numbers of the parts that it added. |
+| `tree.budget_for_edits(changed_count)` | Gives a budget that's always enough, if at most that many parts have ever been added, placed or removed. |
 | `tree.size_in_bytes()`, `tree.part_count()`, `tree.effort(rays)` | Say how large the tree is, and how many nodes and candidates some rays cost. |
 
 For a demo on a made-up city, run `stet build demo/main.stet -o tmp/demo && tmp/demo`.
+
+## Editing
+```stet
+import city/citybox { Bounds, Ray, Tree }
+
+fn cube_at(x: F64) -> Bounds { Bounds { low: [x, 0.0, 0.0], high: [x + 1.0, 1.0, 1.0] } }
+
+fn main() {
+  var tree = Tree([cube_at(0.0), cube_at(2.0), cube_at(4.0)], citybox.budget_for(3, bits: 3))
+  budget = tree.budget_for_edits(changed_count: 1000)
+  street = Ray([-1.0, 0.5, 0.5], [1.0, 0.0, 0.0], reach: 10.0)
+
+  added = tree.apply([:place(0, cube_at(50.0)), :remove(1), :add(cube_at(6.0))], budget)
+  Console.print("{added}")  // [3]
+  Console.print("{tree.along_ray(street).sorted()}")  // [2, 3]
+
+  // Placing a removed part brings it back.
+  tree.apply([:place(1, cube_at(2.0))], budget)
+  Console.print("{tree.along_ray(street).sorted()}")  // [1, 2, 3]
+}
+```
+
+Changes take effect in order, and may name a part more than once. An added part gets the next number that the tree has never used, and no other number changes. A new box may lie anywhere, and is kept exactly. A part that no edit has named keeps its decoded box.
+
+An edit happens whole or not at all. It fails at its first faulty change, with that change's position from 0:
+1. `:no_such_part(position)`, if the number was never given out, or it's being removed and is already gone.
+2. Otherwise `:bad_box(position)`, if the box is inside out or not finite.
+
+If none is faulty, it fails with `:budget_too_small(least)` unless the whole tree would fit the budget afterward. `budget_for_edits` is always enough. It's the size as built, plus 4,096 bytes, one bit for each part of the build, and 100 bytes for each part that has ever changed, however often.
+
+### What edits cost
+These are for the surveyed city below, whose four million parts built in 0.24 s on the same four cores of a shared Intel Xeon. Each edit moves a run of consecutive parts by (30, 20, 0), and the runs are spread evenly through the list. To repeat them, run `stet build bench/edit_costs.stet -o tmp/costs && tmp/costs`.
+
+| Edits | Parts in each | MB | Mean edit, ms | Slowest, ms | Pick, µs | Ray, µs | Region, µs |
+|-:|-:|-:|-:|-:|-:|-:|-:|
+| 0 | | 22.0 | | | 0.8 | 0.7 | 0.7 |
+| 1 | 1,000 | 22.6 | 0.4 | 0.4 | 0.9 | 0.8 | 0.8 |
+| 100 | 1,000 | 29.3 | 2.1 | 23 | 1.1 | 1.0 | 0.9 |
+| 100,000 | 1 | 29.3 | 0.004 | 23 | 1.4 | 1.3 | 1.2 |
+| 1,000 | 1,000 | 90.2 | 3.8 | 300 | 1.9 | 1.9 | 1.6 |
+| 1 | 4,026,298 | 295.2 | 2,700 | 2,700 | 4.7 | 5.2 | 3.9 |
+
+- After the hundred edits, moving one of those runs again takes about a hundredth of a build's time. Searches take 1.3 to 1.6 times as long as before any edit, and list slightly fewer candidates than a fresh build's. test/editing.sh checks this.
+- Most edits only sort their own parts. Now and then one sorts all that have been added or placed, which is the slowest edit above.
+- An added or placed part takes about 68 bytes, and up to 100 once it's been moved again. Removing a part of the build takes only its bit.
+- An edit needs up to about 300 bytes of scratch memory for each part that it sorts. That's outside the budget.
+
+### When to build afresh
+Build again once about one part in forty has been added or placed, or many have been removed. By then the edits have made the tree a third larger and searches up to twice as slow, and a removed part still takes its room and its time in the packed tree.
+
+A build numbers parts by their positions, so to keep the numbers:
+1. List a box for every number that's been given out, even if the last ones were removed. Use your own boxes, since decoded ones get looser with each build.
+2. Give each removed part a stand-in, such as a copy of the box next to it in the list. Do the same for any far part, which a build may refuse.
+3. Build, and then in one edit remove the removed parts and place the far ones. Those count as changed parts of the new tree.
 
 ## Far parts
 One grid spans the whole model. So a placeholder box at 3.4e38, or a ground plane out to 1e30, would make every search list every part, and a build refuses such a model by this rule:
 - A box's size is its longest side. The model's size is that of the box around all its parts, even if that's too long for an F64.
 - A *speck* is a part whose size is above 0 and under 2^-30 of the model's.
-- A build of more than 1,000 parts fails with `:far_part(number)` if more than half of them are specks. It names the part with the coordinate furthest from zero, or the lowest number in a tie. Remove that part, or cut it down to the site.
+- A build of more than 1,000 parts fails with `:far_part(number)` if more than half of them are specks. It names the part with the coordinate furthest from zero, or the lowest number in a tie. Remove that part, or cut it down to the site. An edit can add it afterward, since no edit is refused as far.
+
+The rule goes by distance from zero, and not from the site. So it can name a good part when the site is far from zero and the stray is at zero.
 
 A model of up to 1,000 parts, or one that's mostly points, isn't protected. Nor is one whose stray part is just within the limit, which can make a ray list tens of parts in place of one. Those still miss nothing.
 
@@ -99,38 +157,44 @@ The files are in core/, where build.stet runs the stages of a build.
 - **Precision** (waste.stet, budget.stet). Needless visits are counted for each node, axis and precision, and blended with an estimate from areas, whose faces are weighed by the ways that the lines run. A node is taken to be busier than its area predicts only as far as chance can't explain its lines. Where the lines reach too many nodes, a sample of them is followed. Extra bits are ranked by what they save, and the budget buys the top of that ranking.
 - **Format** (packed.stet, numbers.stet). The tree is one list of bytes. A leaf's part numbers are stored as differences, where that's smaller.
 - **Searches** (probe.stet, search.stet, pick.stet). A node's boxes are decoded and tested together, in vector lanes. Rays and regions go breadth first, and picks go nearest first.
-- **Proofs** (format.stet, rounding.stet, fields.stet, proofs/). These never run. `stet doc FILE --code` prints any other file without its proofs.
+- **Edits** (edits.stet, hidden.stet, layer.stet, neighbors.stet, plain_row.stet, beam.stet). The packed bytes never change. A bit hides each part of the build that's been moved or removed, and new boxes go in a few layers, which are trees of plain boxes with no grid. Each edit makes one layer, and merges into it those that are at most eight times as large.
+- **Proofs** (format.stet, rounding.stet, fields.stet, changes.stet, proofs/). These never run. `stet doc FILE --code` prints any other file without its proofs.
 
 ## What's proved
-These hold for any parts, budget and sight lines. They're about calls that return, so they don't rule out a panic. Nor do they say that a box is tight, or that a search lists few parts. The claims are in citybox.stet, laws.stet and core/specks.stet, and `stet prove` checks them.
+These hold for any parts, budget, sight lines and edits. They're about calls that return, so they don't rule out a panic. Nor do they say that a box is tight, or that a search lists few parts. The claims are in citybox.stet, laws.stet, core/specks.stet and core/edits.stet, and `stet prove` checks them.
 
 - **Refusals.** A build fails just when a part is bad, the budget is below `budget_for(part_count, 1)`, or over half of more than 1,000 parts are specks. It names the first bad part, or else that least budget, or else the first part that's furthest from zero. Telling whether a part is a speck is only tested.
-- **The budget.** `size_in_bytes()` is never over it, and the bits that are shared out cost no more than the spare bytes. The least budget is enough for any parts, since a full tree of any size fits it.
+- **The budget.** `size_in_bytes()` is never over the budget of the build, or else of the latest edit, and the bits that are shared out cost no more than the spare bytes. A build's least budget is enough for any parts, since a full tree of any size fits it.
 - **One leaf each.** The packed bytes list every part exactly once.
 - **Containment.** The box that those bytes give a part contains its original. That covers snapping to the grid, rounding at every level, and packing the offsets, links and part numbers.
 - **Shrinking.** For the same parts and sight lines, a larger budget keeps the tree's shape, takes no bit from any node, and never enlarges a part's box. Nor do more bits at any nodes of a tree.
-- **Regions.** `in_region` finds every part that a region touches.
-- **Rays, in part.** A ray is first turned into a *probe*, which has whole cells for its start and 32-bit paces. `along_ray` finds every part whose decoded box that probe meets in 64-bit arithmetic. So the 32-bit test's margin is enough, and its sums don't wrap for a real child. Making the probe is only tested.
+- **Regions.** `in_region` finds every part that a region touches, after any edits.
+- **Rays, in part.** A ray is first turned into a *probe*, which has whole cells for its start and 32-bit paces. `along_ray` finds every unedited part whose decoded box that probe meets in 64-bit arithmetic. So the 32-bit test's margin is enough, and its sums don't wrap for a real child. For added and placed parts the ray becomes a *beam*, in 64 bits, and `along_ray` finds every one whose box passes the beam's test. Making the probe and the beam is only tested.
 - **Picks, in part.** A hit's t is finite, and from 0 to the ray's reach, whatever your function returns.
+- **Whole edits.** An edit that fails leaves the tree identical. It fails if any change is faulty, and names the first one and its fault. Otherwise it can only fail by naming a budget above the one that it was given. That this is the least that would do is only tested.
+- **Edited parts.** After an edit, each part that it names has just the box of its last change, or is gone if that removed it. Every other part keeps its box, and no part is held twice. The added numbers are the next unused ones, in order.
 
 "The box that the bytes give" is defined by core/format.stet, which reads a field at a time. The vector code that decodes a node's boxes, links and part numbers is proved to agree with it.
 
 ## What's checked at run time
-A build panics if one of these is false, and the proofs above rely on that:
+A build or an edit panics if one of these is false, and the proofs above rely on that:
 - Each box is inside its parent's, before rounding. The proofs follow part numbers through the grouping, but not boxes.
 - The grid covers the model.
 - A leaf's numbers fit the model's width for them.
+- No part is in a new layer twice. The proofs don't follow parts through its sorting.
 
 Indexes and sums that the compiler can't prove safe are checked too, apart from the sums that decode a box and measure a ray's distance to it. Those also run on a node's unused lanes, where they may wrap.
 
 ## What's only tested
 The tests use generated models, and cities of two and four million parts.
-- **That a probe follows its ray,** and so that a ray misses nothing. Rays are compared with exact arithmetic on small models, for coordinates from the smallest F64 to the largest, and for rays from afar that slip in through each face at any slope. test/grazing.stet does the same on 200,000 parts, with rays that graze their corners.
+- **That a probe or a beam follows its ray,** and so that a ray misses nothing. Rays are compared with exact arithmetic on small models, for coordinates from the smallest F64 to the largest, and for rays from afar that slip in through each face at any slope. test/grazing.stet does the same on 200,000 parts, with rays that graze their corners.
 - **That a part is a speck just when the rule says so.** That includes measuring the model. Refusals are compared with exact arithmetic, for sizes on either side of the limit and at every scale.
-- **That a pick finds the nearest hit.** Picks use the proved decoding and ray test, but their own walk isn't proved. They're compared with trying every part, in exact arithmetic too, and from up to 2^1000 steps away.
-- **That a search lists no part twice,** and lists only parts whose decoded boxes it touches or grazes.
-- **The walk in `each_part` and `decoded_boxes`,** which is compared with a plain version.
-- **That builds and searches end without a panic.**
-- **That the header really takes 168 bytes,** which `size_in_bytes()` assumes.
+- **That a pick finds the nearest hit.** Picks use the proved decoding and ray test, but their own walks aren't proved. They're compared with trying every part, in exact arithmetic too, and from up to 2^1000 steps away.
+- **That a search lists no part twice,** never lists or offers a removed one, and lists only parts whose decoded boxes it touches or grazes.
+- **The walk in `each_part` and `decoded_boxes`,** which is compared with a plain version. After drawn edits, so are `part_count()` and the searches.
+- **That `budget_for_edits` is always enough,** and that the least budget which an edit names is enough, while one byte less isn't.
+- **That edits and the searches after them are quick,** and that far boxes don't slow them.
+- **That builds, edits and searches end without a panic.**
+- **That the header really takes 168 bytes,** and edits what they're charged for, which `size_in_bytes()` assumes.
 - **That a build's scratch memory grows with its parts plus its sight lines,** however they overlap.
 - **That the bits are well spent:** the budget is used up, sight lines reduce needless work, and on the three models above they cost at most 5% more candidates than none.
