@@ -113,15 +113,16 @@ pub fn Edits.apply(edit self, changes: [Change], built_size: Size, budget_bytes:
   if budget_bytes < least { fail :budget_too_small(least) }
 
   added = List.filled_by(outcome.next_number - @next_number, i => @next_number + i)
-  (@counts, @next_number) = (counts, outcome.next_number)
-  outcome.hide(edit @hidden, @built_count)
   merge.carry_out(edit @layers, outcome)
+  outcome.hide(edit @hidden, @built_count)
+  (@counts, @next_number) = (counts, outcome.next_number)
   added
 }
 
 // `latest` has the last box of each part that an edit names, or none if it ends up removed.
 data Outcome { latest: Map<Int, Bounds?> = Map(), next_number: Size }
 
+// Hides the parts of the build that the edit names.
 fn Outcome.hide(self, edit hidden: Hidden, built_count: Size) {
   claim hidden.size_in_bytes() == (old hidden).size_in_bytes()
   claim every number: Int {
@@ -134,6 +135,7 @@ fn Outcome.hide(self, edit hidden: Hidden, built_count: Size) {
   }
 }
 
+// Takes the parts that the edit names out of a layer.
 fn Outcome.vacate(self, edit one: Layer) {
   claim one.slot_count() == (old one).slot_count()
   claim every number: Int {
@@ -197,8 +199,8 @@ fn Edits.is_placed(self, number: Int) -> Bool { @layers.any(one => one.has(numbe
 fn Edits.counts_after(self, outcome: Outcome) -> Counts {
   var counts = @counts
   for number, latest in outcome.latest {
-    if @is_packed(number) { counts.packed -= 1 } else if @is_placed(number) { counts.placed -= 1 }
-
+    if @is_packed(number) { counts.packed -= 1 }
+    if @is_placed(number) { counts.placed -= 1 }
     if latest is not none { counts.placed += 1 }
   }
 
@@ -291,6 +293,8 @@ fn Merge.carry_out(self, edit layers: List<Layer>, outcome: Outcome) {
     }
   }
 
+  // This takes most of the time and memory, so it's done before anything changes.
+  fresh = if @loose.is_empty() { none } else { some(Layer(@loose)) }
   layers.truncate(@kept)
   for i in 0..@kept {
     invariant layers.size == @kept
@@ -307,7 +311,7 @@ fn Merge.carry_out(self, edit layers: List<Layer>, outcome: Outcome) {
     outcome.vacate(edit layers[i])
   }
 
-  if not @loose.is_empty() { layers.push(Layer(@loose)) }
+  if take fresh is some(one) { layers.push(one) }
   layers.shrink_to_fit()
 }
 
