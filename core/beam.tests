@@ -11,26 +11,28 @@ fn meets(ray: Ray, box: Bounds) -> Bool {
   mask != 0
 }
 
-// Returns a box that's larger by what a beam may miss it by.
-fn with_margin(box: Bounds, origin: Point) -> Bounds {
-  most = F64.max_value()
+// Whether a ray comes as near to a box as a beam may miss it by. It works at half the size, since a
+// box that reaches the largest F64 couldn't be widened.
+fn grazes(ray: Ray, box: Bounds) -> Bool {
+  origin = per_axis(axis => ray.origin[axis] / 2.0)
   distances = [0, 1, 2].flat_map(axis => {
-    [box.low[axis], box.high[axis]].map(x => (x / 2.0 - origin[axis] / 2.0).abs())
+    [box.low[axis], box.high[axis]].map(x => (x / 2.0 - origin[axis]).abs())
   })
 
-  slack = (distances.max() else 0.0).ldexp(-46) + 1e-306
-  Bounds {
-    low: per_axis(axis => (box.low[axis] - slack).nextafter(-most).clamp(-most, most)),
-    high: per_axis(axis => (box.high[axis] + slack).nextafter(most).clamp(-most, most)),
+  slack = (distances.max() else 0.0).ldexp(-47) + 0.5e-306
+  widened = Bounds {
+    low: per_axis(axis => (box.low[axis] / 2.0 - slack).nextafter(-F64.infinity())),
+    high: per_axis(axis => (box.high[axis] / 2.0 + slack).nextafter(F64.infinity())),
   }
+
+  exact.ray_touches(
+    Ray(origin, ray.direction, max(ray.reach / 2.0, min(ray.reach, 5e-324))),
+    widened,
+  )
 }
 
 fn expect_exact(ray: Ray, box: Bounds) {
-  if meets(ray, box) {
-    expect exact.ray_touches(ray, with_margin(box, ray.origin))
-  } else {
-    expect not exact.ray_touches(ray, box)
-  }
+  if meets(ray, box) { expect grazes(ray, box) } else { expect not exact.ray_touches(ray, box) }
 }
 
 fn any_corner(edit rng: Rng, box: Bounds) -> Point {
@@ -107,4 +109,10 @@ test "a ray just above an endless plane misses it, and one along its face doesn'
   level = [1.0, 0.5, each(0.0, -0.0)]
   expect not meets(Ray([0.0, 0.0, 1e-9], level), plane)
   expect meets(Ray([0.0, 0.0, each(-1.0, 0.0)], level), plane)
+}
+
+test "a ray that slips off a face at the largest F64 only grazes the box" {
+  most = F64.max_value()
+  box = Bounds { low: [-most, -most, 0.0], high: [0.0, -1e308, 1.0] }
+  expect_exact(Ray([-most, 1.0, 0.5], [-1e-200, -9e307, 0.0], 3.0), box)
 }
