@@ -4,7 +4,7 @@
 There are none.
 
 ## Rules that must always hold
-1. A part's decoded box contains the latest box that I gave for it, in the build or in an edit.
+1. A part's decoded box contains the latest box that I gave for it, in the build or in an edit. That holds in 32-bit floats too: they contain the exact decoded box less the origin, so a low is rounded down and a high is rounded up.
 2. A ray or region search never misses a part that it truly touches. For a ray, that's from any distance and at any angle.
 3. Each part that's there is in the tree exactly once, after any edits, so no search reports it twice. A removed part is never listed, counted or offered to a pick.
 4. Extra precision never makes a part's decoded box larger, on any side. That covers more bits at any node, even a far ancestor of the part, and so a larger budget for the same parts and sight lines, however those are weighed, and it still holds after the same edits. Other sight lines may take bits from a node, and then its boxes can grow.
@@ -13,6 +13,8 @@ There are none.
 7. An edit happens whole or not at all. It fails just for its first faulty change, or else for too small a budget. After a failure, every answer, the size and the next number are as before.
 8. A part that no edit has named keeps its number and exactly its decoded box. No number is given out twice.
 9. This budget is always enough for an edit: the size as built, plus 4,096 bytes, one bit for each part of the build, and 100 bytes for each part that has ever been added, placed or removed.
+10. In the list of 32-bit floats, a part's six are always at six times its number, and none is a NaN.
+11. Asking for that list changes nothing in the tree: its size and every answer are as before.
 
 ## Other rules
 - Tuning has to keep picks, true hits, refusals and `budget_for`. Decoded boxes, false candidates, their order and the counts from `effort` follow the tree's layout, and may change with it.
@@ -27,6 +29,7 @@ There are none.
 - An edit with no changes leaves the tree as it is, and fails if that's over its budget.
 - The bits in the figure that's always enough are rounded up to a whole byte.
 - In the surveyed city, with a hundred runs of 1,000 parts moved, moving a run again takes on average at most a twentieth of a build. Searches take at most twice as long as before, and list at most 10% more candidates than a fresh build's. bench/editing.stet has the limits.
+- The list of 32-bit floats takes at most 1 MB beyond its own 24 bytes for each number, in the surveyed city. A zero in it may have either sign.
 - A region may be infinite. One that's inside out or has a NaN fails with `BadRegion`.
 - A ray fails with `BadRay` unless its origin and direction are finite and its reach is at least 0. One with a zero direction is a single point.
 - In a pick, the lowest part number wins a tie, and a t that's infinite, or isn't from 0 to the ray's reach, is a miss.
