@@ -1,5 +1,5 @@
-// Decides whether a ray touches a box, and whether a part is a speck, in big integers with no
-// rounding at all.
+// Decides whether a ray touches a box, whether a part is a speck and which F32s a difference lies
+// between, in big integers with no rounding at all.
 import big { Integer }
 import ./geometry { Bounds, Point, Ray }
 
@@ -80,4 +80,23 @@ fn size_around(boxes: [Bounds]) -> Integer {
   }
 
   longest
+}
+
+// Whether these are a box's lows less an origin, each rounded down to the next F32, and then its
+// highs less that origin, each rounded up.
+pub fn is_rounded_outward(floats: [F32], box: Bounds, origin: Point) -> Bool {
+  floats.size == 6 and [0, 1, 2].all(axis => {
+    (low, high) = (floats[axis], floats[3 + axis])
+    to_low = scaled(box.low[axis]).sub(scaled(origin[axis]))
+    to_high = scaled(box.high[axis]).sub(scaled(origin[axis]))
+    order_of(low, to_low) <= 0
+      and order_of(low.nextafter(F32.infinity()), to_low) > 0
+      and order_of(high, to_high) >= 0
+      and order_of(high.nextafter(-F32.infinity()), to_high) < 0
+  })
+}
+
+fn order_of(x: F32, difference: Integer) -> Int {
+  if x.is_nan() { panic("a float is NaN") }
+  if x.is_finite() { scaled(F64(x)).compare(difference) } else if x > 0.0 { 1 } else { -1 }
 }

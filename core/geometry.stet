@@ -64,6 +64,18 @@ pub fn Ray.between(from: Point, to: Point) -> Ray fails BadRay {
   Ray(from, per_axis(axis => to[axis] - from[axis]), 1.0)
 }
 
+// The nearest F64 to a length, and what that leaves out. These are in the order of the lengths.
+pub type Length = (F64, F64)
+
+// The length is negative if `high` is below `low`. If it's too long for an F64, the two are
+// opposite infinities.
+pub fn length_between(low: F64, high: F64) -> Length {
+  // With the larger term first, nothing after the sum is rounded.
+  (large, small) = if high.abs() >= low.abs() { (high, -low) } else { (-low, high) }
+  sum = large + small
+  (sum, small - (sum - large))
+}
+
 pub type Axis = Int where 0 <= it < 3
 
 pub inline fn per_axis<T>(value: fn(Axis) -> T) -> [T; 3] { [value(0), value(1), value(2)] }

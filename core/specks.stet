@@ -3,7 +3,7 @@
 // A box's size is its longest side. A speck is a part whose size is above 0 and under 2^-30 of the
 // model's, which makes it smaller than a cell. Sizes are compared exactly.
 import parallel
-import ./geometry { Bounds, greater, per_axis }
+import ./geometry { Bounds, Length, greater, length_between, per_axis }
 
 // A model may have this many parts, whatever their sizes. It's quick to search even in full.
 const few_parts = 1000
@@ -11,16 +11,6 @@ const few_parts = 1000
 const specks_across = F64(1 << 30)
 
 const parts_per_job = 16_384
-
-// The nearest F64 to a length, and what that leaves out. These are in the order of the lengths.
-type Length = (F64, F64)
-
-fn length_between(low: F64, high: F64) -> Length {
-  // With the larger term first, nothing after the sum is rounded.
-  (large, small) = if high.abs() >= low.abs() { (high, -low) } else { (-low, high) }
-  sum = large + small
-  (sum, small - (sum - large))
-}
 
 fn size_of(box: Bounds) -> Length {
   [x, y, z] = per_axis(axis => length_between(box.low[axis], box.high[axis]))
