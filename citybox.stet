@@ -15,6 +15,7 @@ import ./core/build { grouped, header_size, packed_within }
 import ./core/bundles { Bundle }
 import ./core/changes { last_change }
 import ./core/edits { Edits }
+import ./core/floats
 import ./core/format { Entry }
 import ./core/geometry
 import ./core/grid { Grid }
@@ -193,6 +194,29 @@ pub fn Tree.decoded_boxes(self) -> List<Bounds> {
   var boxes = List.filled(@next_number(), geometry.empty)
   @each_part((number, box) => { boxes[number] = box })
   boxes
+}
+
+pub data BadOrigin {}
+
+BadOrigin is Shown {
+  fn text(self) -> Text { "the origin has a coordinate that isn't finite" }
+}
+
+// Returns the decoded boxes as a graphics card takes them, measured from `origin`. Part n's six
+// floats start at 6n, and are its low x, y and z and then its high ones. They're rounded outward.
+// A removed part has lows of +infinity and highs of -infinity.
+pub fn Tree.decoded_floats(self, origin: Point) -> List<F32> fails BadOrigin {
+  claim succeeds == every x in origin { -F64.max_value() <= x <= F64.max_value() }
+  claim if succeeds { result.size == 6 * @next_number() }
+
+  if not origin.all(x => x.is_finite()) { fail BadOrigin {} }
+
+  var sides = List.filled_by(6 * @next_number(), at => floats.empty[at % 6])
+  @each_part((number, box) => {
+    for at, side in floats.sides_from(origin, box) { sides[6 * number + at] = side }
+  })
+
+  sides
 }
 
 pub data BadRegion {}

@@ -2,8 +2,16 @@
 // boxes, so that it still contains its part.
 import ./geometry { Bounds, Point, length_between, per_axis }
 
+// The sides of the box that has no points, from any origin.
+pub const empty = [far, far, far, -far, -far, -far]
+const far = F32.infinity()
+
 // Returns a finite box's lows and then its highs, each less a finite origin.
 pub inline fn sides_from(origin: Point, box: Bounds) -> [F32; 6] {
+  claim if box.is_finite() and origin.all(x => x.is_finite()) {
+    every side in result { not side.is_nan() }
+  }
+
   low = per_axis(axis => rounded_down(origin[axis], box.low[axis]))
 
   // Subtracting from zero, unlike negating, never gives -0.
@@ -17,5 +25,5 @@ inline fn rounded_down(from: F64, to: F64) -> F32 {
   (difference, left_out) = length_between(from, to)
   nearest = F32(difference)
   is_above = F64(nearest) > difference or (F64(nearest) == difference and left_out < 0.0)
-  if is_above { nearest.nextafter(-F32.infinity()) } else { nearest }
+  if is_above { nearest.nextafter(-far) } else { nearest }
 }

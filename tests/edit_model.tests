@@ -117,6 +117,20 @@ fn check_parts(tree: Tree, model: Model, built: Tree) {
   expect walked.sorted() == there and tree.part_count() == there.size
 }
 
+fn check_floats(edit rng: Rng, terrain: Terrain, tree: Tree, model: Model) {
+  origin = samples.point(edit rng, if rng.chance(0.7) { terrain } else { :extreme })
+  (floats, decoded) = (tree.decoded_floats(origin), tree.decoded_boxes())
+  expect floats.size == 6 * model.boxes.size
+  for number, latest in model.boxes {
+    sides = floats[6 * number..6 * number + 6]
+    if latest is none {
+      expect sides == List.filled(3, F32.infinity()) + List.filled(3, -F32.infinity())
+    } else {
+      expect exact.is_rounded_outward(sides, decoded[number], origin)
+    }
+  }
+}
+
 fn check_searches(edit rng: Rng, terrain: Terrain, tree: Tree, model: Model) {
   decoded = tree.decoded_boxes()
   there = model.numbers_where(_ => true)
@@ -146,6 +160,19 @@ test "a tree agrees with a plain list, through any edits" (seed: u32, count: u8)
     check_parts(tree, model, built)
     check_searches(edit rng, terrain, tree, model)
   }
+}
+
+test "after any edits, each part's floats are its decoded box rounded outward" (seed: u32) {
+  var rng = random.new(seed)
+  terrain = Terrain.all[rng.below(Terrain.all.size)]
+  parts = samples.boxes(edit rng, terrain, rng.below(100))
+  built = Tree(parts, citybox.budget_for(parts.size, 1 + rng.below(8)))
+  var tree = copy built, model = Model { boxes: parts.map(part => some(part)) }
+  for _ in 0..rng.below(6) {
+    make_edit(edit tree, edit model, any_edit(edit rng, terrain, model), built)
+  }
+
+  check_floats(edit rng, terrain, tree, model)
 }
 
 // On the lattice there are many ties, between parts as they were built and parts that were placed.
