@@ -34,6 +34,7 @@ fn main() {
 | `tree.along_ray(ray)`, `tree.in_region(bounds)` | List the candidates, each once and in no particular order. Touching a face counts. |
 | `tree.pick(ray, part => …)` | Finds the nearest true hit. Your function tests a candidate's real shape, and returns its t or none. |
 | `tree.each_part((part, box) => …)`, `tree.decoded_boxes()` | Give the decoded boxes. The list is indexed by number, and a removed part has lows of +infinity and highs of -infinity there. |
+| `tree.decoded_floats(origin)` | Gives the decoded boxes in 32-bit floats, for drawing, as below. |
 | `tree.apply(changes, budget_bytes)` | Makes an edit, as below, and returns the numbers of the parts that it added. |
 | `tree.budget_for_edits(changed_count)` | Gives a budget that's always enough, if at most that many parts have ever been added, placed or removed. |
 | `tree.size_in_bytes()`, `tree.part_count()`, `tree.effort(rays)` | Say how large the tree is, and how many nodes and candidates some rays cost. |
@@ -93,6 +94,35 @@ A build numbers parts by their positions, so to keep the numbers:
 1. List a box for every number that's been given out, even if the last ones were removed. Use your own boxes, since decoded ones get looser with each build.
 2. Give each removed part a stand-in, such as a copy of the box next to it in the list. Do the same for any far part, which a build may refuse.
 3. Build, and then in one edit remove the removed parts and place the far ones. Those count as changed parts of the new tree.
+
+## Drawing
+`tree.decoded_floats(origin)` gives the decoded boxes as a graphics card takes them: one flat list of 32-bit floats, measured from a point that you choose.
+
+```stet
+import city/citybox { Bounds, Tree }
+
+fn main() {
+  parts = [
+    Bounds { low: [512_000.0, 5_403_000.0, 40.0], high: [512_001.0, 5_403_008.0, 43.0] },
+    Bounds { low: [512_020.0, 5_403_000.0, 40.0], high: [512_021.0, 5_403_008.0, 43.5] },
+  ]
+
+  var tree = Tree(parts, citybox.budget_for(parts.size, bits: 8))
+  origin = [512_000.0, 5_403_000.0, 40.0]
+  Console.print("{tree.decoded_floats(origin)}")  // [0, 0, 0, 1, 8, 3, 20, 0, 0, 21, 8, 3.5]
+
+  tree.apply([:remove(0)], tree.budget_for_edits(changed_count: 1))
+  Console.print("{tree.decoded_floats(origin)[..6]}")
+  // [Infinity, Infinity, Infinity, -Infinity, -Infinity, -Infinity]
+}
+```
+
+- There are six floats for each number that the tree has given out, and part n's start at position 6n. They're its low x, y and z and then its high ones, each less the origin's coordinate, after any edits. A removed part has lows of +infinity and highs of -infinity.
+- A difference that a 32-bit float can hold is exact. Otherwise a low is rounded down to the next float and a high is rounded up, so the box still contains its part. Beyond the largest float, the next is infinity. None is a NaN.
+- Choose an origin near the site. Floats are half a millimeter apart at 5 km from it, and half a meter apart at 5,000 km.
+- It fails with `BadOrigin` if the origin has a NaN or an infinity, and for no other reason. It changes nothing in the tree.
+
+For the four million parts of the surveyed city below, the call takes 0.2 s on one core of a shared Intel Xeon. The list is 97 MB, and the call needs under 1 MB beyond that. To repeat this, run `stet build test/drawing.stet -o tmp/drawing && tmp/drawing`.
 
 ## Far parts
 One grid spans the whole model. So a placeholder box at 3.4e38, or a ground plane out to 1e30, would make every search list every part, and a build refuses such a model by this rule:
@@ -158,10 +188,11 @@ The files are in core/, where build.stet runs the stages of a build.
 - **Format** (packed.stet, numbers.stet). The tree is one list of bytes. A leaf's part numbers are stored as differences, where that's smaller.
 - **Searches** (probe.stet, search.stet, pick.stet). A node's boxes are decoded and tested together, in vector lanes. Rays and regions go breadth first, and picks go nearest first.
 - **Edits** (edits.stet, hidden.stet, layer.stet, neighbors.stet, plain_row.stet, beam.stet). The packed bytes never change. A bit hides each part of the build that's been moved or removed, and new boxes go in a few layers, which are trees of plain boxes with no grid. Each edit makes one layer, and merges into it those that are at most eight times as large.
+- **Floats** (floats.stet). A side less the origin is worked out exactly, as two F64s, and then rounded outward once.
 - **Proofs** (format.stet, rounding.stet, fields.stet, changes.stet, proofs/). These never run. `stet doc FILE --code` prints any other file without its proofs.
 
 ## What's proved
-These hold for any parts, budget, sight lines and edits. They're about calls that return, so they don't rule out a panic. Nor do they say that a box is tight, or that a search lists few parts. The claims are in citybox.stet, laws.stet, core/specks.stet and core/edits.stet, and `stet prove` checks them.
+These hold for any parts, budget, sight lines and edits. They're about calls that return, so they don't rule out a panic. Nor do they say that a box is tight, or that a search lists few parts. The claims are in citybox.stet, laws.stet, core/specks.stet, core/edits.stet and core/floats.stet, and `stet prove` checks them.
 
 - **Refusals.** A build fails just when a part is bad, the budget is below `budget_for(part_count, 1)`, or over half of more than 1,000 parts are specks. It names the first bad part, or else that least budget, or else the first part that's furthest from zero. Telling whether a part is a speck is only tested.
 - **The budget.** `size_in_bytes()` is never over the budget of the build, or else of the latest edit, and the bits that are shared out cost no more than the spare bytes. A build's least budget is enough for any parts, since a full tree of any size fits it.
@@ -173,6 +204,7 @@ These hold for any parts, budget, sight lines and edits. They're about calls tha
 - **Picks, in part.** A hit's t is finite, and from 0 to the ray's reach, whatever your function returns.
 - **Whole edits.** An edit that fails leaves the tree identical. It fails if any change is faulty, and names the first one and its fault. Otherwise it can only fail by naming a budget above the one that it was given. That this is the least that would do is only tested.
 - **Edited parts.** After an edit, each part that it names has just the box of its last change, or is gone if that removed it. Every other part keeps its box, and no part is held twice. The added numbers are the next unused ones, in order.
+- **Floats, in part.** `decoded_floats` fails just when its origin isn't finite, and otherwise gives six floats for each number. Converting a finite box never gives a NaN. Which box goes where, and how it's rounded, are only tested.
 
 "The box that the bytes give" is defined by core/format.stet, which reads a field at a time. The vector code that decodes a node's boxes, links and part numbers is proved to agree with it.
 
@@ -192,6 +224,7 @@ The tests use generated models, and cities of two and four million parts.
 - **That a pick finds the nearest hit.** Picks use the proved decoding and ray test, but their own walks aren't proved. They're compared with trying every part, in exact arithmetic too, and from up to 2^1000 steps away.
 - **That a search lists no part twice,** never lists or offers a removed one, and lists only parts whose decoded boxes it touches or grazes.
 - **The walk in `each_part` and `decoded_boxes`,** which is compared with a plain version. After drawn edits, so are `part_count()` and the searches.
+- **That `decoded_floats` has each part's decoded box at six times its number, rounded outward by less than a step.** It's compared with exact arithmetic after drawn edits, for boxes and origins from the smallest F64 to the largest. test/drawing.stet checks the surveyed city's floats, and the call's memory.
 - **That `budget_for_edits` is always enough,** and that the least budget which an edit names is enough, while one byte less isn't.
 - **That edits and the searches after them are quick,** and that far boxes don't slow them.
 - **That builds, edits and searches end without a panic.**
