@@ -192,21 +192,23 @@ The files are in core/, where build.stet runs the stages of a build.
 - **Proofs** (format.stet, rounding.stet, fields.stet, changes.stet, proofs/). These never run. `stet doc FILE --code` prints any other file without its proofs.
 
 ## What's proved
-These hold for any parts, budget, sight lines and edits. They're about calls that return, so they don't rule out a panic. Nor do they say that a box is tight, or that a search lists few parts. The claims are in citybox.stet, laws.stet, core/specks.stet, core/edits.stet and core/floats.stet, and `stet prove` checks them.
+These hold for any parts, budget, sight lines and edits. They're about calls that return, so they don't rule out a panic. Nor do they say that a box is tight, or that a search lists few parts. The main claims are in citybox.stet and laws.stet, and `stet prove` checks them.
+
+The rules about parts and their boxes are proved of what the tree stores. Reading that out by `each_part`, `decoded_boxes` or `decoded_floats` is only tested. So is that a search never lists a part twice, or lists a removed one.
 
 - **Refusals.** A build fails just when a part is bad, the budget is below `budget_for(part_count, 1)`, or over half of more than 1,000 parts are specks. It names the first bad part, or else that least budget, or else the first part that's furthest from zero. Telling whether a part is a speck is only tested.
-- **The budget.** `size_in_bytes()` is never over the budget of the build, or else of the latest edit, and the bits that are shared out cost no more than the spare bytes. A build's least budget is enough for any parts, since a full tree of any size fits it.
-- **One leaf each.** The packed bytes list every part exactly once.
-- **Containment.** The box that those bytes give a part contains its original. That covers snapping to the grid, rounding at every level, and packing the offsets, links and part numbers.
-- **Shrinking.** For the same parts and sight lines, a larger budget keeps the tree's shape, takes no bit from any node, and never enlarges a part's box. Nor do more bits at any nodes of a tree.
+- **The budget.** `size_in_bytes()` is never over the budget of the build, or else of the latest edit that succeeded. That it matches the memory which the tree really asks for is only tested.
+- **One leaf each.** A build stores every part exactly once.
+- **Containment.** The box that a build stores for a part contains its original.
+- **Shrinking.** For the same parts and sight lines, a larger budget keeps the tree's shape, takes no bit from any node, and never enlarges a part's box. Giving any nodes more bits never enlarges one either.
 - **Regions.** `in_region` finds every part that a region touches, after any edits.
-- **Rays, in part.** A ray is first turned into a *probe*, which has whole cells for its start and 32-bit paces. `along_ray` finds every unedited part whose decoded box that probe meets in 64-bit arithmetic. So the 32-bit test's margin is enough, and its sums don't wrap for a real child. For added and placed parts the ray becomes a *beam*, in 64 bits, and `along_ray` finds every one whose box passes the beam's test. Making the probe and the beam is only tested.
-- **Picks, in part.** A hit's t is finite, and from 0 to the ray's reach, whatever your function returns.
-- **Whole edits.** An edit that fails leaves the tree identical. It fails if any change is faulty, and names the first one and its fault. Otherwise it can only fail by naming a budget above the one that it was given. That this is the least that would do is only tested.
-- **Edited parts.** After an edit, each part that it names has just the box of its last change, or is gone if that removed it. Every other part keeps its box, and no part is held twice. The added numbers are the next unused ones, in order.
-- **Floats, in part.** `decoded_floats` fails just when its origin isn't finite, and otherwise gives six floats for each number. Converting a finite box never gives a NaN. Which box goes where, and how it's rounded, are only tested.
+- **Rays, in part.** `along_ray` first converts your ray to a form of its own, called a *probe* for built parts and a *beam* for added or placed ones. It finds every part whose box that converted ray meets. The conversion is only tested, and so it isn't proved that your own ray misses nothing.
+- **Picks, in part.** A hit's t is finite, and from 0 to the ray's reach, whatever your function returns. That a pick finds a hit, and the nearest one, is only tested.
+- **Whole edits.** An edit that fails leaves the tree identical. It fails if any change is faulty, and names the first one and its fault. Otherwise it can only fail by asking for a larger budget than it was given. That it succeeds with that budget, or with `budget_for_edits`, is only tested.
+- **Edited parts.** After an edit, each part that it names has just the box of its last change, or is gone if that removed it. Every other part keeps its box. The added numbers are the next unused ones, in order. No part is stored twice, which rests on a check in every edit that adds or places one.
+- **Floats, in part.** `decoded_floats` fails just when its origin isn't finite, and otherwise gives six floats for each number. What those floats are is only tested: their positions, their rounding, and that the list has no NaN. Of that last rule, it's only proved that converting one finite box gives none.
 
-"The box that the bytes give" is defined by core/format.stet, which reads a field at a time. The vector code that decodes a node's boxes, links and part numbers is proved to agree with it.
+What a build "stores" is what core/format.stet reads from its packed bytes, a field at a time. The faster code that decodes a node for a search is proved to agree with it.
 
 ## What's checked at run time
 A build or an edit panics if one of these is false, and the proofs above rely on that:
@@ -224,7 +226,7 @@ The tests use generated models, and cities of two and four million parts.
 - **That a pick finds the nearest hit.** Picks use the proved decoding and ray test, but their own walks aren't proved. They're compared with trying every part, in exact arithmetic too, and from up to 2^1000 steps away.
 - **That a search lists no part twice,** never lists or offers a removed one, and lists only parts whose decoded boxes it touches or grazes.
 - **The walk in `each_part` and `decoded_boxes`,** which is compared with a plain version. After drawn edits, so are `part_count()` and the searches.
-- **That `decoded_floats` has each part's decoded box at six times its number, rounded outward by less than a step.** It's compared with exact arithmetic after drawn edits, for boxes and origins from the smallest F64 to the largest. test/drawing.stet checks the surveyed city's floats, and the call's memory.
+- **That `decoded_floats` has each part's decoded box at six times its number, rounded outward by less than a step, with no NaN.** It's compared with exact arithmetic after drawn edits, for boxes and origins from the smallest F64 to the largest. test/drawing.stet checks the surveyed city's floats, and the call's memory.
 - **That `budget_for_edits` is always enough,** and that the least budget which an edit names is enough, while one byte less isn't.
 - **That edits and the searches after them are quick,** and that far boxes don't slow them.
 - **That builds, edits and searches end without a panic.**
