@@ -4,6 +4,7 @@
 import citybox { Bounds, Hit, Ray, Tree }
 import random
 import ../demo/city { entry_into }
+import ./measure { limit, seconds_for }
 import ./town { Town, drag_run }
 
 const run_count = 100
@@ -112,17 +113,4 @@ fn compare_answers(searches: [Batch], edited: Plan, fresh: Plan) {
   }
 }
 
-fn seconds_for<E>(work: fn() -> Int fails E) -> F64 fails E {
-  start = Clock.monotonic()
-
-  // Using the result keeps the work from being optimized away.
-  if work() < 0 { panic("a count is negative") }
-  (Clock.monotonic() - start).float_seconds()
-}
-
 fn ms(seconds: F64) -> Text { "{(1000.0 * seconds).to_fixed(1)} ms" }
-
-fn limit(name: Str, figure: F64, most: F64) {
-  Console.print("{name}: {figure.to_fixed(3)}")
-  if figure > most { panic("a figure is over its limit") }
-}

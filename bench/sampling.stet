@@ -1,9 +1,9 @@
 // Checks what sample sight lines do to the candidates of other lines, which are drawn the same way.
 // It prints each figure, and fails at the first that's over its limit. test/sampling.sh runs it.
-import citybox { Bits, Bounds, Point, Ray, Tree }
-import math { tau }
+import citybox { Bits, Bounds, Ray, Tree }
 import random { Rng }
 import ../demo/city { City }
+import ./scatter { any_line, heading, point_in, scattered }
 import ./town { Town }
 
 const line_count = 100_000
@@ -75,36 +75,9 @@ fn street_trial(name: Str, city: City, spread: F64) -> Trial {
 
 fn check_scattered_cubes(edit rng: Rng) {
   site = Bounds { low: [0.0; 3], high: [1000.0; 3] }
-  cubes = scattered_cubes(edit rng, 1_000_000, site)
+  cubes = scattered(edit rng, 1_000_000, site, [1.0; 3])
   trial = Trial("scattered cubes", cubes, () => any_line(edit rng, site))
   trial.check_harmless([189.0, 69.2, 18.7, 5.1])
-}
-
-fn scattered_cubes(edit rng: Rng, count: Size, site: Bounds) -> List<Bounds> {
-  List.filled_by(count, _ => {
-    [x, y, z] = point_in(edit rng, site)
-    Bounds { low: [x, y, z], high: [x + 1.0, y + 1.0, z + 1.0] }
-  })
-}
-
-fn point_in(edit rng: Rng, site: Bounds) -> Point {
-  var point = site.low
-  for axis in 0..3 {
-    point[axis] += rng.float() * (site.high[axis] - site.low[axis])
-  }
-
-  point
-}
-
-// Returns a line of 300 m that starts anywhere in a site, and points any way.
-fn any_line(edit rng: Rng, site: Bounds) -> Ray {
-  Ray(point_in(edit rng, site), heading(edit rng, 2.0 * rng.float() - 1.0), reach: 300.0)
-}
-
-// Returns a direction of length 1 that rises at this rate.
-fn heading(edit rng: Rng, rise: F64) -> Point {
-  (turn, level) = (rng.float() * tau, (1.0 - rise * rise).sqrt())
-  [turn.cos() * level, turn.sin() * level, rise]
 }
 
 // The ways to look over a whole site.
@@ -138,7 +111,7 @@ fn ratio_on_any_site(edit rng: Rng) -> F64 {
   parts = match rng.below(3) {
     0 => Town((part_count / town.parts_per_plot).isqrt()).boxes
     1 => City(part_count).boxes
-    else => scattered_cubes(edit rng, part_count, Bounds { low: [0.0; 3], high: [600.0; 3] })
+    else => scattered(edit rng, part_count, Bounds { low: [0.0; 3], high: [600.0; 3] }, [1.0; 3])
   }
 
   var site = parts[0]
