@@ -1,4 +1,5 @@
 // What the benchmarks that have limits share.
+import citybox { Bounds, Ray, Tree }
 
 // Prints a figure, and panics if it's over its limit.
 pub fn limit(name: Str, figure: F64, most: F64) {
@@ -12,4 +13,23 @@ pub fn seconds_for<E>(work: fn() -> Int fails E) -> F64 fails E {
   // Using the result keeps the work from being optimized away.
   if work() < 0 { panic("a count is negative") }
   (Clock.monotonic() - start).float_seconds()
+}
+
+// The limits are for any draw, so a benchmark takes a seed as its argument.
+pub fn seed() -> Int {
+  [given] = Env.args() else return 1
+  given.to_int() else panic("the seed isn't a number")
+}
+
+// These two are means for a line.
+pub fn nodes(tree: Tree, lines: [Ray]) -> F64 {
+  F64(tree.effort(lines).nodes_visited) / F64(lines.size)
+}
+
+pub fn candidates(tree: Tree, lines: [Ray]) -> F64 {
+  F64(tree.effort(lines).candidates) / F64(lines.size)
+}
+
+pub fn at_three_bits(parts: [Bounds], samples: [Ray] = []) -> Tree {
+  Tree(parts, citybox.budget_for(parts.size, 3), samples)
 }

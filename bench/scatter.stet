@@ -1,4 +1,5 @@
 // Draws points, boxes and lines that are spread evenly through a site. Lengths are in meters.
+import arrays
 import citybox { Bounds, Point, Ray }
 import math { tau }
 import random { Rng }
@@ -23,11 +24,31 @@ pub fn point_in(edit rng: Rng, site: Bounds) -> Point {
 
 // Returns a line of 300 m that starts anywhere in a site, and points any way.
 pub fn any_line(edit rng: Rng, site: Bounds) -> Ray {
-  Ray(point_in(edit rng, site), heading(edit rng, 2.0 * rng.float() - 1.0), reach: 300.0)
+  Ray(point_in(edit rng, site), any_heading(edit rng), reach: 300.0)
 }
 
 // Returns a direction of length 1 that rises at this rate.
 pub fn heading(edit rng: Rng, rise: F64) -> Point {
   (turn, level) = (rng.float() * tau, (1.0 - rise * rise).sqrt())
   [turn.cos() * level, turn.sin() * level, rise]
+}
+
+pub fn any_heading(edit rng: Rng) -> Point { heading(edit rng, 2.0 * rng.float() - 1.0) }
+
+// Returns a number whose logarithm is drawn evenly.
+pub fn any_scale(edit rng: Rng, least: F64, most: F64) -> F64 {
+  least * (most / least).pow(rng.float())
+}
+
+// Returns segments that come straight down to the middles of drawn parts.
+pub fn lines_down_to(edit rng: Rng, parts: [Bounds], height_for: fn(Bounds) -> F64) -> List<Ray> {
+  List.filled_by(2000, _ => {
+    part = parts[rng.below(parts.size)]
+    [x, y, z] = middle_of(part)
+    Ray.between([x, y, z + height_for(part)], [x, y, z])
+  })
+}
+
+pub fn middle_of(box: Bounds) -> Point {
+  arrays.map([0, 1, 2], axis => (box.low[axis] + box.high[axis]) / 2.0)
 }
