@@ -4,17 +4,78 @@ import arrays
 import citybox { Bounds, Ray, Tree }
 import random { Rng }
 import ./measure { at_three_bits, candidates, limit, nodes, seconds_for }
-import ./scatter { any_heading, any_line, any_scale, box_at, lines_down_to, point_in, scattered }
+import ./scatter {
+  any_group, any_heading, any_line, any_scale, box_at, lines_down_to, point_in, scattered,
+}
 import ./town { Town }
 
 fn main() {
   var rng = random.new(measure.seed())
+  check_any_orders(edit rng)
   town = Town(80)
   lines = List.filled_by(5000, _ => town.sight_line(edit rng))
   check_shuffled_houses(edit rng, town, lines)
   check_interleaved_houses(edit rng, town, lines)
   check_thinning_cubes(edit rng)
   check_far_cubes(edit rng)
+}
+
+// Whatever the model, its worst order may only cost a few times the nodes of its best.
+fn check_any_orders(edit rng: Rng) {
+  ratios = List.filled_by(60, _ => {
+    groups = any_nested_groups(edit rng)
+    aimed_at = groups[if rng.chance(0.7) { 0 } else { rng.below(groups.size) }]
+    lines = lines_down_to(edit rng, aimed_at, _ => 1.0)
+    visits =
+      Order.all.map(order => nodes(Tree(order.list(edit rng, groups), Int.max_value()), lines))
+    (visits.max() else panic("there are orders")) / (visits.min() else panic("there are orders"))
+  })
+
+  limit(
+    "the worst order of a drawn model, against its best",
+    ratios.max() else panic("there are models"),
+    3.0,
+  )
+}
+
+// Returns a town or another crowd of parts, and then ever wider groups around it.
+fn any_nested_groups(edit rng: Rng) -> List<List<Bounds>> {
+  town = Town(rng.between(2, 16))
+  spot = town.boxes[0].low
+  var width = 100.0, groups: List<List<Bounds>> = [town.boxes]
+  if rng.chance(0.7) {
+    groups[0] = any_group(edit rng, spot, width, any_scale(edit rng, 5e3, 2e5))
+  }
+
+  for _ in 0..rng.between(1, 3) {
+    width *= any_scale(edit rng, 2.0, 50.0)
+    groups.push(any_group(edit rng, spot, width, any_scale(edit rng, 100.0, 2e5)))
+  }
+
+  groups
+}
+
+// The ways to list some groups of parts.
+type Order = tidy | shuffled | each_shuffled | interleaved | interleaved_with_shuffled
+
+fn Order.list(self, edit rng: Rng, groups: [List<Bounds>]) -> List<Bounds> {
+  match self {
+    :tidy => groups.flatten()
+    :shuffled => shuffled(edit rng, groups.flatten())
+    :each_shuffled => groups.flat_map(group => shuffled(edit rng, group))
+    :interleaved => interleaved(groups)
+    :interleaved_with_shuffled =>
+      interleaved(groups[..1] + groups[1..].map(group => shuffled(edit rng, group)))
+  }
+}
+
+// Spreads each group evenly through one list, in its own order.
+fn interleaved(groups: [List<Bounds>]) -> List<Bounds> {
+  places = groups.flat_map(group => {
+    List.filled_by(group.size, i => (F64(i) / F64(group.size), group[i]))
+  })
+
+  places.sorted_by(place => place.0).map(place => place.1)
 }
 
 // Returns houses that are scattered over a square around the surveyed city.
