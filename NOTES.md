@@ -23,6 +23,7 @@ There are none.
 - The budget counts the bytes that the tree asks for, with a fixed 168 for its header. The allocator may round each of its lists up to a whole page.
 - A build uses all but at most 5 bytes of its budget, until every node has 8 bits per side. It may get there with less than `budget_for(part_count, 8)`.
 - The bits in `budget_for` measure a plain tree, with whole part numbers. What the real tree saves goes to precision, so the order of the parts affects their decoded boxes.
+- A poor order may cost precision, build time and scratch memory, but a search visits about as many nodes in any order. There's no promise for every model. bench/ordering.stet has the limits.
 - A tree may have no parts.
 - A part that's been added or placed has exactly its latest box as its decoded box.
 - An edit's least budget is the size that it leaves the tree at. That can go down as well as up, and depends on the edits before it.

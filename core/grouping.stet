@@ -4,7 +4,7 @@ import ./bundles { Bundle, parts_in, parts_in_all }
 import ./cluster { Cluster }
 import ./cut
 import ./hierarchy { Foliage, Hierarchy, Sprout, items_in }
-import ./item { Item, Sides, parts_of, summarize }
+import ./item { Item, Sides, Summary, parts_of, summarize }
 import ./model { Model }
 import ./numbers
 import ./packed { head_size, link_size }
@@ -26,6 +26,12 @@ const smallest_bundled_set = 512
 
 // A bundle is opened once it has this share of its set's area, since it would blur any cut.
 const loose_share: F32 = 0.4
+
+// A cut is blurred if more than one part in this many, and a few besides, are where its halves
+// overlap. The bundles that are over about an eighth of that overlap's length are then opened.
+const parts_per_blurred = 8
+const few_blurred = 1024
+const bundles_across_overlap = 8
 
 // Whether the bytes for some parts are no more than full twigs and leaves would take, with a branch
 // for each twig but the first. It counts in bits, and each leaf may waste 7 after its numbers.
@@ -98,29 +104,21 @@ fn cluster_of(model: Model, edit items: [Item], cheap_cuts: Int) -> Cluster {
     return cluster else twig(model, items, set.box, leaves)
   }
 
-  // If few bundles would be left, all are opened, so that a long list is only copied once. With an
-  // area of 0, every bundle is loose.
-  var loose_area = loose_share * set.box.area()
-  size_if_opened = opened_size(items, loose_area)
-  if set.part_count < smallest_bundled_set or size_if_opened > set.part_count / 4 {
-    loose_area = 0.0
-  }
-
-  must_open = has_bundles and (loose_area == 0.0 or size_if_opened > items.size)
-  cheap = if cheap_cuts > 0 and not must_open { cut.cheaply(edit items, set.box) } else { none }
-  if has_bundles and cheap is none {
-    var opened = open(model, items, if must_open { loose_area } else { 0.0 })
-    return cluster_of(model, edit opened, cheap_cuts)
-  }
-
-  halves = cheap else cut.evenly(edit items, set.box)
+  step = next_step(edit items, set, cheap_cuts)
   proof item.reordered_parts(items, old items)
+  at = match step {
+    :cut(at) => at
+    :open(limit) => {
+      var opened = open(model, items, limit)
+      return cluster_of(model, edit opened, cheap_cuts)
+    }
+  }
 
   // The same reasoning holds on both sides of the cut.
-  proof item.has_no_bundles(items[..halves.at])
-  proof item.has_no_bundles(items[halves.at..])
-  prove parts_of(items) == parts_of(items[..halves.at]) + parts_of(items[halves.at..])
-  pair_of(model, edit items, halves.at, cheap_cuts - 1)
+  proof item.has_no_bundles(items[..at])
+  proof item.has_no_bundles(items[at..])
+  prove parts_of(items) == parts_of(items[..at]) + parts_of(items[at..])
+  pair_of(model, edit items, at, cheap_cuts - 1)
 }
 
 // Groups the items on each side of a cut, at the same time.
@@ -145,31 +143,93 @@ fn pair_of(model: Model, edit items: [Item], at: Size, cheap_cuts: Int) -> Clust
   Cluster.pair(both.remove(0), second)
 }
 
-inline fn is_loose(item: Item, loose_area: F32) -> Bool {
-  item.count() > 1 and item.sides.area() > loose_area
+// The items have been cut in two at a position, or else some bundles have to be opened first.
+type Step = cut(Size) | open(Limit)
+
+fn next_step(edit items: [Item], set: Summary, cheap_cuts: Int) -> Step {
+  claim is_permutation(items, old items)
+  claim if cheap_cuts <= 0 and result is :cut(at) {
+    items.size >= set.part_count
+      and 0 < at < items.size
+      and if items.size > fan_out * fan_out { at % (fan_out * fan_out) == 0 }
+  }
+
+  if items.size >= set.part_count {
+    cheap = if cheap_cuts > 0 { cut.cheaply(edit items, set.box) } else { none }
+    return :cut((cheap else cut.evenly(edit items, set.box)).at)
+  }
+
+  if cheap_cuts <= 0 or set.part_count < smallest_bundled_set { return :open(no_bundles) }
+  if opening(items, set, Limit { area: loose_share * set.box.area() }) is some(step) { return step }
+
+  halves = cut.cheaply(edit items, set.box) else return :open(no_bundles)
+  limit = limit_if_blurred(items, set, halves.at) else return :cut(halves.at)
+  opening(items, set, limit) else :cut(halves.at)
 }
 
-spec fn size_when_opened(items: [Item], loose_area: F32) -> Int {
-  items.sum(item => if is_loose(item, loose_area) { item.count() } else { 1 })
+// Returns the step that opens the loose bundles, if there are any. If few bundles would be left,
+// all are opened, so that a long list is only copied once.
+fn opening(items: [Item], set: Summary, limit: Limit) -> Step? {
+  size = opened_size(items, limit)
+  if size > set.part_count / 4 { return :open(no_bundles) }
+  if size > items.size { :open(limit) } else { none }
 }
 
-simd fn opened_size(items: [Item], loose_area: F32) -> Int {
-  claim result == size_when_opened(items, loose_area)
+// A bundle may be small for its set, and still reach from the outskirts into a crowd of parts. If a
+// cut left it with the outskirts, each search of the crowd would have to visit both halves. So an
+// overlap is measured by its parts, and not by its area.
+simd fn limit_if_blurred(items: [Item], set: Summary, at: Size) -> Limit? {
+  overlap = around_bundles(items[..at]).shared_with(around_bundles(items[at..]))
+  blurred = items.sum(item => {
+    if item.sides.shared_with(overlap).is_empty() { 0 } else { item.count() }
+  })
 
-  items.sum(item => if is_loose(item, loose_area) { item.count() } else { 1 })
+  if blurred <= set.part_count / parts_per_blurred + few_blurred { return none }
+
+  // It's rounded down, so that an overlap which shrinks a little doesn't cost another opening.
+  length = 1 << (u64(overlap.longest()).bit_width() - 1)
+  Limit { length: length / bundles_across_overlap }
+}
+
+inline fn around_bundles(items: [Item]) -> Sides {
+  var box = item.nothing
+  for one in items {
+    if one.count() > 1 { box = box.union(one.sides) }
+  }
+
+  box
+}
+
+// A bundle is loose if its area or its longest side is over the limit.
+data Limit { area: F32 = F32.infinity(), length: Int = Int.max_value() }
+
+const no_bundles = Limit { area: 0.0 }
+
+inline fn is_loose(item: Item, limit: Limit) -> Bool {
+  item.count() > 1 and (item.sides.area() > limit.area or item.sides.longest() > limit.length)
+}
+
+spec fn size_when_opened(items: [Item], limit: Limit) -> Int {
+  items.sum(item => if is_loose(item, limit) { item.count() } else { 1 })
+}
+
+simd fn opened_size(items: [Item], limit: Limit) -> Int {
+  claim result == size_when_opened(items, limit)
+
+  items.sum(item => if is_loose(item, limit) { item.count() } else { 1 })
 }
 
 // Replaces each loose bundle with its parts.
-fn open(model: Model, items: [Item], loose_area: F32) -> List<Item> {
+fn open(model: Model, items: [Item], limit: Limit) -> List<Item> {
   claim parts_of(result) == parts_of(items)
 
   var bounds: List<Int> = [0]
   for job in 0..items.size.ceil_div(items_per_job) {
     invariant every k in 0..job {
-      bounds[k + 1] == bounds[k] + size_when_opened(items.chunk_up_to(k, items_per_job), loose_area)
+      bounds[k + 1] == bounds[k] + size_when_opened(items.chunk_up_to(k, items_per_job), limit)
     }
 
-    bounds.push(bounds[job] + opened_size(items.chunk_up_to(job, items_per_job), loose_area))
+    bounds.push(bounds[job] + opened_size(items.chunk_up_to(job, items_per_job), limit))
   }
 
   var opened = List.filled(bounds[bounds.size - 1], Item.blank())
@@ -178,24 +238,24 @@ fn open(model: Model, items: [Item], loose_area: F32) -> List<Item> {
       == parts_of(items[..min(job * items_per_job, items.size)])
 
     spec before = opened
-    open_into(edit out, model, items.chunk_up_to(job, items_per_job), loose_area)
+    open_into(edit out, model, items.chunk_up_to(job, items_per_job), limit)
     prove opened[..bounds[job + 1]] == before[..bounds[job]] + out
   })
 
   opened
 }
 
-simd fn open_into(edit out: [Item], model: Model, items: [Item], loose_area: F32) {
-  proved require out.size == size_when_opened(items, loose_area)
+simd fn open_into(edit out: [Item], model: Model, items: [Item], limit: Limit) {
+  proved require out.size == size_when_opened(items, limit)
 
   claim parts_of(out) == parts_of(items)
 
   var at = 0
   for i, item in items {
-    invariant at == size_when_opened(items[..i], loose_area)
+    invariant at == size_when_opened(items[..i], limit)
     invariant at <= out.size and parts_of(out[..at]) == parts_of(items[..i])
 
-    if not is_loose(item, loose_area) {
+    if not is_loose(item, limit) {
       out[at] = item
       at += 1
       continue

@@ -93,6 +93,21 @@ test "bundles that can't be told apart are opened" {
   expect leaves_of(rods).sum(leaf => leaf.size) == rods.size
 }
 
+test "a crowd stays together, though strays around it are mixed into the list" {
+  var rng = random.new(1), parts = List<Bounds>()
+  for i in 0..16_384 {
+    parts.push(plate(500_000 + i % 128 * 200, 500_000 + i / 128 * 200, 100))
+    if i % 20 == 0 {
+      parts.push(plate(rng.below(1_000_000), rng.below(1_000_000), 100))
+    }
+  }
+
+  model = samples.model(each(parts, shuffled(parts)))
+  middle = model.grid.covering(plate(512_800, 512_800, 100))
+  expect samples.hierarchy(model, :compact).branches.count(branch => branch.box.contains(middle))
+    <= 6
+}
+
 test "roads are set apart at the root" {
   roads = List.filled_by(8, i => {
     var road = plate(0, 0, 1_300_000)

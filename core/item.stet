@@ -22,6 +22,15 @@ pub inline fn Sides.union(self, other: Sides) -> Sides {
   Sides { lanes }
 }
 
+// The result is empty if the boxes don't overlap.
+pub inline fn Sides.shared_with(self, other: Sides) -> Sides {
+  var lanes = [Side(0); 8]
+  for k in 0..8 { lanes[k] = max(@lanes[k], other.lanes[k]) }
+  Sides { lanes }
+}
+
+pub inline fn Sides.is_empty(self) -> Bool { min(@length(0), min(@length(1), @length(2))) <= 0 }
+
 pub inline fn Sides.low(self, axis: Axis) -> Int { @lanes[axis] }
 pub inline fn Sides.high(self, axis: Axis) -> Int { -Int(@lanes[4 + axis]) }
 pub inline fn Sides.length(self, axis: Axis) -> Int { @high(axis) - @low(axis) + 1 }
