@@ -1,0 +1,41 @@
+// Checks that a finely modeled object in a large site can be searched, with no samples of its own.
+// It prints each figure, and fails at the first that's over its limit. test/layouts.sh runs it.
+import arrays
+import citybox { Ray }
+import random { Rng }
+import ./measure { at_three_bits, candidates, limit }
+import ./scatter { box_at, lattice, point_in }
+import ./town { Town }
+
+fn main() {
+  var rng = random.new(measure.seed())
+  town = Town(80)
+  check_machine(edit rng, town, Machine { row_size: 100, step: 0.02, side: 0.005 })
+  check_machine(edit rng, town, Machine { row_size: 40, step: 0.02, side: 0.005 })
+  check_machine(edit rng, town, Machine { row_size: 100, step: 0.1, side: 0.02 })
+}
+
+// A block of cubes in the surveyed city, whose corners are `step` apart.
+data Machine { row_size: Size, step: F64, side: F64 }
+
+fn check_machine(edit rng: Rng, town: Town, machine: Machine) {
+  corner = [514_000.0, 5_405_000.0, 400.0]
+  parts = town.boxes + lattice(corner, [machine.row_size; 3], machine.step, machine.side)
+  width = F64(machine.row_size) * machine.step
+  lines = List.filled_by(2000, _ => {
+    [from, to] = arrays.map([513_990.0, 514_000.0 + width], x => {
+      point_in(edit rng, box_at([x, corner[1], corner[2]], [0.0, width, width]))
+    })
+
+    Ray.between(from, to)
+  })
+
+  city_lines = List.filled_by(100_000, _ => town.sight_line(edit rng))
+  for count in [0, 100_000] {
+    tree = at_three_bits(parts, List.filled_by(count, _ => town.sight_line(edit rng)))
+    name = "a machine of {width} m, {count} samples"
+    limit("{name}, candidates through it", candidates(tree, lines), 100.0)
+    limit("{name}, at its last cube", F64(tree.in_region(parts[parts.size - 1]).size), 100.0)
+    limit("{name}, in the city", candidates(tree, city_lines), 7.2)
+  }
+}
