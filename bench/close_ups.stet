@@ -1,18 +1,49 @@
 // Checks that a finely modeled object in a large site can be searched, with no samples of its own.
 // It prints each figure, and fails at the first that's over its limit. test/layouts.sh runs it.
 import arrays
-import citybox { Ray }
+import citybox { Ray, Tree }
 import random { Rng }
 import ./measure { at_three_bits, candidates, limit }
-import ./scatter { box_at, lattice, point_in }
+import ./scatter {
+  any_group, any_heading, any_line, any_scale, any_site, box_around, box_at, lattice, middle_of,
+  point_in,
+}
 import ./town { Town }
 
 fn main() {
   var rng = random.new(measure.seed())
+  ratios = List.filled_by(60, _ => ratio_for_any_object(edit rng))
+  limit(
+    "the worst drawn object, against itself alone",
+    ratios.max() else panic("there are objects"),
+    3.0,
+  )
+
   town = Town(80)
   check_machine(edit rng, town, Machine { row_size: 100, step: 0.02, side: 0.005 })
   check_machine(edit rng, town, Machine { row_size: 40, step: 0.02, side: 0.005 })
   check_machine(edit rng, town, Machine { row_size: 100, step: 0.1, side: 0.02 })
+}
+
+// A line in a small object may meet a couple of leaves, whose parts are all candidates.
+const few_candidates = 32.0
+
+// Draws a site, an object anywhere in it, and samples of none, all or one spot of the site. Returns
+// how the object's candidates at 3 bits compare with those that it has alone, on the least budget.
+fn ratio_for_any_object(edit rng: Rng) -> F64 {
+  site = any_site(edit rng)
+  whole = box_around(site)
+  width = any_scale(edit rng, 0.1, 20.0)
+  object = any_group(edit rng, point_in(edit rng, whole), width, any_scale(edit rng, 1e3, 3e5))
+  lines = List.filled_by(1000, _ => {
+    Ray(middle_of(object[rng.below(object.size)]), any_heading(edit rng), reach: width)
+  })
+
+  viewed = if rng.chance(0.5) { whole } else { box_at(point_in(edit rng, whole), [10.0; 3]) }
+  samples = List.filled_by(10_000 * rng.below(3), _ => any_line(edit rng, viewed))
+  alone = Tree(object, citybox.budget_for(object.size, 1))
+  candidates(at_three_bits(site + object, samples), lines)
+    / (candidates(alone, lines) + few_candidates)
 }
 
 // A block of cubes in the surveyed city, whose corners are `step` apart.

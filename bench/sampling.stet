@@ -3,7 +3,7 @@
 import citybox { Bits, Bounds, Ray, Tree }
 import random { Rng }
 import ../demo/city { City }
-import ./scatter { any_line, heading, point_in, scattered }
+import ./scatter { any_line, any_site, box_around, heading, point_in, scattered }
 import ./town { Town }
 
 const line_count = 100_000
@@ -107,15 +107,8 @@ fn check_any_sites(edit rng: Rng) {
 // Draws a model, a way to look at it, a number of samples and a budget. Returns how many times as
 // many candidates those samples give as none do.
 fn ratio_on_any_site(edit rng: Rng) -> F64 {
-  part_count = rng.between(100_000, 500_000)
-  parts = match rng.below(3) {
-    0 => Town((part_count / town.parts_per_plot).isqrt()).boxes
-    1 => City(part_count).boxes
-    else => scattered(edit rng, part_count, Bounds { low: [0.0; 3], high: [600.0; 3] }, [1.0; 3])
-  }
-
-  var site = parts[0]
-  for part in parts { site = site.union(part) }
+  parts = any_site(edit rng)
+  site = box_around(parts)
   view = View.all[rng.below(View.all.size)]
   trial = Trial("a drawn site", parts, () => view.line(edit rng, site))
   bits = Bits(rng.between(1, 4))

@@ -1,8 +1,10 @@
-// Draws points, boxes and lines that are spread evenly through a site. Lengths are in meters.
+// Draws models, and the points, boxes and lines in them. Lengths are in meters.
 import arrays
 import citybox { Bounds, Point, Ray }
 import math { tau }
 import random { Rng }
+import ../demo/city { City }
+import ./town { Town }
 
 pub fn box_at(corner: Point, size: Point) -> Bounds {
   Bounds { low: corner, high: [corner[0] + size[0], corner[1] + size[1], corner[2] + size[2]] }
@@ -71,4 +73,20 @@ pub fn any_group(edit rng: Rng, spot: Point, width: F64, count: F64) -> List<Bou
   side = step * [0.0, 0.01, 0.5][rng.below(3)]
   cells = lattice(corner, [row, row, if is_sheet { 1 } else { row }], step, step)
   cells.map(cell => box_at(point_in(edit rng, cell), [side; 3]))
+}
+
+// Returns some of the surveyed city or of the demo's, or scattered cubes.
+pub fn any_site(edit rng: Rng) -> List<Bounds> {
+  part_count = rng.between(100_000, 500_000)
+  match rng.below(3) {
+    0 => Town((part_count / town.parts_per_plot).isqrt()).boxes
+    1 => City(part_count).boxes
+    else => scattered(edit rng, part_count, box_at([0.0; 3], [600.0; 3]), [1.0; 3])
+  }
+}
+
+pub fn box_around(parts: [Bounds]) -> Bounds {
+  var box = parts[0]
+  for part in parts { box = box.union(part) }
+  box
 }
