@@ -20,6 +20,7 @@ There are none.
 - Tuning has to keep picks, true hits, refusals and `budget_for`. Decoded boxes, false candidates, their order and the counts from `effort` follow the tree's layout, and may change with it.
 - The rule for a far part compares sizes exactly, with no rounding. A side from -1e-20 to 2^30 is longer than 2^30.
 - Samples that are drawn like the searches, over the whole site, may cost at most 5% more candidates than no samples, on the three models in README.md's table. There's no such promise for other models. Samples of one district have to go on helping there, and a build with no samples mustn't get worse. bench/sampling.stet has the limits.
+- A finely modeled object has to be searchable at 3 bits with no samples of its own, whatever else was sampled. So samples can't take every bit from the rest of a model. bench/close_ups.stet has the limits.
 - The budget counts the bytes that the tree asks for, with a fixed 168 for its header. The allocator may round each of its lists up to a whole page.
 - A build uses all but at most 5 bytes of its budget, until every node has 8 bits per side. It may get there with less than `budget_for(part_count, 8)`.
 - The bits in `budget_for` measure a plain tree, with whole part numbers. What the real tree saves goes to precision, so the order of the parts affects their decoded boxes.

@@ -59,7 +59,7 @@ fn check_demo_city() {
   street_trial("the demo's city", city, spread: 1.0).check_harmless([26.5, 10.9, 6.0, 4.5])
 
   center = street_trial("the demo's central quarter", city, spread: 0.5)
-  _ = center.limit(1, 100_000, 4.1)
+  _ = center.limit(1, 100_000, 4.5)
   _ = center.limit(3, 100_000, 3.9)
   _ = center.limit(3, 2000, 4.2)
 }

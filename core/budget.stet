@@ -1,6 +1,7 @@
 // Shares out a fixed number of bytes among the nodes, as bits for their children's offsets.
 part proofs/budget
 
+import arrays
 import parallel
 import ./geometry { Axis, greater, lesser, per_axis }
 import ./pairs { field_size, pairs_size }
@@ -59,6 +60,13 @@ pub inline fn Bid.new(curves: WasteCurves) -> Bid {
   }
 
   Bid { ranks: per_axis(axis => ranks_along(savings, axis)) }
+}
+
+// Returns the bid for savings that have been doubled this many times. Each doubling is two ranks.
+pub fn Bid.doubled(self, times: Size) -> Bid {
+  Bid {
+    ranks: per_axis(axis => arrays.map(@ranks[axis], rank => u8(min(Int(rank) + 2 * times, 255)))),
+  }
 }
 
 inline fn ranks_along(savings: [[F32; 4]; max_bits], axis: Axis) -> Ranks {

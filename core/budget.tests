@@ -22,6 +22,13 @@ test "a node gets a bit that only helps along with later ones" {
   expect allocate([bid_along_x(steady), bid_along_x(late)], [4, 4], 3) == [[0, 0, 0], [3, 0, 0]]
 }
 
+test "doubling a bid is like doubling its waste" {
+  times = each(0, 1, 5, 40)
+  doubled = bid_along_x(steady).doubled(times)
+  expect doubled.ranks[0]
+    == bid_along_x(arrays.map(steady, waste => waste * F32(1 << times))).ranks[0]
+}
+
 data RoughNode { levels: [[u8; 9]; 3], count: ChildCount }
 type RoughNodes = List<RoughNode> where it.size <= 4
 

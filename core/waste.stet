@@ -16,6 +16,7 @@ import ./model { Model }
 import ./probe { Probe, Windows }
 import ./row { ChildCount, Row, fan_out }
 import ./span { Ruler, max_bits }
+import ./zoom
 
 const precisions = max_bits + 1
 
@@ -82,6 +83,8 @@ pub fn estimate(tree: Hierarchy, model: Model, sight_lines: [Probe]) -> List<Bid
     for children in take below { traffic.append(children) }
   }
 
+  allow_for_zoom(tree, edit traffic, edit bids)
+
   var bounds: List<Int> = [0]
   for branch in tree.branches {
     bounds.push(bounds[bounds.size - 1] + branch.foliage.leaves.size)
@@ -94,6 +97,20 @@ pub fn estimate(tree: Hierarchy, model: Model, sight_lines: [Probe]) -> List<Bid
   })
 
   bids
+}
+
+// The branches have made their bids by now. The leaves will make theirs from their twigs' traffic.
+fn allow_for_zoom(tree: Hierarchy, edit traffic: [Traffic], edit bids: [Bid]) {
+  // A tiny branch may be rounded to many times its size, and only searches of its exact box count.
+  doublings = zoom.doublings(tree, i => {
+    traffic[i].share * tree.branches[i].box.area() / traffic[i].box.area()
+  })
+
+  for i, times in doublings {
+    if times == 0 { continue }
+    bids[i] = bids[i].doubled(times)
+    traffic[i].share = traffic[i].share.ldexp(times)
+  }
 }
 
 // A node's box at its tightest, the sight lines that reach that, and the share of all searches that

@@ -1,0 +1,32 @@
+import ./geometry { Bounds }
+import ./samples
+
+// This has a root, a few branches, and 32 twigs of 256 parts each.
+fn street() -> Hierarchy {
+  parts = List.filled_by(8192, i => {
+    Bounds { low: [F64(1000 * i), 0.0, 0.0], high: [F64(1000 * i + 500), 500.0, 500.0] }
+  })
+
+  samples.hierarchy(samples.model(parts), :full)
+}
+
+test "nothing gains if every part is as busy, however busy that is" {
+  tree = street()
+  counts = part_counts(tree)
+  per_part = each(1e-30, 1.0)
+  expect counts[0] == 8192
+  expect doublings(tree, i => per_part * F64(counts[i])).all(times => times == 0)
+}
+
+test "a quiet branch gains, with all that's under it and nothing else" {
+  tree = street()
+  counts = part_counts(tree)
+  quiet = tree.branches[..].find_last_where(branch => not branch.holds_leaves()) else 0
+  (first, count) = (tree.branches[quiet].first, tree.branches[quiet].count)
+  expect quiet > 0
+
+  // It has a thousandth of its share, which five doublings bring to between 1/40 and 1/20.
+  for i, times in doublings(tree, i => F64(counts[i]) / if i == quiet { 1000.0 } else { 1.0 }) {
+    expect times == if i == quiet or first <= i < first + count { 5 } else { 0 }
+  }
+}
