@@ -5,13 +5,17 @@ import citybox { Bounds, Change, Point, Ray, Tree }
 import random { Rng }
 import ../demo/city { entry_into }
 import ./measure { at_three_bits, limit, nodes }
-import ./scatter { box_at, lines_down_to }
+import ./scatter { any_heading, any_scale, box_at, lines_down_to, point_in }
 import ./town { Town }
 
 const bar_count = 100_000
 
 fn main() {
   var rng = random.new(measure.seed())
+  ratios = List.filled_by(100, _ => ratio_for_any_parts(edit rng))
+  worst = ratios.max() else panic("there are layouts")
+  limit("the worst drawn layout's nodes, against a build's", worst, 3.0)
+
   town = Town(80)
   for axis in 0..3 { check_cables(edit rng, town, axis) }
   check_centered_bars(edit rng)
@@ -24,6 +28,35 @@ fn with_added(take tree: Tree, parts: [Bounds], edit_count: Size = 1) -> Tree {
   }
 
   tree
+}
+
+// Returns how many times as many nodes a short line visits, if some parts are added and not built.
+fn ratio_for_any_parts(edit rng: Rng) -> F64 {
+  parts = any_parallel_parts(edit rng)
+  lines = List.filled_by(1000, _ => {
+    Ray(point_in(edit rng, parts[rng.below(parts.size)]), any_heading(edit rng), reach: 0.5)
+  })
+
+  nodes(with_added(at_three_bits([]), parts), lines) / nodes(Tree(parts, Int.max_value()), lines)
+}
+
+// Returns bars or plates that all lie one way. Their lengths are equal, spread evenly or mostly
+// short, and they share an end, share their middle or lie anywhere.
+fn any_parallel_parts(edit rng: Rng) -> List<Bounds> {
+  site = box_at([0.0; 3], arrays.map([0, 1, 2], _ => any_scale(edit rng, 5.0, 200.0)))
+  (odd_axis, are_bars) = (rng.below(3), rng.chance(0.7))
+  (longest, lengths, places) = (any_scale(edit rng, 0.1, 1.0), rng.below(3), rng.below(3))
+  List.filled_by(rng.between(3000, 50_000), _ => {
+    var part = box_at(point_in(edit rng, site), [0.001; 3])
+    for axis, room in site.high {
+      if (axis == odd_axis) != are_bars { continue }
+      length = room * longest * [1.0, rng.float(), any_scale(edit rng, 0.01, 1.0)][lengths]
+      start = (room - length) * [0.0, 0.5, rng.float()][places]
+      (part.low[axis], part.high[axis]) = (start, start + length)
+    }
+
+    part
+  })
 }
 
 // Returns a point among the cables, whose layout is turned so that its x runs along `axis`.
