@@ -31,6 +31,7 @@ There are none.
 - An edit with no changes leaves the tree as it is, and fails if that's over its budget.
 - The bits in the figure that's always enough are rounded up to a whole byte.
 - In the surveyed city, with a hundred runs of 1,000 parts moved, moving a run again takes on average at most a twentieth of a build. Searches take at most twice as long as before, and list at most 10% more candidates than a fresh build's. bench/editing.stet has the limits.
+- Unequal lengths make little difference to searches among added parts that lie one way. There's no promise for every layout. bench/added_bars.stet has the limits.
 - The list of 32-bit floats takes at most 1 MB beyond its own 24 bytes for each number, in the surveyed city. A zero in it may have either sign.
 - A region may be infinite. One that's inside out or has a NaN fails with `BadRegion`.
 - A ray fails with `BadRay` unless its origin and direction are finite and its reach is at least 0. One with a zero direction is a single point.

@@ -94,6 +94,33 @@ test "a ray visits few rows, though some parts are huge or far away" {
   }
 }
 
+test "a ray visits few rows among long bars, whether they're parallel or cross" {
+  var rng = random.new(1)
+  are_parallel = each(true, false)
+  bars = List.filled_by(8192, number => {
+    var box = cube(0.0, 0.0)
+    along = if are_parallel { 0 } else { number % 2 }
+    for axis, room in [1000.0, if are_parallel { 5.0 } else { 1000.0 }, 5.0] {
+      place = room * rng.float()
+      (box.low[axis], box.high[axis]) = if axis != along {
+        (place, place + 0.01)
+      } else if are_parallel {
+        (place / 2.0, room - rng.float() * room / 2.0)
+      } else {
+        (0.0, room)
+      }
+    }
+
+    Placed { number, box }
+  })
+
+  layer = Layer(bars)
+  var found = List<Int>()
+  visited =
+    bars[..100].sum(bar => layer.along(Beam(Ray(bar.box.low, [0.0, 0.0, 1.0], 1.0)), edit found))
+  expect visited <= 100 * 20
+}
+
 test "a layer holds nothing but what it's charged for" {
   expect samples.has_size(Layer { levels: [], numbers: [], by_number: [] }, 3 * list_size)
   expect samples.has_size(List<PlainRow>(), list_size) and samples.has_size(PlainRow {}, row_size)

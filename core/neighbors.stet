@@ -5,7 +5,7 @@
 // Cuts are chosen by rank, which far boxes can't skew. Those are all sent toward the end of the
 // list, so that few runs have one.
 import sorted
-import ./geometry { Axis, Bounds, greater }
+import ./geometry { Axis, Bounds, greater, per_axis }
 import ./row { fan_out }
 
 // Returns each position from 0 up to `count` once.
@@ -31,7 +31,7 @@ fn arrange(edit items: [Item], box_at: pure fn(Int) -> Bounds) {
   arrange(edit items[cut..], box_at)
 }
 
-// Where most of some boxes are, with room to spare, and the axis along which they vary most.
+// Where most of some boxes are, with room to spare, and the axis that parts them best.
 data Crowd { around: Bounds, axis: Axis }
 
 inline fn Crowd.key_of(self, box: Bounds) -> F64 {
@@ -49,14 +49,14 @@ fn crowd_of(items: [Item], box_at: pure fn(Int) -> Bounds) -> Crowd {
     sample[i] = box_at(items[i * items.size / sample_size].index)
   }
 
-  var crowd = Crowd { around: geometry.empty, axis: 0 }, widest = 0.0, length = 0.0
+  var crowd = Crowd { around: geometry.empty, axis: 0 }, widest = -F64.infinity(), length = 0.0
   for axis in 0..3 {
     lows = middle_half(i => sample[i].low[axis])
     highs = middle_half(i => sample[i].high[axis])
     (crowd.around.low[axis], crowd.around.high[axis]) = (lows.first, highs.last)
     length = greater(length, highs.last - lows.first)
-    spread = (lows.last - lows.first) + (highs.last - highs.first)
-    if spread > widest { (crowd.axis, widest) = (axis, spread) }
+    gap = gap_along(axis, sample, lows, highs)
+    if gap > widest { (crowd.axis, widest) = (axis, gap) }
   }
 
   for axis in 0..3 {
@@ -65,6 +65,27 @@ fn crowd_of(items: [Item], box_at: pure fn(Int) -> Bounds) -> Crowd {
   }
 
   crowd
+}
+
+// Returns how far the last boxes start after the first ones end. Long boxes may vary a lot along an
+// axis and still overlap, and then each half of a cut would be nearly as long as the whole.
+inline fn gap_along(axis: Axis, sample: [Bounds], lows: Stretch, highs: Stretch) -> F64 {
+  (gap, whole) = (lows.last - highs.first, highs.last - lows.first)
+
+  // Where bars cross, a cut still parts those that lie across it from the rest.
+  least = (whole + gap) / 8.0
+  if least > greater(gap, 0.0) and sample.count(box => lies_across(box, axis)) >= sample_size / 4 {
+    return least
+  }
+
+  // An overlap is a share of the whole, from 0 to -1, so that it doesn't favor a short axis.
+  if gap > 0.0 { gap } else if whole > 0.0 { gap / whole } else { -1.0 }
+}
+
+// The box is a bar or a plate that's thin along this axis.
+inline fn lies_across(box: Bounds, axis: Axis) -> Bool {
+  sides = per_axis(k => box.high[k] - box.low[k])
+  32.0 * sides[axis] < greater(sides[0], greater(sides[1], sides[2]))
 }
 
 data Stretch { first: F64, last: F64 }
