@@ -169,8 +169,30 @@ test "a far point or a huge ground plane is refused, and the furthest part is na
   expect at_three_bits(cubes(2000) + [plane]) fails :far_part(2000)
   expect at_three_bits(cubes(2000) + [spot(1e30), spot(0.0, -1e30)]) fails :far_part(2000)
   expect at_three_bits(cubes(2000) + [spot(1e30), spot(0.0, -2e30)]) fails :far_part(2001)
-  expect "{BuildError.far_part(2000)}"
-    == "part 2000 is too far out to search the rest: remove it, or cut it down to the site"
+}
+
+fn far_part_text(number: Int) -> Text {
+  "most parts are too small for a model this large: remove any stray or huge part (part {number} "
+    + "reaches furthest from zero, but may not be the one), or enlarge the tiny parts"
+}
+
+test "a refusal doesn't blame a good part for tiny ones, or for a stray at zero" {
+  points = List.filled_by(1001, i => {
+    point = [512_000.0 + F64(5 * i), 5_403_000.0, 240.0]
+    Bounds { low: point, high: point }
+  })
+
+  expect at_three_bits(points.map(point => widened(point, 1e-6))) fails :far_part(0)
+  expect "{BuildError.far_part(0)}" == far_part_text(0)
+  expect at_three_bits(points.map(point => widened(point, 1e-5))).part_count() == 1001
+
+  small = List.filled_by(2000, i => {
+    y = 5_403_000.0 + F64(i)
+    Bounds { low: [512_000.0, y, 0.0], high: [512_000.004, y + 0.004, 0.004] }
+  })
+
+  expect at_three_bits(small + [cube(0.0, 1.0)]) fails :far_part(1999)
+  expect "{BuildError.far_part(1999)}" == far_part_text(1999)
 }
 
 test "a part that's exactly 2^-30 of the model isn't a speck" {
