@@ -195,6 +195,29 @@ test "a refusal doesn't blame a good part for tiny ones, or for a stray at zero"
   expect "{BuildError.far_part(1999)}" == far_part_text(1999)
 }
 
+test "a refusal names a cure that works, and isn't sure of a part that's not at fault" (seed: u32) {
+  var rng = random.new(seed)
+  [x, y, z] = samples.point(edit rng, if rng.chance(0.7) { :surveyed } else { :local })
+  points = List.filled_by(1100, i => Bounds { low: [x + F64(i), y, z], high: [x + F64(i), y, z] })
+  good = points.map(point => widened(point, 1e-4))
+  stray = [spot(0.0), spot(-1e7), spot(0.0, 1e30), cube(-1e6, 1e6)][rng.below(4)]
+  (parts, cure) = each(
+    (points.map(point => widened(point, 1e-8)), "enlarge the tiny parts"),
+    (good + [stray], "remove any stray or huge part"),
+  )
+
+  expect blamed_in(good) is none
+
+  // A stray at zero is no stray if the site is there too.
+  blamed = blamed_in(parts)
+  expect blamed is not none or (parts.has(spot(0.0)) and x.abs() <= 100.0)
+  number = blamed else return
+  text = "{BuildError.far_part(number)}"
+  expect text.contains(cure)
+  expect text.contains("may not be the one")
+    or blamed_in(parts[..number] + parts[number + 1..]) is none
+}
+
 test "a part that's exactly 2^-30 of the model isn't a speck" {
   edge = F64(1 << 30)
   expect at_three_bits(cubes(2000) + [spot(edge)]).part_count() == 2001
