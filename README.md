@@ -128,9 +128,11 @@ For the four million parts of the surveyed city below, the call takes 0.2 s on o
 One grid spans the whole model. So a placeholder box at 3.4e38, or a ground plane out to 1e30, would make every search list every part, and a build refuses such a model by this rule:
 - A box's size is its longest side. The model's size is that of the box around all its parts, even if that's too long for an F64.
 - A *speck* is a part whose size is above 0 and under 2^-30 of the model's.
-- A build of more than 1,000 parts fails with `:far_part(number)` if more than half of them are specks. It names the part with the coordinate furthest from zero, or the lowest number in a tie. Remove that part, or cut it down to the site. An edit can add it afterward, since no edit is refused as far.
+- A build of more than 1,000 parts fails with `:far_part(number)` if more than half of them are specks. It names the part with the coordinate furthest from zero, or the lowest number in a tie.
 
-The rule goes by distance from zero, and not from the site. So it can name a good part when the site is far from zero and the stray is at zero.
+To cure it, remove any stray or huge part, or enlarge the tiny parts. An edit can add a stray afterward, since no edit is refused as far.
+
+The named part may not be at fault, since the rule goes by distance from zero, and not from the site. It's a good part when the site is far from zero and the stray is at zero. There may be no stray at all: points that are padded by a micrometer are specks on a site of 5 km.
 
 A model of up to 1,000 parts, or one that's mostly points, isn't protected. Nor is one whose stray part is just within the limit, which can make a ray list tens of parts in place of one. Those still miss nothing.
 

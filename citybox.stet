@@ -53,7 +53,9 @@ BuildError is Shown {
         "part {number} has a coordinate that isn't finite, or a low above its high"
       :budget_too_small(least) => "these parts need a budget of at least {least} bytes"
       :far_part(number) =>
-        "part {number} is too far out to search the rest: remove it, or cut it down to the site"
+        "most parts are too small for a model this large: remove any stray or huge part "
+          + "(part {number} reaches furthest from zero, but may not be the one), "
+          + "or enlarge the tiny parts"
     }
   }
 }

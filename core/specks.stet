@@ -69,7 +69,7 @@ pub spec fn is_first_furthest(parts: [Bounds], number: Int) -> Bool {
   }
 }
 
-// Returns the number of the part to blame, if most of many parts are specks.
+// Returns the number of the part that reaches furthest from zero, if most of many parts are specks.
 pub fn far_part(parts: [Bounds], model: Bounds) -> Size? {
   claim (result is not none) == are_mostly_specks(parts, model)
   claim if result is some(number) and parts.all(part => part.is_finite()) {
