@@ -71,7 +71,9 @@ An edit happens whole or not at all. It fails at its first faulty change, with t
 If none is faulty, it fails with `:budget_too_small(least)` unless the whole tree would fit the budget afterward. `budget_for_edits` is always enough. It's the size as built, plus 4,096 bytes, one bit for each part of the build, and 100 bytes for each part that has ever changed, however often.
 
 ### What edits cost
-These are for the surveyed city below, whose four million parts built in 0.24 s on the same four cores of a shared Intel Xeon. Each edit moves a run of consecutive parts by (30, 20, 0), and the runs are spread evenly through the list. To repeat them, run `stet build bench/edit_costs.stet -o tmp/costs && tmp/costs`.
+The bytes that a changed part takes, and the budget that's always enough, hold for every model. The table, the times, the scratch memory and the point at which to build afresh are only measurements of one model, and no promise for another.
+
+They're for the surveyed city below, whose four million parts built in 0.24 s on the same four cores of a shared Intel Xeon. Each edit moves a run of consecutive parts by (30, 20, 0), and the runs are spread evenly through the list. To repeat them, run `stet build bench/edit_costs.stet -o tmp/costs && tmp/costs`.
 
 | Edits | Parts in each | MB | Mean edit, ms | Slowest, ms | Pick, µs | Ray, µs | Region, µs |
 |-:|-:|-:|-:|-:|-:|-:|-:|
@@ -88,7 +90,7 @@ These are for the surveyed city below, whose four million parts built in 0.24 s 
 - An edit needs up to about 300 bytes of scratch memory for each part that it sorts. That's outside the budget.
 
 ### When to build afresh
-Build again once about one part in forty has been added or placed, or many have been removed. By then the edits have made the tree a third larger and searches up to twice as slow, and a removed part still takes its room and its time in the packed tree.
+Build again once about one part in forty has been added or placed, or many have been removed. In the surveyed city, moving that many made the tree a third larger and searches up to twice as slow. Other parts may cost more, as "Awkward layouts" says, so compare `effort` before and after. A removed part still takes its room and its time in the packed tree.
 
 A build numbers parts by their positions, so to keep the numbers:
 1. List a box for every number that's been given out, even if the last ones were removed. Use your own boxes, since decoded ones get looser with each build.
@@ -141,20 +143,20 @@ These are for the demo's city at 4,000,000 parts, on four cores of an AMD EPYC. 
 
 | Bits | Sight lines | MB | Build, s | Nodes | Candidates | Ray, µs | Pick, µs | Region, µs |
 |-:|-:|-:|-:|-:|-:|-:|-:|-:|
-| 1 | 0 | 15.0 | 0.1 | 23.4 | 27.0 | 0.4 | 1.2 | 0.3 |
-| 1 | 100,000 | 15.0 | 0.2 | 23.4 | 3.9 | 0.5 | 0.7 | 0.3 |
-| 2 | 0 | 18.4 | 0.1 | 23.4 | 11.2 | 0.4 | 0.8 | 0.3 |
-| 2 | 100,000 | 18.4 | 0.1 | 23.4 | 3.7 | 0.4 | 0.7 | 0.3 |
-| 3 | 0 | 21.9 | 0.1 | 23.4 | 6.0 | 0.4 | 0.7 | 0.3 |
-| 3 | 100,000 | 21.9 | 0.1 | 23.4 | 3.7 | 0.4 | 0.7 | 0.3 |
-| 4 | 0 | 25.3 | 0.1 | 23.4 | 4.6 | 0.4 | 0.7 | 0.3 |
-| 4 | 100,000 | 25.3 | 0.1 | 23.4 | 3.7 | 0.4 | 0.6 | 0.3 |
-| 8 | 0 | 32.8 | 0.1 | 23.4 | 3.7 | 0.4 | 0.6 | 0.3 |
+| 1 | 0 | 15.0 | 0.1 | 23.3 | 26.8 | 0.4 | 1.2 | 0.3 |
+| 1 | 100,000 | 15.0 | 0.2 | 23.3 | 4.4 | 0.5 | 0.7 | 0.3 |
+| 2 | 0 | 18.4 | 0.1 | 23.3 | 11.2 | 0.4 | 0.8 | 0.3 |
+| 2 | 100,000 | 18.4 | 0.1 | 23.3 | 3.9 | 0.4 | 0.7 | 0.3 |
+| 3 | 0 | 21.9 | 0.1 | 23.3 | 6.0 | 0.4 | 0.7 | 0.3 |
+| 3 | 100,000 | 21.9 | 0.1 | 23.3 | 3.8 | 0.4 | 0.7 | 0.3 |
+| 4 | 0 | 25.3 | 0.1 | 23.3 | 4.6 | 0.4 | 0.7 | 0.3 |
+| 4 | 100,000 | 25.3 | 0.1 | 23.3 | 3.7 | 0.4 | 0.6 | 0.3 |
+| 8 | 0 | 32.8 | 0.1 | 23.3 | 3.7 | 0.4 | 0.6 | 0.3 |
 
-- List the parts building by building, if you can. Neighbors then have close numbers, which take less room and leave more for precision. On the surveyed city below, shuffling the list took a ray from 6.5 candidates to 14.7, and the build from 0.13 s to 0.3 s.
-- Sample the views that people will really use, since bits are taken from elsewhere. At 3 bits, a tree tuned for a tenth of the city gave 8.4 candidates a ray across all of it, against 6.0 with no sight lines. To tune for picking, end each sample at the surface that it meets.
+- List the parts building by building, if you can. Neighbors then have close numbers, which take less room and leave more for precision. On the surveyed city below, shuffling the list took a ray from 6.5 candidates to 14.7, and the build from 0.13 s to 0.3 s. A list that's sorted by one coordinate, or has outlying parts mixed in, may build as slowly. A search visits about as many nodes in any order.
+- Sample the views that people will really use, since bits are taken from elsewhere. At 3 bits, a tree tuned for a tenth of the city gave 8.3 candidates a ray across all of it, against 6.0 with no sight lines. To tune for picking, end each sample at the surface that it meets.
 - Check with `effort`, on lines that you didn't sample, that your samples help. The next section says what to expect.
-- A build needs about 7 bytes a part of scratch memory, or 35 if the list is shuffled, and about 100 a sight line. Where many parts overlap, it may need 100 a part and 500 a line. That's outside the budget. Forty million parts built in 2 s.
+- A build needs about 7 bytes a part of scratch memory, or 35 to 45 if the list is in a poor order, and about 100 a sight line. Where many parts overlap, it may need 100 a part and 500 a line. That's outside the budget. Forty million parts built in 2 s.
 
 bench/load.stet times a surveyed city that's 5 km across, with turned buildings and long roads. Its four million parts build in 0.13 s, at 3 bits and with 100,000 sight lines. On one core, a million picks then take 0.5 s, and a million rays or regions take 0.3 s. To repeat that, run `stet build bench/load.stet -o tmp/load && tmp/load 80 3`. These times are with AVX-512, and are about a tenth longer with only AVX2.
 
@@ -164,10 +166,10 @@ Samples help most if they crowd into part of the model, or mostly run one way. T
 | Model | Bits | No samples | 200 | 2,000 | 20,000 | 100,000 |
 |-|-:|-:|-:|-:|-:|-:|
 | Surveyed city | 1 | 21.1 | 20.7 | 20.9 | 18.8 | 16.3 |
-| | 2 | 10.6 | 10.7 | 10.6 | 10.0 | 9.1 |
+| | 2 | 10.6 | 10.7 | 10.5 | 10.0 | 9.1 |
 | | 3 | 6.8 | 6.8 | 6.8 | 6.7 | 6.5 |
 | | 4 | 5.7 | 5.7 | 5.7 | 5.6 | 5.5 |
-| Demo's city | 1 | 26.4 | 23.4 | 21.7 | 19.2 | 17.5 |
+| Demo's city | 1 | 26.4 | 23.4 | 21.7 | 19.1 | 17.5 |
 | | 2 | 10.9 | 10.0 | 9.8 | 8.6 | 8.0 |
 | | 3 | 6.0 | 5.7 | 5.7 | 5.4 | 5.1 |
 | | 4 | 4.5 | 4.4 | 4.4 | 4.3 | 4.2 |
@@ -178,15 +180,37 @@ Samples help most if they crowd into part of the model, or mostly run one way. T
 
 That's no promise for every model, and samples can still do harm:
 - Other draws of 200 samples cost up to 4% more candidates than none, in the surveyed city.
-- Of 400 trials with smaller models, four kinds of view and 24 to 100,000 samples, four cost over 5% more. The worst cost 13% more.
+- Of 400 trials with smaller models, four kinds of view and 24 to 100,000 samples, seven cost over 5% more. The worst cost 28% more.
 - A few lines can't be told from chance, so they change little. Give each view that matters ten lines or more.
+
+## Awkward layouts
+These are measurements, and no promise for every model. They're means for a ray, at 3 bits and with no samples. The picks are on one core of a shared Intel Xeon. test/layouts.sh holds the first three rows to limits, with others like them.
+
+| The surveyed city, with | Searched | Nodes | Candidates | Pick, µs |
+|-|-|-:|-:|-:|
+| 200,000 houses within 100 km, and the whole list shuffled | In the city | 24 | 18 | 1.2 |
+| A 2 m machine of a million 5 mm parts | Through the machine | 60 | 20 | 1.7 |
+| 100,000 parallel cables of 1 to 50 m, added by an edit | Across the cables | 160 | 130 | 0.4 |
+| Those cables, in a fresh build | Across the cables | 170 | 160 | 0.4 |
+
+That script also draws smaller models. Over some hundreds of each kind:
+- The worst of five orders visited up to twice as many nodes as the best.
+- A fine object in a site listed up to about twice what it does alone at 1 bit, and a few dozen parts more.
+- Parallel bars or plates visited up to about twice as many nodes if they were added as if they were built.
+
+These layouts are known to be slower. None misses a hit.
+- **A fine object with few bits to spare.** A line through the machine lists about 70 parts at 2 bits, and 160 at 1 bit. It also lists 160 at 3 bits if the whole list is shuffled. Raise the budget.
+- **A fine object of points,** or of parts that are tiny beside their spacing. With parts of 0.2 mm, a line through the machine lists 220, against 5 for the machine alone.
+- **Added parts that cross or differ greatly in size.** Among 100,000 added pipes that run three ways through a 50 m cube, a ray visits 75 nodes, against 32 in a build. Placing every part of the surveyed city makes its searches six to nine times as slow.
+- **A built mesh of very long bars.** Among 100,000 that cross a 5 km square, within 10 cm of height, a ray visits 340 nodes, against 26 if they're added.
+- **A stray part that's just within the limit,** as "Far parts" says.
 
 ## How it works
 The files are in core/, where build.stet runs the stages of a build.
 - **Grid** (grid.stet, specks.stet). Boxes are snapped outward to a grid of up to 2^30 cells along the model's longest side, which is finer than a millimeter for a model of 1,000 km.
-- **Tree** (bundles.stet, grouping.stet, cluster.stet). Parts are grouped up to sixteen to a node, by surface area. Runs of neighbors in the list move as one bundle until their set is small.
+- **Tree** (bundles.stet, grouping.stet, cluster.stet). Parts are grouped up to sixteen to a node, by surface area. Runs of neighbors in the list move as one bundle until their set is small, or until they make the halves of a cut overlap.
 - **Offsets** (span.stet, rulers.stet). Each side is a count of steps from where its decoded parent starts. A node has 0 to 8 bits a side for each axis. Steps are aligned powers of two, so a finer step or a tighter parent can't push a side outward.
-- **Precision** (waste.stet, budget.stet). Needless visits are counted for each node, axis and precision, and blended with an estimate from areas, whose faces are weighed by the ways that the lines run. A node is taken to be busier than its area predicts only as far as chance can't explain its lines. Where the lines reach too many nodes, a sample of them is followed. Extra bits are ranked by what they save, and the budget buys the top of that ranking.
+- **Precision** (waste.stet, zoom.stet, budget.stet). Needless visits are counted for each node, axis and precision, and blended with an estimate from areas, whose faces are weighed by the ways that the lines run. A node is taken to be busier than its area predicts only as far as chance can't explain its lines. Where the lines reach too many nodes, a sample of them is followed. A branch that's far quieter than most, for the parts that it holds, is taken to be busier, since people zoom in. Extra bits are ranked by what they save, and the budget buys the top of that ranking.
 - **Format** (packed.stet, numbers.stet). The tree is one list of bytes. A leaf's part numbers are stored as differences, where that's smaller.
 - **Searches** (probe.stet, search.stet, pick.stet). A node's boxes are decoded and tested together, in vector lanes. Rays and regions go breadth first, and picks go nearest first.
 - **Edits** (edits.stet, hidden.stet, layer.stet, neighbors.stet, plain_row.stet, beam.stet). The packed bytes never change. A bit hides each part of the build that's been moved or removed, and new boxes go in a few layers, which are trees of plain boxes with no grid. Each edit makes one layer, and merges into it those that are at most eight times as large.
@@ -231,6 +255,7 @@ The tests use generated models, and cities of two and four million parts.
 - **That `decoded_floats` has each part's decoded box at six times its number, rounded outward by less than a step, with no NaN.** It's compared with exact arithmetic after drawn edits, for boxes and origins from the smallest F64 to the largest. test/drawing.stet checks the surveyed city's floats, and the call's memory.
 - **That `budget_for_edits` is always enough,** and that the least budget which an edit names is enough, while one byte less isn't.
 - **That edits and the searches after them are quick,** and that far boxes don't slow them.
+- **That awkward layouts are quick to search:** a list in any order, a fine object with no samples of its own, and added bars of unequal lengths.
 - **That builds, edits and searches end without a panic.**
 - **That the header really takes 168 bytes,** and edits what they're charged for, which `size_in_bytes()` assumes.
 - **That a build's scratch memory grows with its parts plus its sight lines,** however they overlap.
