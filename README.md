@@ -201,7 +201,7 @@ That script also draws smaller models. Over some hundreds of each kind:
 These layouts are known to be slower. None misses a hit.
 - **A fine object with few bits to spare.** A line through the machine lists about 70 parts at 2 bits, and 160 at 1 bit. It also lists 160 at 3 bits if the whole list is shuffled. Raise the budget.
 - **A fine object of points,** or of parts that are tiny beside their spacing. With parts of 0.2 mm, a line through the machine lists 220, against 5 for the machine alone.
-- **Added parts that cross or differ greatly in size.** Among 100,000 added pipes that run three ways through a 50 m cube, a ray visits 75 nodes, against 32 in a build. Placing every part of the surveyed city makes its searches six to nine times as slow.
+- **Added bars that cross.** Among 100,000 added pipes that run three ways through a 50 m cube, a ray visits 75 nodes, against 32 in a build.
 - **A built mesh of very long bars.** Among 100,000 that cross a 5 km square, within 10 cm of height, a ray visits 340 nodes, against 26 if they're added.
 - **A stray part that's just within the limit,** as "Far parts" says.
 
