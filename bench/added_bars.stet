@@ -1,8 +1,8 @@
 // Checks that long parts of unequal lengths are quick to search when an edit adds them. It prints
 // each figure, and fails at the first that's over its limit. test/layouts.sh runs it.
-import arrays
 import citybox { Bounds, Change, Point, Ray, Tree }
 import random { Rng }
+import ../core/geometry { per_axis }
 import ../demo/city { entry_into }
 import ./measure { at_three_bits, limit, nodes }
 import ./scatter { any_heading, any_scale, box_at, lines_down_to, point_in }
@@ -43,7 +43,7 @@ fn ratio_for_any_parts(edit rng: Rng) -> F64 {
 // Returns bars or plates that all lie one way. Their lengths are equal, spread evenly or mostly
 // short, and they share an end, share their middle or lie anywhere.
 fn any_parallel_parts(edit rng: Rng) -> List<Bounds> {
-  site = box_at([0.0; 3], arrays.map([0, 1, 2], _ => any_scale(edit rng, 5.0, 200.0)))
+  site = box_at([0.0; 3], per_axis(_ => any_scale(edit rng, 5.0, 200.0)))
   (odd_axis, are_bars) = (rng.below(3), rng.chance(0.7))
   (longest, lengths, places) = (any_scale(edit rng, 0.1, 1.0), rng.below(3), rng.below(3))
   List.filled_by(rng.between(3000, 50_000), _ => {
@@ -62,7 +62,7 @@ fn any_parallel_parts(edit rng: Rng) -> List<Bounds> {
 // Returns a point among the cables, whose layout is turned so that its x runs along `axis`.
 fn turned(axis: Int, offset: Point) -> Point {
   corner = [514_000.0, 5_405_000.0, 400.0]
-  arrays.map([0, 1, 2], k => corner[k] + offset[(k + 3 - axis) % 3])
+  per_axis(k => corner[k] + offset[(k + 3 - axis) % 3])
 }
 
 fn check_cables(edit rng: Rng, town: Town, axis: Int) {

@@ -1,6 +1,5 @@
 // Checks that a finely modeled object in a large site can be searched, with no samples of its own.
 // It prints each figure, and fails at the first that's over its limit. test/layouts.sh runs it.
-import arrays
 import citybox { Ray, Tree }
 import random { Rng }
 import ./measure { at_three_bits, candidates, limit }
@@ -54,11 +53,11 @@ fn check_machine(edit rng: Rng, town: Town, machine: Machine) {
   parts = town.boxes + lattice(corner, [machine.row_size; 3], machine.step, machine.side)
   width = F64(machine.row_size) * machine.step
   lines = List.filled_by(2000, _ => {
-    [from, to] = arrays.map([513_990.0, 514_000.0 + width], x => {
+    ends = [513_990.0, 514_000.0 + width].map(x => {
       point_in(edit rng, box_at([x, corner[1], corner[2]], [0.0, width, width]))
     })
 
-    Ray.between(from, to)
+    Ray.between(ends[0], ends[1])
   })
 
   city_lines = List.filled_by(100_000, _ => town.sight_line(edit rng))

@@ -1,8 +1,8 @@
 // Checks that the order of a model's parts makes little difference to its searches. It prints each
 // figure, and fails at the first that's over its limit. test/layouts.sh runs it.
-import arrays
 import citybox { Bounds, Ray, Tree }
 import random { Rng }
+import ../core/geometry { per_axis }
 import ./measure { at_three_bits, candidates, limit, nodes, seconds_for }
 import ./scatter {
   any_group, any_heading, any_line, any_scale, box_at, lines_down_to, point_in, scattered,
@@ -130,7 +130,8 @@ fn check_interleaved_houses(edit rng: Rng, town: Town, lines: [Ray]) {
 fn check_thinning_cubes(edit rng: Rng) {
   cubes = List.filled_by(1_000_000, _ => {
     distance = any_scale(edit rng, 1.0, 5000.0)
-    box_at(arrays.map(any_heading(edit rng), x => distance * x), [distance / 500.0; 3])
+    way = any_heading(edit rng)
+    box_at(per_axis(axis => distance * way[axis]), [distance / 500.0; 3])
   })
 
   lines = lines_down_to(edit rng, cubes, cube => 10.0 * (cube.high[2] - cube.low[2]))

@@ -1,8 +1,8 @@
 // Draws models, and the points, boxes and lines in them. Lengths are in meters.
-import arrays
 import citybox { Bounds, Point, Ray }
 import math { tau }
 import random { Rng }
+import ../core/geometry { per_axis }
 import ../demo/city { City }
 import ./town { Town }
 
@@ -51,16 +51,14 @@ pub fn lines_down_to(edit rng: Rng, parts: [Bounds], height_for: fn(Bounds) -> F
   })
 }
 
-pub fn middle_of(box: Bounds) -> Point {
-  arrays.map([0, 1, 2], axis => (box.low[axis] + box.high[axis]) / 2.0)
-}
+pub fn middle_of(box: Bounds) -> Point { per_axis(axis => (box.low[axis] + box.high[axis]) / 2.0) }
 
 // Returns cubes in rows along x, and then y, and then z, whose corners are `step` apart.
 pub fn lattice(corner: Point, counts: [Size; 3], step: F64, side: F64) -> List<Bounds> {
   [columns, rows, floors] = counts
   List.filled_by(columns * rows * floors, i => {
     place = [i % columns, i / columns % rows, i / (columns * rows)]
-    box_at(arrays.map([0, 1, 2], axis => corner[axis] + step * F64(place[axis])), [side; 3])
+    box_at(per_axis(axis => corner[axis] + step * F64(place[axis])), [side; 3])
   })
 }
 
@@ -69,7 +67,7 @@ pub fn any_group(edit rng: Rng, spot: Point, width: F64, count: F64) -> List<Bou
   is_sheet = rng.chance(0.5)
   row = count.pow(if is_sheet { 0.5 } else { 1.0 / 3.0 }).to_int() else panic("a count is finite")
   step = width / F64(row)
-  corner = arrays.map(spot, x => x - width * rng.float())
+  corner = per_axis(axis => spot[axis] - width * rng.float())
   side = step * [0.0, 0.01, 0.5][rng.below(3)]
   cells = lattice(corner, [row, row, if is_sheet { 1 } else { row }], step, step)
   cells.map(cell => box_at(point_in(edit rng, cell), [side; 3]))

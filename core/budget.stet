@@ -1,7 +1,6 @@
 // Shares out a fixed number of bytes among the nodes, as bits for their children's offsets.
 part proofs/budget
 
-import arrays
 import parallel
 import ./geometry { Axis, greater, lesser, per_axis }
 import ./pairs { field_size, pairs_size }
@@ -64,9 +63,15 @@ pub inline fn Bid.new(curves: WasteCurves) -> Bid {
 
 // Returns the bid for savings that have been doubled this many times. Each doubling is two ranks.
 pub fn Bid.doubled(self, times: Size) -> Bid {
-  Bid {
-    ranks: per_axis(axis => arrays.map(@ranks[axis], rank => u8(min(Int(rank) + 2 * times, 255)))),
-  }
+  Bid { ranks: per_axis(axis => raised(@ranks[axis], 2 * times)) }
+}
+
+inline fn raised(ranks: Ranks, gain: Int) -> Ranks {
+  claim if never_rises(ranks) { never_rises(result) }
+
+  var higher = ranks
+  for bit in 0..max_bits { higher[bit] = u8(min(Int(ranks[bit]) + gain, 255)) }
+  higher
 }
 
 inline fn ranks_along(savings: [[F32; 4]; max_bits], axis: Axis) -> Ranks {

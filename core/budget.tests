@@ -24,9 +24,9 @@ test "a node gets a bit that only helps along with later ones" {
 
 test "doubling a bid is like doubling its waste" {
   times = each(0, 1, 5, 40)
-  doubled = bid_along_x(steady).doubled(times)
-  expect doubled.ranks[0]
-    == bid_along_x(arrays.map(steady, waste => waste * F32(1 << times))).ranks[0]
+  var larger = steady
+  for edit waste in larger { waste *= F32(1 << times) }
+  expect bid_along_x(steady).doubled(times).ranks[0] == bid_along_x(larger).ranks[0]
 }
 
 data RoughNode { levels: [[u8; 9]; 3], count: ChildCount }
