@@ -124,7 +124,7 @@ fn main() {
 - Choose an origin near the site. Floats are half a millimeter apart at 5 km from it, and half a meter apart at 5,000 km.
 - It fails with `BadOrigin` if the origin has a NaN or an infinity, and for no other reason. It changes nothing in the tree.
 
-For the four million parts of the surveyed city below, the call takes 0.2 s on one core of a shared Intel Xeon. The list is 97 MB, and the call needs under 1 MB beyond that. To repeat this, run `stet build test/drawing.stet -o tmp/drawing && tmp/drawing`.
+For the four million parts of the surveyed city below, the call takes 0.2 s on one core of a shared Intel Xeon. The list is 97 MB, and the call needs under 1 MB beyond that. To repeat this, run `stet build test/city_floats.stet -o tmp/city_floats && tmp/city_floats`.
 
 ## Far parts
 One grid spans the whole model. So a placeholder box at 3.4e38, or a ground plane out to 1e30, would make every search list every part, and a build refuses such a model by this rule:
@@ -252,7 +252,7 @@ The tests use generated models, and cities of two and four million parts.
 - **That a pick finds the nearest hit.** Picks use the proved decoding and ray test, but their own walks aren't proved. They're compared with trying every part, in exact arithmetic too, and from up to 2^1000 steps away.
 - **That a search lists no part twice,** never lists or offers a removed one, and lists only parts whose decoded boxes it touches or grazes.
 - **The walk in `each_part` and `decoded_boxes`,** which is compared with a plain version. After drawn edits, so are `part_count()` and the searches.
-- **That `decoded_floats` has each part's decoded box at six times its number, rounded outward by less than a step, with no NaN.** It's compared with exact arithmetic after drawn edits, for boxes and origins from the smallest F64 to the largest. test/drawing.stet checks the surveyed city's floats, and the call's memory.
+- **That `decoded_floats` has each part's decoded box at six times its number, rounded outward by less than a step, with no NaN.** It's compared with exact arithmetic after drawn edits, for boxes and origins from the smallest F64 to the largest. test/city_floats.stet checks the surveyed city's floats, and the call's memory.
 - **That `budget_for_edits` is always enough,** and that the least budget which an edit names is enough, while one byte less isn't.
 - **That edits and the searches after them are quick,** and that far boxes don't slow them.
 - **That awkward layouts are quick to search:** a list in any order, a fine object with no samples of its own, and added bars of unequal lengths.
