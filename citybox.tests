@@ -1,10 +1,10 @@
 import bytes
 import random { Rng }
 import tasks
-import ./core/exact
 import ./core/grouping
 import ./core/packing
-import ./core/samples { Terrain, cube }
+import ./test/support/exact
+import ./test/support/inputs { Terrain, cube }
 
 // Returns a budget from the least that's accepted to a little more than can be used.
 fn any_budget(edit rng: Rng, part_count: Size) -> Int {
@@ -15,7 +15,7 @@ fn any_budget(edit rng: Rng, part_count: Size) -> Int {
 fn any_sight_lines(edit rng: Rng, terrain: Terrain) -> List<Ray> {
   List.filled_by(
     rng.below(3) * 10,
-    _ => Ray(samples.point(edit rng, terrain), samples.point(edit rng, :lattice)),
+    _ => Ray(inputs.point(edit rng, terrain), inputs.point(edit rng, :lattice)),
   )
 }
 
@@ -27,7 +27,7 @@ fn any_tree(edit rng: Rng, terrain: Terrain, parts: [Bounds]) -> Tree {
 test "every part is listed once, in a box that contains its original" (seed: u32, count: u8) {
   var rng = random.new(seed)
   terrain = each(Terrain.all)
-  parts = samples.boxes(edit rng, terrain, count)
+  parts = inputs.boxes(edit rng, terrain, count)
   tree = any_tree(edit rng, terrain, parts)
   var listed = List<Int>()
   tree.each_part((number, box) => {
@@ -42,7 +42,7 @@ test "every part is listed once, in a box that contains its original" (seed: u32
 test "a tree fits its budget, and uses all that it can" (seed: u32, count: u8) {
   var rng = random.new(seed)
   allowed = any_budget(edit rng, count)
-  parts = samples.boxes(edit rng, :local, count)
+  parts = inputs.boxes(edit rng, :local, count)
   size = Tree(parts, allowed).size_in_bytes()
   expect size <= allowed
   expect size > allowed - 6 or size == Tree(parts, Int.max_value()).size_in_bytes()
@@ -60,7 +60,7 @@ test "a tree holds nothing but its header and its bytes" {
 test "a larger budget never enlarges a part" (seed: u32, count: u8) {
   var rng = random.new(seed)
   terrain = each(Terrain.all)
-  parts = samples.boxes(edit rng, terrain, count)
+  parts = inputs.boxes(edit rng, terrain, count)
   smaller = any_budget(edit rng, count)
   sight_lines = any_sight_lines(edit rng, terrain)
   loose = Tree(parts, smaller, sight_lines).decoded_boxes()
@@ -122,7 +122,7 @@ test "the least budget is enough for any parts, in any order" (seed: u32, count:
   var parts = if rng.chance(0.5) {
     outposts(count % 64)
   } else {
-    samples.boxes(edit rng, each(Terrain.all), count)
+    inputs.boxes(edit rng, each(Terrain.all), count)
   }
 
   rng.shuffle(edit parts)
@@ -197,7 +197,7 @@ test "a refusal doesn't blame a good part for tiny ones, or for a stray at zero"
 
 test "a refusal names a cure that works, and isn't sure of a part that's not at fault" (seed: u32) {
   var rng = random.new(seed)
-  [x, y, z] = samples.point(edit rng, if rng.chance(0.7) { :surveyed } else { :local })
+  [x, y, z] = inputs.point(edit rng, if rng.chance(0.7) { :surveyed } else { :local })
   points = List.filled_by(1100, i => Bounds { low: [x + F64(i), y, z], high: [x + F64(i), y, z] })
   good = points.map(point => widened(point, 1e-4))
   stray = [spot(0.0), spot(-1e7), spot(0.0, 1e30), cube(-1e6, 1e6)][rng.below(4)]
@@ -329,11 +329,11 @@ test "a region finds each part that it touches once, and only parts whose decode
 ) {
   var rng = random.new(seed)
   terrain = each(Terrain.all)
-  parts = samples.boxes(edit rng, terrain, count)
+  parts = inputs.boxes(edit rng, terrain, count)
   tree = any_tree(edit rng, terrain, parts)
   decoded = tree.decoded_boxes()
   for _ in 0..10 {
-    area = samples.box(edit rng, if rng.chance(0.8) { terrain } else { :extreme })
+    area = inputs.box(edit rng, if rng.chance(0.8) { terrain } else { :extreme })
     found = tree.in_region(area)
     expect Set.of(found).size == found.size
     expect numbers_where(parts, part => part.overlaps(area)).all(number => found.has(number))
@@ -364,17 +364,13 @@ fn any_corner(edit rng: Rng, parts: [Bounds]) -> Point {
 test "a ray finds each part that it touches in exact arithmetic, once" (seed: u32) {
   var rng = random.new(seed)
   terrain = each(Terrain.all)
-  parts = samples.boxes(edit rng, terrain, 1 + rng.below(80))
+  parts = inputs.boxes(edit rng, terrain, 1 + rng.below(80))
   tree = any_tree(edit rng, terrain, parts)
 
-  from = samples.point(edit rng, if rng.chance(0.7) { terrain } else { :extreme })
+  from = inputs.point(edit rng, if rng.chance(0.7) { terrain } else { :extreme })
   to = any_corner(edit rng, parts)
-  heading = samples.point(edit rng, if rng.chance(0.5) { :lattice } else { :extreme })
-  reach = if rng.chance(0.5) {
-    F64.infinity()
-  } else {
-    samples.coordinate(edit rng, :extreme).abs()
-  }
+  heading = inputs.point(edit rng, if rng.chance(0.5) { :lattice } else { :extreme })
+  reach = if rng.chance(0.5) { F64.infinity() } else { inputs.coordinate(edit rng, :extreme).abs() }
 
   ray = Ray(if rng.chance(0.5) { from } else { to }, heading, reach)
   found = tree.along_ray(ray)
@@ -467,11 +463,11 @@ test "a ray's candidates are the decoded boxes that it meets or grazes, from nea
 ) {
   var rng = random.new(seed)
   terrain: Terrain = each(:lattice, :local, :surveyed)
-  parts = samples.boxes(edit rng, terrain, 1 + Int(count))
+  parts = inputs.boxes(edit rng, terrain, 1 + Int(count))
   tree = any_tree(edit rng, terrain, parts)
   decoded = tree.decoded_boxes()
   for distance in [0.0, 1.0, 30.0, 1e3, 1e6] {
-    (target, heading) = (any_corner(edit rng, parts), samples.point(edit rng, :local))
+    (target, heading) = (any_corner(edit rng, parts), inputs.point(edit rng, :local))
     origin = geometry.per_axis(axis => target[axis] - distance * heading[axis])
     ray = Ray(origin, heading, distance + rng.float())
     found = tree.along_ray(ray)
@@ -493,18 +489,18 @@ fn any_scale(edit rng: Rng) -> F64 {
 test "a ray's candidates are what it meets or grazes, whatever its speed on each axis" (seed: u32) {
   var rng = random.new(seed)
   terrain: Terrain = each(:lattice, :local, :surveyed)
-  parts = samples.boxes(edit rng, terrain, 1 + rng.below(20))
+  parts = inputs.boxes(edit rng, terrain, 1 + rng.below(20))
   tree = any_tree(edit rng, terrain, parts)
 
   // It's aimed at a corner, until an axis is slowed down or the origin is moved aside.
-  var origin = any_corner(edit rng, parts), direction = samples.point(edit rng, :local)
+  var origin = any_corner(edit rng, parts), direction = inputs.point(edit rng, :local)
   distance = F64(1).ldexp(rng.between(0, 20))
   scale = if rng.chance(0.5) { 1.0 } else { any_scale(edit rng) }
   for axis in 0..3 {
     slowing = if rng.chance(0.6) { 1.0 } else { any_scale(edit rng) / F64(1 << rng.below(60)) }
     direction[axis] *= min(slowing, 1.0)
     origin[axis] -= distance * direction[axis]
-    if rng.chance(0.2) { origin[axis] += samples.coordinate(edit rng, :local) }
+    if rng.chance(0.2) { origin[axis] += inputs.coordinate(edit rng, :local) }
     direction[axis] *= scale
   }
 
@@ -543,7 +539,7 @@ fn any_block(edit rng: Rng, face: Face) -> Bounds {
     place = if axis == face.axis and rng.chance(0.7) {
       0.0
     } else {
-      (size * samples.coordinate(edit rng, :lattice)).ldexp(rng.below(25))
+      (size * inputs.coordinate(edit rng, :lattice)).ldexp(rng.below(25))
     }
 
     (block.low[axis], block.high[axis]) = if axis == face.axis and face.inward < 0.0 {
@@ -614,10 +610,10 @@ test "a ray from afar finds what it touches, through any face and at any slope" 
 test "a pick agrees with trying every part" (seed: u32, count: u8) {
   var rng = random.new(seed)
   terrain: Terrain = each(:lattice, :local, :surveyed)
-  parts = samples.boxes(edit rng, terrain, count)
+  parts = inputs.boxes(edit rng, terrain, count)
   tree = any_tree(edit rng, terrain, parts)
   for _ in 0..10 {
-    ray = Ray.between(samples.point(edit rng, terrain), samples.point(edit rng, terrain))
+    ray = Ray.between(inputs.point(edit rng, terrain), inputs.point(edit rng, terrain))
 
     // Every third part has a hole where the ray goes through.
     times = List.filled_by(count, part => if part % 3 == 0 {
@@ -639,7 +635,7 @@ test "a pick agrees with trying every part" (seed: u32, count: u8) {
 // axis, unless its origin can be exact too.
 fn ray_through(edit rng: Rng, target: Point) -> Ray {
   distance = F64(1).ldexp(if rng.chance(0.6) { rng.between(0, 56) } else { rng.between(57, 1000) })
-  var heading = samples.point(edit rng, :lattice)
+  var heading = inputs.point(edit rng, :lattice)
   var origin = geometry.per_axis(axis => target[axis] - distance * heading[axis])
   if not exact.ray_touches(Ray(origin, heading), Bounds { low: target, high: target }) {
     (axis, speed) = (rng.below(3), if rng.chance(0.5) { 3.0 } else { -0.7 })
@@ -654,7 +650,7 @@ fn ray_through(edit rng: Rng, target: Point) -> Ray {
 test "a pick from far away agrees with exact arithmetic, however its hits are rounded" (seed: u32) {
   var rng = random.new(seed)
   terrain: Terrain = each(:lattice, :local, :surveyed, :microscopic)
-  parts = samples.boxes(edit rng, terrain, 1 + rng.below(40))
+  parts = inputs.boxes(edit rng, terrain, 1 + rng.below(40))
   tree = any_tree(edit rng, terrain, parts)
   ray = ray_through(edit rng, any_corner(edit rng, parts))
   times = parts.map(part => {
@@ -686,7 +682,7 @@ test "a pick from far away finds the nearest part of a street, until it can't te
 fn buildings(edit rng: Rng, terrain: Terrain, count: Size) -> List<Bounds> {
   var parts = List<Bounds>()
   while parts.size < count {
-    outline = samples.box(edit rng, terrain)
+    outline = inputs.box(edit rng, terrain)
     for _ in 0..rng.between(1, 90) {
       var part = outline
       axis = rng.below(3)
@@ -718,13 +714,13 @@ test "a model that's listed by buildings is searched as a scan of its parts woul
   for number, box in decoded { expect box.contains(parts[number]) }
 
   far = F64.infinity()
-  for area in [samples.box(edit rng, terrain), cube(-far, far)] {
+  for area in [inputs.box(edit rng, terrain), cube(-far, far)] {
     expect tree.in_region(area).sorted() == numbers_where(decoded, box => box.overlaps(area))
   }
 
   // A ray that starts at a part's corner touches it, whichever way it goes.
   corner = any_corner(edit rng, parts)
-  found = Set.of(tree.along_ray(Ray(corner, samples.point(edit rng, :lattice))))
+  found = Set.of(tree.along_ray(Ray(corner, inputs.point(edit rng, :lattice))))
   for number, part in parts {
     expect found.has(number) or not part.contains(Bounds { low: corner, high: corner })
   }
@@ -801,13 +797,13 @@ test "a build's memory grows with its parts plus its sight lines, however they l
   terrain = each(Terrain.all)
   (part_count, line_count) = each((50_000, 10_000), (10_000, 20_000), (300, 20_000))
   parts = match each(0..3) {
-    0 => samples.boxes(edit rng, terrain, part_count)
+    0 => inputs.boxes(edit rng, terrain, part_count)
     1 => buildings(edit rng, terrain, part_count)
-    else => List.filled(part_count, samples.box(edit rng, terrain))
+    else => List.filled(part_count, inputs.box(edit rng, terrain))
   }
 
   sight_lines = List.filled_by(line_count, _ => {
-    Ray(any_corner(edit rng, parts), samples.point(edit rng, :local))
+    Ray(any_corner(edit rng, parts), inputs.point(edit rng, :local))
   })
 
   build_within(100 * parts.size + 500 * sight_lines.size, parts, sight_lines)

@@ -4,9 +4,9 @@ import citybox { Bounds, Change, Point, Ray, Tree }
 import random { Rng }
 import ../core/geometry { per_axis }
 import ../demo/city { entry_into }
-import ./measure { at_three_bits, limit, nodes }
-import ./scatter { any_heading, any_scale, box_at, lines_down_to, point_in }
-import ./town { Town }
+import ../test/support/measure { at_three_bits, limit, nodes }
+import ../test/support/scatter { any_heading, any_scale, box_at, lines_down_to, point_in }
+import ../test/support/town { Town }
 
 const bar_count = 100_000
 

@@ -2,12 +2,12 @@
 // It prints each figure, and fails at the first that's over its limit. test/layouts.sh runs it.
 import citybox { Ray, Tree }
 import random { Rng }
-import ./measure { at_three_bits, candidates, limit }
-import ./scatter {
+import ../test/support/measure { at_three_bits, candidates, limit }
+import ../test/support/scatter {
   any_group, any_heading, any_line, any_scale, any_site, box_around, box_at, lattice, middle_of,
   point_in,
 }
-import ./town { Town }
+import ../test/support/town { Town }
 
 fn main() {
   var rng = random.new(measure.seed())

@@ -2,7 +2,7 @@
 import citybox { Tree }
 import random
 import ../demo/city { entry_into }
-import ./town { Town, drag_run }
+import ../test/support/town { Town, drag_run }
 
 const search_count = 200_000
 

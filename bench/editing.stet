@@ -4,8 +4,8 @@
 import citybox { Bounds, Hit, Ray, Tree }
 import random
 import ../demo/city { entry_into }
-import ./measure { limit, seconds_for }
-import ./town { Town, drag_run }
+import ../test/support/measure { limit, seconds_for }
+import ../test/support/town { Town, drag_run }
 
 const run_count = 100
 const run_size = 1000

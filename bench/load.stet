@@ -5,7 +5,7 @@
 import citybox { Bits, Tree }
 import random { Rng }
 import ../demo/city
-import ./town { Town }
+import ../test/support/town { Town }
 
 const search_count = 1_000_000
 const batch_size = 1000

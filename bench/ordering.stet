@@ -3,11 +3,11 @@
 import citybox { Bounds, Ray, Tree }
 import random { Rng }
 import ../core/geometry { per_axis }
-import ./measure { at_three_bits, candidates, limit, nodes, seconds_for }
-import ./scatter {
+import ../test/support/measure { at_three_bits, candidates, limit, nodes, seconds_for }
+import ../test/support/scatter {
   any_group, any_heading, any_line, any_scale, box_at, lines_down_to, point_in, scattered,
 }
-import ./town { Town }
+import ../test/support/town { Town }
 
 fn main() {
   var rng = random.new(measure.seed())

@@ -3,8 +3,8 @@
 import citybox { Bits, Bounds, Ray, Tree }
 import random { Rng }
 import ../demo/city { City }
-import ./scatter { any_line, any_site, box_around, heading, point_in, scattered }
-import ./town { Town }
+import ../test/support/scatter { any_line, any_site, box_around, heading, point_in, scattered }
+import ../test/support/town { Town }
 
 const line_count = 100_000
 

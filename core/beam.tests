@@ -1,7 +1,7 @@
 import random { Rng }
-import ./exact
+import ../test/support/exact
+import ../test/support/inputs { Terrain, cube }
 import ./geometry { BadRay, Bounds, Point }
-import ./samples { Terrain, cube }
 
 fn meets(ray: Ray, box: Bounds) -> Bool {
   var row = PlainRow {}
@@ -43,19 +43,19 @@ test "a beam meets what its ray touches, and little else, at any size and speed"
   var rng = random.new(seed)
   terrain = each(Terrain.all)
   for _ in 0..10 {
-    box = samples.box(edit rng, terrain)
+    box = inputs.box(edit rng, terrain)
     var origin = any_corner(edit rng, box)
     for edit x in origin {
       if rng.chance(0.5) {
-        x = samples.coordinate(edit rng, if rng.chance(0.7) { terrain } else { :extreme })
+        x = inputs.coordinate(edit rng, if rng.chance(0.7) { terrain } else { :extreme })
       }
     }
 
-    heading = samples.point(edit rng, if rng.chance(0.3) { :lattice } else { :extreme })
+    heading = inputs.point(edit rng, if rng.chance(0.3) { :lattice } else { :extreme })
     reach = if rng.chance(0.5) {
       F64.infinity()
     } else {
-      samples.coordinate(edit rng, :extreme).abs()
+      inputs.coordinate(edit rng, :extreme).abs()
     }
 
     expect_exact(Ray(origin, heading, reach), box)
@@ -66,8 +66,8 @@ test "a segment that ends at a corner meets the box, however its direction is ro
   var rng = random.new(seed)
   terrain = each(Terrain.all)
   for _ in 0..50 {
-    box = samples.box(edit rng, terrain)
-    from = samples.point(edit rng, Terrain.all[rng.below(Terrain.all.size)])
+    box = inputs.box(edit rng, terrain)
+    from = inputs.point(edit rng, Terrain.all[rng.below(Terrain.all.size)])
     ray = Ray.between(from, any_corner(edit rng, box)) catch BadRay(_) { continue }
     expect meets(ray, box)
   }

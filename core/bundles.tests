@@ -1,9 +1,9 @@
 import random
-import ./samples { Terrain, cube }
+import ../test/support/inputs { Terrain, cube }
 
 test "bundles cover the parts in order, and each has the box of its own" (seed: u32, count: u8) {
   var rng = random.new(seed)
-  parts = samples.boxes(edit rng, each(Terrain.all), count)
+  parts = inputs.boxes(edit rng, each(Terrain.all), count)
   var next = 0
   for bundle in (of(parts) else panic("the parts are good")).flatten() {
     expect bundle.first == next and 1 <= bundle.count <= max_bundle_size

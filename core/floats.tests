@@ -1,6 +1,6 @@
 import random { Rng }
-import ./exact
-import ./samples { Terrain, cube }
+import ../test/support/exact
+import ../test/support/inputs { Terrain, cube }
 
 // Returns the low and the high that a point gets, on one axis.
 fn sides_of(x: F64, origin: F64) -> (F32, F32) {
@@ -46,7 +46,7 @@ test "a difference that's too large for an F32, or an F64, lies between the larg
 // Returns an F32 of any size, or an F64 just beside one, or a coordinate of any terrain.
 fn any_coordinate(edit rng: Rng) -> F64 {
   if rng.chance(0.4) {
-    return samples.coordinate(edit rng, Terrain.all[rng.below(Terrain.all.size)])
+    return inputs.coordinate(edit rng, Terrain.all[rng.below(Terrain.all.size)])
   }
 
   last = most.bits()

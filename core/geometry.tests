@@ -1,4 +1,4 @@
-import ./samples { cube }
+import ../test/support/inputs { cube }
 
 test "a box includes its faces, on each axis" {
   axis = each(0..3)

@@ -1,10 +1,10 @@
 import random
+import ../test/support/inputs { Terrain, cube }
 import ./model { Model }
-import ./samples { Terrain, cube }
 
 test "a box's cells contain it" (seed: u32) {
   var rng = random.new(seed)
-  parts = samples.boxes(edit rng, each(Terrain.all), 1 + Int(seed % 5))
+  parts = inputs.boxes(edit rng, each(Terrain.all), 1 + Int(seed % 5))
   var model = parts[0]
   for part in parts { model = model.union(part) }
   grid = Grid(model)
@@ -13,7 +13,7 @@ test "a box's cells contain it" (seed: u32) {
 
 test "a row of parts gets the cells that each gets alone" (seed: u32) {
   var rng = random.new(seed)
-  parts = samples.boxes(edit rng, each(Terrain.all), 16)
+  parts = inputs.boxes(edit rng, each(Terrain.all), 16)
   var model = parts[0]
   for part in parts { model = model.union(part) }
   grid = Grid(model)

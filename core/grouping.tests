@@ -1,7 +1,7 @@
 import random
+import ../test/support/inputs
 import ./geometry { Bounds }
 import ./grid { GridBox }
-import ./samples
 import ./span { Span }
 
 fn plate(x: Int, y: Int, length: Int) -> Bounds {
@@ -24,7 +24,7 @@ fn blocks(count: Size) -> List<Bounds> {
 
 // Returns the parts of each leaf.
 fn leaves_of(parts: [Bounds]) -> List<List<Bounds>> {
-  samples.hierarchy(samples.model(parts), :compact).branches.flat_map(branch => {
+  inputs.hierarchy(inputs.model(parts), :compact).branches.flat_map(branch => {
     List.filled_by(branch.foliage.leaves.size, lane => {
       branch.foliage.parts_of(lane).map(number => parts[number])
     })
@@ -35,8 +35,8 @@ test "each part and each node has exactly one parent, which contains it" {
   count = each(0, 1, 15, 16, 17, 255, 256, 257, 4096, 4097, 8200)
   scattered = List.filled_by(count, i => plate(i * 7919 % 50_000, i * i % 30_000, 1 + i % 900))
   parts = each(shuffled(scattered), blocks(count))
-  model = samples.model(parts)
-  tree = samples.hierarchy(model, each(:compact, :full))
+  model = inputs.model(parts)
+  tree = inputs.hierarchy(model, each(:compact, :full))
   var listed = List<Int>(), children = List<Int>()
   for branch in tree.branches {
     for lane in 0..Int(branch.count) {
@@ -73,7 +73,7 @@ test "large parts are kept apart from the small ones among them" {
 test "a full tree has no more leaves than it needs" {
   count = each(1, 16, 17, 300, 4097)
   parts = shuffled(List.filled_by(count, i => plate(i * i % 30_000, 0, 1 << (i % 24))))
-  tree = samples.hierarchy(samples.model(parts), :full)
+  tree = inputs.hierarchy(inputs.model(parts), :full)
   expect tree.node_count() - tree.branches.size == count.ceil_div(16)
   expect tree.branches.count(branch => branch.holds_leaves()) == count.ceil_div(256)
 }
@@ -85,7 +85,7 @@ test "parts that are all alike are still grouped" {
 test "bundles that can't be told apart are opened" {
   // Each bundle is a thin rod, and all of them cross at the middle of their box.
   rods = List.filled_by(3 * 1024, i => {
-    var rod = samples.cube(0.0, 0.0)
+    var rod = inputs.cube(0.0, 0.0)
     (rod.low[i / 1024], rod.high[i / 1024]) = (-1e6, 1e6)
     rod
   })
@@ -102,9 +102,9 @@ test "a crowd stays together, though strays around it are mixed into the list" {
     }
   }
 
-  model = samples.model(each(parts, shuffled(parts)))
+  model = inputs.model(each(parts, shuffled(parts)))
   middle = model.grid.covering(plate(512_800, 512_800, 100))
-  expect samples.hierarchy(model, :compact).branches.count(branch => branch.box.contains(middle))
+  expect inputs.hierarchy(model, :compact).branches.count(branch => branch.box.contains(middle))
     <= 6
 }
 
@@ -117,7 +117,7 @@ test "roads are set apart at the root" {
 
   houses = List.filled_by(4096, i => plate(i % 64 * 20_000, i / 64 * 20_000, 9000))
   parts = houses + roads
-  tree = samples.hierarchy(samples.model(parts), :compact)
+  tree = inputs.hierarchy(inputs.model(parts), :compact)
   root = tree.branches[0]
   expect tree.branches[root.first..root.first + root.count].any(child => {
     child.holds_leaves() and child.foliage.parts_of(0).sorted() == List.filled_by(8, i => 4096 + i)

@@ -1,13 +1,13 @@
 import random { Rng }
-import ./exact
+import ../test/support/exact
+import ../test/support/inputs { Terrain, cube }
 import ./geometry { Ray }
-import ./samples { Terrain, cube }
 
 // The parts' numbers are in no order, and have gaps.
 fn any_parts(edit rng: Rng, terrain: Terrain) -> List<Placed> {
   count = [1, 16, 17, 256, 257, rng.between(1, 300)][rng.below(6)]
   var parts =
-    List.filled_by(count, i => Placed { number: 3 * i, box: samples.box(edit rng, terrain) })
+    List.filled_by(count, i => Placed { number: 3 * i, box: inputs.box(edit rng, terrain) })
   rng.shuffle(edit parts)
   parts
 }
@@ -26,7 +26,7 @@ test "a layer has each of its parts once, and a region finds just those that it 
     expect layer.has(number) == (number % 3 == 0 and number < 3 * parts.size)
   }
 
-  for region in samples.boxes(edit rng, terrain, 5) + [cube(-F64.infinity(), F64.infinity())] {
+  for region in inputs.boxes(edit rng, terrain, 5) + [cube(-F64.infinity(), F64.infinity())] {
     var found = List<Int>()
     layer.within(region, edit found)
     expect found.sorted()
@@ -39,15 +39,15 @@ test "a layer's rays and picks agree with exact arithmetic, however the hits are
 ) {
   var rng = random.new(seed)
   terrain = Terrain.all[rng.below(Terrain.all.size)]
-  parts = samples.boxes(edit rng, terrain, rng.between(1, 40))
+  parts = inputs.boxes(edit rng, terrain, rng.between(1, 40))
   layer = Layer(List.filled_by(parts.size, number => Placed { number, box: parts[number] }))
   (from, to) =
-    (samples.point(edit rng, if rng.chance(0.7) { terrain } else { :extreme }), parts[0].low)
+    (inputs.point(edit rng, if rng.chance(0.7) { terrain } else { :extreme }), parts[0].low)
   speed = F64(1).ldexp(if rng.chance(0.5) { -2 } else { -rng.between(2, 1000) })
   ray = if rng.chance(0.7) {
     Ray(from, geometry.per_axis(axis => speed * to[axis] - speed * from[axis]))
   } else {
-    Ray(to, samples.point(edit rng, :extreme))
+    Ray(to, inputs.point(edit rng, :extreme))
   }
 
   var beam = Beam(ray), found = List<Int>()
@@ -122,8 +122,8 @@ test "a ray visits few rows among long bars, whether they're parallel or cross" 
 }
 
 test "a layer holds nothing but what it's charged for" {
-  expect samples.has_size(Layer { levels: [], numbers: [], by_number: [] }, 3 * list_size)
-  expect samples.has_size(List<PlainRow>(), list_size) and samples.has_size(PlainRow {}, row_size)
+  expect inputs.has_size(Layer { levels: [], numbers: [], by_number: [] }, 3 * list_size)
+  expect inputs.has_size(List<PlainRow>(), list_size) and inputs.has_size(PlainRow {}, row_size)
 
   count = each(1, 16, 17, 257, 5000)
   layer = Layer(List.filled_by(count, number => Placed { number, box: cube(0.0, 1.0) }))

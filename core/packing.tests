@@ -1,7 +1,7 @@
 import random { Rng }
+import ../test/support/inputs
 import ./build
 import ./geometry { per_axis }
-import ./samples
 import ./span { Bits, Span }
 
 // Returns the decoded boxes in the caller's order, having checked that each part came once.
@@ -57,9 +57,9 @@ fn any_precision(edit rng: Rng, least: Precision) -> Precision {
 
 test "each part decodes once, as in a plain version, and contains its original" (seed: u32) {
   var rng = random.new(seed)
-  parts = samples.parts(edit rng, each(1, 2, 16, 17, 256, 257, 513) + rng.below(2) * rng.below(60))
-  model = samples.model(parts)
-  tree = samples.hierarchy(model, :compact)
+  parts = inputs.parts(edit rng, each(1, 2, 16, 17, 256, 257, 513) + rng.below(2) * rng.below(60))
+  model = inputs.model(parts)
+  tree = inputs.hierarchy(model, :compact)
   bits = List.filled_by(tree.node_count(), _ => any_precision(edit rng, [0; 3]))
   decoded = decoded_parts(tree, model, bits)
   var expected = parts.map(part => model.grid.covering(part))
@@ -71,9 +71,9 @@ test "each part decodes once, as in a plain version, and contains its original" 
 
 test "more bits at any nodes never enlarge a part" (seed: u32, count: u8) {
   var rng = random.new(seed)
-  parts = samples.parts(edit rng, 2 * Int(count))
-  model = samples.model(parts)
-  tree = samples.hierarchy(model, :compact)
+  parts = inputs.parts(edit rng, 2 * Int(count))
+  model = inputs.model(parts)
+  tree = inputs.hierarchy(model, :compact)
   few = List.filled_by(tree.node_count(), _ => any_precision(edit rng, [0; 3]))
   many = few.map(least => if rng.chance(0.5) { least } else { any_precision(edit rng, least) })
   loose = decoded_parts(tree, model, few)
@@ -82,9 +82,9 @@ test "more bits at any nodes never enlarge a part" (seed: u32, count: u8) {
 
 test "the last child is found behind the widest siblings" {
   var rng = random.new(1)
-  parts = samples.parts(edit rng, 4096)
-  model = samples.model(parts)
-  tree = samples.hierarchy(model, :full)
+  parts = inputs.parts(edit rng, 4096)
+  model = inputs.model(parts)
+  tree = inputs.hierarchy(model, :full)
   for number, box in decoded_parts(tree, model, List<Precision>.filled(tree.node_count(), [8; 3])) {
     expect box.contains(model.grid.covering(parts[number]))
   }
@@ -94,10 +94,10 @@ test "the last child is found behind the widest siblings" {
 test "a large full tree is packed in the least budget, and loses no part" {
   set_time_limit(120s)
   var rng = random.new(1)
-  parts = samples.parts(edit rng, 64 * 256 + 1)
-  model = samples.model(parts)
+  parts = inputs.parts(edit rng, 64 * 256 + 1)
+  model = inputs.model(parts)
   least = build.plain_size(parts.size, 1)
-  tree = build.packed_within(samples.hierarchy(model, :full), model, [], least)
+  tree = build.packed_within(inputs.hierarchy(model, :full), model, [], least)
   expect build.header_size + tree.bytes.size <= least
 
   var appearances = List.filled(parts.size, 0)
@@ -111,6 +111,6 @@ test "a large full tree is packed in the least budget, and loses no part" {
 
 test "nine parts take a root with one link, and a leaf with 4-bit numbers" {
   var rng = random.new(1)
-  parts = samples.parts(edit rng, 9)
-  expect bare_size(samples.hierarchy(samples.model(parts), :compact)) == (4 + 5 + 2) + (4 + 5) + 34
+  parts = inputs.parts(edit rng, 9)
+  expect bare_size(inputs.hierarchy(inputs.model(parts), :compact)) == (4 + 5 + 2) + (4 + 5) + 34
 }

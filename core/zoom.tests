@@ -1,5 +1,5 @@
+import ../test/support/inputs
 import ./geometry { Bounds }
-import ./samples
 
 // This has a root, a few branches, and 32 twigs of 256 parts each.
 fn street() -> Hierarchy {
@@ -7,7 +7,7 @@ fn street() -> Hierarchy {
     Bounds { low: [F64(1000 * i), 0.0, 0.0], high: [F64(1000 * i + 500), 500.0, 500.0] }
   })
 
-  samples.hierarchy(samples.model(parts), :full)
+  inputs.hierarchy(inputs.model(parts), :full)
 }
 
 test "nothing gains if every part is as busy, however busy that is" {

@@ -3,7 +3,7 @@
 import citybox { Point, Tree }
 import random
 import tasks
-import ../bench/town { Town }
+import ./support/town { Town }
 
 fn main() {
   town = Town(80)

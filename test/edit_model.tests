@@ -1,9 +1,9 @@
 // Runs drawn edits through a tree, and through a plain list that follows the rules to the letter.
 import citybox { Bounds, Change, EditError, Hit, Ray, Tree }
 import random { Rng }
-import ../core/exact
-import ../core/samples { Terrain, cube }
 import ../demo/city { entry_into }
+import ./support/exact
+import ./support/inputs { Terrain, cube }
 
 // `boxes` has each part's latest box, or none if it's been removed.
 data Model { boxes: List<Bounds?>, changed: Set<Int> = Set() }
@@ -48,7 +48,7 @@ fn any_edit(edit rng: Rng, terrain: Terrain, model: Model) -> List<Change> {
   var changes = List<Change>(), is_there = model.boxes.map(box => box is not none)
   (adding, removing) = ([0.0, 0.2, 0.9][rng.below(3)], [0.0, 0.3, 1.0][rng.below(3)])
   for _ in 0..rng.below(1 << rng.below(9)) {
-    box = samples.box(edit rng, if rng.chance(0.97) { terrain } else { :extreme })
+    box = inputs.box(edit rng, if rng.chance(0.97) { terrain } else { :extreme })
     if is_there.is_empty() or rng.chance(adding) {
       changes.push(:add(box))
       is_there.push(true)
@@ -118,7 +118,7 @@ fn check_parts(tree: Tree, model: Model, built: Tree) {
 }
 
 fn check_floats(edit rng: Rng, terrain: Terrain, tree: Tree, model: Model) {
-  origin = samples.point(edit rng, if rng.chance(0.7) { terrain } else { :extreme })
+  origin = inputs.point(edit rng, if rng.chance(0.7) { terrain } else { :extreme })
   (floats, decoded) = (tree.decoded_floats(origin), tree.decoded_boxes())
   expect floats.size == 6 * model.boxes.size
   for number, latest in model.boxes {
@@ -134,7 +134,7 @@ fn check_floats(edit rng: Rng, terrain: Terrain, tree: Tree, model: Model) {
 fn check_searches(edit rng: Rng, terrain: Terrain, tree: Tree, model: Model) {
   decoded = tree.decoded_boxes()
   there = model.numbers_where(_ => true)
-  for region in [samples.box(edit rng, terrain), cube(-F64.infinity(), F64.infinity())] {
+  for region in [inputs.box(edit rng, terrain), cube(-F64.infinity(), F64.infinity())] {
     expect tree.in_region(region).sorted()
       == there.filter(number => decoded[number].overlaps(region))
   }
@@ -142,7 +142,7 @@ fn check_searches(edit rng: Rng, terrain: Terrain, tree: Tree, model: Model) {
   // The ray starts at a corner, which it touches whichever way it goes.
   number = rng.choice(there) else return
   corner = (model.boxes[number] else panic("the part is there")).low
-  ray = Ray(corner, samples.point(edit rng, :lattice))
+  ray = Ray(corner, inputs.point(edit rng, :lattice))
   found = tree.along_ray(ray)
   expect Set.of(found).size == found.size and Set.of(there).has_all(Set.of(found))
   expect found.has(number) and tree.effort([ray]).candidates == found.size
@@ -152,7 +152,7 @@ test "a tree agrees with a plain list, through any edits" (seed: u32, count: u8)
   set_time_limit(120s)
   var rng = random.new(seed)
   terrain = Terrain.all[rng.below(Terrain.all.size)]
-  parts = samples.boxes(edit rng, terrain, count)
+  parts = inputs.boxes(edit rng, terrain, count)
   built = Tree(parts, citybox.budget_for(count, 1 + rng.below(8)))
   var tree = copy built, model = Model { boxes: parts.map(part => some(part)) }
   for _ in 0..20 {
@@ -165,7 +165,7 @@ test "a tree agrees with a plain list, through any edits" (seed: u32, count: u8)
 test "after any edits, each part's floats are its decoded box rounded outward" (seed: u32) {
   var rng = random.new(seed)
   terrain = Terrain.all[rng.below(Terrain.all.size)]
-  parts = samples.boxes(edit rng, terrain, rng.below(100))
+  parts = inputs.boxes(edit rng, terrain, rng.below(100))
   built = Tree(parts, citybox.budget_for(parts.size, 1 + rng.below(8)))
   var tree = copy built, model = Model { boxes: parts.map(part => some(part)) }
   for _ in 0..rng.below(6) {
@@ -179,14 +179,14 @@ test "after any edits, each part's floats are its decoded box rounded outward" (
 test "after any edits, rays miss nothing and picks agree with trying every part" (seed: u32) {
   var rng = random.new(seed)
   terrain: Terrain = if rng.chance(0.5) { :lattice } else { :surveyed }
-  parts = samples.boxes(edit rng, terrain, rng.below(60))
+  parts = inputs.boxes(edit rng, terrain, rng.below(60))
   built = Tree(parts, citybox.budget_for(parts.size, 1 + rng.below(8)))
   var tree = copy built, model = Model { boxes: parts.map(part => some(part)) }
   for _ in 0..4 {
     make_edit(edit tree, edit model, any_edit(edit rng, terrain, model), built)
   }
 
-  ray = Ray.between(samples.point(edit rng, terrain), samples.point(edit rng, terrain))
+  ray = Ray.between(inputs.point(edit rng, terrain), inputs.point(edit rng, terrain))
   found = tree.along_ray(ray)
   var hits = List<Hit>(), times = List.filled(model.boxes.size, F64.nan())
   for part in model.numbers_where(box => exact.ray_touches(ray, box)) {

@@ -2,8 +2,8 @@
 // list.
 import citybox { Bounds, Ray, Tree }
 import random
-import ../bench/town { Town }
 import ../demo/city { City, entry_into }
+import ./support/town { Town }
 
 const part_count = 2_100_000
 

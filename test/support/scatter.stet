@@ -2,8 +2,8 @@
 import citybox { Bounds, Point, Ray }
 import math { tau }
 import random { Rng }
-import ../core/geometry { per_axis }
-import ../demo/city { City }
+import ../../core/geometry { per_axis }
+import ../../demo/city { City }
 import ./town { Town }
 
 pub fn box_at(corner: Point, size: Point) -> Bounds {

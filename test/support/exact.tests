@@ -1,7 +1,7 @@
 // Decides whether a ray touches a box, whether a part is a speck and which F32s a difference lies
 // between, in big integers with no rounding at all.
 import big { Integer }
-import ./geometry { Bounds, Point, Ray }
+import ../../core/geometry { Bounds, Point, Ray }
 
 // Every finite F64 is a whole multiple of 2^-1074.
 fn scaled(x: F64) -> Integer {

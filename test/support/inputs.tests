@@ -1,13 +1,13 @@
-// Inputs that several modules' tests share.
+// Draws the inputs that tests share.
 import bytes
 import random { Rng }
-import ./bundles
-import ./geometry { Bounds, Point, per_axis }
-import ./grid { Grid }
-import ./grouping { Shape }
-import ./hierarchy { Hierarchy }
-import ./model { Model }
-import ./span { grid_bits }
+import ../../core/bundles
+import ../../core/geometry { Bounds, Point, per_axis }
+import ../../core/grid { Grid }
+import ../../core/grouping { Shape }
+import ../../core/hierarchy { Hierarchy }
+import ../../core/model { Model }
+import ../../core/span { grid_bits }
 
 // The kinds of coordinates that a model may have.
 pub type Terrain = lattice | local | surveyed | microscopic | extreme
