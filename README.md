@@ -84,7 +84,7 @@ They're for the surveyed city below, whose four million parts built in 0.24 s on
 | 1,000 | 1,000 | 90.2 | 3.8 | 300 | 1.9 | 1.9 | 1.6 |
 | 1 | 4,026,298 | 295.2 | 2,700 | 2,700 | 4.7 | 5.2 | 3.9 |
 
-- After the hundred edits, moving one of those runs again takes about a hundredth of a build's time. Searches take 1.3 to 1.6 times as long as before any edit, and list slightly fewer candidates than a fresh build's. test/editing.sh checks this.
+- After the hundred edits, moving one of those runs again takes about a hundredth of a build's time. Searches take 1.3 to 1.6 times as long as before any edit, and list slightly fewer candidates than a fresh build's. test/limits/edit_speed.stet checks this.
 - Most edits only sort their own parts. Now and then one sorts all that have been added or placed, which is the slowest edit above.
 - An added or placed part takes about 68 bytes, and up to 100 once it's been moved again. Removing a part of the build takes only its bit.
 - An edit needs up to about 300 bytes of scratch memory for each part that it sorts. That's outside the budget.
@@ -139,7 +139,7 @@ The named part may not be at fault, since the rule goes by distance from zero, a
 A model of up to 1,000 parts, or one that's mostly points, isn't protected. Nor is one whose stray part is just within the limit, which can make a ray list tens of parts in place of one. Those still miss nothing.
 
 ## Choosing a budget
-These are for the demo's city at 4,000,000 parts, on four cores of an AMD EPYC. The 100,000 sight lines are 300 m long, and start in the streets of its central quarter. The searches are other lines like those, on one core, and a region is a 20 m cube. To repeat them, run `stet build bench/main.stet -o tmp/bench && tmp/bench 4000000`.
+These are for the demo's city at 4,000,000 parts, on four cores of an AMD EPYC. The 100,000 sight lines are 300 m long, and start in the streets of its central quarter. The searches are other lines like those, on one core, and a region is a 20 m cube. To repeat them, run `stet build bench/budgets.stet -o tmp/budgets && tmp/budgets 4000000`.
 
 | Bits | Sight lines | MB | Build, s | Nodes | Candidates | Ray, µs | Pick, µs | Region, µs |
 |-:|-:|-:|-:|-:|-:|-:|-:|-:|
@@ -161,7 +161,7 @@ These are for the demo's city at 4,000,000 parts, on four cores of an AMD EPYC. 
 bench/load.stet times a surveyed city that's 5 km across, with turned buildings and long roads. Its four million parts build in 0.13 s, at 3 bits and with 100,000 sight lines. On one core, a million picks then take 0.5 s, and a million rays or regions take 0.3 s. To repeat that, run `stet build bench/load.stet -o tmp/load && tmp/load 80 3`. These times are with AVX-512, and are about a tenth longer with only AVX2.
 
 ## Samples over a whole site
-Samples help most if they crowd into part of the model, or mostly run one way. These are the candidates for 100,000 other lines, when both they and the samples cover the whole site. The cubes are a million of 1 m, scattered through 1,000 m, with lines of 300 m that point any way. To repeat them, run test/sampling.sh.
+Samples help most if they crowd into part of the model, or mostly run one way. These are the candidates for 100,000 other lines, when both they and the samples cover the whole site. The cubes are a million of 1 m, scattered through 1,000 m, with lines of 300 m that point any way. To repeat them, run `test/limits.sh sampling`.
 
 | Model | Bits | No samples | 200 | 2,000 | 20,000 | 100,000 |
 |-|-:|-:|-:|-:|-:|-:|
@@ -184,7 +184,7 @@ That's no promise for every model, and samples can still do harm:
 - A few lines can't be told from chance, so they change little. Give each view that matters ten lines or more.
 
 ## Awkward layouts
-These are measurements, and no promise for every model. They're means for a ray, at 3 bits and with no samples. The picks are on one core of a shared Intel Xeon. test/layouts.sh holds the first three rows to limits, with others like them.
+These are measurements, and no promise for every model. They're means for a ray, at 3 bits and with no samples. The picks are on one core of a shared Intel Xeon. test/limits.sh holds the first three rows to limits, with others like them.
 
 | The surveyed city, with | Searched | Nodes | Candidates | Pick, µs |
 |-|-|-:|-:|-:|

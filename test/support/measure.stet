@@ -1,4 +1,4 @@
-// What the benchmarks that have limits share.
+// What the checks and benchmarks of large models share.
 import citybox { Bounds, Ray, Tree }
 
 // Prints a figure, and panics if it's over its limit.
@@ -15,7 +15,7 @@ pub fn seconds_for<E>(work: fn() -> Int fails E) -> F64 fails E {
   (Clock.monotonic() - start).float_seconds()
 }
 
-// The limits are for any draw, so a benchmark takes a seed as its argument.
+// The limits are for any draw, so a check takes a seed as its argument.
 pub fn seed() -> Int {
   [given] = Env.args() else return 1
   given.to_int() else panic("the seed isn't a number")

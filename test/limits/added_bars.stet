@@ -1,12 +1,12 @@
 // Checks that long parts of unequal lengths are quick to search when an edit adds them. It prints
-// each figure, and fails at the first that's over its limit. test/layouts.sh runs it.
+// each figure, and fails at the first that's over its limit. test/limits.sh runs it.
 import citybox { Bounds, Change, Point, Ray, Tree }
 import random { Rng }
-import ../core/geometry { per_axis }
-import ../demo/city { entry_into }
-import ../test/support/measure { at_three_bits, limit, nodes }
-import ../test/support/scatter { any_heading, any_scale, box_at, lines_down_to, point_in }
-import ../test/support/town { Town }
+import ../../core/geometry { per_axis }
+import ../../demo/city { entry_into }
+import ../support/measure { at_three_bits, limit, nodes }
+import ../support/scatter { any_heading, any_scale, box_at, lines_down_to, point_in }
+import ../support/town { Town }
 
 const bar_count = 100_000
 

@@ -1,11 +1,11 @@
 // Drags runs of parts around the surveyed city, and compares the edited tree with the tree as it
 // was built, and with a fresh build. It prints each figure, and fails at the first that's over its
-// limit. test/editing.sh runs it.
+// limit. test/limits.sh runs it.
 import citybox { Bounds, Hit, Ray, Tree }
 import random
-import ../demo/city { entry_into }
-import ../test/support/measure { limit, seconds_for }
-import ../test/support/town { Town, drag_run }
+import ../../demo/city { entry_into }
+import ../support/measure { limit, seconds_for }
+import ../support/town { Town, drag_run }
 
 const run_count = 100
 const run_size = 1000

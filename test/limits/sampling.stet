@@ -1,10 +1,10 @@
 // Checks what sample sight lines do to the candidates of other lines, which are drawn the same way.
-// It prints each figure, and fails at the first that's over its limit. test/sampling.sh runs it.
+// It prints each figure, and fails at the first that's over its limit. test/limits.sh runs it.
 import citybox { Bits, Bounds, Ray, Tree }
 import random { Rng }
-import ../demo/city { City }
-import ../test/support/scatter { any_line, any_site, box_around, heading, point_in, scattered }
-import ../test/support/town { Town }
+import ../../demo/city { City }
+import ../support/scatter { any_line, any_site, box_around, heading, point_in, scattered }
+import ../support/town { Town }
 
 const line_count = 100_000
 

@@ -1,13 +1,13 @@
 // Checks that a finely modeled object in a large site can be searched, with no samples of its own.
-// It prints each figure, and fails at the first that's over its limit. test/layouts.sh runs it.
+// It prints each figure, and fails at the first that's over its limit. test/limits.sh runs it.
 import citybox { Ray, Tree }
 import random { Rng }
-import ../test/support/measure { at_three_bits, candidates, limit }
-import ../test/support/scatter {
+import ../support/measure { at_three_bits, candidates, limit }
+import ../support/scatter {
   any_group, any_heading, any_line, any_scale, any_site, box_around, box_at, lattice, middle_of,
   point_in,
 }
-import ../test/support/town { Town }
+import ../support/town { Town }
 
 fn main() {
   var rng = random.new(measure.seed())

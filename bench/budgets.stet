@@ -1,4 +1,4 @@
-// Times the package on a made-up city. Its argument is the number of parts.
+// Prints what each budget buys in the demo's city. Its argument is the number of parts.
 import citybox { Bounds, Ray, Tree }
 import ../demo/city { City }
 
@@ -10,7 +10,7 @@ fn main() -> u8 {
     return 0
   }
 
-  Log.line("usage: bench PARTS")
+  Log.line("usage: budgets PARTS")
   2
 }
 

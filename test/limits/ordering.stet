@@ -1,13 +1,13 @@
 // Checks that the order of a model's parts makes little difference to its searches. It prints each
-// figure, and fails at the first that's over its limit. test/layouts.sh runs it.
+// figure, and fails at the first that's over its limit. test/limits.sh runs it.
 import citybox { Bounds, Ray, Tree }
 import random { Rng }
-import ../core/geometry { per_axis }
-import ../test/support/measure { at_three_bits, candidates, limit, nodes, seconds_for }
-import ../test/support/scatter {
+import ../../core/geometry { per_axis }
+import ../support/measure { at_three_bits, candidates, limit, nodes, seconds_for }
+import ../support/scatter {
   any_group, any_heading, any_line, any_scale, box_at, lines_down_to, point_in, scattered,
 }
-import ../test/support/town { Town }
+import ../support/town { Town }
 
 fn main() {
   var rng = random.new(measure.seed())
