@@ -1,6 +1,7 @@
 // Prints what each budget buys in the demo's city. Its argument is the number of parts.
 import citybox { Bounds, Ray, Tree }
 import ../demo/city { City }
+import ../test/support/measure { candidates, microseconds_each, nodes }
 
 const search_count = 100_000
 
@@ -33,12 +34,11 @@ fn report(city: City, bits: citybox.Bits, samples: [Ray], views: [Ray]) {
   start = Clock.monotonic()
   tree = Tree(city.boxes, citybox.budget_for(city.boxes.size, bits), samples)
   build_time = Clock.monotonic() - start
-  effort = tree.effort(views)
   figures = [
     F64(tree.size_in_bytes()) / 1e6,
     build_time.float_seconds(),
-    F64(effort.nodes_visited) / F64(views.size),
-    F64(effort.candidates) / F64(views.size),
+    nodes(tree, views),
+    candidates(tree, views),
     microseconds_each(views, ray => tree.along_ray(ray).size),
     microseconds_each(views, ray => tree.pick(ray, part => city.hit_at(part, ray))?.part else 0),
     microseconds_each(views, ray => tree.in_region(surroundings(ray)).size),
@@ -51,14 +51,4 @@ fn report(city: City, bits: citybox.Bits, samples: [Ray], views: [Ray]) {
 fn surroundings(view: Ray) -> Bounds {
   [x, y, z] = view.origin
   Bounds { low: [x - 10.0, y - 10.0, z - 10.0], high: [x + 10.0, y + 10.0, z + 10.0] }
-}
-
-fn microseconds_each<E>(views: [Ray], search: fn(Ray) -> Int fails E) -> F64 fails E {
-  start = Clock.monotonic()
-  total = views.sum(search)
-  elapsed = Clock.monotonic() - start
-
-  // Using the total also keeps the searches from being optimized away.
-  if total == 0 { Log.line("these searches found nothing") }
-  elapsed.float_seconds() * 1e6 / F64(views.size)
 }

@@ -2,6 +2,7 @@
 import citybox { Tree }
 import random
 import ../demo/city { entry_into }
+import ../test/support/measure { microseconds_each }
 import ../test/support/town { Town, drag_run }
 
 const search_count = 200_000
@@ -47,18 +48,4 @@ fn main() {
 
     Console.print("| {edit_count} | {run_size} | {figures.map(x => x.to_fixed(3)).join(" | ")} |")
   }
-}
-
-// Returns the best of five times.
-fn microseconds_each<Query, E>(queries: [Query], search: fn(Query) -> Int fails E) -> F64 fails E {
-  var best = F64.infinity()
-  for _ in 0..5 {
-    start = Clock.monotonic()
-
-    // Using the total keeps the searches from being optimized away.
-    if queries.sum(search) == 0 { Log.line("these searches found nothing") }
-    best = min(best, (Clock.monotonic() - start).float_seconds())
-  }
-
-  best * 1e6 / F64(queries.size)
 }

@@ -3,6 +3,7 @@
 import citybox { Point, Tree }
 import random
 import tasks
+import ./support/measure { confirm }
 import ./support/town { Town }
 
 fn main() {
@@ -49,8 +50,4 @@ fn check_floats(tree: Tree, part_count: Size, origin: Point) {
       confirm(F64(below) < box.high[axis] - from <= F64(high), "a high is rounded up")
     }
   }
-}
-
-fn confirm(holds: Bool, rule: Str) {
-  if not holds { panic("it isn't true that {rule}") }
 }

@@ -5,6 +5,7 @@
 import arrays
 import citybox { Bounds, Hit, Point, Ray, Tree }
 import random { Rng }
+import ./support/measure { confirm }
 
 const part_count = 200_000
 const rays_per_tree = 150
@@ -106,7 +107,3 @@ fn time_of(line: Line, block: Block) -> F64? {
 fn whole(along: fn(Size) -> Int) -> Whole { [along(0), along(1), along(2)] }
 
 fn scaled(point: Whole, unit: F64) -> Point { arrays.map(point, x => F64(x) * unit) }
-
-fn confirm(holds: Bool, rule: Str) {
-  if not holds { panic("it isn't true that {rule}") }
-}

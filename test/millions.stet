@@ -3,6 +3,7 @@
 import citybox { Bounds, Ray, Tree }
 import random
 import ../demo/city { City, entry_into }
+import ./support/measure { confirm }
 import ./support/town { Town }
 
 const part_count = 2_100_000
@@ -76,8 +77,4 @@ fn check_searches(parts: [Bounds], tree: Tree, ray: Ray, block: Bounds) {
 
   picked = tree.pick(ray, part => entry_into(parts[part], ray))
   confirm(picked?.t == times.min(), "a pick finds the nearest part")
-}
-
-fn confirm(holds: Bool, rule: Str) {
-  if not holds { panic("it isn't true that {rule}") }
 }

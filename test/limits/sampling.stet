@@ -3,7 +3,8 @@
 import citybox { Bits, Bounds, Ray, Tree }
 import random { Rng }
 import ../../demo/city { City }
-import ../support/scatter { any_line, any_site, box_around, heading, point_in, scattered }
+import ../support/measure { candidates, limit }
+import ../support/scatter { any_heading_with, any_line, any_site, box_around, point_in, scattered }
 import ../support/town { Town }
 
 const line_count = 100_000
@@ -27,24 +28,22 @@ fn Trial.new<E>(name: Str, parts: [Bounds], draw: fn() -> Ray fails E) -> Trial 
   Trial { name, parts, samples, searches: List.filled_by(line_count, _ => draw()) }
 }
 
-fn Trial.candidates(self, bits: Bits, sample_count: Size) -> F64 {
-  tree = Tree(@parts, citybox.budget_for(@parts.size, bits), @samples[..sample_count])
-  F64(tree.effort(@searches).candidates) / F64(@searches.size)
+fn Trial.tree(self, bits: Bits, sample_count: Size) -> Tree {
+  Tree(@parts, citybox.budget_for(@parts.size, bits), @samples[..sample_count])
 }
 
-// Panics if a search gets more than `most` candidates on average, and otherwise returns how many.
-fn Trial.limit(self, bits: Bits, sample_count: Size, most: F64) -> F64 {
-  found = @candidates(bits, sample_count)
-  Console.print("{@name}, {bits} bits, {sample_count} samples: {found.to_fixed(2)}")
-  if found > most { panic("a search has too many candidates") }
+// Holds a search's mean candidates to `most`, and returns them.
+fn Trial.check(self, bits: Bits, sample_count: Size, most: F64) -> ignorable F64 {
+  found = candidates(@tree(bits, sample_count), @searches)
+  limit("{@name}, {bits} bits, {sample_count} samples", found, most)
   found
 }
 
 // `unsampled` has the most candidates that no samples may give, at 1 to 4 bits.
 fn Trial.check_harmless(self, unsampled: [F64; 4]) {
   for bits in 1..=4 {
-    plain = @limit(bits, 0, unsampled[bits - 1])
-    for count in [200, 2000, 20_000, 100_000] { _ = @limit(bits, count, most_harm * plain) }
+    plain = @check(bits, 0, unsampled[bits - 1])
+    for count in [200, 2000, 20_000, 100_000] { @check(bits, count, most_harm * plain) }
   }
 }
 
@@ -59,9 +58,9 @@ fn check_demo_city() {
   street_trial("the demo's city", city, spread: 1.0).check_harmless([26.5, 10.9, 6.0, 4.5])
 
   center = street_trial("the demo's central quarter", city, spread: 0.5)
-  _ = center.limit(1, 100_000, 4.5)
-  _ = center.limit(3, 100_000, 3.9)
-  _ = center.limit(3, 2000, 4.2)
+  center.check(1, 100_000, 4.5)
+  center.check(3, 100_000, 3.9)
+  center.check(3, 2000, 4.2)
 }
 
 fn street_trial(name: Str, city: City, spread: F64) -> Trial {
@@ -87,8 +86,8 @@ fn View.line(self, edit rng: Rng, site: Bounds) -> Ray {
   [x, y, z] = point_in(edit rng, site)
   match self {
     :any_way => any_line(edit rng, site)
-    :level => Ray([x, y, z], heading(edit rng, 0.0), reach: 300.0)
-    :aerial => Ray([x, y, site.high[2]], heading(edit rng, -0.4 - 0.5 * rng.float()))
+    :level => Ray([x, y, z], any_heading_with(edit rng, rise: 0.0), reach: 300.0)
+    :aerial => Ray([x, y, site.high[2]], any_heading_with(edit rng, rise: -0.4 - 0.5 * rng.float()))
     :plan => Ray([x, y, site.high[2]], [0.0, 0.0, -1.0])
   }
 }
@@ -96,12 +95,8 @@ fn View.line(self, edit rng: Rng, site: Bounds) -> Ray {
 // There's no promise for every model, but harm has to be rare, and samples have to help on average.
 fn check_any_sites(edit rng: Rng) {
   ratios = List.filled_by(60, _ => ratio_on_any_site(edit rng))
-  harmed = ratios.count(ratio => ratio > most_harm)
-  mean = ratios.sum() / F64(ratios.size)
-  Console.print(
-    "{harmed} of {ratios.size} drawn sites are harmed, and the mean is {mean.to_fixed(2)}"
-  )
-  if harmed > 2 or mean > 0.95 { panic("samples do too much harm") }
+  limit("drawn sites that samples harm", F64(ratios.count(ratio => ratio > most_harm)), 2.0)
+  limit("a drawn site's candidates, against no samples", ratios.sum() / F64(ratios.size), 0.95)
 }
 
 // Draws a model, a way to look at it, a number of samples and a budget. Returns how many times as
@@ -112,5 +107,6 @@ fn ratio_on_any_site(edit rng: Rng) -> F64 {
   view = View.all[rng.below(View.all.size)]
   trial = Trial("a drawn site", parts, () => view.line(edit rng, site))
   bits = Bits(rng.between(1, 4))
-  trial.candidates(bits, line_count >> rng.below(13)) / trial.candidates(bits, 0)
+  sampled = trial.tree(bits, line_count >> rng.below(13))
+  candidates(sampled, trial.searches) / candidates(trial.tree(bits, 0), trial.searches)
 }

@@ -1,6 +1,10 @@
 // What the checks and benchmarks of large models share.
 import citybox { Bounds, Ray, Tree }
 
+pub fn confirm(holds: Bool, rule: Str) {
+  if not holds { panic("it isn't true that {rule}") }
+}
+
 // Prints a figure, and panics if it's over its limit.
 pub fn limit(name: Str, figure: F64, most: F64) {
   Console.print("{name}: {figure.to_fixed(3)}")
@@ -13,6 +17,14 @@ pub fn seconds_for<E>(work: fn() -> Int fails E) -> F64 fails E {
   // Using the result keeps the work from being optimized away.
   if work() < 0 { panic("a count is negative") }
   (Clock.monotonic() - start).float_seconds()
+}
+
+// Returns a search's mean time, in the best of five rounds.
+pub fn microseconds_each<Query, E>(queries: [Query], search: fn(Query) -> Int fails E) -> F64
+    fails E {
+  var best = F64.infinity()
+  for _ in 0..5 { best = min(best, seconds_for(() => queries.sum(search))) }
+  best * 1e6 / F64(queries.size)
 }
 
 // The limits are for any draw, so a check takes a seed as its argument.

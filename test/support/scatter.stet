@@ -29,13 +29,15 @@ pub fn any_line(edit rng: Rng, site: Bounds) -> Ray {
   Ray(point_in(edit rng, site), any_heading(edit rng), reach: 300.0)
 }
 
-// Returns a direction of length 1 that rises at this rate.
-pub fn heading(edit rng: Rng, rise: F64) -> Point {
+// Returns a direction of length 1, whose z is `rise`.
+pub fn any_heading_with(edit rng: Rng, rise: F64) -> Point {
   (turn, level) = (rng.float() * tau, (1.0 - rise * rise).sqrt())
   [turn.cos() * level, turn.sin() * level, rise]
 }
 
-pub fn any_heading(edit rng: Rng) -> Point { heading(edit rng, 2.0 * rng.float() - 1.0) }
+pub fn any_heading(edit rng: Rng) -> Point {
+  any_heading_with(edit rng, rise: 2.0 * rng.float() - 1.0)
+}
 
 // Returns a number whose logarithm is drawn evenly.
 pub fn any_scale(edit rng: Rng, least: F64, most: F64) -> F64 {

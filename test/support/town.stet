@@ -105,6 +105,7 @@ pub fn Town.sight_line(self, edit rng: Rng) -> Ray {
   }
 }
 
+// Returns a direction of length 1. Both angles are in radians.
 fn heading(turn: F64, tilt: F64) -> Point {
   [turn.cos() * tilt.cos(), turn.sin() * tilt.cos(), tilt.sin()]
 }
