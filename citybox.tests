@@ -4,7 +4,8 @@ import tasks
 import ./core/grouping
 import ./core/packing
 import ./test/support/exact
-import ./test/support/inputs { Terrain, cube }
+import ./test/support/fixtures { at_three_bits, cube }
+import ./test/support/inputs { Terrain }
 
 // Returns a budget from the least that's accepted to a little more than can be used.
 fn any_budget(edit rng: Rng, part_count: Size) -> Int {
@@ -153,8 +154,6 @@ fn cubes(count: Size) -> List<Bounds> {
 }
 
 fn spot(x: F64, y: F64 = 0.0) -> Bounds { Bounds { low: [x, y, 0.0], high: [x, y, 0.0] } }
-
-fn at_three_bits(parts: [Bounds]) -> Tree { Tree(parts, budget_for(parts.size, 3)) }
 
 // Returns the far part that a build names, or none if it succeeds.
 fn blamed_in(parts: [Bounds]) -> Int? {
@@ -355,12 +354,6 @@ test "a region that's inside out or NaN is refused" {
   expect Tree(street(3), 1000).in_region(cube(1.0, each(0.0, F64.nan()))) fails BadRegion {}
 }
 
-// A line through a corner only just touches the box, so any rounding could lose it.
-fn any_corner(edit rng: Rng, parts: [Bounds]) -> Point {
-  part = parts[rng.below(parts.size)]
-  geometry.per_axis(axis => if rng.chance(0.5) { part.low[axis] } else { part.high[axis] })
-}
-
 test "a ray finds each part that it touches in exact arithmetic, once" (seed: u32) {
   var rng = random.new(seed)
   terrain = each(Terrain.all)
@@ -368,7 +361,7 @@ test "a ray finds each part that it touches in exact arithmetic, once" (seed: u3
   tree = any_tree(edit rng, terrain, parts)
 
   from = inputs.point(edit rng, if rng.chance(0.7) { terrain } else { :extreme })
-  to = any_corner(edit rng, parts)
+  to = inputs.corner(edit rng, parts)
   heading = inputs.point(edit rng, if rng.chance(0.5) { :lattice } else { :extreme })
   reach = if rng.chance(0.5) { F64.infinity() } else { inputs.coordinate(edit rng, :extreme).abs() }
 
@@ -467,7 +460,7 @@ test "a ray's candidates are the decoded boxes that it meets or grazes, from nea
   tree = any_tree(edit rng, terrain, parts)
   decoded = tree.decoded_boxes()
   for distance in [0.0, 1.0, 30.0, 1e3, 1e6] {
-    (target, heading) = (any_corner(edit rng, parts), inputs.point(edit rng, :local))
+    (target, heading) = (inputs.corner(edit rng, parts), inputs.point(edit rng, :local))
     origin = geometry.per_axis(axis => target[axis] - distance * heading[axis])
     ray = Ray(origin, heading, distance + rng.float())
     found = tree.along_ray(ray)
@@ -493,7 +486,7 @@ test "a ray's candidates are what it meets or grazes, whatever its speed on each
   tree = any_tree(edit rng, terrain, parts)
 
   // It's aimed at a corner, until an axis is slowed down or the origin is moved aside.
-  var origin = any_corner(edit rng, parts), direction = inputs.point(edit rng, :local)
+  var origin = inputs.corner(edit rng, parts), direction = inputs.point(edit rng, :local)
   distance = F64(1).ldexp(rng.between(0, 20))
   scale = if rng.chance(0.5) { 1.0 } else { any_scale(edit rng) }
   for axis in 0..3 {
@@ -652,7 +645,7 @@ test "a pick from far away agrees with exact arithmetic, however its hits are ro
   terrain: Terrain = each(:lattice, :local, :surveyed, :microscopic)
   parts = inputs.boxes(edit rng, terrain, 1 + rng.below(40))
   tree = any_tree(edit rng, terrain, parts)
-  ray = ray_through(edit rng, any_corner(edit rng, parts))
+  ray = ray_through(edit rng, inputs.corner(edit rng, parts))
   times = parts.map(part => {
     t = exact.ray_entry(ray, part) else return none
     if rng.chance(0.5) { t } else { t.nextafter(ray.reach) }
@@ -719,7 +712,7 @@ test "a model that's listed by buildings is searched as a scan of its parts woul
   }
 
   // A ray that starts at a part's corner touches it, whichever way it goes.
-  corner = any_corner(edit rng, parts)
+  corner = inputs.corner(edit rng, parts)
   found = Set.of(tree.along_ray(Ray(corner, inputs.point(edit rng, :lattice))))
   for number, part in parts {
     expect found.has(number) or not part.contains(Bounds { low: corner, high: corner })
@@ -803,7 +796,7 @@ test "a build's memory grows with its parts plus its sight lines, however they l
   }
 
   sight_lines = List.filled_by(line_count, _ => {
-    Ray(any_corner(edit rng, parts), inputs.point(edit rng, :local))
+    Ray(inputs.corner(edit rng, parts), inputs.point(edit rng, :local))
   })
 
   build_within(100 * parts.size + 500 * sight_lines.size, parts, sight_lines)

@@ -1,7 +1,7 @@
 // Prints what edits cost in the surveyed city, as more and more of it is moved.
-import citybox { Tree }
 import random
 import ../demo/city { entry_into }
+import ../test/support/fixtures { at_three_bits }
 import ../test/support/measure { microseconds_each }
 import ../test/support/town { Town, drag_run }
 
@@ -26,7 +26,7 @@ fn main() {
     (1, town.boxes.size),
   ] {
     var boxes = copy town.boxes
-    var tree = Tree(boxes, citybox.budget_for(boxes.size, 3), samples)
+    var tree = at_three_bits(boxes, samples)
     times = List.filled_by(edit_count, run => {
       changes = drag_run(edit boxes, run * (boxes.size / edit_count), run_size)
       start = Clock.monotonic()

@@ -1,7 +1,8 @@
-import random { Rng }
+import random
 import ../test/support/exact
-import ../test/support/inputs { Terrain, cube }
-import ./geometry { BadRay, Bounds, Point }
+import ../test/support/fixtures { cube }
+import ../test/support/inputs { Terrain }
+import ./geometry { BadRay, Bounds }
 
 fn meets(ray: Ray, box: Bounds) -> Bool {
   var row = PlainRow {}
@@ -35,16 +36,12 @@ fn expect_exact(ray: Ray, box: Bounds) {
   if meets(ray, box) { expect grazes(ray, box) } else { expect not exact.ray_touches(ray, box) }
 }
 
-fn any_corner(edit rng: Rng, box: Bounds) -> Point {
-  per_axis(axis => if rng.chance(0.5) { box.low[axis] } else { box.high[axis] })
-}
-
 test "a beam meets what its ray touches, and little else, at any size and speed" (seed: u32) {
   var rng = random.new(seed)
   terrain = each(Terrain.all)
   for _ in 0..10 {
     box = inputs.box(edit rng, terrain)
-    var origin = any_corner(edit rng, box)
+    var origin = inputs.corner(edit rng, [box])
     for edit x in origin {
       if rng.chance(0.5) {
         x = inputs.coordinate(edit rng, if rng.chance(0.7) { terrain } else { :extreme })
@@ -68,7 +65,7 @@ test "a segment that ends at a corner meets the box, however its direction is ro
   for _ in 0..50 {
     box = inputs.box(edit rng, terrain)
     from = inputs.point(edit rng, Terrain.all[rng.below(Terrain.all.size)])
-    ray = Ray.between(from, any_corner(edit rng, box)) catch BadRay(_) { continue }
+    ray = Ray.between(from, inputs.corner(edit rng, [box])) catch BadRay(_) { continue }
     expect meets(ray, box)
   }
 }

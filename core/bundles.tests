@@ -1,5 +1,6 @@
 import random
-import ../test/support/inputs { Terrain, cube }
+import ../test/support/fixtures { box_around, cube }
+import ../test/support/inputs { Terrain }
 
 test "bundles cover the parts in order, and each has the box of its own" (seed: u32, count: u8) {
   var rng = random.new(seed)
@@ -8,10 +9,7 @@ test "bundles cover the parts in order, and each has the box of its own" (seed: 
   for bundle in (of(parts) else panic("the parts are good")).flatten() {
     expect bundle.first == next and 1 <= bundle.count <= max_bundle_size
     next += bundle.count
-
-    var box = parts[bundle.first]
-    for part in parts[bundle.first..next] { box = box.union(part) }
-    expect bundle.box == box
+    expect bundle.box == box_around(parts[bundle.first..next])
   }
 
   expect next == count

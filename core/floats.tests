@@ -1,6 +1,7 @@
 import random { Rng }
 import ../test/support/exact
-import ../test/support/inputs { Terrain, cube }
+import ../test/support/fixtures { cube }
+import ../test/support/inputs { Terrain }
 
 // Returns the low and the high that a point gets, on one axis.
 fn sides_of(x: F64, origin: F64) -> (F32, F32) {

@@ -1,4 +1,4 @@
-import ../test/support/inputs { cube }
+import ../test/support/fixtures { cube }
 
 test "a box includes its faces, on each axis" {
   axis = each(0..3)

@@ -1,22 +1,19 @@
 import random
-import ../test/support/inputs { Terrain, cube }
+import ../test/support/fixtures { box_around, cube }
+import ../test/support/inputs { Terrain }
 import ./model { Model }
 
 test "a box's cells contain it" (seed: u32) {
   var rng = random.new(seed)
   parts = inputs.boxes(edit rng, each(Terrain.all), 1 + Int(seed % 5))
-  var model = parts[0]
-  for part in parts { model = model.union(part) }
-  grid = Grid(model)
+  grid = Grid(box_around(parts))
   expect parts.all(part => grid.bounds_of(grid.covering(part)).contains(part))
 }
 
 test "a row of parts gets the cells that each gets alone" (seed: u32) {
   var rng = random.new(seed)
   parts = inputs.boxes(edit rng, each(Terrain.all), 16)
-  var model = parts[0]
-  for part in parts { model = model.union(part) }
-  grid = Grid(model)
+  grid = Grid(box_around(parts))
   row = Model { parts, grid }.boxes(16, i => i)
   for lane, part in parts {
     expect row.box_within(lane, everything) == grid.covering(part)

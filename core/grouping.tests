@@ -1,4 +1,5 @@
 import random
+import ../test/support/fixtures { cube }
 import ../test/support/inputs
 import ./geometry { Bounds }
 import ./grid { GridBox }
@@ -85,7 +86,7 @@ test "parts that are all alike are still grouped" {
 test "bundles that can't be told apart are opened" {
   // Each bundle is a thin rod, and all of them cross at the middle of their box.
   rods = List.filled_by(3 * 1024, i => {
-    var rod = inputs.cube(0.0, 0.0)
+    var rod = cube(0.0, 0.0)
     (rod.low[i / 1024], rod.high[i / 1024]) = (-1e6, 1e6)
     rod
   })

@@ -1,6 +1,8 @@
 import random { Rng }
 import ../test/support/exact
-import ../test/support/inputs { Terrain, cube }
+import ../test/support/fixtures { cube }
+import ../test/support/inputs { Terrain }
+import ../test/support/measure
 import ./geometry { Ray }
 
 // The parts' numbers are in no order, and have gaps.
@@ -122,8 +124,8 @@ test "a ray visits few rows among long bars, whether they're parallel or cross" 
 }
 
 test "a layer holds nothing but what it's charged for" {
-  expect inputs.has_size(Layer { levels: [], numbers: [], by_number: [] }, 3 * list_size)
-  expect inputs.has_size(List<PlainRow>(), list_size) and inputs.has_size(PlainRow {}, row_size)
+  expect measure.has_size(Layer { levels: [], numbers: [], by_number: [] }, 3 * list_size)
+  expect measure.has_size(List<PlainRow>(), list_size) and measure.has_size(PlainRow {}, row_size)
 
   count = each(1, 16, 17, 257, 5000)
   layer = Layer(List.filled_by(count, number => Placed { number, box: cube(0.0, 1.0) }))

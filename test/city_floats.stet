@@ -3,15 +3,16 @@
 import citybox { Point, Tree }
 import random
 import tasks
+import ./support/fixtures { at_three_bits, box_around }
 import ./support/measure { confirm }
 import ./support/town { Town }
 
 fn main() {
   town = Town(80)
-  var rng = random.new(1), site = town.boxes[0]
-  for part in town.boxes { site = site.union(part) }
+  site = box_around(town.boxes)
+  var rng = random.new(1)
   samples = List.filled_by(100_000, _ => town.sight_line(edit rng))
-  tree = Tree(town.boxes, citybox.budget_for(town.boxes.size, bits: 3), samples)
+  tree = at_three_bits(town.boxes, samples)
   size = tree.size_in_bytes()
 
   // The second call is meant to be stopped, and logs that. It shows that the limit has an effect.

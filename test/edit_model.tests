@@ -3,7 +3,8 @@ import citybox { Bounds, Change, EditError, Hit, Ray, Tree }
 import random { Rng }
 import ../demo/city { entry_into }
 import ./support/exact
-import ./support/inputs { Terrain, cube }
+import ./support/fixtures { cube }
+import ./support/inputs { Terrain }
 
 // `boxes` has each part's latest box, or none if it's been removed.
 data Model { boxes: List<Bounds?>, changed: Set<Int> = Set() }

@@ -2,9 +2,9 @@
 //
 // Every coordinate is a whole number of units, so many boxes decode exactly. Each ray passes
 // through a part's corner, where only the ray test's own margin can save the hit.
-import arrays
 import citybox { Bounds, Hit, Point, Ray, Tree }
 import random { Rng }
+import ../core/geometry { per_axis }
 import ./support/measure { confirm }
 
 const part_count = 200_000
@@ -44,10 +44,10 @@ fn main() {
 fn clumps(edit rng: Rng, width: Int) -> List<Block> {
   var blocks = List<Block>()
   while blocks.size < part_count {
-    middle = whole(_ => rng.below(width))
+    middle = per_axis(_ => rng.below(width))
     for _ in 0..100 {
-      low = whole(axis => middle[axis] + rng.below(40))
-      blocks.push(Block { low, high: whole(axis => low[axis] + rng.below(4)) })
+      low = per_axis(axis => middle[axis] + rng.below(40))
+      blocks.push(Block { low, high: per_axis(axis => low[axis] + rng.below(4)) })
     }
   }
 
@@ -57,11 +57,11 @@ fn clumps(edit rng: Rng, width: Int) -> List<Block> {
 // Its origin is up to 2^52 units from the corner, and it may end just there.
 fn grazing_line(edit rng: Rng, blocks: [Block]) -> Line {
   block = blocks[rng.below(blocks.size)]
-  corner = whole(axis => if rng.chance(0.5) { block.low[axis] } else { block.high[axis] })
+  corner = per_axis(axis => if rng.chance(0.5) { block.low[axis] } else { block.high[axis] })
   fastest = 1 << rng.between(1, 26)
-  direction = whole(_ => rng.between(-fastest, fastest))
+  direction = per_axis(_ => rng.between(-fastest, fastest))
   steps = rng.below(1 << rng.between(0, 26))
-  origin = whole(axis => corner[axis] - steps * direction[axis])
+  origin = per_axis(axis => corner[axis] - steps * direction[axis])
   Line { origin, direction, steps: if rng.chance(0.3) { steps } else { none } }
 }
 
@@ -104,6 +104,4 @@ fn time_of(line: Line, block: Block) -> F64? {
   if exit.is_below(entry) { none } else { F64(entry.top) / F64(entry.bottom) }
 }
 
-fn whole(along: fn(Size) -> Int) -> Whole { [along(0), along(1), along(2)] }
-
-fn scaled(point: Whole, unit: F64) -> Point { arrays.map(point, x => F64(x) * unit) }
+fn scaled(point: Whole, unit: F64) -> Point { per_axis(axis => F64(point[axis]) * unit) }

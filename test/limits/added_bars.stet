@@ -4,8 +4,9 @@ import citybox { Bounds, Change, Point, Ray, Tree }
 import random { Rng }
 import ../../core/geometry { per_axis }
 import ../../demo/city { entry_into }
-import ../support/measure { at_three_bits, limit, nodes }
-import ../support/scatter { any_heading, any_scale, box_at, lines_down_to, point_in }
+import ../support/fixtures { at_three_bits, box_at }
+import ../support/measure { limit, nodes }
+import ../support/scatter { any_heading, any_scale, lines_down_to, point_in }
 import ../support/town { Town }
 
 const bar_count = 100_000

@@ -2,10 +2,10 @@
 // It prints each figure, and fails at the first that's over its limit. test/limits.sh runs it.
 import citybox { Ray, Tree }
 import random { Rng }
-import ../support/measure { at_three_bits, candidates, limit }
+import ../support/fixtures { at_three_bits, box_around, box_at, middle_of }
+import ../support/measure { candidates, limit }
 import ../support/scatter {
-  any_group, any_heading, any_line, any_scale, any_site, box_around, box_at, lattice, middle_of,
-  point_in,
+  any_group, any_heading, any_line, any_scale, any_site, lattice, point_in,
 }
 import ../support/town { Town }
 

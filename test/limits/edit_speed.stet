@@ -4,6 +4,7 @@
 import citybox { Bounds, Hit, Ray, Tree }
 import random
 import ../../demo/city { entry_into }
+import ../support/fixtures { at_three_bits }
 import ../support/measure { limit, seconds_for }
 import ../support/town { Town, drag_run }
 
@@ -37,7 +38,7 @@ fn main() {
 
   var build_time = F64.infinity(), edit_time = build_time, slowest = build_time
   for _ in 0..5 {
-    build_time = min(build_time, seconds_for(() => tree_of(town.boxes, samples).part_count()))
+    build_time = min(build_time, seconds_for(() => at_three_bits(town.boxes, samples).part_count()))
     times = List.filled_by(run_count, i => edited.drag(37 * i % run_count))
     edit_time = min(edit_time, times.sum() / F64(run_count))
     slowest = min(slowest, times.max() else 0.0)
@@ -52,12 +53,8 @@ fn main() {
   compare_answers(searches, edited, Plan(edited.boxes, samples))
 }
 
-fn tree_of(boxes: [Bounds], samples: [Ray]) -> Tree {
-  Tree(boxes, citybox.budget_for(boxes.size, 3), samples)
-}
-
 fn Plan.new(boxes: [Bounds], samples: [Ray]) -> Plan {
-  Plan { tree: tree_of(boxes, samples), boxes: copy boxes }
+  Plan { tree: at_three_bits(boxes, samples), boxes: copy boxes }
 }
 
 // Moves one run of parts in an edit of its own, and returns the seconds that it took.

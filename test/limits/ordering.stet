@@ -3,9 +3,10 @@
 import citybox { Bounds, Ray, Tree }
 import random { Rng }
 import ../../core/geometry { per_axis }
-import ../support/measure { at_three_bits, candidates, limit, nodes, seconds_for }
+import ../support/fixtures { at_three_bits, box_at }
+import ../support/measure { candidates, limit, nodes, seconds_for }
 import ../support/scatter {
-  any_group, any_heading, any_line, any_scale, box_at, lines_down_to, point_in, scattered,
+  any_group, any_heading, any_line, any_scale, lines_down_to, point_in, scattered,
 }
 import ../support/town { Town }
 

@@ -3,8 +3,9 @@
 import citybox { Bits, Bounds, Ray, Tree }
 import random { Rng }
 import ../../demo/city { City }
+import ../support/fixtures { box_around }
 import ../support/measure { candidates, limit }
-import ../support/scatter { any_heading_with, any_line, any_site, box_around, point_in, scattered }
+import ../support/scatter { any_heading_with, any_line, any_site, point_in, scattered }
 import ../support/town { Town }
 
 const line_count = 100_000

@@ -1,5 +1,4 @@
 // Draws the inputs that tests share.
-import bytes
 import random { Rng }
 import ../../core/bundles
 import ../../core/geometry { Bounds, Point, per_axis }
@@ -8,6 +7,7 @@ import ../../core/grouping { Shape }
 import ../../core/hierarchy { Hierarchy }
 import ../../core/model { Model }
 import ../../core/span { grid_bits }
+import ./fixtures { box_around, cube }
 
 // The kinds of coordinates that a model may have.
 pub type Terrain = lattice | local | surveyed | microscopic | extreme
@@ -44,7 +44,11 @@ pub fn boxes(edit rng: Rng, terrain: Terrain, count: Size) -> List<Bounds> {
   List.filled_by(count, _ => box(edit rng, terrain))
 }
 
-pub fn cube(low: F64, high: F64) -> Bounds { Bounds { low: [low; 3], high: [high; 3] } }
+// A line through a corner only just touches the box, so any rounding could lose it.
+pub fn corner(edit rng: Rng, of: [Bounds]) -> Point {
+  part = of[rng.below(of.size)]
+  per_axis(axis => if rng.chance(0.5) { part.low[axis] } else { part.high[axis] })
+}
 
 // Returns random parts, whose lengths have every order of magnitude.
 pub fn parts(edit rng: Rng, count: Size) -> List<Bounds> {
@@ -62,13 +66,5 @@ pub fn hierarchy(of: Model, shape: Shape) -> Hierarchy {
 
 // A cell is about one unit, however small the parts are, so that some boxes are only a few cells.
 pub fn model(all: [Bounds]) -> Model {
-  var bounds = cube(0.0, F64((1 << grid_bits) - 4))
-  for part in all { bounds = bounds.union(part) }
-  Model { parts: all, grid: Grid(bounds) }
-}
-
-// Whether a value's own fields take this many bytes. It measures many copies, since `memory_size`
-// includes the allocator's rounding.
-pub fn has_size<T: Owned + Copy>(value: T, size: Size) -> Bool {
-  bytes.memory_size(List.filled(4096, value)) == bytes.memory_size(List.filled(4096 * size, u8(0)))
+  Model { parts: all, grid: Grid(box_around([cube(0.0, F64((1 << grid_bits) - 4))] + all)) }
 }

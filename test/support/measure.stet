@@ -1,5 +1,6 @@
-// What the checks and benchmarks of large models share.
-import citybox { Bounds, Ray, Tree }
+// Takes figures, and holds them to limits.
+import bytes
+import citybox { Ray, Tree }
 
 pub fn confirm(holds: Bool, rule: Str) {
   if not holds { panic("it isn't true that {rule}") }
@@ -42,6 +43,8 @@ pub fn candidates(tree: Tree, lines: [Ray]) -> F64 {
   F64(tree.effort(lines).candidates) / F64(lines.size)
 }
 
-pub fn at_three_bits(parts: [Bounds], samples: [Ray] = []) -> Tree {
-  Tree(parts, citybox.budget_for(parts.size, 3), samples)
+// Whether a value's own fields take this many bytes. It measures many copies, since `memory_size`
+// includes the allocator's rounding.
+pub fn has_size<T: Owned + Copy>(value: T, size: Size) -> Bool {
+  bytes.memory_size(List.filled(4096, value)) == bytes.memory_size(List.filled(4096 * size, u8(0)))
 }

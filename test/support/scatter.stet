@@ -4,11 +4,8 @@ import math { tau }
 import random { Rng }
 import ../../core/geometry { per_axis }
 import ../../demo/city { City }
+import ./fixtures { box_at, middle_of }
 import ./town { Town }
-
-pub fn box_at(corner: Point, size: Point) -> Bounds {
-  Bounds { low: corner, high: [corner[0] + size[0], corner[1] + size[1], corner[2] + size[2]] }
-}
 
 // Returns boxes of one size, whose low corners are anywhere in a site.
 pub fn scattered(edit rng: Rng, count: Size, site: Bounds, size: Point) -> List<Bounds> {
@@ -53,8 +50,6 @@ pub fn lines_down_to(edit rng: Rng, parts: [Bounds], height_for: fn(Bounds) -> F
   })
 }
 
-pub fn middle_of(box: Bounds) -> Point { per_axis(axis => (box.low[axis] + box.high[axis]) / 2.0) }
-
 // Returns cubes in rows along x, and then y, and then z, whose corners are `step` apart.
 pub fn lattice(corner: Point, counts: [Size; 3], step: F64, side: F64) -> List<Bounds> {
   [columns, rows, floors] = counts
@@ -83,10 +78,4 @@ pub fn any_site(edit rng: Rng) -> List<Bounds> {
     1 => City(part_count).boxes
     else => scattered(edit rng, part_count, box_at([0.0; 3], [600.0; 3]), [1.0; 3])
   }
-}
-
-pub fn box_around(parts: [Bounds]) -> Bounds {
-  var box = parts[0]
-  for part in parts { box = box.union(part) }
-  box
 }
