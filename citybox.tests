@@ -3,8 +3,11 @@ import random { Rng }
 import tasks
 import ./core/grouping
 import ./core/packing
+import ./demo/city { entry_into }
 import ./test/support/exact
-import ./test/support/fixtures { at_three_bits, cube }
+import ./test/support/fixtures {
+  MeshMissing, at_three_bits, cube, spot, street, unit_cubes, widened,
+}
 import ./test/support/inputs { Terrain }
 
 // Returns a budget from the least that's accepted to a little more than can be used.
@@ -145,16 +148,6 @@ test "the first bad part is named" {
   expect Tree([cube(0.0, 1.0), bad, bad], 1000) fails :bad_part(1)
 }
 
-// Part i is a unit cube that starts at 2 × i on the x axis.
-fn cubes(count: Size) -> List<Bounds> {
-  List.filled_by(count, i => Bounds {
-    low: [F64(2 * i), 0.0, 0.0],
-    high: [F64(2 * i + 1), 1.0, 1.0],
-  })
-}
-
-fn spot(x: F64, y: F64 = 0.0) -> Bounds { Bounds { low: [x, y, 0.0], high: [x, y, 0.0] } }
-
 // Returns the far part that a build names, or none if it succeeds.
 fn blamed_in(parts: [Bounds]) -> Int? {
   _ = at_three_bits(parts) catch :far_part(number) { return number }
@@ -164,10 +157,10 @@ fn blamed_in(parts: [Bounds]) -> Int? {
 test "a far point or a huge ground plane is refused, and the furthest part is named" {
   most = F64.max_value()
   plane = Bounds { low: [-most, -most, -1.0], high: [most, most, 0.0] }
-  expect at_three_bits(cubes(2000) + [spot(3.4e38)]) fails :far_part(2000)
-  expect at_three_bits(cubes(2000) + [plane]) fails :far_part(2000)
-  expect at_three_bits(cubes(2000) + [spot(1e30), spot(0.0, -1e30)]) fails :far_part(2000)
-  expect at_three_bits(cubes(2000) + [spot(1e30), spot(0.0, -2e30)]) fails :far_part(2001)
+  expect at_three_bits(unit_cubes(2000) + [spot(3.4e38)]) fails :far_part(2000)
+  expect at_three_bits(unit_cubes(2000) + [plane]) fails :far_part(2000)
+  expect at_three_bits(unit_cubes(2000) + [spot(1e30), spot(0.0, -1e30)]) fails :far_part(2000)
+  expect at_three_bits(unit_cubes(2000) + [spot(1e30), spot(0.0, -2e30)]) fails :far_part(2001)
 }
 
 fn far_part_text(number: Int) -> Text {
@@ -219,11 +212,11 @@ test "a refusal names a cure that works, and isn't sure of a part that's not at 
 
 test "a part that's exactly 2^-30 of the model isn't a speck" {
   edge = F64(1 << 30)
-  expect at_three_bits(cubes(2000) + [spot(edge)]).part_count() == 2001
-  expect at_three_bits(cubes(2000) + [spot(edge + 1.0)]) fails :far_part(2000)
+  expect at_three_bits(unit_cubes(2000) + [spot(edge)]).part_count() == 2001
+  expect at_three_bits(unit_cubes(2000) + [spot(edge + 1.0)]) fails :far_part(2000)
 
   // This model's size only rounds to 2^30.
-  expect at_three_bits(cubes(2000) + [spot(edge), spot(-5e-324)]) fails :far_part(2000)
+  expect at_three_bits(unit_cubes(2000) + [spot(edge), spot(-5e-324)]) fails :far_part(2000)
 }
 
 test "a speck may be as small as the smallest F64" {
@@ -234,15 +227,15 @@ test "a speck may be as small as the smallest F64" {
 }
 
 test "a far part is only refused among over 1,000 parts, of which over half are specks" {
-  expect at_three_bits(cubes(999) + [spot(3.4e38)]).part_count() == 1000
-  parts = cubes(1000) + [spot(3.4e38)]
+  expect at_three_bits(unit_cubes(999) + [spot(3.4e38)]).part_count() == 1000
+  parts = unit_cubes(1000) + [spot(3.4e38)]
   expect at_three_bits(parts) fails :far_part(1000)
   expect at_three_bits(parts + List.filled(999, spot(0.0))).part_count() == 2000
   expect at_three_bits(parts + List.filled(998, spot(0.0))) fails :far_part(1000)
 }
 
 test "a bad part or too small a budget is reported before a far part" {
-  parts = cubes(2000) + [spot(3.4e38)]
+  parts = unit_cubes(2000) + [spot(3.4e38)]
   expect at_three_bits(parts + [spot(F64.nan())]) fails :bad_part(2001)
   expect Tree(parts, 0) fails :budget_too_small(_)
 }
@@ -298,7 +291,7 @@ test "however far out a stray part is, it's named or else a ray still lists few 
   stray.high[axis] = distance
   stray.low[axis] = [distance, -1.0, -distance][rng.below(3)]
   number = rng.below(1200)
-  var parts = cubes(1200)
+  var parts = unit_cubes(1200)
   parts.insert(number, stray)
   if blamed_in(parts) is some(blamed) {
     expect blamed == number
@@ -312,14 +305,6 @@ test "however far out a stray part is, it's named or else a ray still lists few 
 
 fn numbers_where(boxes: [Bounds], is_wanted: fn(Bounds) -> Bool) -> List<Int> {
   List.filled_by(boxes.size, i => i).filter(number => is_wanted(boxes[number]))
-}
-
-// Unit cubes along the x axis, of which part i starts at 10 × i.
-fn street(count: Size) -> List<Bounds> {
-  List.filled_by(count, i => Bounds {
-    low: [F64(10 * i), 0.0, 0.0],
-    high: [F64(10 * i + 1), 1.0, 1.0],
-  })
 }
 
 test "a region finds each part that it touches once, and only parts whose decoded boxes it touches" (
@@ -426,30 +411,6 @@ test "a ray that isn't finite, or has a negative reach, is refused" {
   expect Ray([0.0; 3], [1.0; 3], -bad) fails BadRay {}
 }
 
-// Returns where a ray enters a box.
-fn plain_entry(ray: Ray, box: Bounds) -> F64? {
-  var entry = 0.0, exit = ray.reach
-  for axis, speed in ray.direction {
-    if speed == 0.0 {
-      if not (box.low[axis] <= ray.origin[axis] <= box.high[axis]) { return none }
-    } else {
-      (a, b) =
-        ((box.low[axis] - ray.origin[axis]) / speed, (box.high[axis] - ray.origin[axis]) / speed)
-      (entry, exit) = (max(entry, min(a, b)), min(exit, max(a, b)))
-    }
-  }
-
-  if entry <= exit { entry } else { none }
-}
-
-// Returns a box that's larger by `margin` on every side.
-fn widened(box: Bounds, margin: F64) -> Bounds {
-  Bounds {
-    low: geometry.per_axis(axis => box.low[axis] - margin),
-    high: geometry.per_axis(axis => box.high[axis] + margin),
-  }
-}
-
 test "a ray's candidates are the decoded boxes that it meets or grazes, from near or far" (
   seed: u32,
   count: u8,
@@ -466,9 +427,9 @@ test "a ray's candidates are the decoded boxes that it meets or grazes, from nea
     found = tree.along_ray(ray)
     for number, box in decoded {
       if found.has(number) {
-        expect plain_entry(ray, widened(box, 0.01)) is not none
+        expect entry_into(widened(box, 0.01), ray) is not none
       } else {
-        expect plain_entry(ray, box) is none
+        expect entry_into(box, ray) is none
       }
     }
   }
@@ -514,7 +475,7 @@ test "a ray from afar that slips in through a side finds the part" {
   (gap, slope) = each((5.25, 0.0005), (1.05e-9, 1e-13))
   ray = Ray([-10_000.0, -gap, 0.5], [1.0, slope, 0.0])
   expect tree.along_ray(ray) == [0]
-  expect tree.pick(ray, _ => plain_entry(ray, part)) is some(hit)
+  expect tree.pick(ray, _ => entry_into(part, ray)) is some(hit)
     and hit.part == 0
     and hit.t.is_near(10_500.0, 1e-6)
 }
@@ -609,11 +570,8 @@ test "a pick agrees with trying every part" (seed: u32, count: u8) {
     ray = Ray.between(inputs.point(edit rng, terrain), inputs.point(edit rng, terrain))
 
     // Every third part has a hole where the ray goes through.
-    times = List.filled_by(count, part => if part % 3 == 0 {
-      none
-    } else {
-      plain_entry(ray, parts[part])
-    })
+    times =
+      List.filled_by(count, part => if part % 3 == 0 { none } else { entry_into(parts[part], ray) })
 
     var hits = List<Hit>()
     for part, time in times {
@@ -666,7 +624,7 @@ test "a pick from far away finds the nearest part of a street, until it can't te
   tree = Tree(parts, budget_for(600, each(1, 8)))
   for (distance, nearest) in [(1e4, 599), (1e9, 599), (1e15, 599), (1e30, 0), (1e300, 0)] {
     ray = Ray([distance, 1.0, 0.0], [-1.0, 0.0, 0.0])
-    hit = tree.pick(ray, part => plain_entry(ray, parts[part]))
+    hit = tree.pick(ray, part => entry_into(parts[part], ray))
     expect hit == Hit { part: nearest, t: distance - 5991.0 }
   }
 }
@@ -725,13 +683,11 @@ test "a pick doesn't ask about what's hidden" {
   var asked = List<Int>()
   hit = Tree(parts, budget_for(100, 8)).pick(ray, part => {
     asked.push(part)
-    plain_entry(ray, parts[part])
+    entry_into(parts[part], ray)
   })
 
   expect hit == Hit { part: 55, t: 4.0 } and asked == [55]
 }
-
-data MeshMissing {}
 
 test "a pick passes on its caller's failure, and ignores a hit that's off the ray" {
   tree = Tree(street(3), 1000)

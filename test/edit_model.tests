@@ -3,7 +3,7 @@ import citybox { Bounds, Change, EditError, Hit, Ray, Tree }
 import random { Rng }
 import ../demo/city { entry_into }
 import ./support/exact
-import ./support/fixtures { cube }
+import ./support/fixtures { cube, refusal_of }
 import ./support/inputs { Terrain }
 
 // `boxes` has each part's latest box, or none if it's been removed.
@@ -89,11 +89,6 @@ fn make_edit(edit tree: Tree, edit model: Model, changes: [Change], built: Tree)
     == List.filled_by(next.boxes.size - model.boxes.size, i => model.boxes.size + i)
   expect tree.size_in_bytes() == least
   model = next
-}
-
-fn refusal_of(edit tree: Tree, changes: [Change], budget: Int) -> EditError {
-  tree.apply(changes, budget) catch refusal { return refusal }
-  panic("an edit wasn't refused")
 }
 
 fn check_parts(tree: Tree, model: Model, built: Tree) {

@@ -2,18 +2,12 @@
 import citybox { Bounds, Change, Hit, Ray, Tree }
 import tasks
 import ../demo/city { entry_into }
+import ./support/fixtures {
+  MeshMissing, plenty, refusal_of, row_of, shifted, spot, unit_cube, unit_cubes,
+}
 
-const plenty = Int.max_value()
 const everywhere = Bounds { low: [-F64.infinity(); 3], high: [F64.infinity(); 3] }
 const nothing = Bounds { low: [F64.infinity(); 3], high: [-F64.infinity(); 3] }
-
-fn slot(i: Int) -> Bounds {
-  Bounds { low: [F64(2 * i), 0.0, 0.0], high: [F64(2 * i + 1), 1.0, 1.0] }
-}
-
-fn cubes(count: Size, bits: citybox.Bits = 3) -> Tree {
-  Tree(List.filled_by(count, slot), citybox.budget_for(count, bits))
-}
 
 fn down_at(x: F64) -> Ray { Ray([x, 0.5, 20.0], [0.0, 0.0, -1.0]) }
 
@@ -29,7 +23,7 @@ fn expect_parts(tree: Tree, wanted: [Int]) {
 }
 
 test "a removed part is never listed, counted or offered to a pick" {
-  var tree = cubes(10)
+  var tree = row_of(10)
   before = tree.decoded_boxes()
   tree.apply([:remove(5), :remove(0)], plenty)
   left = [1, 2, 3, 4, 6, 7, 8, 9]
@@ -51,7 +45,7 @@ test "a removed part is never listed, counted or offered to a pick" {
 }
 
 test "a part can't be removed if it was never there, or is gone" {
-  var tree = cubes(10)
+  var tree = row_of(10)
   size = tree.size_in_bytes()
   expect tree.apply([:remove(2), :remove(2)], plenty) fails :no_such_part(1)
   expect tree.apply(
@@ -67,7 +61,7 @@ test "a part can't be removed if it was never there, or is gone" {
 }
 
 test "an edit with no changes needs only the tree's own size" {
-  var tree = cubes(10)
+  var tree = row_of(10)
   if each(false, true) { tree.apply([:remove(2)], plenty) }
   size = tree.size_in_bytes()
   expect tree.apply([], size - 1) fails :budget_too_small(least) and least == size
@@ -76,18 +70,18 @@ test "an edit with no changes needs only the tree's own size" {
 }
 
 test "the budget that's always enough, worked by hand" {
-  var tree = cubes(2000)
+  var tree = row_of(2000)
   built = tree.size_in_bytes()
   tree.apply([:remove(2)], tree.budget_for_edits(1))
   expect tree.budget_for_edits(500) == built + 4096 + 250 + 50_000
-  expect cubes(9).budget_for_edits(0) == cubes(9).size_in_bytes() + 4096 + 2
+  expect row_of(9).budget_for_edits(0) == row_of(9).size_in_bytes() + 4096 + 2
 }
 
 // A tree, with each part's latest box for picks to test.
 data Plan { tree: Tree, boxes: List<Bounds> }
 
 fn Plan.new(count: Size, bits: citybox.Bits = 3) -> Plan {
-  Plan { tree: cubes(count, bits), boxes: List.filled_by(count, slot) }
+  Plan { tree: row_of(count, bits), boxes: unit_cubes(count) }
 }
 
 fn Plan.apply(edit self, changes: [Change]) -> ignorable List<Int> {
@@ -104,7 +98,7 @@ fn Plan.pick_down(self, x: F64) -> Hit? {
   @tree.pick(down_at(x), part => entry_into(@boxes[part], down_at(x)))
 }
 
-fn first_edit() -> List<Change> { [:place(3, slot(50)), :remove(5), :add(slot(3))] }
+fn first_edit() -> List<Change> { [:place(3, unit_cube(50)), :remove(5), :add(unit_cube(3))] }
 
 test "one edit places, removes and adds a part" {
   var plan = Plan(10)
@@ -124,15 +118,20 @@ test "one edit places, removes and adds a part" {
 test "a removed part can be brought back, and the lowest number still wins a tie" {
   var plan = Plan(10)
   plan.apply(first_edit())
-  expect plan.apply([:add(slot(100))]) == [11]
-  plan.apply([:place(5, slot(5)), :place(1, slot(8)), :place(9, slot(0))])
+  expect plan.apply([:add(unit_cube(100))]) == [11]
+  plan.apply([:place(5, unit_cube(5)), :place(1, unit_cube(8)), :place(9, unit_cube(0))])
   expect plan.tree.part_count() == 12
   expect [10.5, 16.5, 0.5, 2.5].map(x => plan.pick_down(x)?.part else -1) == [5, 1, 0, -1]
 }
 
 test "an edit may name a part more than once, or leave no parts" {
   var plan = Plan(10)
-  expect plan.apply([:add(slot(20)), :place(10, slot(30)), :remove(10), :add(slot(40))]) == [10, 11]
+  expect plan.apply([
+    :add(unit_cube(20)),
+    :place(10, unit_cube(30)),
+    :remove(10),
+    :add(unit_cube(40)),
+  ]) == [10, 11]
   left = numbers(0, 10) + [11]
   expect_parts(plan.tree, left)
 
@@ -158,24 +157,25 @@ fn expect_same(tree: Tree, other: Tree) {
 
 test "a part can be added to a tree that was built with none" {
   var plan = Plan(0)
-  expect plan.apply([:add(slot(7))]) == [0]
+  expect plan.apply([:add(unit_cube(7))]) == [0]
   expect plan.pick_down(14.5) == Hit { part: 0, t: 19.0 }
 }
 
 test "an edit fails at its first faulty change, and changes nothing" {
-  var tree = cubes(10), bad = slot(0)
+  var tree = row_of(10), bad = unit_cube(0)
   bad.low[each(0..3)] = each(F64.nan(), 2.0, -F64.infinity())
   expect tree.apply([:remove(2), :remove(2)], plenty) fails :no_such_part(1)
   expect tree.apply([:remove(-1)], plenty) fails :no_such_part(0)
   expect tree.apply([:place(each(10, -1), bad)], plenty) fails :no_such_part(0)
-  expect tree.apply([:add(slot(20)), :place(0, bad), :remove(99)], each(plenty, 0)) fails :bad_box(
-    1
-  )
+  expect tree.apply(
+    [:add(unit_cube(20)), :place(0, bad), :remove(99)],
+    each(plenty, 0),
+  ) fails :bad_box(1)
   expect tree.apply([:add(bad)], plenty) fails :bad_box(0)
   expect tree.apply([:add(nothing)], plenty) fails :bad_box(0)
-  expect_same(tree, cubes(10))
+  expect_same(tree, row_of(10))
   expect_parts(tree, numbers(0, 10))
-  expect tree.apply([:add(slot(20))], plenty) == [10]
+  expect tree.apply([:add(unit_cube(20))], plenty) == [10]
 }
 
 test "a failure says what was wrong" {
@@ -186,47 +186,37 @@ test "a failure says what was wrong" {
   expect "{citybox.EditError.budget_too_small(9)}" == "this edit needs a budget of at least 9 bytes"
 }
 
-// Returns the least budget that an edit's failure names.
-fn least_for(edit tree: Tree, changes: [Change]) -> Int {
-  tree.apply(changes, 0) catch :budget_too_small(least) { return least }
-  panic("an edit needed no budget")
-}
-
 test "an edit names the least budget that would do" {
-  var tree = cubes(2000)
+  var tree = row_of(2000)
   built = tree.size_in_bytes()
-  changes = numbers(2000, 2500).map(i => Change.add(slot(i)))
-  least = least_for(edit tree, changes)
+  changes = numbers(2000, 2500).map(i => Change.add(unit_cube(i)))
+  :budget_too_small(least) = refusal_of(edit tree, changes, 0) else panic("no change is faulty")
   expect least <= built + 4096 + 250 + 50_000
   expect tree.apply(changes, least - 1) fails :budget_too_small(again) and again == least
   expect tree.apply(changes, least) == numbers(2000, 2500)
   expect tree.size_in_bytes() <= least
 }
 
-fn shifted(box: Bounds, y: F64, z: F64) -> Bounds {
-  Bounds {
-    low: [box.low[0], box.low[1] + y, box.low[2] + z],
-    high: [box.high[0], box.high[1] + y, box.high[2] + z],
-  }
-}
-
 test "a part counts once, however often it's moved" {
   set_time_limit(120s)
-  var tree = cubes(2000)
+  var tree = row_of(2000)
   allowed = tree.size_in_bytes() + 4096 + 250 + 10_000
   for step in 1..=10_000 {
-    tree.apply(List.filled_by(100, i => Change.place(i, shifted(slot(i), F64(step), 0.0))), allowed)
+    tree.apply(
+      List.filled_by(100, i => Change.place(i, shifted(unit_cube(i), [0.0, F64(step), 0.0]))),
+      allowed,
+    )
     expect tree.size_in_bytes() <= allowed
   }
 
-  expect tree.decoded_boxes()[99] == shifted(slot(99), 10_000.0, 0.0)
+  expect tree.decoded_boxes()[99] == shifted(unit_cube(99), [0.0, 10_000.0, 0.0])
 }
 
 test "a far point and an endless plane don't spoil searches for other parts" {
   var plan = Plan(2000)
-  plan.apply(List.filled_by(2000, i => Change.place(i, shifted(slot(i), 0.0, 10.0))))
+  plan.apply(List.filled_by(2000, i => Change.place(i, shifted(unit_cube(i), [0.0, 0.0, 10.0]))))
   most = F64.max_value()
-  point = Bounds { low: [3.4e38, 0.0, 0.0], high: [3.4e38, 0.0, 0.0] }
+  point = spot(3.4e38)
   plane = Bounds { low: [-most, -most, -1.0], high: [most, most, 0.0] }
   expect plan.apply([:add(point), :add(plane)]) == [2000, 2001]
   expect plan.tree.in_region(point).sorted() == [2000, 2001]
@@ -244,11 +234,9 @@ test "after the same edit, a larger build still has no larger box" {
   }
 }
 
-data MeshMissing {}
-
 test "a pick of placed parts keeps the old rules" {
   var plan = Plan(0)
-  plan.apply(List.filled_by(300, i => Change.add(slot(i))))
+  plan.apply(List.filled_by(300, i => Change.add(unit_cube(i))))
   ray = Ray([111.5, 0.5, 0.5], [-1.0, 0.0, 0.0], each(50.0, F64.infinity()))
   var asked = List<Int>()
   hit = plan.tree.pick(ray, part => {
@@ -272,8 +260,8 @@ test "a pick of placed parts keeps the old rules" {
 // the allocator's rounding, and some for one edit's scratch memory.
 test "an edited tree keeps no more memory than its size" {
   set_time_limit(120s)
-  built = cubes(2000)
-  edits = [17_000, 1100, 70].map(count => List.filled_by(count, i => Change.add(slot(i))))
+  built = row_of(2000)
+  edits = [17_000, 1100, 70].map(count => List.filled_by(count, i => Change.add(unit_cube(i))))
   size = edited(built, edits).size_in_bytes()
   kept = tasks.isolated(limits: tasks.Limits { memory: 60 * size * 105 / 100 + 5_000_000 }, () => {
     List.filled_by(60, _ => edited(built, edits)).sum(tree => tree.size_in_bytes())
@@ -290,8 +278,8 @@ fn edited(take tree: Tree, edits: [List<Change>]) -> Tree {
 // This is README.md's recipe.
 test "a fresh build can keep every number, by stand-ins for removed and far parts" {
   var plan = Plan(2000)
-  far = Bounds { low: [3.4e38, 0.0, 0.0], high: [3.4e38, 0.0, 0.0] }
-  plan.apply(first_edit() + [:add(far), :add(slot(9)), :remove(2002)])
+  far = spot(3.4e38)
+  plan.apply(first_edit() + [:add(far), :add(unit_cube(9)), :remove(2002)])
 
   var parts = copy plan.boxes
   for number in [5, 2001, 2002] { parts[number] = parts[number - 1] }
@@ -299,11 +287,11 @@ test "a fresh build can keep every number, by stand-ins for removed and far part
   fresh.apply([:remove(5), :place(2001, far), :remove(2002)], fresh.budget_for_edits(3))
   expect_parts(fresh, plan.tree.in_region(everywhere).sorted())
   expect fresh.in_region(far) == [2001]
-  expect fresh.apply([:add(slot(9)), :place(5, slot(5))], plenty) == [2003]
+  expect fresh.apply([:add(unit_cube(9)), :place(5, unit_cube(5))], plenty) == [2003]
 }
 
 test "placed parts tie if their hits both round to a t of 0" {
-  var tree = cubes(0)
+  var tree = row_of(0)
   tree.apply(
     [2e-200, 1e-200].map(x => Change.add(Bounds { low: [x, 0.0, 0.0], high: [x, 1.0, 1.0] })),
     plenty,
@@ -312,16 +300,16 @@ test "placed parts tie if their hits both round to a t of 0" {
 }
 
 test "a ray visits few nodes, however many small edits there have been" {
-  var tree = cubes(0)
+  var tree = row_of(0)
   for i in 0..3000 {
-    tree.apply([:add(slot(i * 7 % 3000))], plenty)
+    tree.apply([:add(unit_cube(i * 7 % 3000))], plenty)
     expect tree.effort([down_at(14.5)]).nodes_visited <= 12
   }
 }
 
 test "removing placed parts gives their memory back" {
-  var tree = cubes(0)
-  tree.apply(List.filled_by(3000, i => Change.add(slot(i))), plenty)
+  var tree = row_of(0)
+  tree.apply(List.filled_by(3000, i => Change.add(unit_cube(i))), plenty)
   for left in reverse 0..3000 { tree.apply([:remove(left)], tree.budget_for_edits(left)) }
   expect_parts(tree, [])
 }
