@@ -53,6 +53,12 @@ pub fn at_three_bits(parts: [Bounds], samples: [Ray] = []) -> Tree {
   Tree(parts, citybox.budget_for(parts.size, 3), samples)
 }
 
+// Returns the far part that a build names, or none if it succeeds.
+pub fn blamed_in(parts: [Bounds]) -> Int? {
+  _ = at_three_bits(parts) catch :far_part(number) { return number }
+  none
+}
+
 // Returns the failure of an edit that has to fail.
 pub fn refusal_of(edit tree: Tree, changes: [Change], budget: Int) -> EditError {
   tree.apply(changes, budget) catch refusal { return refusal }
