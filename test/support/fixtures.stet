@@ -44,6 +44,15 @@ pub fn unit_cubes(count: Size) -> List<Bounds> { List.filled_by(count, unit_cube
 // These are further apart. Part i starts at 10 × i.
 pub fn street(count: Size) -> List<Bounds> { List.filled_by(count, i => unit_cube(5 * i)) }
 
+// Adds a point at each part's corner. At most half are then specks, so a far part is accepted.
+pub fn with_corners(parts: [Bounds]) -> List<Bounds> {
+  parts + parts.map(part => Bounds { low: part.low, high: part.low })
+}
+
+pub fn numbers_where(boxes: [Bounds], is_wanted: fn(Bounds) -> Bool) -> List<Int> {
+  List.filled_by(boxes.size, i => i).filter(number => is_wanted(boxes[number]))
+}
+
 // Builds a tree of the first unit cubes.
 pub fn row_of(count: Size, bits: Bits = 3) -> Tree {
   Tree(unit_cubes(count), citybox.budget_for(count, bits))

@@ -1,4 +1,5 @@
 // Draws the inputs that tests share.
+import citybox { Ray, Tree }
 import random { Rng }
 import ../../core/bundles
 import ../../core/geometry { Bounds, Point, per_axis }
@@ -48,6 +49,42 @@ pub fn boxes(edit rng: Rng, terrain: Terrain, count: Size) -> List<Bounds> {
 pub fn corner(edit rng: Rng, of: [Bounds]) -> Point {
   part = of[rng.below(of.size)]
   per_axis(axis => if rng.chance(0.5) { part.low[axis] } else { part.high[axis] })
+}
+
+// Lists runs of parts that are each inside one box, so that the tree's top is made from bundles.
+pub fn buildings(edit rng: Rng, terrain: Terrain, count: Size) -> List<Bounds> {
+  var parts = List<Bounds>()
+  while parts.size < count {
+    outline = box(edit rng, terrain)
+    for _ in 0..rng.between(1, 90) {
+      var part = outline
+      axis = rng.below(3)
+      if rng.chance(0.5) {
+        part.high[axis] = part.low[axis]
+      } else {
+        part.low[axis] = part.high[axis]
+      }
+
+      parts.push(part)
+    }
+  }
+
+  parts
+}
+
+// Returns a budget from the least that's accepted to a little more than can be used.
+pub fn any_budget(edit rng: Rng, part_count: Size) -> Int {
+  least = citybox.budget_for(part_count, 1)
+  least + rng.below(citybox.budget_for(part_count, 8) - least + 20)
+}
+
+pub fn any_sight_lines(edit rng: Rng, terrain: Terrain) -> List<Ray> {
+  List.filled_by(rng.below(3) * 10, _ => Ray(point(edit rng, terrain), point(edit rng, :lattice)))
+}
+
+pub fn any_tree(edit rng: Rng, terrain: Terrain, parts: [Bounds]) -> Tree {
+  sight_lines = any_sight_lines(edit rng, terrain)
+  Tree(parts, any_budget(edit rng, parts.size), sight_lines)
 }
 
 // Returns random parts, whose lengths have every order of magnitude.
