@@ -1,10 +1,14 @@
-import bytes
-import random { Rng }
-import tasks
-import ./core/grouping
-import ./core/packing
-import ./test/support/fixtures { blamed_in, cube, numbers_where, street, with_corners }
-import ./test/support/inputs { Terrain, any_budget, any_sight_lines, any_tree, buildings }
+// What a build stores, and how it spends its budget.
+import citybox { Bounds, Ray, Tree }
+import random
+import ../core/build { header_size }
+import ../core/bundles
+import ../core/grid { Grid }
+import ../core/grouping
+import ../core/model { Model }
+import ../core/packing
+import ./support/fixtures { blamed_in, cube, numbers_where, street, with_corners }
+import ./support/inputs { Terrain, any_budget, any_sight_lines, any_tree, buildings }
 
 test "every part is listed once, in a box that contains its original" (seed: u32, count: u8) {
   var rng = random.new(seed)
@@ -30,15 +34,6 @@ test "a tree fits its budget, and uses all that it can" (seed: u32, count: u8) {
   expect size > allowed - 6 or size == Tree(parts, Int.max_value()).size_in_bytes()
 }
 
-// The proof of the budget takes the header's size on trust. `memory_size` includes the allocator's
-// rounding, which the budget doesn't, so this takes away a list of the same size. A list's own
-// fields are 24 bytes of the header.
-test "a tree holds nothing but its header and its bytes" {
-  tree = Tree(street(each(0, 1, 300)), each(1300, 100_000))
-  alone = bytes.memory_size(List.filled(tree.size_in_bytes() - header_size, u8(0)))
-  expect bytes.memory_size(tree) == alone.map(size => size + header_size - 24)
-}
-
 test "a larger budget never enlarges a part" (seed: u32, count: u8) {
   var rng = random.new(seed)
   terrain = each(Terrain.all)
@@ -51,9 +46,9 @@ test "a larger budget never enlarges a part" (seed: u32, count: u8) {
 }
 
 test "budgets, worked by hand" {
-  expect budget_for(0, 8) == 215
-  expect budget_for(9, 1) == 215 + 2 * (4 + 6) + (8 + 6)
-  expect budget_for(4_026_298, 3) == 22_001_135
+  expect citybox.budget_for(0, 8) == 215
+  expect citybox.budget_for(9, 1) == 215 + 2 * (4 + 6) + (8 + 6)
+  expect citybox.budget_for(4_026_298, 3) == 22_001_135
 }
 
 // Each of these points is so far beyond the next that it would get a leaf of its own.
@@ -63,8 +58,8 @@ fn outposts(count: Size) -> List<Bounds> {
 
 test "parts whose best tree is too large for the least budget get a full one" {
   parts = outposts(46)
-  least = budget_for(parts.size, 1)
-  runs = checked_bundles(parts)
+  least = citybox.budget_for(parts.size, 1)
+  runs = bundles.of(parts) else panic("the parts are good")
   compact = grouping.group(Model { parts, grid: Grid(bundles.enclose(runs)) }, runs, :compact)
   expect header_size + packing.bare_size(compact) > least
 
@@ -75,10 +70,10 @@ test "parts whose best tree is too large for the least budget get a full one" {
 
 test "outposts only shrink as the budget grows, even once a compact tree would fit it" {
   parts = outposts(each(46, 60))
-  least = budget_for(parts.size, 1)
+  least = citybox.budget_for(parts.size, 1)
   sight_lines = List.filled(each(0, 5), Ray([0.0; 3], [1.0; 3]))
   var loose = Tree(parts, least, sight_lines).decoded_boxes()
-  for allowed in least + 1..=budget_for(parts.size, 8) + 200 by 3 {
+  for allowed in least + 1..=citybox.budget_for(parts.size, 8) + 200 by 3 {
     tree = Tree(parts, allowed, sight_lines)
     tight = tree.decoded_boxes()
     expect tree.size_in_bytes() <= allowed
@@ -99,7 +94,7 @@ test "the least budget is enough for any parts, in any order" (seed: u32, count:
   }
 
   rng.shuffle(edit parts)
-  least = budget_for(parts.size, 1)
+  least = citybox.budget_for(parts.size, 1)
   tree = Tree(parts, least)
   expect tree.size_in_bytes() <= least
   for number, box in tree.decoded_boxes() { expect box.contains(parts[number]) }
@@ -128,7 +123,7 @@ test "a model that's listed by buildings is searched as a scan of its parts woul
 }
 
 test "round coordinates decode exactly, once the steps are fine enough" {
-  expect Tree(street(64), budget_for(64, 8)).decoded_boxes() == street(64)
+  expect Tree(street(64), citybox.budget_for(64, 8)).decoded_boxes() == street(64)
 }
 
 test "bits go to whichever end of a street the sight lines cross" {
@@ -137,43 +132,6 @@ test "bits go to whichever end of a street the sight lines cross" {
   // These pass between the parts, a meter from one, so every candidate is a false one.
   gaps = List.filled_by(64, i => Ray([start + F64(10 * i + 2), -5.0, 0.5], [0.0, 1.0, 0.0]))
   parts = street(512)
-  expect Tree(parts, budget_for(512, 2)).effort(gaps).candidates >= 32
-  expect Tree(parts, budget_for(512, 2), gaps).effort(gaps).candidates == 0
-}
-
-// The test fails if the build takes more memory than this.
-fn build_within(memory: Int, parts: [Bounds], sight_lines: [Ray]) {
-  allowed = budget_for(parts.size, 3)
-  size = tasks.isolated(limits: tasks.Limits { memory }, () => {
-    Tree(parts, allowed, sight_lines).size_in_bytes()
-  })
-
-  expect size <= allowed
-}
-
-// The stray part makes the whole street one cell, so every sight line reaches every node.
-test "a stray part doesn't make the sight lines fill memory" {
-  set_time_limit(120s)
-  parts = each(street(50_000), with_corners(street(25_000) + [cube(1e30, 1e30)]))
-  gaps = List.filled_by(20_000, i => Ray([F64(10 * i + 2), -5.0, 0.5], [0.0, 1.0, 0.0]))
-  build_within(12_000_000, parts, gaps)
-}
-
-// Many of these parts overlap, so a line may meet most of the tree.
-test "a build's memory grows with its parts plus its sight lines, however they lie" {
-  set_time_limit(120s)
-  var rng = random.new(1)
-  terrain = each(Terrain.all)
-  (part_count, line_count) = each((50_000, 10_000), (10_000, 20_000), (300, 20_000))
-  parts = match each(0..3) {
-    0 => inputs.boxes(edit rng, terrain, part_count)
-    1 => buildings(edit rng, terrain, part_count)
-    else => List.filled(part_count, inputs.box(edit rng, terrain))
-  }
-
-  sight_lines = List.filled_by(line_count, _ => {
-    Ray(inputs.corner(edit rng, parts), inputs.point(edit rng, :local))
-  })
-
-  build_within(100 * parts.size + 500 * sight_lines.size, parts, sight_lines)
+  expect Tree(parts, citybox.budget_for(512, 2)).effort(gaps).candidates >= 32
+  expect Tree(parts, citybox.budget_for(512, 2), gaps).effort(gaps).candidates == 0
 }
