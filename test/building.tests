@@ -1,5 +1,5 @@
 // What a build stores, and how it spends its budget.
-import citybox { Bounds, Ray, Tree }
+import citybox { Bounds, Effort, Ray, Tree }
 import random
 import ../core/build { header_size }
 import ../core/bundles
@@ -43,6 +43,18 @@ test "a larger budget never enlarges a part" (seed: u32, count: u8) {
   loose = Tree(parts, smaller, sight_lines).decoded_boxes()
   tight = Tree(parts, smaller + rng.below(100), sight_lines).decoded_boxes()
   for number, box in tight { expect loose[number].contains(box) }
+}
+
+test "a tree of no parts needs the least budget, and has nothing to find" {
+  ray = Ray([0.0; 3], [1.0; 3])
+  sight_lines = List.filled(each(0, 1), ray)
+  expect Tree([], 214, sight_lines) fails :budget_too_small(215)
+
+  tree = Tree([], 215, sight_lines)
+  expect tree.size_in_bytes() == 202
+  expect tree.effort([ray]) == Effort { nodes_visited: 0, candidates: 0 }
+  expect tree.pick(ray, _ => 0.0) is none
+  expect tree.decoded_boxes() == []
 }
 
 test "budgets, worked by hand" {

@@ -313,3 +313,47 @@ test "removing placed parts gives their memory back" {
   for left in reverse 0..3000 { tree.apply([:remove(left)], tree.budget_for_edits(left)) }
   expect_parts(tree, [])
 }
+
+data Enough { calls: Int }
+
+test "a walk stops at its function's first failure, among built parts or added ones" {
+  var tree = row_of(10), calls = 0
+  tree.apply([:add(unit_cube(10)), :add(unit_cube(11)), :remove(4)], plenty)
+  tree.each_part((_, _) => { calls += 1 })
+  expect calls == 11
+
+  last = each(1, 3, 10, 11)
+  calls = 0
+  expect tree.each_part((_, _) => {
+    calls += 1
+    if calls == last { fail Enough { calls } }
+  }) fails Enough { calls: failed_at } and failed_at == last
+
+  expect calls == last
+}
+
+test "editing a copy of a tree leaves the original as it was" {
+  var original = row_of(10)
+  original.apply([:add(unit_cube(10))], plenty)
+  size = original.size_in_bytes()
+
+  var other = copy original
+  expect other.apply([:remove(10), :remove(0), :add(unit_cube(20))], plenty) == [11]
+  expect_parts(other, numbers(1, 10) + [11])
+  expect_parts(original, numbers(0, 11))
+  expect original.size_in_bytes() == size
+  expect original.apply([:add(unit_cube(30))], plenty) == [11]
+}
+
+test "an edit that removes added parts needs less than the tree's size, and frees no number" {
+  var tree = row_of(2000)
+  expect tree.size_in_bytes() == 8427
+  tree.apply(numbers(2000, 2500).map(i => Change.add(unit_cube(i))), plenty)
+  expect tree.size_in_bytes() == 44_061
+
+  removals = numbers(2000, 2500).map(number => Change.remove(number))
+  expect tree.apply(removals, 0) fails :budget_too_small(8757)
+  tree.apply(removals, 8757)
+  expect tree.size_in_bytes() == 8757
+  expect tree.apply([:add(unit_cube(2000))], plenty) == [2500]
+}

@@ -1,10 +1,10 @@
-// Picks parts in trees as they were built.
+// Picks the nearest part along a ray.
 import citybox { Bounds, Hit, Point, Ray, Tree }
 import random { Rng }
 import ../core/geometry { per_axis }
 import ../demo/city { entry_into }
 import ./support/exact
-import ./support/fixtures { MeshMissing, street }
+import ./support/fixtures { MeshMissing, plenty, row_of, street, unit_cube }
 import ./support/inputs { Terrain, any_tree }
 
 test "a pick agrees with trying every part" (seed: u32, count: u8) {
@@ -103,4 +103,26 @@ test "a pick passes on its caller's failure, and ignores a hit that's off the ra
 test "a pick doesn't take an infinite t for a hit, though its ray has no end" {
   ray = Ray([-1.0, 0.5, 0.5], [1.0, 0.0, 0.0])
   expect Tree(street(3), 1000).pick(ray, _ => F64.infinity()) is none
+}
+
+test "a ray with no direction is a point, where a pick only takes a t of 0" {
+  var tree = row_of(10)
+  expect tree.apply([:add(unit_cube(3))], plenty) == [10]
+  point = Ray([6.5, 0.5, 0.5], [0.0; 3])
+  expect tree.along_ray(point).sorted() == [3, 10]
+  expect tree.pick(point, _ => 0.0) == Hit { part: 3, t: 0.0 }
+  expect tree.pick(point, part => if part == 10 { 0.0 } else { none }) == Hit { part: 10, t: 0.0 }
+  expect tree.pick(point, _ => 1.0) is none
+}
+
+fn pick_down_within(tree: Tree, reach: F64) -> Hit? {
+  down = Ray([6.5, 0.5, 20.0], [0.0, 0.0, -1.0], reach)
+  tree.pick(down, part => if part == 3 { 19.0 } else { none })
+}
+
+test "a pick takes a hit at the very end of its ray, whether the part was built or placed" {
+  var tree = row_of(10)
+  if each(false, true) { tree.apply([:place(3, unit_cube(3))], plenty) }
+  expect pick_down_within(tree, 19.0) == Hit { part: 3, t: 19.0 }
+  expect pick_down_within(tree, 18.999) is none
 }

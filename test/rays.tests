@@ -77,6 +77,7 @@ test "a ray that isn't finite, or has a negative reach, is refused" {
   expect Ray([0.0, bad, 0.0], [1.0; 3]) fails BadRay {}
   expect Ray([0.0; 3], [1.0, 1.0, bad]) fails BadRay {}
   expect Ray([0.0; 3], [1.0; 3], -bad) fails BadRay {}
+  expect "{BadRay {}}" == "a ray needs a finite origin and direction, and a reach of at least 0"
 }
 
 test "a ray's candidates are the decoded boxes that it meets or grazes, from near or far" (

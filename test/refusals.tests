@@ -15,11 +15,14 @@ test "the first bad part is named" {
   }
 
   expect Tree([cube(0.0, 1.0), bad, bad], 1000) fails :bad_part(1)
+  expect "{BuildError.bad_part(1)}"
+    == "part 1 has a coordinate that isn't finite, or a low above its high"
 }
 
 test "a budget is refused only if it's below one bit for each side" {
   parts = List.filled(9, cube(0.0, 1.0))
   expect Tree(parts, each(Int.min_value(), 0, 248)) fails :budget_too_small(249)
+  expect "{BuildError.budget_too_small(249)}" == "these parts need a budget of at least 249 bytes"
   expect Tree(parts, 249).size_in_bytes() == 249
 
   // After the header and padding, that's a root with one link, and a leaf with nine 4-bit numbers.

@@ -34,4 +34,5 @@ test "a region may only touch a part, or be infinite" {
 
 test "a region that's inside out or NaN is refused" {
   expect Tree(street(3), 1000).in_region(cube(1.0, each(0.0, F64.nan()))) fails BadRegion {}
+  expect "{BadRegion {}}" == "the region has a coordinate that's NaN, or a low above its high"
 }
