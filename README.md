@@ -208,7 +208,7 @@ These layouts are known to be slower. None misses a hit.
 ## How it works
 The files are in core/, where build.stet runs the stages of a build.
 - **Grid** (grid.stet, specks.stet). Boxes are snapped outward to a grid of up to 2^30 cells along the model's longest side, which is finer than a millimeter for a model of 1,000 km.
-- **Tree** (bundles.stet, grouping.stet, cluster.stet). Parts are grouped up to sixteen to a node, by surface area. Runs of neighbors in the list move as one bundle until their set is small, or until they make the halves of a cut overlap.
+- **Tree** (bundles.stet, grouping.stet, loose.stet, cut.stet, cluster.stet). Parts are grouped up to sixteen to a node, by surface area. Runs of neighbors in the list move as one bundle until their set is small, or until they make the halves of a cut overlap.
 - **Offsets** (span.stet, rulers.stet). Each side is a count of steps from where its decoded parent starts. A node has 0 to 8 bits a side for each axis. Steps are aligned powers of two, so a finer step or a tighter parent can't push a side outward.
 - **Precision** (waste.stet, zoom.stet, budget.stet). Needless visits are counted for each node, axis and precision, and blended with an estimate from areas, whose faces are weighed by the ways that the lines run. A node is taken to be busier than its area predicts only as far as chance can't explain its lines. Where the lines reach too many nodes, a sample of them is followed. A branch that's far quieter than most, for the parts that it holds, is taken to be busier, since people zoom in. Extra bits are ranked by what they save, and the budget buys the top of that ranking.
 - **Format** (packed.stet, numbers.stet). The tree is one list of bytes. A leaf's part numbers are stored as differences, where that's smaller.

@@ -2,9 +2,10 @@
 import parallel
 import ./bundles { Bundle, parts_in, parts_in_all }
 import ./cluster { Cluster }
-import ./cut
+import ./cut { Halves }
 import ./hierarchy { Foliage, Hierarchy, Sprout, items_in }
 import ./item { Item, Sides, Summary, parts_of, summarize }
+import ./loose { Limit, every_bundle }
 import ./model { Model }
 import ./numbers
 import ./packed { head_size, link_size }
@@ -19,19 +20,6 @@ pub type Shape = compact | full
 const max_cheap_depth = 48
 
 const smallest_parallel_job = 8192
-const items_per_job = 4096
-
-// A set of fewer parts than this is cut a part at a time, and not by bundles.
-const smallest_bundled_set = 512
-
-// A bundle is opened once it has this share of its set's area, since it would blur any cut.
-const loose_share: F32 = 0.4
-
-// A cut is blurred if more than one part in this many, and a few besides, are where its halves
-// overlap. The bundles that are over about an eighth of that overlap's length are then opened.
-const parts_per_blurred = 8
-const few_blurred = 1024
-const bundles_across_overlap = 8
 
 // Whether the bytes for some parts are no more than full twigs and leaves would take, with a branch
 // for each twig but the first. It counts in bits, and each leaf may waste 7 after its numbers.
@@ -108,8 +96,8 @@ fn cluster_of(model: Model, edit items: [Item], cheap_cuts: Int) -> Cluster {
   proof item.reordered_parts(items, old items)
   at = match step {
     :cut(at) => at
-    :open(limit) => {
-      var opened = open(model, items, limit)
+    :too_loose(limit) => {
+      var opened = loose.open(model, items, limit)
       return cluster_of(model, edit opened, cheap_cuts)
     }
   }
@@ -143,8 +131,8 @@ fn pair_of(model: Model, edit items: [Item], at: Size, cheap_cuts: Int) -> Clust
   Cluster.pair(both.remove(0), second)
 }
 
-// The items have been cut in two at a position, or else some bundles have to be opened first.
-type Step = cut(Size) | open(Limit)
+// The items have been cut in two at a position, or else the bundles over a limit are in the way.
+type Step = cut(Size) | too_loose(Limit)
 
 fn next_step(edit items: [Item], set: Summary, cheap_cuts: Int) -> Step {
   claim is_permutation(items, old items)
@@ -154,142 +142,21 @@ fn next_step(edit items: [Item], set: Summary, cheap_cuts: Int) -> Step {
       and if items.size > fan_out * fan_out { at % (fan_out * fan_out) == 0 }
   }
 
-  if items.size >= set.part_count {
-    cheap = if cheap_cuts > 0 { cut.cheaply(edit items, set.box) } else { none }
-    return :cut((cheap else cut.evenly(edit items, set.box)).at)
-  }
+  if items.size >= set.part_count { return :cut(cut_parts(edit items, set.box, cheap_cuts).at) }
 
-  if cheap_cuts <= 0 or set.part_count < smallest_bundled_set { return :open(no_bundles) }
-  if opening(items, set, Limit { area: loose_share * set.box.area() }) is some(step) { return step }
+  // An even cut counts parts, so bundles can only be cut cheaply.
+  if cheap_cuts <= 0 { return :too_loose(every_bundle) }
+  if loose.limit_before_cut(items, set) is some(limit) { return :too_loose(limit) }
 
-  halves = cut.cheaply(edit items, set.box) else return :open(no_bundles)
-  limit = limit_if_blurred(items, set, halves.at) else return :cut(halves.at)
-  opening(items, set, limit) else :cut(halves.at)
+  halves = cut.cheaply(edit items, set.box) else return :too_loose(every_bundle)
+  if loose.limit_after_cut(items, set, halves.at) is some(limit) { return :too_loose(limit) }
+  :cut(halves.at)
 }
 
-// Returns the step that opens the loose bundles, if there are any. If few bundles would be left,
-// all are opened, so that a long list is only copied once.
-fn opening(items: [Item], set: Summary, limit: Limit) -> Step? {
-  size = opened_size(items, limit)
-  if size > set.part_count / 4 { return :open(no_bundles) }
-  if size > items.size { :open(limit) } else { none }
-}
-
-// A bundle may be small for its set, and still reach from the outskirts into a crowd of parts. If a
-// cut left it with the outskirts, each search of the crowd would have to visit both halves. So an
-// overlap is measured by its parts, and not by its area.
-simd fn limit_if_blurred(items: [Item], set: Summary, at: Size) -> Limit? {
-  overlap = around_bundles(items[..at]).shared_with(around_bundles(items[at..]))
-  blurred = items.sum(item => {
-    if item.sides.shared_with(overlap).is_empty() { 0 } else { item.count() }
-  })
-
-  if blurred <= set.part_count / parts_per_blurred + few_blurred { return none }
-
-  // It's rounded down, so that an overlap which shrinks a little doesn't cost another opening.
-  length = 1 << (u64(overlap.longest()).bit_width() - 1)
-  Limit { length: length / bundles_across_overlap }
-}
-
-inline fn around_bundles(items: [Item]) -> Sides {
-  var box = item.nothing
-  for one in items {
-    if one.count() > 1 { box = box.union(one.sides) }
-  }
-
-  box
-}
-
-// A bundle is loose if its area or its longest side is over the limit.
-data Limit { area: F32 = F32.infinity(), length: Int = Int.max_value() }
-
-const no_bundles = Limit { area: 0.0 }
-
-inline fn is_loose(item: Item, limit: Limit) -> Bool {
-  item.count() > 1 and (item.sides.area() > limit.area or item.sides.longest() > limit.length)
-}
-
-spec fn size_when_opened(items: [Item], limit: Limit) -> Int {
-  items.sum(item => if is_loose(item, limit) { item.count() } else { 1 })
-}
-
-simd fn opened_size(items: [Item], limit: Limit) -> Int {
-  claim result == size_when_opened(items, limit)
-
-  items.sum(item => if is_loose(item, limit) { item.count() } else { 1 })
-}
-
-// Replaces each loose bundle with its parts.
-fn open(model: Model, items: [Item], limit: Limit) -> List<Item> {
-  claim parts_of(result) == parts_of(items)
-
-  var bounds: List<Int> = [0]
-  for job in 0..items.size.ceil_div(items_per_job) {
-    invariant every k in 0..job {
-      bounds[k + 1] == bounds[k] + size_when_opened(items.chunk_up_to(k, items_per_job), limit)
-    }
-
-    bounds.push(bounds[job] + opened_size(items.chunk_up_to(job, items_per_job), limit))
-  }
-
-  var opened = List.filled(bounds[bounds.size - 1], Item.blank())
-  parallel.parts(edit opened, bounds, (job, edit out) => {
-    invariant parts_of(opened[..bounds[job]])
-      == parts_of(items[..min(job * items_per_job, items.size)])
-
-    spec before = opened
-    open_into(edit out, model, items.chunk_up_to(job, items_per_job), limit)
-    prove opened[..bounds[job + 1]] == before[..bounds[job]] + out
-  })
-
-  opened
-}
-
-simd fn open_into(edit out: [Item], model: Model, items: [Item], limit: Limit) {
-  proved require out.size == size_when_opened(items, limit)
-
-  claim parts_of(out) == parts_of(items)
-
-  var at = 0
-  for i, item in items {
-    invariant at == size_when_opened(items[..i], limit)
-    invariant at <= out.size and parts_of(out[..at]) == parts_of(items[..i])
-
-    if not is_loose(item, limit) {
-      out[at] = item
-      at += 1
-      continue
-    }
-
-    if items.get(i + 2) is some(later) {
-      for k in 0..later.count() { model.parts.prefetch(later.first() + k) }
-    }
-
-    spec done = out[..at]
-    list_parts(edit out[at..at + item.count()], model, item.first())
-    prove out[..at + item.count()] == done + out[at..at + item.count()]
-    at += item.count()
-  }
-}
-
-// Fills `out` with consecutive parts.
-inline fn list_parts(edit out: [Item], model: Model, first: Size) {
-  claim parts_of(out) == range_list(first, first + out.size)
-
-  for row in 0..out.size.ceil_div(fan_out) {
-    invariant every k in 0..min(row * fan_out, out.size) {
-      out[k].first() == first + k and out[k].count() == 1
-    }
-
-    at = row * fan_out
-    count = min(fan_out, out.size - at)
-    boxes = model.boxes(count, lane => first + at + lane)
-    for lane in 0..count {
-      invariant every k in 0..at + lane { out[k].first() == first + k and out[k].count() == 1 }
-
-      out[at + lane] = Item.of_lane(boxes, lane, first + at + lane)
-    }
-  }
+// Cuts items that have no bundles: cheaply if that's still allowed and possible, or else evenly.
+inline fn cut_parts(edit items: [Item], box: Sides, cheap_cuts: Int) -> Halves {
+  cheap = if cheap_cuts > 0 { cut.cheaply(edit items, box) } else { none }
+  cheap else cut.evenly(edit items, box)
 }
 
 // Returns the items' cluster. But if they make few enough leaves for one twig, it adds those to
@@ -324,8 +191,7 @@ fn divide(
     return none
   }
 
-  cheap = if cheap_cuts > 0 { cut.cheaply(edit items, box) } else { none }
-  halves = cheap else cut.evenly(edit items, box)
+  halves = cut_parts(edit items, box, cheap_cuts)
   start = leaves.size
   spec cut_items = items
   first = divide(model, edit items[..halves.at], halves.first, cheap_cuts - 1, edit leaves)
