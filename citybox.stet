@@ -95,15 +95,15 @@ pub fn Tree.new(parts: [Bounds], budget_bytes: Int, sight_lines: [Ray] = []) -> 
     )
   }
 
-  runs = checked_bundles(parts)
+  bundle_lists = checked_bundles(parts)
   least = budget_for(parts.size, 1)
   if budget_bytes < least { fail :budget_too_small(least) }
 
-  proof bundles.enclosed_parts(runs, parts)
-  model = Model { parts, grid: Grid(bundles.enclose(runs)) }
+  proof bundles.enclosed_parts(bundle_lists, parts)
+  model = Model { parts, grid: Grid(bundles.enclose(bundle_lists)) }
   if specks.far_part(parts, model.grid.model) is some(number) { fail :far_part(number) }
 
-  packed = packed_within(grouped(model, runs), model, sight_lines, budget_bytes)
+  packed = packed_within(grouped(model, bundle_lists), model, sight_lines, budget_bytes)
   proof entries_are_around(model, format.entries(packed))
   Tree { packed, grid: model.grid }
 }
@@ -114,7 +114,7 @@ fn checked_bundles(parts: [Bounds]) -> List<List<Bundle>> fails BuildError {
   claim if succeeds { bundles.parts_in_all(result) == range_list(0, parts.size) }
   claim if fails problem { problem is :bad_part(number) and is_first_bad(parts, number) }
 
-  if bundles.of(parts) is some(runs) { return runs }
+  if bundles.of(parts) is some(bundle_lists) { return bundle_lists }
 
   fail :bad_part(parts.find_where(part => not bundles.is_good(part)) else panic("no part is bad"))
 }

@@ -43,15 +43,15 @@ pub spec fn bare_budget(groups: Hierarchy) -> Int {
 }
 
 // Returns a compact hierarchy, or a full one if that wouldn't fit the least budget.
-pub fn grouped(model: Model, take runs: List<List<Bundle>>) -> Hierarchy {
-  proved require bundles.parts_in_all(runs) == range_list(0, model.parts.size)
+pub fn grouped(model: Model, take bundle_lists: List<List<Bundle>>) -> Hierarchy {
+  proved require bundles.parts_in_all(bundle_lists) == range_list(0, model.parts.size)
 
   claim result.has_each_part_once(model.parts.size)
 
   // So the least budget is enough for any parts.
   claim bare_budget(result) <= plain_size(model.parts.size, 1)
 
-  compact = grouping.group(model, runs, :compact)
+  compact = grouping.group(model, bundle_lists, :compact)
   if header_size + packing.bare_size(compact) <= plain_size(model.parts.size, 1) { return compact }
 
   grouping.group(model, bundles.of(model.parts) else panic("the parts were checked"), :full)

@@ -2,6 +2,9 @@
 //
 // A model is usually listed a building at a time. So the top of the tree can be made from a few
 // bundles of consecutive parts, and needn't look at each part at every level.
+//
+// Each parallel job makes one list of bundles. Those `bundle_lists` are passed on as they are,
+// since joining them would take a copy.
 import parallel
 import ./geometry { Bounds, per_axis }
 
@@ -22,7 +25,9 @@ pub spec fn parts_in(bundles: [Bundle]) -> [Int] {
   bundles.flat_map(bundle => range_list(bundle.first, bundle.first + bundle.count))
 }
 
-pub spec fn parts_in_all(jobs: [List<Bundle>]) -> [Int] { jobs.flat_map(job => parts_in(job)) }
+pub spec fn parts_in_all(bundle_lists: [List<Bundle>]) -> [Int] {
+  bundle_lists.flat_map(list => parts_in(list))
+}
 
 // Each part is inside the box of some bundle, and those boxes are all ordered.
 spec fn surround(bundles: [Bundle], parts: [Bounds]) -> Bool {
@@ -31,9 +36,9 @@ spec fn surround(bundles: [Bundle], parts: [Bounds]) -> Bool {
   }
 }
 
-pub spec fn all_surround(jobs: [List<Bundle>], parts: [Bounds]) -> Bool {
-  jobs.size == parts.size.ceil_div(parts_per_job)
-    and every i, job in jobs { surround(job, parts.chunk_up_to(i, parts_per_job)) }
+pub spec fn all_surround(bundle_lists: [List<Bundle>], parts: [Bounds]) -> Bool {
+  bundle_lists.size == parts.size.ceil_div(parts_per_job)
+    and every i, list in bundle_lists { surround(list, parts.chunk_up_to(i, parts_per_job)) }
 }
 
 pub inline fn is_good(part: Bounds) -> Bool { part.is_finite() and part.is_ordered() }
@@ -41,28 +46,30 @@ pub inline fn is_good(part: Bounds) -> Bool { part.is_finite() and part.is_order
 // Returns bundles that cover the parts in order, or none if a part isn't good.
 pub fn of(parts: [Bounds]) -> List<List<Bundle>>? {
   claim (result is not none) == parts.all(is_good)
-  claim if result is some(all) { all_surround(all, parts) }
-  claim if result is some(all) { parts_in_all(all) == range_list(0, parts.size) }
+  claim if result is some(bundle_lists) { all_surround(bundle_lists, parts) }
+  claim if result is some(bundle_lists) { parts_in_all(bundle_lists) == range_list(0, parts.size) }
 
-  jobs = parallel.filled_by(parts.size.ceil_div(parts_per_job), job => {
+  answers = parallel.filled_by(parts.size.ceil_div(parts_per_job), job => {
     bundles_in(parts.chunk_up_to(job, parts_per_job), job * parts_per_job)
   })
 
   // Every part is in some job.
   prove every i in 0..parts.size {
-    if jobs[i / parts_per_job] is not none { is_good(parts[i]) }
+    if answers[i / parts_per_job] is not none { is_good(parts[i]) }
   }
 
-  var all = List<List<Bundle>>()
-  for i, job in take jobs {
-    invariant all.size == i
-      and every k in 0..i { surround(all[k], parts.chunk_up_to(k, parts_per_job)) }
-    invariant parts_in_all(all) == range_list(0, min(i * parts_per_job, parts.size))
+  var bundle_lists = List<List<Bundle>>()
+  for i, answer in take answers {
+    invariant bundle_lists.size == i and every k in 0..i {
+      surround(bundle_lists[k], parts.chunk_up_to(k, parts_per_job))
+    }
 
-    all.push(try job)
+    invariant parts_in_all(bundle_lists) == range_list(0, min(i * parts_per_job, parts.size))
+
+    bundle_lists.push(try answer)
   }
 
-  all
+  bundle_lists
 }
 
 simd fn bundles_in(parts: [Bounds], first: Size) -> List<Bundle>? {
@@ -119,26 +126,26 @@ inline fn area(box: Bounds) -> F64 {
 }
 
 // With no parts, there's nothing to find in any box.
-pub fn enclose(bundles: [List<Bundle>]) -> Bounds {
-  claim if bundles.all(job => job.all(bundle => bundle.box.is_ordered())) {
-    every job in bundles {
-      every bundle in job { result.contains(bundle.box) }
+pub fn enclose(bundle_lists: [List<Bundle>]) -> Bounds {
+  claim if bundle_lists.all(list => list.all(bundle => bundle.box.is_ordered())) {
+    every list in bundle_lists {
+      every bundle in list { result.contains(bundle.box) }
     }
   }
 
-  var box = bundles.first()?.first()?.box else Bounds { low: [0.0; 3], high: [0.0; 3] }
-  spec are_ordered = bundles.all(job => job.all(bundle => bundle.box.is_ordered()))
-  for i, job in bundles {
+  var box = bundle_lists.first()?.first()?.box else Bounds { low: [0.0; 3], high: [0.0; 3] }
+  spec are_ordered = bundle_lists.all(list => list.all(bundle => bundle.box.is_ordered()))
+  for i, list in bundle_lists {
     invariant if are_ordered {
-      box.is_ordered() and every done in bundles[..i] {
+      box.is_ordered() and every done in bundle_lists[..i] {
         every bundle in done { box.contains(bundle.box) }
       }
     }
 
     spec before = box
-    for k, bundle in job {
+    for k, bundle in list {
       invariant if are_ordered {
-        box.contains(before) and every done in job[..k] { box.contains(done.box) }
+        box.contains(before) and every done in list[..k] { box.contains(done.box) }
       }
 
       box = box.union(bundle.box)
@@ -148,13 +155,13 @@ pub fn enclose(bundles: [List<Bundle>]) -> Bounds {
   box
 }
 
-pub proof fn enclosed_parts(jobs: [List<Bundle>], parts: [Bounds]) {
-  require all_surround(jobs, parts)
+pub proof fn enclosed_parts(bundle_lists: [List<Bundle>], parts: [Bounds]) {
+  require all_surround(bundle_lists, parts)
 
-  claim every part in parts { enclose(jobs).contains(part) }
+  claim every part in parts { enclose(bundle_lists).contains(part) }
 
-  prove every i in 0..parts.size { enclose(jobs).contains(parts[i]) } by {
+  prove every i in 0..parts.size { enclose(bundle_lists).contains(parts[i]) } by {
     job = i / parts_per_job
-    prove surround(jobs[job], parts.chunk_up_to(job, parts_per_job))
+    prove surround(bundle_lists[job], parts.chunk_up_to(job, parts_per_job))
   }
 }

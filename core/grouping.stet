@@ -31,8 +31,8 @@ pub spec fn fits_when_full(bytes: Int, count: Int, model: Model) -> Bool {
   8 * bytes <= 8 * bare + count * numbers.width_for(model.parts.size) + 7 * leaves
 }
 
-pub fn group(model: Model, take bundles: List<List<Bundle>>, shape: Shape) -> Hierarchy {
-  proved require parts_in_all(bundles) == range_list(0, model.parts.size)
+pub fn group(model: Model, take bundle_lists: List<List<Bundle>>, shape: Shape) -> Hierarchy {
+  proved require parts_in_all(bundle_lists) == range_list(0, model.parts.size)
 
   claim result.has_each_part_once(model.parts.size)
   claim if shape is :full {
@@ -41,23 +41,23 @@ pub fn group(model: Model, take bundles: List<List<Bundle>>, shape: Shape) -> Hi
 
   if model.parts.is_empty() { return Hierarchy([]) }
 
-  var items = items_of(model, bundles)
+  var items = items_of(model, bundle_lists)
   cheap_cuts = if shape is :compact { max_cheap_depth } else { 0 }
   cluster_of(model, edit items, cheap_cuts).into_hierarchy()
 }
 
-fn items_of(model: Model, take bundles: List<List<Bundle>>) -> List<Item> {
-  claim parts_of(result) == parts_in_all(bundles)
+fn items_of(model: Model, take bundle_lists: List<List<Bundle>>) -> List<Item> {
+  claim parts_of(result) == parts_in_all(bundle_lists)
 
   var bounds: List<Int> = [0]
-  for i, job in bundles { bounds.push(bounds[i] + job.size) }
+  for i, list in bundle_lists { bounds.push(bounds[i] + list.size) }
 
-  var items = List.filled(bounds[bundles.size], Item.blank())
+  var items = List.filled(bounds[bundle_lists.size], Item.blank())
   parallel.parts(edit items, bounds, (job, edit out) => {
-    invariant parts_of(items[..bounds[job]]) == parts_in_all(bundles[..job])
+    invariant parts_of(items[..bounds[job]]) == parts_in_all(bundle_lists[..job])
 
     spec before = items
-    snap_into(edit out, model, bundles[job])
+    snap_into(edit out, model, bundle_lists[job])
     prove items[..bounds[job + 1]] == before[..bounds[job]] + out
   })
 

@@ -71,8 +71,12 @@ fn outposts(count: Size) -> List<Bounds> {
 test "parts whose best tree is too large for the least budget get a full one" {
   parts = outposts(46)
   least = citybox.budget_for(parts.size, 1)
-  runs = bundles.of(parts) else panic("the parts are good")
-  compact = grouping.group(Model { parts, grid: Grid(bundles.enclose(runs)) }, runs, :compact)
+  bundle_lists = bundles.of(parts) else panic("the parts are good")
+  compact = grouping.group(
+    Model { parts, grid: Grid(bundles.enclose(bundle_lists)) },
+    bundle_lists,
+    :compact,
+  )
   expect header_size + packing.bare_size(compact) > least
 
   tree = Tree(parts, least)
