@@ -61,7 +61,8 @@ pub inline fn Bid.new(curves: WasteCurves) -> Bid {
   Bid { ranks: per_axis(axis => ranks_along(savings, axis)) }
 }
 
-// Returns the bid for savings that have been doubled this many times. Each doubling is two ranks.
+// Returns the bid for savings that have been doubled this many times. Each doubling is two ranks,
+// but a bit that saves nothing stays at rank 0.
 pub fn Bid.doubled(self, times: Size) -> Bid {
   Bid { ranks: per_axis(axis => raised(@ranks[axis], 2 * times)) }
 }
@@ -70,7 +71,10 @@ inline fn raised(ranks: Ranks, gain: Int) -> Ranks {
   claim if never_rises(ranks) { never_rises(result) }
 
   var higher = ranks
-  for bit in 0..max_bits { higher[bit] = u8(min(Int(ranks[bit]) + gain, 255)) }
+  for bit in 0..max_bits {
+    higher[bit] = if ranks[bit] == 0 { 0 } else { u8(min(Int(ranks[bit]) + gain, 255)) }
+  }
+
   higher
 }
 

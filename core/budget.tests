@@ -24,9 +24,11 @@ test "a node gets a bit that only helps along with later ones" {
 
 test "doubling a bid is like doubling its waste" {
   times = each(0, 1, 5, 40)
-  var larger = steady
+  soon_exact: Curve = [9.0, 4.0, 1.0, 0.0, 0.0, 0.0, 0.0, 0.0, 0.0]
+  curve = each(steady, soon_exact)
+  var larger = copy curve
   for edit waste in larger { waste *= F32(1 << times) }
-  expect bid_along_x(steady).doubled(times).ranks[0] == bid_along_x(larger).ranks[0]
+  expect bid_along_x(curve).doubled(times) == bid_along_x(larger)
 }
 
 data RoughNode { levels: [[u8; 9]; 3], count: ChildCount }

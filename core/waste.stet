@@ -6,6 +6,9 @@
 //
 // An axis is judged as if the other two were exact, and the node's ancestors had all the bits that
 // they can. So the estimates don't depend on the budget, which `budget.allocate` relies on.
+//
+// Each node's estimates become its bid for bits. Last, zoom.stet raises the bids of small things,
+// which people look at more closely than areas or samples predict.
 import parallel
 import random
 import ./budget { Bid, WasteCurves }
@@ -47,75 +50,93 @@ pub fn estimate(tree: Hierarchy, model: Model, sight_lines: [Probe]) -> List<Bid
   var bids = parallel.filled_by(tree.node_count(), _ => Bid.blank())
   if tree.branches.is_empty() { return bids }
 
-  // Each pass is a level of the branches, whose traffic the pass before it has found.
-  var traffic: List<Traffic> = [
-    Traffic {
-      box: tree.branches[0].box,
-      lines: List.filled_by(sight_lines.size, i => i),
-      share: 1.0,
-      flow: flow_of(sight_lines),
-      room: listings_per_line * sight_lines.size + model.parts.size,
-    },
-  ]
-  traffic.reserve_exact(tree.branches.size - 1)
-  var done = 0
+  first_leaf = tree.branches.size
+  traffic = bid_for_branches(tree, model, sight_lines, edit bids[..first_leaf])
+  bid_for_leaves(tree, model, sight_lines, traffic, edit bids[first_leaf..])
 
-  // allow(may-not-terminate): each branch has one parent.
-  while done < traffic.size {
-    start = replace(edit done, traffic.size)
-    bids[start..done].parallel_each((i, edit bid) => {
-      bid = examine_branch(tree, tree.branches[start + i], sight_lines, traffic[start + i])
-    })
-
-    below = parallel.filled_by(done - start, i => {
-      branch = tree.branches[start + i]
-      if branch.holds_leaves() { return [] }
-      var children = route(tree, branch, sight_lines, traffic[start + i])
-      share_room(edit children, traffic[start + i].room)
-      children
-    })
-
-    // Only the lines that go on to leaves are needed again.
-    for at in start..done {
-      if not tree.branches[at].holds_leaves() { traffic[at].lines = [] }
-    }
-
-    for children in take below { traffic.append(children) }
-  }
-
-  allow_for_zoom(tree, edit traffic, edit bids)
-
-  var bounds: List<Int> = [0]
-  for branch in tree.branches {
-    bounds.push(bounds[bounds.size - 1] + branch.foliage.leaves.size)
-  }
-
-  parallel.parts(edit bids[done..], bounds, (i, edit leaf_bids) => {
-    if leaf_bids.is_empty() { return }
-    leaf_traffic = route(tree, tree.branches[i], sight_lines, traffic[i])
-    examine_leaves(tree.branches[i].foliage, model, sight_lines, leaf_traffic, edit leaf_bids)
+  // A tiny branch may be rounded to many times its size, and only searches of its exact box count.
+  zoom.raise_bids(tree, edit bids, i => {
+    traffic[i].share * tree.branches[i].box.area() / traffic[i].box.area()
   })
 
   bids
 }
 
-// The branches have made their bids by now. The leaves will make theirs from their twigs' traffic.
-fn allow_for_zoom(tree: Hierarchy, edit traffic: [Traffic], edit bids: [Bid]) {
-  // A tiny branch may be rounded to many times its size, and only searches of its exact box count.
-  doublings = zoom.doublings(tree, i => {
-    traffic[i].share * tree.branches[i].box.area() / traffic[i].box.area()
+// Goes down the branches a level at a time, and returns the traffic of each. A level bids before
+// it's routed, so that its lines needn't be kept.
+fn bid_for_branches(
+  tree: Hierarchy,
+  model: Model,
+  probes: [Probe],
+  edit bids: [Bid],
+) -> List<Traffic> {
+  var traffic: List<Traffic> = [Traffic.at_root(tree, model, probes)], done = 0
+  traffic.reserve_exact(tree.branches.size - 1)
+
+  // allow(may-not-terminate): each branch has one parent.
+  while done < traffic.size {
+    start = replace(edit done, traffic.size)
+    bids[start..done].parallel_each((i, edit bid) => {
+      bid = examine_branch(tree, tree.branches[start + i], probes, traffic[start + i])
+    })
+
+    route_level(tree, probes, edit traffic, start)
+  }
+
+  traffic
+}
+
+// The last level in `traffic` begins at `start`. This adds that of the branches below it.
+fn route_level(tree: Hierarchy, probes: [Probe], edit traffic: List<Traffic>, start: Size) {
+  below = parallel.filled_by(traffic.size - start, i => {
+    branch = tree.branches[start + i]
+    if branch.holds_leaves() { return [] }
+    var children = route(tree, branch, probes, traffic[start + i])
+    share_room(edit children, traffic[start + i].room)
+    children
   })
 
-  for i, times in doublings {
-    if times == 0 { continue }
-    bids[i] = bids[i].doubled(times)
-    traffic[i].share = traffic[i].share.ldexp(times)
+  // Only the lines that go on to leaves are needed again.
+  for at in start..traffic.size {
+    if not tree.branches[at].holds_leaves() { traffic[at].lines = [] }
   }
+
+  for children in take below { traffic.append(children) }
+}
+
+// `traffic` is that of the branches, and `bids` are those of the leaves.
+fn bid_for_leaves(
+  tree: Hierarchy,
+  model: Model,
+  probes: [Probe],
+  traffic: [Traffic],
+  edit bids: [Bid],
+) {
+  var bounds: List<Int> = [0]
+  for branch in tree.branches {
+    bounds.push(bounds[bounds.size - 1] + branch.foliage.leaves.size)
+  }
+
+  parallel.parts(edit bids, bounds, (i, edit leaf_bids) => {
+    if leaf_bids.is_empty() { return }
+    leaf_traffic = route(tree, tree.branches[i], probes, traffic[i])
+    examine_leaves(tree.branches[i].foliage, model, probes, leaf_traffic, edit leaf_bids)
+  })
 }
 
 // A node's box at its tightest, the sight lines that reach that, and the share of all searches that
 // are expected to. A branch's `room` is how many lines any one level of its subtree may list.
 data Traffic { box: GridBox, lines: List<Int>, share: F64, flow: Flow, room: Int = 0 }
+
+fn Traffic.at_root(tree: Hierarchy, model: Model, probes: [Probe]) -> Traffic {
+  Traffic {
+    box: tree.branches[0].box,
+    lines: List.filled_by(probes.size, i => i),
+    share: 1.0,
+    flow: flow_of(probes),
+    room: listings_per_line * probes.size + model.parts.size,
+  }
+}
 
 inline fn Traffic.share_per_line(self) -> F64 { @share / (F64(@lines.size) + prior_lines) }
 

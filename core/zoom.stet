@@ -4,6 +4,7 @@
 // So a branch that's far quieter than the rest, for the parts that it holds, is taken to be busier.
 // All that's under it gains as much, so that areas and samples still share out its bits.
 import sorted
+import ./budget { Bid }
 import ./hierarchy { Hierarchy }
 
 // Branches are compared with the twig that one in this many are busier than, for each part. Those
@@ -14,8 +15,22 @@ const twigs_per_busier = 4
 // fine objects further, at the cost of the views that were sampled.
 const least_share = 0.05
 
+// Raises the bids of the quiet branches and of all that's under them. `bids` has one for each node,
+// and `share_of` gives a branch's share of the searches.
+pub fn raise_bids(tree: Hierarchy, edit bids: [Bid], share_of: fn(Size) -> F64) {
+  for i, times in doublings(tree, share_of) {
+    if times == 0 { continue }
+
+    bids[i] = bids[i].doubled(times)
+    branch = tree.branches[i]
+    if branch.holds_leaves() {
+      for edit bid in bids[branch.first..branch.first + branch.count] { bid = bid.doubled(times) }
+    }
+  }
+}
+
 // Returns how many times to double each branch's share of the searches.
-pub fn doublings(tree: Hierarchy, share_of: fn(Size) -> F64) -> List<Size> {
+fn doublings(tree: Hierarchy, share_of: fn(Size) -> F64) -> List<Size> {
   counts = part_counts(tree)
   var twig_shares = List<F64>()
   for i, branch in tree.branches {

@@ -30,3 +30,20 @@ test "a quiet branch gains, with all that's under it and nothing else" {
     expect times == if i == quiet or first <= i < first + count { 5 } else { 0 }
   }
 }
+
+test "a quiet twig's leaves gain as much as it does, and no other node gains" {
+  tree = street()
+  counts = part_counts(tree)
+  quiet = tree.branches.size - 1
+  (first, count) = (tree.branches[quiet].first, tree.branches[quiet].count)
+  var curves = [[F32(0); 4]; 9]
+  curves[0] = [1.0; 4]
+  usual = Bid(curves)
+
+  var bids = List.filled(tree.node_count(), usual)
+  raise_bids(tree, edit bids, i => F64(counts[i]) / if i == quiet { 1000.0 } else { 1.0 })
+  expect usual.doubled(5) != usual
+  for i, bid in bids {
+    expect bid == if i == quiet or first <= i < first + count { usual.doubled(5) } else { usual }
+  }
+}
