@@ -40,52 +40,99 @@ inline fn Crowd.key_of(self, box: Bounds) -> F64 {
 
 const sample_size = 12
 
-// A box is far or huge if it reaches beyond the crowd by this many times the crowd's length.
-const room = 4.0
-
 fn crowd_of(items: [Item], box_at: pure fn(Int) -> Bounds) -> Crowd {
   var sample = [geometry.empty; sample_size]
   for i in 0..sample_size {
     sample[i] = box_at(items[i * items.size / sample_size].index)
   }
 
-  var crowd = Crowd { around: geometry.empty, axis: 0 }, widest = -F64.infinity(), length = 0.0
-  for axis in 0..3 {
-    lows = middle_half(i => sample[i].low[axis])
-    highs = middle_half(i => sample[i].high[axis])
-    (crowd.around.low[axis], crowd.around.high[axis]) = (lows.first, highs.last)
-    length = greater(length, highs.last - lows.first)
-    gap = gap_along(axis, sample, lows, highs)
-    if gap > widest { (crowd.axis, widest) = (axis, gap) }
-  }
+  ends = per_axis(axis => Ends {
+    lows: middle_half(i => sample[i].low[axis]),
+    highs: middle_half(i => sample[i].high[axis]),
+  })
 
-  for axis in 0..3 {
-    crowd.around.low[axis] -= room * length
-    crowd.around.high[axis] += room * length
-  }
-
-  crowd
+  Crowd { around: fence_around(ends), axis: best_axis(sample, ends) }
 }
 
-// Returns how far the last boxes start after the first ones end. Long boxes may vary a lot along an
+// Where most of a sample's boxes start and end, along one axis.
+data Ends { lows: Stretch, highs: Stretch }
+
+inline fn Ends.length(self) -> F64 { @highs.last - @lows.first }
+
+// A box is far or huge if it reaches beyond the crowd by this many times the crowd's length.
+const room = 4.0
+
+inline fn fence_around(ends: [Ends; 3]) -> Bounds {
+  var length = 0.0
+  for along in ends { length = greater(length, along.length()) }
+  Bounds {
+    low: per_axis(axis => ends[axis].lows.first - room * length),
+    high: per_axis(axis => ends[axis].highs.last + room * length),
+  }
+}
+
+inline fn best_axis(sample: [Bounds], ends: [Ends; 3]) -> Axis {
+  var chosen: Axis = 0, best = Parting.overlap(F64.infinity())
+  for axis in 0..3 {
+    parting = parting_along(axis, sample, ends[axis])
+    if parting.beats(best) { (chosen, best) = (axis, parting) }
+  }
+
+  chosen
+}
+
+// How well a cut across an axis would part some boxes.
+type Parting =
+  // The last boxes start this far after the first ones end.
+  | gap(F64)
+
+  // Long bars bridge any gap, but a cut still parts the thin ones that lie across the axis. That's
+  // as good as a gap of this length.
+  | crossing(F64)
+
+  // The first and last boxes overlap by this share of the crowd's length, from 0 to 1. It's a share
+  // so that it doesn't favor a short axis.
+  | overlap(F64)
+
+inline fn Parting.beats(self, other: Parting) -> Bool {
+  match (self, other) {
+    (:gap(own) | :crossing(own), :gap(theirs) | :crossing(theirs)) => own > theirs
+    (:gap(_) | :crossing(_), :overlap(_)) => true
+    (:overlap(_), :gap(_) | :crossing(_)) => false
+    (:overlap(own), :overlap(theirs)) => own < theirs
+  }
+}
+
+// The bars that run along the axis reach into both halves, so such a cut is worth much less than
+// the range of the boxes' ends. This is a measured compromise. With 2, crossing bars of unequal
+// lengths took over a third more visits, and with 32, those of equal lengths took 7% more.
+const crossing_discount = 8.0
+
+// It goes by the gap, and not by how much the boxes' ends vary. Long boxes may vary a lot along an
 // axis and still overlap, and then each half of a cut would be nearly as long as the whole.
-inline fn gap_along(axis: Axis, sample: [Bounds], lows: Stretch, highs: Stretch) -> F64 {
-  (gap, whole) = (lows.last - highs.first, highs.last - lows.first)
+inline fn parting_along(axis: Axis, sample: [Bounds], ends: Ends) -> Parting {
+  (gap, length) = (ends.lows.last - ends.highs.first, ends.length())
 
-  // Where bars cross, a cut still parts those that lie across it from the rest.
-  least = (whole + gap) / 8.0
-  if least > greater(gap, 0.0) and sample.count(box => lies_across(box, axis)) >= sample_size / 4 {
-    return least
+  // The sum is the range of the lows plus the range of the highs.
+  worth = (length + gap) / crossing_discount
+  if worth > greater(gap, 0.0) and sample.count(box => lies_across(box, axis)) >= sample_size / 4 {
+    return :crossing(worth)
   }
 
-  // An overlap is a share of the whole, from 0 to -1, so that it doesn't favor a short axis.
-  if gap > 0.0 { gap } else if whole > 0.0 { gap / whole } else { -1.0 }
+  if gap > 0.0 {
+    :gap(gap)
+  } else {
+    :overlap(if length > 0.0 { -gap / length } else { 1.0 })
+  }
 }
+
+// This only has to tell bars and plates from blocks. Values from 2 to 256 measured about the same.
+const least_slenderness = 32.0
 
 // The box is a bar or a plate that's thin along this axis.
 inline fn lies_across(box: Bounds, axis: Axis) -> Bool {
   sides = per_axis(k => box.high[k] - box.low[k])
-  32.0 * sides[axis] < greater(sides[0], greater(sides[1], sides[2]))
+  least_slenderness * sides[axis] < greater(sides[0], greater(sides[1], sides[2]))
 }
 
 data Stretch { first: F64, last: F64 }
