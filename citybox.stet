@@ -116,7 +116,7 @@ fn checked_bundles(parts: [Bounds]) -> List<List<Bundle>> fails BuildError {
 
   if bundles.of(parts) is some(bundle_lists) { return bundle_lists }
 
-  fail :bad_part(parts.find_where(part => not bundles.is_good(part)) else panic("no part is bad"))
+  fail :bad_part(parts.find_where(part => not geometry.is_good(part)) else panic("no part is bad"))
 }
 
 // Makes some changes in order, and returns the numbers of the parts that they add. If one is

@@ -9,9 +9,8 @@
 part proofs/beam
 
 import ./geometry { Axis, Bounds, Ray, greater, lesser, per_axis }
-import ./grid { Coordinates }
 import ./plain_row { PlainRow }
-import ./row { Lane, Lanes, fan_out }
+import ./row { Coordinates, Lane, Lanes, fan_out }
 
 // Coordinates are scaled by this, so that no distance overflows, even with its leeway.
 const scale = 0.25

@@ -6,7 +6,7 @@
 // Each parallel job makes one list of bundles. Those `bundle_lists` are passed on as they are,
 // since joining them would take a copy.
 import parallel
-import ./geometry { Bounds, per_axis }
+import ./geometry { Bounds, is_good, per_axis }
 
 pub const max_bundle_size = 32
 
@@ -40,8 +40,6 @@ pub spec fn all_surround(bundle_lists: [List<Bundle>], parts: [Bounds]) -> Bool 
   bundle_lists.size == parts.size.ceil_div(parts_per_job)
     and every i, list in bundle_lists { surround(list, parts.chunk_up_to(i, parts_per_job)) }
 }
-
-pub inline fn is_good(part: Bounds) -> Bool { part.is_finite() and part.is_ordered() }
 
 // Returns bundles that cover the parts in order, or none if a part isn't good.
 pub fn of(parts: [Bounds]) -> List<List<Bundle>>? {

@@ -8,9 +8,8 @@
 part proofs/edits
 
 import ./beam { Beam }
-import ./bundles { is_good }
 import ./changes { Change, last_change, next_after }
-import ./geometry { Bounds, Ray }
+import ./geometry { Bounds, Ray, is_good }
 import ./hidden { Hidden }
 import ./layer { Layer, Placed, lists }
 import ./pick { Hit }
@@ -51,7 +50,7 @@ pub type Edits {
 pub spec fn Edits.places(self, number: Int, box: Bounds) -> Bool { hold(@layers, number, box) }
 
 // This part is there as it was built.
-pub spec fn Edits.leaves(self, number: Int) -> Bool {
+pub spec fn Edits.is_as_built(self, number: Int) -> Bool {
   0 <= number < @built_count and not @hidden.hides(number)
 }
 

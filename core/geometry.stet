@@ -15,6 +15,9 @@ pub fn Bounds.is_ordered(self) -> Bool {
 
 pub fn Bounds.is_finite(self) -> Bool { is_finite(@low) and is_finite(@high) }
 
+// A build or an edit only takes a box that's good. This isn't a method, since callers see those.
+pub inline fn is_good(part: Bounds) -> Bool { part.is_finite() and part.is_ordered() }
+
 pub fn Bounds.contains(self, other: Bounds) -> Bool {
   [0, 1, 2].all(axis => @low[axis] <= other.low[axis] and other.high[axis] <= @high[axis])
 }

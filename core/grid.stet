@@ -4,7 +4,7 @@
 // F64, and scaling a coordinate finds its cell, unless that underflows. The proofs don't rest on
 // this: each cell that's found is compared with its own edges.
 import ./geometry { Axis, Bounds, per_axis }
-import ./row { Cells, Lanes, fan_out }
+import ./row { Cells, Coordinates, Lanes, fan_out }
 import ./span { Cell, Span, grid_bits }
 
 const last_cell = (1 << grid_bits) - 1
@@ -136,8 +136,6 @@ fn Grid.sure_span(self, axis: Axis, low: F64, high: F64) -> Span {
   proof @edges_rise(axis, last + 1, max(first, last) + 1)
   Span { low: first, high: max(first, last) }
 }
-
-pub type Coordinates = [F64; fan_out]
 
 // This is `span_of` for each lane, but it returns false if any lane needs the slow way.
 pub inline fn Grid.try_spans(

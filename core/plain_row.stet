@@ -1,8 +1,7 @@
 // Up to sixteen boxes just as the caller gave them, with a vector lane for each. They're on no
 // grid, so they can lie anywhere.
 import ./geometry { Bounds, per_axis }
-import ./grid { Coordinates }
-import ./row { Lane, Lanes, fan_out }
+import ./row { Coordinates, Lane, Lanes, fan_out }
 
 // `sides` has the lows and then the highs, by axis and then by lane. Only `lanes` have a box.
 pub data PlainRow {

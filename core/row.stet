@@ -10,6 +10,7 @@ pub type ChildCount = u8 where 1 <= it <= fan_out
 pub type Lane = Int where 0 <= it < fan_out
 
 pub type Cells = [i32; fan_out]
+pub type Coordinates = [F64; fan_out]
 
 // These are indexed by axis, and then by lane.
 pub data Row { low: [Cells; 3] = [[0; fan_out]; 3], high: [Cells; 3] = [[0; fan_out]; 3] }

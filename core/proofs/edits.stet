@@ -20,7 +20,7 @@ spec fn are_apart(layers: [Layer]) -> Bool {
 }
 
 spec fn Edits.is_there(self, number: Int) -> Bool {
-  @leaves(number) or any box: Bounds { @places(number, box) }
+  @is_as_built(number) or any box: Bounds { @places(number, box) }
 }
 
 // A change names a number that was never given out, or removes a part that's gone by then.
@@ -75,8 +75,8 @@ pub spec fn Edits.follows(self, before: Edits, changes: [Change]) -> Bool {
       every box: Bounds {
         match last_change(changes, changes.size, before.next_number, number) {
           some(change) =>
-            not @leaves(number) and @places(number, box) == identical(change.box(), box)
-          none => @leaves(number) == before.leaves(number)
+            not @is_as_built(number) and @places(number, box) == identical(change.box(), box)
+          none => @is_as_built(number) == before.is_as_built(number)
             and @places(number, box) == before.places(number, box)
         }
       }
