@@ -3,6 +3,7 @@ import ../test/support/fixtures { cube }
 import ../test/support/inputs
 import ./geometry { Bounds }
 import ./grid { GridBox }
+import ./hierarchy { parts_in_leaf }
 import ./span { Span }
 
 fn plate(x: Int, y: Int, length: Int) -> Bounds {
@@ -27,7 +28,7 @@ fn blocks(count: Size) -> List<Bounds> {
 fn leaves_of(parts: [Bounds]) -> List<List<Bounds>> {
   inputs.hierarchy(inputs.model(parts), :compact).branches.flat_map(branch => {
     List.filled_by(branch.foliage.leaves.size, lane => {
-      branch.foliage.parts_of(lane).map(number => parts[number])
+      parts_in_leaf(branch.foliage, lane).map(number => parts[number])
     })
   })
 }
@@ -46,7 +47,7 @@ test "each part and each node has exactly one parent, which contains it" {
       children.push(branch.first + lane)
       if not branch.holds_leaves() { continue }
 
-      for number in branch.foliage.parts_of(lane) {
+      for number in parts_in_leaf(branch.foliage, lane) {
         expect box.contains(model.grid.covering(parts[number]))
         listed.push(number)
       }
@@ -121,7 +122,8 @@ test "roads are set apart at the root" {
   tree = inputs.hierarchy(inputs.model(parts), :compact)
   root = tree.branches[0]
   expect tree.branches[root.first..root.first + root.count].any(child => {
-    child.holds_leaves() and child.foliage.parts_of(0).sorted() == List.filled_by(8, i => 4096 + i)
+    child.holds_leaves()
+      and parts_in_leaf(child.foliage, 0).sorted() == List.filled_by(8, i => 4096 + i)
   })
 }
 

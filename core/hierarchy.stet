@@ -139,13 +139,6 @@ pub inline fn Foliage.numbers_size_of(self, lane: Size) -> Size {
   numbers.size(@leaves[lane].form, @leaves[lane].count, @whole_width)
 }
 
-pub fn Foliage.parts_of(self, lane: Size) -> List<Size> {
-  var at = 0
-  for earlier in 0..lane { at += @numbers_size_of(earlier) }
-  leaf = @leaves[lane]
-  List.filled_by(leaf.count, i => numbers.get(@coded, at, leaf.form, @whole_width, i))
-}
-
 // The part numbers of each leaf, from its first lane on.
 pub type Listing = [[Int; fan_out]; fan_out]
 

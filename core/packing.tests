@@ -2,6 +2,7 @@ import random { Rng }
 import ../test/support/inputs
 import ./build
 import ./geometry { per_axis }
+import ./hierarchy { parts_in_leaf }
 import ./span { Bits, Span }
 
 // Returns the decoded boxes in the caller's order, having checked that each part came once.
@@ -40,7 +41,7 @@ fn plain_decode(tree: Hierarchy, bits: [Precision], at: Int, box: GridBox, edit 
       continue
     }
 
-    own = branch.foliage.parts_of(lane)
+    own = parts_in_leaf(branch.foliage, lane)
     var exact = parts[own[0]]
     for part in own { exact = exact.union(parts[part]) }
     for part in own {
