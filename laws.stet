@@ -100,20 +100,7 @@ proof fn fewer_cells_are_tighter(tight: Tree, loose: Tree) {
   }
 }
 
-// A region search finds each part that it touches.
-pub proof fn regions_miss_nothing(tree: Tree, parts: [Bounds], region: Bounds, number: Size) {
-  require tree.holds(parts),
-    number < parts.size,
-    region.is_ordered(),
-    region.overlaps(parts[number])
-
-  claim if tree.in_region(region) returns found { found.has(number) }
-
-  prove range_list(0, parts.size)[number] == number and range_list(0, parts.size).has(number)
-  prove any entry in tree.entries() { entry.part == number and tree.is_around(entry, parts) }
-}
-
-// These two carry that through any number of edits, with what `Tree.apply` claims of `covers`.
+// A build covers each of its parts. `Tree.apply` claims what any edit then does to `covers`.
 pub proof fn builds_cover_every_part(tree: Tree, parts: [Bounds], number: Size) {
   require tree.holds(parts), number < parts.size
 
@@ -133,6 +120,19 @@ pub proof fn regions_miss_nothing_after_edits(
   require tree.covers(number, box), region.is_ordered(), region.overlaps(box)
 
   claim if tree.in_region(region) returns found { found.has(number) }
+}
+
+// So it finds each part of a build that it touches.
+pub proof fn regions_miss_nothing(tree: Tree, parts: [Bounds], region: Bounds, number: Size) {
+  require tree.holds(parts),
+    number < parts.size,
+    region.is_ordered(),
+    region.overlaps(parts[number])
+
+  claim if tree.in_region(region) returns found { found.has(number) }
+
+  builds_cover_every_part(tree, parts, number)
+  regions_miss_nothing_after_edits(tree, number, parts[number], region)
 }
 
 proof fn entries_are_around(model: Model, entries: [Entry]) {

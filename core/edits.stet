@@ -311,6 +311,8 @@ fn Merge.carry_out(self, edit layers: List<Layer>, outcome: Outcome) {
   }
 
   if take fresh is some(one) { layers.push(one) }
+
+  // The budget depends on this, since `size_with` charges nothing for a list's spare room.
   layers.shrink_to_fit()
 }
 

@@ -72,6 +72,7 @@ fn levels_over(take leaves: List<PlainRow>) -> List<List<PlainRow>> {
   // allow(may-not-terminate): each level has fewer rows.
   while levels[levels.size - 1].size > 1 { levels.push(rows_around(levels[levels.size - 1])) }
 
+  // The budget depends on this, since `size_for` charges nothing for a list's spare room.
   levels.shrink_to_fit()
   levels
 }

@@ -234,7 +234,7 @@ test "after the same edit, a larger build still has no larger box" {
   }
 }
 
-test "a pick of placed parts keeps the old rules" {
+test "a pick of added parts stops at its hit, ignores a t off the ray, and passes on a failure" {
   var plan = Plan(0)
   plan.apply(List.filled_by(300, i => Change.add(unit_cube(i))))
   ray = Ray([111.5, 0.5, 0.5], [-1.0, 0.0, 0.0], each(50.0, F64.infinity()))

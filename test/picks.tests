@@ -75,7 +75,7 @@ test "a pick from far away finds the nearest part of a street, until it can't te
   }
 }
 
-test "a pick doesn't ask about what's hidden" {
+test "a pick doesn't ask about the parts behind its hit" {
   parts = street(100)
   ray = Ray([555.0, 0.5, 0.5], [-1.0, 0.0, 0.0])
   var asked = List<Int>()
