@@ -132,6 +132,8 @@ pub proof fn regions_miss_nothing(tree: Tree, parts: [Bounds], region: Bounds, n
   claim if tree.in_region(region) returns found { found.has(number) }
 
   builds_cover_every_part(tree, parts, number)
+
+  // A build is just a tree that has had no edits yet.
   regions_miss_nothing_after_edits(tree, number, parts[number], region)
 }
 

@@ -102,8 +102,10 @@ fn cluster_of(model: Model, edit items: [Item], cheap_cuts: Int) -> Cluster {
     }
   }
 
-  // The same reasoning holds on both sides of the cut.
+  // If the items have no bundles, the first half has as many parts as items.
   proof item.has_no_bundles(items[..at])
+
+  // So has the second.
   proof item.has_no_bundles(items[at..])
   prove parts_of(items) == parts_of(items[..at]) + parts_of(items[at..])
   pair_of(model, edit items, at, cheap_cuts - 1)
