@@ -13,7 +13,7 @@ There are none.
 7. An edit happens whole or not at all. It fails just for its first faulty change, or else for too small a budget. After a failure, every answer, the size and the next number are as before.
 8. A part that no edit has named keeps its number and exactly its decoded box. No number is given out twice.
 9. An edit's least budget is the size that it leaves the tree at, even if it has no changes and so leaves the tree as it is. That size can go down as well as up, and depends on the edits before it. This budget is always enough: the size as built, plus 4,096 bytes, one bit for each part of the build, rounded up to a whole byte, and 100 bytes for each part that has ever been added, placed or removed.
-10. In the list of 32-bit floats, a part's six are always at six times its number. They contain its exact decoded box less the origin, so a low is rounded down and a high is rounded up. None is a NaN, and a zero may have either sign. Asking for the list changes nothing in the tree, and in the surveyed city it takes at most 1 MB beyond the list's own 24 bytes for each number.
+10. In the list of 32-bit floats, a part's six are always at six times its number. They contain its exact decoded box less the origin, so a low is rounded down and a high is rounded up. None is a NaN, and a zero may have either sign. Asking for the list changes nothing in the tree, and in the surveyed city of MEASUREMENTS.md it takes at most 1 MB beyond the list's own 24 bytes for each number.
 
 ## Other rules
 - A tree may have no parts.
@@ -24,7 +24,7 @@ There are none.
 - In a pick, the lowest part number wins a tie, and a t that's infinite, or isn't from 0 to the ray's reach, is a miss.
 - A ray's candidates include boxes that it misses by a few cells, by a millionth of the model's size, or by about 2^-48 of its distance from the model. From over 1e295 away, they may include any part. An added or placed box is only listed if it's missed by about 2^-48 of its distance along the ray, or by under 1e-306, however far out other boxes lie.
 - A poor order of the parts may cost precision, build time and scratch memory, but a search visits about as many nodes in any order. There's no promise for every model. test/limits/ordering.stet has the limits.
-- Samples that are drawn like the searches, over the whole site, may cost at most 5% more candidates than no samples, on the three models in README.md's table. There's no such promise for other models. Samples of one district help there. test/limits/sampling.stet has the limits, for those and for a build with no samples.
+- Samples that are drawn like the searches, over the whole site, may cost at most 5% more candidates than no samples, on the three models in MEASUREMENTS.md's table. There's no such promise for other models. Samples of one district help there. test/limits/sampling.stet has the limits, for those and for a build with no samples.
 - A finely modeled object has to be searchable at 3 bits with no samples of its own, whatever else was sampled. So samples can't take every bit from the rest of a model. test/limits/close_ups.stet has the limits.
 - In the surveyed city, with a hundred runs of 1,000 parts moved, moving a run again takes on average at most a twentieth of a build. Searches take at most twice as long as before, and list at most 10% more candidates than a fresh build's. test/limits/edit_speed.stet has the limits.
 - Unequal lengths make little difference to searches among added parts that lie one way. There's no promise for every layout. test/limits/added_bars.stet has the limits.

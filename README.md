@@ -1,6 +1,8 @@
 # citybox
 A Stet package that stores a city model's bounding boxes in a few bits per side, and searches them without unpacking the tree. Four million parts fit in 22 MB, where their plain boxes take 192 MB, and a pick takes under a microsecond. Parts can then be added, moved and removed, without the boxes that the tree was built from.
 
+[MEASUREMENTS.md](MEASUREMENTS.md) has the sizes and times, and says how to repeat them.
+
 Boxes are rounded outward, so a search returns *candidates*: every part that it truly touches, and some that it only comes near. You set a memory budget and give some sample sight lines, and the bits go where they prevent the most needless visits.
 
 ## Using it
@@ -70,27 +72,10 @@ An edit happens whole or not at all. It fails at its first faulty change, with t
 
 If none is faulty, it fails with `:budget_too_small(least)` unless the whole tree would fit the budget afterward. `budget_for_edits` is always enough. It's the size as built, plus 4,096 bytes, one bit for each part of the build, and 100 bytes for each part that has ever changed, however often.
 
-### What edits cost
-The bytes that a changed part takes, and the budget that's always enough, hold for every model. The table, the times, the scratch memory and the point at which to build afresh are only measurements of one model, and no promise for another.
-
-They're for the surveyed city below, whose four million parts built in 0.24 s on the same four cores of a shared Intel Xeon. Each edit moves a run of consecutive parts by (30, 20, 0), and the runs are spread evenly through the list. To repeat them, run `stet build bench/edit_costs.stet -o tmp/costs && tmp/costs`.
-
-| Edits | Parts in each | MB | Mean edit, ms | Slowest, ms | Pick, µs | Ray, µs | Region, µs |
-|-:|-:|-:|-:|-:|-:|-:|-:|
-| 0 | | 22.0 | | | 0.8 | 0.7 | 0.7 |
-| 1 | 1,000 | 22.6 | 0.4 | 0.4 | 0.9 | 0.8 | 0.8 |
-| 100 | 1,000 | 29.3 | 2.1 | 23 | 1.1 | 1.0 | 0.9 |
-| 100,000 | 1 | 29.3 | 0.004 | 23 | 1.4 | 1.3 | 1.2 |
-| 1,000 | 1,000 | 90.2 | 3.8 | 300 | 1.9 | 1.9 | 1.6 |
-| 1 | 4,026,298 | 295.2 | 2,700 | 2,700 | 4.7 | 5.2 | 3.9 |
-
-- After the hundred edits, moving one of those runs again takes about a hundredth of a build's time. Searches take 1.3 to 1.6 times as long as before any edit, and list slightly fewer candidates than a fresh build's. test/limits/edit_speed.stet checks this.
-- Most edits only sort their own parts. Now and then one sorts all that have been added or placed, which is the slowest edit above.
-- An added or placed part takes about 68 bytes, and up to 100 once it's been moved again. Removing a part of the build takes only its bit.
-- An edit needs up to about 300 bytes of scratch memory for each part that it sorts. That's outside the budget.
+An added or placed part takes about 68 bytes, and up to 100 once it's been moved again. Removing a part of the build takes only its bit. An edit also needs up to about 300 bytes of scratch memory for each part that it sorts, which is outside the budget. Most edits only sort their own parts, but now and then one sorts all that have been added or placed, and takes longer.
 
 ### When to build afresh
-Build again once about one part in forty has been added or placed, or many have been removed. In the surveyed city, moving that many made the tree a third larger and searches up to twice as slow. Other parts may cost more, as "Awkward layouts" says, so compare `effort` before and after. A removed part still takes its room and its time in the packed tree.
+Build again once about one part in forty has been added or placed, or many have been removed. In a city of four million parts, moving that many made the tree a third larger and searches up to twice as slow. That's no promise for another model, as "Known slow layouts" shows, so compare `effort` before and after. A removed part still takes its room and its time in the packed tree.
 
 A build numbers parts by their positions, so to keep the numbers:
 1. List a box for every number that's been given out, even if the last ones were removed. Use your own boxes, since decoded ones get looser with each build.
@@ -124,8 +109,6 @@ fn main() {
 - Choose an origin near the site. Floats are half a millimeter apart at 5 km from it, and half a meter apart at 5,000 km.
 - It fails with `BadOrigin` if the origin has a NaN or an infinity, and for no other reason. It changes nothing in the tree.
 
-For the four million parts of the surveyed city below, the call takes 0.2 s on one core of a shared Intel Xeon. The list is 97 MB, and the call needs under 1 MB beyond that. To repeat this, run `stet build test/city_floats.stet -o tmp/city_floats && tmp/city_floats`.
-
 ## Far parts
 One grid spans the whole model. So a placeholder box at 3.4e38, or a ground plane out to 1e30, would make every search list every part, and a build refuses such a model by this rule:
 - A box's size is its longest side. The model's size is that of the box around all its parts, even if that's too long for an F64.
@@ -138,72 +121,24 @@ The named part may not be at fault, since the rule goes by distance from zero, a
 
 A model of up to 1,000 parts, or one that's mostly points, isn't protected. Nor is one whose stray part is just within the limit, which can make a ray list tens of parts in place of one. Those still miss nothing.
 
-## Choosing a budget
-These are for the demo's city at 4,000,000 parts, on four cores of an AMD EPYC. The 100,000 sight lines are 300 m long, and start in the streets of its central quarter. The searches are other lines like those, on one core, and a region is a 20 m cube. To repeat them, run `stet build bench/budgets.stet -o tmp/budgets && tmp/budgets 4000000`.
+## Choosing a budget and sight lines
+Start with `budget_for(parts.size, bits: 3)`. More bits give fewer false candidates. The sight lines are optional samples of the rays that you expect, and the bits go where they prevent the most needless work for those.
 
-| Bits | Sight lines | MB | Build, s | Nodes | Candidates | Ray, µs | Pick, µs | Region, µs |
-|-:|-:|-:|-:|-:|-:|-:|-:|-:|
-| 1 | 0 | 15.0 | 0.1 | 23.3 | 26.8 | 0.4 | 1.2 | 0.3 |
-| 1 | 100,000 | 15.0 | 0.2 | 23.3 | 4.4 | 0.5 | 0.7 | 0.3 |
-| 2 | 0 | 18.4 | 0.1 | 23.3 | 11.2 | 0.4 | 0.8 | 0.3 |
-| 2 | 100,000 | 18.4 | 0.1 | 23.3 | 3.9 | 0.4 | 0.7 | 0.3 |
-| 3 | 0 | 21.9 | 0.1 | 23.3 | 6.0 | 0.4 | 0.7 | 0.3 |
-| 3 | 100,000 | 21.9 | 0.1 | 23.3 | 3.8 | 0.4 | 0.7 | 0.3 |
-| 4 | 0 | 25.3 | 0.1 | 23.3 | 4.6 | 0.4 | 0.7 | 0.3 |
-| 4 | 100,000 | 25.3 | 0.1 | 23.3 | 3.7 | 0.4 | 0.6 | 0.3 |
-| 8 | 0 | 32.8 | 0.1 | 23.3 | 3.7 | 0.4 | 0.6 | 0.3 |
+- List the parts building by building, if you can. Neighbors then have close numbers, which take less room and leave more for precision. A list that's shuffled, is sorted by one coordinate or has outlying parts mixed in may take twice as long to build, or more.
+- Sample the views that people will really use, since bits are taken from elsewhere. To tune for picking, end each sample at the surface that it meets.
+- Samples help most if they crowd into part of the model, or mostly run one way. A few lines can't be told from chance, so give each view that matters ten or more.
+- Samples can also do harm. Check with `effort`, on lines that you didn't sample, that yours help.
+- A build needs about 7 bytes a part of scratch memory, or 35 to 45 if the list is in a poor order, and about 100 a sight line. Where many parts overlap, it may need 100 a part and 500 a line. That's outside the budget.
 
-- List the parts building by building, if you can. Neighbors then have close numbers, which take less room and leave more for precision. On the surveyed city below, shuffling the list took a ray from 6.5 candidates to 14.7, and the build from 0.13 s to 0.3 s. A list that's sorted by one coordinate, or has outlying parts mixed in, may build as slowly. A search visits about as many nodes in any order.
-- Sample the views that people will really use, since bits are taken from elsewhere. At 3 bits, a tree tuned for a tenth of the city gave 8.3 candidates a ray across all of it, against 6.0 with no sight lines. To tune for picking, end each sample at the surface that it meets.
-- Check with `effort`, on lines that you didn't sample, that your samples help. The next section says what to expect.
-- A build needs about 7 bytes a part of scratch memory, or 35 to 45 if the list is in a poor order, and about 100 a sight line. Where many parts overlap, it may need 100 a part and 500 a line. That's outside the budget. Forty million parts built in 2 s.
-
-bench/load.stet times a surveyed city that's 5 km across, with turned buildings and long roads. Its four million parts build in 0.13 s, at 3 bits and with 100,000 sight lines. On one core, a million picks then take 0.5 s, and a million rays or regions take 0.3 s. To repeat that, run `stet build bench/load.stet -o tmp/load && tmp/load 80 3`. These times are with AVX-512, and are about a tenth longer with only AVX2.
-
-## Samples over a whole site
-Samples help most if they crowd into part of the model, or mostly run one way. These are the candidates for 100,000 other lines, when both they and the samples cover the whole site. The cubes are a million of 1 m, scattered through 1,000 m, with lines of 300 m that point any way. To repeat them, run `test/limits.sh sampling`.
-
-| Model | Bits | No samples | 200 | 2,000 | 20,000 | 100,000 |
-|-|-:|-:|-:|-:|-:|-:|
-| Surveyed city | 1 | 21.1 | 20.7 | 20.9 | 18.8 | 16.3 |
-| | 2 | 10.6 | 10.7 | 10.5 | 10.0 | 9.1 |
-| | 3 | 6.8 | 6.8 | 6.8 | 6.7 | 6.5 |
-| | 4 | 5.7 | 5.7 | 5.7 | 5.6 | 5.5 |
-| Demo's city | 1 | 26.4 | 23.4 | 21.7 | 19.1 | 17.5 |
-| | 2 | 10.9 | 10.0 | 9.8 | 8.6 | 8.0 |
-| | 3 | 6.0 | 5.7 | 5.7 | 5.4 | 5.1 |
-| | 4 | 4.5 | 4.4 | 4.4 | 4.3 | 4.2 |
-| Cubes | 1 | 188.3 | 188.3 | 188.1 | 187.7 | 187.4 |
-| | 2 | 69.1 | 66.8 | 64.1 | 61.8 | 60.9 |
-| | 3 | 18.6 | 18.3 | 17.9 | 17.6 | 17.2 |
-| | 4 | 5.0 | 5.0 | 4.9 | 4.8 | 4.8 |
-
-That's no promise for every model, and samples can still do harm:
-- Other draws of 200 samples cost up to 4% more candidates than none, in the surveyed city.
-- Of 400 trials with smaller models, four kinds of view and 24 to 100,000 samples, seven cost over 5% more. The worst cost 28% more.
-- A few lines can't be told from chance, so they change little. Give each view that matters ten lines or more.
-
-## Awkward layouts
-These are measurements, and no promise for every model. They're means for a ray, at 3 bits and with no samples. The picks are on one core of a shared Intel Xeon. test/limits.sh holds the first three rows to limits, with others like them.
-
-| The surveyed city, with | Searched | Nodes | Candidates | Pick, µs |
-|-|-|-:|-:|-:|
-| 200,000 houses within 100 km, and the whole list shuffled | In the city | 24 | 18 | 1.2 |
-| A 2 m machine of a million 5 mm parts | Through the machine | 60 | 20 | 1.7 |
-| 100,000 parallel cables of 1 to 50 m, added by an edit | Across the cables | 160 | 130 | 0.4 |
-| Those cables, in a fresh build | Across the cables | 170 | 160 | 0.4 |
-
-That script also draws smaller models. Over some hundreds of each kind:
-- The worst of five orders visited up to twice as many nodes as the best.
-- A fine object in a site listed up to about twice what it does alone at 1 bit, and a few dozen parts more.
-- Parallel bars or plates visited up to about twice as many nodes if they were added as if they were built.
-
-These layouts are known to be slower. None misses a hit.
-- **A fine object with few bits to spare.** A line through the machine lists about 70 parts at 2 bits, and 160 at 1 bit. It also lists 160 at 3 bits if the whole list is shuffled. Raise the budget.
-- **A fine object of points,** or of parts that are tiny beside their spacing. With parts of 0.2 mm, a line through the machine lists 220, against 5 for the machine alone.
+## Known slow layouts
+None of these makes a search miss a hit. The figures are means for a ray, at 3 bits unless they say otherwise. "The city" is a made-up one of four million parts, and "the machine" is a 2 m block of a million small parts that stands in it.
+- **A fine object with few bits to spare.** A line through the machine lists 20 parts at 3 bits, but about 70 at 2 bits and 160 at 1 bit. It also lists 160 at 3 bits if the whole list is shuffled. Raise the budget.
+- **A fine object of points, or of parts that are tiny beside their spacing.** With parts of 0.2 mm, a line through the machine lists 220, against 5 for the machine alone.
+- **A fine object with samples of its own.** Those can harm it. In the city, a line through a 10 m block of a million parts lists 13 with 100,000 samples of the site, and 42 once 1,000 lines through the block are added to them.
 - **Added bars that cross.** Among 100,000 added pipes that run three ways through a 50 m cube, a ray visits 75 nodes, against 32 in a build.
+- **Crossing bars whose lengths differ.** These are slower still. Among 100,000 of 1 to 50 m, which run three ways through a 50 m cube, a 1 m segment visits about 960 nodes if they're added, and 420 if they're built.
 - **A built mesh of very long bars.** Among 100,000 that cross a 5 km square, within 10 cm of height, a ray visits 340 nodes, against 26 if they're added.
-- **A stray part that's just within the limit,** as "Far parts" says.
+- **A stray part that's just within the limit.** "Far parts" describes this one.
 
 ## How it works
 The files are in core/, where build.stet runs the stages of a build.
@@ -252,11 +187,11 @@ The tests use generated models, and cities of two and four million parts.
 - **That a pick finds the nearest hit.** Picks use the proved decoding and ray test, but their own walks aren't proved. They're compared with trying every part, in exact arithmetic too, and from up to 2^1000 steps away.
 - **That a search lists no part twice,** never lists or offers a removed one, and lists only parts whose decoded boxes it touches or grazes.
 - **The walk in `each_part` and `decoded_boxes`,** which is compared with a plain version. After drawn edits, so are `part_count()` and the searches.
-- **That `decoded_floats` has each part's decoded box at six times its number, rounded outward by less than a step, with no NaN.** It's compared with exact arithmetic after drawn edits, for boxes and origins from the smallest F64 to the largest. test/city_floats.stet checks the surveyed city's floats, and the call's memory.
+- **That `decoded_floats` has each part's decoded box at six times its number, rounded outward by less than a step, with no NaN.** It's compared with exact arithmetic after drawn edits, for boxes and origins from the smallest F64 to the largest. test/city_floats.stet checks the floats of four million parts, and the call's memory.
 - **That `budget_for_edits` is always enough,** and that the least budget which an edit names is enough, while one byte less isn't.
 - **That edits and the searches after them are quick,** and that far boxes don't slow them.
 - **That awkward layouts are quick to search:** a list in any order, a fine object with no samples of its own, and added bars of unequal lengths.
 - **That builds, edits and searches end without a panic.**
 - **That the header really takes 168 bytes,** and edits what they're charged for, which `size_in_bytes()` assumes.
 - **That a build's scratch memory grows with its parts plus its sight lines,** however they overlap.
-- **That the bits are well spent:** the budget is used up, sight lines reduce needless work, and on the three models above they cost at most 5% more candidates than none.
+- **That the bits are well spent:** the budget is used up, sight lines reduce needless work, and on the three models in MEASUREMENTS.md they cost at most 5% more candidates than none.
