@@ -1,49 +1,77 @@
 # citybox
-A Stet package that stores a city model's bounding boxes in a few bits per side, and searches them without unpacking the tree. Four million parts fit in 22 MB, where their plain boxes take 192 MB, and a pick takes under a microsecond. Parts can then be added, moved and removed, without the boxes that the tree was built from.
+citybox is a Stet package for finding parts in a very large 3D model, such as the walls, windows and pipes of a city. You give it each part's bounding box and a memory budget. It then tells you which parts lie along a ray or in a region, and which one a user has clicked on.
 
-[MEASUREMENTS.md](MEASUREMENTS.md) has the sizes and times, and says how to repeat them.
+It stores each side of a box in a few bits, and searches the boxes without unpacking them. Four million parts fit in 22 MB, where their plain boxes take 192 MB, and a pick takes under a microsecond. You can add, move and remove parts afterward, without the boxes that the tree was built from. [MEASUREMENTS.md](MEASUREMENTS.md) has more figures.
 
-Boxes are rounded outward, so a search returns *candidates*: every part that it truly touches, and some that it only comes near. You set a memory budget and give some sample sight lines, and the bits go where they prevent the most needless visits.
+Boxes are rounded outward, and a part's rounded box is called its *decoded box*. So a search returns *candidates*: every part that it truly touches, and some that it only comes near. It's proved that a stored box contains its part, that a region misses nothing and that the size which a tree reports is within its budget. That a ray misses nothing is only partly proved, and that a pick finds the nearest part is only tested. ["What's proved"](#whats-proved) has the details.
 
-## Using it
-Add it to your project with `stet add PATH/TO/THIS/FOLDER city/citybox`.
+## Building a tree and picking a part
+Add the package to your project with `stet add PATH/TO/THIS/FOLDER city/citybox`.
+
+To pick, you give the tree a ray, and a function that tests the real shape of one part. The tree asks that function about the candidates, and returns the nearest hit. In this example the parts are balls, and the ray passes through a corner of the first one's box without touching the ball.
 
 ```stet
-import city/citybox { Bounds, Ray, Tree }
+import city/citybox { Bounds, Point, Ray, Tree }
+
+data Ball { center: Point, radius: F64 }
+
+fn Ball.bounds(self) -> Bounds {
+  [x, y, z] = @center
+  Bounds {
+    low: [x - @radius, y - @radius, z - @radius],
+    high: [x + @radius, y + @radius, z + @radius],
+  }
+}
+
+// Returns how far a ray goes before it meets the ball. Its direction has to be of length 1.
+fn Ball.hit_at(self, ray: Ray) -> F64? {
+  offset = [0, 1, 2].map(axis => @center[axis] - ray.origin[axis])
+  along = [0, 1, 2].sum(axis => offset[axis] * ray.direction[axis])
+  inside = @radius * @radius - (offset.sum(x => x * x) - along * along)
+  if inside < 0.0 { none } else { along - inside.sqrt() }
+}
 
 fn main() {
   // A part's number is its position in this list.
-  parts = [
-    Bounds { low: [0.0, 0.0, 0.0], high: [1.0, 8.0, 3.0] },
-    Bounds { low: [20.0, 0.0, 0.0], high: [21.0, 8.0, 3.0] },
-    Bounds { low: [0.0, 0.0, 3.0], high: [21.0, 8.0, 3.5] },
+  balls = [
+    Ball { center: [5.0, 0.9, 0.9], radius: 1.0 },
+    Ball { center: [10.0, 0.0, 0.0], radius: 1.0 },
+    Ball { center: [20.0, 0.0, 0.0], radius: 1.0 },
   ]
 
-  gaze = Ray([10.0, 4.0, 1.7], [1.0, 0.0, 0.0])
-  tree = Tree(parts, citybox.budget_for(parts.size, bits: 3), sight_lines: [gaze])
+  tree = Tree(balls.map(ball => ball.bounds()), citybox.budget_for(balls.size, bits: 3))
 
-  Console.print("{tree.along_ray(gaze)}")  // [1]
-  corner = Bounds { low: [0.0, 0.0, 2.0], high: [2.0, 2.0, 4.0] }
-  Console.print("{tree.in_region(corner).sorted()}")  // [0, 2]
+  gaze = Ray([0.0, 0.0, 0.0], [1.0, 0.0, 0.0])
+  if tree.pick(gaze, part => balls[part].hit_at(gaze)) is some(hit) {
+    Console.print("part {hit.part} is {hit.t} m away")  // part 1 is 9 m away
+  }
+
+  // These two only list candidates.
+  Console.print("{tree.along_ray(gaze).sorted()}")  // [0, 1, 2]
+  region = Bounds { low: [8.0, -1.0, -1.0], high: [30.0, 1.0, 1.0] }
+  Console.print("{tree.in_region(region).sorted()}")  // [1, 2]
 }
 ```
 
+For a demo on a made-up city, run `stet build demo/main.stet -o tmp/demo && tmp/demo`.
+
+## The calls
 | Call | What it does |
 |-|-|
 | `Tree(parts, budget_bytes, sight_lines)` | Builds a tree. It fails with `:bad_part(number)` for a box that's inside out or not finite, then with `:budget_too_small(least)`, and then with `:far_part(number)`, as below. The sight lines are optional. |
 | `budget_for(part_count, bits)` | Gives the bytes for an average of 1 to 8 bits per side. Start with 3. |
 | `Ray(origin, direction, reach)` | Makes the ray origin + t × direction, for t from 0 to `reach`, which is infinite by default. `Ray.between(from, to)` makes a segment. |
 | `tree.along_ray(ray)`, `tree.in_region(bounds)` | List the candidates, each once and in no particular order. Touching a face counts. |
-| `tree.pick(ray, part => …)` | Finds the nearest true hit. Your function tests a candidate's real shape, and returns its t or none. |
+| `tree.pick(ray, part => …)` | Finds the nearest true hit. Your function tests a candidate's real shape, and returns its t or none. The point at that t has to be in the part's box. |
 | `tree.each_part((part, box) => …)`, `tree.decoded_boxes()` | Give the decoded boxes. The list is indexed by number, and a removed part has lows of +infinity and highs of -infinity there. |
 | `tree.decoded_floats(origin)` | Gives the decoded boxes in 32-bit floats, for drawing, as below. |
 | `tree.apply(changes, budget_bytes)` | Makes an edit, as below, and returns the numbers of the parts that it added. |
 | `tree.budget_for_edits(changed_count)` | Gives a budget that's always enough, if at most that many parts have ever been added, placed or removed. |
 | `tree.size_in_bytes()`, `tree.part_count()`, `tree.effort(rays)` | Say how large the tree is, and how many nodes and candidates some rays cost. |
 
-For a demo on a made-up city, run `stet build demo/main.stet -o tmp/demo && tmp/demo`.
-
 ## Editing
+An edit is a list of changes, each of which adds a part, removes one, or *places* one at a new box.
+
 ```stet
 import city/citybox { Bounds, Ray, Tree }
 
@@ -64,7 +92,7 @@ fn main() {
 }
 ```
 
-Changes take effect in order, and may name a part more than once. An added part gets the next number that the tree has never used, and no other number changes. A new box may lie anywhere, and is kept exactly. A part that no edit has named keeps its decoded box.
+Changes take effect in order, and may name a part more than once. An added part gets the next number that the tree has never used, and no other number changes. A new box may lie anywhere, and isn't rounded, so it's also the part's decoded box. A part that no edit has named keeps its decoded box.
 
 An edit happens whole or not at all. It fails at its first faulty change, with that change's position from 0:
 1. `:no_such_part(position)`, if the number was never given out, or it's being removed and is already gone.
@@ -75,7 +103,7 @@ If none is faulty, it fails with `:budget_too_small(least)` unless the whole tre
 An added or placed part takes about 68 bytes, and up to 100 once it's been moved again. Removing a part of the build takes only its bit. An edit also needs up to about 300 bytes of scratch memory for each part that it sorts, which is outside the budget. Most edits only sort their own parts, but now and then one sorts all that have been added or placed, and takes longer.
 
 ### When to build afresh
-Build again once about one part in forty has been added or placed, or many have been removed. In a city of four million parts, moving that many made the tree a third larger and searches up to twice as slow. That's no promise for another model, as "Known slow layouts" shows, so compare `effort` before and after. A removed part still takes its room and its time in the packed tree.
+Build again once about one part in forty has been added or placed, or many have been removed. In a city of four million parts, moving that many made the tree a third larger and searches up to twice as slow. Other parts may cost more, as "Known slow layouts" says, so compare `effort` before and after. A removed part still takes its room and its time in the packed tree.
 
 A build numbers parts by their positions, so to keep the numbers:
 1. List a box for every number that's been given out, even if the last ones were removed. Use your own boxes, since decoded ones get looser with each build.
@@ -131,7 +159,7 @@ Start with `budget_for(parts.size, bits: 3)`. More bits give fewer false candida
 - A build needs about 7 bytes a part of scratch memory, or 35 to 45 if the list is in a poor order, and about 100 a sight line. Where many parts overlap, it may need 100 a part and 500 a line. That's outside the budget.
 
 ## Known slow layouts
-None of these makes a search miss a hit. The figures are means for a ray, at 3 bits unless they say otherwise. "The city" is a made-up one of four million parts, and "the machine" is a 2 m block of a million small parts that stands in it.
+None of these makes a search miss a hit. The figures are means for a ray, at 3 bits unless they say otherwise. "The city" is a made-up one of four million parts, and "the machine" is a 2 m block of a million 5 mm parts that stands in it.
 - **A fine object with few bits to spare.** A line through the machine lists 20 parts at 3 bits, but about 70 at 2 bits and 160 at 1 bit. It also lists 160 at 3 bits if the whole list is shuffled. Raise the budget.
 - **A fine object of points, or of parts that are tiny beside their spacing.** With parts of 0.2 mm, a line through the machine lists 220, against 5 for the machine alone.
 - **A fine object with samples of its own.** Those can harm it. In the city, a line through a 10 m block of a million parts lists 13 with 100,000 samples of the site, and 42 once 1,000 lines through the block are added to them.
@@ -139,18 +167,6 @@ None of these makes a search miss a hit. The figures are means for a ray, at 3 b
 - **Crossing bars whose lengths differ.** These are slower still. Among 100,000 of 1 to 50 m, which run three ways through a 50 m cube, a 1 m segment visits about 960 nodes if they're added, and 420 if they're built.
 - **A built mesh of very long bars.** Among 100,000 that cross a 5 km square, within 10 cm of height, a ray visits 340 nodes, against 26 if they're added.
 - **A stray part that's just within the limit.** "Far parts" describes this one.
-
-## How it works
-The files are in core/, where build.stet runs the stages of a build.
-- **Grid** (grid.stet, specks.stet). Boxes are snapped outward to a grid of up to 2^30 cells along the model's longest side, which is finer than a millimeter for a model of 1,000 km.
-- **Tree** (bundles.stet, grouping.stet, loose.stet, cut.stet, cluster.stet). Parts are grouped up to sixteen to a node, by surface area. Runs of neighbors in the list move as one bundle until their set is small, or until they make the halves of a cut overlap.
-- **Offsets** (span.stet, rulers.stet). Each side is a count of steps from where its decoded parent starts. A node has 0 to 8 bits a side for each axis. Steps are aligned powers of two, so a finer step or a tighter parent can't push a side outward.
-- **Precision** (waste.stet, zoom.stet, budget.stet). Needless visits are counted for each node, axis and precision, and blended with an estimate from areas, whose faces are weighed by the ways that the lines run. A node is taken to be busier than its area predicts only as far as chance can't explain its lines. Where the lines reach too many nodes, a sample of them is followed. A branch that's far quieter than most, for the parts that it holds, is taken to be busier, since people zoom in. Extra bits are ranked by what they save, and the budget buys the top of that ranking.
-- **Format** (packed.stet, numbers.stet). The tree is one list of bytes. A leaf's part numbers are stored as differences, where that's smaller.
-- **Searches** (probe.stet, search.stet, pick.stet). A node's boxes are decoded and tested together, in vector lanes. Rays and regions go breadth first, and picks go nearest first.
-- **Edits** (edits.stet, hidden.stet, layer.stet, neighbors.stet, plain_row.stet, beam.stet). The packed bytes never change. A bit hides each part of the build that's been moved or removed, and new boxes go in a few layers, which are trees of plain boxes with no grid. Each edit makes one layer, and merges into it those that are at most eight times as large.
-- **Floats** (floats.stet). A side less the origin is worked out exactly, as two F64s, and then rounded outward once.
-- **Proofs** (format.stet, rounding.stet, fields.stet, changes.stet, proofs/). These never run. `stet doc FILE --code` prints any other file without its proofs.
 
 ## What's proved
 These hold for any parts, budget, sight lines and edits. They're about calls that return, so they don't rule out a panic. Nor do they say that a box is tight, or that a search lists few parts. The main claims are in citybox.stet and laws.stet, and `stet prove` checks them.
@@ -181,7 +197,7 @@ A build or an edit panics if one of these is false, and the proofs above rely on
 Indexes and sums that the compiler can't prove safe are checked too, apart from the sums that decode a box and measure a ray's distance to it. Those also run on a node's unused lanes, where they may wrap.
 
 ## What's only tested
-The tests use generated models, and cities of two and four million parts.
+The tests use generated models, and cities of two and four million parts. They check these things, which aren't proved:
 - **That a probe or a beam follows its ray,** and so that a ray misses nothing. Rays are compared with exact arithmetic on small models, for coordinates from the smallest F64 to the largest, and for rays from afar that slip in through each face at any slope. test/grazing.stet does the same on 200,000 parts, with rays that graze their corners.
 - **That a part is a speck just when the rule says so.** That includes measuring the model. Refusals are compared with exact arithmetic, for sizes on either side of the limit and at every scale.
 - **That a pick finds the nearest hit.** Picks use the proved decoding and ray test, but their own walks aren't proved. They're compared with trying every part, in exact arithmetic too, and from up to 2^1000 steps away.
@@ -195,3 +211,17 @@ The tests use generated models, and cities of two and four million parts.
 - **That the header really takes 168 bytes,** and edits what they're charged for, which `size_in_bytes()` assumes.
 - **That a build's scratch memory grows with its parts plus its sight lines,** however they overlap.
 - **That the bits are well spent:** the budget is used up, sight lines reduce needless work, and on the three models in MEASUREMENTS.md they cost at most 5% more candidates than none.
+
+## Where things are
+| Path | What's there |
+|-|-|
+| citybox.stet, laws.stet | These have the public calls and the main claims. |
+| core/ | This has the rest of the code, which [core/README.md](core/README.md) explains. A module's own tests are beside it. |
+| test/*.tests | These test the public calls, with a file for each subject. |
+| test/*.stet | These scripts check the answers on large models. |
+| test/limits/ | These programs hold times and counts to limits. test/limits.sh optimizes and runs them. |
+| test/support/ | This has what the checks share: made-up models, drawn inputs and exact arithmetic. |
+| bench/ | These programs only print figures. |
+| demo/ | This is the demo, with its test. |
+
+To run every check, use `stet prove --thorough`, and then `stet test --thorough --scripts`.
