@@ -23,8 +23,8 @@ There are none.
 - A ray fails with `BadRay` unless its origin and direction are finite and its reach is at least 0. One with a zero direction is a single point.
 - In a pick, the lowest part number wins a tie, and a t that's infinite, or isn't from 0 to the ray's reach, is a miss.
 - A ray's candidates include boxes that it misses by a few cells, by a millionth of the model's size, or by about 2^-48 of its distance from the model. From over 1e295 away, they may include any part. An added or placed box is only listed if it's missed by about 2^-48 of its distance along the ray, or by under 1e-306, however far out other boxes lie.
-- A poor order of the parts may cost precision, build time and scratch memory, but a search visits about as many nodes in any order. There's no promise for every model. test/limits/ordering.stet has the limits.
-- Samples that are drawn like the searches, over the whole site, may cost at most 5% more candidates than no samples, on the three models in MEASUREMENTS.md's table. There's no such promise for other models. Samples of one district help there. test/limits/sampling.stet has the limits, for those and for a build with no samples.
-- A finely modeled object has to be searchable at 3 bits with no samples of its own, whatever else was sampled. So samples can't take every bit from the rest of a model. test/limits/close_ups.stet has the limits.
-- In the surveyed city, with a hundred runs of 1,000 parts moved, moving a run again takes on average at most a twentieth of a build. Searches take at most twice as long as before, and list at most 10% more candidates than a fresh build's. test/limits/edit_speed.stet has the limits.
-- Unequal lengths make little difference to searches among added parts that lie one way. There's no promise for every layout. test/limits/added_bars.stet has the limits.
+- A poor order of the parts may cost precision, build time and scratch memory, but a search visits about as many nodes in any order. There's no promise for every model. limits/ordering.stet has the limits.
+- Samples that are drawn like the searches, over the whole site, may cost at most 5% more candidates than no samples, on the three models in MEASUREMENTS.md's table. There's no such promise for other models. Samples of one district help there. limits/sampling.stet has the limits, for those and for a build with no samples.
+- A finely modeled object has to be searchable at 3 bits with no samples of its own, whatever else was sampled. So samples can't take every bit from the rest of a model. limits/close_ups.stet has the limits.
+- In the surveyed city, with a hundred runs of 1,000 parts moved, moving a run again takes on average at most a twentieth of a build. Searches take at most twice as long as before, and list at most 10% more candidates than a fresh build's. limits/edit_speed.stet has the limits.
+- Unequal lengths make little difference to searches among added parts that lie one way. There's no promise for every layout. limits/added_bars.stet has the limits.

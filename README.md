@@ -219,8 +219,8 @@ The tests use generated models, and cities of two and four million parts. They c
 | core/ | This has the rest of the code, which [core/README.md](core/README.md) explains. A module's own tests are beside it. |
 | test/*.tests | These test the public calls, with a file for each subject. |
 | test/*.stet | These scripts check the answers on large models. |
-| test/limits/ | These programs hold times and counts to limits. test/limits.sh optimizes and runs them. |
 | test/support/ | This has what the checks share: made-up models, drawn inputs and exact arithmetic. |
+| limits/ | These programs hold times and counts to limits. test/limits.sh optimizes and runs them. |
 | bench/ | These programs only print figures. |
 | demo/ | This is the demo, with its test. |
 

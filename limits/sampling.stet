@@ -2,11 +2,11 @@
 // It prints each figure, and fails at the first that's over its limit. test/limits.sh runs it.
 import citybox { Bits, Bounds, Ray, Tree }
 import random { Rng }
-import ../../demo/city { City }
-import ../support/fixtures { box_around }
-import ../support/measure { candidates, limit }
-import ../support/scatter { any_heading_with, any_line, any_site, point_in, scattered }
-import ../support/town { Town }
+import ../demo/city { City }
+import ../test/support/fixtures { box_around }
+import ../test/support/measure { candidates, limit }
+import ../test/support/scatter { any_heading_with, any_line, any_site, point_in, scattered }
+import ../test/support/town { Town }
 
 const line_count = 100_000
 

@@ -3,10 +3,10 @@
 // limit. test/limits.sh runs it.
 import citybox { Bounds, Hit, Ray, Tree }
 import random
-import ../../demo/city { entry_into }
-import ../support/fixtures { at_three_bits }
-import ../support/measure { limit, seconds_for }
-import ../support/town { Town, drag_run }
+import ../demo/city { entry_into }
+import ../test/support/fixtures { at_three_bits }
+import ../test/support/measure { limit, seconds_for }
+import ../test/support/town { Town, drag_run }
 
 const run_count = 100
 const run_size = 1000

@@ -2,12 +2,12 @@
 // each figure, and fails at the first that's over its limit. test/limits.sh runs it.
 import citybox { Bounds, Change, Point, Ray, Tree }
 import random { Rng }
-import ../../core/geometry { per_axis }
-import ../../demo/city { entry_into }
-import ../support/fixtures { at_three_bits, box_at }
-import ../support/measure { limit, nodes }
-import ../support/scatter { any_heading, any_scale, lines_down_to, point_in }
-import ../support/town { Town }
+import ../core/geometry { per_axis }
+import ../demo/city { entry_into }
+import ../test/support/fixtures { at_three_bits, box_at }
+import ../test/support/measure { limit, nodes }
+import ../test/support/scatter { any_heading, any_scale, lines_down_to, point_in }
+import ../test/support/town { Town }
 
 const bar_count = 100_000
 

@@ -2,13 +2,13 @@
 // figure, and fails at the first that's over its limit. test/limits.sh runs it.
 import citybox { Bounds, Ray, Tree }
 import random { Rng }
-import ../../core/geometry { per_axis }
-import ../support/fixtures { at_three_bits, box_at }
-import ../support/measure { candidates, limit, nodes, seconds_for }
-import ../support/scatter {
+import ../core/geometry { per_axis }
+import ../test/support/fixtures { at_three_bits, box_at }
+import ../test/support/measure { candidates, limit, nodes, seconds_for }
+import ../test/support/scatter {
   any_group, any_heading, any_line, any_scale, lines_down_to, point_in, scattered,
 }
-import ../support/town { Town }
+import ../test/support/town { Town }
 
 fn main() {
   var rng = random.new(measure.seed())

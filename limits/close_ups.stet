@@ -2,12 +2,12 @@
 // It prints each figure, and fails at the first that's over its limit. test/limits.sh runs it.
 import citybox { Ray, Tree }
 import random { Rng }
-import ../support/fixtures { at_three_bits, box_around, box_at, middle_of }
-import ../support/measure { candidates, limit }
-import ../support/scatter {
+import ../test/support/fixtures { at_three_bits, box_around, box_at, middle_of }
+import ../test/support/measure { candidates, limit }
+import ../test/support/scatter {
   any_group, any_heading, any_line, any_scale, any_site, lattice, point_in,
 }
-import ../support/town { Town }
+import ../test/support/town { Town }
 
 fn main() {
   var rng = random.new(measure.seed())
