@@ -28,7 +28,7 @@ These are for the demo's city, on the EPYC. The 100,000 sight lines are 300 m lo
 At 3 bits, a tree that was tuned for a tenth of the city gave 8.3 candidates a ray across all of it, against 6.0 with no sight lines.
 
 ## Samples over a whole site
-These are the candidates for 100,000 other lines, when both they and the samples cover the whole site. The cubes are a million of 1 m, scattered through 1,000 m, with lines of 300 m that point any way. To repeat them, run `test/limits.sh sampling`.
+These are the candidates for 100,000 other lines, when both they and the samples cover the whole site. The cubes are a million of 1 m, scattered through 1,000 m, with lines of 300 m that point any way. To repeat them, run `limits/run.sh sampling`.
 
 | Model | Bits | No samples | 200 | 2,000 | 20,000 | 100,000 |
 |-|-:|-:|-:|-:|-:|-:|
@@ -63,13 +63,13 @@ These are for the surveyed city, which built in 0.24 s on the Xeon. Each edit mo
 
 The slowest edit is one that sorts all the parts that have been added or placed.
 
-After the hundred edits, moving one of those runs again takes about a hundredth of a build's time. Searches take 1.3 to 1.6 times as long as before any edit, and list slightly fewer candidates than a fresh build's. `test/limits.sh edit_speed` checks this.
+After the hundred edits, moving one of those runs again takes about a hundredth of a build's time. Searches take 1.3 to 1.6 times as long as before any edit, and list slightly fewer candidates than a fresh build's. `limits/run.sh edit_speed` checks this.
 
 ## Floats
 For the surveyed city, `decoded_floats` takes 0.2 s on one core of the Xeon. The list is 97 MB, and the call needs under 1 MB beyond that. To repeat this, run `stet build test/city_floats.stet -o tmp/city_floats && tmp/city_floats`.
 
 ## Awkward layouts
-These are means for a ray, at 3 bits and with no samples, and the picks are timed on the Xeon. test/limits.sh holds the first three rows to limits, with others like them. README.md lists the layouts that are known to be slower.
+These are means for a ray, at 3 bits and with no samples, and the picks are timed on the Xeon. The programs in limits/ hold the first three rows to limits, with others like them. README.md lists the layouts that are known to be slower.
 
 | The surveyed city, with | Searched | Nodes | Candidates | Pick, µs |
 |-|-|-:|-:|-:|
@@ -78,7 +78,7 @@ These are means for a ray, at 3 bits and with no samples, and the picks are time
 | 100,000 parallel cables of 1 to 50 m, added by an edit | Across the cables | 160 | 130 | 0.4 |
 | Those cables, in a fresh build | Across the cables | 170 | 160 | 0.4 |
 
-That script also draws smaller models. Over some hundreds of each kind:
+Those programs also draw smaller models. Over some hundreds of each kind:
 - The worst of five orders visited up to twice as many nodes as the best.
 - A fine object in a site listed up to about twice what it does alone at 1 bit, and a few dozen parts more.
 - Parallel bars or plates visited up to about twice as many nodes if they were added as if they were built.

@@ -220,7 +220,7 @@ The tests use generated models, and cities of two and four million parts. They c
 | test/*.tests | These test the public calls, with a file for each subject. |
 | test/*.stet | These scripts check the answers on large models. |
 | test/support/ | This has what the checks share: made-up models, drawn inputs and exact arithmetic. |
-| limits/ | These programs hold times and counts to limits. test/limits.sh optimizes and runs them. |
+| limits/ | These programs hold times and counts to limits. The two shell scripts in test/ run them, through limits/run.sh. |
 | bench/ | These programs only print figures. |
 | demo/ | This is the demo, with its test. |
 

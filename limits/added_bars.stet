@@ -1,5 +1,5 @@
 // Checks that long parts of unequal lengths are quick to search when an edit adds them. It prints
-// each figure, and fails at the first that's over its limit. test/limits.sh runs it.
+// each figure, and fails at the first that's over its limit. test/counted_limits.sh runs it.
 import citybox { Bounds, Change, Point, Ray, Tree }
 import random { Rng }
 import ../core/geometry { per_axis }

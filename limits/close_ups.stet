@@ -1,5 +1,6 @@
 // Checks that a finely modeled object in a large site can be searched, with no samples of its own.
-// It prints each figure, and fails at the first that's over its limit. test/limits.sh runs it.
+// It prints each figure, and fails at the first that's over its limit. test/counted_limits.sh runs
+// it.
 import citybox { Ray, Tree }
 import random { Rng }
 import ../test/support/fixtures { at_three_bits, box_around, box_at, middle_of }

@@ -1,6 +1,6 @@
 // Drags runs of parts around the surveyed city, and compares the edited tree with the tree as it
 // was built, and with a fresh build. It prints each figure, and fails at the first that's over its
-// limit. test/limits.sh runs it.
+// limit. test/timed_limits.sh runs it.
 import citybox { Bounds, Hit, Ray, Tree }
 import random
 import ../demo/city { entry_into }

@@ -1,5 +1,5 @@
 // Checks that the order of a model's parts makes little difference to its searches. It prints each
-// figure, and fails at the first that's over its limit. test/limits.sh runs it.
+// figure, and fails at the first that's over its limit. test/timed_limits.sh runs it.
 import citybox { Bounds, Ray, Tree }
 import random { Rng }
 import ../core/geometry { per_axis }

@@ -1,5 +1,6 @@
 // Checks what sample sight lines do to the candidates of other lines, which are drawn the same way.
-// It prints each figure, and fails at the first that's over its limit. test/limits.sh runs it.
+// It prints each figure, and fails at the first that's over its limit. test/counted_limits.sh runs
+// it.
 import citybox { Bits, Bounds, Ray, Tree }
 import random { Rng }
 import ../demo/city { City }
